@@ -1,0 +1,18 @@
+// What has happened to one account in a review.
+import time { Date }
+import ./directory { PersonId }
+
+pub type Choice = keep | remove(successor: PersonId?)
+pub data Verdict { choice: Choice, reviewer: PersonId, date: Date, note: Text = "" }
+
+// A pass moves an account to another reviewer's queue. It isn't a verdict.
+pub data Pass { sender: PersonId, recipient: PersonId, date: Date, note: Text = "" }
+
+// There's room for just one verdict.
+pub data Entry { passes: List<Pass> = [], verdict: Verdict? = none }
+
+pub fn Entry.is_removed(self) -> Bool { @verdict?.choice is some(:remove(_)) }
+
+pub fn Entry.successor(self) -> PersonId? {
+  if @verdict?.choice is some(:remove(successor)) { successor } else { none }
+}
