@@ -2,6 +2,7 @@
 import time { Date }
 import ./directory { AccountId, Directory, PersonId }
 import ./entry { Entry, Pass, Verdict }
+import ./succession { is_inheriting, is_last_admin, is_losing, is_staff_admin }
 
 pub table Refusal | message: Str {
   signed_off      | "This review is signed off, so it can't be changed."
@@ -10,6 +11,9 @@ pub table Refusal | message: Str {
   already_decided | "This account already has a verdict."
   not_employed    | "A reviewer has to be on the current staff."
   unfit_reviewer  | "That person can't review this account."
+  needs_successor | "This is the tool's last administrator, so name a successor."
+  unfit_successor | "That person can't take over this tool."
+  holder_inherits | "This person is named to take over the tool. Withdraw that removal first."
 }
 
 // Every account starts in the queue of the `lead`, who also signs the review off.
@@ -35,6 +39,42 @@ pub type Review {
         and @directory.is_employed(pass.sender)
     }
   }
+  // A removed administrator has a successor, unless another on the staff stays or has one.
+  claim every at, account in @directory.accounts {
+    if account.is_admin and @entries[at].is_removed() and @entries[at].successor() is none {
+      any other in 0..@entries.size {
+        is_staff_admin(@directory, @directory.accounts[other], account.tool)
+          and (not @entries[other].is_removed() or @entries[other].successor() is not none)
+      }
+    }
+  }
+  // A successor is on the staff, was named by someone else, and isn't losing the tool.
+  claim every at, account in @directory.accounts {
+    if @entries[at].successor() is some(successor) {
+      @directory.is_employed(successor)
+        and @entries[at].verdict?.reviewer != successor
+        and every other, theirs in @directory.accounts {
+          if theirs.holder == successor and theirs.tool == account.tool {
+            not @entries[other].is_removed()
+          }
+        }
+    }
+  }
+
+// The harm that successors prevent: a tool that had an administrator is left with nobody to run it.
+pub proof fn no_tool_is_orphaned(review: Review, id: AccountId) {
+  require review.directory.has(id)
+  require review.directory.accounts[id].is_admin and review.entry(id).is_removed()
+  claim any at, account in review.directory.accounts {
+    account.tool == review.directory.accounts[id].tool
+      and if review.entries[at].is_removed() {
+        review.entries[at].successor() is some(heir)
+          and review.directory.people[heir].standing == :employed
+      } else {
+        account.is_admin and review.directory.people[account.holder].standing == :employed
+      }
+  }
+}
 
 pub fn Review.new(take directory: Directory, lead: PersonId) -> Review {
   claim succeeds == directory.is_employed(lead)
@@ -75,10 +115,42 @@ fn Review.check_turn(self, id: AccountId, actor: PersonId) {
   if @reviewer(id) != actor { fail Refusal.not_yours }
 }
 
+pub fn Review.needs_successor(self, id: AccountId) -> Bool {
+  is_last_admin(@directory, @entries, id)
+}
+
+// A reviewer can't name herself, since that would be deciding her own access.
+pub fn Review.may_succeed(self, id: AccountId, person: PersonId) -> Bool {
+  account = @directory.accounts[id]
+  @directory.is_employed(person)
+    and person != account.holder
+    and person != @reviewer(id)
+    and not is_losing(@directory, @entries, person, account.tool)
+}
+
+// Returns why the account can't be removed with this successor, or none if it can.
+fn Review.removal_refusal(self, id: AccountId, successor: PersonId?) -> Refusal? {
+  account = @directory.accounts[id]
+  if is_inheriting(@directory, @entries, account.holder, account.tool) { return :holder_inherits }
+  if successor is some(person) {
+    if not (account.is_admin and @may_succeed(id, person)) { return :unfit_successor }
+  } else if @needs_successor(id) {
+    return :needs_successor
+  }
+
+  none
+}
+
 pub fn Review.decide(edit self, id: AccountId, verdict: Verdict) {
   require @directory.has(id)
-  claim succeeds
-    == (old @awaits(id, verdict.reviewer) and verdict.reviewer != @directory.accounts[id].holder)
+  spec is_impartial = verdict.reviewer != (old @directory).accounts[id].holder
+  spec is_safe = if verdict.choice is :remove(successor) {
+    old @removal_refusal(id, successor) is none
+  } else {
+    true
+  }
+
+  claim succeeds == (old @awaits(id, verdict.reviewer) and is_impartial and is_safe)
   claim if fails { identical(self, old self) }
   claim if succeeds {
     @entry(id).verdict == verdict and @differs_only_at(old self, id)
@@ -86,6 +158,10 @@ pub fn Review.decide(edit self, id: AccountId, verdict: Verdict) {
 
   @check_turn(id, verdict.reviewer)
   if verdict.reviewer == @directory.accounts[id].holder { fail Refusal.own_access }
+  if verdict.choice is :remove(successor) and @removal_refusal(id, successor) is some(refusal) {
+    fail refusal
+  }
+
   @entries[Int(id)].verdict = verdict
 }
 

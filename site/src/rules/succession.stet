@@ -1,0 +1,39 @@
+// Who will run each tool once the removals have been carried out. Throughout, `entries` has an
+// entry for each of the directory's accounts.
+import ./directory { Account, AccountId, Directory, PersonId }
+import ./entry { Entry }
+
+// A leaver or a robot doesn't count as an administrator, since neither can be asked to run a tool.
+pub fn is_staff_admin(directory: Directory, account: Account, tool: Str) -> Bool {
+  account.tool == tool and account.is_admin and directory.is_employed(account.holder)
+}
+
+// Whether this is an administrator's account, without which nobody on the staff would run its tool.
+pub fn is_last_admin(directory: Directory, entries: [Entry], id: AccountId) -> Bool {
+  account = directory.accounts[id]
+  if not account.is_admin { return false }
+  for at, other in directory.accounts {
+    if at == Int(id) or entries[at].is_removed() { continue }
+    if is_staff_admin(directory, other, account.tool) { return false }
+  }
+
+  true
+}
+
+pub fn is_losing(directory: Directory, entries: [Entry], person: PersonId, tool: Str) -> Bool {
+  for at, account in directory.accounts {
+    if account.holder == person and account.tool == tool and entries[at].is_removed() {
+      return true
+    }
+  }
+
+  false
+}
+
+pub fn is_inheriting(directory: Directory, entries: [Entry], person: PersonId, tool: Str) -> Bool {
+  for at, account in directory.accounts {
+    if account.tool == tool and entries[at].successor() == person { return true }
+  }
+
+  false
+}
