@@ -1,0 +1,139 @@
+// Splitting a pasted list into rows, whose cells are found by what their headings mean.
+import csv
+import unicode
+
+pub type Column =
+  | name
+  | email
+  | login
+  | job
+  | status
+  | old_job
+  | change_date
+  | tool
+  | role
+  | admin
+  | granted
+  | sign_in
+
+// Returns the headings that a column may have, with the best first.
+fn headings(column: Column) -> List<Str> {
+  match column {
+    :name => ["name", "full name", "employee name", "display name", "person", "employee"]
+    :email => ["email", "email address", "work email", "e mail", "user email"]
+    :login => ["login", "logins", "username", "user name", "user", "account"]
+    :job => ["job", "job title", "position", "title", "role"]
+    :status => ["status", "employment status"]
+    :old_job => ["old job", "previous job", "old title", "previous title", "old role", "from"]
+    :change_date => ["date", "effective date", "effective", "changed", "changed on"]
+    :tool => ["tool", "application", "app", "software", "system", "service"]
+    :role => ["role", "access", "access level", "level", "permission", "permissions"]
+    :admin => ["admin", "is admin", "administrator"]
+    :granted => ["granted", "granted on", "date granted", "created", "created at", "since"]
+    :sign_in => ["last sign in", "last signed in", "last login", "last active", "last seen", "date"]
+  }
+}
+
+pub table Sheet | title: Str {
+  staff         | "Staff list"
+  job_changes   | "Job changes"
+  accounts      | "Accounts"
+  sign_ins      | "Last sign-ins"
+}
+
+// Besides these, each sheet needs a column that says who a row is about.
+fn required_columns(sheet: Sheet) -> List<Column> {
+  match sheet {
+    :staff => [:name, :job]
+    :job_changes => [:old_job, :change_date]
+    :accounts => [:tool]
+    :sign_ins => [:tool, :sign_in]
+  }
+}
+
+// The columns that can say who a row is about, with the surest first.
+const identifying = [Column.email, :login, :name]
+
+// Something to tell the person about one line of what they pasted.
+pub data Remark { sheet: Sheet, line: Size, text: Text }
+
+// A row has no entry for an empty cell.
+pub data Row { line: Size, cells: Map<Column, Text> }
+
+pub fn Row.cell(self, column: Column) -> Text { @cells.get(column) else "" }
+
+pub fn Row.identifiers(self) -> List<Text> {
+  identifying.map(column => @cell(column)).filter(text => text != "")
+}
+
+// Fails with a Remark unless the whole text splits cleanly, so that no row is lost or misread.
+pub fn read_rows(sheet: Sheet, text: Str) -> List<Row> fails Remark {
+  lines = split_lines(text) catch e {
+    fail Remark { sheet, line: e.line, text: "This can't be read: {e.kind.message()}." }
+  }
+
+  header = lines.first() else return []
+  columns = find_columns(header.cells)
+  if missing_column(sheet, columns) is some(column) {
+    fail Remark {
+      sheet,
+      line: header.number,
+      text: "The first row needs a column headed “{headings(column)[0]}”.",
+    }
+  }
+
+  var rows = List<Row>()
+  for line in lines[1..] {
+    if line.cells.size > header.cells.size {
+      fail Remark {
+        sheet,
+        line: line.number,
+        text: "This row has more cells than there are headings. Put quotes round a cell that has a comma.",
+      }
+    }
+
+    var cells = Map<Column, Text>()
+    for column, at in columns {
+      if line.cells.get(at) is some(cell) and cell != "" { cells[column] = cell }
+    }
+
+    rows.push(Row { line: line.number, cells })
+  }
+
+  rows
+}
+
+data Line { number: Size, cells: List<Text> }
+
+// Leaves out blank lines, and the empty cells at the end of a line.
+fn split_lines(text: Str) -> List<Line> {
+  separator = csv.guess_separator(text)
+  repaired =
+    csv.repair(text, separator, csv.Leniency { quotes: :allow_stray, trim_around_quotes: true })
+  var reader = csv.reader(repaired, separator), lines = List<Line>()
+  while reader.next() {
+    var cells = reader.row.map(cell => "{unicode.trim(cell)}")
+    while cells.last() == "" { cells.pop() }
+    if not cells.is_empty() { lines.push(Line { number: reader.line, cells }) }
+  }
+
+  lines
+}
+
+fn find_columns(header: [Text]) -> Map<Column, Size> {
+  plain = header.map(heading => heading.lower_ascii().replace("_", " ").replace("-", " "))
+  var columns = Map<Column, Size>()
+  for column in Column.all {
+    if headings(column).filter_map(heading => plain.find_where(it => it == heading)).first()
+        is some(at) {
+      columns[column] = at
+    }
+  }
+
+  columns
+}
+
+fn missing_column(sheet: Sheet, columns: Map<Column, Size>) -> Column? {
+  if not identifying.any(column => columns.has(column)) { return :name }
+  required_columns(sheet).first_where(column => not columns.has(column))
+}

@@ -1,0 +1,104 @@
+// The order in which accounts are put to a reviewer.
+import ./directory { AccountId, Directory, PersonId }
+import ./findings { Finding, findings_for }
+import ./peers { usage_by_tool }
+import ./review { Review }
+
+pub table Tier | label: Str {
+  out_of_place | "Out of place"
+  worth_a_look | "Worth a look"
+  ordinary     | "Ordinary"
+}
+
+// Whether the finding is that teammates lack the access, or that it has outlived a job.
+pub fn is_out_of_place(finding: Finding) -> Bool {
+  match finding {
+    :holder_left | :holder_unlisted | :leftover(_) | :rare(_) => true
+    :rare_admin(_) | :dormant(_) | :unused | :no_sign_in_date | :no_peers => false
+  }
+}
+
+// Weights order the accounts within a tier, and never move one to another.
+fn weight(finding: Finding) -> Int {
+  match finding {
+    :holder_left => 70
+    :holder_unlisted => 45
+    :leftover(_) => 40
+    :rare(share) => if share.count == 0 { 30 } else { 20 }
+    :rare_admin(_) | :dormant(_) | :unused => 15
+    :no_sign_in_date | :no_peers => 3
+  }
+}
+
+const admin_weight = 10
+
+pub data Assessment { key id: AccountId, findings: List<Finding>, weight: Int }
+
+pub fn Assessment.tier(self) -> Tier {
+  if @findings.any(is_out_of_place) { return :out_of_place }
+  if @findings.is_empty() { :ordinary } else { :worth_a_look }
+}
+
+// Returns an assessment of each account, in the directory's order.
+pub fn assess(directory: Directory) -> List<Assessment> {
+  claim result.size == directory.accounts.size
+  claim every at, assessment in result { Int(assessment.id) == at }
+
+  tools = usage_by_tool(directory)
+  var assessments = List<Assessment>()
+  for id: AccountId, account in directory.accounts {
+    findings = findings_for(directory, account, tools[account.tool])
+    total = findings.sum(weight) + if account.is_admin { admin_weight } else { 0 }
+    assessments.push(Assessment { id, findings, weight: total })
+  }
+
+  assessments
+}
+
+pub fn oddest_first(assessments: [Assessment]) -> List<Assessment> {
+  claim is_permutation(result, assessments)
+  claim every later in 0..result.size {
+    every earlier in 0..later { Int(result[earlier].tier()) <= Int(result[later].tier()) }
+  }
+
+  assessments.sorted_by(it => (Int(it.tier()), -it.weight))
+}
+
+// Returns the accounts that are waiting for this reviewer.
+pub fn queue_for(
+  review: Review,
+  assessments: [Assessment],
+  reviewer: PersonId,
+) -> List<Assessment> {
+  claim every it in assessments {
+    result.has(it) == (review.entry(it.id).verdict is none and review.reviewer(it.id) == reviewer)
+  }
+
+  // Access that teammates lack, or that's left from an earlier job, never waits behind the rest.
+  claim every later in 0..result.size {
+    if result[later].findings.any(finding => finding is :leftover(_) | :rare(_)) {
+      every earlier in 0..later { result[earlier].tier() == :out_of_place }
+    }
+  }
+
+  oddest_first(
+    assessments.filter(
+      it => review.entry(it.id).verdict is none and review.reviewer(it.id) == reviewer
+    )
+  )
+}
+
+// Returns the accounts in a queue that may be kept all at once. An administrator's always gets a
+// look of its own.
+pub fn routine_accounts(review: Review, queue: [Assessment]) -> List<AccountId> {
+  var routine = List<AccountId>()
+  for assessment in queue {
+    account = review.directory.accounts[assessment.id]
+    is_own = account.holder == review.reviewer(assessment.id)
+    if assessment.findings.is_empty() and not account.is_admin and not is_own {
+      routine.push(assessment.id)
+    }
+  }
+
+  routine
+}
