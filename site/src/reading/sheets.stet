@@ -30,7 +30,7 @@ fn headings(column: Column) -> List<Str> {
     :role => ["role", "access", "access level", "level", "permission", "permissions"]
     :admin => ["admin", "is admin", "administrator"]
     :granted => ["granted", "granted on", "date granted", "created", "created at", "since"]
-    :sign_in => ["last sign in", "last signed in", "last login", "last active", "last seen", "date"]
+    :sign_in => ["last sign in", "last signed in", "last login", "last active", "last seen"]
   }
 }
 
@@ -58,9 +58,11 @@ const identifying = [Column.email, :login, :name]
 pub data Remark { sheet: Sheet, line: Size, text: Text }
 
 // A row has no entry for an empty cell.
-pub data Row { line: Size, cells: Map<Column, Text> }
+pub data Row { sheet: Sheet, line: Size, cells: Map<Column, Text> }
 
 pub fn Row.cell(self, column: Column) -> Text { @cells.get(column) else "" }
+
+pub fn Row.remark(self, text: Str) -> Remark { Remark { sheet: @sheet, line: @line, text } }
 
 pub fn Row.identifiers(self) -> List<Text> {
   identifying.map(column => @cell(column)).filter(text => text != "")
@@ -73,7 +75,7 @@ pub fn read_rows(sheet: Sheet, text: Str) -> List<Row> fails Remark {
   }
 
   header = lines.first() else return []
-  columns = find_columns(header.cells)
+  columns = find_columns(sheet, header.cells)
   if missing_column(sheet, columns) is some(column) {
     fail Remark {
       sheet,
@@ -97,7 +99,7 @@ pub fn read_rows(sheet: Sheet, text: Str) -> List<Row> fails Remark {
       if line.cells.get(at) is some(cell) and cell != "" { cells[column] = cell }
     }
 
-    rows.push(Row { line: line.number, cells })
+    rows.push(Row { sheet, line: line.number, cells })
   }
 
   rows
@@ -120,7 +122,7 @@ fn split_lines(text: Str) -> List<Line> {
   lines
 }
 
-fn find_columns(header: [Text]) -> Map<Column, Size> {
+fn find_columns(sheet: Sheet, header: [Text]) -> Map<Column, Size> {
   plain = header.map(heading => heading.lower_ascii().replace("_", " ").replace("-", " "))
   var columns = Map<Column, Size>()
   for column in Column.all {
@@ -128,6 +130,11 @@ fn find_columns(header: [Text]) -> Map<Column, Size> {
         is some(at) {
       columns[column] = at
     }
+  }
+
+  // A column that's just headed "date" is a sign-in only in the list of sign-ins.
+  if sheet == :sign_ins and plain.find("date") is some(at) {
+    _ = columns.get_or_insert(:sign_in, at)
   }
 
   columns

@@ -1,0 +1,55 @@
+// What the cells of a row mean.
+import time { Date }
+import ../rules/directory { SignIn, Standing }
+import ./dates { DateOrder, read_date }
+import ./sheets { Column, Remark, Row }
+
+pub fn read_standing(row: Row) -> Standing fails Remark {
+  match row.cell(:status).lower_ascii() {
+    "" | "active" | "current" | "employed" | "on leave" | "contractor" => :employed
+    "left" | "leaver" | "former" | "inactive" | "terminated" | "resigned" | "retired" => :left
+    else => fail row.remark("“{row.cell(:status)}” isn't a status. Write “active” or “left”.")
+  }
+}
+
+// An "admin" cell has the last word, and without one the role decides.
+pub fn read_is_admin(row: Row) -> Bool fails Remark {
+  answer = row.cell(:admin)
+  if answer != "" {
+    return answer.to_bool() else fail row.remark("“{answer}” should be “yes” or “no”.")
+  }
+
+  role = row.cell(:role).lower_ascii()
+  if role.starts_with("non") or role.starts_with("not ") { return false }
+  ["admin", "owner", "superuser", "root"].any(word => role.contains(word))
+}
+
+pub fn read_date_cell(row: Row, column: Column, order: DateOrder?) -> Date? fails Remark {
+  text = try row.cells.get(column)
+  read_date(text, order) catch e {
+    fail row.remark(match e {
+      :malformed => "“{text}” isn't a date. Write it as 2026-12-31."
+      :ambiguous => "“{text}” could be either of two days. Choose the order of dates below."
+    })
+  }
+}
+
+pub fn read_sign_in(row: Row, order: DateOrder?, as_of: Date) -> SignIn fails Remark {
+  if row.cell(:sign_in).lower_ascii().starts_with("never") { return :unused }
+  date = read_date_cell(row, :sign_in, order) else return :unknown
+
+  // A mistyped year would hide an idle account. The spare day allows for time zones.
+  if time.days_between(as_of, date) > 1 {
+    fail row.remark("{date} is later than the day these lists were exported.")
+  }
+
+  :on(date)
+}
+
+pub fn later_sign_in(one: SignIn, other: SignIn) -> SignIn {
+  match (one, other) {
+    (:on(first), :on(second)) => if first < second { other } else { one }
+    (:on(_), _) | (_, :unknown) => one
+    else => other
+  }
+}

@@ -1,0 +1,154 @@
+// Turning the four pasted lists into a directory.
+import time { Date }
+import unicode
+import ../rules/directory { Account, Directory, JobChange, Person, PersonId }
+import ./cells { later_sign_in, read_date_cell, read_is_admin, read_sign_in, read_standing }
+import ./dates { DateOrder }
+import ./roster { Roster, alias }
+import ./sheets { Remark, Row, Sheet, read_rows }
+
+pub data Lists { texts: Map<Sheet, Text> = Map(), date_order: DateOrder? = none }
+
+pub fn Lists.text(self, sheet: Sheet) -> Str { @texts.get(sheet) else "" }
+
+// A problem is a row that was left out, and has to be mended before a review can start. A notice is
+// only worth knowing.
+pub data Reading {
+  directory: Directory,
+  row_counts: Map<Sheet, Size>,
+  problems: List<Remark>,
+  notices: List<Remark>,
+}
+
+pub fn read_lists(lists: Lists, as_of: Date) -> Reading {
+  var reader = Reader { as_of, date_order: lists.date_order }
+  var row_counts = Map<Sheet, Size>(), problems = List<Remark>()
+  for sheet in Sheet.all {
+    rows = read_rows(sheet, lists.text(sheet)) catch problem {
+      problems.push(problem)
+      []
+    }
+
+    row_counts[sheet] = rows.size
+    for row in rows {
+      reader.add(row) catch problem { problems.push(problem) }
+    }
+  }
+
+  directory = Directory { as_of, people: reader.roster.people, accounts: reader.accounts }
+  Reading { directory, row_counts, problems, notices: reader.notices }
+}
+
+// `held` has the positions in `accounts` of each person's accounts with each tool.
+type Reader {
+  as_of: Date,
+  date_order: DateOrder?,
+  roster: Roster = Roster(),
+  accounts: List<Account> = [],
+  held: Map<(PersonId, Text), List<Size>> = Map(),
+  spellings: Map<Text, Text> = Map(),
+  notices: List<Remark> = [],
+}
+
+fn Reader.add(edit self, row: Row) fails Remark {
+  match row.sheet {
+    :staff => @add_person(row)
+    :job_changes => @add_job_change(row)
+    :accounts => @add_account(row)
+    :sign_ins => @add_sign_in(row)
+  }
+}
+
+// Returns a job or a tool as it was first spelled.
+fn Reader.spelling(edit self, text: Str) -> Text {
+  @spellings.get_or_insert(unicode.name_key(text.words().list().join(" ")), text)
+}
+
+fn Reader.tool(edit self, row: Row) -> Text fails Remark {
+  @spelling(row.cells.get(:tool) else fail row.remark("This row has no tool."))
+}
+
+fn Reader.add_person(edit self, row: Row) fails Remark {
+  name = row.cells.get(:name) else fail row.remark("This row has no name.")
+  job = @spelling(row.cell(:job))
+  @roster.add_staff(row, Person {
+    name,
+    email: row.cell(:email),
+    job,
+    standing: read_standing(row),
+  })
+}
+
+fn Reader.add_job_change(edit self, row: Row) fails Remark {
+  old_job = @spelling(row.cells.get(:old_job) else fail row.remark("This row has no old job."))
+  date =
+    read_date_cell(row, :change_date, @date_order) else fail row.remark("This row has no date.")
+  if @roster.find(row) is some(person) {
+    @roster.people[Int(person)].job_changes.push(JobChange { old_job, date })
+  } else {
+    @notices.push(row.remark("{row.identifiers()[0]} isn't on the staff list, so this is ignored."))
+  }
+}
+
+fn Reader.add_account(edit self, row: Row) fails Remark {
+  account = Account {
+    tool: @tool(row),
+    holder: @holder(row),
+    login: row.cells.get(:login) else row.identifiers()[0],
+    role: row.cell(:role),
+    is_admin: read_is_admin(row),
+    granted: read_date_cell(row, :granted, @date_order),
+    last_sign_in: read_sign_in(row, @date_order, @as_of),
+  }
+
+  edit held = @held.get_or_insert((account.holder, account.tool), [])
+  if held.first_where(at => alias(@accounts[at].login) == alias(account.login)) is some(at) {
+    merge(edit @accounts[at], account)
+    @notices.push(
+      row.remark("{account.login} is listed twice for {account.tool}, and counts as one account.")
+    )
+  } else {
+    held.push(@accounts.size)
+    @accounts.push(account)
+  }
+}
+
+fn Reader.holder(edit self, row: Row) -> PersonId fails Remark {
+  if @roster.find(row) is some(person) { return person }
+  @notices.push(
+    row.remark(
+      "{row.identifiers()[0]} isn't on the staff list. If that's a colleague, or you, add it there under “Logins”."
+    )
+  )
+  @roster.add_unlisted(row)
+}
+
+// Some tools export a row for each role that an account has.
+fn merge(edit account: Account, repeat: Account) {
+  if repeat.role != account.role {
+    account.role = [account.role, repeat.role].filter(role => role != "").join(", ")
+  }
+
+  account.is_admin = account.is_admin or repeat.is_admin
+  account.granted = [account.granted, repeat.granted].filter_map(date => date).min()
+  account.last_sign_in = later_sign_in(account.last_sign_in, repeat.last_sign_in)
+}
+
+fn Reader.add_sign_in(edit self, row: Row) fails Remark {
+  sign_in = read_sign_in(row, @date_order, @as_of)
+  tool = @tool(row)
+  if @account_for(row, tool) is some(at) {
+    @accounts[at].last_sign_in = later_sign_in(@accounts[at].last_sign_in, sign_in)
+  } else {
+    @notices.push(
+      row.remark("No one {tool} account matches {row.identifiers()[0]}, so this is ignored.")
+    )
+  }
+}
+
+// If the person has several accounts with the tool, the row has to give the login.
+fn Reader.account_for(self, row: Row, tool: Str) -> Size? fails Remark {
+  held = try @held.get((try @roster.find(row), tool))
+  if held is [only] { return only }
+  held.first_where(at => row.identifiers().any(text => alias(text) == alias(@accounts[at].login)))
+}

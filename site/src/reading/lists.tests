@@ -1,0 +1,103 @@
+import ../rules/fixtures { today }
+
+const two_clerks =
+  "Name,Email,Job,Logins\nAnn Lee,ann@x.example,Clerk,al1 ann-root\nBo Ek,bo@x.example,CLERK"
+
+fn read(
+  staff: Str = two_clerks,
+  changes: Str = "",
+  accounts: Str = "",
+  sign_ins: Str = "",
+) -> Reading {
+  texts = [staff, changes, accounts, sign_ins]
+  read_lists(Lists { texts: Map.of(Sheet.all, sheet => (sheet, "{texts[Int(sheet)]}")) }, today)
+}
+
+fn lines(remarks: [Remark]) -> List<Text> { remarks.map(remark => "{remark.line}: {remark.text}") }
+
+test "a person is known by their name, address, mailbox and logins, in any case" {
+  name = each("ann  LEE", "\"Lee, Ann\"", "Ann@X.example", "ann", "AL1", "ann-root")
+  reading = read(accounts: "User,Tool\n{name},Wiki")
+  expect reading.directory.accounts.map(account => Int(account.holder)) == [0]
+  expect reading.notices.is_empty() and reading.problems.is_empty()
+}
+
+test "jobs and tools take their first spelling" {
+  directory = read(accounts: "User,Tool\nann,Wiki\nbo,WIKI").directory
+  expect directory.people.map(person => person.job) == ["Clerk", "Clerk"]
+  expect directory.accounts.map(account => account.tool) == ["Wiki", "Wiki"]
+}
+
+test "someone who's listed twice is refused, since they'd be their own peer" {
+  again = each("Ann Lee,,Clerk", "A. Lee,ANN@x.example,Clerk", "Ann Lee,ann@x.example,Cook")
+  reading = read(staff: "{two_clerks}\n{again}")
+  expect reading.problems.map(problem => problem.line) == [4] and reading.directory.people.size == 2
+}
+
+test "namesakes have to be told apart by email" {
+  reading = read(
+    staff: "{two_clerks}\nAnn Lee,ann2@x.example,Cook",
+    accounts: "Name,Email,Tool\nAnn Lee,,Wiki\nAnn Lee,ann2@x.example,Wiki",
+  )
+  expect lines(reading.problems)
+    == ["2: More than one person goes by “Ann Lee”. Use their email here."]
+  expect reading.directory.accounts.map(account => Int(account.holder)) == [2]
+}
+
+test "a stranger's accounts are kept, under one holder" {
+  reading = read(accounts: "User,Tool\nbot,Wiki\nBOT,Mail")
+  expect reading.directory.accounts.map(account => Int(account.holder)) == [2, 2]
+  expect reading.directory.people[2].standing == :unlisted and reading.notices.size == 1
+}
+
+test "a repeated login is one account, and a second login is another" {
+  accounts = "User,Tool,Role,Granted\nann,Wiki,Editor,2025-05-05\nANN,Wiki,Owner,2024-04-04\nal1,Wiki,Non-admin"
+  found = read(accounts: accounts).directory.accounts
+  expect found.map(it => "{it.login} {it.role} {it.is_admin}")
+    == ["ann Editor, Owner true", "al1 Non-admin false"]
+  expect found[0].granted == Date.of(2024, 4, 4)
+}
+
+test "an admin column overrules the role" {
+  found = read(
+    accounts: "User,Tool,Role,Admin\nann,Wiki,Product owner,no\nbo,Wiki,Member,YES"
+  ).directory.accounts
+  expect found.map(account => account.is_admin) == [false, true]
+}
+
+test "the latest sign-in counts, and goes to the right login" {
+  reading = read(
+    accounts: "User,Tool,Date\nal1,Wiki,2026-12-12\nann-root,Wiki\nbo,Wiki",
+    sign_ins: "User,App,Date\nal1,wiki,2026-06-01\nal1,Wiki,2026-02-01\nal1,Wiki,never\nBo Ek,Wiki,Never\nAnn Lee,Wiki,2026-09-09",
+  )
+  expect reading.directory.accounts.map(account => account.last_sign_in)
+    == [:on(Date { year: 2026, month: 6, day: 1 }), :unknown, :unused]
+  expect lines(reading.notices) == ["6: No one Wiki account matches Ann Lee, so this is ignored."]
+}
+
+test "each bad row is reported by its line" {
+  reading = read(
+    staff: "Name,Job,Status\nAnn,Clerk\n,Cook\nBo,Cook,gone fishing",
+    changes: "Name,From,Date\nAnn,Cook,3/4/2026\nAnn,,2026-01-01",
+    accounts: "Name,Tool,Last login\nAnn,\n,Wiki\nAnn,Wiki,2062-01-01\nAnn,Wiki,lately",
+  )
+  expect lines(reading.problems) == [
+    "3: This row has no name.",
+    "4: “gone fishing” isn't a status. Write “active” or “left”.",
+    "2: “3/4/2026” could be either of two days. Choose the order of dates below.",
+    "3: This row has no old job.",
+    "2: This row has no tool.",
+    "3: This row doesn't say who it's about.",
+    "4: 2062-01-01 is later than the day these lists were exported.",
+    "5: “lately” isn't a date. Write it as 2026-12-31.",
+  ]
+}
+
+type Login = ann | al1 | bo | bot
+type Tool = wiki | mail
+
+test "no account is lost or invented" (rows: List<(Login, Tool)>) {
+  pasted = rows.map(((login, tool)) => "{login.name},{tool.name}")
+  found = read(accounts: "User,Tool\n{pasted.join("\n")}").directory.accounts
+  expect found.map(account => "{account.login},{account.tool}") == Set.of(pasted).keys()
+}

@@ -1,0 +1,63 @@
+// Working out who a row is about. The rules on one's own access and one's own peers rest on this,
+// so it refuses a person who's listed twice, and a name that could be either of two people.
+import unicode
+import ../rules/directory { Person, PersonId }
+import ./sheets { Remark, Row }
+
+// `aliases` has every name, address and login, with the people who go by it.
+pub type Roster { pub people: List<Person> = [], aliases: Map<Text, Set<PersonId>> = Map() }
+
+pub fn Roster.new() -> Roster { Roster {} }
+
+// "LEE, Ann" and "Ann  Lee" are the same alias.
+pub fn alias(text: Str) -> Text {
+  (family, given) = text.cut(',')
+  unicode.name_key("{given else ""} {family}".replace("\u{a0}", " ").words().list().join(" "))
+}
+
+fn Roster.known_as(self, text: Str) -> List<PersonId> { @aliases.get(alias(text))?.keys() else [] }
+
+fn Roster.add(edit self, person: Person, names: [Text]) -> PersonId {
+  id = PersonId(@people.size)
+  @people.push(person)
+  for name in names { @aliases.get_or_insert(alias(name), Set()).add(id) }
+  id
+}
+
+pub fn Roster.add_staff(edit self, row: Row, person: Person) fails Remark {
+  for other in @known_as(person.name) + @known_as(person.email) {
+    if may_be_same(@people[Int(other)], person) {
+      fail row.remark(
+        "{person.name} is listed twice. If they're two people, give each their own email."
+      )
+    }
+  }
+
+  (mailbox, _) = person.email.cut('@')
+  var names: List<Text> = [person.name, person.email, mailbox]
+  for login in row.cell(:login).replace(",", " ").replace(";", " ").words() { names.push(login) }
+  _ = @add(person, names.filter(name => name != ""))
+}
+
+// Two people with a name in common can only be told apart by their addresses.
+fn may_be_same(one: Person, other: Person) -> Bool {
+  one.email == "" or other.email == "" or alias(one.email) == alias(other.email)
+}
+
+pub fn Roster.find(self, row: Row) -> PersonId? fails Remark {
+  identifiers = row.identifiers()
+  if identifiers.is_empty() { fail row.remark("This row doesn't say who it's about.") }
+  for text in identifiers {
+    if @known_as(text) is [only] { return only }
+  }
+
+  shared = try identifiers.first_where(text => @known_as(text).size > 1)
+  fail row.remark("More than one person goes by “{shared}”. Use their email here.")
+}
+
+// An account is reviewed even if its holder isn't on the staff list.
+pub fn Roster.add_unlisted(edit self, row: Row) -> PersonId {
+  identifiers = row.identifiers()
+  name = identifiers.last() else panic("`find` refuses a row that names nobody")
+  @add(Person { name, email: row.cell(:email), standing: :unlisted }, identifiers)
+}
