@@ -10,6 +10,7 @@ import ./sheets { Remark, Row, Sheet, read_rows }
 pub data Lists { texts: Map<Sheet, Text> = Map(), date_order: DateOrder? = none }
 
 pub fn Lists.text(self, sheet: Sheet) -> Str { @texts.get(sheet) else "" }
+pub fn Lists.is_blank(self) -> Bool { @texts.all((_, text) => text.is_blank()) }
 
 // A problem is a row that was left out, and has to be mended before a review can start. A notice is
 // only worth knowing.

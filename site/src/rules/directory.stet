@@ -1,8 +1,9 @@
 // The facts that a review is about: who works here, and which accounts they hold.
 import time { Date }
 
-pub type PersonId = index of Directory.people
-pub type AccountId = index of Directory.accounts
+// Each is a position in one of a Directory's lists.
+pub type PersonId = distinct Int where it >= 0
+pub type AccountId = distinct Int where it >= 0
 
 // Someone who's `unlisted` holds an account but isn't on the staff list, such as a robot.
 pub type Standing = employed | left | unlisted
@@ -36,8 +37,25 @@ pub data Directory { as_of: Date, people: List<Person>, accounts: List<Account> 
 
 pub fn Directory.has(self, id: AccountId) -> Bool { Int(id) < @accounts.size }
 
-pub fn Directory.holder(self, id: AccountId) -> read Person { @people[@accounts[id].holder] }
+pub fn Directory.account(self, id: AccountId) -> read Account { @accounts[Int(id)] }
+pub fn Directory.person(self, id: PersonId) -> read Person { @people[Int(id)] }
+pub fn Directory.holder(self, id: AccountId) -> read Person { @person(@account(id).holder) }
+
+pub fn Directory.account_ids(self) -> List<AccountId> {
+  List.filled_by(@accounts.size, at => AccountId(at))
+}
 
 pub fn Directory.is_employed(self, person: PersonId) -> Bool {
-  Int(person) < @people.size and @people[person].standing == :employed
+  Int(person) < @people.size and @person(person).standing == :employed
+}
+
+pub fn Directory.staff(self) -> List<PersonId> {
+  List.filled_by(@people.size, at => PersonId(at)).filter(id => @is_employed(id))
+}
+
+// Returns a person's name, with their address if someone else has that name too.
+pub fn Directory.name(self, id: PersonId) -> Text {
+  person = @person(id)
+  has_namesake = @people.count(other => other.name == person.name) > 1
+  if has_namesake { "{person.name} ({person.email})" } else { person.name }
 }

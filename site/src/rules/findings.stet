@@ -19,7 +19,7 @@ pub type Finding =
 
 // Returns an account's findings, with the most telling first. `usage` is that of its tool.
 pub fn findings_for(directory: Directory, account: Account, usage: Usage) -> List<Finding> {
-  var findings: List<Finding> = match directory.people[account.holder].standing {
+  var findings: List<Finding> = match directory.person(account.holder).standing {
     :employed => peer_findings(directory, account, usage)
     :left => [:holder_left]
     :unlisted => [:holder_unlisted]
@@ -30,7 +30,7 @@ pub fn findings_for(directory: Directory, account: Account, usage: Usage) -> Lis
 }
 
 fn peer_findings(directory: Directory, account: Account, usage: Usage) -> List<Finding> {
-  now = compare(directory, account.holder, directory.people[account.holder].job, usage)
+  now = compare(directory, account.holder, directory.person(account.holder).job, usage)
   var findings = List<Finding>()
   if earlier_job(directory, account, usage, now) is some(change) {
     findings.push(:leftover(change))
@@ -54,7 +54,7 @@ fn earlier_job(
   usage: Usage,
   now: Comparison,
 ) -> JobChange? {
-  person = directory.people[account.holder]
+  person = directory.person(account.holder)
   survived = person.job_changes
     .filter(change => change.old_job != person.job and change.date <= directory.as_of)
     .filter(change => account.granted.map(granted => granted < change.date) else true)

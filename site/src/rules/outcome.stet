@@ -29,7 +29,7 @@ pub fn accounts_with(review: Review, outcome: Outcome) -> List<AccountId> {
   claim every at in 1..result.size { result[at - 1] < result[at] }
 
   var found = List<AccountId>()
-  for id: AccountId, _ in review.directory.accounts {
+  for id in review.directory.account_ids() {
     if outcome_of(review.entry(id)) == outcome { found.push(id) }
   }
 
@@ -56,7 +56,7 @@ pub data Handover {
 
 pub fn handovers(review: Review) -> List<Handover> {
   var by_recipient = Map<PersonId, Handover>()
-  for id: AccountId, _ in review.directory.accounts {
+  for id in review.directory.account_ids() {
     entry = review.entry(id)
     if entry.successor() is some(recipient) {
       by_recipient.get_or_insert(recipient, Handover { recipient }).to_take_over.push(id)

@@ -8,7 +8,7 @@ pub fn peers(directory: Directory, person: PersonId, job: Str) -> List<PersonId>
     result.has(other)
       == (other != person
         and directory.is_employed(other)
-        and directory.people[other].job == job
+        and directory.person(other).job == job
         and job != "")
   }
 
@@ -19,7 +19,8 @@ pub fn peers(directory: Directory, person: PersonId, job: Str) -> List<PersonId>
 
   // People whose job isn't known have nothing in common.
   if job.is_empty() { return found }
-  for id: PersonId, other in directory.people {
+  for at, other in directory.people {
+    id = PersonId(at)
     if id != person and other.standing == :employed and other.job == job { found.push(id) }
   }
 

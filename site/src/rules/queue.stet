@@ -46,10 +46,10 @@ pub fn assess(directory: Directory) -> List<Assessment> {
 
   tools = usage_by_tool(directory)
   var assessments = List<Assessment>()
-  for id: AccountId, account in directory.accounts {
+  for at, account in directory.accounts {
     findings = findings_for(directory, account, tools[account.tool])
     total = findings.sum(weight) + if account.is_admin { admin_weight } else { 0 }
-    assessments.push(Assessment { id, findings, weight: total })
+    assessments.push(Assessment { id: AccountId(at), findings, weight: total })
   }
 
   assessments
@@ -93,7 +93,7 @@ pub fn queue_for(
 pub fn routine_accounts(review: Review, queue: [Assessment]) -> List<AccountId> {
   var routine = List<AccountId>()
   for assessment in queue {
-    account = review.directory.accounts[assessment.id]
+    account = review.directory.account(assessment.id)
     is_own = account.holder == review.reviewer(assessment.id)
     if assessment.findings.is_empty() and not account.is_admin and not is_own {
       routine.push(assessment.id)

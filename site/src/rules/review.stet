@@ -1,4 +1,5 @@
 // A review, and the only ways to change one. The claims on its type hold whatever the page does.
+import json { Json }
 import time { Date }
 import ./directory { AccountId, Directory, PersonId }
 import ./entry { Entry, Pass, Verdict }
@@ -61,17 +62,20 @@ pub type Review {
     }
   }
 
+// Reading a Review checks those claims, so a saved one that breaks them is refused.
+pub Review is Json
+
 // The harm that successors prevent: a tool that had an administrator is left with nobody to run it.
 pub proof fn no_tool_is_orphaned(review: Review, id: AccountId) {
   require review.directory.has(id)
-  require review.directory.accounts[id].is_admin and review.entry(id).is_removed()
+  require review.directory.account(id).is_admin and review.entry(id).is_removed()
   claim any at, account in review.directory.accounts {
-    account.tool == review.directory.accounts[id].tool
+    account.tool == review.directory.account(id).tool
       and if review.entries[at].is_removed() {
         review.entries[at].successor() is some(heir)
-          and review.directory.people[heir].standing == :employed
+          and review.directory.person(heir).standing == :employed
       } else {
-        account.is_admin and review.directory.people[account.holder].standing == :employed
+        account.is_admin and review.directory.person(account.holder).standing == :employed
       }
   }
 }
@@ -121,7 +125,7 @@ pub fn Review.needs_successor(self, id: AccountId) -> Bool {
 
 // A reviewer can't name herself, since that would be deciding her own access.
 pub fn Review.may_succeed(self, id: AccountId, person: PersonId) -> Bool {
-  account = @directory.accounts[id]
+  account = @directory.account(id)
   @directory.is_employed(person)
     and person != account.holder
     and person != @reviewer(id)
@@ -130,7 +134,7 @@ pub fn Review.may_succeed(self, id: AccountId, person: PersonId) -> Bool {
 
 // Returns why the account can't be removed with this successor, or none if it can.
 fn Review.removal_refusal(self, id: AccountId, successor: PersonId?) -> Refusal? {
-  account = @directory.accounts[id]
+  account = @directory.account(id)
   if is_inheriting(@directory, @entries, account.holder, account.tool) { return :holder_inherits }
   if successor is some(person) {
     if not (account.is_admin and @may_succeed(id, person)) { return :unfit_successor }
@@ -143,7 +147,7 @@ fn Review.removal_refusal(self, id: AccountId, successor: PersonId?) -> Refusal?
 
 pub fn Review.decide(edit self, id: AccountId, verdict: Verdict) {
   require @directory.has(id)
-  spec is_impartial = verdict.reviewer != (old @directory).accounts[id].holder
+  spec is_impartial = verdict.reviewer != (old @directory).account(id).holder
   spec is_safe = if verdict.choice is :remove(successor) {
     old @removal_refusal(id, successor) is none
   } else {
@@ -157,7 +161,7 @@ pub fn Review.decide(edit self, id: AccountId, verdict: Verdict) {
   }
 
   @check_turn(id, verdict.reviewer)
-  if verdict.reviewer == @directory.accounts[id].holder { fail Refusal.own_access }
+  if verdict.reviewer == @directory.account(id).holder { fail Refusal.own_access }
   if verdict.choice is :remove(successor) and @removal_refusal(id, successor) is some(refusal) {
     fail refusal
   }
@@ -181,7 +185,7 @@ pub fn Review.pass_on(edit self, id: AccountId, pass: Pass) {
 
 pub fn Review.may_receive(self, id: AccountId, person: PersonId) -> Bool {
   @directory.is_employed(person)
-    and person != @directory.accounts[id].holder
+    and person != @directory.account(id).holder
     and person != @reviewer(id)
 }
 
@@ -201,7 +205,7 @@ pub fn Review.withdraw(edit self, id: AccountId, actor: PersonId) {
   }
 
   // Nobody can save their own account by erasing its verdict.
-  claim if actor == @directory.accounts[id].holder { @entry(id).verdict == old @entry(id).verdict }
+  claim if actor == @directory.account(id).holder { @entry(id).verdict == old @entry(id).verdict }
 
   if @signed is not none { fail Refusal.signed_off }
   if @last_actor(id) != actor { fail Refusal.not_yours }

@@ -10,7 +10,7 @@ pub fn is_staff_admin(directory: Directory, account: Account, tool: Str) -> Bool
 
 // Whether this is an administrator's account, without which nobody on the staff would run its tool.
 pub fn is_last_admin(directory: Directory, entries: [Entry], id: AccountId) -> Bool {
-  account = directory.accounts[id]
+  account = directory.account(id)
   if not account.is_admin { return false }
   for at, other in directory.accounts {
     if at == Int(id) or entries[at].is_removed() { continue }

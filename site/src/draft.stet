@@ -1,0 +1,58 @@
+// What's been entered for the next review. It's saved, so that a reload doesn't lose a paste.
+import json { Json }
+import storage
+import time { Date }
+import ./reading/dates { DateOrder }
+import ./reading/lists { Lists, read_lists }
+import ./reading/sheets { Sheet }
+import ./rules/directory { Person }
+import ./rules/review { Review }
+import ./sample/sample
+import ./session
+
+// The lead is kept by her `lead_key`, so that editing the staff list can't make her someone else.
+data Draft { lists: Lists = Lists {}, exported: Date? = none, lead: Text = "" }
+Draft is Json
+
+live store = storage.slot("draft", Draft {})
+var opened_on = session.today()
+
+pub live pasted = @store.value.lists
+pub live exported = @store.value.exported else @opened_on
+pub live reading = read_lists(@pasted, @exported)
+
+pub live lead = @reading.directory.staff()
+  .first_where(id => lead_key(@reading.directory.person(id)) == @store.value.lead)
+
+// What has to be done before the review can start.
+pub live obstacle: Text? = if not @reading.problems.is_empty() {
+  "Mend the {@reading.problems.size.with_noun("problem", "problems")} above first."
+} else if @reading.directory.staff().is_empty() {
+  "Paste a staff list to begin."
+} else if @reading.directory.accounts.is_empty() {
+  "Paste the accounts to review."
+} else if @lead is none {
+  "Say who you are, so that your own accounts go to someone else."
+} else {
+  none
+}
+
+pub fn lead_key(person: Person) -> Text {
+  if person.email == "" { person.name } else { person.email }
+}
+
+pub fn set_text(sheet: Sheet, text: Str) { @store.change(draft => draft.lists.texts[sheet] = text) }
+pub fn set_date_order(order: DateOrder?) { @store.change(draft => draft.lists.date_order = order) }
+pub fn set_exported(date: Date) { @store.change(draft => draft.exported = date) }
+pub fn set_lead(key: Str) { @store.change(draft => draft.lead = key) }
+pub fn clear() { @store.set(Draft {}) }
+
+pub fn fill_with_sample() {
+  @store.set(Draft { lists: sample.all_lists(), exported: sample.exported, lead: sample.lead })
+}
+
+pub fn start_review() {
+  if @obstacle is none and @lead is some(lead) {
+    session.open(Review(@reading.directory, lead) catch _ { panic("the lead is one of the staff") })
+  }
+}

@@ -1,0 +1,95 @@
+// The first screen, where the lists are pasted.
+import icons { Icon }
+import widgets/dialog
+import ../draft
+import ../reading/dates { DateOrder }
+import ../reading/sheets { Sheet }
+import ./paste_box { PasteBox }
+
+fn may_discard_lists() -> Bool {
+  draft.pasted.is_blank()
+    or await dialog.confirm(
+      "Discard the lists that are pasted here?",
+      accept: "Discard",
+      is_destructive: true,
+    )
+}
+
+action try_sample() {
+  skip if running
+
+  if not await may_discard_lists() { return }
+  draft.fill_with_sample()
+  draft.start_review()
+}
+
+pub view Setup() {
+  <main class="setup">
+    <header class="hero">
+      <div class="stack">
+        <p class="eyebrow"><Icon name={icons.key_round}/>"Quarterly Access Review"</p>
+        <h1>"Who still needs what?"</h1>
+        <p class="lede">
+          "Paste four lists. Each account is compared with those of people in the same job, and the odd ones come first, with the reason why. Keep, remove or pass each on, then sign off."
+        </p>
+        <div class="row">
+          <button class.primary={draft.pasted.is_blank()} on.click={try_sample()}>
+            "Try it on a sample company"<Icon name={icons.arrow_right}/>
+          </button>
+        </div>
+        <small class="muted">"There's no server. What you paste stays in this browser."</small>
+      </div>
+    </header>
+    <div class="row">
+      <hgroup>
+        <h2>"Start your own review"</h2>
+        <p>"Copy each list from a spreadsheet with its headings, or drop a CSV file on it."</p>
+      </hgroup>
+      if not draft.pasted.is_blank() {
+        <button class="ghost end" on.click={if await may_discard_lists() { draft.clear() }}>
+          "Clear the lists"
+        </button>
+      }
+    </div>
+    <div class="boxes">
+      for sheet in Sheet.all { <PasteBox sheet={sheet}/> }
+    </div>
+    <StartForm/>
+  </main>
+}
+
+view StartForm() {
+  live directory = draft.reading.directory
+  live lead_key = draft.lead.map(id => draft.lead_key(@directory.person(id))) else ""
+  live staff = @directory.staff().sorted_by(id => @directory.person(id).name)
+
+  <form class="start" on.submit={draft.start_review()}>
+    <label>
+      "You are"
+      <select value={@lead_key} on.change={draft.set_lead(value)}>
+        <option value="">"Choose your name"</option>
+        for id in @staff key id {
+          <option value={draft.lead_key(@directory.person(id))}>{@directory.name(id)}</option>
+        }
+      </select>
+    </label>
+    <label>
+      "Lists exported on"
+      <input type="date" required value={draft.exported} on.change={draft.set_exported(value)}/>
+    </label>
+    <label>
+      "Order of dates"
+      <select value={draft.pasted.date_order} on.change={draft.set_date_order(value)}>
+        <option value="">"Ask me if it's unclear"</option>
+        for order in DateOrder.all { <option value={order.name}>{order.label}</option> }
+      </select>
+    </label>
+    <button class="primary" disabled={draft.obstacle is not none}>"Start the review"</button>
+    <p class="muted" role="status">
+      {
+        draft.obstacle
+          else "{@directory.accounts.size.with_noun("account is", "accounts are")} ready to review."
+      }
+    </p>
+  </form>
+}
