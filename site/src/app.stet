@@ -1,14 +1,9 @@
-import widgets/dialog
-import widgets/toasts
-import ./session
-import ./views/setup { Setup }
+import calls { CallError }
+import ./views/frame { Frame }
+import ./views/queue_screen
 
-view Page() {
-  if session.current is some(review) {
-    <h1>"{review.entries.size} accounts to review"</h1>
-  } else {
-    <Setup/>
-  }
-  <dialog.ConfirmDialog/>
-  <toasts.ToastList/>
+view NotFound(error: CallError) at else in Frame {
+  <main class="flow">
+    <div class="empty"><h1>{error.message}</h1><a href="/">"Back to the queue"</a></div>
+  </main>
 }

@@ -1,9 +1,14 @@
-// The review that's under way, which is saved in the browser.
+// The review that's under way, which is saved in the browser, and what the reviewer does to it.
 import json { Json }
 import locale
 import storage
 import time { Date }
-import ./rules/review { Review }
+import widgets/toasts
+import ./rules/directory { AccountId, PersonId }
+import ./rules/entry { Choice, Verdict }
+import ./rules/findings { Finding }
+import ./rules/queue { assess, queue_for }
+import ./rules/review { Refusal, Review }
 
 data Saved { review: Review? = none }
 Saved is Json
@@ -11,7 +16,43 @@ Saved is Json
 live store = storage.slot("review", Saved {})
 
 pub live current = @store.value.review
+pub live reviewer: PersonId? = @current?.lead
+
+// This has a value of its own so that a verdict doesn't have every account assessed again.
+live facts = @current?.directory
+pub live assessments = @facts.map(assess) else []
+
+pub live waiting = if @current is some(review) and @reviewer is some(reviewer) {
+  queue_for(review, @assessments, reviewer)
+} else {
+  []
+}
+
+pub fn findings_of(id: AccountId) -> List<Finding> { @assessments[Int(id)].findings }
 
 pub fn today() -> Date { locale.local_date(Clock.now()) else time.date(Clock.now()) }
 
 pub fn open(review: Review) { @store.set(Saved { review }) }
+
+// Changes the newest saved review, as the present reviewer. If the rules refuse, this says why and
+// returns false.
+fn attempt(change: pure fn(edit Review, PersonId, Date) fails Refusal) -> Bool {
+  (actor, date) = (@reviewer else return false, today())
+  @store.change(saved => if edit saved.review is some(review) {
+    change(edit review, actor, date)
+  }) catch refusal {
+    toasts.show(refusal.message, kind: :warning)
+    return false
+  }
+
+  true
+}
+
+pub fn decide(id: AccountId, choice: Choice, note: Str) {
+  _ = attempt((review, actor, date) => review.decide(id, Verdict {
+    choice,
+    reviewer: actor,
+    date,
+    note: note.trim(),
+  }))
+}

@@ -1,0 +1,15 @@
+// Steps that the page tests share.
+import test_tabs { BrowserTab, css, open_tab }
+
+pub fn open_sample() -> BrowserTab {
+  tab = open_tab("/")
+  tab.click("Try it on a sample company")
+  tab
+}
+
+// Opens an account that's in the queue, given as "Priya Nair · Gusto".
+pub fn pick(tab: BrowserTab, account: Str) { tab.click(css(".queue-row span", text: account)) }
+
+pub fn question(tab: BrowserTab) -> Text { tab.texts(css(".account-card h1")).join("") }
+
+pub fn progress(tab: BrowserTab) -> Text { tab.texts(css(".progress small")).join("") }

@@ -1,0 +1,44 @@
+.account-card {
+  --inset: clamp(1rem, 3vw, 1.75rem);
+  display: grid;
+  grid-template-columns: minmax(0, 1fr);
+  gap: 1.25rem;
+  padding: var(--inset) var(--inset) 0;
+  border: 1px solid var(--border);
+  border-radius: 14px;
+  background: var(--card);
+  box-shadow: 0 12px 32px -20px rgb(60 45 20 / 0.35);
+  overflow-wrap: anywhere;
+}
+
+header { display: flex; gap: 1rem; align-items: center }
+header p { margin: 0.35rem 0 0 }
+h1 { margin: 0; font-size: clamp(1.3rem, 2.6vw, 1.9rem) }
+em { color: var(--primary-text); font-style: normal }
+.portrait { flex: none; width: 3.5rem; height: 3.5rem; font-size: 1.2rem }
+
+.reasons {
+  display: grid;
+  grid-template-columns: max-content 1fr;
+  gap: 0.4rem 1.25rem;
+  margin: 0;
+  padding: 0.9rem 1.1rem;
+  border-radius: var(--radius);
+  background: var(--odd-wash);
+}
+
+dt { color: var(--odd); font-weight: 600 }
+dd { margin: 0 }
+.calm { background: var(--muted) }
+.calm dt { color: var(--keep) }
+
+footer {
+  margin: 0 calc(-1 * var(--inset));
+  padding: 1rem var(--inset);
+  border-top: 1px solid var(--border);
+}
+
+@media (max-width: 36rem) {
+  .reasons { grid-template-columns: 1fr; gap: 0 }
+  dd + dt { margin-top: 0.5rem }
+}

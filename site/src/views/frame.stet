@@ -1,0 +1,32 @@
+// What surrounds every screen. Until there's a review, it shows the setup in their place.
+import icons { Icon }
+import router
+import widgets/dialog
+import widgets/toasts
+import ../session
+import ../wording
+import ./setup { Setup }
+
+pub view Frame(children: view()) {
+  if session.current is some(review) {
+    <div class="shell">
+      <header>
+        <a class="brand" href="/">
+          <Icon name={icons.key_round}/>"{wording.quarter(review.directory)} review"
+        </a>
+        <nav>
+          <a href="/" aria-current={current_page("")}><Icon name={icons.inbox}/>"Queue"</a>
+        </nav>
+      </header>
+      children()
+    </div>
+  } else {
+    <Setup/>
+  }
+  <dialog.ConfirmDialog/>
+  <toasts.ToastList/>
+}
+
+fn current_page(segment: Str) -> Literal? {
+  if (router.segments().first() else "") == segment { "page" } else { none }
+}

@@ -1,0 +1,18 @@
+// How far the whole review has got.
+import ../rules/outcome { accounts_with }
+import ../rules/review { Review }
+
+pub view Progress(review: Review) {
+  live kept = accounts_with(review, :keep).size
+  live removed = accounts_with(review, :remove).size
+  live unreviewed = accounts_with(review, :unreviewed).size
+
+  <div class="progress">
+    <div class="bar" aria-hidden="true">
+      <span class="kept" style.flex-grow={@kept}></span>
+      <span class="removed" style.flex-grow={@removed}></span>
+      <span style.flex-grow={@unreviewed}></span>
+    </div>
+    <small class="muted">"{@kept} kept · {@removed} to remove · {@unreviewed} unreviewed"</small>
+  </div>
+}

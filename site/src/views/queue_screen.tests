@@ -1,0 +1,59 @@
+import test_tabs { css, open_tab }
+import ../steps { open_sample, pick, question }
+
+with test_tabs
+
+test "the sample's odd accounts come first" {
+  tab = open_sample()
+  expect tab.texts(css(".tiers h3")) == ["Out of place · 12", "Worth a look · 7", "Ordinary · 58"]
+  expect tab.texts(css(".queue-row"))[..13] == [
+    "Priya Nair · Gusto From an old job · Peers lack it · Idle 216 days",
+    "Elif Kaya · GitHub From an old job · Peers lack it · Idle 345 days",
+    "Victor Hale · Salesforce Has left",
+    "Kofi Mensah · Zendesk From an old job · Peers lack it",
+    "Victor Hale · Slack Has left",
+    "Victor Hale · DocuSign Has left",
+    "Priya Nair · Xero From an old job · Peers lack it",
+    "Noah Klein · AWS Peers lack it · Never used",
+    "deploy-bot · AWS Unknown holder",
+    "Maya Okafor · Stripe Peers lack it",
+    "Ingrid Berg · Figma Peers lack it",
+    "Leo Marchetti · Figma Peers lack it",
+    "Grace Liu · Salesforce Unusual admin",
+  ]
+}
+
+test "the card explains what's unusual" {
+  tab = open_sample()
+  expect question(tab) == "Does Priya Nair still need Gusto?"
+  expect tab.texts(css(".reasons dd")) == [
+    "It seems to survive from the Accountant job, which Priya Nair left on Apr 6, 2026.",
+    "None of the 4 other people in this job has Gusto.",
+    "Nobody has signed in to it for a quarter or more.",
+  ]
+
+  pick(tab, "Ingrid Berg · Figma")
+  expect tab.texts(css(".reasons dd")) == ["Only 1 of the 5 other people in this job has Figma."]
+  pick(tab, "Maya Okafor · Stripe")
+  expect tab.texts(css(".reasons dd")) == ["The one other person in this job doesn't have Stripe."]
+}
+
+test "a verdict moves the queue on, and shows after a reload and in another tab" {
+  tab = open_sample()
+  other = open_tab("/")
+  tab.type("Note", "Covers payroll")
+  tab.click("Keep")
+  expect question(tab) == "Does Elif Kaya still need GitHub?" and tab.value("Note") == ""
+  other.click("Remove")
+  tab.click("Remove")
+
+  tab.reload()
+  expect steps.progress(tab) == "1 kept · 2 to remove · 74 unreviewed"
+  expect other.is_visible("74 waiting for you")
+}
+
+test "a double click doesn't decide the next account too" {
+  tab = open_sample()
+  tab.double_click("Keep")
+  expect steps.progress(tab) == "1 kept · 0 to remove · 76 unreviewed"
+}

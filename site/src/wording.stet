@@ -1,0 +1,62 @@
+// The words for findings, which the screens and the downloads share.
+import locale
+import ./rules/directory { AccountId, Directory, Person, SignIn }
+import ./rules/findings { Finding }
+import ./rules/peers { Share }
+
+pub fn quarter(directory: Directory) -> Text {
+  "Q{(directory.as_of.month + 2) / 3} {directory.as_of.year}"
+}
+
+pub fn count_accounts(count: Int) -> Text { count.with_noun("account", "accounts") }
+
+pub fn job_of(person: Person) -> Text {
+  if person.standing == :unlisted { return "Not on the staff list" }
+  job = if person.job == "" { "No job given" } else { person.job }
+  if person.standing == :left { "{job} (left)" } else { job }
+}
+
+pub fn headline(finding: Finding) -> Text {
+  match finding {
+    :holder_left => "Has left"
+    :holder_unlisted => "Unknown holder"
+    :leftover(_) => "From an old job"
+    :rare(_) => "Peers lack it"
+    :rare_admin(_) => "Unusual admin"
+    :dormant(days) => "Idle {days} days"
+    :unused => "Never used"
+    :no_sign_in_date => "No sign-in date"
+    :no_peers => "No peers"
+  }
+}
+
+pub fn headlines(findings: [Finding]) -> Text { findings.map(headline).join(" · ") }
+
+pub fn explain(directory: Directory, id: AccountId, finding: Finding) -> Text {
+  (name, tool) = (directory.holder(id).name, directory.account(id).tool)
+  match finding {
+    :holder_left => "{name} no longer works here, but this account is still open."
+    :holder_unlisted =>
+      "Nobody on the staff list goes by {name}. It may be a robot, a guest or a leaver."
+    :leftover(change) => "It seems to survive from the {change.old_job} job, which {name} left on {locale.date(change.date)}."
+    :rare(share) => "{peers_who(share, "has", "have")} {tool}."
+    :rare_admin(share) => "{peers_who(share, "administers", "administer")} {tool}."
+    :dormant(_) => "Nobody has signed in to it for a quarter or more."
+    :unused => "Nobody has ever signed in to it."
+    :no_sign_in_date => "{tool} has sign-in dates for other accounts, but none for this one."
+    :no_peers => "Nobody else has this job, so there's no one to compare with."
+  }
+}
+
+fn peers_who(share: Share, singular: Str, plural: Str) -> Text {
+  others = "of the {share.total} other people in this job"
+  match share.count {
+    0 if share.total == 1 => "The one other person in this job doesn't {plural}"
+    0 => "None {others} {singular}"
+    1 => "Only 1 {others} {singular}"
+    else => "Only {share.count} {others} {plural}"
+  }
+}
+
+expect peers_who(Share { count: 2, total: 7 }, "has", "have")
+  == "Only 2 of the 7 other people in this job have"
