@@ -4,6 +4,7 @@
 
 :root {
   --radius: 8px;
+  --font-size: 0.94rem;
   --font-heading: "Iowan Old Style", "Palatino Linotype", Charter, Georgia, serif;
   --paper: light-dark(#f7f4ed, #151412);
 

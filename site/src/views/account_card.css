@@ -1,8 +1,9 @@
 .account-card {
   --inset: clamp(1rem, 3vw, 1.75rem);
-  display: grid;
-  grid-template-columns: minmax(0, 1fr);
-  gap: 1.25rem;
+  display: flex;
+  flex-direction: column;
+  gap: 1.5rem;
+  min-width: 0;
   padding: var(--inset) var(--inset) 0;
   border: 1px solid var(--border);
   border-radius: 14px;
@@ -27,15 +28,19 @@ em { color: var(--primary-text); font-style: normal }
   background: var(--odd-wash);
 }
 
-dt { color: var(--odd); font-weight: 600 }
+dt { color: var(--odd); font-size: inherit; font-weight: 600 }
 dd { margin: 0 }
 .calm { background: var(--muted) }
 .calm dt { color: var(--keep) }
 
 footer {
-  margin: 0 calc(-1 * var(--inset));
+  position: sticky;
+  bottom: var(--below-card, 0);
+  margin: auto calc(-1 * var(--inset)) 0;
   padding: 1rem var(--inset);
   border-top: 1px solid var(--border);
+  border-radius: 0 0 14px 14px;
+  background: var(--card);
 }
 
 @media (max-width: 36rem) {

@@ -7,6 +7,8 @@ import ../rules/review { Review }
 import ../session
 import ../wording
 import ./decision { Decision }
+import ./lineup { Lineups }
+import ./timeline { Timeline }
 
 pub view AccountCard(review: Review, id: AccountId) {
   (account, holder) = (review.directory.account(id), review.directory.holder(id))
@@ -29,6 +31,8 @@ pub view AccountCard(review: Review, id: AccountId) {
       </div>
     </header>
     <Reasons directory={review.directory} id={id} findings={session.findings_of(id)}/>
+    <Lineups directory={review.directory} id={id} findings={session.findings_of(id)}/>
+    <Timeline directory={review.directory} id={id}/>
     <footer><Decision review={review} id={id}/></footer>
   </article>
 }

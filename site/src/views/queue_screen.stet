@@ -8,6 +8,9 @@ import ./account_card { AccountCard }
 import ./frame { Frame }
 import ./progress { Progress }
 
+// Only the head of each tier is listed.
+const max_rows = 20
+
 pub view QueueScreen() at "/" in Frame {
   var picked: AccountId? = none
 
@@ -37,13 +40,16 @@ pub view QueueScreen() at "/" in Frame {
           if members.is_empty() { continue }
           <section>
             <h3 class="eyebrow">"{tier.label} · {members.size}"</h3>
-            for it in members row_height 56 {
+            for it in members[..min(members.size, max_rows)] {
               <QueueRow
                 directory={review.directory}
                 assessment={it}
                 aria-current={it.id == @shown?.id}
                 on.click={@picked = it.id}
               />
+            }
+            if members.size > max_rows {
+              <p class="rest muted">"And {members.size - max_rows} more."</p>
             }
           </section>
         }

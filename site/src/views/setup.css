@@ -5,7 +5,7 @@
   grid-template-columns: repeat(auto-fit, minmax(min(24rem, 100%), 1fr));
   gap: 2rem 4rem;
   align-items: center;
-  padding: 2.5rem 0;
+  padding: 1.5rem 0 2rem;
 }
 
 h1 { font-size: clamp(2.2rem, 5vw, 3.3rem); line-height: 1.05 }
@@ -20,5 +20,6 @@ h1 { font-size: clamp(2.2rem, 5vw, 3.3rem); line-height: 1.05 }
   max-width: none;
 }
 
-.start button { width: 100% }
+.start button { align-self: end; width: 100% }
+.hero button { min-height: 2.75rem; padding-inline: 1.1rem; font-size: 1rem }
 .start p { grid-column: 1 / -1; margin: 0; text-align: end }

@@ -5,6 +5,7 @@ import ../draft
 import ../reading/dates { DateOrder }
 import ../reading/sheets { Sheet }
 import ./paste_box { PasteBox }
+import ./preview { Preview }
 
 fn may_discard_lists() -> Bool {
   draft.pasted.is_blank()
@@ -39,6 +40,7 @@ pub view Setup() {
         </div>
         <small class="muted">"There's no server. What you paste stays in this browser."</small>
       </div>
+      <Preview/>
     </header>
     <div class="row">
       <hgroup>
