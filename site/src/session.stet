@@ -5,21 +5,24 @@ import storage
 import time { Date }
 import widgets/toasts
 import ./rules/directory { AccountId, PersonId }
-import ./rules/entry { Choice, Verdict }
+import ./rules/entry { Choice, Pass, Verdict }
 import ./rules/findings { Finding }
 import ./rules/queue { assess, queue_for }
 import ./rules/review { Refusal, Review }
 
-data Saved { review: Review? = none }
+data Saved { review: Review? = none, reviewer: PersonId? = none }
 Saved is Json
 
 live store = storage.slot("review", Saved {})
 
 pub live current = @store.value.review
-pub live reviewer: PersonId? = @current?.lead
+pub live reviewers = @current?.reviewers() else []
+
+pub live reviewer =
+  @reviewers.first_where(person => person == @store.value.reviewer) else @reviewers.first()
 
 // This has a value of its own so that a verdict doesn't have every account assessed again.
-live facts = @current?.directory
+pub live facts = @current?.directory
 pub live assessments = @facts.map(assess) else []
 
 pub live waiting = if @current is some(review) and @reviewer is some(reviewer) {
@@ -33,6 +36,8 @@ pub fn findings_of(id: AccountId) -> List<Finding> { @assessments[Int(id)].findi
 pub fn today() -> Date { locale.local_date(Clock.now()) else time.date(Clock.now()) }
 
 pub fn open(review: Review) { @store.set(Saved { review }) }
+
+pub fn switch_to(person: PersonId) { @store.change(saved => saved.reviewer = person) }
 
 // Changes the newest saved review, as the present reviewer. If the rules refuse, this says why and
 // returns false.
@@ -48,11 +53,15 @@ fn attempt(change: pure fn(edit Review, PersonId, Date) fails Refusal) -> Bool {
   true
 }
 
-pub fn decide(id: AccountId, choice: Choice, note: Str) {
-  _ = attempt((review, actor, date) => review.decide(id, Verdict {
+pub fn decide(id: AccountId, choice: Choice, note: Str) -> Bool {
+  attempt((review, actor, date) => review.decide(id, Verdict {
     choice,
     reviewer: actor,
     date,
-    note: note.trim(),
+    note,
   }))
+}
+
+pub fn pass_on(id: AccountId, recipient: PersonId, note: Str) -> Bool {
+  attempt((review, sender, date) => review.pass_on(id, Pass { sender, recipient, date, note }))
 }

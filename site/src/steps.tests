@@ -13,3 +13,15 @@ pub fn pick(tab: BrowserTab, account: Str) { tab.click(css(".queue-row span", te
 pub fn question(tab: BrowserTab) -> Text { tab.texts(css(".account-card h1")).join("") }
 
 pub fn progress(tab: BrowserTab) -> Text { tab.texts(css(".progress small")).join("") }
+
+pub fn choose(tab: BrowserTab, colleague: Str) { tab.click(css(".candidate b", text: colleague)) }
+
+pub fn pass_to(tab: BrowserTab, colleague: Str) {
+  tab.click("Pass on")
+  choose(tab, colleague)
+}
+
+pub fn review_as(tab: BrowserTab, name: Str) {
+  tab.click(css("#review-menu"))
+  tab.click(css("[role=menuitemradio] span", text: "Review as {name}"))
+}

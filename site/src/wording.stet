@@ -1,6 +1,7 @@
 // The words for findings, which the screens and the downloads share.
 import locale
 import ./rules/directory { AccountId, Directory, Person, SignIn }
+import ./rules/entry { Pass }
 import ./rules/findings { Finding }
 import ./rules/peers { Share }
 
@@ -60,3 +61,14 @@ fn peers_who(share: Share, singular: Str, plural: Str) -> Text {
 
 expect peers_who(Share { count: 2, total: 7 }, "has", "have")
   == "Only 2 of the 7 other people in this job have"
+
+pub fn describe_pass(directory: Directory, pass: Pass) -> Text {
+  with_note(
+    "{directory.name(pass.sender)} passed this to {directory.name(pass.recipient)}.",
+    pass.note,
+  )
+}
+
+pub fn with_note(text: Str, note: Str) -> Text {
+  if note == "" { text } else { "{text} “{note}”" }
+}

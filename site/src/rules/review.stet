@@ -99,6 +99,12 @@ pub fn Review.reviewer(self, id: AccountId) -> PersonId {
   @entry(id).passes.last()?.recipient else @lead
 }
 
+// Returns the lead, and then everyone who has been passed an account.
+pub fn Review.reviewers(self) -> List<PersonId> {
+  recipients = @entries.flat_map(entry => entry.passes.map(pass => pass.recipient))
+  Set.of([@lead] + recipients).keys()
+}
+
 // Whether `actor` may deal with the account now, by a verdict or a pass.
 spec fn Review.awaits(self, id: AccountId, actor: PersonId) -> Bool {
   @signed is none and @entry(id).verdict is none and @reviewer(id) == actor

@@ -4,3 +4,4 @@
 .keep { border-color: var(--keep); background: var(--keep); color: var(--card) }
 .remove { border-color: var(--remove); background: var(--remove); color: var(--card) }
 :is(.keep, .remove):enabled:hover { filter: brightness(1.1) }
+.decision > p { display: flex; flex-basis: 100%; gap: 0.5rem; align-items: center; margin: 0; color: var(--muted-foreground) }

@@ -1,20 +1,72 @@
 // The reviewer's answer for one account.
 import icons { Icon }
+import ../answering
 import ../rules/directory { AccountId }
 import ../rules/review { Review }
 import ../session
+import ../wording
+import ./person_dialog { PersonDialog }
 
 pub view Decision(review: Review, id: AccountId) {
-  var note = ""
-  live is_own = review.directory.account(id).holder == session.reviewer
+  account = review.directory.account(id)
+  is_own = account.holder == session.reviewer
 
   <div class="decision">
-    <input aria-label="Note" placeholder="Add a note for the record" value={edit @note}/>
-    <button class="keep" disabled={@is_own} on.click={session.decide(id, :keep, @note)}>
+    for at, pass in review.entry(id).passes key at {
+      <p><Icon name={icons.forward}/>{wording.describe_pass(review.directory, pass)}</p>
+    }
+    if is_own {
+      <p><Icon name={icons.lock}/>"This account is yours, so someone else has to judge it."</p>
+    } else if review.needs_successor(id) {
+      <p>
+        <Icon name={icons.shield_alert}/>
+        "No other administrator of {account.tool} is staying, so removing this needs a successor."
+      </p>
+    }
+    <input
+      aria-label="Note"
+      placeholder="Add a note for the record"
+      value={answering.note_for(id)}
+      on.input={answering.set_note(id, value)}
+    />
+    <button class="keep" disabled={is_own} on.click={answering.decide(id, :keep)}>
       <Icon name={icons.check}/>"Keep"
     </button>
-    <button class="remove" disabled={@is_own} on.click={session.decide(id, :remove(none), @note)}>
+    <button class="remove" disabled={is_own} on.click={answering.remove(id)}>
       <Icon name={icons.x}/>"Remove"
     </button>
+    <button on.click={answering.ask_for_recipient(id)}>
+      <Icon name={icons.forward}/>"Pass on"
+    </button>
   </div>
+  if answering.asking == :successor(id) { <SuccessorDialog review={review} id={id}/> }
+  if answering.asking == :recipient(id) { <RecipientDialog review={review} id={id}/> }
+}
+
+view SuccessorDialog(review: Review, id: AccountId) {
+  tool = review.directory.account(id).tool
+
+  <PersonDialog
+    heading="Who takes over {tool}?"
+    directory={review.directory}
+    tool={tool}
+    candidates={review.directory.staff().filter(person => review.may_succeed(id, person))}
+    on.pick={answering.decide(id, :remove(value))}
+    on.close={answering.stop_asking()}
+  >
+    "Choose a successor for {review.directory.holder(id).name}. It can't be you, or anyone who's losing {tool}."
+  </PersonDialog>
+}
+
+view RecipientDialog(review: Review, id: AccountId) {
+  <PersonDialog
+    heading="Who should review this?"
+    directory={review.directory}
+    tool={review.directory.account(id).tool}
+    candidates={review.directory.staff().filter(person => review.may_receive(id, person))}
+    on.pick={answering.pass_on(id, value)}
+    on.close={answering.stop_asking()}
+  >
+    "It goes to their queue, and is unreviewed until they answer. It can't go to its holder."
+  </PersonDialog>
 }

@@ -5,6 +5,7 @@ import widgets/dialog
 import widgets/toasts
 import ../session
 import ../wording
+import ./review_menu { ReviewMenu }
 import ./setup { Setup }
 
 pub view Frame(children: view()) {
@@ -17,6 +18,7 @@ pub view Frame(children: view()) {
         <nav>
           <a href="/" aria-current={current_page("")}><Icon name={icons.inbox}/>"Queue"</a>
         </nav>
+        <div class="row"><ReviewMenu review={review}/></div>
       </header>
       children()
     </div>

@@ -1,0 +1,3 @@
+.candidate { display: grid; grid-template-columns: auto 1fr auto; gap: 0.6rem; align-items: center; width: 100% }
+b { font-weight: 500 }
+.stack :global([role=listbox]) { max-height: 17rem; overflow-y: auto }
