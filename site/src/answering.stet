@@ -1,7 +1,9 @@
-// The answer that a reviewer is in the middle of giving.
+// The reviewer's place in the queue, the answer that she's giving, and those that she can undo.
 import ./rules/directory { AccountId, PersonId }
-import ./rules/entry { Choice }
+import ./rules/entry { Choice, Entry }
+import ./rules/review { Review }
 import ./session
+import ./wording
 
 // An answer that's waiting for a name.
 pub type Asking = successor(AccountId) | recipient(AccountId)
@@ -10,6 +12,28 @@ pub var asking: Asking? = none
 
 // A half-written note stays with its account while the reviewer looks at another.
 var notes = Map<AccountId, Text>()
+
+var picked: AccountId? = none
+
+pub live shown = first_from_picked() else session.waiting.first()?.id
+
+// Once the picked account has been dealt with, the queue goes on from where that was.
+fn first_from_picked() -> AccountId? {
+  start = try session.assessments.get(Int(try @picked))
+  session.waiting.first_where(it => it.rank() >= start.rank())?.id
+}
+
+// An answer, with the entries as it left them. Undo withdraws it through the rules, and doesn't
+// restore an old copy of the review, which could erase another reviewer's verdict.
+pub data Step { summary: Text, entries: Map<AccountId, Entry> }
+
+fn Step.untouched_accounts(self) -> List<AccountId> {
+  review = session.current else return []
+  @entries.filter((id, entry) => review.entries.get(Int(id)) == entry).keys()
+}
+
+var history = List<Step>()
+pub live last_step = @history.last_where(step => not step.untouched_accounts().is_empty())
 
 task drop_stale_question {
   restart on session.current, session.reviewer
@@ -21,6 +45,15 @@ task start_afresh {
   restart on session.facts, session.reviewer
 
   @notes.clear()
+  @history.clear()
+  @picked = none
+}
+
+pub fn pick(id: AccountId) { @picked = id }
+
+pub fn move_by(places: Int) {
+  at = session.waiting.find_where(it => it.id == @shown) else return
+  @picked = session.waiting[(at + places).floor_mod(session.waiting.size)].id
 }
 
 pub fn note_for(id: AccountId) -> Text { @notes.get(id) else "" }
@@ -38,11 +71,36 @@ pub fn ask_for_recipient(id: AccountId) { @asking = :recipient(id) }
 pub fn stop_asking() { @asking = none }
 
 pub fn decide(id: AccountId, choice: Choice) {
-  if session.decide(id, choice, note_for(id).trim()) { finish(id) }
+  if not session.decide(id, choice, note_for(id).trim()) { return }
+  finish(
+    [id],
+    if choice == :keep { "Kept {title(id)}." } else { "Listed {title(id)} for removal." },
+  )
 }
 
 pub fn pass_on(id: AccountId, recipient: PersonId) {
-  if session.pass_on(id, recipient, note_for(id).trim()) { finish(id) }
+  if session.pass_on(id, recipient, note_for(id).trim()) { finish([id], "Passed on {title(id)}.") }
 }
 
-fn finish(id: AccountId) { @notes.swap_remove(id) }
+pub fn keep_all(accounts: List<AccountId>) {
+  if session.keep_all(accounts) {
+    finish(accounts, "Kept {wording.count_accounts(accounts.size)}.")
+  }
+}
+
+fn title(id: AccountId) -> Text { wording.account_title(open_review().directory, id) }
+
+fn open_review() -> Review {
+  session.current else panic("answers are only given in a review")
+}
+
+fn finish(accounts: [AccountId], summary: Str) {
+  review = open_review()
+  @history.push(Step { summary, entries: Map.of(accounts, id => (id, review.entry(id))) })
+  for id in accounts { @notes.swap_remove(id) }
+}
+
+pub fn undo() {
+  accounts = (@last_step else return).untouched_accounts()
+  if session.withdraw(accounts) { @picked = accounts.first() }
+}

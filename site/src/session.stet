@@ -65,3 +65,15 @@ pub fn decide(id: AccountId, choice: Choice, note: Str) -> Bool {
 pub fn pass_on(id: AccountId, recipient: PersonId, note: Str) -> Bool {
   attempt((review, sender, date) => review.pass_on(id, Pass { sender, recipient, date, note }))
 }
+
+pub fn keep_all(accounts: [AccountId]) -> Bool {
+  attempt(
+    (review, actor, date) => for id in accounts {
+      review.decide(id, Verdict { choice: :keep, reviewer: actor, date, is_batch: true })
+    }
+  )
+}
+
+pub fn withdraw(accounts: [AccountId]) -> Bool {
+  attempt((review, actor, _) => for id in accounts { review.withdraw(id, actor) })
+}

@@ -72,3 +72,7 @@ pub fn describe_pass(directory: Directory, pass: Pass) -> Text {
 pub fn with_note(text: Str, note: Str) -> Text {
   if note == "" { text } else { "{text} “{note}”" }
 }
+
+pub fn account_title(directory: Directory, id: AccountId) -> Text {
+  "{directory.holder(id).name}'s {directory.account(id).tool}"
+}

@@ -3,7 +3,15 @@ import time { Date }
 import ./directory { PersonId }
 
 pub type Choice = keep | remove(successor: PersonId?)
-pub data Verdict { choice: Choice, reviewer: PersonId, date: Date, note: Text = "" }
+
+// `is_batch` lets the record tell an account that was looked at from one that was kept with many.
+pub data Verdict {
+  choice: Choice,
+  reviewer: PersonId,
+  date: Date,
+  note: Text = "",
+  is_batch: Bool = false,
+}
 
 // A pass moves an account to another reviewer's queue. It isn't a verdict.
 pub data Pass { sender: PersonId, recipient: PersonId, date: Date, note: Text = "" }

@@ -39,6 +39,9 @@ pub fn Assessment.tier(self) -> Tier {
   if @findings.is_empty() { :ordinary } else { :worth_a_look }
 }
 
+// The lower its rank, the sooner an account comes up.
+pub fn Assessment.rank(self) -> (Int, Int, Int) { (Int(@tier()), -@weight, Int(@id)) }
+
 // Returns an assessment of each account, in the directory's order.
 pub fn assess(directory: Directory) -> List<Assessment> {
   claim result.size == directory.accounts.size
@@ -61,7 +64,7 @@ pub fn oddest_first(assessments: [Assessment]) -> List<Assessment> {
     every earlier in 0..later { Int(result[earlier].tier()) <= Int(result[later].tier()) }
   }
 
-  assessments.sorted_by(it => (Int(it.tier()), -it.weight))
+  assessments.sorted_by(it => it.rank())
 }
 
 // Returns the accounts that are waiting for this reviewer.

@@ -45,5 +45,6 @@ footer {
 
 @media (max-width: 36rem) {
   .reasons { grid-template-columns: 1fr; gap: 0 }
+  .portrait { display: none }
   dd + dt { margin-top: 0.5rem }
 }

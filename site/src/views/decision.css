@@ -1,5 +1,5 @@
 .decision { display: flex; flex-wrap: wrap; gap: 0.6rem; align-items: center }
-.decision > input { flex: 100 1 14rem; width: auto; min-height: 2.75rem }
+.decision > input { flex: 100 1 17rem; width: auto; min-height: 2.75rem }
 .decision > button { flex: 1 1 auto; min-height: 2.75rem; font-weight: 600 }
 .keep { border-color: var(--keep); background: var(--keep); color: var(--card) }
 .remove { border-color: var(--remove); background: var(--remove); color: var(--card) }

@@ -28,6 +28,7 @@ pub view Decision(review: Review, id: AccountId) {
       placeholder="Add a note for the record"
       value={answering.note_for(id)}
       on.input={answering.set_note(id, value)}
+      on.keydown.enter={Window.focus("desk")}
     />
     <button class="keep" disabled={is_own} on.click={answering.decide(id, :keep)}>
       <Icon name={icons.check}/>"Keep"

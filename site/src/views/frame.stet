@@ -16,7 +16,9 @@ pub view Frame(children: view()) {
           <Icon name={icons.key_round}/>"{wording.quarter(review.directory)} review"
         </a>
         <nav>
-          <a href="/" aria-current={current_page("")}><Icon name={icons.inbox}/>"Queue"</a>
+          <a href="/" aria-current={current_page("")} on.click={Window.focus("desk")}>
+            <Icon name={icons.inbox}/>"Queue"
+          </a>
         </nav>
         <div class="row"><ReviewMenu review={review}/></div>
       </header>

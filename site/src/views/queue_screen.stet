@@ -1,73 +1,95 @@
 // The reviewer's queue, with one account open beside it.
 import icons { Icon }
-import ../rules/directory { AccountId, Directory }
-import ../rules/queue { Assessment, Tier }
+import widgets/shortcuts { Command, KeyCaps }
+import ../answering
 import ../session
-import ../wording
 import ./account_card { AccountCard }
 import ./frame { Frame }
 import ./progress { Progress }
+import ./queue_list { QueueList }
 
-// Only the head of each tier is listed.
-const max_rows = 20
+type Shortcut = keep | remove | pass_on | previous | next | undo
+
+const commands = [
+  Command { id: Shortcut.keep, label: "keep", keys: "k" },
+  Command { id: Shortcut.remove, label: "remove", keys: "r" },
+  Command { id: Shortcut.pass_on, label: "pass", keys: "p" },
+  Command { id: Shortcut.undo, label: "undo", keys: "u" },
+  Command { id: Shortcut.previous, label: "back", keys: "left" },
+  Command { id: Shortcut.next, label: "skip", keys: "right" },
+]
+
+fn run(shortcut: Shortcut) {
+  match shortcut {
+    :keep => answering.decide(answering.shown else return, :keep)
+    :remove => answering.remove(answering.shown else return)
+    :pass_on => answering.ask_for_recipient(answering.shown else return)
+    :previous => answering.move_by(-1)
+    :next => answering.move_by(1)
+    :undo => answering.undo()
+  }
+}
 
 pub view QueueScreen() at "/" in Frame {
-  var picked: AccountId? = none
+  var listener = shortcuts.Listener()
 
-  // Once the picked account has been dealt with, the queue goes back to its head.
-  live shown = session.waiting.first_where(it => it.id == @picked) else session.waiting.first()
+  // The keys aren't heard while the focus is in the top bar.
+  task take_focus {
+    restart on session.reviewer
+
+    Window.focus("desk")
+  }
+
+  fn press(key: KeyEvent) {
+    // A key that's held down would decide accounts that nobody had read.
+    if not key.repeat and @listener.press(key, commands) is some(shortcut) { run(shortcut) }
+  }
 
   review = session.current else return
 
   <title>"Queue · Quarterly Access Review"</title>
-  <main class="desk">
-    <div class="open-account">
-      if @shown is some(shown) {
-        <AccountCard review={review} id={shown.id} key={shown.id}/>
-      } else {
-        <div class="empty">
-          <Icon name={icons.circle_check_big}/>
-          <h1>"Your queue is empty"</h1>
-        </div>
-      }
+  <main class="desk" id="desk" tabindex="-1" on.keydown={press(event)}>
+    <div>
+      <div class="open-account" id="open-account">
+        if answering.shown is some(id) {
+          <AccountCard review={review} id={id} key={id}/>
+        } else {
+          <EmptyQueue/>
+        }
+      </div>
+      <UnderCard/>
     </div>
     <aside aria-label="Your queue">
       <h2>"{session.waiting.size} waiting for you"</h2>
       <Progress review={review}/>
-      <div class="tiers">
-        for tier in Tier.all {
-          members = session.waiting.filter(it => it.tier() == tier)
-          if members.is_empty() { continue }
-          <section>
-            <h3 class="eyebrow">"{tier.label} · {members.size}"</h3>
-            for it in members[..min(members.size, max_rows)] {
-              <QueueRow
-                directory={review.directory}
-                assessment={it}
-                aria-current={it.id == @shown?.id}
-                on.click={@picked = it.id}
-              />
-            }
-            if members.size > max_rows {
-              <p class="rest muted">"And {members.size - max_rows} more."</p>
-            }
-          </section>
+      <QueueList
+        review={review}
+        on.pick={
+          answering.pick(value)
+          Window.scroll_into_view("open-account")
         }
-      </div>
+      />
     </aside>
   </main>
 }
 
-view QueueRow(directory: Directory, assessment: Assessment, ...button) {
-  holder = directory.holder(assessment.id)
-  <button class="plain queue-row" ...>
-    <span><b>{holder.name}</b>" · {directory.account(assessment.id).tool}"</span>
-    <small class.odd={assessment.tier() == :out_of_place}>
-      if assessment.findings.is_empty() {
-        {wording.job_of(holder)}
-      } else {
-        {wording.headlines(assessment.findings)}
+view EmptyQueue() {
+  <div class="empty">
+    <Icon name={icons.circle_check_big}/>
+    <h1>"Your queue is empty"</h1>
+  </div>
+}
+
+view UnderCard() {
+  <div class="row under-card">
+    <span role="status" class="last-step">{answering.last_step?.summary else ""}</span>
+    if answering.last_step is not none {
+      <button class="link" on.click={answering.undo()}>"Undo"</button>
+    }
+    <span class="row keys muted end wide-only">
+      for command in commands key command.label {
+        <span><KeyCaps keys={command.keys}/>" {command.label}"</span>
       }
-    </small>
-  </button>
+    </span>
+  </div>
 }

@@ -1,0 +1,66 @@
+// The accounts that are waiting for the reviewer, tier by tier.
+import icons { Icon }
+import widgets/dialog
+import ../answering
+import ../rules/directory { AccountId, Directory }
+import ../rules/queue { Assessment, Tier, routine_accounts }
+import ../rules/review { Review }
+import ../session
+import ../wording
+
+// Only the head of each tier is listed.
+const max_rows = 20
+
+action keep_routine(accounts: List<AccountId>) {
+  skip if running
+
+  question = "Keep {accounts.size.with_noun("ordinary account", "ordinary accounts")}?"
+  detail = "This leaves out administrators' accounts and your own. The record will say that they were kept in a batch."
+  if await dialog.confirm(question, detail: detail, accept: "Keep them") {
+    answering.keep_all(accounts)
+  }
+}
+
+pub view QueueList(review: Review, on.pick: AccountId) {
+  live routine = routine_accounts(review, session.waiting)
+
+  <div class="tiers">
+    for tier in Tier.all {
+      members = session.waiting.filter(it => it.tier() == tier)
+      if members.is_empty() { continue }
+      <section>
+        <h3 class="eyebrow">"{tier.label} · {members.size}"</h3>
+        for it in members[..min(members.size, max_rows)] {
+          <QueueRow
+            directory={review.directory}
+            assessment={it}
+            aria-current={it.id == answering.shown}
+            on.click={on.pick(it.id)}
+          />
+        }
+        if members.size > max_rows {
+          <p class="rest muted">"And {members.size - max_rows} more."</p>
+        }
+      </section>
+    }
+  </div>
+  if not @routine.is_empty() {
+    <button class="batch" on.click={keep_routine(@routine)}>
+      <Icon name={icons.check_check}/>"Keep {@routine.size} ordinary"
+    </button>
+  }
+}
+
+view QueueRow(directory: Directory, assessment: Assessment, ...button) {
+  holder = directory.holder(assessment.id)
+  <button class="plain queue-row" ...>
+    <span><b>{holder.name}</b>" · {directory.account(assessment.id).tool}"</span>
+    <small class.odd={assessment.tier() == :out_of_place}>
+      if assessment.findings.is_empty() {
+        {wording.job_of(holder)}
+      } else {
+        {wording.headlines(assessment.findings)}
+      }
+    </small>
+  </button>
+}
