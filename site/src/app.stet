@@ -1,6 +1,7 @@
 import calls { CallError }
 import ./views/frame { Frame }
 import ./views/queue_screen
+import ./views/record_screen
 
 view NotFound(error: CallError) at else in Frame {
   <main class="flow">

@@ -25,3 +25,18 @@ pub fn review_as(tab: BrowserTab, name: Str) {
   tab.click(css("#review-menu"))
   tab.click(css("[role=menuitemradio] span", text: "Review as {name}"))
 }
+
+// Removes two accounts, passes on two and keeps one.
+pub fn open_busy_sample() -> BrowserTab {
+  tab = open_sample()
+  tab.type("Note", "Moved to sales")
+  tab.click("Remove")
+  choose(tab, "Ruth Abara")
+  tab.type("Note", "Still coding?")
+  pass_to(tab, "Tomás Rivera")
+  tab.click("Remove")
+  tab.click("Keep")
+  pick(tab, "Maya Okafor · Stripe")
+  pass_to(tab, "Ruth Abara")
+  tab
+}

@@ -4,8 +4,8 @@ import ./entry { Entry }
 import ./review { Review }
 
 pub table Outcome | label: Str {
-  unreviewed      | "Unreviewed"
   remove          | "Remove"
+  unreviewed      | "Unreviewed"
   keep            | "Keep"
 }
 

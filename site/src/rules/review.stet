@@ -106,7 +106,7 @@ pub fn Review.reviewers(self) -> List<PersonId> {
 }
 
 // Whether `actor` may deal with the account now, by a verdict or a pass.
-spec fn Review.awaits(self, id: AccountId, actor: PersonId) -> Bool {
+pub fn Review.awaits(self, id: AccountId, actor: PersonId) -> Bool {
   @signed is none and @entry(id).verdict is none and @reviewer(id) == actor
 }
 

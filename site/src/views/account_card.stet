@@ -8,6 +8,7 @@ import ../session
 import ../wording
 import ./decision { Decision }
 import ./lineup { Lineups }
+import ./settled { Settled }
 import ./timeline { Timeline }
 
 pub view AccountCard(review: Review, id: AccountId) {
@@ -33,7 +34,13 @@ pub view AccountCard(review: Review, id: AccountId) {
     <Reasons directory={review.directory} id={id} findings={session.findings_of(id)}/>
     <Lineups directory={review.directory} id={id} findings={session.findings_of(id)}/>
     <Timeline directory={review.directory} id={id}/>
-    <footer><Decision review={review} id={id}/></footer>
+    <footer>
+      if session.reviewer is some(reviewer) and review.awaits(id, reviewer) {
+        <Decision review={review} id={id}/>
+      } else {
+        <Settled review={review} id={id}/>
+      }
+    </footer>
   </article>
 }
 

@@ -19,6 +19,9 @@ pub view Frame(children: view()) {
           <a href="/" aria-current={current_page("")} on.click={Window.focus("desk")}>
             <Icon name={icons.inbox}/>"Queue"
           </a>
+          <a href="/record" aria-current={current_page("record")}>
+            <Icon name={icons.signature}/>"Record"
+          </a>
         </nav>
         <div class="row"><ReviewMenu review={review}/></div>
       </header>

@@ -1,0 +1,30 @@
+// An account's card, opened from a table.
+import icons { Icon }
+import widgets/dialog { Dialog }
+import ../rules/directory { AccountId }
+import ../rules/review { Review }
+import ../session
+import ../wording
+import ./account_card { AccountCard }
+
+pub view AccountDialog(review: Review, edit opened: AccountId?) {
+  // Another tab may replace the review, and the id would then mean a different account.
+  task close_if_replaced {
+    restart on session.facts
+
+    @opened = none
+  }
+
+  if @opened is some(id) and review.directory.has(id) {
+    <Dialog
+      class="account-dialog"
+      aria-label={wording.account_title(review.directory, id)}
+      on.close={@opened = none}
+    >
+      <button class="ghost icon close" aria-label="Close" on.click={@opened = none}>
+        <Icon name={icons.x}/>
+      </button>
+      <AccountCard review={review} id={id}/>
+    </Dialog>
+  }
+}

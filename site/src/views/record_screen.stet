@@ -1,0 +1,63 @@
+// The record of what was checked, with a line for every account.
+import extra/data_table { DataTable, column }
+import ../reports/ledger { all_lines }
+import ../rules/directory { AccountId }
+import ../rules/outcome { Outcome, accounts_with, outcome_of }
+import ../rules/review { Review }
+import ../session
+import ./account_dialog { AccountDialog }
+import ./frame { Frame }
+import ./outcome_badge { OutcomeBadge }
+
+pub view RecordScreen() at "/record" in Frame {
+  review = session.current else return
+
+  <title>"Record · Quarterly Access Review"</title>
+  <main class="flow">
+    <header>
+      <hgroup>
+        <h1>"Record"</h1>
+        <p>"Every account has one verdict, or is listed as unreviewed."</p>
+      </hgroup>
+    </header>
+    <dl class="stats">
+      <div><dt>"Accounts"</dt><dd>"{review.entries.size}"</dd></div>
+      for outcome in Outcome.all {
+        <div><dt>{outcome.label}</dt><dd>"{accounts_with(review, outcome).size}"</dd></div>
+      }
+    </dl>
+    <RecordTable review={review}/>
+  </main>
+}
+
+view RecordTable(review: Review) {
+  var opened: AccountId? = none
+  live columns = [
+    column("person", "Person", also_shows: ["login"]),
+    column("tool", "Tool", filter: true),
+    column("outcome", "Verdict", filter: true),
+    column("findings", "What stood out", cell_class: "wrap"),
+    column("reviewer", "Judged by"),
+    column("date", "On", hidden: true),
+    column("notes", "Notes", cell_class: "wrap"),
+  ]
+  live lines = all_lines(review, session.assessments)
+  live table = data_table.table(@lines, line => "{line.id}", @columns)
+
+  <DataTable table={@table} label="Every account">
+    view cell(line, field) {
+      match field {
+        "person" => <button
+          class="link"
+          aria-label="{line.person}, {line.tool}"
+          on.click={@opened = line.id}
+        >
+          {line.person}
+        </button>
+        "outcome" => <OutcomeBadge outcome={outcome_of(review.entry(line.id))}/>
+        else => "{@table.cell_text(line, field)}"
+      }
+    }
+  </DataTable>
+  <AccountDialog review={review} opened={edit @opened}/>
+}
