@@ -1,7 +1,9 @@
 import calls { CallError }
 import ./views/frame { Frame }
+import ./views/handovers_screen
 import ./views/queue_screen
 import ./views/record_screen
+import ./views/removals_screen
 
 view NotFound(error: CallError) at else in Frame {
   <main class="flow">

@@ -40,3 +40,8 @@ pub fn open_busy_sample() -> BrowserTab {
   pass_to(tab, "Ruth Abara")
   tab
 }
+
+pub fn last_download(tab: BrowserTab) -> Text {
+  file = tab.downloads().last() else panic("nothing was downloaded")
+  file.text()
+}

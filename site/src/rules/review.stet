@@ -41,6 +41,7 @@ pub type Review {
     }
   }
   // A removed administrator has a successor, unless another on the staff stays or has one.
+  // allow(slow-guard): The inner loop runs only for a removed administrator, and those are few.
   claim every at, account in @directory.accounts {
     if account.is_admin and @entries[at].is_removed() and @entries[at].successor() is none {
       any other in 0..@entries.size {
@@ -50,6 +51,7 @@ pub type Review {
     }
   }
   // A successor is on the staff, was named by someone else, and isn't losing the tool.
+  // allow(slow-guard): The inner loop runs only where there's a successor, and those are few.
   claim every at, account in @directory.accounts {
     if @entries[at].successor() is some(successor) {
       @directory.is_employed(successor)

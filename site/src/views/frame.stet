@@ -3,6 +3,8 @@ import icons { Icon }
 import router
 import widgets/dialog
 import widgets/toasts
+import ../rules/outcome { accounts_with, handovers }
+import ../rules/review { Review }
 import ../session
 import ../wording
 import ./review_menu { ReviewMenu }
@@ -15,14 +17,7 @@ pub view Frame(children: view()) {
         <a class="brand" href="/">
           <Icon name={icons.key_round}/>"{wording.quarter(review.directory)} review"
         </a>
-        <nav>
-          <a href="/" aria-current={current_page("")} on.click={Window.focus("desk")}>
-            <Icon name={icons.inbox}/>"Queue"
-          </a>
-          <a href="/record" aria-current={current_page("record")}>
-            <Icon name={icons.signature}/>"Record"
-          </a>
-        </nav>
+        <Navigation review={review}/>
         <div class="row"><ReviewMenu review={review}/></div>
       </header>
       children()
@@ -34,6 +29,26 @@ pub view Frame(children: view()) {
   <toasts.ToastList/>
 }
 
-fn current_page(segment: Str) -> Literal? {
-  if (router.segments().first() else "") == segment { "page" } else { none }
+view Navigation(review: Review) {
+  <nav>
+    <NavLink href="/" segment="" on.click={Window.focus("desk")}>
+      <Icon name={icons.inbox}/>"Queue"
+    </NavLink>
+    <NavLink href="/removals" segment="removals" count={accounts_with(review, :remove).size}>
+      <Icon name={icons.user_minus}/>"Removals"
+    </NavLink>
+    <NavLink href="/handovers" segment="handovers" count={handovers(review).size}>
+      <Icon name={icons.send}/>"Handovers"
+    </NavLink>
+    <NavLink href="/record" segment="record"><Icon name={icons.signature}/>"Record"</NavLink>
+  </nav>
+}
+
+view NavLink(segment: Str, count: Int = 0, children: view(), ...a) {
+  <a aria-current={if (router.segments().first() else "") == segment { "page" }} ...>
+    children()
+    if count > 0 {
+      <span class="badge wide-only" aria-hidden="true">"{count}"</span>
+    }
+  </a>
 }

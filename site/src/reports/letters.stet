@@ -1,0 +1,39 @@
+// A handover as a message to its recipient.
+import ../rules/directory { AccountId, Directory }
+import ../rules/outcome { Handover }
+import ../rules/queue { Assessment }
+import ../rules/review { Review }
+import ../wording
+
+pub fn letter(review: Review, assessments: [Assessment], handover: Handover) -> Text {
+  directory = review.directory
+  var paragraphs: List<Text> = [
+    "Dear {directory.person(handover.recipient).name},",
+    "The {wording.quarter(directory)} access review needs your help.",
+  ]
+
+  for id in handover.to_take_over { paragraphs.push(ask_to_take_over(directory, id)) }
+  for id in handover.to_review { paragraphs.push(ask_to_review(review, assessments[Int(id)])) }
+  paragraphs.push("Thank you,\n{directory.person(review.lead).name}")
+  paragraphs.join("\n\n")
+}
+
+fn ask_to_take_over(directory: Directory, id: AccountId) -> Text {
+  "Please take over as administrator of {directory.account(id).tool} from {directory.holder(id).name}, whose account will be removed once you have."
+}
+
+fn ask_to_review(review: Review, assessment: Assessment) -> Text {
+  id = assessment.id
+  directory = review.directory
+  var lines: List<Text> = [
+    "Please say whether to keep or remove {wording.account_title(directory, id)} account ({directory.account(id).login}).",
+  ]
+  for finding in assessment.findings { lines.push("– {wording.explain(directory, id, finding)}") }
+  for pass in review.entry(id).passes {
+    if pass.note != "" {
+      lines.push("– {directory.name(pass.sender)} adds: “{pass.note}”")
+    }
+  }
+
+  lines.join("\n")
+}

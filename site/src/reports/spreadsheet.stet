@@ -1,0 +1,31 @@
+// Lines of the ledger as a CSV file.
+import csv
+import ./ledger { Line }
+
+// Without this, Excel garbles names that have accents.
+const byte_order_mark = "\u{feff}"
+
+pub fn spreadsheet(lines: [Line]) -> Text {
+  var sheet = csv.Writer.for_people(',')
+  sheet.write_row([
+    "Tool", "Login", "Person", "Job", "Role", "What stood out", "Verdict", "Judged by", "On",
+    "Notes",
+  ])
+  for line in lines {
+    date = line.date?.text() else ""
+    sheet.write_row([
+      line.tool,
+      line.login,
+      line.person,
+      line.job,
+      line.role,
+      line.findings,
+      line.outcome,
+      line.reviewer,
+      date,
+      line.notes,
+    ])
+  }
+
+  byte_order_mark + sheet.take_text()
+}
