@@ -29,6 +29,7 @@ pub data Step { summary: Text, entries: Map<AccountId, Entry> }
 
 fn Step.untouched_accounts(self) -> List<AccountId> {
   review = session.current else return []
+  if review.signed is not none { return [] }
   @entries.filter((id, entry) => review.entries.get(Int(id)) == entry).keys()
 }
 

@@ -77,3 +77,11 @@ pub fn keep_all(accounts: [AccountId]) -> Bool {
 pub fn withdraw(accounts: [AccountId]) -> Bool {
   attempt((review, actor, _) => for id in accounts { review.withdraw(id, actor) })
 }
+
+// `seen` is the review as it was described to the signer, which another tab may have changed since.
+pub fn sign_off(seen: Review) {
+  _ = attempt((review, actor, date) => {
+    if review != seen { fail Refusal.out_of_date }
+    review.sign_off(actor, date)
+  })
+}

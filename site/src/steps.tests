@@ -45,3 +45,9 @@ pub fn last_download(tab: BrowserTab) -> Text {
   file = tab.downloads().last() else panic("nothing was downloaded")
   file.text()
 }
+
+pub fn sign(tab: BrowserTab) {
+  tab.click("Record")
+  tab.click("Sign off")
+  tab.click("Sign it")
+}

@@ -73,9 +73,7 @@ pub fn queue_for(
   assessments: [Assessment],
   reviewer: PersonId,
 ) -> List<Assessment> {
-  claim every it in assessments {
-    result.has(it) == (review.entry(it.id).verdict is none and review.reviewer(it.id) == reviewer)
-  }
+  claim every it in assessments { result.has(it) == review.awaits(it.id, reviewer) }
 
   // Access that teammates lack, or that's left from an earlier job, never waits behind the rest.
   claim every later in 0..result.size {
@@ -84,11 +82,7 @@ pub fn queue_for(
     }
   }
 
-  oddest_first(
-    assessments.filter(
-      it => review.entry(it.id).verdict is none and review.reviewer(it.id) == reviewer
-    )
-  )
+  oddest_first(assessments.filter(it => review.awaits(it.id, reviewer)))
 }
 
 // Returns the accounts in a queue that may be kept all at once. An administrator's always gets a

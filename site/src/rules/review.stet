@@ -15,6 +15,7 @@ pub table Refusal | message: Str {
   needs_successor | "This is the tool's last administrator, so name a successor."
   unfit_successor | "That person can't take over this tool."
   holder_inherits | "This person is named to take over the tool. Withdraw that removal first."
+  out_of_date     | "The review has just changed. Read it again before you sign."
 }
 
 // Every account starts in the queue of the `lead`, who also signs the review off.

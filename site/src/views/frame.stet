@@ -31,7 +31,11 @@ pub view Frame(children: view()) {
 
 view Navigation(review: Review) {
   <nav>
-    <NavLink href="/" segment="" on.click={Window.focus("desk")}>
+    <NavLink
+      href="/"
+      segment=""
+      on.click={if router.segments().is_empty() { Window.focus("desk") }}
+    >
       <Icon name={icons.inbox}/>"Queue"
     </NavLink>
     <NavLink href="/removals" segment="removals" count={accounts_with(review, :remove).size}>

@@ -2,6 +2,8 @@
 import icons { Icon }
 import widgets/shortcuts { Command, KeyCaps }
 import ../answering
+import ../rules/outcome { accounts_with }
+import ../rules/review { Review }
 import ../session
 import ./account_card { AccountCard }
 import ./frame { Frame }
@@ -54,7 +56,7 @@ pub view QueueScreen() at "/" in Frame {
         if answering.shown is some(id) {
           <AccountCard review={review} id={id} key={id}/>
         } else {
-          <EmptyQueue/>
+          <EmptyQueue review={review}/>
         }
       </div>
       <UnderCard/>
@@ -73,10 +75,24 @@ pub view QueueScreen() at "/" in Frame {
   </main>
 }
 
-view EmptyQueue() {
+view EmptyQueue(review: Review) {
+  elsewhere = accounts_with(review, :unreviewed).size
+
   <div class="empty">
     <Icon name={icons.circle_check_big}/>
-    <h1>"Your queue is empty"</h1>
+    if review.signed is not none {
+      <h1>"This review is signed off"</h1>
+    } else {
+      <h1>"Your queue is empty"</h1>
+      if elsewhere == 0 {
+        <p>"Every account has a verdict, so the review is ready to sign."</p>
+      } else {
+        <p>
+          "{elsewhere.with_noun("account is", "accounts are")} with other reviewers. To answer, they choose their name in the top corner."
+        </p>
+      }
+    }
+    <a class="button primary" href="/record">"Go to the record"</a>
   </div>
 }
 

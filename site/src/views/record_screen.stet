@@ -1,6 +1,10 @@
 // The record of what was checked, with a line for every account.
+import icons { Icon }
 import extra/data_table { DataTable, column }
+import ../downloads { download }
 import ../reports/ledger { all_lines }
+import ../reports/record { record_document }
+import ../reports/spreadsheet { spreadsheet }
 import ../rules/directory { AccountId }
 import ../rules/outcome { Outcome, accounts_with, outcome_of }
 import ../rules/review { Review }
@@ -8,6 +12,7 @@ import ../session
 import ./account_dialog { AccountDialog }
 import ./frame { Frame }
 import ./outcome_badge { OutcomeBadge }
+import ./sign_off { SignOff }
 
 pub view RecordScreen() at "/record" in Frame {
   review = session.current else return
@@ -19,7 +24,28 @@ pub view RecordScreen() at "/record" in Frame {
         <h1>"Record"</h1>
         <p>"Every account has one verdict, or is listed as unreviewed."</p>
       </hgroup>
+      <div class="row">
+        <button
+          on.click={download(
+            review,
+            "record.html",
+            record_document(review, session.assessments).text(),
+          )}
+        >
+          <Icon name={icons.download}/>"Printable record"
+        </button>
+        <button
+          on.click={download(
+            review,
+            "record.csv",
+            spreadsheet(all_lines(review, session.assessments)),
+          )}
+        >
+          <Icon name={icons.download}/>"Spreadsheet"
+        </button>
+      </div>
     </header>
+    <SignOff review={review}/>
     <dl class="stats">
       <div><dt>"Accounts"</dt><dd>"{review.entries.size}"</dd></div>
       for outcome in Outcome.all {
