@@ -6,7 +6,7 @@
   --radius: 8px;
   --font-size: 0.94rem;
   --font-heading: "Iowan Old Style", "Palatino Linotype", Charter, Georgia, serif;
-  --paper: light-dark(#f7f4ed, #151412);
+  --background: light-dark(#f7f4ed, #151412);
 
   /* Orange always means that something is odd, green that it's kept, and red that it's removed. */
   --odd: light-dark(#b4500b, #f5a35c);
@@ -14,10 +14,6 @@
   --keep: light-dark(#1d7568, #5cc4b3);
   --remove: light-dark(#b3283a, #f4808d);
   --passed: light-dark(#5b55b8, #aaa5f5);
-}
-
-@media screen {
-  body { background: var(--paper) }
 }
 
 .eyebrow {

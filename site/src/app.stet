@@ -1,6 +1,7 @@
 import calls { CallError }
 import ./views/frame { Frame }
 import ./views/handovers_screen
+import ./views/map_screen
 import ./views/queue_screen
 import ./views/record_screen
 import ./views/removals_screen

@@ -12,10 +12,11 @@
   overflow-wrap: anywhere;
 }
 
-header { display: flex; gap: 1rem; align-items: center }
+header { display: flex; gap: 1rem; align-items: center; margin: 0 }
 header p { margin: 0.35rem 0 0 }
 h1 { margin: 0; font-size: clamp(1.3rem, 2.6vw, 1.9rem) }
 em { color: var(--primary-text); font-style: normal }
+.account-card > :global(.lineups) { margin: 0 }
 .portrait { flex: none; width: 3.5rem; height: 3.5rem; font-size: 1.2rem }
 
 .reasons {

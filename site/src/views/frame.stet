@@ -3,6 +3,7 @@ import icons { Icon }
 import router
 import widgets/dialog
 import widgets/toasts
+import widgets/tooltips
 import ../rules/outcome { accounts_with, handovers }
 import ../rules/review { Review }
 import ../session
@@ -27,6 +28,7 @@ pub view Frame(children: view()) {
   }
   <dialog.ConfirmDialog/>
   <toasts.ToastList/>
+  <tooltips.Tooltips/>
 }
 
 view Navigation(review: Review) {
@@ -38,6 +40,7 @@ view Navigation(review: Review) {
     >
       <Icon name={icons.inbox}/>"Queue"
     </NavLink>
+    <NavLink href="/map" segment="map"><Icon name={icons.layout_grid}/>"Map"</NavLink>
     <NavLink href="/removals" segment="removals" count={accounts_with(review, :remove).size}>
       <Icon name={icons.user_minus}/>"Removals"
     </NavLink>

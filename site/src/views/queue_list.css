@@ -1,7 +1,7 @@
 .tiers { overflow-y: auto }
 .batch { flex: none }
 .rest { padding: 0.5rem 0.75rem }
-h3 { position: sticky; top: 0; padding: 0.75rem 0.75rem 0.35rem; background: var(--paper) }
+h3 { position: sticky; top: 0; padding: 0.75rem 0.75rem 0.35rem; background: var(--background) }
 
 .queue-row {
   display: grid;
