@@ -53,6 +53,9 @@ pub fn fill_with_sample() {
 
 pub fn start_review() {
   if @obstacle is none and @lead is some(lead) {
-    session.open(Review(@reading.directory, lead) catch _ { panic("the lead is one of the staff") })
+    session.open(
+      Review(@reading.directory, lead) catch _ { panic("the lead is one of the staff") },
+      lead,
+    )
   }
 }

@@ -15,11 +15,11 @@ Saved is Json
 
 live store = storage.slot("review", Saved {})
 
+pub live is_unreadable = @store.is_unreadable
 pub live current = @store.value.review
 pub live reviewers = @current?.reviewers() else []
 
-pub live reviewer =
-  @reviewers.first_where(person => person == @store.value.reviewer) else @reviewers.first()
+pub live reviewer = @reviewers.first_where(person => person == @store.value.reviewer)
 
 // This has a value of its own so that a verdict doesn't have every account assessed again.
 pub live facts = @current?.directory
@@ -35,7 +35,8 @@ pub fn findings_of(id: AccountId) -> List<Finding> { @assessments[Int(id)].findi
 
 pub fn today() -> Date { locale.local_date(Clock.now()) else time.date(Clock.now()) }
 
-pub fn open(review: Review) { @store.set(Saved { review }) }
+pub fn open(review: Review, reviewer: PersonId?) { @store.set(Saved { review, reviewer }) }
+pub fn close() { @store.set(Saved {}) }
 
 pub fn switch_to(person: PersonId) { @store.change(saved => saved.reviewer = person) }
 

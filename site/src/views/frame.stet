@@ -10,9 +10,12 @@ import ../session
 import ../wording
 import ./review_menu { ReviewMenu }
 import ./setup { Setup }
+import ./who_are_you { WhoAreYou }
 
 pub view Frame(children: view()) {
-  if session.current is some(review) {
+  if session.current is some(review) and session.reviewer is none {
+    <WhoAreYou review={review}/>
+  } else if session.current is some(review) {
     <div class="shell">
       <header>
         <a class="brand" href="/">

@@ -1,7 +1,8 @@
-// The menu that says who's reviewing.
+// The menu for changing reviewer, and for saving or closing the review.
 import avatar { Avatar }
 import icons { Icon }
 import widgets/menus
+import ../review_file
 import ../rules/queue { queue_for }
 import ../rules/review { Review }
 import ../session
@@ -19,5 +20,12 @@ pub view ReviewMenu(review: Review) {
         <span class="badge">"{queue_for(review, session.assessments, person).size} waiting"</span>
       </menus.RadioItem>
     }
+    <hr/>
+    <menus.MenuItem on.click={review_file.save(review)}>
+      <Icon name={icons.save}/>"Save as a file"
+    </menus.MenuItem>
+    <menus.MenuItem on.click={review_file.close(review)}>
+      <Icon name={icons.log_out}/>"Close, and start another"
+    </menus.MenuItem>
   </menus.Menu>
 }

@@ -1,9 +1,12 @@
 // The first screen, where the lists are pasted.
 import icons { Icon }
+import uploads
 import widgets/dialog
 import ../draft
 import ../reading/dates { DateOrder }
 import ../reading/sheets { Sheet }
+import ../review_file
+import ../session
 import ./paste_box { PasteBox }
 import ./preview { Preview }
 
@@ -26,6 +29,11 @@ action try_sample() {
 
 pub view Setup() {
   <main class="setup">
+    if session.is_unreadable {
+      <p class="alert warning">
+        "The review that was kept in this browser is damaged, and can't be opened."
+      </p>
+    }
     <header class="hero">
       <div class="stack">
         <p class="eyebrow"><Icon name={icons.key_round}/>"Quarterly Access Review"</p>
@@ -37,6 +45,14 @@ pub view Setup() {
           <button class.primary={draft.pasted.is_blank()} on.click={try_sample()}>
             "Try it on a sample company"<Icon name={icons.arrow_right}/>
           </button>
+          <uploads.FileButton
+            class="ghost"
+            accept=".json"
+            multiple={false}
+            on.files={for file in value { review_file.open(file) }}
+          >
+            "Open a saved review"
+          </uploads.FileButton>
         </div>
         <small class="muted">"There's no server. What you paste stays in this browser."</small>
       </div>

@@ -1,0 +1,68 @@
+import test_tabs { BrowserTab, css, open_tab }
+import ./steps { last_download, open_busy_sample, progress, question, sign }
+
+with test_tabs
+
+fn from_menu(tab: BrowserTab, item: Str) {
+  tab.click(css("#review-menu"))
+  tab.click(item)
+}
+
+fn saved_sample() -> Text {
+  tab = open_busy_sample()
+  from_menu(tab, "Save as a file")
+  last_download(tab)
+}
+
+fn open_elsewhere(text: Str) -> BrowserTab {
+  tab = open_tab("/", browser: "elsewhere")
+  tab.add_file("review.json", "application/json", text.bytes)
+  tab.type(css("input[accept='.json']"), "review.json")
+  tab
+}
+
+test "another reviewer opens the file, says who she is, and gets her own queue" {
+  tab = open_elsewhere(saved_sample())
+  expect tab.is_visible("Who are you?") and not tab.is_visible("Keep")
+  tab.click("I'm Ruth Abara")
+  expect question(tab) == "Does Maya Okafor still need Stripe?"
+  expect progress(tab) == "1 kept · 2 to remove · 74 unreviewed"
+}
+
+// In the sample, Maya is person 0, Priya is 2 and Ruth is 8.
+test "a file that's been edited to break a rule is refused" {
+  (honest, forged) = each(
+    (`"reviewer":0`, `"reviewer":2`),
+    (`"remove":8`, `"remove":null`),
+    (`"entries":[`, `"entries":[{},`),
+    (`"holder":0`, `"holder":999`),
+  )
+  text = saved_sample()
+  expect text.contains(honest)
+  tab = open_elsewhere(text.replace(honest, forged))
+  expect tab.is_visible("That isn't a saved review, or it breaks the rules of one.")
+}
+
+test "closing asks first, and keeps the lists unless the review was signed" {
+  tab = open_busy_sample()
+  from_menu(tab, "Close, and start another")
+  tab.click("Cancel")
+  expect progress(tab) == "1 kept · 2 to remove · 74 unreviewed"
+
+  from_menu(tab, "Close, and start another")
+  tab.click("Close it")
+  tab.click("Start the review")
+  expect progress(tab) == "0 kept · 0 to remove · 77 unreviewed"
+
+  sign(tab)
+  from_menu(tab, "Close, and start another")
+  tab.click("Close it")
+  expect tab.value("Staff list") == "" and tab.address() == "/"
+}
+
+test "the page says so if what it saved is damaged" {
+  tab = open_busy_sample()
+  tab.store(:local, "review", "rubbish")
+  tab.reload()
+  expect tab.is_visible("The review that was kept in this browser is damaged, and can't be opened.")
+}
