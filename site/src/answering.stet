@@ -1,6 +1,7 @@
 // The reviewer's place in the queue, the answer that she's giving, and those that she can undo.
 import ./rules/directory { AccountId, PersonId }
 import ./rules/entry { Choice, Entry }
+import ./rules/queue { routine_accounts }
 import ./rules/review { Review }
 import ./session
 import ./wording
@@ -83,8 +84,12 @@ pub fn pass_on(id: AccountId, recipient: PersonId) {
   if session.pass_on(id, recipient, note_for(id).trim()) { finish([id], "Passed on {title(id)}.") }
 }
 
-pub fn keep_all(accounts: List<AccountId>) {
-  if session.keep_all(accounts) {
+// Keeps those of the accounts that are still routine, since another tab may have changed the
+// review.
+pub fn keep_all(offered: [AccountId]) {
+  routine = Set.of(routine_accounts(session.current else return, session.waiting))
+  accounts = offered.filter(id => routine.has(id))
+  if session.keep_all(Map.of(accounts, id => (id, "{note_for(id).trim()}"))) {
     finish(accounts, "Kept {wording.count_accounts(accounts.size)}.")
   }
 }

@@ -63,3 +63,19 @@ test "a batch keeps the ordinary accounts, but not an administrator's or the rev
   tab.click("Undo")
   expect progress(tab) == "0 kept · 0 to remove · 77 unreviewed"
 }
+
+test "a batch keeps a half-written note, and skips what another tab has decided meanwhile" {
+  tab = open_sample()
+  steps.pick(tab, "Grace Liu · Slack")
+  tab.type("Note", "Runs the sales channel")
+  tab.click("Keep 46 ordinary")
+  other = open_tab("/")
+  steps.pick(other, "Priya Nair · Slack")
+  other.click("Remove")
+
+  tab.click("Keep them")
+  expect progress(tab) == "45 kept · 1 to remove · 31 unreviewed"
+  tab.click("Record")
+  tab.type(css("input[type=search]"), "channel")
+  expect tab.is_visible("Kept in a batch. Reason: “Runs the sales channel”")
+}

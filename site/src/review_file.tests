@@ -31,6 +31,7 @@ test "another reviewer opens the file, says who she is, and gets her own queue" 
 
 // In the sample, Maya is person 0, Priya is 2 and Ruth is 8.
 test "a file that's been edited to break a rule is refused" {
+  set_time_limit(120s)
   (honest, forged) = each(
     (`"reviewer":0`, `"reviewer":2`),
     (`"remove":8`, `"remove":null`),

@@ -67,10 +67,11 @@ pub fn pass_on(id: AccountId, recipient: PersonId, note: Str) -> Bool {
   attempt((review, sender, date) => review.pass_on(id, Pass { sender, recipient, date, note }))
 }
 
-pub fn keep_all(accounts: [AccountId]) -> Bool {
+// Keeps each of these accounts, with its note.
+pub fn keep_all(notes: Map<AccountId, Text>) -> Bool {
   attempt(
-    (review, actor, date) => for id in accounts {
-      review.decide(id, Verdict { choice: :keep, reviewer: actor, date, is_batch: true })
+    (review, actor, date) => for id, note in notes {
+      review.decide(id, Verdict { choice: :keep, reviewer: actor, date, note, is_batch: true })
     }
   )
 }

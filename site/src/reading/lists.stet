@@ -85,7 +85,15 @@ fn Reader.add_job_change(edit self, row: Row) fails Remark {
   date =
     read_date_cell(row, :change_date, @date_order) else fail row.remark("This row has no date.")
   if @roster.find(row) is some(person) {
-    @roster.people[Int(person)].job_changes.push(JobChange { old_job, date })
+    edit mover = @roster.people[Int(person)]
+    mover.job_changes.push(JobChange { old_job, date })
+    if mover.job == old_job and date <= @as_of {
+      @notices.push(
+        row.remark(
+          "The staff list still has {mover.name} in that job, and the review goes by the staff list."
+        )
+      )
+    }
   } else {
     @notices.push(row.remark("{row.identifiers()[0]} isn't on the staff list, so this is ignored."))
   }

@@ -101,3 +101,9 @@ test "no account is lost or invented" (rows: List<(Login, Tool)>) {
   found = read(accounts: "User,Tool\n{pasted.join("\n")}").directory.accounts
   expect found.map(account => "{account.login},{account.tool}") == Set.of(pasted).keys()
 }
+
+test "a move that the staff list doesn't show is pointed out" {
+  reading = read(changes: "Name,Old job,Date\nAnn Lee,clerk,2026-01-01\nBo Ek,Cook,2026-01-01")
+  expect lines(reading.notices)
+    == ["2: The staff list still has Ann Lee in that job, and the review goes by the staff list."]
+}

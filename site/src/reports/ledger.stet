@@ -1,7 +1,7 @@
 // Each account as a line of text, for the tables and the downloads.
 import fields
 import time { Date }
-import ../rules/directory { AccountId }
+import ../rules/directory { Account, AccountId }
 import ../rules/outcome { Outcome, accounts_with, outcome_of }
 import ../rules/queue { Assessment }
 import ../rules/review { Review }
@@ -44,13 +44,18 @@ fn line_for(review: Review, assessment: Assessment) -> Line {
     job: wording.job_of(review.directory.holder(id)),
     tool: account.tool,
     login: account.login,
-    role: if account.is_admin and account.role == "" { "Admin" } else { account.role },
+    role: role_of(account),
     findings: wording.headlines(assessment.findings),
     outcome: outcome_of(entry).label,
     reviewer: entry.verdict.map(verdict => review.directory.name(verdict.reviewer)) else "",
     date: entry.verdict?.date,
     notes: notes_on(review, id).join(" "),
   }
+}
+
+fn role_of(account: Account) -> Text {
+  is_unsaid = account.is_admin and not account.role.lower_ascii().contains("admin")
+  if is_unsaid { "{account.role} (admin)".trim() } else { account.role }
 }
 
 // Returns what else the record has to say about an account, a sentence at a time.

@@ -27,7 +27,9 @@ pub view HandoversScreen() at "/handovers" in Frame {
     <header>
       <hgroup>
         <h1>"Handover requests"</h1>
-        <p>"The page sends nothing, so copy each one into an email or a chat."</p>
+        <p>
+          "The page sends nothing, so copy each one into an email or a chat. A reviewer can answer in this browser, or in a saved file of the review. Both are in the menu under your name."
+        </p>
       </hgroup>
     </header>
     if requests.is_empty() {
