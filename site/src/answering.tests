@@ -1,4 +1,4 @@
-import test_tabs { css, open_tab, wait }
+import test_tabs { css, open_tab }
 import ./steps { open_sample, pass_to, progress, question, review_as }
 
 with test_tabs
@@ -78,4 +78,12 @@ test "a batch keeps a half-written note, and skips what another tab has decided 
   tab.click("Record")
   tab.type(css("input[type=search]"), "channel")
   expect tab.is_visible("Kept in a batch. Reason: “Runs the sales channel”")
+}
+
+test "a key that's held down decides one account" {
+  tab = open_sample()
+  tab.key_down("k")
+  for _ in 0..3 { tab.key_repeat("k") }
+  tab.key_up("k")
+  expect progress(tab) == "1 kept · 0 to remove · 76 unreviewed"
 }

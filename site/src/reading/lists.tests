@@ -107,3 +107,8 @@ test "a move that the staff list doesn't show is pointed out" {
   expect lines(reading.notices)
     == ["2: The staff list still has Ann Lee in that job, and the review goes by the staff list."]
 }
+
+test "any paste is read without a panic" (staff: Text, row: Text) {
+  reading = read(staff: "Name,Job\n{staff}", accounts: "Name,Tool,Granted\nAnn,Wiki,{row}")
+  expect reading.directory.accounts.size + reading.problems.size >= 1
+}

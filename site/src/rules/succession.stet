@@ -10,6 +10,17 @@ pub fn is_staff_admin(directory: Directory, account: Account, tool: Str) -> Bool
 
 // Whether this is an administrator's account, without which nobody on the staff would run its tool.
 pub fn is_last_admin(directory: Directory, entries: [Entry], id: AccountId) -> Bool {
+  require directory.has(id) and entries.size == directory.accounts.size
+  spec is_covered = any at, other in directory.accounts {
+    at != Int(id)
+      and other.tool == directory.account(id).tool
+      and other.is_admin
+      and directory.person(other.holder).standing == :employed
+      and not entries[at].is_removed()
+  }
+
+  claim result == (directory.account(id).is_admin and not is_covered)
+
   account = directory.account(id)
   if not account.is_admin { return false }
   for at, other in directory.accounts {
