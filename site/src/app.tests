@@ -50,3 +50,11 @@ test "random use never panics" {
   tab.visit(each("/", "/record", "/handovers"))
   tab.run_random_steps(60)
 }
+
+test "on a phone, picking an account brings its question into view" {
+  set_time_limit(120s)
+  tab = open_sample()
+  tab.resize(360, 740)
+  steps.pick(tab, "Noah Klein · AWS")
+  expect 40.0 < tab.bounding_box(css(".account-card h1")).y < 200.0
+}

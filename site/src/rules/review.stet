@@ -144,6 +144,7 @@ pub fn Review.may_succeed(self, id: AccountId, person: PersonId) -> Bool {
 // Returns why the account can't be removed with this successor, or none if it can.
 fn Review.removal_refusal(self, id: AccountId, successor: PersonId?) -> Refusal? {
   require @directory.has(id)
+
   // Only a succession ever stands in the way of a plain removal.
   claim if successor is none and not @needs_successor(id) and result is not none {
     any entry in @entries { entry.successor() == @directory.account(id).holder }

@@ -44,6 +44,15 @@ footer {
   background: var(--card);
 }
 
+/* Two accounts in a row can look alike, so each one is seen to arrive. */
+@media (prefers-reduced-motion: no-preference) {
+  header, .reasons { animation: arrive 0.2s ease-out }
+}
+
+@keyframes arrive {
+  from { opacity: 0.2; translate: 0.75rem 0 }
+}
+
 @media (max-width: 36rem) {
   .reasons { grid-template-columns: 1fr; gap: 0 }
   .portrait { display: none }

@@ -10,7 +10,7 @@ li {
   display: grid;
   gap: 0.4rem;
   justify-items: center;
-  width: 3.6rem;
+  width: clamp(3.2rem, 10vw, 3.6rem);
   margin: 0;
   color: var(--muted-foreground);
 }

@@ -32,5 +32,5 @@ button.mark:hover { scale: 1.25 }
 .outcome-remove { border: 0; background: var(--remove); color: var(--card) }
 .outcome-remove::after { content: "✕" }
 
-.legend { --gap: 1rem; padding: 0; list-style: none; font-size: 0.85rem }
+.legend { gap: 0.4rem 1rem; padding: 0; list-style: none; font-size: 0.85rem }
 .legend li { display: flex; gap: 0.35rem; align-items: center; margin: 0 }

@@ -60,11 +60,14 @@ pub view MapScreen() at "/map" in Frame {
 
 view AccessMap(review: Review) {
   var opened: AccountId? = none
+  var is_narrow = Window.matches_media("(max-width: 36rem)")
   live rows = map_rows(review.directory)
   live cells = accounts_by_cell(review.directory)
   live tools = usage_by_tool(review.directory).keys()
-  live columns = [column("name", "Person", width: 140), column("job", "Job", width: 190)]
-    + @tools.map(tool_column)
+  live columns = [
+    column("name", "Person", width: 140),
+    column("job", "Job", hidden: @is_narrow, width: 190),
+  ] + @tools.map(tool_column)
   live table = data_table.table(@rows, row => "{row.id}", @columns, is_paged: false)
 
   <div class="row">

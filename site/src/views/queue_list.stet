@@ -21,7 +21,7 @@ action keep_routine(accounts: List<AccountId>) {
   }
 }
 
-pub view QueueList(review: Review, on.pick: AccountId) {
+pub view QueueList(review: Review) {
   live routine = routine_accounts(review, session.waiting)
 
   <div class="tiers">
@@ -35,7 +35,7 @@ pub view QueueList(review: Review, on.pick: AccountId) {
             directory={review.directory}
             assessment={it}
             aria-current={it.id == answering.shown}
-            on.click={on.pick(it.id)}
+            on.click={answering.pick(it.id)}
           />
         }
         if members.size > max_rows {

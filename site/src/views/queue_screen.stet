@@ -42,6 +42,13 @@ pub view QueueScreen() at "/" in Frame {
     Window.focus("desk")
   }
 
+  // On a phone, the next question would otherwise be above the top of the window.
+  task show_question {
+    restart on answering.shown
+
+    Window.scroll_to("desk")
+  }
+
   fn press(key: KeyEvent) {
     // A key that's held down would decide accounts that nobody had read.
     if not key.repeat and @listener.press(key, commands) is some(shortcut) { run(shortcut) }
@@ -52,7 +59,7 @@ pub view QueueScreen() at "/" in Frame {
   <title>"Queue · Quarterly Access Review"</title>
   <main class="desk" id="desk" tabindex="-1" on.keydown={press(event)}>
     <div>
-      <div class="open-account" id="open-account">
+      <div class="open-account">
         if answering.shown is some(id) {
           <AccountCard review={review} id={id} key={id}/>
         } else {
@@ -64,13 +71,7 @@ pub view QueueScreen() at "/" in Frame {
     <aside aria-label="Your queue">
       <h2>"{session.waiting.size} waiting for you"</h2>
       <Progress review={review}/>
-      <QueueList
-        review={review}
-        on.pick={
-          answering.pick(value)
-          Window.scroll_into_view("open-account")
-        }
-      />
+      <QueueList review={review}/>
     </aside>
   </main>
 }

@@ -46,7 +46,6 @@ pub view Setup() {
             "Try it on a sample company"<Icon name={icons.arrow_right}/>
           </button>
           <uploads.FileButton
-            class="ghost"
             accept=".json"
             multiple={false}
             on.files={for file in value { review_file.open(file) }}
