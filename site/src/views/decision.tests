@@ -45,6 +45,9 @@ test "the lead's own account can only be passed on, and never back to her" {
   tab.type("Note", "I do refunds")
   pass_to(tab, "Ruth Abara")
   expect tab.is_visible("76 waiting for you")
+  tab.click(css("#review-menu"))
+  expect tab.texts(css("[role=menuitemradio] .badge")) == ["76 waiting", "1 waiting"]
+  tab.press("escape")
 
   review_as(tab, "Ruth Abara")
   tab.reload()

@@ -49,6 +49,8 @@ test "a verdict moves the queue on, and shows after a reload and in another tab"
 
   tab.reload()
   expect steps.progress(tab) == "1 kept · 2 to remove · 74 unreviewed"
+  widths = [1, 2, 3].map(part => tab.attribute(css(".bar > :nth-child({part})"), "style") else "")
+  expect widths == ["flex-grow: 1;", "flex-grow: 2;", "flex-grow: 74;"]
   expect other.is_visible("74 waiting for you")
 }
 

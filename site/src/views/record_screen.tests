@@ -40,3 +40,12 @@ test "a pass can be taken back" {
   tab.click("Take it back")
   expect tab.is_visible("Pass on")
 }
+
+test "a verdict on a passed account is recorded under its new reviewer" {
+  tab = open_busy_sample()
+  review_as(tab, "Ruth Abara")
+  tab.click("Remove")
+  tab.click("Record")
+  expect tab.texts(css("tbody tr"))[2]
+    == "Maya Okafor Stripe Remove Peers lack it Ruth Abara Maya Okafor passed this to Ruth Abara."
+}
