@@ -33,4 +33,12 @@ textarea {
   white-space: pre;
 }
 
-.remarks { margin: 0; padding: 0; list-style: none; font-size: 0.85rem; overflow-wrap: anywhere }
+.remarks {
+  max-height: 9rem;
+  margin: 0;
+  padding: 0;
+  overflow-y: auto;
+  list-style: none;
+  font-size: 0.85rem;
+  overflow-wrap: anywhere;
+}

@@ -6,7 +6,7 @@ import ../draft
 import ../reading/sheets { Remark, Sheet }
 import ../sample/sample
 
-const max_remarks = 5
+const max_remarks = 200
 
 table hint(sheet: Sheet) -> Str {
   :staff       => "Name and job. Add email, logins and status (active or left) if you have them."

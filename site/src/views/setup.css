@@ -21,5 +21,5 @@ h1 { font-size: clamp(2.2rem, 5vw, 3.3rem); line-height: 1.05 }
 }
 
 .start button { align-self: end; width: 100% }
-.hero button { min-height: 2.75rem; padding-inline: 1.1rem; font-size: 1rem }
+.hero :global(button) { min-height: 2.75rem; padding-inline: 1.1rem; font-size: 1rem }
 .start p { grid-column: 1 / -1; margin: 0; text-align: end }
