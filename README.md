@@ -23,6 +23,32 @@ server, and what you paste stays in your browser. It's written in Stet, whose pa
 Another reviewer answers by choosing their name in the top corner, or by opening a file that you
 save from that menu. Files aren't merged, so pass one round in turn.
 
+## How the lists are read
+
+### Headings
+
+Case doesn't matter, and a hyphen or an underscore counts as a space. If a list has two headings
+from one row of this table, it uses the one that comes first here.
+
+| List | Column | Headings |
+|-|-|-|
+| All | Name | name, full name, employee name, display name, person, employee |
+| All | Email | email, email address, work email, e-mail, user email |
+| All | Login | login, logins, username, user name, user, account |
+| Staff | Job | job, job title, position, title, role |
+| Staff | Status | status, employee status, employment status |
+| Job changes | Old job | old job, previous job, old title, previous title, old role, from |
+| Job changes | Date | date, effective date, effective, changed, changed on |
+| Accounts, sign-ins | Tool | tool, application, app, software, system, service |
+| Accounts | Role | role, roles, user role, access, access level, level, permission, permissions |
+| Accounts | Admin | admin, is admin, administrator |
+| Accounts | Granted | granted, granted on, date granted, created, created at, since |
+| Accounts, sign-ins | Last sign-in | last sign-in, last sign-in date, last signed in, last login, last login date, last active, last seen, and in the sign-ins, date |
+
+Above its other remarks, each box names the columns that it makes no use of, and those that it could
+use. It also says if no administrator will be recognised, for want of a role or admin column, or if
+everyone counts as current staff, for want of a status. None of that stops the review from starting.
+
 ## The rules, and what's proved
 
 These are proved in [site/src/rules](site/src/rules), for calls that don't panic.

@@ -13,9 +13,9 @@ const three_staff = "Name,Email,Job,Logins / Ann Lee,ann@x.example,Manager / Bo 
 fn paste(accounts: Str, staff: Str = three_staff, sign_ins: Str = "") -> BrowserTab {
   tab = open_tab("/")
   tab.type("Lists exported on", "2026-12-31")
-  tab.type("Staff list", staff.replace(" / ", "\n"))
-  tab.type("Accounts", accounts.replace(" / ", "\n"))
-  tab.type("Last sign-ins", sign_ins.replace(" / ", "\n"))
+  tab.paste("Staff list", staff.replace(" / ", "\n"))
+  tab.paste("Accounts", accounts.replace(" / ", "\n"))
+  tab.paste("Last sign-ins", sign_ins.replace(" / ", "\n"))
   tab.type("You are", "Ann Lee")
   tab
 }
@@ -63,6 +63,17 @@ test "each box says which columns it doesn't use, and what follows from those th
   expect queue(tab).size == 1
 }
 
+test "the notes on columns stay in view, whatever else is wrong" {
+  (header, rows) = each(
+    ("User,Tool,Seat", List.filled_by(250, n => "stranger{n},Wiki").join(" / ")),
+    ("User,Tool,Seat", "bo,Wiki,too,many"),
+    ("User,Seat", "bo,Admin"),
+  )
+  tab = paste("{header} / {rows}")
+  expect tab.count(css("#box-accounts .remarks li")) > 0
+  expect column_notes(tab, "accounts")[0] == "Not used: “Seat”."
+}
+
 // Headings of every kind, with a cell for each: one list's, several lists', rivals and nobody's.
 table Heading | words: Str  | cell: Str {
   person      | "Name"      | "x"
@@ -93,10 +104,11 @@ fn list_of(headings: [Heading], cells: [Text]) -> Text {
   "{headings.map(it => it.words).join(",")}\n{cells.join(",")}"
 }
 
-fn read_alone(sheet: Sheet, text: Str) -> Reading {
+// Reads a list beside others in which its people and logins matter.
+fn read_with(sheet: Sheet, text: Str) -> Reading {
   var lists = Lists {}
   lists.texts[:staff] = "Name,Job\nAnn,Clerk"
-  lists.texts[:accounts] = "Login,Tool\nz,Mail"
+  lists.texts[:accounts] = "Login,Tool\n{if sheet == :staff { "z" } else { "Ann" }},Wiki"
   lists.texts[sheet] = text
   read_lists(lists, sample.exported)
 }
@@ -104,10 +116,10 @@ fn read_alone(sheet: Sheet, text: Str) -> Reading {
 // A column is ignored if neither emptying its cell nor writing a name there changes what's read.
 fn is_ignored(sheet: Sheet, headings: [Heading], at: Size) -> Bool {
   var cells = headings.map(it => "{it.cell}")
-  before = read_alone(sheet, list_of(headings, cells))
+  before = read_with(sheet, list_of(headings, cells))
   for other in ["", "Ann"] {
     cells[at] = other
-    if read_alone(sheet, list_of(headings, cells)) != before { return false }
+    if read_with(sheet, list_of(headings, cells)) != before { return false }
   }
 
   true
@@ -117,7 +129,7 @@ fn expect_ignored_columns_named(more: [Heading]) {
   tab = open_tab("/")
   for sheet in Sheet.all {
     headings = least_headings(sheet) + more
-    tab.type(sheet.title, list_of(headings, headings.map(it => "{it.cell}")))
+    tab.paste(sheet.title, list_of(headings, headings.map(it => "{it.cell}")))
     var ignored = List<Text>()
     for at, heading in headings {
       if is_ignored(sheet, headings, at) { ignored.push(heading.words) }

@@ -5,7 +5,7 @@ import ../rules/directory { Account, Directory, JobChange, Person, PersonId }
 import ./cells { later_sign_in, read_date_cell, read_is_admin, read_sign_in, read_standing }
 import ./dates { DateOrder }
 import ./roster { Roster, alias }
-import ./sheets { Remark, Row, Sheet, read_rows }
+import ./sheets { Remark, Row, Sheet, read_grid }
 
 pub data Lists { texts: Map<Sheet, Text> = Map(), date_order: DateOrder? = none }
 
@@ -13,10 +13,11 @@ pub fn Lists.text(self, sheet: Sheet) -> Str { @texts.get(sheet) else "" }
 pub fn Lists.is_blank(self) -> Bool { @texts.all((_, text) => text.is_blank()) }
 
 // A problem is a row that was left out, and has to be mended before a review can start. A notice is
-// only worth knowing.
+// only worth knowing, and so is a note on a list's columns.
 pub data Reading {
   directory: Directory,
   row_counts: Map<Sheet, Size>,
+  column_notes: Map<Sheet, List<Text>>,
   problems: List<Remark>,
   notices: List<Remark>,
 }
@@ -24,8 +25,13 @@ pub data Reading {
 pub fn read_lists(lists: Lists, as_of: Date) -> Reading {
   var reader = Reader { as_of, date_order: lists.date_order }
   var row_counts = Map<Sheet, Size>(), problems = List<Remark>()
+  var column_notes = Map<Sheet, List<Text>>()
   for sheet in Sheet.all {
-    rows = read_rows(sheet, lists.text(sheet)) catch problem {
+    rows = {
+      grid = read_grid(sheet, lists.text(sheet))
+      if grid is some(it) { column_notes[sheet] = it.column_notes() }
+      grid?.rows() else []
+    } catch problem {
       problems.push(problem)
       []
     }
@@ -37,7 +43,7 @@ pub fn read_lists(lists: Lists, as_of: Date) -> Reading {
   }
 
   directory = Directory { as_of, people: reader.roster.people, accounts: reader.accounts }
-  Reading { directory, row_counts, problems, notices: reader.notices }
+  Reading { directory, row_counts, column_notes, problems, notices: reader.notices }
 }
 
 // `held` has the positions in `accounts` of each person's accounts with each tool.

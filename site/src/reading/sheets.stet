@@ -23,14 +23,19 @@ fn headings(column: Column) -> List<Str> {
     :email => ["email", "email address", "work email", "e mail", "user email"]
     :login => ["login", "logins", "username", "user name", "user", "account"]
     :job => ["job", "job title", "position", "title", "role"]
-    :status => ["status", "employment status"]
+    :status => ["status", "employee status", "employment status"]
     :old_job => ["old job", "previous job", "old title", "previous title", "old role", "from"]
     :change_date => ["date", "effective date", "effective", "changed", "changed on"]
     :tool => ["tool", "application", "app", "software", "system", "service"]
-    :role => ["role", "access", "access level", "level", "permission", "permissions"]
+    :role => [
+      "role", "roles", "user role", "access", "access level", "level", "permission", "permissions",
+    ]
     :admin => ["admin", "is admin", "administrator"]
     :granted => ["granted", "granted on", "date granted", "created", "created at", "since"]
-    :sign_in => ["last sign in", "last signed in", "last login", "last active", "last seen"]
+    :sign_in => [
+      "last sign in", "last sign in date", "last signed in", "last login", "last login date",
+      "last active", "last seen",
+    ]
   }
 }
 
@@ -51,6 +56,20 @@ fn required_columns(sheet: Sheet) -> List<Column> {
   }
 }
 
+fn optional_columns(sheet: Sheet) -> List<Column> {
+  match sheet {
+    :staff => [:status]
+    :accounts => [:role, :admin, :granted, :sign_in]
+    :job_changes | :sign_ins => []
+  }
+}
+
+// A sheet's rows have cells in these columns only.
+fn usable_columns(sheet: Sheet) -> List<Column> {
+  usable = required_columns(sheet) + optional_columns(sheet)
+  Column.all.filter(column => identifying.has(column) or usable.has(column))
+}
+
 // The columns that can say who a row is about, with the surest first.
 const identifying = [Column.email, :login, :name]
 
@@ -68,41 +87,89 @@ pub fn Row.identifiers(self) -> List<Text> {
   identifying.map(column => @cell(column)).filter(text => text != "")
 }
 
-// Fails with a Remark unless the whole text splits cleanly, so that no row is lost or misread.
-pub fn read_rows(sheet: Sheet, text: Str) -> List<Row> fails Remark {
-  lines = split_lines(text) catch e {
+// A pasted list, with the position of each column that's used.
+pub type Grid { sheet: Sheet, header: Line, body: List<Line>, columns: Map<Column, Size> }
+
+// Returns none if the text is blank.
+pub fn read_grid(sheet: Sheet, text: Str) -> Grid? fails Remark {
+  var lines = split_lines(text) catch e {
     fail Remark { sheet, line: e.line, text: "This can't be read: {e.kind.message()}." }
   }
 
-  header = lines.first() else return []
+  if lines.is_empty() { return none }
+  header = lines.remove(0)
   columns = find_columns(sheet, header.cells)
-  if missing_column(sheet, columns) is some(column) {
+  Grid { sheet, header, body: lines, columns }
+}
+
+// Fails with a Remark unless every line fits the headings, so that no row is lost or misread.
+pub fn Grid.rows(self) -> List<Row> fails Remark {
+  if missing_column(@sheet, @columns) is some(column) {
     fail Remark {
-      sheet,
-      line: header.number,
+      sheet: @sheet,
+      line: @header.number,
       text: "The first row needs a column headed “{headings(column)[0]}”.",
     }
   }
 
   var rows = List<Row>()
-  for line in lines[1..] {
-    if line.cells.size > header.cells.size {
+  for line in @body {
+    if line.cells.size > @header.cells.size {
       fail Remark {
-        sheet,
+        sheet: @sheet,
         line: line.number,
         text: "This row has more cells than there are headings. Put quotes round a cell that has a comma.",
       }
     }
 
     var cells = Map<Column, Text>()
-    for column, at in columns {
+    for column, at in @columns {
       if line.cells.get(at) is some(cell) and cell != "" { cells[column] = cell }
     }
 
-    rows.push(Row { sheet, line: line.number, cells })
+    rows.push(Row { sheet: @sheet, line: line.number, cells })
   }
 
   rows
+}
+
+// Says which columns are ignored, and what's assumed for want of others.
+pub fn Grid.column_notes(self) -> List<Text> {
+  var notes = List<Text>()
+  unused = @unused_columns()
+  if not unused.is_empty() { notes.push("Not used: {unused.join(", ")}.") }
+  if @sheet == :staff and not @columns.has(:status) {
+    notes.push("There's no status column, so everyone counts as current staff.")
+  }
+
+  if @sheet == :accounts and not @columns.has(:role) and not @columns.has(:admin) {
+    notes.push("There's no role or admin column, so no administrator will be recognised.")
+  }
+
+  if not notes.is_empty() {
+    usable = usable_columns(@sheet).map(column => "{headings(column)[0]}")
+    notes.push("This list can use: {usable.join(", ")}.")
+  }
+
+  notes
+}
+
+// A column is given by its number too, unless its heading says which it is.
+fn Grid.unused_columns(self) -> List<Text> {
+  used = @columns.values()
+  var unused = List<Text>()
+  for at, heading in @header.cells {
+    if used.has(at) { continue }
+    if heading == "" {
+      unused.push("column {at + 1} (no heading)")
+    } else if @header.cells.count(other => other == heading) > 1 {
+      unused.push("“{heading}” (column {at + 1})")
+    } else {
+      unused.push("“{heading}”")
+    }
+  }
+
+  unused
 }
 
 data Line { number: Size, cells: List<Text> }
@@ -125,7 +192,7 @@ fn split_lines(text: Str) -> List<Line> {
 fn find_columns(sheet: Sheet, header: [Text]) -> Map<Column, Size> {
   plain = header.map(heading => heading.lower_ascii().replace("_", " ").replace("-", " "))
   var columns = Map<Column, Size>()
-  for column in Column.all {
+  for column in usable_columns(sheet) {
     if headings(column).filter_map(heading => plain.find_where(it => it == heading)).first()
         is some(at) {
       columns[column] = at

@@ -1,3 +1,9 @@
+fn read_rows(sheet: Sheet, text: Str) -> List<Row> { read_grid(sheet, text)?.rows() else [] }
+
+fn notes_on(sheet: Sheet, text: Str) -> List<Text> {
+  read_grid(sheet, text)?.column_notes() else []
+}
+
 test "columns are found by their headings, in any order and between any separator" {
   text =
     "Desk,Job_Title,FULL NAME\n\n4, Clerk ,Ann Lee\n,,\n5,,Bo".replace(",", each(",", "\t", ";"))
@@ -29,3 +35,23 @@ test "a row that can't be split cleanly is refused, by its line" {
 }
 
 expect read_rows(:staff, " \n").is_empty()
+
+test "the longer headings that exports have are understood" {
+  (sheet, heading, column) = each(
+    (Sheet.accounts, "Roles", Column.role),
+    (Sheet.accounts, "User role", Column.role),
+    (Sheet.accounts, "Last login date", Column.sign_in),
+    (Sheet.sign_ins, "Last sign-in date", Column.sign_in),
+    (Sheet.staff, "Employee status", Column.status),
+  )
+  expect read_rows(sheet, "Name,Job,Tool,{heading}\nAnn,Clerk,Wiki,it")[0].cell(column) == "it"
+}
+
+test "an unused column whose heading is blank or repeated is given by its number" {
+  expect notes_on(:accounts, "Name,,Tool,Role,Role\nAnn,x,Wiki,Member,Admin")[0]
+    == "Not used: column 2 (no heading), “Role” (column 5)."
+}
+
+test "either a role or an admin column is enough to recognise administrators" {
+  expect notes_on(:accounts, "Name,Tool,{each("Role", "Admin")}").is_empty()
+}

@@ -33,6 +33,13 @@ textarea {
   white-space: pre;
 }
 
+.column-notes {
+  padding: 0.5rem 0.75rem;
+  border-radius: var(--radius);
+  background: var(--odd-wash);
+  overflow-wrap: anywhere;
+}
+
 .remarks {
   max-height: 9rem;
   margin: 0;

@@ -31,6 +31,7 @@ action read_file(sheet: Sheet, file: File) {
 pub view PasteBox(sheet: Sheet) {
   live problems = draft.reading.problems.filter(remark => remark.sheet == sheet)
   live notices = draft.reading.notices.filter(remark => remark.sheet == sheet)
+  live column_notes = draft.reading.column_notes.get(sheet) else []
   live row_count = draft.reading.row_counts[sheet]
 
   fn take_files(files: [File]) {
@@ -64,6 +65,12 @@ pub view PasteBox(sheet: Sheet) {
       value={draft.pasted.text(sheet)}
       on.input={draft.set_text(sheet, value)}
     ></textarea>
+    // These are apart from the remarks, which scroll and are cut short.
+    if not @column_notes.is_empty() {
+      <div class="column-notes">
+        for note in @column_notes { <p>{note}</p> }
+      </div>
+    }
     <Remarks remarks={@problems} class="remarks danger"/>
     <Remarks remarks={@notices} class="remarks muted"/>
   </uploads.DropZone>
