@@ -3,7 +3,7 @@ import test_tabs { BrowserTab, css, open_tab }
 import ./reading/lists { Lists, Reading, read_lists }
 import ./reading/sheets { Sheet }
 import ./sample/sample
-import ./steps { pick }
+import ./steps { choose, last_download, pass_to }
 
 with test_tabs
 
@@ -72,6 +72,66 @@ test "the notes on columns stay in view, whatever else is wrong" {
   tab = paste("{header} / {rows}")
   expect tab.count(css("#box-accounts .remarks li")) > 0
   expect column_notes(tab, "accounts")[0] == "Not used: “Seat”."
+}
+
+fn details(tab: BrowserTab) -> Text { tab.texts(css(".account-card .details")).join("") }
+
+test "two accounts under one login each get a verdict, and are told apart by email" {
+  tab = paste(
+    "User,Email,Tool,Last login date / Bo Ek,bo@x.example,Wiki,2026-12-30 / Bo Ek,bo@home.example,Wiki,2026-01-01 / Cy Oh,cy@x.example,Wiki,2026-12-30"
+  )
+  start(tab)
+  expect queue(tab) == ["Bo Ek · Wiki Idle 364 days", "Bo Ek · Wiki Clerk", "Cy Oh · Wiki Clerk"]
+  expect details(tab) == "Clerk · Bo Ek (bo@home.example)"
+  tab.click("Remove")
+  expect details(tab) == "Clerk · Bo Ek (bo@x.example)"
+  tab.click("Keep 2 ordinary")
+  tab.click("Keep them")
+
+  tab.click("Removals")
+  expect tab.texts(css("tbody tr")) == ["Wiki Bo Ek Bo Ek (bo@home.example)"]
+  tab.click("Download the list")
+  expect last_download(tab).lines()[1].starts_with("Wiki,Bo Ek (bo@home.example),Bo Ek,")
+
+  tab.click("Record")
+  expect tab.texts(css(".stats div")) == ["Accounts 3", "Remove 1", "Unreviewed 0", "Keep 2"]
+  expect tab.texts(css("tbody tr")) == [
+    "Bo Ek bo@home.example Wiki Remove Idle 364 days Ann Lee",
+    "Bo Ek bo@x.example Wiki Keep Ann Lee Kept in a batch.",
+    "Cy Oh Wiki Keep Ann Lee Kept in a batch.",
+  ]
+  for button in ["Printable record", "Spreadsheet"] {
+    tab.click(button)
+    expect ["bo@home.example", "bo@x.example"].all(email => last_download(tab).count(email) == 1)
+  }
+}
+
+test "two outsiders with one name have an account each" {
+  tab = paste(
+    "User,Email,Tool / Guest,g1@a.example,Wiki / Guest,g2@b.example,Wiki / GUEST,G1@a.example,Wiki"
+  )
+  expect tab.texts(css("#box-accounts .remarks li")).filter(text => text.contains("twice"))
+    == ["Line 4: GUEST is listed twice for Wiki, and counts as one account."]
+  start(tab)
+  expect queue(tab) == ["Guest · Wiki Unknown holder", "Guest · Wiki Unknown holder"]
+  expect details(tab) == "Not on the staff list · Guest (g1@a.example)"
+  tab.click("Keep")
+  expect details(tab) == "Not on the staff list · Guest (g2@b.example)"
+}
+
+test "both kinds of request say which of two accounts under one login they mean" {
+  tab = paste("User,Email,Tool,Role / Bo Ek,bo@home.example,Wiki,Admin / Bo Ek,bo@x.example,Wiki")
+  start(tab)
+  tab.click("Remove")
+  choose(tab, "Cy Oh")
+  pass_to(tab, "Cy Oh")
+  tab.reload()
+  tab.click("Handovers")
+  expect tab.has_text(
+    css(".letter"),
+    "Wiki from Bo Ek, whose account (bo@home.example) will be removed",
+  )
+  expect tab.has_text(css(".letter"), "keep or remove Bo Ek's Wiki account (Bo Ek, bo@x.example).")
 }
 
 // Headings of every kind, with a cell for each: one list's, several lists', rivals and nobody's.
