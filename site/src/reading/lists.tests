@@ -102,6 +102,69 @@ test "no account is lost or invented" (rows: List<(Login, Tool)>) {
   expect found.map(account => "{account.login},{account.tool}") == Set.of(pasted).keys()
 }
 
+table NameCell | text: Str {
+  blank        | ""
+  bo           | "Bo Ek"
+  mailbox      | "bo"
+}
+
+table LoginCell | text: Str {
+  blank         | ""
+  bo            | "Bo Ek"
+  turned        | "Ek, Bo"
+  address       | "bo@x.example"
+  guest         | "Guest"
+}
+
+table EmailCell | text: Str {
+  blank         | ""
+  work          | "bo@x.example"
+  home          | "bo@home.example"
+}
+
+data AccountRow { name: NameCell, login: LoginCell, email: EmailCell }
+  where name != :blank or login != :blank or email != :blank
+
+// A row's role is its position, so an account's roles say which rows it was made from. Every other
+// row is in capitals.
+fn read_accounts(rows: [AccountRow]) -> List<Account> {
+  var text = "Name\tLogin\tEmail\tTool\tRole"
+  for at, row in rows {
+    line = "\n{row.name.text}\t{row.login.text}\t{row.email.text}\tWiki\t{at}"
+    text += if at % 2 == 0 { line } else { line.upper_ascii() }
+  }
+
+  read(accounts: text).directory.accounts
+}
+
+fn expect_each_account_once(rows: [AccountRow]) {
+  accounts = read_accounts(rows)
+  var homes = List<Account>()
+  for at in 0..rows.size {
+    found = accounts.filter(account => account.role.split_text(", ").has("{at}"))
+    expect found.size == 1
+    homes.push(found[0])
+  }
+
+  for i, one in rows {
+    for j, other in rows[..i] {
+      agree = one.login == other.login and one.email == other.email
+      is_only_named = one.login == :blank and one.email == :blank
+      if not agree {
+        expect homes[i] != homes[j]
+      } else if one == other or (homes[i].holder == homes[j].holder and not is_only_named) {
+        expect homes[i] == homes[j]
+      }
+    }
+  }
+}
+
+test "rows are one account when their logins and emails agree, and only then" (
+  rows: List<AccountRow>,
+) {
+  expect_each_account_once(rows)
+}
+
 test "a move that the staff list doesn't show is pointed out" {
   reading = read(changes: "Name,Old job,Date\nAnn Lee,clerk,2026-01-01\nBo Ek,Cook,2026-01-01")
   expect lines(reading.notices)
