@@ -49,6 +49,13 @@ Above its other remarks, each box names the columns that it makes no use of, and
 use. It also says if no administrator will be recognised, for want of a role or admin column, or if
 everyone counts as current staff, for want of a status. None of that stops the review from starting.
 
+### Accounts
+
+One holder's rows for a tool are one account only if they agree in both login and email, ignoring
+case. A blank agrees only with a blank. Where two of a tool's accounts share a login, their emails
+are shown on the card, the removal list, the handover requests and the record. One that lacks an
+email or a login says so instead.
+
 ## The rules, and what's proved
 
 These are proved in [site/src/rules](site/src/rules), for calls that don't panic.

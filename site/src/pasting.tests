@@ -1,4 +1,5 @@
 // What a reviewer sees of the lists that she pastes, from the boxes to the record.
+import csv
 import test_tabs { BrowserTab, css, open_tab }
 import ./reading/lists { Lists, Reading, read_lists }
 import ./reading/sheets { Sheet }
@@ -91,7 +92,7 @@ test "two accounts under one login each get a verdict, and are told apart by ema
   tab.click("Removals")
   expect tab.texts(css("tbody tr")) == ["Wiki Bo Ek Bo Ek (bo@home.example)"]
   tab.click("Download the list")
-  expect last_download(tab).lines()[1].starts_with("Wiki,Bo Ek (bo@home.example),Bo Ek,")
+  expect csv.rows(last_download(tab), ',')[1][1] == "Bo Ek (bo@home.example)"
 
   tab.click("Record")
   expect tab.texts(css(".stats div")) == ["Accounts 3", "Remove 1", "Unreviewed 0", "Keep 2"]

@@ -29,6 +29,20 @@ test "another reviewer opens the file, says who she is, and gets her own queue" 
   expect progress(tab) == "1 kept · 2 to remove · 74 unreviewed"
 }
 
+const first_version = `{"directory":{"as_of":"2027-03-01","people":[{"name":"Ann","email":"","job":"Clerk","standing":"employed","job_changes":[]},{"name":"Bo","email":"","job":"Clerk","standing":"employed","job_changes":[]}],"accounts":[{"holder":1,"tool":"Wiki","login":"bo","role":"","is_admin":false,"last_sign_in":{"on":"2026-01-01"}},{"holder":1,"tool":"Mail","login":"bo","role":"","is_admin":false,"last_sign_in":"unknown"}]},"lead":0,"entries":[{"passes":[],"verdict":{"choice":{"remove":null},"reviewer":0,"date":"2027-03-01","note":"","is_batch":false}},{"passes":[]}]}`
+
+test "a review that the first version saved still opens, from a file or from the browser" {
+  sent = open_elsewhere(first_version)
+  sent.click("I'm Ann")
+  kept = open_tab("/")
+  kept.store(:local, "review", `{"reviewer":0,"review":` + first_version + `}`)
+  kept.reload()
+  for tab in [sent, kept] {
+    expect progress(tab) == "0 kept · 1 to remove · 1 unreviewed"
+    expect tab.texts(css(".account-card .details")) == ["Clerk · bo"]
+  }
+}
+
 // In the sample, Maya is person 0, Priya is 2 and Ruth is 8.
 test "a file that's been edited to break a rule is refused" {
   set_time_limit(120s)

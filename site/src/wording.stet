@@ -1,6 +1,6 @@
 // The words for findings, which the screens and the downloads share.
 import locale
-import ./rules/directory { AccountId, Directory, Person, SignIn }
+import ./rules/directory { Account, AccountId, Directory, Person, SignIn }
 import ./rules/entry { Pass }
 import ./rules/findings { Finding }
 import ./rules/peers { Share }
@@ -75,4 +75,9 @@ pub fn with_note(text: Str, note: Str) -> Text {
 
 pub fn account_title(directory: Directory, id: AccountId) -> Text {
   "{directory.holder(id).name}'s {directory.account(id).tool}"
+}
+
+// Returns an account's login, with whatever else it takes to close the right one.
+pub fn login_of(account: Account) -> Text {
+  if account.qualifier is some(qualifier) { "{account.login} ({qualifier})" } else { account.login }
 }

@@ -2,8 +2,9 @@
 import time { Date }
 import unicode
 import ../rules/directory { Account, Directory, JobChange, Person, PersonId }
-import ./cells { later_sign_in, read_date_cell, read_is_admin, read_sign_in, read_standing }
+import ./cells { read_date_cell, read_is_admin, read_sign_in, read_standing }
 import ./dates { DateOrder }
+import ./register { Register }
 import ./roster { Roster, alias }
 import ./sheets { Remark, Row, Sheet, read_grid }
 
@@ -42,17 +43,22 @@ pub fn read_lists(lists: Lists, as_of: Date) -> Reading {
     }
   }
 
-  directory = Directory { as_of, people: reader.roster.people, accounts: reader.accounts }
+  directory = Directory {
+    as_of,
+    people: reader.roster.people,
+    accounts: reader.register.accounts(),
+  }
+
   Reading { directory, row_counts, column_notes, problems, notices: reader.notices }
 }
 
-// `held` has the positions in `accounts` of each person's accounts with each tool.
+// `holders` has whose account each row was taken to be, by its tool and identifiers.
 type Reader {
   as_of: Date,
   date_order: DateOrder?,
   roster: Roster = Roster(),
-  accounts: List<Account> = [],
-  held: Map<(PersonId, Text), List<Size>> = Map(),
+  register: Register = Register(),
+  holders: Map<(Text, List<Text>), PersonId> = Map(),
   spellings: Map<Text, Text> = Map(),
   notices: List<Remark> = [],
 }
@@ -106,25 +112,27 @@ fn Reader.add_job_change(edit self, row: Row) fails Remark {
 }
 
 fn Reader.add_account(edit self, row: Row) fails Remark {
+  tool = @tool(row)
+
+  // A repeated row keeps its holder, even if a stranger has since been listed under its email.
+  names = (tool, row.identifiers().map(text => alias(text)))
+  holder = @holders.get(names) else @holder(row)
+  @holders[names] = holder
+
   account = Account {
-    tool: @tool(row),
-    holder: @holder(row),
-    login: row.cells.get(:login) else row.identifiers()[0],
+    tool,
+    holder,
+    login: row.login(),
     role: row.cell(:role),
     is_admin: read_is_admin(row),
     granted: read_date_cell(row, :granted, @date_order),
     last_sign_in: read_sign_in(row, @date_order, @as_of),
   }
 
-  edit held = @held.get_or_insert((account.holder, account.tool), [])
-  if held.first_where(at => alias(@accounts[at].login) == alias(account.login)) is some(at) {
-    merge(edit @accounts[at], account)
+  if not @register.add(row, account) {
     @notices.push(
       row.remark("{account.login} is listed twice for {account.tool}, and counts as one account.")
     )
-  } else {
-    held.push(@accounts.size)
-    @accounts.push(account)
   }
 }
 
@@ -138,32 +146,12 @@ fn Reader.holder(edit self, row: Row) -> PersonId fails Remark {
   @roster.add_unlisted(row)
 }
 
-// Some tools export a row for each role that an account has.
-fn merge(edit account: Account, repeat: Account) {
-  if repeat.role != account.role {
-    account.role = [account.role, repeat.role].filter(role => role != "").join(", ")
-  }
-
-  account.is_admin = account.is_admin or repeat.is_admin
-  account.granted = [account.granted, repeat.granted].filter_map(date => date).min()
-  account.last_sign_in = later_sign_in(account.last_sign_in, repeat.last_sign_in)
-}
-
 fn Reader.add_sign_in(edit self, row: Row) fails Remark {
   sign_in = read_sign_in(row, @date_order, @as_of)
   tool = @tool(row)
-  if @account_for(row, tool) is some(at) {
-    @accounts[at].last_sign_in = later_sign_in(@accounts[at].last_sign_in, sign_in)
-  } else {
+  if not @register.add_sign_in(row, tool, @roster.find(row), sign_in) {
     @notices.push(
       row.remark("No one {tool} account matches {row.identifiers()[0]}, so this is ignored.")
     )
   }
-}
-
-// If the person has several accounts with the tool, the row has to give the login.
-fn Reader.account_for(self, row: Row, tool: Str) -> Size? fails Remark {
-  held = try @held.get((try @roster.find(row), tool))
-  if held is [only] { return only }
-  held.first_where(at => row.identifiers().any(text => alias(text) == alias(@accounts[at].login)))
 }

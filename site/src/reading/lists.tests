@@ -1,4 +1,5 @@
 import ../rules/fixtures { today }
+import ../wording { login_of }
 
 const two_clerks =
   "Name,Email,Job,Logins\nAnn Lee,ann@x.example,Clerk,al1 ann-root\nBo Ek,bo@x.example,CLERK"
@@ -146,6 +147,9 @@ fn expect_each_account_once(rows: [AccountRow]) {
     homes.push(found[0])
   }
 
+  // No two of one holder's accounts look alike.
+  expect Set.of(accounts.map(it => (it.holder, login_of(it).lower_ascii()))).size == accounts.size
+
   for i, one in rows {
     for j, other in rows[..i] {
       agree = one.login == other.login and one.email == other.email
@@ -163,6 +167,23 @@ test "rows are one account when their logins and emails agree, and only then" (
   rows: List<AccountRow>,
 ) {
   expect_each_account_once(rows)
+}
+
+test "a repeat is still a repeat after a stranger is listed under its email" {
+  row = AccountRow { name: :blank, login: :bo, email: :home }
+  expect read_accounts([row, AccountRow { ..row, login: :blank }, row]).map(it => it.role)
+    == ["0, 2", "1"]
+}
+
+test "a blank agrees only with a blank, and an email is shown only beside a shared login" {
+  found = read(
+    accounts: "Login,Email,Tool\nbo,bo@x.example,Wiki\nbo,,Wiki\nBO,,Wiki\nbo2,bo@x.example,Wiki\nbo,bo@home.example,Mail"
+  ).directory.accounts
+  expect found.map(login_of) == ["bo (bo@x.example)", "bo (no email)", "bo2", "bo"]
+}
+
+test "two logins in a column of names are two accounts" {
+  expect read(accounts: "Name,Tool\nal1,Wiki\nann-root,Wiki").directory.accounts.size == 2
 }
 
 test "a move that the staff list doesn't show is pointed out" {

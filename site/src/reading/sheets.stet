@@ -87,6 +87,9 @@ pub fn Row.identifiers(self) -> List<Text> {
   identifying.map(column => @cell(column)).filter(text => text != "")
 }
 
+// What a row's account goes by, if the row says who it's about.
+pub fn Row.login(self) -> Text { @cells.get(:login) else @identifiers()[0] }
+
 // A pasted list, with the position of each column that's used.
 pub type Grid { sheet: Sheet, header: Line, body: List<Line>, columns: Map<Column, Size> }
 

@@ -43,7 +43,7 @@ fn line_for(review: Review, assessment: Assessment) -> Line {
     person: review.directory.holder(id).name,
     job: wording.job_of(review.directory.holder(id)),
     tool: account.tool,
-    login: account.login,
+    login: wording.login_of(account),
     role: role_of(account),
     findings: wording.headlines(assessment.findings),
     outcome: outcome_of(entry).label,

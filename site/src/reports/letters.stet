@@ -19,14 +19,18 @@ pub fn letter(review: Review, assessments: [Assessment], handover: Handover) -> 
 }
 
 fn ask_to_take_over(directory: Directory, id: AccountId) -> Text {
-  "Please take over as administrator of {directory.account(id).tool} from {directory.holder(id).name}, whose account will be removed once you have."
+  account = directory.account(id)
+  which = account.qualifier.map(qualifier => " ({qualifier})") else ""
+  "Please take over as administrator of {account.tool} from {directory.holder(id).name}, whose account{which} will be removed once you have."
 }
 
 fn ask_to_review(review: Review, assessment: Assessment) -> Text {
   id = assessment.id
   directory = review.directory
+  account = directory.account(id)
+  which = account.qualifier.map(qualifier => ", {qualifier}") else ""
   var lines: List<Text> = [
-    "Please say whether to keep or remove {wording.account_title(directory, id)} account ({directory.account(id).login}).",
+    "Please say whether to keep or remove {wording.account_title(directory, id)} account ({account.login}{which}).",
   ]
   for finding in assessment.findings { lines.push("– {wording.explain(directory, id, finding)}") }
   for pass in review.entry(id).passes {

@@ -21,10 +21,12 @@ pub data Person {
 pub type SignIn = on(Date) | unused | unknown
 
 // `login` is the holder as the tool knows them. One person may have several logins to a tool.
+// Where accounts share a login, `qualifier` tells them apart, usually by giving the email.
 pub data Account {
   holder: PersonId,
   tool: Text,
   login: Text,
+  qualifier: Text? = none,
   role: Text = "",
   is_admin: Bool = false,
   granted: Date? = none,

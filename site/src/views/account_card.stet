@@ -24,7 +24,7 @@ pub view AccountCard(review: Review, id: AccountId) {
             <span class="badge warning"><Icon name={icons.shield}/>"Administrator"</span>
           }
           <span class="details">
-            {[wording.job_of(holder), account.login, account.role]
+            {[wording.job_of(holder), wording.login_of(account), account.role]
               .filter(text => text != "")
               .join(" · ")}
           </span>

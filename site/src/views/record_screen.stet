@@ -73,13 +73,14 @@ view RecordTable(review: Review) {
   <DataTable table={@table} label="Every account">
     view cell(line, field) {
       match field {
-        "person" => <button
-          class="link"
-          aria-label="{line.person}, {line.tool}"
-          on.click={@opened = line.id}
-        >
-          {line.person}
-        </button>
+        "person" => <div>
+          <button class="link" aria-label="{line.person}, {line.tool}" on.click={@opened = line.id}>
+            {line.person}
+          </button>
+          if review.directory.account(line.id).qualifier is some(qualifier) {
+            <div class="muted">{qualifier}</div>
+          }
+        </div>
         "outcome" => <OutcomeBadge outcome={outcome_of(review.entry(line.id))}/>
         else => "{@table.cell_text(line, field)}"
       }
