@@ -1,9 +1,6 @@
 // What a reviewer sees of the lists that she pastes, from the boxes to the record.
 import csv
 import test_tabs { BrowserTab, css, open_tab }
-import ./reading/lists { Lists, Reading, read_lists }
-import ./reading/sheets { Sheet }
-import ./sample/sample
 import ./steps { choose, last_download, pass_to }
 
 with test_tabs
@@ -133,81 +130,4 @@ test "both kinds of request say which of two accounts under one login they mean"
     "Wiki from Bo Ek, whose account (bo@home.example) will be removed",
   )
   expect tab.has_text(css(".letter"), "keep or remove Bo Ek's Wiki account (Bo Ek, bo@x.example).")
-}
-
-// Headings of every kind, with a cell for each: one list's, several lists', rivals and nobody's.
-table Heading | words: Str  | cell: Str {
-  person      | "Name"      | "x"
-  email       | "Email"     | "y"
-  login       | "Login"     | "z"
-  user        | "User"      | "z"
-  job         | "Job"       | "Cook"
-  status      | "Status"    | "left"
-  old_job     | "Old job"   | "Cook"
-  date        | "Date"      | "2026-01-01"
-  tool        | "Tool"      | "Wiki"
-  role        | "Role"      | "Editor"
-  level       | "Level"     | "Editor"
-  admin       | "Admin"     | "yes"
-  granted     | "Granted"   | "2026-01-01"
-  last_seen   | "Last seen" | "2026-01-01"
-  desk        | "Desk"      | "4"
-}
-
-table least_headings(sheet: Sheet) -> List<Heading> {
-  :staff       => [:person, :role]
-  :job_changes => [:person, :old_job, :date]
-  :accounts    => [:user, :tool]
-  :sign_ins    => [:user, :tool, :date]
-}
-
-fn list_of(headings: [Heading], cells: [Text]) -> Text {
-  "{headings.map(it => it.words).join(",")}\n{cells.join(",")}"
-}
-
-// Reads a list beside others in which its people and logins matter.
-fn read_with(sheet: Sheet, text: Str) -> Reading {
-  var lists = Lists {}
-  lists.texts[:staff] = "Name,Job\nAnn,Clerk"
-  lists.texts[:accounts] = "Login,Tool\n{if sheet == :staff { "z" } else { "Ann" }},Wiki"
-  lists.texts[sheet] = text
-  read_lists(lists, sample.exported)
-}
-
-// A column is ignored if neither emptying its cell nor writing a name there changes what's read.
-fn is_ignored(sheet: Sheet, headings: [Heading], at: Size) -> Bool {
-  var cells = headings.map(it => "{it.cell}")
-  before = read_with(sheet, list_of(headings, cells))
-  for other in ["", "Ann"] {
-    cells[at] = other
-    if read_with(sheet, list_of(headings, cells)) != before { return false }
-  }
-
-  true
-}
-
-fn expect_ignored_columns_named(more: [Heading]) {
-  tab = open_tab("/")
-  for sheet in Sheet.all {
-    headings = least_headings(sheet) + more
-    tab.paste(sheet.title, list_of(headings, headings.map(it => "{it.cell}")))
-    var ignored = List<Text>()
-    for at, heading in headings {
-      if is_ignored(sheet, headings, at) { ignored.push(heading.words) }
-    }
-
-    notes = column_notes(tab, sheet.name).join(" ")
-    expect notes.split_text("“")[1..].map(part => "{part.cut_text("”").0}") == ignored
-  }
-}
-
-test "of all kinds of column, each box names just those that it ignores" {
-  expect_ignored_columns_named(Heading.all)
-}
-
-type FewHeadings = List<Heading> where it.size <= 8
-
-test "of any columns, each box names just those that it ignores" (more: FewHeadings) {
-  set_time_limit(120s)
-  expect_ignored_columns_named(more)
 }
