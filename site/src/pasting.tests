@@ -131,3 +131,29 @@ test "both kinds of request say which of two accounts under one login they mean"
   )
   expect tab.has_text(css(".letter"), "keep or remove Bo Ek's Wiki account (Bo Ek, bo@x.example).")
 }
+
+test "two logins under one email each get their own sign-ins" {
+  tab = paste(
+    "Email,Login,Tool / bo@x.example,bo@x.example,Wiki / bo@x.example,bek-admin,Wiki / cy@x.example,cy,Wiki",
+    sign_ins: "Email,Login,Tool,Last sign-in date / bo@x.example,bo@x.example,Wiki,2026-01-01 / bo@x.example,bek-admin,Wiki,2026-12-30 / cy@x.example,,Wiki,2026-12-30",
+  )
+  start(tab)
+  expect queue(tab) == ["Bo Ek · Wiki Idle 364 days", "Bo Ek · Wiki Clerk", "Cy Oh · Wiki Clerk"]
+  expect details(tab) == "Clerk · bo@x.example"
+  for login in ["bek-admin", "cy"] {
+    tab.press("right")
+    expect details(tab) == "Clerk · {login}"
+    expect tab.texts(css(".timeline li"))[0] == "Last sign-in Dec 30, 2026"
+  }
+}
+
+test "a sign-in under a listed login that has no account is ignored" {
+  tab = paste(
+    "Login,Tool / bek-admin,Wiki / cy,Wiki",
+    sign_ins: "Login,Tool,Last sign-in / bek-admin,Wiki,2026-01-01 / bek,Wiki,2026-12-30 / Cy Oh,Wiki,2026-12-30",
+  )
+  remarks = tab.texts(css("#box-sign_ins .remarks li"))
+  start(tab)
+  expect queue(tab) == ["Bo Ek · Wiki Idle 364 days", "Cy Oh · Wiki Clerk"]
+  expect remarks == ["Line 3: No one Wiki account matches bek, so this is ignored."]
+}
