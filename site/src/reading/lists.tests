@@ -126,23 +126,27 @@ table EmailCell | text: Str {
 data AccountRow { name: NameCell, login: LoginCell, email: EmailCell }
   where name != :blank or login != :blank or email != :blank
 
+fn AccountRow.cells(self) -> Text { "{@name.text}\t{@login.text}\t{@email.text}" }
+
 // A row's role is its position, so an account's roles say which rows it was made from. Every other
 // row is in capitals.
-fn read_accounts(rows: [AccountRow]) -> List<Account> {
+fn read_accounts(rows: [AccountRow], sign_ins: Str = "") -> List<Account> {
   var text = "Name\tLogin\tEmail\tTool\tRole"
   for at, row in rows {
-    line = "\n{row.name.text}\t{row.login.text}\t{row.email.text}\tWiki\t{at}"
+    line = "\n{row.cells()}\tWiki\t{at}"
     text += if at % 2 == 0 { line } else { line.upper_ascii() }
   }
 
-  read(accounts: text).directory.accounts
+  read(accounts: text, sign_ins: sign_ins).directory.accounts
 }
+
+fn has_row(account: Account, at: Size) -> Bool { account.role.split_text(", ").has("{at}") }
 
 fn expect_each_account_once(rows: [AccountRow]) {
   accounts = read_accounts(rows)
   var homes = List<Account>()
   for at in 0..rows.size {
-    found = accounts.filter(account => account.role.split_text(", ").has("{at}"))
+    found = accounts.filter(account => has_row(account, at))
     expect found.size == 1
     homes.push(found[0])
   }
@@ -184,6 +188,46 @@ test "a blank agrees only with a blank, and an email is shown only beside a shar
 
 test "two logins in a column of names are two accounts" {
   expect read(accounts: "Name,Tool\nal1,Wiki\nann-root,Wiki").directory.accounts.size == 2
+}
+
+// Returns the accounts that look used after one sign-in, which has these headings and cells.
+fn used_by(rows: [AccountRow], headings: Str, cells: Str) -> List<Account> {
+  read_accounts(rows, sign_ins: "{headings}\tTool\tDate\n{cells}\tWiki\t2026-12-30")
+    .filter(account => account.last_sign_in != :unknown)
+}
+
+type FewRows = List<AccountRow> where it.size <= 5
+
+test "an account's sign-in never counts for another, and counts for it if it says enough" (
+  rows: FewRows,
+) {
+  for at, row in rows {
+    in_full = used_by(rows, "Name\tLogin\tEmail", row.cells())
+    expect in_full.map(it => has_row(it, at)) == [true]
+
+    expect used_by(rows, "Login", row.login.text).all(it => has_row(it, at))
+
+    by_email = used_by(rows, "Email", row.email.text)
+    expect by_email.all(it => has_row(it, at))
+    if row.email != :blank and rows.count(other => other.email == row.email) == 1 {
+      expect by_email.size == 1
+    }
+  }
+}
+
+test "a sign-in under one listed login never counts for an account under another" {
+  (used, idle) = each(("al1", "ann-root"), ("ANN-ROOT", "al1"))
+  forms = [",*,", "*,,", ",,*", "Ann Lee,*,", ",*,ann@x.example"]
+  for account in forms {
+    for sign_in in forms {
+      reading = read(
+        accounts: "Name,Login,Email,Tool\n{account.replace("*", idle)},Wiki",
+        sign_ins: "Name,Login,Email,Tool,Date\n{sign_in.replace("*", used)},Wiki,2026-12-30",
+      )
+      expect reading.directory.accounts[0].last_sign_in == :unknown
+      expect reading.notices.map(notice => notice.sheet) == [Sheet.sign_ins]
+    }
+  }
 }
 
 test "a move that the staff list doesn't show is pointed out" {
