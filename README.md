@@ -56,6 +56,20 @@ case. A blank agrees only with a blank. Where two of a tool's accounts share a l
 are shown on the card, the removal list, the handover requests and the record. One that lacks an
 email or a login says so instead.
 
+### Sign-ins
+
+- A sign-in that gives a login and an email goes to the account that has both, and never to one with
+  another email. An email alone is enough to choose between accounts whose emails differ.
+- A sign-in under one of the logins in a person's "Logins" cell never counts for an account under
+  another of them.
+- Otherwise it goes to the person's account that it names, or else to their only account with the
+  tool, unless it names someone else's.
+- If that leaves no account, or several, as an email alone does when two logins share it, the
+  sign-in is ignored with a notice.
+
+So one pasted account's sign-in never makes another look used. A sign-in to an account that wasn't
+pasted can still count for its holder's only one, unless the first two rules tell them apart.
+
 ## The rules, and what's proved
 
 These are proved in [site/src/rules](site/src/rules), for calls that don't panic.

@@ -113,15 +113,9 @@ fn Reader.add_job_change(edit self, row: Row) fails Remark {
 
 fn Reader.add_account(edit self, row: Row) fails Remark {
   tool = @tool(row)
-
-  // A repeated row keeps its holder, even if a stranger has since been listed under its email.
-  names = (tool, row.identifiers().map(text => alias(text)))
-  holder = @holders.get(names) else @holder(row)
-  @holders[names] = holder
-
   account = Account {
     tool,
-    holder,
+    holder: @holder(row, tool),
     login: row.login(),
     role: row.cell(:role),
     is_admin: read_is_admin(row),
@@ -136,8 +130,23 @@ fn Reader.add_account(edit self, row: Row) fails Remark {
   }
 }
 
-fn Reader.holder(edit self, row: Row) -> PersonId fails Remark {
-  if @roster.find(row) is some(person) { return person }
+fn holder_key(row: Row, tool: Str) -> (Text, List<Text>) {
+  (tool, row.identifiers().map(text => alias(text)))
+}
+
+// A row that repeats an account's has its holder, even if a stranger has since been listed under
+// its email.
+fn Reader.find_holder(self, row: Row, tool: Str) -> PersonId? fails Remark {
+  if @holders.get(holder_key(row, tool)) is some(person) { person } else { @roster.find(row) }
+}
+
+fn Reader.holder(edit self, row: Row, tool: Str) -> PersonId fails Remark {
+  person = @find_holder(row, tool) else @add_stranger(row)
+  @holders[holder_key(row, tool)] = person
+  person
+}
+
+fn Reader.add_stranger(edit self, row: Row) -> PersonId {
   @notices.push(
     row.remark(
       "{row.identifiers()[0]} isn't on the staff list. If that's a colleague, or you, add it there under “Logins”."
@@ -149,7 +158,9 @@ fn Reader.holder(edit self, row: Row) -> PersonId fails Remark {
 fn Reader.add_sign_in(edit self, row: Row) fails Remark {
   sign_in = read_sign_in(row, @date_order, @as_of)
   tool = @tool(row)
-  if not @register.add_sign_in(row, tool, @roster.find(row), sign_in) {
+  if @register.account_for(row, tool, @find_holder(row, tool), @roster) is some(at) {
+    @register.add_sign_in(at, sign_in)
+  } else {
     @notices.push(
       row.remark("No one {tool} account matches {row.identifiers()[0]}, so this is ignored.")
     )

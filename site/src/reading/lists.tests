@@ -230,6 +230,41 @@ test "a sign-in under one listed login never counts for an account under another
   }
 }
 
+// Returns the positions of the accounts that a sign-in counts for. Each is "login,email".
+fn signed_in(accounts: [Str], sign_in: Str) -> List<Int> {
+  reading = read(
+    staff: "{two_clerks},bek bo@old.example",
+    accounts: "Tool,Login,Email\nWiki,{accounts.join("\nWiki,")}",
+    sign_ins: "Tool,Date,Login,Email\nWiki,2026-12-30,{sign_in}",
+  )
+  List
+    .filled_by(accounts.size, at => Int(at))
+    .filter(at => reading.directory.accounts[at].last_sign_in != :unknown)
+}
+
+test signed_in {
+  // A person's only account gets a sign-in under any of their names.
+  [",ann@x.example"], "al1,"                                        => [0]
+  ["al1,"], ",ann@x.example"                                        => [0]
+  ["al1,ann@home.example"], ",ann@x.example"                        => [0]
+  ["al1,ann@x.example"], "Ann Lee,ann@x.example"                    => [0]
+  ["bek,bo@old.example"], ",bo@old.example"                         => [0]
+  [",bo@old.example"], "bek,bo@old.example"                         => [0]
+
+  // Of several, the login chooses, and then the email.
+  ["ann@x.example,", "al1,"], "al1,ann@x.example"                   => [1]
+  ["al1,ann@x.example", "ann-root,ann@home.example"], "Ann Lee,ann@home.example" => [1]
+  ["ann-root,ann@x.example", ",ann@x.example"], "al1,ann@x.example" => [1]
+
+  // These are some other account's, or could be.
+  ["Ann Lee,ann@x.example"], "Ann Lee,ann@home.example"             => []
+  ["Ann Lee,ann@x.example", "Ann Lee,ann@home.example"], "Ann Lee," => []
+  ["ann@x.example,ann@x.example", "ann-root,ann@x.example"], ",ann@x.example" => []
+  ["ann@x.example,ann@x.example", "ann-root,ann@x.example"], "al1,ann@x.example" => []
+  ["al1,ann@x.example", "ann-root,ann@home.example"], "al1,ann@home.example" => []
+  ["bo,ann@x.example", "bek,bo@x.example"], "bo,"                   => []
+}
+
 test "a move that the staff list doesn't show is pointed out" {
   reading = read(changes: "Name,Old job,Date\nAnn Lee,clerk,2026-01-01\nBo Ek,Cook,2026-01-01")
   expect lines(reading.notices)

@@ -2,7 +2,7 @@
 import unicode
 import ../rules/directory { Account, PersonId, SignIn }
 import ./cells { later_sign_in }
-import ./roster { alias }
+import ./roster { Roster, alias }
 import ./sheets { Row }
 
 // What a row calls an account, whatever the case. Its `login` and `email` may be blank, but
@@ -25,6 +25,7 @@ pub type Register {
   listings: List<Listing> = [],
   by_holder: Map<(Text, PersonId), List<Size>> = Map(),
   by_login: Map<(Text, Text), List<Size>> = Map(),
+  by_email: Map<(Text, Text), List<Size>> = Map(),
 }
 
 pub fn Register.new() -> Register { Register {} }
@@ -40,6 +41,7 @@ pub fn Register.add(edit self, row: Row, account: Account) -> Bool {
 
   held.push(@listings.size)
   @by_login.get_or_insert((account.tool, handle.goes_by), []).push(@listings.size)
+  if handle.email != "" { @by_email.get_or_insert((account.tool, handle.email), []).push(@listings.size) }
   @listings.push(Listing { account, handle, qualifier: qualifier_of(row) })
   true
 }
@@ -76,17 +78,68 @@ pub fn Register.accounts(self) -> List<Account> {
   accounts
 }
 
-// Returns false if no one account matches the row, which is about `person`.
-pub fn Register.add_sign_in(edit self, row: Row, tool: Str, person: PersonId?, sign_in: SignIn) -> Bool {
-  at = @account_for(row, tool, person) else return false
+pub fn Register.add_sign_in(edit self, at: Size, sign_in: SignIn) {
   edit account = @listings[at].account
   account.last_sign_in = later_sign_in(account.last_sign_in, sign_in)
-  true
 }
 
-// If the person has several accounts with the tool, the row has to give the login.
-fn Register.account_for(self, row: Row, tool: Str, person: PersonId?) -> Size? {
-  held = try @by_holder.get((tool, try person))
-  if held is [only] { return only }
-  held.first_where(at => row.identifiers().any(text => alias(text) == @listings[at].handle.goes_by))
+fn Register.handle(self, at: Size) -> read Handle { @listings[at].handle }
+
+// Returns the account that a sign-in by `person` was to, or none if it could be any of several.
+pub fn Register.account_for(self, row: Row, tool: Str, person: PersonId?, roster: Roster) -> Size? {
+  given = handle_of(row)
+  held: List<Size> = if person is some(id) { @by_holder.get((tool, id)) else [] } else { [] }
+
+  // An empty cell says that the account has no login or no email, but a missing column doesn't.
+  if row.columns.has(:login) and row.columns.has(:email) {
+    if held.first_where(at => @handle(at) == given) is some(at) { return at }
+  }
+
+  named = @named_by(given, tool)
+  if named is [only] and given.email != "" and @handle(only).email == given.email { return only }
+
+  // If several people share the login or the email, the rest of the row has to say whose it is.
+  if named.size > 1 and row.identifiers().size == 1 { return none }
+  candidates = if named.is_empty() { held } else { held.filter(at => named.has(at)) }
+  at = try @choose(candidates, given, alias(row.cell(:name)))
+  if is_another_account(given, @listings[at], roster) { none } else { at }
+}
+
+// Returns the accounts, whoever holds them, that have a sign-in's login or else its email.
+fn Register.named_by(self, given: Handle, tool: Str) -> List<Size> {
+  if given.login == "" { return @by_email.get((tool, given.email)) else [] }
+  with_login = @by_login.get((tool, given.goes_by)) else return []
+  if given.email == "" { return with_login }
+  with_both = with_login.filter(at => @handle(at).email == given.email)
+  if with_both.is_empty() { with_login.filter(at => @handle(at).email == "") } else { with_both }
+}
+
+// Chooses among one person's accounts by the sign-in's email, or else by its name.
+fn Register.choose(self, candidates: [Size], given: Handle, name: Str) -> Size? {
+  if candidates is [only] { return only }
+  if given.email != "" {
+    addressed = candidates.filter(at => @handle(at).email == given.email or @handle(at).goes_by == given.email)
+    if addressed is [only] { return only }
+
+    // A login that none of them has can only be that of one whose login wasn't given.
+    if given.login != "" and addressed.filter(at => @handle(at).login == "") is [only] { return only }
+  }
+
+  if candidates.filter(at => @handle(at).goes_by == name) is [only] { only } else { none }
+}
+
+// Whether a sign-in shows that it wasn't to this account, even if the holder has no other.
+fn is_another_account(given: Handle, listing: Listing, roster: Roster) -> Bool {
+  own = listing.handle
+  if given.email != "" and own.email != "" {
+    if given.email != own.email and given.login != "" { return true }
+
+    // The staff list may have an email among the logins, but it's no rival to its own account's login.
+    if given.email == own.email and (given.login == "" or own.login == "") { return false }
+  }
+
+  holder = listing.account.holder
+  given.goes_by != own.goes_by
+    and roster.lists_login(holder, given.goes_by)
+    and roster.lists_login(holder, own.goes_by)
 }

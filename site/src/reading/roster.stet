@@ -4,8 +4,8 @@ import unicode
 import ../rules/directory { Person, PersonId }
 import ./sheets { Remark, Row }
 
-// `aliases` has every name, address and login, with the people who go by it.
-pub type Roster { pub people: List<Person> = [], aliases: Map<Text, Set<PersonId>> = Map() }
+// `aliases` has every name, address and login, with the people who go by it. `logins` has just those from the staff list's "Logins" cells.
+pub type Roster { pub people: List<Person> = [], aliases: Map<Text, Set<PersonId>> = Map(), logins: Set<(PersonId, Text)> = Set() }
 
 pub fn Roster.new() -> Roster { Roster {} }
 
@@ -35,9 +35,14 @@ pub fn Roster.add_staff(edit self, row: Row, person: Person) fails Remark {
 
   (mailbox, _) = person.email.cut('@')
   var names: List<Text> = [person.name, person.email, mailbox]
-  for login in row.cell(:login).replace(",", " ").replace(";", " ").words() { names.push(login) }
-  _ = @add(person, names.filter(name => name != ""))
+  logins = row.cell(:login).replace(",", " ").replace(";", " ")
+  for login in logins.words() { names.push(login) }
+  id = @add(person, names.filter(name => name != ""))
+  for login in logins.words() { @logins.add((id, alias(login))) }
 }
+
+// `login` is an alias.
+pub fn Roster.lists_login(self, person: PersonId, login: Str) -> Bool { @logins.has((person, login)) }
 
 // Two people with a name in common can only be told apart by their addresses.
 fn may_be_same(one: Person, other: Person) -> Bool {

@@ -76,8 +76,8 @@ const identifying = [Column.email, :login, :name]
 // Something to tell the person about one line of what they pasted.
 pub data Remark { sheet: Sheet, line: Size, text: Text }
 
-// A row has no entry for an empty cell.
-pub data Row { sheet: Sheet, line: Size, cells: Map<Column, Text> }
+// A row has the `columns` of its list, but no entry in `cells` for an empty one.
+pub data Row { sheet: Sheet, line: Size, columns: List<Column>, cells: Map<Column, Text> }
 
 pub fn Row.cell(self, column: Column) -> Text { @cells.get(column) else "" }
 
@@ -130,7 +130,7 @@ pub fn Grid.rows(self) -> List<Row> fails Remark {
       if line.cells.get(at) is some(cell) and cell != "" { cells[column] = cell }
     }
 
-    rows.push(Row { sheet: @sheet, line: line.number, cells })
+    rows.push(Row { sheet: @sheet, line: line.number, columns: @columns.keys(), cells })
   }
 
   rows
