@@ -157,3 +157,16 @@ test "a sign-in under a listed login that has no account is ignored" {
   expect queue(tab) == ["Bo Ek · Wiki Idle 364 days", "Cy Oh · Wiki Clerk"]
   expect remarks == ["Line 3: No one Wiki account matches bek, so this is ignored."]
 }
+
+test "removing the only administrator asks for a successor, whatever the roles are called" {
+  (bos, cys) = each(
+    ("Non-prod admin", "User (non-admin)"),
+    ("Non-prod admin", "Member"),
+    ("Admin", "User (non-admin)"),
+  )
+  tab = paste("Email,Tool,Role / bo@x.example,Wiki,{bos} / cy@x.example,Wiki,{cys}")
+  start(tab)
+  steps.pick(tab, "Bo Ek · Wiki")
+  tab.click("Remove")
+  expect tab.is_visible("Who takes over Wiki?")
+}
