@@ -22,3 +22,45 @@ test "these roles aren't" {
     each("Non-admin", "Nonadmin", "User (non-admin)", "No admin rights", "Not an administrator")
   )
 }
+
+type Power = admin | administrator | owner | superuser | root
+
+table Joint | text: Str {
+  space     | " "
+  hyphen    | "-"
+  nothing   | ""
+}
+
+table Gap    | text: Str {
+  space      | " "
+  comma      | ", "
+  bracket    | " ("
+  slash      | "/"
+  underscore | "_"
+}
+
+table Lead  | text: Str  | denies: Bool {
+  nothing   | ""         | false
+  non       | "non"      | true
+  no        | "No"       | true
+  plain_not | "NOT"      | true
+  not_a     | "not a"    | true
+  not_an    | "Not an"   | true
+  user_no   | "User no"  | true
+  non_prod  | "Non-prod" | false
+  not_any   | "not any"  | false
+  notes     | "Notes"    | false
+  casino    | "Casino"   | false
+  knot      | "Knot"     | false
+  accented  | "Sténo"    | false
+}
+
+data Mention { lead: Lead, joint: Joint, power: Power, gap: Gap }
+
+test "a role is an administrator's just if one of its mentions isn't denied" (
+  mentions: List<Mention>,
+) {
+  role = mentions.map(it => "{it.lead.text}{it.joint.text}{it.power.name}{it.gap.text}").join("")
+  expect is_admin(role) == mentions.any(it => not it.lead.denies)
+  expect is_admin(role, answer: "yes") and not is_admin(role, answer: "no")
+}
