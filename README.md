@@ -70,6 +70,16 @@ email or a login says so instead.
 So one pasted account's sign-in never makes another look used. A sign-in to an account that wasn't
 pasted can still count for its holder's only one, unless the first two rules tell them apart.
 
+### Administrators
+
+A role with "admin", "owner", "superuser" or "root" in it is an administrator's, except where the
+word "non", "no", "not", "not a" or "not an" comes directly before that, joined by a space, a hyphen
+or nothing. One mention that isn't so denied is enough. So "Non-prod admin" and "Owner (not admin)"
+are administrators, and "User (non-admin)" and "Not-an-admin" aren't.
+
+A role's name is only a guess at its powers: a "Product owner" may have none, and a "Maintainer" may
+have them all. An Admin column, of yes or no, has the last word.
+
 ## The rules, and what's proved
 
 These are proved in [site/src/rules](site/src/rules), for calls that don't panic.
@@ -87,10 +97,11 @@ These are proved in [site/src/rules](site/src/rules), for calls that don't panic
   peers, or left from an old job, comes behind only others that are out of place.
 - Only the lead signs off, and after that no verdict, pass or withdrawal is accepted.
 
-The rest is only tested: reading the lists, telling whose each account is and whether it's an
-administrator's, finding who has each tool and what's odd, writing the requests and downloads,
-saving, and all that the page draws. A saved review is checked as it's opened, and refused if it has
-a missing entry, a verdict by the holder or a missing successor.
+Those rules start from the accounts as they were read. The rest is only tested: reading the lists,
+naming unused columns, telling which rows are one account, whose it is, which sign-ins are its own
+and whether it's an administrator's, finding who has each tool and what's odd, writing the requests
+and downloads, saving, and all that the page draws. A saved review is checked as it's opened, and
+refused if it has a missing entry, a verdict by the holder or a missing successor.
 
 There's no sign-in, so the page believes who you say you are, and a signature is only a name and a
 date. A login that matches nobody's name, email or listed logins is reviewed as a stranger's, even
@@ -107,8 +118,6 @@ if it's really yours. The page points such logins out before you start.
   half of the new one do, or if it's rare and was granted before a move.
 - Leavers' and strangers' accounts lead the queue too. Comparisons use the lists as they were
   pasted, so verdicts don't reorder it. The staff list gives each person's present job.
-- A role with "admin", "owner", "superuser" or "root" in it is an administrator's, unless an Admin
-  column says no.
 - A row that can't be read stops the review from starting, so no account is dropped unseen. So does
   a person who's listed twice, or a date that could be two days.
 - One review is kept at a time, in about 5 MB of browser storage. With 500 people and 5,000

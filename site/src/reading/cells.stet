@@ -1,6 +1,7 @@
 // What the cells of a row mean.
 import time { Date }
 import ../rules/directory { SignIn, Standing }
+import ../rules/roles { is_admin_role }
 import ./dates { DateOrder, read_date }
 import ./sheets { Column, Remark, Row }
 
@@ -19,9 +20,7 @@ pub fn read_is_admin(row: Row) -> Bool fails Remark {
     return answer.to_bool() else fail row.remark("“{answer}” should be “yes” or “no”.")
   }
 
-  role = row.cell(:role).lower_ascii()
-  if role.starts_with("non") or role.starts_with("not ") { return false }
-  ["admin", "owner", "superuser", "root"].any(word => role.contains(word))
+  is_admin_role(row.cell(:role))
 }
 
 pub fn read_date_cell(row: Row, column: Column, order: DateOrder?) -> Date? fails Remark {

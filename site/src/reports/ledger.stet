@@ -5,6 +5,7 @@ import ../rules/directory { Account, AccountId }
 import ../rules/outcome { Outcome, accounts_with, outcome_of }
 import ../rules/queue { Assessment }
 import ../rules/review { Review }
+import ../rules/roles
 import ../wording
 
 // `reviewer` and `date` are those of the verdict, so an unreviewed account has neither.
@@ -54,7 +55,7 @@ fn line_for(review: Review, assessment: Assessment) -> Line {
 }
 
 fn role_of(account: Account) -> Text {
-  is_unsaid = account.is_admin and not account.role.lower_ascii().contains("admin")
+  is_unsaid = account.is_admin and not roles.affirms(account.role, "admin")
   if is_unsaid { "{account.role} (admin)".trim() } else { account.role }
 }
 
