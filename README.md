@@ -54,7 +54,8 @@ everyone counts as current staff, for want of a status. None of that stops the r
 One holder's rows for a tool are one account only if they agree in both login and email, ignoring
 case. A blank agrees only with a blank. Where two of a tool's accounts share a login, their emails
 are shown on the card, the removal list, the handover requests and the record. One that lacks an
-email or a login says so instead.
+email or a login says so instead. Outsiders who go by one name have an account each, but share a row
+on the map.
 
 ### Sign-ins
 
@@ -121,7 +122,8 @@ if it's really yours. The page points such logins out before you start.
 - A row that can't be read stops the review from starting, so no account is dropped unseen. So does
   a person who's listed twice, or a date that could be two days.
 - One review is kept at a time, in about 5 MB of browser storage. With 500 people and 5,000
-  accounts it took 2 MB, and a verdict took about a tenth of a second.
+  accounts it took 2 MB, and a verdict took about a tenth of a second. Rereading the lists after an
+  edit took about 0.4 s.
 
 ## Stet's parts
 

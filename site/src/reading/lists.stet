@@ -5,7 +5,7 @@ import ../rules/directory { Account, Directory, JobChange, Person, PersonId }
 import ./cells { read_date_cell, read_is_admin, read_sign_in, read_standing }
 import ./dates { DateOrder }
 import ./register { Register }
-import ./roster { Roster, alias }
+import ./roster { Roster }
 import ./sheets { Remark, Row, Sheet, read_grid }
 
 pub data Lists { texts: Map<Sheet, Text> = Map(), date_order: DateOrder? = none }
@@ -58,7 +58,7 @@ type Reader {
   date_order: DateOrder?,
   roster: Roster = Roster(),
   register: Register = Register(),
-  holders: Map<(Text, List<Text>), PersonId> = Map(),
+  holders: Map<Text, PersonId> = Map(),
   spellings: Map<Text, Text> = Map(),
   notices: List<Remark> = [],
 }
@@ -130,8 +130,8 @@ fn Reader.add_account(edit self, row: Row) fails Remark {
   }
 }
 
-fn holder_key(row: Row, tool: Str) -> (Text, List<Text>) {
-  (tool, row.identifiers().map(text => alias(text)))
+fn holder_key(row: Row, tool: Str) -> Text {
+  unicode.name_key("{tool}\n{row.identifiers().join("\n")}")
 }
 
 // A row that repeats an account's has its holder, even if a stranger has since been listed under

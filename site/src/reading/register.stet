@@ -41,7 +41,10 @@ pub fn Register.add(edit self, row: Row, account: Account) -> Bool {
 
   held.push(@listings.size)
   @by_login.get_or_insert((account.tool, handle.goes_by), []).push(@listings.size)
-  if handle.email != "" { @by_email.get_or_insert((account.tool, handle.email), []).push(@listings.size) }
+  if handle.email != "" {
+    @by_email.get_or_insert((account.tool, handle.email), []).push(@listings.size)
+  }
+
   @listings.push(Listing { account, handle, qualifier: qualifier_of(row) })
   true
 }
@@ -100,7 +103,12 @@ pub fn Register.account_for(self, row: Row, tool: Str, person: PersonId?, roster
 
   // If several people share the login or the email, the rest of the row has to say whose it is.
   if named.size > 1 and row.identifiers().size == 1 { return none }
-  candidates = if named.is_empty() { held } else { held.filter(at => named.has(at)) }
+  candidates = if named.is_empty() {
+    held
+  } else {
+    named.filter(at => @listings[at].account.holder == person)
+  }
+
   at = try @choose(candidates, given, alias(row.cell(:name)))
   if is_another_account(given, @listings[at], roster) { none } else { at }
 }
@@ -118,11 +126,15 @@ fn Register.named_by(self, given: Handle, tool: Str) -> List<Size> {
 fn Register.choose(self, candidates: [Size], given: Handle, name: Str) -> Size? {
   if candidates is [only] { return only }
   if given.email != "" {
-    addressed = candidates.filter(at => @handle(at).email == given.email or @handle(at).goes_by == given.email)
+    addressed = candidates.filter(
+      at => @handle(at).email == given.email or @handle(at).goes_by == given.email
+    )
     if addressed is [only] { return only }
 
     // A login that none of them has can only be that of one whose login wasn't given.
-    if given.login != "" and addressed.filter(at => @handle(at).login == "") is [only] { return only }
+    if given.login != "" and addressed.filter(at => @handle(at).login == "") is [only] {
+      return only
+    }
   }
 
   if candidates.filter(at => @handle(at).goes_by == name) is [only] { only } else { none }
@@ -134,7 +146,8 @@ fn is_another_account(given: Handle, listing: Listing, roster: Roster) -> Bool {
   if given.email != "" and own.email != "" {
     if given.email != own.email and given.login != "" { return true }
 
-    // The staff list may have an email among the logins, but it's no rival to its own account's login.
+    // The staff list may have an email among the logins, but it's no rival to its own account's
+    // login.
     if given.email == own.email and (given.login == "" or own.login == "") { return false }
   }
 

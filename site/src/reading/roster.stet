@@ -4,8 +4,13 @@ import unicode
 import ../rules/directory { Person, PersonId }
 import ./sheets { Remark, Row }
 
-// `aliases` has every name, address and login, with the people who go by it. `logins` has just those from the staff list's "Logins" cells.
-pub type Roster { pub people: List<Person> = [], aliases: Map<Text, Set<PersonId>> = Map(), logins: Set<(PersonId, Text)> = Set() }
+// `aliases` has every name, address and login, with the people who go by it. `logins` has just
+// those from the staff list's "Logins" cells.
+pub type Roster {
+  pub people: List<Person> = [],
+  aliases: Map<Text, Set<PersonId>> = Map(),
+  logins: Set<(PersonId, Text)> = Set(),
+}
 
 pub fn Roster.new() -> Roster { Roster {} }
 
@@ -42,7 +47,9 @@ pub fn Roster.add_staff(edit self, row: Row, person: Person) fails Remark {
 }
 
 // `login` is an alias.
-pub fn Roster.lists_login(self, person: PersonId, login: Str) -> Bool { @logins.has((person, login)) }
+pub fn Roster.lists_login(self, person: PersonId, login: Str) -> Bool {
+  @logins.has((person, login))
+}
 
 // Two people with a name in common can only be told apart by their addresses.
 fn may_be_same(one: Person, other: Person) -> Bool {

@@ -115,6 +115,7 @@ pub fn Grid.rows(self) -> List<Row> fails Remark {
     }
   }
 
+  present = @columns.keys()
   var rows = List<Row>()
   for line in @body {
     if line.cells.size > @header.cells.size {
@@ -130,7 +131,7 @@ pub fn Grid.rows(self) -> List<Row> fails Remark {
       if line.cells.get(at) is some(cell) and cell != "" { cells[column] = cell }
     }
 
-    rows.push(Row { sheet: @sheet, line: line.number, columns: @columns.keys(), cells })
+    rows.push(Row { sheet: @sheet, line: line.number, columns: present, cells })
   }
 
   rows

@@ -8,7 +8,9 @@ pub fn is_admin_role(role: Str) -> Bool { powers.any(power => affirms(role, powe
 
 // Whether the role mentions this power at least once without denying it.
 pub fn affirms(role: Str, power: Str) -> Bool {
-  plain = role.lower_ascii().replace("-", " ").replace("\u{a0}", " ")
+  lower = role.lower_ascii()
+  if not lower.contains(power) { return false }
+  plain = lower.replace("-", " ").replace("\u{a0}", " ")
   parts = plain.split_text(power)
   var before = ""
   for part in parts[..parts.size - 1] {

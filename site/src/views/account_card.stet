@@ -24,9 +24,11 @@ pub view AccountCard(review: Review, id: AccountId) {
             <span class="badge warning"><Icon name={icons.shield}/>"Administrator"</span>
           }
           <span class="details">
-            {[wording.job_of(holder), wording.login_of(account), account.role]
-              .filter(text => text != "")
-              .join(" · ")}
+            {
+              [wording.job_of(holder), wording.login_of(account), account.role]
+                .filter(text => text != "")
+                .join(" · ")
+            }
           </span>
         </p>
       </div>
