@@ -68,8 +68,9 @@ on the map.
 - If that leaves no account, or several, as an email alone does when two logins share it, the
   sign-in is ignored with a notice.
 
-So one pasted account's sign-in never makes another look used. A sign-in to an account that wasn't
-pasted can still count for its holder's only one, unless the first two rules tell them apart.
+So a sign-in under one pasted account's login or email never makes another look used. A sign-in to
+an account that wasn't pasted can still count for its holder's only one, unless the first two rules
+tell them apart.
 
 ### Administrators
 
