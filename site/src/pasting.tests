@@ -170,3 +170,11 @@ test "removing the only administrator asks for a successor, whatever the roles a
   tab.click("Remove")
   expect tab.is_visible("Who takes over Wiki?")
 }
+
+test "the lead can't judge an account in her name, though a stranger has its email" {
+  tab = paste("Name,Email,Tool / ,ann@home.example,Mail / Ann Lee,ann@home.example,Wiki")
+  start(tab)
+  tab.click("Keep")
+  expect queue(tab) == ["Ann Lee · Wiki No peers"]
+  expect tab.is_disabled("Keep") and tab.is_disabled("Remove")
+}

@@ -52,7 +52,7 @@ pub fn read_lists(lists: Lists, as_of: Date) -> Reading {
   Reading { directory, row_counts, column_notes, problems, notices: reader.notices }
 }
 
-// `holders` has whose account each row was taken to be, by its tool and identifiers.
+// `holders` has which stranger's account a row was taken to be, by its tool and identifiers.
 type Reader {
   as_of: Date,
   date_order: DateOrder?,
@@ -134,15 +134,18 @@ fn holder_key(row: Row, tool: Str) -> Text {
   unicode.name_key("{tool}\n{row.identifiers().join("\n")}")
 }
 
-// A row that repeats an account's has its holder, even if a stranger has since been listed under
-// its email.
+// The staff list comes first, so that no earlier row can make a colleague's account a stranger's.
+// A row that repeats a stranger's account has its holder, even if another has since been listed
+// under its email.
 fn Reader.find_holder(self, row: Row, tool: Str) -> PersonId? fails Remark {
-  if @holders.get(holder_key(row, tool)) is some(person) { person } else { @roster.find(row) }
+  if @roster.find(row) is some(colleague) { return colleague }
+  if @holders.get(holder_key(row, tool)) is some(stranger) { return stranger }
+  @roster.find_unlisted(row)
 }
 
 fn Reader.holder(edit self, row: Row, tool: Str) -> PersonId fails Remark {
   person = @find_holder(row, tool) else @add_stranger(row)
-  @holders[holder_key(row, tool)] = person
+  if @roster.people[Int(person)].standing == :unlisted { @holders[holder_key(row, tool)] = person }
   person
 }
 

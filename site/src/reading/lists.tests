@@ -1,3 +1,4 @@
+import ../rules/directory { SignIn }
 import ../rules/fixtures { today }
 import ../wording { login_of }
 
@@ -49,6 +50,27 @@ test "a stranger's accounts are kept, under one holder" {
   reading = read(accounts: "User,Tool\nbot,Wiki\nBOT,Mail")
   expect reading.directory.accounts.map(account => Int(account.holder)) == [2, 2]
   expect reading.directory.people[2].standing == :unlisted and reading.notices.size == 1
+}
+
+fn holders(reading: Reading) -> List<Int> { reading.directory.accounts.map(it => Int(it.holder)) }
+
+test "a row that names a colleague is theirs, though an earlier row gave its email to a stranger" {
+  rows = "Email,Login,Tool\nann@home.example,,Mail\nann@home.example,al1,Wiki"
+  expect holders(read(accounts: rows)) == [2, 0]
+}
+
+test "two colleagues' accounts aren't folded into that of a stranger who has their login" {
+  rows = "Name,Login,Tool\n,admin,Mail\nAnn Lee,admin,Wiki\nBo Ek,admin,Wiki"
+  expect holders(read(accounts: rows)) == [2, 0, 1]
+}
+
+test "a stranger's email doesn't settle which of two namesakes a row means" {
+  reading = read(
+    staff: "{two_clerks}\nAnn Lee,ann2@x.example,Cook",
+    accounts: "Name,Email,Tool\n,ann@home.example,Mail\nAnn Lee,ann@home.example,Wiki",
+  )
+  expect lines(reading.problems)
+    == ["3: More than one person goes by “Ann Lee”. Use their email here."]
 }
 
 test "a repeated login is one account, and a second login is another" {
@@ -228,6 +250,15 @@ test "a sign-in under one listed login never counts for an account under another
       expect reading.notices.map(notice => notice.sheet) == [Sheet.sign_ins]
     }
   }
+}
+
+test "a sign-in under a stranger's login doesn't count for a colleague whom it also names" {
+  reading = read(
+    accounts: "Login,Tool\nann@home.example,Wiki\nal1,Wiki",
+    sign_ins: "Name,Email,Tool,Date\nAnn Lee,ann@home.example,Wiki,2026-12-30",
+  )
+  expect reading.directory.accounts.map(it => it.last_sign_in) == [SignIn.unknown, :unknown]
+  expect reading.notices.map(notice => notice.sheet) == [Sheet.accounts, :sign_ins]
 }
 
 // Returns the positions of the accounts that a sign-in counts for. Each is "login,email".

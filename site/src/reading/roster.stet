@@ -4,12 +4,13 @@ import unicode
 import ../rules/directory { Person, PersonId }
 import ./sheets { Remark, Row }
 
-// `aliases` has every name, address and login, with the people who go by it. `logins` has just
-// those from the staff list's "Logins" cells.
+// `aliases` has every name, address and login on the staff list, with the people who go by it.
+// `logins` has just those from its "Logins" cells. `strangers` has the aliases of everyone else.
 pub type Roster {
   pub people: List<Person> = [],
   aliases: Map<Text, Set<PersonId>> = Map(),
   logins: Set<(PersonId, Text)> = Set(),
+  strangers: Map<Text, PersonId> = Map(),
 }
 
 pub fn Roster.new() -> Roster { Roster {} }
@@ -21,13 +22,6 @@ pub fn alias(text: Str) -> Text {
 }
 
 fn Roster.known_as(self, text: Str) -> List<PersonId> { @aliases.get(alias(text))?.keys() else [] }
-
-fn Roster.add(edit self, person: Person, names: [Text]) -> PersonId {
-  id = PersonId(@people.size)
-  @people.push(person)
-  for name in names { @aliases.get_or_insert(alias(name), Set()).add(id) }
-  id
-}
 
 pub fn Roster.add_staff(edit self, row: Row, person: Person) fails Remark {
   for other in @known_as(person.name) + @known_as(person.email) {
@@ -42,7 +36,12 @@ pub fn Roster.add_staff(edit self, row: Row, person: Person) fails Remark {
   var names: List<Text> = [person.name, person.email, mailbox]
   logins = row.cell(:login).replace(",", " ").replace(";", " ")
   for login in logins.words() { names.push(login) }
-  id = @add(person, names.filter(name => name != ""))
+  id = PersonId(@people.size)
+  @people.push(person)
+  for name in names {
+    if name != "" { @aliases.get_or_insert(alias(name), Set()).add(id) }
+  }
+
   for login in logins.words() { @logins.add((id, alias(login))) }
 }
 
@@ -56,6 +55,7 @@ fn may_be_same(one: Person, other: Person) -> Bool {
   one.email == "" or other.email == "" or alias(one.email) == alias(other.email)
 }
 
+// Returns the person on the staff list whom a row is about.
 pub fn Roster.find(self, row: Row) -> PersonId? fails Remark {
   identifiers = row.identifiers()
   if identifiers.is_empty() { fail row.remark("This row doesn't say who it's about.") }
@@ -67,9 +67,20 @@ pub fn Roster.find(self, row: Row) -> PersonId? fails Remark {
   fail row.remark("More than one person goes by “{shared}”. Use their email here.")
 }
 
+pub fn Roster.find_unlisted(self, row: Row) -> PersonId? {
+  for text in row.identifiers() {
+    if @strangers.get(alias(text)) is some(stranger) { return stranger }
+  }
+
+  none
+}
+
 // An account is reviewed even if its holder isn't on the staff list.
 pub fn Roster.add_unlisted(edit self, row: Row) -> PersonId {
   identifiers = row.identifiers()
   name = identifiers.last() else panic("`find` refuses a row that names nobody")
-  @add(Person { name, email: row.cell(:email), standing: :unlisted }, identifiers)
+  id = PersonId(@people.size)
+  @people.push(Person { name, email: row.cell(:email), standing: :unlisted })
+  for text in identifiers { @strangers[alias(text)] = id }
+  id
 }
