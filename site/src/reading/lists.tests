@@ -73,6 +73,21 @@ test "a stranger's email doesn't settle which of two namesakes a row means" {
     == ["3: More than one person goes by “Ann Lee”. Use their email here."]
 }
 
+const two_sams = "Name,Email,Job,Logins\nSam Park,sam@x.example,Clerk\nSam Lee,slee@x.example,Clerk"
+
+test "a row whose login and name are two colleagues' is refused, until it's clear whose it is" {
+  rows = "Name,Login,Tool,Email\nSam Lee,sam,Wiki"
+  expect lines(read(staff: two_sams, accounts: rows).problems)
+    == ["2: “sam” and “Sam Lee” are different people on the staff list. Use their email here."]
+  expect holders(read(staff: two_sams, accounts: "{rows},slee@x.example")) == [1]
+  expect holders(read(staff: "{two_sams},sam", accounts: rows)) == [1]
+}
+
+test "an address says whose a row is, as its email or as its login" {
+  row = each("slee@x.example,sam,Sam Park", ",slee@x.example,sam")
+  expect holders(read(staff: two_sams, accounts: "Email,Login,Name,Tool\n{row},Wiki")) == [1]
+}
+
 test "a repeated login is one account, and a second login is another" {
   accounts = "User,Tool,Role,Granted\nann,Wiki,Editor,2025-05-05\nANN,Wiki,Owner,2024-04-04\nal1,Wiki,Non-admin"
   found = read(accounts: accounts).directory.accounts

@@ -1,5 +1,5 @@
 // Working out who a row is about. The rules on one's own access and one's own peers rest on this,
-// so it refuses a person who's listed twice, and a name that could be either of two people.
+// so it refuses a person who's listed twice, and a row that could be either of two people.
 import unicode
 import ../rules/directory { Person, PersonId }
 import ./sheets { Remark, Row }
@@ -60,11 +60,26 @@ pub fn Roster.find(self, row: Row) -> PersonId? fails Remark {
   identifiers = row.identifiers()
   if identifiers.is_empty() { fail row.remark("This row doesn't say who it's about.") }
   for text in identifiers {
-    if @known_as(text) is [only] { return only }
+    [only] = @known_as(text) else continue
+
+    // Only an address is sure enough to overrule the rest of the row.
+    if not text.has('@')
+        and identifiers.first_where(other => @is_someone_else(other, only)) is some(other) {
+      fail row.remark(
+        "“{text}” and “{other}” are different people on the staff list. Use their email here."
+      )
+    }
+
+    return only
   }
 
   shared = try identifiers.first_where(text => @known_as(text).size > 1)
   fail row.remark("More than one person goes by “{shared}”. Use their email here.")
+}
+
+fn Roster.is_someone_else(self, text: Str, person: PersonId) -> Bool {
+  known = @known_as(text)
+  not known.is_empty() and not known.has(person)
 }
 
 pub fn Roster.find_unlisted(self, row: Row) -> PersonId? {
