@@ -118,6 +118,14 @@ pub fn Grid.rows(self) -> List<Row> fails Remark {
   present = @columns.keys()
   var rows = List<Row>()
   for line in @body {
+    if line.has_ditto {
+      fail Remark {
+        sheet: @sheet,
+        line: line.number,
+        text: "A cell here is just a quote mark. If that's a ditto, write the cell out.",
+      }
+    }
+
     if line.cells.size > @header.cells.size {
       fail Remark {
         sheet: @sheet,
@@ -137,7 +145,7 @@ pub fn Grid.rows(self) -> List<Row> fails Remark {
   rows
 }
 
-// Says which columns are ignored, and what's assumed for want of others.
+// Says which columns are ignored, what's assumed for want of others, and where a row may be hidden.
 pub fn Grid.column_notes(self) -> List<Text> {
   var notes = List<Text>()
   unused = @unused_columns()
@@ -155,7 +163,16 @@ pub fn Grid.column_notes(self) -> List<Text> {
     notes.push("This list can use: {usable.join(", ")}.")
   }
 
+  if @note_on_long_rows() is some(note) { notes.push(note) }
   notes
+}
+
+// A quote that was left open hides every row as far as the next one.
+fn Grid.note_on_long_rows(self) -> Text? {
+  first = try @body.first_where(line => line.runs_on)
+  others = @body.count(line => line.runs_on) - 1
+  rest = if others == 0 { "" } else { ", and in {others.with_noun("other place", "other places")}" }
+  "Quotes make one row of several lines at line {first.number}{rest}."
 }
 
 // A column is given by its number too, unless its heading says which it is.
@@ -176,7 +193,8 @@ fn Grid.unused_columns(self) -> List<Text> {
   unused
 }
 
-data Line { number: Size, cells: List<Text> }
+// A line `runs_on` if quotes join it to the next.
+data Line { number: Size, cells: List<Text>, runs_on: Bool, has_ditto: Bool }
 
 // Leaves out blank lines, and the empty cells at the end of a line.
 fn split_lines(text: Str) -> List<Line> {
@@ -187,10 +205,21 @@ fn split_lines(text: Str) -> List<Line> {
   while reader.next() {
     var cells = reader.row.map(cell => "{unicode.trim(cell)}")
     while cells.last() == "" { cells.pop() }
-    if not cells.is_empty() { lines.push(Line { number: reader.line, cells }) }
+    if cells.is_empty() { continue }
+    runs_on = reader.row.any(cell => cell.has('\n'))
+    has_ditto = runs_on and reader.row.any(cell => is_between_dittos(cell, separator))
+    lines.push(Line { number: reader.line, cells, runs_on, has_ditto })
   }
 
   lines
+}
+
+// Whether a cell is all that lay between two cells, on different lines, that were each a lone
+// quote.
+fn is_between_dittos(cell: Str, separator: u8) -> Bool {
+  cell.has('\n')
+    and not cell.is_blank()
+    and [cell[0], cell[cell.size - 1]].all(end => end == separator or end is '\r' | '\n')
 }
 
 fn find_columns(sheet: Sheet, header: [Text]) -> Map<Column, Size> {

@@ -55,3 +55,20 @@ test "an unused column whose heading is blank or repeated is given by its number
 test "either a role or an admin column is enough to recognise administrators" {
   expect notes_on(:accounts, "Name,Tool,{each("Role", "Admin")}").is_empty()
 }
+
+test "ditto marks are refused, since as a pair of quotes they'd swallow a row" {
+  rows = each("Bo,Wiki,\"\nCy,Wiki,\"", "Bo,\",Member\nCy,\",Admin", "\",Mail\n\",Chat")
+  text = "Name,Tool,Role\nAnn,Wiki,Admin\n{rows}".replace(",", each(",", "\t"))
+  expect read_rows(:accounts, text.replace("\n", each("\n", "\r\n"))) fails Remark {
+    line: 3,
+    text: "A cell here is just a quote mark. If that's a ditto, write the cell out.",
+    ..,
+  }
+}
+
+test "a quoted cell may have line breaks, but they're pointed out, in case they hide a row" {
+  text = "Name,Tool,Role\nAnn,Wiki,\"Power\nBo,Wiki,User\"\nCy,Wiki\nDi,Wiki,\"Editor,\nOwner\""
+  expect read_rows(:accounts, text).map(row => row.line) == [2, 4, 5]
+  expect notes_on(:accounts, text)
+    == ["Quotes make one row of several lines at line 2, and in 1 other place."]
+}
