@@ -1,5 +1,5 @@
 // Comparing a person with the others in a job.
-import ./directory { Directory, PersonId }
+import ./directory { Account, Directory, PersonId }
 
 // Returns everyone else who does `job` today. That may be the person's own job, or an earlier one.
 pub fn peers(directory: Directory, person: PersonId, job: Str) -> List<PersonId> {
@@ -40,9 +40,41 @@ pub data Usage {
   has_sign_ins: Bool = false,
 }
 
+// Two things can be odd about an account: having the tool at all, and administering it.
+pub type Access = any_account | admin_rights
+
+pub spec fn has_access(accounts: [Account], person: PersonId, tool: Str, access: Access) -> Bool {
+  any account in accounts {
+    account.holder == person
+      and account.tool == tool
+      and (access == :any_account or account.is_admin)
+  }
+}
+
+pub spec fn reports_sign_ins(accounts: [Account], tool: Str) -> Bool {
+  any account in accounts { account.tool == tool and account.last_sign_in != :unknown }
+}
+
+pub spec fn Usage.describes(self, accounts: [Account], tool: Str) -> Bool {
+  @has_sign_ins == reports_sign_ins(accounts, tool) and every person: PersonId {
+    @holders.has(person) == has_access(accounts, person, tool, :any_account)
+      and @admins.has(person) == has_access(accounts, person, tool, :admin_rights)
+  }
+}
+
 pub fn usage_by_tool(directory: Directory) -> Map<Text, Usage> {
+  claim every account in directory.accounts { result.has(account.tool) }
+  claim every tool, _ in result {
+    any account in directory.accounts { account.tool == tool }
+  }
+
+  claim every tool, usage in result { usage.describes(directory.accounts, tool) }
+
   var tools = Map<Text, Usage>()
-  for account in directory.accounts {
+  for at, account in directory.accounts {
+    invariant every seen in directory.accounts[..at] { tools.has(seen.tool) }
+    invariant every tool, so_far in tools { so_far.describes(directory.accounts[..at], tool) }
+
     edit usage = tools.get_or_insert(account.tool, Usage {})
     usage.holders.add(account.holder)
     if account.is_admin { usage.admins.add(account.holder) }
