@@ -1,6 +1,7 @@
 // The order in which accounts are put to a reviewer.
 import ./directory { AccountId, Directory, PersonId }
 import ./findings { Finding, findings_for }
+import ./oddness { are_findings_of }
 import ./peers { usage_by_tool }
 import ./review { Review }
 
@@ -46,6 +47,9 @@ pub fn Assessment.rank(self) -> (Int, Int, Int) { (Int(@tier()), -@weight, Int(@
 pub fn assess(directory: Directory) -> List<Assessment> {
   claim result.size == directory.accounts.size
   claim every at, assessment in result { Int(assessment.id) == at }
+  claim every at, account in directory.accounts {
+    are_findings_of(result[at].findings, directory, account)
+  }
 
   tools = usage_by_tool(directory)
   var assessments = List<Assessment>()

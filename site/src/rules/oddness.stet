@@ -1,0 +1,106 @@
+// What each finding means, in terms of the lists alone. Only claims use these. They repeat the
+// thresholds on purpose, so that a slip in the code's can't change both.
+import time
+import ./directory { Account, Directory, JobChange }
+import ./findings { Finding }
+import ./peers { Access, Share, has_access, peers, reports_sign_ins }
+
+spec fn peer_count(directory: Directory, account: Account, job: Str) -> Int {
+  peers(directory, account.holder, job).size
+}
+
+spec fn peers_with(directory: Directory, account: Account, job: Str, access: Access) -> Int {
+  peers(directory, account.holder, job)
+    .count(peer => has_access(directory.accounts, peer, account.tool, access))
+}
+
+pub spec fn is_share_of(
+  share: Share,
+  directory: Directory,
+  account: Account,
+  job: Str,
+  access: Access,
+) -> Bool {
+  share.total == peer_count(directory, account, job)
+    and share.count == peers_with(directory, account, job, access)
+}
+
+// At most a third of the holder's peers have it.
+pub spec fn is_rare(directory: Directory, account: Account, access: Access) -> Bool {
+  job = directory.person(account.holder).job
+  total = peer_count(directory, account, job)
+  total > 0 and 3 * peers_with(directory, account, job, access) <= total
+}
+
+// At least half of the others in this job have it.
+spec fn is_usual(directory: Directory, account: Account, job: Str, access: Access) -> Bool {
+  total = peer_count(directory, account, job)
+  total > 0 and 2 * peers_with(directory, account, job, access) >= total
+}
+
+spec fn suits_only(directory: Directory, account: Account, old_job: Str, access: Access) -> Bool {
+  is_usual(directory, account, old_job, access)
+    and not is_usual(directory, account, directory.person(account.holder).job, access)
+}
+
+// The holder has made this move, and the account isn't known to have been granted since.
+pub spec fn has_survived(directory: Directory, account: Account, change: JobChange) -> Bool {
+  holder = directory.person(account.holder)
+  holder.job_changes.has(change)
+    and change.old_job != holder.job
+    and change.date <= directory.as_of
+    and if account.granted is some(granted) { granted < change.date }
+}
+
+pub spec fn suits_old_job(directory: Directory, account: Account, change: JobChange) -> Bool {
+  suits_only(directory, account, change.old_job, :any_account)
+    or (account.is_admin and suits_only(directory, account, change.old_job, :admin_rights))
+}
+
+pub spec fn is_left_from(directory: Directory, account: Account, change: JobChange) -> Bool {
+  has_survived(directory, account, change)
+    and (suits_old_job(directory, account, change)
+      or (account.granted is not none and is_rare(directory, account, :any_account)))
+}
+
+pub spec fn is_true_of(finding: Finding, directory: Directory, account: Account) -> Bool {
+  holder = directory.person(account.holder)
+  is_staff = holder.standing == :employed
+  match finding {
+    :holder_left => holder.standing == :left
+    :holder_unlisted => holder.standing == :unlisted
+    :leftover(change) => is_staff and is_left_from(directory, account, change)
+    :rare(share) => is_staff
+      and is_rare(directory, account, :any_account)
+      and is_share_of(share, directory, account, holder.job, :any_account)
+    :rare_admin(share) => is_staff
+      and account.is_admin
+      and is_rare(directory, account, :admin_rights)
+      and not is_rare(directory, account, :any_account)
+      and is_share_of(share, directory, account, holder.job, :admin_rights)
+    :no_peers => is_staff and peer_count(directory, account, holder.job) == 0
+    :dormant(days) => account.last_sign_in is :on(date)
+      and days == time.days_between(date, directory.as_of)
+      and days >= 90
+    :unused => account.last_sign_in == :unused
+    :no_sign_in_date =>
+      account.last_sign_in == :unknown and reports_sign_ins(directory.accounts, account.tool)
+  }
+}
+
+// Of several old jobs, it's enough to name one.
+pub spec fn mentions(findings: [Finding], finding: Finding) -> Bool {
+  if finding is :leftover(_) {
+    findings.any(it => it is :leftover(_))
+  } else {
+    findings.has(finding)
+  }
+}
+
+// All that's found is true, and all that's true is found.
+pub spec fn are_findings_of(findings: [Finding], directory: Directory, account: Account) -> Bool {
+  (every finding in findings { is_true_of(finding, directory, account) })
+    and every finding: Finding {
+      if is_true_of(finding, directory, account) { mentions(findings, finding) }
+    }
+}
