@@ -2,7 +2,8 @@
 import time
 import ./directory { Account, Directory, JobChange }
 import ./oddness {
-  are_findings_of, has_survived, is_left_from, is_share_of, is_true_of, mentions, suits_old_job,
+  are_findings_of, has_survived, is_left_from, is_rare, is_shared_with_teammate, is_share_of,
+  is_true_of, mentions, suits_old_job,
 }
 import ./peers { Comparison, Share, Usage, compare }
 
@@ -24,6 +25,12 @@ pub type Finding =
 pub fn findings_for(directory: Directory, account: Account, usage: Usage) -> List<Finding> {
   proved require usage.describes(directory.accounts, account.tool)
   claim are_findings_of(result, directory, account)
+  claim if directory.is_employed(account.holder) and is_rare(directory, account, :any_account) {
+    result.any(it => it is :rare(_))
+  }
+
+  // The harm: access that no teammate has is waved through as ordinary.
+  claim if result.is_empty() { is_shared_with_teammate(directory, account) }
 
   var findings: List<Finding> = match directory.person(account.holder).standing {
     :employed => peer_findings(directory, account, usage)

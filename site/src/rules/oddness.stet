@@ -63,6 +63,14 @@ pub spec fn is_left_from(directory: Directory, account: Account, change: JobChan
       or (account.granted is not none and is_rare(directory, account, :any_account)))
 }
 
+// What the queue has to lead with.
+pub spec fn is_misplaced(directory: Directory, account: Account) -> Bool {
+  holder = directory.person(account.holder)
+  holder.standing != :employed
+    or is_rare(directory, account, :any_account)
+    or any change in holder.job_changes { is_left_from(directory, account, change) }
+}
+
 pub spec fn is_true_of(finding: Finding, directory: Directory, account: Account) -> Bool {
   holder = directory.person(account.holder)
   is_staff = holder.standing == :employed
@@ -103,4 +111,14 @@ pub spec fn are_findings_of(findings: [Finding], directory: Directory, account: 
     and every finding: Finding {
       if is_true_of(finding, directory, account) { mentions(findings, finding) }
     }
+}
+
+// Someone else on the current staff does the holder's job, and has the tool too.
+pub spec fn is_shared_with_teammate(directory: Directory, account: Account) -> Bool {
+  directory.is_employed(account.holder) and any other in directory.accounts {
+    other.tool == account.tool
+      and other.holder != account.holder
+      and directory.is_employed(other.holder)
+      and directory.person(other.holder).job == directory.person(account.holder).job
+  }
 }

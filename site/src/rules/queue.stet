@@ -1,7 +1,7 @@
 // The order in which accounts are put to a reviewer.
 import ./directory { AccountId, Directory, PersonId }
 import ./findings { Finding, findings_for }
-import ./oddness { are_findings_of }
+import ./oddness { are_findings_of, is_misplaced, is_true_of }
 import ./peers { usage_by_tool }
 import ./review { Review }
 
@@ -51,10 +51,30 @@ pub fn assess(directory: Directory) -> List<Assessment> {
     are_findings_of(result[at].findings, directory, account)
   }
 
+  claim every at, account in directory.accounts {
+    (result[at].tier() == :out_of_place) == is_misplaced(directory, account)
+  }
+
   tools = usage_by_tool(directory)
   var assessments = List<Assessment>()
   for at, account in directory.accounts {
+    invariant assessments.size == at
+    invariant every done in 0..at {
+      (assessments[done].tier() == :out_of_place)
+        == is_misplaced(directory, directory.accounts[done])
+    }
+
     findings = findings_for(directory, account, tools[account.tool])
+    prove if is_true_of(:holder_left, directory, account)
+        or is_true_of(:holder_unlisted, directory, account) {
+      findings.any(is_out_of_place)
+    }
+
+    prove every change in directory.person(account.holder).job_changes {
+      if is_true_of(:leftover(change), directory, account) { findings.any(is_out_of_place) }
+    }
+
+    prove findings.any(is_out_of_place) == is_misplaced(directory, account)
     total = findings.sum(weight) + if account.is_admin { admin_weight } else { 0 }
     assessments.push(Assessment { id: AccountId(at), findings, weight: total })
   }
@@ -78,6 +98,10 @@ pub fn queue_for(
   reviewer: PersonId,
 ) -> List<Assessment> {
   claim every it in assessments { result.has(it) == review.awaits(it.id, reviewer) }
+  claim is_permutation(result, assessments.filter(it => review.awaits(it.id, reviewer)))
+  claim every later in 0..result.size {
+    every earlier in 0..later { Int(result[earlier].tier()) <= Int(result[later].tier()) }
+  }
 
   // Access that teammates lack, or that's left from an earlier job, never waits behind the rest.
   claim every later in 0..result.size {
@@ -87,6 +111,20 @@ pub fn queue_for(
   }
 
   oddest_first(assessments.filter(it => review.awaits(it.id, reviewer)))
+}
+
+// This starts from the lists, so it wouldn't hold if an odd account went unnoticed.
+pub proof fn misplaced_access_comes_first(review: Review, reviewer: PersonId) {
+  claim if assess(review.directory) returns assessments
+      and queue_for(review, assessments, reviewer) returns queue {
+    every later in 0..queue.size {
+      every earlier in 0..later {
+        if is_misplaced(review.directory, review.directory.account(queue[later].id)) {
+          is_misplaced(review.directory, review.directory.account(queue[earlier].id))
+        }
+      }
+    }
+  }
 }
 
 // Returns the accounts in a queue that may be kept all at once. An administrator's always gets a
