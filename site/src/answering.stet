@@ -1,7 +1,7 @@
 // The reviewer's place in the queue, the answer that she's giving, and those that she can undo.
+import ./rules/batch { routine_accounts }
 import ./rules/directory { AccountId, PersonId }
 import ./rules/entry { Choice, Entry }
-import ./rules/queue { routine_accounts }
 import ./rules/review { Review }
 import ./session
 import ./wording

@@ -4,6 +4,7 @@ import locale
 import storage
 import time { Date }
 import widgets/toasts
+import ./rules/batch { keep_batch }
 import ./rules/directory { AccountId, PersonId }
 import ./rules/entry { Choice, Pass, Verdict }
 import ./rules/findings { Finding }
@@ -69,11 +70,7 @@ pub fn pass_on(id: AccountId, recipient: PersonId, note: Str) -> Bool {
 
 // Keeps each of these accounts, with its note.
 pub fn keep_all(notes: Map<AccountId, Text>) -> Bool {
-  attempt(
-    (review, actor, date) => for id, note in notes {
-      review.decide(id, Verdict { choice: :keep, reviewer: actor, date, note, is_batch: true })
-    }
-  )
+  attempt((review, actor, date) => keep_batch(edit review, notes, actor, date))
 }
 
 pub fn withdraw(accounts: [AccountId]) -> Bool {

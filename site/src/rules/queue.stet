@@ -1,7 +1,7 @@
 // The order in which accounts are put to a reviewer.
 import ./directory { AccountId, Directory, PersonId }
 import ./findings { Finding, findings_for }
-import ./oddness { are_findings_of, is_misplaced, is_true_of }
+import ./oddness { are_findings_of, is_misplaced, is_shared_with_teammate, is_true_of }
 import ./peers { usage_by_tool }
 import ./review { Review }
 
@@ -53,6 +53,10 @@ pub fn assess(directory: Directory) -> List<Assessment> {
 
   claim every at, account in directory.accounts {
     (result[at].tier() == :out_of_place) == is_misplaced(directory, account)
+  }
+
+  claim every at, account in directory.accounts {
+    if result[at].findings.is_empty() { is_shared_with_teammate(directory, account) }
   }
 
   tools = usage_by_tool(directory)
@@ -125,19 +129,4 @@ pub proof fn misplaced_access_comes_first(review: Review, reviewer: PersonId) {
       }
     }
   }
-}
-
-// Returns the accounts in a queue that may be kept all at once. An administrator's always gets a
-// look of its own.
-pub fn routine_accounts(review: Review, queue: [Assessment]) -> List<AccountId> {
-  var routine = List<AccountId>()
-  for assessment in queue {
-    account = review.directory.account(assessment.id)
-    is_own = account.holder == review.reviewer(assessment.id)
-    if assessment.findings.is_empty() and not account.is_admin and not is_own {
-      routine.push(assessment.id)
-    }
-  }
-
-  routine
 }

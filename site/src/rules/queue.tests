@@ -1,5 +1,5 @@
 import ./fixtures {
-  ann, anns_mail, bo, bos_wiki, cys_wiki, di, dis_wiki, leavers_wiki, pass, small_review, verdict,
+  ann, anns_mail, bo, bos_wiki, cys_wiki, dis_wiki, leavers_wiki, pass, small_review, verdict,
 }
 
 fn queue_of(review: Review, reviewer: PersonId) -> List<Assessment> {
@@ -20,12 +20,4 @@ test "the oddest accounts come first, and each is in one reviewer's queue until 
   review.decide(cys_wiki, verdict(ann, :keep))
   expect queue_of(review, ann).map(it => it.id) == [leavers_wiki, bos_wiki, dis_wiki]
   expect queue_of(review, bo).map(it => it.id) == [anns_mail]
-}
-
-test "an ordinary account is routine, except to its own holder" {
-  review = small_review()
-  expect routine_accounts(review, queue_of(review, ann)) == [dis_wiki]
-
-  led_by_di = Review(review.directory, di)
-  expect routine_accounts(led_by_di, queue_of(led_by_di, di)) == []
 }

@@ -15,6 +15,7 @@ pub table Refusal | message: Str {
   needs_successor | "This is the tool's last administrator, so name a successor."
   unfit_successor | "That person can't take over this tool."
   holder_inherits | "This person is named to take over the tool. Withdraw that removal first."
+  not_routine     | "Some of those accounts can no longer be kept in a batch."
   out_of_date     | "The review has just changed. Read it again before you sign."
 }
 

@@ -2,8 +2,9 @@
 import icons { Icon }
 import widgets/dialog
 import ../answering
+import ../rules/batch { routine_accounts }
 import ../rules/directory { AccountId, Directory }
-import ../rules/queue { Assessment, Tier, routine_accounts }
+import ../rules/queue { Assessment, Tier }
 import ../rules/review { Review }
 import ../session
 import ../wording
