@@ -88,8 +88,10 @@ pub fn Review.new(take directory: Directory, lead: PersonId) -> Review {
   claim succeeds == directory.is_employed(lead)
   claim if succeeds { result.directory == directory and result.signed is none }
   claim if succeeds {
-    every entry in result.entries { entry.verdict is none }
+    every entry in result.entries { entry.verdict is none and entry.passes.is_empty() }
   }
+
+  claim if succeeds { result.lead == lead }
 
   if not directory.is_employed(lead) { fail Refusal.not_employed }
   entries = List.filled(directory.accounts.size, Entry {})
@@ -177,6 +179,9 @@ pub fn Review.decide(edit self, id: AccountId, verdict: Verdict) {
     @entry(id).verdict == verdict and @differs_only_at(old self, id)
   }
 
+  claim @entry(id).passes == old @entry(id).passes
+  claim if succeeds and verdict.choice == :remove(none) { not old @needs_successor(id) }
+
   @check_turn(id, verdict.reviewer)
   if verdict.reviewer == @directory.account(id).holder { fail Refusal.own_access }
   if verdict.choice is :remove(successor) and @removal_refusal(id, successor) is some(refusal) {
@@ -194,6 +199,8 @@ pub fn Review.pass_on(edit self, id: AccountId, pass: Pass) {
   claim if succeeds {
     @awaits(id, pass.recipient) and @differs_only_at(old self, id)
   }
+
+  claim if succeeds { @entry(id).passes == old @entry(id).passes + [pass] }
 
   @check_turn(id, pass.sender)
   if not @may_receive(id, pass.recipient) { fail Refusal.unfit_reviewer }
@@ -219,6 +226,12 @@ pub fn Review.withdraw(edit self, id: AccountId, actor: PersonId) {
   claim if fails { identical(self, old self) }
   claim if succeeds {
     @entry(id).verdict is none and @differs_only_at(old self, id)
+  }
+
+  // Just one step goes.
+  claim if old @entry(id).verdict is not none { @entry(id).passes == old @entry(id).passes }
+  claim if succeeds and old @entry(id).verdict is none {
+    @entry(id).passes == (old @entry(id).passes)[..old @entry(id).passes.size - 1]
   }
 
   // Nobody can save their own account by erasing its verdict.
