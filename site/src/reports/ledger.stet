@@ -2,6 +2,7 @@
 import fields
 import time { Date }
 import ../rules/directory { Account, AccountId }
+import ../rules/findings { Finding }
 import ../rules/outcome { Outcome, accounts_with, outcome_of }
 import ../rules/queue { Assessment }
 import ../rules/review { Review }
@@ -25,18 +26,64 @@ pub data Line {
 
 pub Line is fields.Fields
 
+// What someone who closes accounts, or audits the review, relies on in a line.
+spec fn Line.is_faithful(self, review: Review) -> Bool {
+  review.directory.has(@id)
+    and @tool == review.directory.account(@id).tool
+    and @login == wording.login_of(review.directory.account(@id))
+    and @person == review.directory.holder(@id).name
+    and match review.entry(@id).verdict {
+      some(verdict) => @outcome == (if verdict.choice == :keep { "Keep" } else { "Remove" })
+        and @reviewer == review.directory.name(verdict.reviewer)
+        and @date == verdict.date
+      none => @outcome == "Unreviewed" and @reviewer == "" and @date is none
+    }
+}
+
 pub fn lines_with(review: Review, assessments: [Assessment], outcome: Outcome) -> List<Line> {
+  claim every id: AccountId {
+    result.map(line => line.id).count_of(id)
+      == if review.directory.has(id) and outcome_of(review.entry(id)) == outcome { 1 } else { 0 }
+  }
+
+  claim every line in result { line.is_faithful(review) }
+
   accounts_with(review, outcome)
-    .map(id => line_for(review, assessments[Int(id)]))
+    .map(id => line_for(review, id, assessments[Int(id)].findings))
     .sorted_by(line => (line.tool, line.person))
 }
 
+pub fn removal_lines(review: Review, assessments: [Assessment]) -> List<Line> {
+  claim every id: AccountId {
+    result.map(line => line.id).count_of(id)
+      == if review.directory.has(id) and review.entry(id).is_removed() { 1 } else { 0 }
+  }
+
+  claim every line in result { line.is_faithful(review) }
+
+  // The harm: an account is closed though nobody, or only its holder, asked for that.
+  claim every line in result {
+    review.entry(line.id).verdict is some(verdict)
+      and verdict.choice != :keep
+      and verdict.reviewer != review.directory.account(line.id).holder
+  }
+
+  lines_with(review, assessments, :remove)
+}
+
 pub fn all_lines(review: Review, assessments: [Assessment]) -> List<Line> {
+  claim every id: AccountId {
+    result.map(line => line.id).count_of(id) == if review.directory.has(id) { 1 } else { 0 }
+  }
+
+  claim every line in result { line.is_faithful(review) }
+
   Outcome.all.flat_map(outcome => lines_with(review, assessments, outcome))
 }
 
-fn line_for(review: Review, assessment: Assessment) -> Line {
-  id = assessment.id
+fn line_for(review: Review, id: AccountId, findings: [Finding]) -> Line {
+  claim result.id == id and result.is_faithful(review)
+
   account = review.directory.account(id)
   entry = review.entry(id)
   Line {
@@ -46,7 +93,7 @@ fn line_for(review: Review, assessment: Assessment) -> Line {
     tool: account.tool,
     login: wording.login_of(account),
     role: role_of(account),
-    findings: wording.headlines(assessment.findings),
+    findings: wording.headlines(findings),
     outcome: outcome_of(entry).label,
     reviewer: entry.verdict.map(verdict => review.directory.name(verdict.reviewer)) else "",
     date: entry.verdict?.date,

@@ -27,6 +27,7 @@ pub fn accounts_with(review: Review, outcome: Outcome) -> List<AccountId> {
   }
 
   claim every at in 1..result.size { result[at - 1] < result[at] }
+  claim every id: AccountId { result.count_of(id) <= 1 }
 
   var found = List<AccountId>()
   for id in review.directory.account_ids() {

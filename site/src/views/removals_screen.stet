@@ -2,7 +2,7 @@
 import icons { Icon }
 import extra/data_table { column }
 import ../downloads { download }
-import ../reports/ledger { Line, lines_with }
+import ../reports/ledger { Line, removal_lines }
 import ../reports/spreadsheet { spreadsheet }
 import ../session
 import ../wording
@@ -10,7 +10,7 @@ import ./frame { Frame }
 
 pub view RemovalsScreen() at "/removals" in Frame {
   review = session.current else return
-  removals = lines_with(review, session.assessments, :remove)
+  removals = removal_lines(review, session.assessments)
 
   <title>"Removals · Quarterly Access Review"</title>
   <main class="flow">
