@@ -1,7 +1,7 @@
 // What the cells of a row mean.
 import time { Date }
 import ../rules/directory { SignIn, Standing }
-import ../rules/roles { is_admin_role }
+import ../rules/roles { is_admin_role, sounds_like_admin }
 import ./dates { DateOrder, read_date }
 import ./sheets { Column, Remark, Row }
 
@@ -14,7 +14,18 @@ pub fn read_standing(row: Row) -> Standing fails Remark {
 }
 
 // An "admin" cell has the last word, and without one the role decides.
+pub spec fn is_admin_row(row: Row) -> Bool {
+  if row.cell(:admin) == "" {
+    sounds_like_admin(row.cell(:role))
+  } else {
+    row.cell(:admin).to_bool() == true
+  }
+}
+
 pub fn read_is_admin(row: Row) -> Bool fails Remark {
+  claim succeeds == (row.cell(:admin) == "" or row.cell(:admin).to_bool() is not none)
+  claim if succeeds { result == is_admin_row(row) }
+
   answer = row.cell(:admin)
   if answer != "" {
     return answer.to_bool() else fail row.remark("“{answer}” should be “yes” or “no”.")

@@ -64,3 +64,7 @@ test "a role is an administrator's just if one of its mentions isn't denied" (
   expect is_admin(role) == mentions.any(it => not it.lead.denies)
   expect is_admin(role, answer: "yes") and not is_admin(role, answer: "no")
 }
+
+test "whatever comes before it, a mention after a comma isn't denied" (before: Text) {
+  expect is_admin_role("{before}, admin") and is_admin_role("{before}éno admin")
+}
