@@ -97,8 +97,8 @@ fn Reader.add_job_change(edit self, row: Row) fails Remark {
   date =
     read_date_cell(row, :change_date, @date_order) else fail row.remark("This row has no date.")
   if @roster.find(row) is some(person) {
-    edit mover = @roster.people[Int(person)]
-    mover.job_changes.push(JobChange { old_job, date })
+    @roster.add_job_change(person, JobChange { old_job, date })
+    mover = @roster.people[Int(person)]
     if mover.job == old_job and date <= @as_of {
       @notices.push(
         row.remark(

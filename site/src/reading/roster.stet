@@ -1,16 +1,87 @@
 // Working out who a row is about. The rules on one's own access and one's own peers rest on this,
 // so it refuses a person who's listed twice, and a row that could be either of two people.
 import unicode
-import ../rules/directory { Person, PersonId }
+import ../rules/directory { JobChange, Person, PersonId }
 import ./sheets { Remark, Row }
 
 // `aliases` has every name, address and login on the staff list, with the people who go by it.
 // `logins` has just those from its "Logins" cells. `strangers` has the aliases of everyone else.
 pub type Roster {
-  pub people: List<Person> = [],
+  pub readonly people: List<Person> = [],
   aliases: Map<Text, Set<PersonId>> = Map(),
   logins: Set<(PersonId, Text)> = Set(),
   strangers: Map<Text, PersonId> = Map(),
+}
+  claim every person: PersonId {
+    every key: Text {
+      is_indexed(@aliases, person, key)
+        == (is_listed(@people, person)
+          and (is_called(@people[Int(person)], key) or @logins.has((person, key))))
+    }
+  }
+  claim every person: PersonId {
+    every key: Text {
+      if @logins.has((person, key)) { is_listed(@people, person) }
+    }
+  }
+  claim every _, person in @strangers { is_stranger(@people, person) }
+  // Nobody is listed twice, which would make them their own peer and their own colleague.
+  claim every later in 0..@people.size {
+    every earlier in 0..later { not is_repeat(@people[earlier], @people[later]) }
+  }
+
+spec fn is_repeat(one: Person, other: Person) -> Bool {
+  one.standing != :unlisted
+    and other.standing != :unlisted
+    and if one.email != "" and other.email != "" {
+      alias(one.email) == alias(other.email)
+    } else {
+      one.name != "" and alias(one.name) == alias(other.name)
+    }
+}
+
+spec fn is_indexed(aliases: Map<Text, Set<PersonId>>, person: PersonId, key: Str) -> Bool {
+  aliases.get(key) is some(people) and people.has(person)
+}
+
+spec fn is_listed(people: [Person], person: PersonId) -> Bool {
+  Int(person) < people.size and people[Int(person)].standing != :unlisted
+}
+
+pub spec fn is_stranger(people: [Person], person: PersonId) -> Bool {
+  Int(person) < people.size and people[Int(person)].standing == :unlisted
+}
+
+// The part of an email before the @ counts as a login.
+spec fn is_called(person: Person, key: Str) -> Bool {
+  (person.name != "" and alias(person.name) == key)
+    or (person.email != "" and alias(person.email) == key)
+    or (mailbox(person) != "" and alias(mailbox(person)) == key)
+}
+
+fn mailbox(person: Person) -> Text { person.email.cut('@').0 }
+
+// Whether the staff list has this person under this name, email or login.
+pub spec fn Roster.knows(self, person: PersonId, text: Str) -> Bool {
+  is_indexed(@aliases, person, alias(text))
+}
+
+pub spec fn Roster.is_named(self, person: PersonId, row: Row) -> Bool {
+  any text in row.identifiers() { @knows(person, text) }
+}
+
+// The row names this person, and either gives their address, or has nothing that's only others'.
+pub spec fn Roster.is_about(self, person: PersonId, row: Row) -> Bool {
+  is_addressed = any text in row.identifiers() { text.has('@') and @knows(person, text) }
+  is_undisputed = every text in row.identifiers() {
+    @knows(person, text) or every other: PersonId { not @knows(other, text) }
+  }
+
+  @is_named(person, row) and (is_addressed or is_undisputed)
+}
+
+pub spec fn Roster.names_nobody(self, row: Row) -> Bool {
+  every person: PersonId { not @is_named(person, row) }
 }
 
 pub fn Roster.new() -> Roster { Roster {} }
@@ -21,28 +92,92 @@ pub fn alias(text: Str) -> Text {
   unicode.name_key("{given else ""} {family}".replace("\u{a0}", " ").words().list().join(" "))
 }
 
-fn Roster.known_as(self, text: Str) -> List<PersonId> { @aliases.get(alias(text))?.keys() else [] }
+fn Roster.known_as(self, text: Str) -> List<PersonId> {
+  claim every person: PersonId { result.has(person) == @knows(person, text) }
+  claim if result.size > 1 { result[0] != result[1] }
+
+  @aliases.get(alias(text))?.keys() else []
+}
 
 pub fn Roster.add_staff(edit self, row: Row, person: Person) fails Remark {
-  for other in @known_as(person.name) + @known_as(person.email) {
-    if may_be_same(@people[Int(other)], person) {
-      fail row.remark(
-        "{person.name} is listed twice. If they're two people, give each their own email."
-      )
+  require person.standing != :unlisted
+  claim if fails { identical(self, old self) } else { @people == old @people + [person] }
+  claim if succeeds {
+    every key: Text {
+      @logins.has((PersonId(old @people.size), key)) == listed_logins(row).has(key)
     }
   }
 
-  (mailbox, _) = person.email.cut('@')
-  var names: List<Text> = [person.name, person.email, mailbox]
-  logins = row.cell(:login).replace(",", " ").replace(";", " ")
-  for login in logins.words() { names.push(login) }
-  id = PersonId(@people.size)
-  @people.push(person)
-  for name in names {
-    if name != "" { @aliases.get_or_insert(alias(name), Set()).add(id) }
+  if @has_already(person) {
+    fail row.remark(
+      "{person.name} is listed twice. If they're two people, give each their own email."
+    )
   }
 
-  for login in logins.words() { @logins.add((id, alias(login))) }
+  id = PersonId(@people.size)
+  @people.push(person)
+  index(edit @aliases, person.name, id)
+  index(edit @aliases, person.email, id)
+  index(edit @aliases, mailbox(person), id)
+  logins = listed_logins(row)
+  for at, login in logins {
+    invariant every other: PersonId {
+      every key: Text {
+        @logins.has((other, key))
+          == if other == id { logins[..at].has(key) } else { old @logins.has((other, key)) }
+      }
+    }
+
+    invariant every other: PersonId {
+      every key: Text {
+        is_indexed(@aliases, other, key)
+          == if other == id {
+            is_called(person, key) or @logins.has((id, key))
+          } else {
+            is_indexed(old @aliases, other, key)
+          }
+      }
+    }
+
+    @aliases.get_or_insert(login, Set()).add(id)
+    @logins.add((id, login))
+  }
+}
+
+fn Roster.has_already(self, person: Person) -> Bool {
+  claim every other in @people {
+    if is_repeat(other, person) { result }
+  }
+
+  suspects = @known_as(person.name) + @known_as(person.email)
+  prove every at, other in @people {
+    if is_repeat(other, person) { suspects.has(PersonId(at)) }
+  } by {
+    prove @knows(PersonId(at), person.name) or @knows(PersonId(at), person.email)
+  }
+
+  suspects.any(other => may_be_same(@people[Int(other)], person))
+}
+
+fn index(edit aliases: Map<Text, Set<PersonId>>, text: Str, person: PersonId) {
+  claim every other: PersonId {
+    every key: Text {
+      is_indexed(aliases, other, key)
+        == (is_indexed(old aliases, other, key)
+          or (text != "" and other == person and key == alias(text)))
+    }
+  }
+
+  if text != "" { aliases.get_or_insert(alias(text), Set()).add(person) }
+}
+
+// Returns the aliases in a staff row's "Logins" cell.
+fn listed_logins(row: Row) -> List<Text> {
+  row.cell(:login).replace(",", " ").replace(";", " ").words().list().map(alias)
+}
+
+pub fn Roster.add_job_change(edit self, person: PersonId, change: JobChange) {
+  @people[Int(person)].job_changes.push(change)
 }
 
 // `login` is an alias.
@@ -57,6 +192,24 @@ fn may_be_same(one: Person, other: Person) -> Bool {
 
 // Returns the person on the staff list whom a row is about.
 pub fn Roster.find(self, row: Row) -> PersonId? fails Remark {
+  claim if succeeds {
+    if result is some(person) { @is_about(person, row) } else { @names_nobody(row) }
+  }
+
+  // An email that's one person's alone always settles it.
+  claim if row.cell(:email).has('@') and @known_as(row.cell(:email)) is [person] {
+    succeeds and result == person
+  }
+
+  // A row is refused only if it's blank, or could be about either of two people.
+  claim if fails and not row.identifiers().is_empty() {
+    any one: PersonId {
+      any other: PersonId {
+        one != other and @is_named(one, row) and @is_named(other, row)
+      }
+    }
+  }
+
   identifiers = row.identifiers()
   if identifiers.is_empty() { fail row.remark("This row doesn't say who it's about.") }
   for text in identifiers {
@@ -65,6 +218,7 @@ pub fn Roster.find(self, row: Row) -> PersonId? fails Remark {
     // Only an address is sure enough to overrule the rest of the row.
     if not text.has('@')
         and identifiers.first_where(other => @is_someone_else(other, only)) is some(other) {
+      prove @is_named(only, row) and @is_named(@known_as(other)[0], row)
       fail row.remark(
         "“{text}” and “{other}” are different people on the staff list. Use their email here."
       )
@@ -74,6 +228,8 @@ pub fn Roster.find(self, row: Row) -> PersonId? fails Remark {
   }
 
   shared = try identifiers.first_where(text => @known_as(text).size > 1)
+  spec sharers = @known_as(shared)
+  prove @is_named(sharers[0], row) and @is_named(sharers[1], row)
   fail row.remark("More than one person goes by “{shared}”. Use their email here.")
 }
 

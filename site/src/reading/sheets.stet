@@ -84,6 +84,11 @@ pub fn Row.cell(self, column: Column) -> Text { @cells.get(column) else "" }
 pub fn Row.remark(self, text: Str) -> Remark { Remark { sheet: @sheet, line: @line, text } }
 
 pub fn Row.identifiers(self) -> List<Text> {
+  claim every text: Text {
+    result.has(text)
+      == (text != "" and (text == @cell(:email) or text == @cell(:login) or text == @cell(:name)))
+  }
+
   identifying.map(column => @cell(column)).filter(text => text != "")
 }
 
