@@ -1,9 +1,10 @@
 // Working out which account a row is about.
 import unicode
 import ../rules/directory { Account, PersonId, SignIn }
-import ./cells { later_sign_in }
+import ./cells { is_admin_row, later_sign_in }
 import ./roster { Roster, alias }
 import ./sheets { Row }
+import ./sources { Source, are_made_from, has_admin_source, has_source }
 
 // What a row calls an account, whatever the case. Its `login` and `email` may be blank, but
 // `goes_by` falls back from the login to the email, and then to the name.
@@ -26,19 +27,63 @@ pub type Register {
   by_holder: Map<(Text, PersonId), List<Size>> = Map(),
   by_login: Map<(Text, Text), List<Size>> = Map(),
   by_email: Map<(Text, Text), List<Size>> = Map(),
+  pub readonly sources: ProofOnly<List<Source>> = proof_only([]),
 }
+  claim every source in @sources {
+    source.at < @listings.size
+      and @listings[source.at].holding() == (source.tool, source.holder)
+      and @listings[source.at].handle.login == unicode.name_key(source.row.cell(:login))
+      and @listings[source.at].handle.email == unicode.name_key(source.row.cell(:email))
+      and @listings[source.at].handle.goes_by == alias(source.row.login())
+  }
+  claim every at, listing in @listings { has_source(@sources, at, listing.account.login) }
+  claim every at, listing in @listings {
+    listing.account.is_admin == has_admin_source(@sources, at)
+  }
+  claim every later, one in @listings {
+    every earlier in 0..later {
+      @listings[earlier].holding() != one.holding() or @listings[earlier].handle != one.handle
+    }
+  }
+  claim every at, listing in @listings {
+    @by_holder.get(listing.holding()) is some(held) and held.has(at)
+  }
+  claim every holding, held in @by_holder {
+    every at in held { at < @listings.size and @listings[at].holding() == holding }
+  }
+
+spec fn Listing.holding(self) -> (Text, PersonId) { (@account.tool, @account.holder) }
 
 pub fn Register.new() -> Register { Register {} }
 
 // Returns false if the row repeats an account, which it's then merged into.
 pub fn Register.add(edit self, row: Row, account: Account) -> Bool {
+  proved require account.login == row.login() and account.is_admin == is_admin_row(row)
+  claim @sources.size == old @sources.size + 1
+  claim identical(
+    @sources,
+    old @sources + [
+      Source {
+        row,
+        tool: account.tool,
+        holder: account.holder,
+        at: @sources[old @sources.size].at,
+      },
+    ],
+  )
+
   handle = handle_of(row)
   edit held = @by_holder.get_or_insert((account.tool, account.holder), [])
   if held.first_where(at => @listings[at].handle == handle) is some(at) {
     merge(edit @listings[at].account, account)
+    @sources =
+      proof_only(@sources + [Source { row, tool: account.tool, holder: account.holder, at }])
     return false
   }
 
+  @sources = proof_only(
+    @sources + [Source { row, tool: account.tool, holder: account.holder, at: @listings.size }]
+  )
   held.push(@listings.size)
   @by_login.get_or_insert((account.tool, handle.goes_by), []).push(@listings.size)
   if handle.email != "" {
@@ -72,6 +117,8 @@ fn qualifier_of(row: Row) -> Text {
 
 // Returns the accounts, with a qualifier wherever that tells apart some that share a login.
 pub fn Register.accounts(self) -> List<Account> {
+  claim are_made_from(result, @sources)
+
   var accounts = @listings.map(listing => listing.account)
   for _, sharers in @by_login {
     if sharers.all(at => @listings[at].qualifier == @listings[sharers[0]].qualifier) { continue }
