@@ -5,8 +5,9 @@ import ../rules/directory { Account, Directory, JobChange, Person, PersonId }
 import ./cells { read_date_cell, read_is_admin, read_sign_in, read_standing }
 import ./dates { DateOrder }
 import ./register { Register }
-import ./roster { Roster }
+import ./roster { Roster, is_stranger }
 import ./sheets { Remark, Row, Sheet, read_grid }
+import ./sources { Source, are_made_from }
 
 pub data Lists { texts: Map<Sheet, Text> = Map(), date_order: DateOrder? = none }
 
@@ -24,10 +25,47 @@ pub data Reading {
 }
 
 pub fn read_lists(lists: Lists, as_of: Date) -> Reading {
+  claim identical(result, read_and_trace(lists, as_of).reading)
+
+  read_and_trace(lists, as_of).reading
+}
+
+// A reading, with what its claims need to say where each account came from.
+data Trace { reading: Reading, roster: Roster, sources: ProofOnly<List<Source>> }
+
+fn read_and_trace(lists: Lists, as_of: Date) -> Trace {
+  // Unless there's a problem to mend, each row of the accounts is in just one account.
+  claim if result.reading.problems.is_empty() {
+    have_rows(result.sources, rows_of(lists, :accounts))
+  }
+
+  claim are_made_from(result.reading.directory.accounts, result.sources)
+  claim every source in result.sources {
+    spelling_key(source.tool) == spelling_key(source.row.cell(:tool))
+  }
+
+  claim every one in result.sources {
+    every other in result.sources {
+      if spelling_key(one.row.cell(:tool)) == spelling_key(other.row.cell(:tool)) {
+        one.tool == other.tool
+      }
+    }
+  }
+
+  // An account is a stranger's only if its rows name nobody on the staff list.
+  claim result.reading.directory.people == result.roster.people
+  claim every source in result.sources { result.roster.may_hold(source.holder, source.row) }
+
   var reader = Reader { as_of, date_order: lists.date_order }
   var row_counts = Map<Sheet, Size>(), problems = List<Remark>()
   var column_notes = Map<Sheet, List<Text>>()
-  for sheet in Sheet.all {
+  for done, sheet in Sheet.all {
+    invariant if done <= Int(Sheet.accounts) {
+      reader.register.sources.is_empty()
+    } else if problems.is_empty() {
+      have_rows(reader.register.sources, rows_of(lists, :accounts))
+    }
+
     rows = {
       grid = read_grid(sheet, lists.text(sheet))
       if grid is some(it) { column_notes[sheet] = it.column_notes() }
@@ -38,18 +76,26 @@ pub fn read_lists(lists: Lists, as_of: Date) -> Reading {
     }
 
     row_counts[sheet] = rows.size
-    for row in rows {
-      reader.add(row) catch problem { problems.push(problem) }
-    }
+    problems.append(reader.add_all(sheet, rows))
   }
 
+  spec sources = reader.register.sources
   directory = Directory {
     as_of,
     people: reader.roster.people,
     accounts: reader.register.accounts(),
   }
 
-  Reading { directory, row_counts, column_notes, problems, notices: reader.notices }
+  reading = Reading { directory, row_counts, column_notes, problems, notices: reader.notices }
+  Trace { reading, roster: reader.roster, sources: proof_only(sources) }
+}
+
+fn rows_of(lists: Lists, sheet: Sheet) -> List<Row> {
+  read_grid(sheet, lists.text(sheet))?.rows() else []
+}
+
+spec fn have_rows(sources: [Source], rows: [Row]) -> Bool {
+  sources.size == rows.size and every at, row in rows { identical(sources[at].row, row) }
 }
 
 // `holders` has which stranger's account a row was taken to be, by its tool and identifiers.
@@ -62,26 +108,59 @@ type Reader {
   spellings: Map<Text, Text> = Map(),
   notices: List<Remark> = [],
 }
-
-fn Reader.add(edit self, row: Row) fails Remark {
-  match row.sheet {
-    :staff => @add_person(row)
-    :job_changes => @add_job_change(row)
-    :accounts => @add_account(row)
-    :sign_ins => @add_sign_in(row)
+  claim every key, text in @spellings { spelling_key(text) == key }
+  claim every _, person in @holders { is_stranger(@roster.people, person) }
+  claim every source in @register.sources {
+    @spellings.get(spelling_key(source.row.cell(:tool))) == source.tool
   }
+  claim every source in @register.sources { @roster.may_hold(source.holder, source.row) }
+
+// Returns a problem for each row that's left out.
+fn Reader.add_all(edit self, sheet: Sheet, rows: [Row]) -> List<Remark> {
+  proved require sheet == :sign_ins or @register.sources.is_empty()
+  claim if sheet != :accounts { identical(@register.sources, old @register.sources) }
+  claim if sheet == :accounts and result.is_empty() { have_rows(@register.sources, rows) }
+
+  var problems = List<Remark>()
+  for at, row in rows {
+    invariant if sheet != :accounts { identical(@register.sources, old @register.sources) }
+    invariant if sheet == :accounts and problems.is_empty() {
+      have_rows(@register.sources, rows[..at])
+    }
+
+    {
+      match sheet {
+        :staff => @add_person(row)
+        :job_changes => @add_job_change(row)
+        :accounts => @add_account(row)
+        :sign_ins => @add_sign_in(row)
+      }
+    } catch problem {
+      problems.push(problem)
+    }
+  }
+
+  problems
 }
+
+fn spelling_key(text: Str) -> Text { unicode.name_key(text.words().list().join(" ")) }
 
 // Returns a job or a tool as it was first spelled.
 fn Reader.spelling(edit self, text: Str) -> Text {
-  @spellings.get_or_insert(unicode.name_key(text.words().list().join(" ")), text)
+  @spellings.get_or_insert(spelling_key(text), text)
 }
 
 fn Reader.tool(edit self, row: Row) -> Text fails Remark {
-  @spelling(row.cells.get(:tool) else fail row.remark("This row has no tool."))
+  claim if succeeds { @spellings.get(spelling_key(row.cell(:tool))) == result }
+
+  if not row.cells.has(:tool) { fail row.remark("This row has no tool.") }
+  @spelling(row.cell(:tool))
 }
 
 fn Reader.add_person(edit self, row: Row) fails Remark {
+  // A later colleague could have a claim to an account that had been given to someone else.
+  proved require @register.sources.is_empty()
+
   name = row.cells.get(:name) else fail row.remark("This row has no name.")
   job = @spelling(row.cell(:job))
   @roster.add_staff(row, Person {
@@ -138,12 +217,18 @@ fn holder_key(row: Row, tool: Str) -> Text {
 // A row that repeats a stranger's account has its holder, even if another has since been listed
 // under its email.
 fn Reader.find_holder(self, row: Row, tool: Str) -> PersonId? fails Remark {
+  claim if succeeds {
+    if result is some(person) { @roster.may_hold(person, row) } else { @roster.names_nobody(row) }
+  }
+
   if @roster.find(row) is some(colleague) { return colleague }
   if @holders.get(holder_key(row, tool)) is some(stranger) { return stranger }
   @roster.find_unlisted(row)
 }
 
 fn Reader.holder(edit self, row: Row, tool: Str) -> PersonId fails Remark {
+  claim if succeeds { @roster.may_hold(result, row) }
+
   person = @find_holder(row, tool) else @add_stranger(row)
   if @roster.people[Int(person)].standing == :unlisted { @holders[holder_key(row, tool)] = person }
   person

@@ -60,17 +60,11 @@ pub fn Register.new() -> Register { Register {} }
 pub fn Register.add(edit self, row: Row, account: Account) -> Bool {
   proved require account.login == row.login() and account.is_admin == is_admin_row(row)
   claim @sources.size == old @sources.size + 1
-  claim identical(
-    @sources,
-    old @sources + [
-      Source {
-        row,
-        tool: account.tool,
-        holder: account.holder,
-        at: @sources[old @sources.size].at,
-      },
-    ],
-  )
+  claim every at, source in old @sources { identical(@sources[at], source) }
+  claim @sources.last() is some(added)
+    and identical(added.row, row)
+    and added.tool == account.tool
+    and added.holder == account.holder
 
   handle = handle_of(row)
   edit held = @by_holder.get_or_insert((account.tool, account.holder), [])

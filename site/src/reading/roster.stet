@@ -84,6 +84,12 @@ pub spec fn Roster.names_nobody(self, row: Row) -> Bool {
   every person: PersonId { not @is_named(person, row) }
 }
 
+pub spec fn Roster.may_hold(self, person: PersonId, row: Row) -> Bool {
+  opaque
+
+  @is_about(person, row) or (@names_nobody(row) and is_stranger(@people, person))
+}
+
 pub fn Roster.new() -> Roster { Roster {} }
 
 // "LEE, Ann" and "Ann  Lee" are the same alias.

@@ -112,6 +112,15 @@ pub fn read_grid(sheet: Sheet, text: Str) -> Grid? fails Remark {
 
 // Fails with a Remark unless every line fits the headings, so that no row is lost or misread.
 pub fn Grid.rows(self) -> List<Row> fails Remark {
+  claim if succeeds { result.size == @body.size }
+  claim if succeeds {
+    every at, line in @body {
+      every column, position in @columns {
+        result[at].cell(column) == (line.cells.get(position) else "")
+      }
+    }
+  }
+
   if missing_column(@sheet, @columns) is some(column) {
     fail Remark {
       sheet: @sheet,
@@ -139,15 +148,23 @@ pub fn Grid.rows(self) -> List<Row> fails Remark {
       }
     }
 
-    var cells = Map<Column, Text>()
-    for column, at in @columns {
-      if line.cells.get(at) is some(cell) and cell != "" { cells[column] = cell }
-    }
-
-    rows.push(Row { sheet: @sheet, line: line.number, columns: present, cells })
+    rows.push(Row { sheet: @sheet, line: line.number, columns: present, cells: @cells_of(line) })
   }
 
   rows
+}
+
+fn Grid.cells_of(self, line: Line) -> Map<Column, Text> {
+  claim every column, at in @columns {
+    (result.get(column) else "") == (line.cells.get(at) else "")
+  }
+
+  var cells = Map<Column, Text>()
+  for column, at in @columns {
+    if line.cells.get(at) is some(cell) and cell != "" { cells[column] = cell }
+  }
+
+  cells
 }
 
 // Says which columns are ignored, what's assumed for want of others, and where a row may be hidden.
