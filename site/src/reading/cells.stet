@@ -57,6 +57,15 @@ pub fn read_sign_in(row: Row, order: DateOrder?, as_of: Date) -> SignIn fails Re
 }
 
 pub fn later_sign_in(one: SignIn, other: SignIn) -> SignIn {
+  claim result == one or result == other
+  claim every given in [one, other] {
+    match given {
+      :on(date) => result is :on(latest) and date <= latest
+      :unused => result != :unknown
+      :unknown => true
+    }
+  }
+
   match (one, other) {
     (:on(first), :on(second)) => if first < second { other } else { one }
     (:on(_), _) | (_, :unknown) => one

@@ -51,6 +51,12 @@ pub type Register {
   claim every holding, held in @by_holder {
     every at in held { at < @listings.size and @listings[at].holding() == holding }
   }
+  claim every key, found in @by_login {
+    every at in found { at < @listings.size and @listings[at].account.tool == key.0 }
+  }
+  claim every key, found in @by_email {
+    every at in found { at < @listings.size and @listings[at].account.tool == key.0 }
+  }
 
 spec fn Listing.holding(self) -> (Text, PersonId) { (@account.tool, @account.holder) }
 
@@ -123,6 +129,10 @@ pub fn Register.accounts(self) -> List<Account> {
 }
 
 pub fn Register.add_sign_in(edit self, at: Size, sign_in: SignIn) {
+  claim every other, listing in old @listings {
+    other == at or identical(@listings[other], listing)
+  }
+
   edit account = @listings[at].account
   account.last_sign_in = later_sign_in(account.last_sign_in, sign_in)
 }
@@ -131,6 +141,18 @@ fn Register.handle(self, at: Size) -> read Handle { @listings[at].handle }
 
 // Returns the account that a sign-in by `person` was to, or none if it could be any of several.
 pub fn Register.account_for(self, row: Row, tool: Str, person: PersonId?, roster: Roster) -> Size? {
+  claim if result is some(at) { at < @listings.size and @listings[at].account.tool == tool }
+
+  // With a login and an email, it never goes to an account that has another email.
+  claim if result is some(at) and handle_of(row).login != "" and handle_of(row).email != "" {
+    @listings[at].handle.email == "" or @listings[at].handle.email == handle_of(row).email
+  }
+
+  // Only its email can take it to someone else's account.
+  claim if result is some(at) and @listings[at].account.holder != person {
+    handle_of(row).email != "" and @listings[at].handle.email == handle_of(row).email
+  }
+
   given = handle_of(row)
   held: List<Size> = if person is some(id) { @by_holder.get((tool, id)) else [] } else { [] }
 
@@ -162,6 +184,8 @@ pub fn Register.account_for(self, row: Row, tool: Str, person: PersonId?, roster
 
 // Returns the accounts, whoever holds them, that have a sign-in's login or else its email.
 fn Register.named_by(self, given: Handle, tool: Str) -> List<Size> {
+  claim every at in result { at < @listings.size and @listings[at].account.tool == tool }
+
   if given.login == "" { return @by_email.get((tool, given.email)) else [] }
   with_login = @by_login.get((tool, given.goes_by)) else return []
   if given.email == "" { return with_login }
@@ -171,6 +195,8 @@ fn Register.named_by(self, given: Handle, tool: Str) -> List<Size> {
 
 // Chooses among one person's accounts by the sign-in's email, or else by its name.
 fn Register.choose(self, candidates: [Size], given: Handle, name: Str) -> Size? {
+  claim if result is some(at) { candidates.has(at) }
+
   if candidates is [only] { return only }
   if given.email != "" {
     addressed = candidates.filter(
