@@ -178,3 +178,26 @@ test "the lead can't judge an account in her name, though a stranger has its ema
   expect queue(tab) == ["Ann Lee · Wiki No peers"]
   expect tab.is_disabled("Keep") and tab.is_disabled("Remove")
 }
+
+test "the removal list says which of two namesakes is the successor" {
+  tab = paste(
+    "Email,Tool,Role / bo@x.example,Wiki,Admin",
+    staff: "{three_staff} / Cy Oh,cy2@x.example,Cook",
+  )
+  start(tab)
+  tab.click("Remove")
+  choose(tab, "Cy Oh (cy2@x.example)")
+  tab.click("Removals")
+  expect tab.texts(css("tbody tr"))
+    == ["Wiki Bo Ek bo@x.example Admin First make Cy Oh (cy2@x.example) an administrator."]
+  tab.click("Handovers")
+  expect tab.texts(css(".request small")) == ["cy2@x.example"]
+}
+
+test "an account that lacks the sign-in date which others have is left out of a batch" {
+  tab = paste("Login,Tool,Last seen / bek,Wiki / cy,Wiki,2026-12-30")
+  start(tab)
+  tab.click("Keep 1 ordinary")
+  tab.click("Keep them")
+  expect queue(tab) == ["Bo Ek · Wiki No sign-in date"]
+}

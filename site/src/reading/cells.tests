@@ -68,3 +68,22 @@ test "a role is an administrator's just if one of its mentions isn't denied" (
 test "whatever comes before it, a mention after a comma isn't denied" (before: Text) {
   expect is_admin_role("{before}, admin") and is_admin_role("{before}éno admin")
 }
+
+test "an admin cell that's neither yes nor no is refused, and not guessed" {
+  expect is_admin("Member", answer: "billing only") fails Remark { line: 2, .. }
+}
+
+fn standing_of(status: Str) -> Standing {
+  rows = read_grid(:staff, "Name,Job,Status\nAnn,Clerk,{status}")?.rows() else []
+  read_standing(rows[0])
+}
+
+test "a status says who is still on the staff" {
+  for status in ["", "Active", "current", "Employed", "On leave", "CONTRACTOR"] {
+    expect standing_of(status) == :employed
+  }
+
+  for status in ["Left", "leaver", "Former", "Inactive", "TERMINATED", "resigned", "Retired"] {
+    expect standing_of(status) == :left
+  }
+}

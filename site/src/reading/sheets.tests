@@ -71,4 +71,61 @@ test "a quoted cell may have line breaks, but they're pointed out, in case they 
   expect read_rows(:accounts, text).map(row => row.line) == [2, 4, 5]
   expect notes_on(:accounts, text)
     == ["Quotes make one row of several lines at line 2, and in 1 other place."]
+  expect notes_on(:accounts, text.cut_text("\nCy").0)
+    == ["Quotes make one row of several lines at line 2."]
+}
+
+// Each heading has to be chosen over all that follow it, wherever it stands among them.
+fn expect_headings(sheets: [Sheet], column: Column, best_first: Str) {
+  known: List<Text> = best_first.split_text(", ").map(it => it.upper_ascii())
+  for sheet in sheets {
+    for at in 0..known.size {
+      expect find_columns(sheet, known[at..]).get(column) == 0
+      expect find_columns(sheet, known[at..].reversed()).get(column) == known.size - at - 1
+    }
+  }
+}
+
+test "every heading that README.md lists is understood, in the order that it gives" {
+  expect_headings(
+    Sheet.all,
+    :name,
+    "name, full name, employee name, display name, person, employee",
+  )
+  expect_headings(Sheet.all, :email, "email, email address, work email, e-mail, user email")
+  expect_headings(Sheet.all, :login, "login, logins, username, user name, user, account")
+  expect_headings([:staff], :job, "job, job title, position, title, role")
+  expect_headings([:staff], :status, "status, employee status, employment status")
+  expect_headings(
+    [:job_changes],
+    :old_job,
+    "old job, previous job, old title, previous title, old role, from",
+  )
+  expect_headings(
+    [:job_changes],
+    :change_date,
+    "date, effective date, effective, changed, changed on",
+  )
+  expect_headings(
+    [:accounts, :sign_ins],
+    :tool,
+    "tool, application, app, software, system, service",
+  )
+  expect_headings(
+    [:accounts],
+    :role,
+    "role, roles, user role, access, access level, level, permission, permissions",
+  )
+  expect_headings([:accounts], :admin, "admin, is admin, administrator")
+  expect_headings(
+    [:accounts],
+    :granted,
+    "granted, granted on, date granted, created, created at, since",
+  )
+  expect_headings(
+    [:accounts, :sign_ins],
+    :sign_in,
+    "last sign-in, last sign-in date, last signed in, last login, last login date, last active, last seen",
+  )
+  expect_headings([:sign_ins], :sign_in, "last seen, date")
 }

@@ -1,0 +1,91 @@
+// The claims take the staff list as it was read, and share `alias` with the code. This starts from
+// pasted text, and from a table of who is meant that was written by hand.
+import ../rules/fixtures { today }
+import ./lists { Lists, read_lists }
+
+const staff = """
+  Name,Email,Job,Logins,Status
+  Sam Park,sam@x.example,Clerk,"sp1, root"
+  Sam Lee,slee@x.example,Clerk,root;sl2 sam.lee@old.example
+  Sam Lee,lee@x.example,Cook,,left
+  """
+
+type Colleague = park | lee | leaver
+
+table Cell       | text: Str {
+  blank          | ""
+  park           | "PARK,  Sam"
+  parks_mailbox  | "Sam"
+  parks_login    | "sp1"
+  parks_email    | "Sam@X.example"
+  lees_login     | "SL2"
+  lees_old_email | "sam.lee@old.example"
+  leavers_email  | "lee@x.example"
+  shared_login   | "root"
+  shared_name    | "Sam\u{a0}Lee"
+  outside_email  | "sam@home.example"
+  near_miss      | "sam.park"
+}
+
+table meant_by(cell: Cell) -> List<Colleague> {
+  :park or :parks_mailbox or :parks_login or :parks_email => [:park]
+  :lees_login or :lees_old_email         => [:lee]
+  :leavers_email                         => [:leaver]
+  :shared_login                          => [:park, :lee]
+  :shared_name                           => [:lee, :leaver]
+  :blank or :outside_email or :near_miss => []
+}
+
+data PastedRow { email: Cell, login: Cell, name: Cell }
+
+type Fate = held_by(Colleague) | stranger | refused
+
+fn fate_of(row: PastedRow) -> Fate {
+  cells = [row.email, row.login, row.name]
+  if cells.all(cell => cell == :blank) { return :refused }
+  telling = cells.filter(cell => not meant_by(cell).is_empty())
+  if telling.is_empty() { return :stranger }
+  surest = telling.first_where(cell => meant_by(cell).size == 1) else return :refused
+  person = meant_by(surest)[0]
+  is_clear = surest.text.has('@') or telling.all(cell => meant_by(cell).has(person))
+  if is_clear { :held_by(person) } else { :refused }
+}
+
+// Each row has a tool of its own.
+fn read_fates(rows: [PastedRow]) -> List<Fate> {
+  var lists = Lists {}
+  lists.texts[:staff] = staff
+  lists.texts[:accounts] = "Tool\tName\tLogin\tEmail"
+  for at, row in rows {
+    lists.texts[:accounts] += "\n{at}\t{row.name.text}\t{row.login.text}\t{row.email.text}"
+  }
+
+  reading = read_lists(lists, today)
+  expect reading.directory.accounts.size + reading.problems.size == rows.size
+  var fates = List.filled(rows.size, Fate.refused)
+  for account in reading.directory.accounts {
+    at = account.tool.to_int() else panic("each tool is a number")
+    fates[at] = if Colleague.all.get(Int(account.holder)) is some(it) {
+      :held_by(it)
+    } else {
+      :stranger
+    }
+  }
+
+  fates
+}
+
+test "any one row goes to the person whom it means" {
+  for email in Cell.all {
+    for login in Cell.all {
+      for name in Cell.all {
+        row = PastedRow { email, login, name }
+        expect (row, read_fates([row])[0]) == (row, fate_of(row))
+      }
+    }
+  }
+}
+
+test "whose an account is doesn't depend on the rows around it" (rows: List<PastedRow>) {
+  expect read_fates(rows) == rows.map(fate_of)
+}
