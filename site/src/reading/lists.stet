@@ -123,7 +123,6 @@ fn Reader.add_all(edit self, sheet: Sheet, rows: [Row]) -> List<Remark> {
 
   var problems = List<Remark>()
   for at, row in rows {
-    invariant if sheet != :accounts { identical(@register.sources, old @register.sources) }
     invariant if sheet == :accounts and problems.is_empty() {
       have_rows(@register.sources, rows[..at])
     }

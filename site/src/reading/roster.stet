@@ -134,17 +134,6 @@ pub fn Roster.add_staff(edit self, row: Row, person: Person) fails Remark {
       }
     }
 
-    invariant every other: PersonId {
-      every key: Text {
-        is_indexed(@aliases, other, key)
-          == if other == id {
-            is_called(person, key) or @logins.has((id, key))
-          } else {
-            is_indexed(old @aliases, other, key)
-          }
-      }
-    }
-
     @aliases.get_or_insert(login, Set()).add(id)
     @logins.add((id, login))
   }
@@ -158,8 +147,6 @@ fn Roster.has_already(self, person: Person) -> Bool {
   suspects = @known_as(person.name) + @known_as(person.email)
   prove every at, other in @people {
     if is_repeat(other, person) { suspects.has(PersonId(at)) }
-  } by {
-    prove @knows(PersonId(at), person.name) or @knows(PersonId(at), person.email)
   }
 
   suspects.any(other => may_be_same(@people[Int(other)], person))

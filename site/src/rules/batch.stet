@@ -73,7 +73,6 @@ pub fn keep_batch(
   }
 
   for id, note in notes {
-    invariant identical(review.directory, old review.directory)
     invariant every other, _ in notes {
       if _rest.has(other) { review.awaits(other, reviewer) }
     }

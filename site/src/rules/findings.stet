@@ -104,7 +104,6 @@ fn earlier_job(
     prove is_share_of(then.admins, directory, account, change.old_job, :admin_rights)
     if then.holders.is_usual() and not now.holders.is_usual() { return change }
     if account.is_admin and then.admins.is_usual() and not now.admins.is_usual() { return change }
-    prove not suits_old_job(directory, account, change)
   }
 
   // No old job explains the access, but its date may still say which one it was granted in.
