@@ -49,6 +49,20 @@ Above its other remarks, each box names the columns that it makes no use of, and
 use. It also says if no administrator will be recognised, for want of a role or admin column, or if
 everyone counts as current staff, for want of a status. None of that stops the review from starting.
 
+As in any CSV, a cell in quotes may run over several lines, so a quote that's left open could hide
+rows. The box says where that first happens. Ditto marks (") that would hide a row are refused.
+
+### People
+
+Someone on the staff list goes by their name, their email, each login in their "Logins" cell, and
+the part of their email before the @, which counts as a login. Case and extra spaces don't matter,
+and "Lee, Ann" is "Ann Lee".
+
+- A row is about the colleague whom its email singles out, or else its login, or else its name.
+- If that cell isn't an address, and another of the three means only other colleagues, the row is
+  refused. So is one that could be either of two. Give the row an email to say whose it is.
+- An account is a stranger's only if none of the three is on the staff list.
+
 ### Accounts
 
 One holder's rows for a tool are one account only if they agree in both login and email, ignoring
@@ -84,7 +98,28 @@ have them all. An Admin column, of yes or no, has the last word.
 
 ## The rules, and what's proved
 
-These are proved in [site/src/rules](site/src/rules), for calls that don't panic.
+All of this is proved for calls that don't panic.
+
+### From pasted rows to accounts, in [site/src/reading](site/src/reading)
+
+- **No account is lost or invented.** Unless a problem is reported, each row of the accounts is in
+  exactly one account, with its tool, and each account comes from a row. Two rows share an account
+  just when they have the same tool, holder, login and email, and name if they lack those last two.
+- **An account is held by someone whom its row names,** and is a stranger's only if the row names
+  nobody on the staff list. A cell that means only other colleagues can be overruled only by the
+  holder's address.
+- **An account is an administrator's just when one of its rows says so,** by the rule above.
+- No two people on the staff list share an email, or share a name unless both have emails.
+- A sign-in counts only for an account with its tool. If it gives a login and an email, it never
+  counts for one with another email. Of two dates, the later is kept.
+
+These start from a list that's been split into lines and columns, and from the staff as they were
+read. Splitting it, finding its columns and reading each person's row are only tested. So is what
+the claims share with the code: when two spellings are the same, the part before the @, splitting a
+"Logins" cell, and what counts as a letter before "no". It's also only tested that a good paste has
+no problems, that a problem stops the review, and that a repeated row gets the same holder.
+
+### The review, in [site/src/rules](site/src/rules)
 
 - **Every account has exactly one verdict, or is listed as unreviewed.** It's on just one of the
   three lists, once. A second verdict is refused, and an answer changes no other account's.
@@ -95,19 +130,43 @@ These are proved in [site/src/rules](site/src/rules), for calls that don't panic
   successor, whatever the order of the removals and withdrawals.
 - **A person is never among their own peers.** The peers are exactly the other current staff in the
   job, each counted once.
-- A queue has all of the accounts that await its reviewer. One that was found to be rare among
-  peers, or left from an old job, comes behind only others that are out of place.
+- Someone counts as having a tool, or administering it, just when one of their accounts says so.
+- **All that's found odd is true, and all that's odd is found,** with the right counts of peers.
+  [oddness.stet](site/src/rules/oddness.stet) defines each finding. If several old jobs would do,
+  which one is named is only tested.
+- A queue has just the accounts that await its reviewer, once each. Those that are rare, from an old
+  job, a leaver's or a stranger's come before all others, and ordinary ones come last. The order
+  within each of those groups is only tested.
+- **A batch keeps only accounts with nothing odd** that await its reviewer, and are neither hers nor
+  an administrator's. So each is held by current staff, and a teammate has the tool too. Any such
+  batch is accepted, any other changes nothing, and no account outside it changes.
+- **Each waiting pass and each successor has a handover request.** Nobody gets two, or an empty one,
+  and each lists just the accounts that are left with its recipient, once.
 - Only the lead signs off, and after that no verdict, pass or withdrawal is accepted.
 
-Those rules start from the accounts as they were read. The rest is only tested: reading the lists,
-naming unused columns, telling which rows are one account, whose it is, which sign-ins are its own
-and whether it's an administrator's, finding who has each tool and what's odd, writing the requests
-and downloads, saving, and all that the page draws. A saved review is checked as it's opened, and
-refused if it has a missing entry, a verdict by the holder or a missing successor.
+### What comes out, in [site/src/reports](site/src/reports)
+
+- **The record has one line for each account, and the removal list one for each removal,** and no
+  others. A line has its account's tool, login and holder, and its verdict, reviewer and date.
+- No account is on the removal list unless someone other than its holder chose to remove it.
+
+These stop at the lines and the requests. How a name or a login is worded, the notes that name a
+successor, and the text of the letters, spreadsheets and printable record are only tested.
+
+### What else is only tested, or checked
+
+Also only tested are reading dates, statuses and job changes, naming unused columns, noticing quotes
+that hide rows, the other rules on sign-ins, saving, Undo, what the page passes to the proved
+functions, and all that it draws.
+
+A saved review is checked as it's opened, and refused if it has a missing entry, a verdict by the
+holder or a missing successor. It keeps its accounts as they were first read, and its batches aren't
+checked again.
 
 There's no sign-in, so the page believes who you say you are, and a signature is only a name and a
-date. A login that matches nobody's name, email or listed logins is reviewed as a stranger's, even
-if it's really yours. The page points such logins out before you start.
+date. A row that names nobody on the staff list is reviewed as a stranger's, even if it's really
+yours. The page points such logins out before you start. And a row that gives only the login "sam"
+goes to the colleague whose email begins sam@, or is refused if someone else lists that login.
 
 ## Where the brief was silent
 
@@ -117,11 +176,14 @@ if it's really yours. The page points such logins out before you start.
 - A leaver or a robot doesn't count as a remaining administrator.
 - Access is *rare* if at most a third of the peers have it, and *idle* after 90 days. It's *from an
   old job* if it wasn't granted since the move, at least half of that job have it and fewer than
-  half of the new one do, or if it's rare and was granted before a move.
+  half of the new one do, or if it's rare and was granted before a move. Having no peers in the new
+  job counts as fewer than half.
+- Admin rights alone can be from an old job, even in a tool that everyone has: if at least half of
+  the old job administer it, and fewer than half of the new one do.
 - Leavers' and strangers' accounts lead the queue too. Comparisons use the lists as they were
   pasted, so verdicts don't reorder it. The staff list gives each person's present job.
 - A row that can't be read stops the review from starting, so no account is dropped unseen. So does
-  a person who's listed twice, or a date that could be two days.
+  a person who's listed twice, a row that could be two people's, or a date that could be two days.
 - One review is kept at a time, in about 5 MB of browser storage. With 500 people and 5,000
   accounts it took 2 MB, and a verdict took about a tenth of a second. Rereading the lists after an
   edit took about 0.4 s.
