@@ -110,8 +110,8 @@ All of this is proved for calls that don't panic.
   holder's address.
 - **An account is an administrator's just when one of its rows says so,** by the rule above.
 - No two people on the staff list share an email, or share a name unless both have emails.
-- A sign-in counts only for an account with its tool. If it gives a login and an email, it never
-  counts for one with another email. Of two dates, the later is kept.
+- The account that's chosen for a sign-in has its tool. If the sign-in gives a login and an email,
+  that account has no other email. Recording the date on it is only tested.
 
 These start from a list that's been split into lines and columns, and from the staff as they were
 read. Splitting it, finding its columns and reading each person's row are only tested. So is what
