@@ -52,6 +52,13 @@ test "a stranger's accounts are kept, under one holder" {
   expect reading.directory.people[2].standing == :unlisted and reading.notices.size == 1
 }
 
+test "two outsiders who share a login or a placeholder each have an account, in their own name" {
+  (heading, cell) = each(("Account", "Production"), ("Email", "n/a"))
+  tool = each("Wiki", "Mail")
+  found = read(accounts: "Name,{heading},Tool\nPat,{cell},Wiki\nKim,{cell},{tool}").directory
+  expect found.account_ids().map(id => found.holder(id).name) == ["Pat", "Kim"]
+}
+
 fn holders(reading: Reading) -> List<Int> { reading.directory.accounts.map(it => Int(it.holder)) }
 
 test "a row that names a colleague is theirs, though an earlier row gave its email to a stranger" {
