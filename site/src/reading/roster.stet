@@ -52,6 +52,10 @@ pub spec fn is_stranger(people: [Person], person: PersonId) -> Bool {
   Int(person) < people.size and people[Int(person)].standing == :unlisted
 }
 
+spec fn is_stranger_called(people: [Person], person: PersonId, key: Str) -> Bool {
+  is_stranger(people, person) and alias(people[Int(person)].name) == key
+}
+
 // The part of an email before the @ counts as a login.
 spec fn is_called(person: Person, key: Str) -> Bool {
   (person.name != "" and alias(person.name) == key)
@@ -87,7 +91,8 @@ pub spec fn Roster.names_nobody(self, row: Row) -> Bool {
 pub spec fn Roster.may_hold(self, person: PersonId, row: Row) -> Bool {
   opaque
 
-  @is_about(person, row) or (@names_nobody(row) and is_stranger(@people, person))
+  @is_about(person, row)
+    or (@names_nobody(row) and is_stranger_called(@people, person, alias(row.name())))
 }
 
 pub fn Roster.new() -> Roster { Roster {} }

@@ -95,6 +95,9 @@ pub fn Row.identifiers(self) -> List<Text> {
 // What a row's account goes by, if the row says who it's about.
 pub fn Row.login(self) -> Text { @cells.get(:login) else @identifiers()[0] }
 
+// What a row's person goes by, if the row says who it's about.
+pub fn Row.name(self) -> Text { @cells.get(:name) else @login() }
+
 // A pasted list, with the position of each column that's used.
 pub type Grid { sheet: Sheet, header: Line, body: List<Line>, columns: Map<Column, Size> }
 
