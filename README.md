@@ -61,7 +61,8 @@ and "Lee, Ann" is "Ann Lee".
 - A row is about the colleague whom its email singles out, or else its login, or else its name.
 - If that cell isn't an address, and another of the three means only other colleagues, the row is
   refused. So is one that could be either of two. Give the row an email to say whose it is.
-- An account is a stranger's only if none of the three is on the staff list.
+- An account is a stranger's only if none of the three is on the staff list. A stranger goes by the
+  row's name, or else its login, or else its email, and two who go by different names are two people.
 
 ### Accounts
 
@@ -106,8 +107,8 @@ All of this is proved for calls that don't panic.
   exactly one account, with its tool, and each account comes from a row. Two rows share an account
   just when they have the same tool, holder, login and email, and name if they lack those last two.
 - **An account is held by someone whom its row names,** and is a stranger's only if the row names
-  nobody on the staff list. A cell that means only other colleagues can be overruled only by the
-  holder's address.
+  nobody on the staff list. That stranger has the row's name. A cell that means only other
+  colleagues can be overruled only by the holder's address.
 - **An account is an administrator's just when one of its rows says so,** by the rule above.
 - No two people on the staff list share an email, or share a name unless both have emails.
 - The account that's chosen for a sign-in has its tool. If the sign-in gives a login and an email,

@@ -5,7 +5,7 @@ import ../rules/directory { Account, Directory, JobChange, Person, PersonId }
 import ./cells { read_date_cell, read_is_admin, read_sign_in, read_standing }
 import ./dates { DateOrder }
 import ./register { Register }
-import ./roster { Roster, is_stranger }
+import ./roster { Roster, alias }
 import ./sheets { Remark, Row, Sheet, read_grid }
 import ./sources { Source, are_made_from }
 
@@ -98,18 +98,17 @@ spec fn have_rows(sources: [Source], rows: [Row]) -> Bool {
   sources.size == rows.size and every at, row in rows { identical(sources[at].row, row) }
 }
 
-// `holders` has which stranger's account a row was taken to be, by its tool and identifiers.
+// `pointed_out` has the aliases of each row whose holder has had a notice.
 type Reader {
   as_of: Date,
   date_order: DateOrder?,
   roster: Roster = Roster(),
   register: Register = Register(),
-  holders: Map<Text, PersonId> = Map(),
+  pointed_out: Set<List<Text>> = Set(),
   spellings: Map<Text, Text> = Map(),
   notices: List<Remark> = [],
 }
   claim every key, text in @spellings { spelling_key(text) == key }
-  claim every _, person in @holders { is_stranger(@roster.people, person) }
   claim every source in @register.sources {
     @spellings.get(spelling_key(source.row.cell(:tool))) == source.tool
   }
@@ -208,44 +207,31 @@ fn Reader.add_account(edit self, row: Row) fails Remark {
   }
 }
 
-fn holder_key(row: Row, tool: Str) -> Text {
-  unicode.name_key("{tool}\n{row.identifiers().join("\n")}")
-}
-
 // The staff list comes first, so that no earlier row can make a colleague's account a stranger's.
-// A row that repeats a stranger's account has its holder, even if another has since been listed
-// under its email.
-fn Reader.find_holder(self, row: Row, tool: Str) -> PersonId? fails Remark {
-  claim if succeeds {
-    if result is some(person) { @roster.may_hold(person, row) } else { @roster.names_nobody(row) }
-  }
-
-  if @roster.find(row) is some(colleague) { return colleague }
-  if @holders.get(holder_key(row, tool)) is some(stranger) { return stranger }
-  @roster.find_unlisted(row)
-}
-
 fn Reader.holder(edit self, row: Row, tool: Str) -> PersonId fails Remark {
   claim if succeeds { @roster.may_hold(result, row) }
 
-  person = @find_holder(row, tool) else @add_stranger(row)
-  if @roster.people[Int(person)].standing == :unlisted { @holders[holder_key(row, tool)] = person }
-  person
+  if @roster.find(row) is some(colleague) { return colleague }
+  @point_out(
+    row,
+    "isn't on the staff list. If that's a colleague, or you, add it there under “Logins”.",
+  )
+  @roster.add_stranger(row, tool)
 }
 
-fn Reader.add_stranger(edit self, row: Row) -> PersonId {
-  @notices.push(
-    row.remark(
-      "{row.identifiers()[0]} isn't on the staff list. If that's a colleague, or you, add it there under “Logins”."
-    )
-  )
-  @roster.add_unlisted(row)
+// Says something of whoever a row names, but only once for all their tools.
+fn Reader.point_out(edit self, row: Row, text: Str) {
+  if not @pointed_out.add(row.identifiers().map(alias)) { return }
+  others = row.identifiers().filter(it => it != row.name())
+  who = if others.is_empty() { row.name() } else { "{row.name()} ({others.join(", ")})" }
+  @notices.push(row.remark("{who} {text}"))
 }
 
 fn Reader.add_sign_in(edit self, row: Row) fails Remark {
   sign_in = read_sign_in(row, @date_order, @as_of)
   tool = @tool(row)
-  if @register.account_for(row, tool, @find_holder(row, tool), @roster) is some(at) {
+  person: PersonId? = @roster.find(row) else @roster.find_stranger(row, tool)
+  if @register.account_for(row, tool, person, @roster) is some(at) {
     @register.add_sign_in(at, sign_in)
   } else {
     @notices.push(

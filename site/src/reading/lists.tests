@@ -59,6 +59,22 @@ test "two outsiders who share a login or a placeholder each have an account, in 
   expect found.account_ids().map(id => found.holder(id).name) == ["Pat", "Kim"]
 }
 
+test "each of an outsider's addresses is pointed out, once" {
+  reading = read(
+    accounts: "Name,Email,Tool\nAL,al@a.example,Wiki\nAL,ann@b.example,Wiki\nal,al@a.example,Mail"
+  )
+  expect lines(reading.notices).map(line => "{line.cut_text(" isn't on the staff list").0}")
+    == ["2: AL (al@a.example)", "3: AL (ann@b.example)"]
+}
+
+test "outsiders who share a login each get their own sign-ins" {
+  reading = read(
+    accounts: "Name,Login,Tool\nPat,guest,Wiki\nKim,guest,Wiki\nJo,guest,Mail",
+    sign_ins: "Name,Login,Tool,Date\nKim,guest,Wiki,never\nZed,guest,Wiki,never\n,guest,Mail,never",
+  )
+  expect reading.directory.accounts.map(it => it.last_sign_in) == [SignIn.unknown, :unused, :unused]
+}
+
 fn holders(reading: Reading) -> List<Int> { reading.directory.accounts.map(it => Int(it.holder)) }
 
 test "a row that names a colleague is theirs, though an earlier row gave its email to a stranger" {

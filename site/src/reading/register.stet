@@ -167,12 +167,7 @@ pub fn Register.account_for(self, row: Row, tool: Str, person: PersonId?, roster
   // If several people share the login or the email, the rest of the row has to say whose it is.
   if named.size > 1 and row.identifiers().size == 1 { return none }
   candidates = if named.is_empty() {
-    if roster.find_unlisted(row) is some(stranger)
-        and stranger != person
-        and @by_holder.has((tool, stranger)) {
-      return none
-    }
-
+    if roster.strangers_named(row, tool).any(stranger => stranger != person) { return none }
     held
   } else {
     named.filter(at => @listings[at].account.holder == person)

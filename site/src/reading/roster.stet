@@ -5,12 +5,14 @@ import ../rules/directory { JobChange, Person, PersonId }
 import ./sheets { Remark, Row }
 
 // `aliases` has every name, address and login on the staff list, with the people who go by it.
-// `logins` has just those from its "Logins" cells. `strangers` has the aliases of everyone else.
+// `logins` has just those from its "Logins" cells. `strangers` has everyone else by name, and
+// `stranger_aliases` has them by each tool and alias that their rows give.
 pub type Roster {
   pub readonly people: List<Person> = [],
   aliases: Map<Text, Set<PersonId>> = Map(),
   logins: Set<(PersonId, Text)> = Set(),
   strangers: Map<Text, PersonId> = Map(),
+  stranger_aliases: Map<(Text, Text), Set<PersonId>> = Map(),
 }
   claim every person: PersonId {
     every key: Text {
@@ -24,7 +26,7 @@ pub type Roster {
       if @logins.has((person, key)) { is_listed(@people, person) }
     }
   }
-  claim every _, person in @strangers { is_stranger(@people, person) }
+  claim every key, person in @strangers { is_stranger_called(@people, person, key) }
   // Nobody is listed twice, which would make them their own peer and their own colleague.
   claim every later in 0..@people.size {
     every earlier in 0..later { not is_repeat(@people[earlier], @people[later]) }
@@ -48,12 +50,10 @@ spec fn is_listed(people: [Person], person: PersonId) -> Bool {
   Int(person) < people.size and people[Int(person)].standing != :unlisted
 }
 
-pub spec fn is_stranger(people: [Person], person: PersonId) -> Bool {
-  Int(person) < people.size and people[Int(person)].standing == :unlisted
-}
-
 spec fn is_stranger_called(people: [Person], person: PersonId, key: Str) -> Bool {
-  is_stranger(people, person) and alias(people[Int(person)].name) == key
+  Int(person) < people.size
+    and people[Int(person)].standing == :unlisted
+    and alias(people[Int(person)].name) == key
 }
 
 // The part of an email before the @ counts as a login.
@@ -236,20 +236,34 @@ fn Roster.is_someone_else(self, text: Str, person: PersonId) -> Bool {
   not known.is_empty() and not known.has(person)
 }
 
-pub fn Roster.find_unlisted(self, row: Row) -> PersonId? {
-  for text in row.identifiers() {
-    if @strangers.get(alias(text)) is some(stranger) { return stranger }
+// Returns the holder of an account whose row names nobody on the staff list. Strangers are told
+// apart by name, since many may have a login such as "admin", or an email such as "n/a".
+pub fn Roster.add_stranger(edit self, row: Row, tool: Str) -> PersonId {
+  key = alias(row.name())
+  if not @strangers.has(key) {
+    @strangers[key] = PersonId(@people.size)
+    @people.push(Person { name: row.name(), email: row.cell(:email), standing: :unlisted })
   }
 
-  none
+  id = @strangers[key]
+  for text in row.identifiers() {
+    @stranger_aliases.get_or_insert((tool, alias(text)), Set()).add(id)
+  }
+
+  id
 }
 
-// An account is reviewed even if its holder isn't on the staff list.
-pub fn Roster.add_unlisted(edit self, row: Row) -> PersonId {
-  identifiers = row.identifiers()
-  name = identifiers.last() else panic("`find` refuses a row that names nobody")
-  id = PersonId(@people.size)
-  @people.push(Person { name, email: row.cell(:email), standing: :unlisted })
-  for text in identifiers { @strangers[alias(text)] = id }
-  id
+// Returns the strangers whose accounts with this tool have any of a row's name, email and login.
+pub fn Roster.strangers_named(self, row: Row, tool: Str) -> List<PersonId> {
+  named =
+    row.identifiers().flat_map(text => @stranger_aliases.get((tool, alias(text)))?.keys() else [])
+  Set.of(named).keys()
+}
+
+// Returns the stranger whose sign-in this is, or none if it could be any of several.
+pub fn Roster.find_stranger(self, row: Row, tool: Str) -> PersonId? {
+  named = @strangers_named(row, tool)
+  if named is [only] { return only }
+  namesake = try @strangers.get(alias(row.name()))
+  if named.has(namesake) { namesake } else { none }
 }
