@@ -179,6 +179,21 @@ test "the lead can't judge an account in her name, though a stranger has its ema
   expect tab.is_disabled("Keep") and tab.is_disabled("Remove")
 }
 
+test "the lead can't judge her own account by a second row that lacks her name" {
+  tab = paste("Name,Email,Tool / Ann Lee,ann@home.example,Wiki / ,ann@home.example,Wiki")
+  expect tab.is_disabled("Start the review")
+  expect tab.texts(css("#box-accounts .remarks.danger li")) == [
+    "Line 3: An earlier row gives this Wiki account to someone else. Give both rows one name, or each its own login.",
+  ]
+}
+
+test "one administrator's account under two names doesn't stand in for itself" {
+  tab = paste(
+    "Name,Email,Tool,Role / Bo Ek,ops@x.example,Wiki,Admin / Cy Oh,ops@x.example,Wiki,Admin"
+  )
+  expect tab.is_disabled("Start the review")
+}
+
 test "the removal list says which of two namesakes is the successor" {
   tab = paste(
     "Email,Tool,Role / bo@x.example,Wiki,Admin",
