@@ -7,7 +7,7 @@ import ./dates { DateOrder }
 import ./register { Register }
 import ./roster { Roster, alias }
 import ./sheets { Remark, Row, Sheet, read_grid }
-import ./sources { Source, are_made_from }
+import ./sources { Source, are_made_from, none_has_two_holders }
 
 pub data Lists { texts: Map<Sheet, Text> = Map(), date_order: DateOrder? = none }
 
@@ -40,6 +40,7 @@ fn read_and_trace(lists: Lists, as_of: Date) -> Trace {
   }
 
   claim are_made_from(result.reading.directory.accounts, result.sources)
+  claim none_has_two_holders(result.sources)
   claim every source in result.sources {
     spelling_key(source.tool) == spelling_key(source.row.cell(:tool))
   }

@@ -98,6 +98,12 @@ pub fn Row.login(self) -> Text { @cells.get(:login) else @identifiers()[0] }
 // What a row's person goes by, if the row says who it's about.
 pub fn Row.name(self) -> Text { @cells.get(:name) else @login() }
 
+// Whether a row's login and email say which account it is. Beside a name, only an address does,
+// since many people may have a login such as "Guest".
+pub fn Row.has_sure_handle(self) -> Bool {
+  @cell(:name) == "" or @cell(:email).has('@') or @cell(:login).has('@')
+}
+
 // A pasted list, with the position of each column that's used.
 pub type Grid { sheet: Sheet, header: Line, body: List<Line>, columns: Map<Column, Size> }
 

@@ -9,12 +9,24 @@ import ./sheets { Row }
 pub data Source { row: Row, tool: Text, holder: PersonId, at: Size }
 
 // A row with neither a login nor an email goes by its name, so that has to agree too.
-pub spec fn is_same_account(one: Source, other: Source) -> Bool {
+spec fn have_one_handle(one: Source, other: Source) -> Bool {
   one.tool == other.tool
-    and one.holder == other.holder
     and unicode.name_key(one.row.cell(:login)) == unicode.name_key(other.row.cell(:login))
     and unicode.name_key(one.row.cell(:email)) == unicode.name_key(other.row.cell(:email))
     and alias(one.row.login()) == alias(other.row.login())
+}
+
+spec fn is_same_account(one: Source, other: Source) -> Bool {
+  one.holder == other.holder and have_one_handle(one, other)
+}
+
+// The harm: one account gets two verdicts, of which its real holder may give one.
+pub spec fn none_has_two_holders(sources: [Source]) -> Bool {
+  every one in sources {
+    every other in sources {
+      if have_one_handle(one, other) and one.row.has_sure_handle() { one.holder == other.holder }
+    }
+  }
 }
 
 pub spec fn has_source(sources: [Source], at: Int, login: Str) -> Bool {
