@@ -72,6 +72,9 @@ are shown on the card, the removal list, the handover requests and the record. O
 email or a login says so instead. Outsiders who go by one name have an account each, but share a row
 on the map.
 
+Rows that agree in tool, login and email but have different holders are refused, unless each gives a
+name and neither cell is an address. Then they're two accounts, as two people's "guest" would be.
+
 ### Sign-ins
 
 - A sign-in that gives a login and an email goes to the account that has both, and never to one with
@@ -109,6 +112,8 @@ All of this is proved for calls that don't panic.
 - **An account is held by someone whom its row names,** and is a stranger's only if the row names
   nobody on the staff list. That stranger has the row's name. A cell that means only other
   colleagues can be overruled only by the holder's address.
+- **No account has two holders.** Rows that agree in tool, login and email have one holder, if one
+  of them has no name, or that login or email is an address.
 - **An account is an administrator's just when one of its rows says so,** by the rule above.
 - No two people on the staff list share an email, or share a name unless both have emails.
 - The account that's chosen for a sign-in has its tool. If the sign-in gives a login and an email,

@@ -190,14 +190,39 @@ fn AccountRow.cells(self) -> Text { "{@name.text}\t{@login.text}\t{@email.text}"
 
 // A row's role is its position, so an account's roles say which rows it was made from. Every other
 // row is in capitals.
-fn read_accounts(rows: [AccountRow], sign_ins: Str = "") -> List<Account> {
+fn accounts_text(rows: [AccountRow]) -> Text {
   var text = "Name\tLogin\tEmail\tTool\tRole"
   for at, row in rows {
     line = "\n{row.cells()}\tWiki\t{at}"
     text += if at % 2 == 0 { line } else { line.upper_ascii() }
   }
 
-  read(accounts: text, sign_ins: sign_ins).directory.accounts
+  text
+}
+
+fn read_accounts(rows: [AccountRow], sign_ins: Str = "") -> List<Account> {
+  read(accounts: accounts_text(rows), sign_ins: sign_ins).directory.accounts
+}
+
+fn AccountRow.names_bo(self) -> Bool {
+  @name != :blank or @login is :bo | :turned | :address or @email == :work
+}
+
+// Returns the rows that are accepted, which have to be all but those that change an account's
+// holder.
+fn accepted(rows: [AccountRow]) -> List<AccountRow> {
+  var kept = List<AccountRow>(), refused_lines = List<Int>()
+  for at, row in rows {
+    twins = kept.filter(it => it.login == row.login and it.email == row.email)
+    if twins.all(it => it.names_bo() == row.names_bo()) {
+      kept.push(row)
+    } else {
+      refused_lines.push(at + 2)
+    }
+  }
+
+  expect read(accounts: accounts_text(rows)).problems.map(it => Int(it.line)) == refused_lines
+  kept
 }
 
 fn has_row(account: Account, at: Size) -> Bool { account.role.split_text(", ").has("{at}") }
@@ -230,7 +255,7 @@ fn expect_each_account_once(rows: [AccountRow]) {
 test "rows are one account when their logins and emails agree, and only then" (
   rows: List<AccountRow>,
 ) {
-  expect_each_account_once(rows)
+  expect_each_account_once(accepted(rows))
 }
 
 test "a repeat is still a repeat after a stranger is listed under its email" {
@@ -259,8 +284,9 @@ fn used_by(rows: [AccountRow], headings: Str, cells: Str) -> List<Account> {
 type FewRows = List<AccountRow> where it.size <= 5
 
 test "an account's sign-in never counts for another, and counts for it if it says enough" (
-  rows: FewRows,
+  pasted: FewRows,
 ) {
+  rows = accepted(pasted)
   for at, row in rows {
     in_full = used_by(rows, "Name\tLogin\tEmail", row.cells())
     expect in_full.map(it => has_row(it, at)) == [true]

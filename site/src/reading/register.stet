@@ -3,8 +3,8 @@ import unicode
 import ../rules/directory { Account, PersonId, SignIn }
 import ./cells { is_admin_row, later_sign_in }
 import ./roster { Roster, alias }
-import ./sheets { Row }
-import ./sources { Source, are_made_from, has_admin_source, has_source }
+import ./sheets { Remark, Row }
+import ./sources { Source, are_made_from, has_admin_source, has_source, none_has_two_holders }
 
 // What a row calls an account, whatever the case. Its `login` and `email` may be blank, but
 // `goes_by` falls back from the login to the email, and then to the name.
@@ -18,7 +18,7 @@ fn handle_of(row: Row) -> Handle {
   }
 }
 
-data Listing { account: Account, handle: Handle, qualifier: Text }
+data Listing { account: Account, handle: Handle, has_sure_handle: Bool, qualifier: Text }
 
 // The accounts that have been read. Each map has positions in `listings`, and the first part of its
 // key is the tool.
@@ -35,7 +35,9 @@ pub type Register {
       and @listings[source.at].handle.login == unicode.name_key(source.row.cell(:login))
       and @listings[source.at].handle.email == unicode.name_key(source.row.cell(:email))
       and @listings[source.at].handle.goes_by == alias(source.row.login())
+      and if source.row.has_sure_handle() { @listings[source.at].has_sure_handle }
   }
+  claim none_has_two_holders(@sources)
   claim every at, listing in @listings { has_source(@sources, at, listing.account.login) }
   claim every at, listing in @listings {
     listing.account.is_admin == has_admin_source(@sources, at)
@@ -51,6 +53,9 @@ pub type Register {
   claim every holding, held in @by_holder {
     every at in held { at < @listings.size and @listings[at].holding() == holding }
   }
+  claim every at, listing in @listings {
+    @by_login.get((listing.account.tool, listing.handle.goes_by)) is some(found) and found.has(at)
+  }
   claim every key, found in @by_login {
     every at in found { at < @listings.size and @listings[at].account.tool == key.0 }
   }
@@ -63,19 +68,28 @@ spec fn Listing.holding(self) -> (Text, PersonId) { (@account.tool, @account.hol
 pub fn Register.new() -> Register { Register {} }
 
 // Returns false if the row repeats an account, which it's then merged into.
-pub fn Register.add(edit self, row: Row, account: Account) -> Bool {
+pub fn Register.add(edit self, row: Row, account: Account) -> Bool fails Remark {
   proved require account.login == row.login() and account.is_admin == is_admin_row(row)
-  claim @sources.size == old @sources.size + 1
+  claim if fails { identical(self, old self) } else { @sources.size == old @sources.size + 1 }
   claim every at, source in old @sources { identical(@sources[at], source) }
-  claim @sources.last() is some(added)
-    and identical(added.row, row)
-    and added.tool == account.tool
-    and added.holder == account.holder
+  claim if succeeds {
+    @sources.last() is some(added)
+      and identical(added.row, row)
+      and added.tool == account.tool
+      and added.holder == account.holder
+  }
 
   handle = handle_of(row)
+  if @has_another_holder(row, handle, account) {
+    fail row.remark(
+      "An earlier row gives this {account.tool} account to someone else. Give both rows one name, or each its own login."
+    )
+  }
+
   edit held = @by_holder.get_or_insert((account.tool, account.holder), [])
   if held.first_where(at => @listings[at].handle == handle) is some(at) {
     merge(edit @listings[at].account, account)
+    if row.has_sure_handle() { @listings[at].has_sure_handle = true }
     @sources =
       proof_only(@sources + [Source { row, tool: account.tool, holder: account.holder, at }])
     return false
@@ -90,8 +104,30 @@ pub fn Register.add(edit self, row: Row, account: Account) -> Bool {
     @by_email.get_or_insert((account.tool, handle.email), []).push(@listings.size)
   }
 
-  @listings.push(Listing { account, handle, qualifier: qualifier_of(row) })
+  @listings.push(Listing {
+    account,
+    handle,
+    has_sure_handle: row.has_sure_handle(),
+    qualifier: qualifier_of(row),
+  })
+
   true
+}
+
+fn Register.has_another_holder(self, row: Row, handle: Handle, account: Account) -> Bool {
+  claim every listing in @listings {
+    if is_disputed(listing, row, handle, account) { result }
+  }
+
+  sharers = @by_login.get((account.tool, handle.goes_by)) else return false
+  sharers.any(at => is_disputed(@listings[at], row, handle, account))
+}
+
+fn is_disputed(listing: Listing, row: Row, handle: Handle, account: Account) -> Bool {
+  listing.account.tool == account.tool
+    and listing.account.holder != account.holder
+    and listing.handle == handle
+    and (listing.has_sure_handle or row.has_sure_handle())
 }
 
 // Some tools export a row for each role that an account has.
