@@ -24,6 +24,12 @@ test "a person is known by their name, address, mailbox and logins, in any case"
   expect reading.notices.is_empty() and reading.problems.is_empty()
 }
 
+test "a colleague's account isn't a stranger's for a character that can't be seen" {
+  name = each("ann@x.example\u{200b}", "Ann O\u{2019}Neil", "al2")
+  staff = "Name,Email,Job,Logins\nAnn O'Neil,ann@x.example,Clerk,al1\u{a0}al2"
+  expect holders(read(staff: staff, accounts: "User,Tool\n{name},Wiki")) == [0]
+}
+
 test "jobs and tools take their first spelling" {
   directory = read(accounts: "User,Tool\nann,Wiki\nbo,WIKI").directory
   expect directory.people.map(person => person.job) == ["Clerk", "Clerk"]
