@@ -55,8 +55,9 @@ rows. The box says where that first happens. Ditto marks (") that would hide a r
 ### People
 
 Someone on the staff list goes by their name, their email, each login in their "Logins" cell, and
-the part of their email before the @, which counts as a login. Case and extra spaces don't matter,
-and "Lee, Ann" is "Ann Lee".
+the part of their email before the @, which counts as a login. "Lee, Ann" is "Ann Lee". Here, and in
+jobs, tools and headings, case and spacing don't matter, and nor do curly apostrophes or characters
+that can't be seen.
 
 - A row is about the colleague whom its email singles out, or else its login, or else its name.
 - If that cell isn't an address, and another of the three means only other colleagues, the row is

@@ -1,6 +1,5 @@
 // Turning the four pasted lists into a directory.
 import time { Date }
-import unicode
 import ../rules/directory { Account, Directory, JobChange, Person, PersonId }
 import ./cells { read_date_cell, read_is_admin, read_sign_in, read_standing }
 import ./dates { DateOrder }
@@ -8,6 +7,7 @@ import ./register { Register }
 import ./roster { Roster, alias }
 import ./sheets { Remark, Row, Sheet, read_grid }
 import ./sources { Source, are_made_from, none_has_two_holders }
+import ./spelling { spelling_key }
 
 pub data Lists { texts: Map<Sheet, Text> = Map(), date_order: DateOrder? = none }
 
@@ -141,8 +141,6 @@ fn Reader.add_all(edit self, sheet: Sheet, rows: [Row]) -> List<Remark> {
 
   problems
 }
-
-fn spelling_key(text: Str) -> Text { unicode.name_key(text.words().list().join(" ")) }
 
 // Returns a job or a tool as it was first spelled.
 fn Reader.spelling(edit self, text: Str) -> Text {

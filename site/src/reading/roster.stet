@@ -1,8 +1,8 @@
 // Working out who a row is about. The rules on one's own access and one's own peers rest on this,
 // so it refuses a person who's listed twice, and a row that could be either of two people.
-import unicode
 import ../rules/directory { JobChange, Person, PersonId }
 import ./sheets { Remark, Row }
+import ./spelling { spelling_key }
 
 // `aliases` has every name, address and login on the staff list, with the people who go by it.
 // `logins` has just those from its "Logins" cells. `strangers` has everyone else by name, and
@@ -100,7 +100,7 @@ pub fn Roster.new() -> Roster { Roster {} }
 // "LEE, Ann" and "Ann  Lee" are the same alias.
 pub fn alias(text: Str) -> Text {
   (family, given) = text.cut(',')
-  unicode.name_key("{given else ""} {family}".replace("\u{a0}", " ").words().list().join(" "))
+  spelling_key("{given else ""} {family}")
 }
 
 fn Roster.known_as(self, text: Str) -> List<PersonId> {
@@ -171,7 +171,7 @@ fn index(edit aliases: Map<Text, Set<PersonId>>, text: Str, person: PersonId) {
 
 // Returns the aliases in a staff row's "Logins" cell.
 fn listed_logins(row: Row) -> List<Text> {
-  row.cell(:login).replace(",", " ").replace(";", " ").words().list().map(alias)
+  spelling_key(row.cell(:login)).replace(",", " ").replace(";", " ").words().list().map(alias)
 }
 
 pub fn Roster.add_job_change(edit self, person: PersonId, change: JobChange) {

@@ -1,6 +1,7 @@
 // Splitting a pasted list into rows, whose cells are found by what their headings mean.
 import csv
 import unicode
+import ./spelling { spelling_key }
 
 pub type Column =
   | name
@@ -254,7 +255,7 @@ fn is_between_dittos(cell: Str, separator: u8) -> Bool {
 }
 
 fn find_columns(sheet: Sheet, header: [Text]) -> Map<Column, Size> {
-  plain = header.map(heading => heading.lower_ascii().replace("_", " ").replace("-", " "))
+  plain = header.map(heading => spelling_key(heading.replace("_", " ").replace("-", " ")))
   var columns = Map<Column, Size>()
   for column in usable_columns(sheet) {
     if headings(column).filter_map(heading => plain.find_where(it => it == heading)).first()
