@@ -66,6 +66,14 @@ test "ditto marks are refused, since as a pair of quotes they'd swallow a row" {
   }
 }
 
+test "ditto marks are refused after a space too, and side by side" {
+  text = each(
+    "Name, Tool, Role\nAnn, Wiki, Admin\nBo, Wiki, \"\nCy, Wiki, \"",
+    "Name\tTool\tRole\tGranted\nAnn\tWiki\tAdmin\t2026-01-01\nBo\tMail\t\"\t\"",
+  )
+  expect read_rows(:accounts, text) fails Remark { line: 3, .. }
+}
+
 test "a quoted cell may have line breaks, but they're pointed out, in case they hide a row" {
   text = "Name,Tool,Role\nAnn,Wiki,\"Power\nBo,Wiki,User\"\nCy,Wiki\nDi,Wiki,\"Editor,\nOwner\""
   expect read_rows(:accounts, text).map(row => row.line) == [2, 4, 5]
