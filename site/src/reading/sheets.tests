@@ -74,6 +74,28 @@ test "ditto marks are refused after a space too, and side by side" {
   expect read_rows(:accounts, text) fails Remark { line: 3, .. }
 }
 
+table Written  | text: Str      | is_ditto: Bool {
+  word         | "Wiki"         | false
+  spaced       | " Wiki "       | false
+  quoted       | "\"Lee, Ann\"" | false
+  ditto        | "\""           | true
+  spaced_ditto | " \" "         | true
+  curly_ditto  | "”"            | true
+}
+
+test "a list is refused just if it has a ditto mark, wherever that is" (
+  rows: List<(Written, Written, Written)>,
+) {
+  separator = each(",", "\t", ";")
+  lines = rows.map(row => [row.0.text, row.1.text, row.2.text].join(separator))
+  text = ["Name", "Tool", "Role\n"].join(separator) + lines.join("\n")
+  if rows.any(row => row.0.is_ditto or row.1.is_ditto or row.2.is_ditto) {
+    expect read_rows(:accounts, text) fails Remark { .. }
+  } else {
+    expect read_rows(:accounts, text).size == rows.size
+  }
+}
+
 test "a quoted cell may have line breaks, but they're pointed out, in case they hide a row" {
   text = "Name,Tool,Role\nAnn,Wiki,\"Power\nBo,Wiki,User\"\nCy,Wiki\nDi,Wiki,\"Editor,\nOwner\""
   expect read_rows(:accounts, text).map(row => row.line) == [2, 4, 5]
