@@ -50,7 +50,7 @@ use. It also says if no administrator will be recognised, for want of a role or 
 everyone counts as current staff, for want of a status. None of that stops the review from starting.
 
 As in any CSV, a cell in quotes may run over several lines, so a quote that's left open could hide
-rows. The box says where that first happens. Ditto marks (") that would hide a row are refused.
+rows. The box says where that first happens. Ditto marks (") are refused.
 
 ### People
 

@@ -237,21 +237,21 @@ fn split_lines(text: Str) -> List<Line> {
   while reader.next() {
     var cells = reader.row.map(cell => "{unicode.trim(cell)}")
     while cells.last() == "" { cells.pop() }
-    if cells.is_empty() { continue }
     runs_on = reader.row.any(cell => cell.has('\n'))
-    has_ditto = runs_on and reader.row.any(cell => is_between_dittos(cell, separator))
+    has_ditto = reader.row.any(cell => is_ditto(cell, separator))
+    if cells.is_empty() and not has_ditto { continue }
     lines.push(Line { number: reader.line, cells, runs_on, has_ditto })
   }
 
   lines
 }
 
-// Whether a cell is all that lay between two cells, on different lines, that were each a lone
-// quote.
-fn is_between_dittos(cell: Str, separator: u8) -> Bool {
-  cell.has('\n')
-    and not cell.is_blank()
-    and [cell[0], cell[cell.size - 1]].all(end => end == separator or end is '\r' | '\n')
+// Whether a cell is a lone curly quote, or all that lay between two cells that were each a plain
+// one.
+fn is_ditto(cell: Str, separator: u8) -> Bool {
+  if cell.trim() is "“" | "”" { return true }
+  ends = [cell.bytes.first_where(byte => byte != ' '), cell.bytes.last_where(byte => byte != ' ')]
+  ends.all(end => end == separator or end is some('\r' | '\n'))
 }
 
 fn find_columns(sheet: Sheet, header: [Text]) -> Map<Column, Size> {
