@@ -96,6 +96,11 @@ test "a list is refused just if it has a ditto mark, wherever that is" (
   }
 }
 
+test "a second export's headings aren't read as an account" {
+  text = "Email,Tool,Role\nbo@x.example,Wiki,Admin\nEmail,Role,Tool\ncy@x.example,Admin,Mail"
+  expect read_rows(:accounts, text) fails Remark { line: 3, .. }
+}
+
 test "a quoted cell may have line breaks, but they're pointed out, in case they hide a row" {
   text = "Name,Tool,Role\nAnn,Wiki,\"Power\nBo,Wiki,User\"\nCy,Wiki\nDi,Wiki,\"Editor,\nOwner\""
   expect read_rows(:accounts, text).map(row => row.line) == [2, 4, 5]
