@@ -101,6 +101,17 @@ test "a second export's headings aren't read as an account" {
   expect read_rows(:accounts, text) fails Remark { line: 3, .. }
 }
 
+test "a row is refused just if it repeats the headings, in any order and any case" {
+  words = ["USER", "app", "Role", "Admin", "Bo"]
+  row = [words[each(0..5)], words[each(0..5)], words[each(0..5)]]
+  text = "User,App,Role,Desk\n\u{feff}{row.join(",")}"
+  if words[..3].all(word => row.has(word)) {
+    expect read_rows(:accounts, text) fails Remark { line: 2, .. }
+  } else {
+    expect read_rows(:accounts, text).size == 1
+  }
+}
+
 test "a quoted cell may have line breaks, but they're pointed out, in case they hide a row" {
   text = "Name,Tool,Role\nAnn,Wiki,\"Power\nBo,Wiki,User\"\nCy,Wiki\nDi,Wiki,\"Editor,\nOwner\""
   expect read_rows(:accounts, text).map(row => row.line) == [2, 4, 5]
