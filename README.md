@@ -50,7 +50,8 @@ use. It also says if no administrator will be recognised, for want of a role or 
 everyone counts as current staff, for want of a status. None of that stops the review from starting.
 
 As in any CSV, a cell in quotes may run over several lines, so a quote that's left open could hide
-rows. The box says where that first happens. Ditto marks (") are refused.
+rows. The box says where that first happens. Ditto marks (") are refused, and so is a row that
+repeats the headings, since the rows below it may have their columns in another order.
 
 ### People
 

@@ -142,26 +142,27 @@ pub fn Grid.rows(self) -> List<Row> fails Remark {
   present = @columns.keys()
   var rows = List<Row>()
   for line in @body {
-    if line.has_ditto {
-      fail Remark {
-        sheet: @sheet,
-        line: line.number,
-        text: "A cell here is just a quote mark. If that's a ditto, write the cell out.",
-      }
-    }
-
-    if line.cells.size > @header.cells.size {
-      fail Remark {
-        sheet: @sheet,
-        line: line.number,
-        text: "This row has more cells than there are headings. Put quotes round a cell that has a comma.",
-      }
-    }
-
+    if @fault_in(line) is some(text) { fail Remark { sheet: @sheet, line: line.number, text } }
     rows.push(Row { sheet: @sheet, line: line.number, columns: present, cells: @cells_of(line) })
   }
 
   rows
+}
+
+fn Grid.fault_in(self, line: Line) -> Text? {
+  if line.has_ditto {
+    "A cell here is just a quote mark. If that's a ditto, write the cell out."
+  } else if @repeats_headings(line) {
+    "This is another row of headings. Make the rows below it fit the first one, and delete it."
+  } else if line.cells.size > @header.cells.size {
+    "This row has more cells than there are headings. Put quotes round a cell that has a comma."
+  } else {
+    none
+  }
+}
+
+fn Grid.repeats_headings(self, line: Line) -> Bool {
+  @columns.all((_, at) => line.cells.any(cell => cell.equals_no_case_ascii(@header.cells[at])))
 }
 
 fn Grid.cells_of(self, line: Line) -> Map<Column, Text> {
