@@ -160,6 +160,14 @@ test "each bad row is reported by its line" {
   ]
 }
 
+test "a list whose dates aren't in the chosen order is refused" {
+  var lists = Lists { date_order: :month_first }
+  lists.texts[:accounts] = "User,Tool,Last seen\nbo,Wiki,25/12/2026\ncy,Wiki,12/01/2026"
+  expect lines(read_lists(lists, today).problems) == [
+    "2: “25/12/2026” isn't in the order that's chosen below. Write this list's dates as 2026-12-31.",
+  ]
+}
+
 type Login = ann | al1 | bo | bot
 type Tool = wiki | mail
 
