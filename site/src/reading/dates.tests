@@ -32,3 +32,14 @@ test "any date of this century reads back" (days: u16) {
   expect read_date("{date.day}/{date.month}/{date.year}", :day_first) == date
   expect read_date("{date.month}/{date.day}/{(date.year % 100).zero_pad(2)}", :month_first) == date
 }
+
+test "with an order, a date in numbers is read that way or not at all" {
+  order = each(DateOrder.day_first, :month_first)
+  for first in 1..=31 {
+    for second in 1..=31 {
+      (day, month) = if order == :day_first { (first, second) } else { (second, first) }
+      found: Date? = read_date("{first}/{second}/2026", order) catch _ { none }
+      expect found == Date.of(2026, month, day)
+    }
+  }
+}
