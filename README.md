@@ -92,6 +92,11 @@ So a sign-in under one pasted account's login or email never makes another look 
 an account that wasn't pasted can still count for its holder's only one, unless the first two rules
 tell them apart.
 
+### Dates
+
+A date such as 3/4/2026 is refused until you choose an order of dates. That order is for all four
+lists, and a date that can only be in the other is then refused.
+
 ### Administrators
 
 A role with "admin", "owner", "superuser" or "root" in it is an administrator's, except where the

@@ -40,6 +40,8 @@ pub fn read_date_cell(row: Row, column: Column, order: DateOrder?) -> Date? fail
     fail row.remark(match e {
       :malformed => "“{text}” isn't a date. Write it as 2026-12-31."
       :ambiguous => "“{text}” could be either of two days. Choose the order of dates below."
+      :other_order =>
+        "“{text}” isn't in the order that's chosen below. Write this list's dates as 2026-12-31."
     })
   }
 }

@@ -7,7 +7,7 @@ pub table DateOrder | label: Str {
   month_first       | "Month first (12/31/2026)"
 }
 
-pub type DateError = malformed | ambiguous
+pub type DateError = malformed | ambiguous | other_order
 
 const month_names = [
   "january", "february", "march", "april", "may", "june", "july", "august", "september", "october",
@@ -27,14 +27,15 @@ pub fn read_date(text: Str, order: DateOrder?) -> Date {
   }
 
   (day_first, month_first) = (date_of(third, second, first), date_of(third, first, second))
-  if day_first is some(one) and month_first is some(other) and one != other {
-    return match (order else fail DateError.ambiguous) {
-      :day_first => one
-      :month_first => other
-    }
+  either = day_first else month_first else fail DateError.malformed
+  names_month = first.to_int() is none or second.to_int() is none
+  if names_month { return either }
+  match order {
+    some(:day_first) => day_first else fail DateError.other_order
+    some(:month_first) => month_first else fail DateError.other_order
+    none if month_first is some(other) and other != either => fail DateError.ambiguous
+    none => either
   }
-
-  day_first else month_first else fail DateError.malformed
 }
 
 fn date_of(year: Str, month: Str, day: Str) -> Date? {
