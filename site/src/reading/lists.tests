@@ -168,6 +168,12 @@ test "a list whose dates aren't in the chosen order is refused" {
   ]
 }
 
+test "a grant with a mistyped year is refused" {
+  reading = read(accounts: "User,Tool,Granted\nbo,Wiki,2062-03-15")
+  expect lines(reading.problems)
+    == ["2: 2062-03-15 is later than the day these lists were exported."]
+}
+
 type Login = ann | al1 | bo | bot
 type Tool = wiki | mail
 
