@@ -174,6 +174,21 @@ test "a grant with a mistyped year is refused" {
     == ["2: 2062-03-15 is later than the day these lists were exported."]
 }
 
+test "in any column, a date has a remark just if it's over a day after the export" (days: i16) {
+  for offset in [Int(days), 1, 2] {
+    date = today.plus_days(offset) else panic("that's a date")
+    readings = [
+      read(changes: "Name,Old job,Date\nbo,Cook,{date}"),
+      read(accounts: "User,Tool,Granted\nbo,Wiki,{date}"),
+      read(accounts: "User,Tool,Last seen\nbo,Wiki,{date}"),
+      read(accounts: "User,Tool\nbo,Wiki", sign_ins: "User,Tool,Date\nbo,Wiki,{date}"),
+    ]
+    for it in readings {
+      expect (it.problems + it.notices).is_empty() == (offset <= 1)
+    }
+  }
+}
+
 type Login = ann | al1 | bo | bot
 type Tool = wiki | mail
 
