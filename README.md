@@ -95,7 +95,8 @@ tell them apart.
 ### Dates
 
 A date such as 3/4/2026 is refused until you choose an order of dates. That order is for all four
-lists, and a date that can only be in the other is then refused.
+lists, and a date that can only be in the other is then refused. So is a grant or a sign-in that's
+over a day after the lists were exported. A job change that far ahead only gets a notice.
 
 ### Administrators
 

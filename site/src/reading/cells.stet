@@ -46,16 +46,23 @@ pub fn read_date_cell(row: Row, column: Column, order: DateOrder?) -> Date? fail
   }
 }
 
-pub fn read_sign_in(row: Row, order: DateOrder?, as_of: Date) -> SignIn fails Remark {
-  if row.cell(:sign_in).lower_ascii().starts_with("never") { return :unused }
-  date = read_date_cell(row, :sign_in, order) else return :unknown
+// The spare day allows for time zones.
+pub fn is_after_export(date: Date, as_of: Date) -> Bool { time.days_between(as_of, date) > 1 }
 
-  // A mistyped year would hide an idle account. The spare day allows for time zones.
-  if time.days_between(as_of, date) > 1 {
+// A mistyped year would hide an idle account, or one from an old job.
+pub fn read_past_date(row: Row, column: Column, order: DateOrder?, as_of: Date) -> Date?
+    fails Remark {
+  date = try read_date_cell(row, column, order)
+  if is_after_export(date, as_of) {
     fail row.remark("{date} is later than the day these lists were exported.")
   }
 
-  :on(date)
+  date
+}
+
+pub fn read_sign_in(row: Row, order: DateOrder?, as_of: Date) -> SignIn fails Remark {
+  if row.cell(:sign_in).lower_ascii().starts_with("never") { return :unused }
+  :on(read_past_date(row, :sign_in, order, as_of) else return :unknown)
 }
 
 pub fn later_sign_in(one: SignIn, other: SignIn) -> SignIn {

@@ -1,7 +1,9 @@
 // Turning the four pasted lists into a directory.
 import time { Date }
 import ../rules/directory { Account, Directory, JobChange, Person, PersonId }
-import ./cells { read_date_cell, read_is_admin, read_sign_in, read_standing }
+import ./cells {
+  is_after_export, read_date_cell, read_is_admin, read_past_date, read_sign_in, read_standing,
+}
 import ./dates { DateOrder }
 import ./register { Register }
 import ./roster { Roster, alias }
@@ -175,7 +177,11 @@ fn Reader.add_job_change(edit self, row: Row) fails Remark {
   if @roster.find(row) is some(person) {
     @roster.add_job_change(person, JobChange { old_job, date })
     mover = @roster.people[Int(person)]
-    if mover.job == old_job and date <= @as_of {
+    if is_after_export(date, @as_of) {
+      @notices.push(
+        row.remark("{date} is still to come, so nothing is left over from this move yet.")
+      )
+    } else if mover.job == old_job and date <= @as_of {
       @notices.push(
         row.remark(
           "The staff list still has {mover.name} in that job, and the review goes by the staff list."
@@ -195,7 +201,7 @@ fn Reader.add_account(edit self, row: Row) fails Remark {
     login: row.login(),
     role: row.cell(:role),
     is_admin: read_is_admin(row),
-    granted: read_date_cell(row, :granted, @date_order),
+    granted: read_past_date(row, :granted, @date_order, @as_of),
     last_sign_in: read_sign_in(row, @date_order, @as_of),
   }
 
