@@ -125,6 +125,15 @@ test "a repeated login is one account, and a second login is another" {
   expect found[0].granted == Date.of(2024, 4, 4)
 }
 
+fn merged_role(roles: [Str]) -> Text {
+  rows = roles.map(role => "\nbo\tWiki\t{role}").join("")
+  read(accounts: "User\tTool\tRole{rows}").directory.accounts[0].role
+}
+
+test "a role that's on two of three rows is given once" {
+  expect merged_role(["Editor", "Owner", "Owner"]) == "Editor, Owner"
+}
+
 test "an admin column overrules the role" {
   found = read(
     accounts: "User,Tool,Role,Admin\nann,Wiki,Product owner,no\nbo,Wiki,Member,YES"
