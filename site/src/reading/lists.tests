@@ -134,6 +134,15 @@ test "a role that's on two of three rows is given once" {
   expect merged_role(["Editor", "Owner", "Owner"]) == "Editor, Owner"
 }
 
+type Role = admin | admins | editor
+
+test "an account has each role of its rows once" (first: Role, rest: List<List<Role>>) {
+  rows: List<List<Role>> = [[first]] + rest
+  cells: List<Text> = rows.map(roles => roles.map(role => role.name).join(", "))
+  expected = Set.of(rows.flat_map(roles => roles)).keys().map(role => role.name)
+  expect merged_role(cells.map(cell => cell[..])) == expected.join(", ")
+}
+
 test "an admin column overrules the role" {
   found = read(
     accounts: "User,Tool,Role,Admin\nann,Wiki,Product owner,no\nbo,Wiki,Member,YES"
