@@ -132,10 +132,8 @@ fn is_disputed(listing: Listing, row: Row, handle: Handle, account: Account) -> 
 
 // Some tools export a row for each role that an account has.
 fn merge(edit account: Account, repeat: Account) {
-  if repeat.role != account.role {
-    account.role = [account.role, repeat.role].filter(role => role != "").join(", ")
-  }
-
+  roles: List<Text> = "{account.role}, {repeat.role}".split_text(", ").map(role => "{role}")
+  account.role = Set.of(roles.filter(role => role != "")).keys().join(", ")
   account.is_admin = account.is_admin or repeat.is_admin
   account.granted = [account.granted, repeat.granted].filter_map(date => date).min()
   account.last_sign_in = later_sign_in(account.last_sign_in, repeat.last_sign_in)
