@@ -112,6 +112,15 @@ test "a row whose login and name are two colleagues' is refused, until it's clea
   expect holders(read(staff: "{two_sams},sam", accounts: rows)) == [1]
 }
 
+test "a login that's only the start of a colleague's email is pointed out, if it's in doubt" {
+  (row, who) =
+    each((",sam,", "sam"), ("Su Lee,slee,su@vendor.example", "Su Lee (su@vendor.example, slee)"))
+  colleague = if who == "sam" { "Sam Park" } else { "Sam Lee" }
+  expect lines(read(staff: two_sams, accounts: "Name,Login,Email,Tool\n{row},Wiki").notices) == [
+    "2: {who} is taken to be {colleague}, whose email begins that way. If it's someone else, or you, give the email in place of that login.",
+  ]
+}
+
 test "an address says whose a row is, as its email or as its login" {
   row = each("slee@x.example,sam,Sam Park", ",slee@x.example,sam")
   expect holders(read(staff: two_sams, accounts: "Email,Login,Name,Tool\n{row},Wiki")) == [1]
