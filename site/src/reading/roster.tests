@@ -1,7 +1,7 @@
 // The claims take the staff list as it was read, and share `alias` with the code. This starts from
 // pasted text, and from a table of who is meant that was written by hand.
 import ../rules/fixtures { today }
-import ./lists { Lists, read_lists }
+import ./lists { Lists, Reading, read_lists }
 
 const staff = """
   Name,Email,Job,Logins,Status
@@ -18,6 +18,7 @@ table Cell       | text: Str {
   parks_mailbox  | "Sam"
   parks_login    | "sp1"
   parks_email    | "Sam@X.example"
+  lees_mailbox   | "slee"
   lees_login     | "SL2"
   lees_old_email | "sam.lee@old.example"
   leavers_email  | "lee@x.example"
@@ -29,11 +30,11 @@ table Cell       | text: Str {
 
 table meant_by(cell: Cell) -> List<Colleague> {
   :park or :parks_mailbox or :parks_login or :parks_email => [:park]
-  :lees_login or :lees_old_email         => [:lee]
-  :leavers_email                         => [:leaver]
-  :shared_login                          => [:park, :lee]
-  :shared_name                           => [:lee, :leaver]
-  :blank or :outside_email or :near_miss => []
+  :lees_mailbox or :lees_login or :lees_old_email => [:lee]
+  :leavers_email                                  => [:leaver]
+  :shared_login                                   => [:park, :lee]
+  :shared_name                                    => [:lee, :leaver]
+  :blank or :outside_email or :near_miss          => []
 }
 
 data PastedRow { email: Cell, login: Cell, name: Cell }
@@ -52,7 +53,7 @@ fn fate_of(row: PastedRow) -> Fate {
 }
 
 // Each row has a tool of its own.
-fn read_fates(rows: [PastedRow]) -> List<Fate> {
+fn read_rows(rows: [PastedRow]) -> Reading {
   var lists = Lists {}
   lists.texts[:staff] = staff
   lists.texts[:accounts] = "Tool\tName\tLogin\tEmail"
@@ -60,7 +61,11 @@ fn read_fates(rows: [PastedRow]) -> List<Fate> {
     lists.texts[:accounts] += "\n{at}\t{row.name.text}\t{row.login.text}\t{row.email.text}"
   }
 
-  reading = read_lists(lists, today)
+  read_lists(lists, today)
+}
+
+fn read_fates(rows: [PastedRow]) -> List<Fate> {
+  reading = read_rows(rows)
   expect reading.directory.accounts.size + reading.problems.size == rows.size
   var fates = List.filled(rows.size, Fate.refused)
   for account in reading.directory.accounts {
@@ -88,4 +93,23 @@ test "any one row goes to the person whom it means" {
 
 test "whose an account is doesn't depend on the rows around it" (rows: List<PastedRow>) {
   expect read_fates(rows) == rows.map(fate_of)
+}
+
+// Nothing but the start of an email says whose it is, and either the row or a name says otherwise.
+fn is_doubtful(row: PastedRow) -> Bool {
+  cells = [row.email, row.login, row.name].filter(cell => cell != :blank)
+  cells.all(cell => meant_by(cell).is_empty() or cell is :parks_mailbox | :lees_mailbox)
+    and not cells.all(cell => cell == :lees_mailbox)
+}
+
+test "any one row gets a notice just if its holder is a stranger or in doubt" {
+  for email in Cell.all {
+    for login in Cell.all {
+      for name in Cell.all {
+        row = PastedRow { email, login, name }
+        if fate_of(row) == :refused { continue }
+        expect (row, read_rows([row]).notices.is_empty()) == (row, not is_doubtful(row))
+      }
+    }
+  }
 }
