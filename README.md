@@ -63,6 +63,8 @@ that can't be seen.
 - A row is about the colleague whom its email singles out, or else its login, or else its name.
 - If that cell isn't an address, and another of the three means only other colleagues, the row is
   refused. So is one that could be either of two. Give the row an email to say whose it is.
+- If only the start of an email makes an account a colleague's, it gets a notice when its row has
+  another name or address, or when that word is in another colleague's name.
 - An account is a stranger's only if none of the three is on the staff list. A stranger goes by the
   row's name, or else its login, or else its email, and two who go by different names are two people.
 

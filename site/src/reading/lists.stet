@@ -216,7 +216,17 @@ fn Reader.add_account(edit self, row: Row) fails Remark {
 fn Reader.holder(edit self, row: Row, tool: Str) -> PersonId fails Remark {
   claim if succeeds { @roster.may_hold(result, row) }
 
-  if @roster.find(row) is some(colleague) { return colleague }
+  if @roster.find(row) is some(colleague) {
+    if @roster.is_doubtful(row, colleague) {
+      @point_out(
+        row,
+        "is taken to be {@roster.people[Int(colleague)].name}, whose email begins that way. If it's someone else, or you, give the email in place of that login.",
+      )
+    }
+
+    return colleague
+  }
+
   @point_out(
     row,
     "isn't on the staff list. If that's a colleague, or you, add it there under “Logins”.",

@@ -5,12 +5,14 @@ import ./sheets { Remark, Row }
 import ./spelling { spelling_key }
 
 // `aliases` has every name, address and login on the staff list, with the people who go by it.
-// `logins` has just those from its "Logins" cells. `strangers` has everyone else by name, and
-// `stranger_aliases` has them by each tool and alias that their rows give.
+// `logins` has just those from its "Logins" cells, and `name_words` each word of its names.
+// `strangers` has everyone else by name, and `stranger_aliases` by each tool and alias of their
+// rows.
 pub type Roster {
   pub readonly people: List<Person> = [],
   aliases: Map<Text, Set<PersonId>> = Map(),
   logins: Set<(PersonId, Text)> = Set(),
+  name_words: Map<Text, List<PersonId>> = Map(),
   strangers: Map<Text, PersonId> = Map(),
   stranger_aliases: Map<(Text, Text), Set<PersonId>> = Map(),
 }
@@ -130,6 +132,7 @@ pub fn Roster.add_staff(edit self, row: Row, person: Person) fails Remark {
   index(edit @aliases, person.name, id)
   index(edit @aliases, person.email, id)
   index(edit @aliases, mailbox(person), id)
+  for word in alias(person.name).words() { @name_words.get_or_insert(word, []).push(id) }
   logins = listed_logins(row)
   for at, login in logins {
     invariant every other: PersonId {
@@ -234,6 +237,17 @@ pub fn Roster.find(self, row: Row) -> PersonId? fails Remark {
 fn Roster.is_someone_else(self, text: Str, person: PersonId) -> Bool {
   known = @known_as(text)
   not known.is_empty() and not known.has(person)
+}
+
+// Whether only the start of their email makes a row this person's, while the rest of the row or a
+// colleague's name suggests someone else.
+pub fn Roster.is_doubtful(self, row: Row, person: PersonId) -> Bool {
+  guess = alias(mailbox(@people[Int(person)]))
+  theirs = row.identifiers().filter(text => @known_as(text).has(person))
+  if theirs.any(text => alias(text) != guess) { return false }
+  if @lists_login(person, guess) or alias(@people[Int(person)].name) == guess { return false }
+  theirs.size < row.identifiers().size
+    or (@name_words.get(guess) is some(bearers) and bearers.any(other => other != person))
 }
 
 // Returns the holder of an account whose row names nobody on the staff list. Strangers are told
