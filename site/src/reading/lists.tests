@@ -42,6 +42,16 @@ test "someone who's listed twice is refused, since they'd be their own peer" {
   expect reading.problems.map(problem => problem.line) == [4] and reading.directory.people.size == 2
 }
 
+test "a placeholder isn't taken for a colleague's email" {
+  reading = read(
+    staff: "{two_clerks}\nCy Oh,-,Clerk",
+    accounts: "Name,Email,Tool\nCy Oh,-,Wiki\nbot,-,Wiki",
+  )
+  expect reading.directory.accounts.size == 2
+  expect lines(reading.problems)
+    == ["4: “-” isn't an email. If there's none, leave the cell empty."]
+}
+
 test "namesakes have to be told apart by email" {
   reading = read(
     staff: "{two_clerks}\nAnn Lee,ann2@x.example,Cook",
