@@ -29,6 +29,10 @@ pub type Roster {
     }
   }
   claim every key, person in @strangers { is_stranger_called(@people, person, key) }
+  // A placeholder for an email would make every row that has it one person's.
+  claim every person in @people {
+    person.standing == :unlisted or person.email == "" or person.email.has('@')
+  }
   // Nobody is listed twice, which would make them their own peer and their own colleague.
   claim every later in 0..@people.size {
     every earlier in 0..later { not is_repeat(@people[earlier], @people[later]) }
