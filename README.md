@@ -199,7 +199,8 @@ goes to the colleague whose email begins sam@, or is refused if someone else lis
 - Leavers' and strangers' accounts lead the queue too. Comparisons use the lists as they were
   pasted, so verdicts don't reorder it. The staff list gives each person's present job.
 - A row that can't be read stops the review from starting, so no account is dropped unseen. So does
-  a person who's listed twice, a row that could be two people's, or a date that could be two days.
+  a person who's listed twice, a staff email with no @, a row that could be two people's, or a date
+  that could be two days.
 - One review is kept at a time, in about 5 MB of browser storage. With 500 people and 5,000
   accounts it took 2 MB, and a verdict took about a tenth of a second. Rereading the lists after an
   edit took about 0.4 s.

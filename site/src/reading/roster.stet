@@ -125,6 +125,10 @@ pub fn Roster.add_staff(edit self, row: Row, person: Person) fails Remark {
     }
   }
 
+  if person.email != "" and not person.email.has('@') {
+    fail row.remark("“{person.email}” isn't an email. If there's none, leave the cell empty.")
+  }
+
   if @has_already(person) {
     fail row.remark(
       "{person.name} is listed twice. If they're two people, give each their own email."

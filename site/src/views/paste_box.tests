@@ -5,7 +5,7 @@ import ../reading/lists { Lists, Reading, read_lists }
 // Headings of every kind, with a cell for each: one list's, several lists', rivals and nobody's.
 table Heading | words: Str  | cell: Str {
   person      | "Name"      | "x"
-  email       | "Email"     | "y"
+  email       | "Email"     | "y@x"
   login       | "Login"     | "z"
   user        | "User"      | "z"
   job         | "Job"       | "Cook"
