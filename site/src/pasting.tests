@@ -72,6 +72,12 @@ test "the notes on columns stay in view, whatever else is wrong" {
   expect column_notes(tab, "accounts")[0] == "Not used: “Seat”."
 }
 
+test "the lead can see that her login is unknown, however many notices come first" {
+  tab = paste("User,Tool / {List.filled(202, "bo,Wiki").join(" / ")} / alee,Wiki")
+  tab.click("Show 2 more")
+  expect tab.has_text(css("#box-accounts .remarks"), "Line 204: alee isn't on the staff list.")
+}
+
 fn details(tab: BrowserTab) -> Text { tab.texts(css(".account-card .details")).join("") }
 
 test "two accounts under one login each get a verdict, and are told apart by email" {
