@@ -78,6 +78,13 @@ test "the lead can see that her login is unknown, however many notices come firs
   expect tab.has_text(css("#box-accounts .remarks"), "Line 204: alee isn't on the staff list.")
 }
 
+test "every remark can be read, of either kind" {
+  (count, tool) = (each(200, 201), each("Wiki", ""))
+  tab = paste("User,Tool / {List.filled_by(count, n => "stranger{n},{tool}").join(" / ")}")
+  if tab.is_visible(css(".remarks button")) { tab.click(css(".remarks button")) }
+  expect tab.texts(css(".remarks li")).count(text => text.starts_with("Line")) == count
+}
+
 fn details(tab: BrowserTab) -> Text { tab.texts(css(".account-card .details")).join("") }
 
 test "two accounts under one login each get a verdict, and are told apart by email" {
