@@ -77,11 +77,16 @@ pub view PasteBox(sheet: Sheet) {
 }
 
 view Remarks(remarks: [Remark], ...ul) {
+  var shows_all = false
+
   if remarks.is_empty() { return }
+  shown = if @shows_all { remarks.size } else { min(remarks.size, max_remarks) }
   <ul ...>
-    for at, remark in remarks[..min(remarks.size, max_remarks)] key at {
+    for at, remark in remarks[..shown] key at {
       <li>"Line {remark.line}: {remark.text}"</li>
     }
-    if remarks.size > max_remarks { <li>"And {remarks.size - max_remarks} more."</li> }
+    if remarks.size > shown {
+      <li><button class="link" on.click={@shows_all = true}>"Show {remarks.size - shown} more"</button></li>
+    }
   </ul>
 }
