@@ -1,5 +1,5 @@
 import test_tabs { css }
-import ../steps { open_busy_sample, open_sample, review_as }
+import ../steps { open_busy_sample, open_sample, review_as, sign }
 
 with test_tabs
 
@@ -35,4 +35,16 @@ test "each colleague gets one request, which goes once it's answered" {
   tab.click("Handovers")
   expect tab.texts(css(".request h2")) == ["Ruth Abara"]
   expect tab.texts(css("[href='/handovers'] .badge")) == ["1"]
+}
+
+test "after sign-off, a request doesn't send anyone to a review that can't be answered" {
+  tab = open_busy_sample()
+  tab.click("Handovers")
+  expect tab.has_text(css("hgroup"), "A reviewer can answer")
+  sign(tab)
+  tab.click("Handovers")
+  expect not tab.has_text(css("hgroup"), "A reviewer can answer")
+  expect tab.texts(css(".letter"))[1].contains(
+    "The review was signed off on 2027-03-01, and takes no more verdicts, so please send your answer to me."
+  )
 }
