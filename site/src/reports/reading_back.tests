@@ -2,7 +2,7 @@
 import csv
 import ../rules/directory { AccountId, PersonId }
 import ../rules/entry { Verdict }
-import ../rules/fixtures { ann, pass, small_review, verdict }
+import ../rules/fixtures { ann, pass, small_review, today, verdict }
 import ../rules/outcome { handovers }
 import ../rules/queue { assess }
 import ../rules/review { Review }
@@ -125,5 +125,17 @@ test "each colleague's letter asks just what's been left with them" (steps: List
       expect text.count("keep or remove {who.person}'s {who.tool} account")
         == if last == :pass_to(recipient) { 1 } else { 0 }
     }
+  }
+}
+
+test "a letter warns just if the review would refuse a verdict that it asks for" (
+  steps: List<(Who, Answer)>,
+  is_signed: Bool,
+) {
+  var review = play(steps).0
+  if is_signed { review.sign_off(ann, today) }
+  for handover in handovers(review) {
+    expect letter(review, assess(review.directory), handover).contains("takes no more verdicts")
+      == handover.to_review.any(id => not review.awaits(id, handover.recipient))
   }
 }
