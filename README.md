@@ -187,7 +187,8 @@ goes to the colleague whose email begins sam@, or is refused if someone else lis
 ## Where the brief was silent
 
 - A pass isn't a verdict. The account is unreviewed until its new reviewer answers, and a review can
-  be signed with accounts unreviewed.
+  be signed with accounts unreviewed. A waiting pass then keeps its request, which asks for the
+  answer to be sent to the lead.
 - "Handover requests" is taken to cover both passes and successions.
 - A leaver or a robot doesn't count as a remaining administrator.
 - Access is *rare* if at most a third of the peers have it, and *idle* after 90 days. It's *from an

@@ -14,6 +14,12 @@ pub fn letter(review: Review, assessments: [Assessment], handover: Handover) -> 
 
   for id in handover.to_take_over { paragraphs.push(ask_to_take_over(directory, id)) }
   for id in handover.to_review { paragraphs.push(ask_to_review(review, assessments[Int(id)])) }
+  if review.signed is some(date) and not handover.to_review.is_empty() {
+    paragraphs.push(
+      "The review was signed off on {date}, and takes no more verdicts, so please send your answer to me."
+    )
+  }
+
   paragraphs.push("Thank you,\n{directory.person(review.lead).name}")
   paragraphs.join("\n\n")
 }

@@ -28,7 +28,12 @@ pub view HandoversScreen() at "/handovers" in Frame {
       <hgroup>
         <h1>"Handover requests"</h1>
         <p>
-          "The page sends nothing, so copy each one into an email or a chat. A reviewer can answer in this browser, or in a saved file of the review. Both are in the menu under your name."
+          "The page sends nothing, so copy each one into an email or a chat. "
+          if review.signed is none {
+            "A reviewer can answer in this browser, or in a saved file of the review. Both are in the menu under your name."
+          } else {
+            "The review is signed off, so an answer that comes now can't go in its record."
+          }
         </p>
       </hgroup>
     </header>
