@@ -20,6 +20,8 @@ server, and what you paste stays in your browser. It's written in Stet, whose pa
    been passed an account or named as a successor.
 4. Sign the **Record**, and download it as a printable page or a spreadsheet.
 
+In a spreadsheet, a cell that would be run or changed, such as the login 00123, starts with a '.
+
 Another reviewer answers by choosing their name in the top corner, or by opening a file that you
 save from that menu. Files aren't merged, so pass one round in turn.
 
