@@ -81,3 +81,20 @@ test "the page says so if what it saved is damaged" {
   tab.reload()
   expect tab.is_visible("The review that was kept in this browser is damaged, and can't be opened.")
 }
+
+const two_clerks = "Name,Job\nAnn,Clerk\nBo,Clerk"
+
+fn signed_sample() -> Text {
+  tab = open_busy_sample()
+  sign(tab)
+  from_menu(tab, "Save as a file")
+  last_download(tab)
+}
+
+test "looking at last quarter's signed review doesn't erase this quarter's lists" {
+  open_tab("/", browser: "elsewhere").paste("Staff list", two_clerks)
+  tab = open_elsewhere(signed_sample())
+  tab.click("I'm not one of them")
+  tab.click("Close it")
+  expect tab.value("Staff list") == two_clerks
+}
