@@ -1,4 +1,6 @@
 import test_tabs { BrowserTab, css, open_tab }
+import ./reading/sheets { Sheet }
+import ./sample/sample
 import ./steps { last_download, open_busy_sample, progress, question, sign }
 
 with test_tabs
@@ -97,4 +99,25 @@ test "looking at last quarter's signed review doesn't erase this quarter's lists
   tab.click("I'm not one of them")
   tab.click("Close it")
   expect tab.value("Staff list") == two_clerks
+}
+
+test "closing a signed review erases the lists only if they say nothing more than it does" {
+  set_time_limit(120s)
+  (changed, row) = each(
+    (Sheet.staff, ""),
+    (Sheet.staff, "Ann,,Clerk"),
+    (Sheet.job_changes, "Mei Tan,Cook,Accountant,2026-01-01"),
+    (Sheet.accounts, "half-written"),
+    (Sheet.sign_ins, "maya,Slack,2026-12-31"),
+  )
+  texts = Sheet.all.map(sheet => sample.text_of(sheet) + if sheet == changed { row } else { "" })
+  setup = open_tab("/", browser: "elsewhere")
+  for at, sheet in Sheet.all { setup.paste(sheet.title, texts[at]) }
+
+  tab = open_elsewhere(signed_sample())
+  tab.click("I'm not one of them")
+  tab.click("Close it")
+  for at, sheet in Sheet.all {
+    expect tab.value(sheet.title) == if row == "" { "" } else { texts[at] }
+  }
 }
