@@ -23,7 +23,8 @@ server, and what you paste stays in your browser. It's written in Stet, whose pa
 In a spreadsheet, a cell that would be run or changed, such as the login 00123, starts with a '.
 
 Another reviewer answers by choosing their name in the top corner, or by opening a file that you
-save from that menu. Files aren't merged, so pass one round in turn.
+save from that menu. Files aren't merged, so pass one round in turn. Closing a review leaves the
+pasted lists, unless it's signed and was made from them.
 
 ## How the lists are read
 

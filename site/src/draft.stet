@@ -47,6 +47,12 @@ pub fn set_exported(date: Date) { @store.change(draft => draft.exported = date) 
 pub fn set_lead(key: Str) { @store.change(draft => draft.lead = key) }
 pub fn clear() { @store.set(Draft {}) }
 
+// A review that was opened from a file may have nothing to do with these lists.
+pub fn is_source_of(review: Review) -> Bool {
+  again = read_lists(@pasted, review.directory.as_of)
+  again.problems.is_empty() and again.directory == review.directory
+}
+
 pub fn fill_with_sample() {
   @store.set(Draft { lists: sample.all_lists(), exported: sample.exported, lead: sample.lead })
 }

@@ -34,7 +34,7 @@ pub action close(review: Review) {
   if not is_sure { return }
 
   // The lists of an unsigned review stay, since it may have been closed to mend them.
-  if review.signed is not none { draft.clear() }
+  if review.signed is not none and draft.is_source_of(review) { draft.clear() }
   session.close()
   router.push("/")
 }
