@@ -1,4 +1,5 @@
 import test_tabs { css, open_tab }
+import ../steps { progress }
 
 with test_tabs
 
@@ -65,4 +66,18 @@ test "the sample doesn't replace a paste without asking" {
   tab.click("Clear the lists")
   tab.click("Discard")
   expect tab.value("Staff list") == ""
+}
+
+test "the sample doesn't replace a review that another tab started while it was asking" {
+  tab = open_tab("/")
+  tab.paste("Staff list", staff)
+  tab.paste("Accounts", "Name,Tool\nBo,Wiki\nBo,Mail")
+  tab.type("You are", "Ann")
+  tab.click("Try it on a sample company")
+  other = open_tab("/")
+  other.click("Start the review")
+  other.click("Keep")
+
+  tab.click("Discard")
+  expect progress(other) == "1 kept · 0 to remove · 1 unreviewed"
 }
