@@ -1,10 +1,10 @@
 // Saving a review as a file, to keep or to send to another reviewer, and opening or closing one.
 import json
 import router
-import widgets/dialog
 import widgets/toasts
 import ./downloads { download }
 import ./draft
+import ./erasing { may_erase }
 import ./rules/review { Review }
 import ./session
 
@@ -25,11 +25,10 @@ pub action open(file: File) {
 pub action close(review: Review) {
   skip if running
 
-  is_sure = await dialog.confirm(
+  is_sure = await may_erase(
     "Close this review?",
+    "Close it",
     detail: "Its verdicts are erased from this browser. To keep them, save it as a file first.",
-    accept: "Close it",
-    is_destructive: true,
   )
   if not is_sure { return }
 

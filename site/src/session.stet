@@ -36,7 +36,15 @@ pub fn findings_of(id: AccountId) -> List<Finding> { @assessments[Int(id)].findi
 
 pub fn today() -> Date { locale.local_date(Clock.now()) else time.date(Clock.now()) }
 
-pub fn open(review: Review, reviewer: PersonId?) { @store.set(Saved { review, reviewer }) }
+// Another tab may have opened one while a file was being read.
+pub fn open(review: Review, reviewer: PersonId?) {
+  if @current is none {
+    @store.set(Saved { review, reviewer })
+  } else {
+    toasts.show("Another review is open. Close that one first.", kind: :warning)
+  }
+}
+
 pub fn close() { @store.set(Saved {}) }
 
 pub fn switch_to(person: PersonId) { @store.change(saved => saved.reviewer = person) }

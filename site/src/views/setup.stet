@@ -1,8 +1,8 @@
 // The first screen, where the lists are pasted.
 import icons { Icon }
 import uploads
-import widgets/dialog
 import ../draft
+import ../erasing { may_erase }
 import ../reading/dates { DateOrder }
 import ../reading/sheets { Sheet }
 import ../review_file
@@ -11,12 +11,7 @@ import ./paste_box { PasteBox }
 import ./preview { Preview }
 
 fn may_discard_lists() -> Bool {
-  draft.pasted.is_blank()
-    or await dialog.confirm(
-      "Discard the lists that are pasted here?",
-      accept: "Discard",
-      is_destructive: true,
-    )
+  draft.pasted.is_blank() or await may_erase("Discard the lists that are pasted here?", "Discard")
 }
 
 action try_sample() {
