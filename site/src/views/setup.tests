@@ -56,6 +56,17 @@ test "a list can be dropped as a file, unless it isn't text" {
   expect tab.value("Staff list") == staff
 }
 
+test "a second tool's file doesn't push the first out of the review unnoticed" {
+  tab = open_tab("/")
+  tab.add_file("wiki.csv", "text/csv", "Name,Tool\nAnn,Wiki".bytes)
+  tab.add_file("mail.csv", "text/csv", "Name,Tool\nAnn,Mail".bytes)
+  tab.drop_files(css("#box-accounts"), ["wiki.csv"])
+  tab.drop_files(css("#box-accounts"), ["mail.csv"])
+  expect tab.value("Accounts") == "Name,Tool\nAnn,Wiki"
+  tab.click("Replace it")
+  expect tab.value("Accounts") == "Name,Tool\nAnn,Mail"
+}
+
 test "the sample doesn't replace a paste without asking" {
   tab = open_tab("/")
   tab.type("Staff list", staff)
