@@ -3,10 +3,11 @@ import test_tabs { BrowserTab, css, open_tab }
 
 with test_tabs
 
-type Erasure = sample | clear | close
+type Erasure = sample | clear | file | close
 
 table accept_label(erasure: Erasure) -> Str {
   :sample or :clear => "Discard"
+  :file             => "Replace it"
   :close            => "Close it"
 }
 
@@ -14,6 +15,10 @@ fn ask(tab: BrowserTab, erasure: Erasure) {
   match erasure {
     :sample => tab.click("Try it on a sample company")
     :clear => tab.click("Clear the lists")
+    :file => {
+      tab.add_file("accounts.csv", "text/csv", "Name,Tool\nBo,Chat".bytes)
+      tab.drop_files(css("#box-accounts"), ["accounts.csv"])
+    }
     :close => {
       tab.click("Start the review")
       tab.click(css("#review-menu"))

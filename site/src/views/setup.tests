@@ -67,6 +67,20 @@ test "a second tool's file doesn't push the first out of the review unnoticed" {
   expect tab.value("Accounts") == "Name,Tool\nAnn,Mail"
 }
 
+test "a box holds all that it's been given, or else the page says why not" {
+  (typed, count) = (each("", "typed"), each(1..=3))
+  tab = open_tab("/")
+  tab.type("Accounts", typed)
+  names = List.filled_by(count, n => "file{n}")
+  for name in names { tab.add_file(name, "text/csv", name.bytes) }
+  tab.drop_files(css("#box-accounts"), names)
+
+  expect tab.value("Accounts") == if typed == "" and count == 1 { "file0" } else { typed }
+  expect tab.is_visible("Replace it") == (typed != "" and count == 1)
+  expect tab.is_visible("A box takes one file. Put their rows together, under one row of headings.")
+    == (count > 1)
+}
+
 test "the sample doesn't replace a paste without asking" {
   tab = open_tab("/")
   tab.type("Staff list", staff)
