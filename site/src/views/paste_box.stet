@@ -3,6 +3,7 @@ import icons { Icon }
 import uploads
 import widgets/toasts
 import ../draft
+import ../erasing { may_erase }
 import ../reading/sheets { Remark, Sheet }
 import ../sample/sample
 
@@ -19,7 +20,9 @@ action read_file(sheet: Sheet, file: File) {
   queue if running
 
   if await Files.read_text(file) is some(text) {
-    draft.set_text(sheet, text)
+    may_replace = draft.pasted.text(sheet).is_blank()
+      or await may_erase("Replace what's in “{sheet.title}” with {Files.name(file)}?", "Replace it")
+    if may_replace { draft.set_text(sheet, text) }
   } else {
     toasts.show(
       "{Files.name(file)} isn't UTF-8 text. Copy its cells and paste them instead.",
@@ -35,7 +38,11 @@ pub view PasteBox(sheet: Sheet) {
   live row_count = draft.reading.row_counts[sheet]
 
   fn take_files(files: [File]) {
-    if files.first() is some(file) { read_file(sheet, file) }
+    if files is [file] {
+      read_file(sheet, file)
+    } else if files.size > 1 {
+      toasts.show("A box takes one file. Put their rows together, under one row of headings.", kind: :error)
+    }
   }
 
   <uploads.DropZone class="paste-box" id="box-{sheet.name}" on.files={take_files(value)}>
