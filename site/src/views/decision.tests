@@ -68,6 +68,14 @@ test "a half-written note stays with its account" {
   expect tab.value("Note") == "Ask Ruth"
 }
 
+test "Undo gives back the note that went with the answer" {
+  tab = open_sample()
+  tab.type("Note", "Ask Ruth")
+  tab.click("Keep")
+  tab.click("Undo")
+  expect tab.value("Note") == "Ask Ruth"
+}
+
 test "a question goes if another tab settles its account" {
   tab = open_sample()
   tab.click("Remove")
