@@ -15,7 +15,8 @@ server, and what you paste stays in your browser. It's written in Stet, whose pa
    sign-ins, each with its headings. [site/src/sample](site/src/sample) has one of each. Say who you
    are, which makes you the review's *lead*.
 2. In the **Queue**, keep (K), remove (R) or pass on (P) each account, and undo with U. Ordinary
-   accounts can be kept in a batch. The **Map** shows everyone's access at once.
+   accounts can be kept in a batch. A half-written note is saved in the browser, and an answer
+   that's taken back returns its note. The **Map** shows everyone's access at once.
 3. **Removals** has the list to download, and **Handovers** has a request for each colleague who's
    been passed an account or named as a successor.
 4. Sign the **Record**, and download it as a printable page or a spreadsheet.

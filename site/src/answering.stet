@@ -1,4 +1,5 @@
 // The reviewer's place in the queue, the answer that she's giving, and those that she can undo.
+import ./notes
 import ./rules/batch { routine_accounts }
 import ./rules/directory { AccountId, PersonId }
 import ./rules/entry { Choice, Entry }
@@ -10,9 +11,6 @@ import ./wording
 pub type Asking = successor(AccountId) | recipient(AccountId)
 
 pub var asking: Asking? = none
-
-// A half-written note stays with its account while the reviewer looks at another.
-var notes = Map<AccountId, Text>()
 
 var picked: AccountId? = none
 
@@ -46,7 +44,6 @@ task drop_stale_question {
 task start_afresh {
   restart on session.facts, session.reviewer
 
-  @notes.clear()
   @history.clear()
   @picked = none
 }
@@ -58,8 +55,13 @@ pub fn move_by(places: Int) {
   @picked = session.waiting[(at + places).floor_mod(session.waiting.size)].id
 }
 
-pub fn note_for(id: AccountId) -> Text { @notes.get(id) else "" }
-pub fn set_note(id: AccountId, note: Str) { @notes[id] = note }
+pub fn note_for(id: AccountId) -> Text { notes.get(session.reviewer else return "", id) }
+
+pub fn set_note(id: AccountId, note: Str) { set_notes([id], note) }
+
+fn set_notes(accounts: [AccountId], note: Str) {
+  notes.set(session.reviewer else return, Map.of(accounts, id => (id, "{note}")))
+}
 
 pub fn remove(id: AccountId) {
   if session.current?.needs_successor(id) == true {
@@ -103,7 +105,7 @@ fn open_review() -> Review {
 fn finish(accounts: [AccountId], summary: Str) {
   review = open_review()
   @history.push(Step { summary, entries: Map.of(accounts, id => (id, review.entry(id))) })
-  for id in accounts { @notes.swap_remove(id) }
+  set_notes(accounts, "")
 }
 
 pub fn undo() {

@@ -4,6 +4,7 @@ import locale
 import storage
 import time { Date }
 import widgets/toasts
+import ./notes
 import ./rules/batch { keep_batch }
 import ./rules/directory { AccountId, PersonId }
 import ./rules/entry { Choice, Pass, Verdict }
@@ -39,13 +40,18 @@ pub fn today() -> Date { locale.local_date(Clock.now()) else time.date(Clock.now
 // Another tab may have opened one while a file was being read.
 pub fn open(review: Review, reviewer: PersonId?) {
   if @current is none {
-    @store.set(Saved { review, reviewer })
+    replace_with(Saved { review, reviewer })
   } else {
     toasts.show("Another review is open. Close that one first.", kind: :warning)
   }
 }
 
-pub fn close() { @store.set(Saved {}) }
+pub fn close() { replace_with(Saved {}) }
+
+fn replace_with(saved: Saved) {
+  notes.clear()
+  @store.set(saved)
+}
 
 pub fn switch_to(person: PersonId) { @store.change(saved => saved.reviewer = person) }
 
@@ -77,12 +83,17 @@ pub fn pass_on(id: AccountId, recipient: PersonId, note: Str) -> Bool {
 }
 
 // Keeps each of these accounts, with its note.
-pub fn keep_all(notes: Map<AccountId, Text>) -> Bool {
-  attempt((review, actor, date) => keep_batch(edit review, notes, actor, date))
+pub fn keep_all(reasons: Map<AccountId, Text>) -> Bool {
+  attempt((review, actor, date) => keep_batch(edit review, reasons, actor, date))
 }
 
+// The note that went with each answer goes back in its field.
 pub fn withdraw(accounts: [AccountId]) -> Bool {
-  attempt((review, actor, _) => for id in accounts { review.withdraw(id, actor) })
+  (before, author) = (@current else return false, @reviewer else return false)
+  texts = Map.of(accounts, id => (id, before.entry(id).last_note()))
+  is_done = attempt((review, actor, _) => for id in accounts { review.withdraw(id, actor) })
+  if is_done { notes.set(author, texts) }
+  is_done
 }
 
 // `seen` is the review as it was described to the signer, which another tab may have changed since.

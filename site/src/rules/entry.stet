@@ -24,3 +24,5 @@ pub fn Entry.is_removed(self) -> Bool { @verdict?.choice is some(:remove(_)) }
 pub fn Entry.successor(self) -> PersonId? {
   if @verdict?.choice is some(:remove(successor)) { successor } else { none }
 }
+
+pub fn Entry.last_note(self) -> Text { @verdict?.note else @passes.last()?.note else "" }
