@@ -102,3 +102,18 @@ test "holding Enter on Remove doesn't name a successor" {
   steps.choose(tab, "Mei Tan")
   expect progress(tab) == "0 kept · 1 to remove · 76 unreviewed"
 }
+
+test "no question is answered by the key that asked it" {
+  set_time_limit(120s)
+  tab = open_sample()
+  (screen, button) = each(
+    ("Queue", "Remove"),
+    ("Queue", "Pass on"),
+    ("Queue", "Keep 46 ordinary"),
+    ("Record", "Sign off"),
+  )
+  tab.click(screen)
+  before = tab.stored(:local, "review")
+  hold(tab, each("enter", "space"), button)
+  expect tab.stored(:local, "review") == before
+}
