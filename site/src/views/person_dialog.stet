@@ -1,7 +1,7 @@
 // A dialog for naming a colleague, which offers first those who know the tool.
 import avatar { Avatar }
 import text_search
-import widgets/combobox { Combobox }
+import widgets/combobox { Listbox }
 import widgets/dialog { Dialog }
 import ../rules/directory { Directory, PersonId }
 import ../rules/peers { usage_by_tool }
@@ -25,6 +25,13 @@ pub view PersonDialog(
       id => text_search.contains("{directory.person(id).name} {directory.person(id).job}", @search)
     )
     .sorted_by(id => (not @usage.admins.has(id), not @usage.holders.has(id)))
+  live options = @matches[..min(@matches.size, max_options)]
+  live list = combobox.choices(@options, mode: :always_open, on.pick: on.pick(value))
+
+  fn press(key: KeyEvent) {
+    // If the Enter that opened this is still held down, it mustn't pick whoever is first.
+    if not (key.repeat and key.key == "Enter") { _ = @list.press(key) }
+  }
 
   <Dialog aria-label={heading} on.close={on.close()}>
     <div class="stack">
@@ -33,15 +40,20 @@ pub view PersonDialog(
       if candidates.is_empty() {
         <p class="alert warning">"Nobody on the staff list is able to."</p>
       } else {
-        <Combobox
+        <input
+          role="combobox"
           aria-label="Find a colleague"
+          aria-autocomplete="list"
+          aria-expanded={@list.is_showing}
+          aria-controls={@list.id}
+          aria-activedescendant={@list.active_id}
+          autocomplete="off"
           placeholder="Find a colleague"
-          mode={:always_open}
-          text={@search}
-          options={@matches[..min(@matches.size, max_options)]}
-          on.input={@search = value}
-          on.pick={on.pick(value)}
-        >
+          value={edit @search}
+          on.input={@list.start_over()}
+          on.keydown={press(event)}
+        />
+        <Listbox list={@list} no_options="No matches">
           view row(id) {
             <span class="candidate">
               <Avatar name={directory.person(id).name} aria-hidden="true"/>
@@ -56,7 +68,7 @@ pub view PersonDialog(
               }
             </span>
           }
-        </Combobox>
+        </Listbox>
       }
       <div class="row"><button class="end" on.click={on.close()}>"Cancel"</button></div>
     </div>
