@@ -140,7 +140,7 @@ pub fn Roster.add_staff(edit self, row: Row, person: Person) fails Remark {
   index(edit @aliases, person.name, id)
   index(edit @aliases, person.email, id)
   index(edit @aliases, mailbox(person), id)
-  for word in alias(person.name).words() { @name_words.get_or_insert(word, []).push(id) }
+  index_words(edit @name_words, person.name, id)
   logins = listed_logins(row)
   for at, login in logins {
     invariant every other: PersonId {
@@ -178,6 +178,10 @@ fn index(edit aliases: Map<Text, Set<PersonId>>, text: Str, person: PersonId) {
   }
 
   if text != "" { aliases.get_or_insert(alias(text), Set()).add(person) }
+}
+
+fn index_words(edit bearers: Map<Text, List<PersonId>>, name: Str, person: PersonId) {
+  for word in alias(name).words() { bearers.get_or_insert(word, []).push(person) }
 }
 
 // Returns the aliases in a staff row's "Logins" cell.

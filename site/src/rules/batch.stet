@@ -49,6 +49,8 @@ pub fn keep_batch(
   claim succeeds == every id, _ in notes { may_batch(old review, id, reviewer) }
   claim if fails { identical(review, old review) }
   claim identical(review.directory, old review.directory)
+  claim review.lead == old review.lead and review.signed == old review.signed
+  claim every at, entry in old review.entries { review.entries[at].passes == entry.passes }
   claim if succeeds {
     every id, note in notes {
       review.entry(id).verdict == Verdict { choice: :keep, reviewer, date, note, is_batch: true }

@@ -107,7 +107,14 @@ pub fn Review.reviewer(self, id: AccountId) -> PersonId {
 
 // Returns the lead, and then everyone who has been passed an account.
 pub fn Review.reviewers(self) -> List<PersonId> {
+  // The harm: an account waits for someone whom the page never lets answer.
+  claim every at in 0..@entries.size { result.has(@reviewer(AccountId(at))) }
+
   recipients = @entries.flat_map(entry => entry.passes.map(pass => pass.recipient))
+  prove every entry in @entries {
+    every pass in entry.passes { recipients.has(pass.recipient) }
+  }
+
   Set.of([@lead] + recipients).keys()
 }
 
@@ -151,6 +158,17 @@ fn Review.removal_refusal(self, id: AccountId, successor: PersonId?) -> Refusal?
   // Only a succession ever stands in the way of a plain removal.
   claim if successor is none and not @needs_successor(id) and result is not none {
     any entry in @entries { entry.successor() == @directory.account(id).holder }
+  }
+
+  // Any other colleague who's losing nothing can take over, unless the holder is a successor.
+  claim if successor is some(heir) and @directory.account(id).is_admin and result is not none {
+    not @directory.is_employed(heir)
+      or heir == @directory.account(id).holder
+      or heir == @reviewer(id)
+      or any at, entry in @entries {
+        entry.successor() == @directory.account(id).holder
+          or (entry.is_removed() and @directory.accounts[at].holder == heir)
+      }
   }
 
   account = @directory.account(id)

@@ -41,7 +41,10 @@ pub view PasteBox(sheet: Sheet) {
     if files is [file] {
       read_file(sheet, file)
     } else if files.size > 1 {
-      toasts.show("A box takes one file. Put their rows together, under one row of headings.", kind: :error)
+      toasts.show(
+        "A box takes one file. Put their rows together, under one row of headings.",
+        kind: :error,
+      )
     }
   }
 
@@ -93,7 +96,11 @@ view Remarks(remarks: [Remark], ...ul) {
       <li>"Line {remark.line}: {remark.text}"</li>
     }
     if remarks.size > shown {
-      <li><button class="link" on.click={@shows_all = true}>"Show {remarks.size - shown} more"</button></li>
+      <li>
+        <button class="link" on.click={@shows_all = true}>
+          "Show {remarks.size - shown} more"
+        </button>
+      </li>
     }
   </ul>
 }
