@@ -9,6 +9,25 @@ server, and what you paste stays in your browser. It's written in Stet, whose pa
     stet prove
     stet release        # writes site/dist, for a host that serves index.html at any path
 
+## Questions for the owner
+
+The page does each of these today, and no claim forbids it.
+
+1. **Should the lead have to say that no stranger is her?** If her row says "alee",
+   "ann+admin@x.example" or a home address that isn't on the staff list, it's a stranger's and she
+   can judge it, even if another tool's row has that address beside her name. There's only a notice.
+2. **Is a login that two named people share one account?** "root" under Bo and under Cy is two, so
+   one can be removed with no successor. Making it one would refuse two people's "guest" as well.
+3. **Should removing an administrator show who remains?** A suspended account counts as one who's
+   staying, since an account's status isn't read, and so does the role "NON_ADMIN".
+4. **Should people who made the same move vouch for each other?** If two of three engineers came
+   from support and kept its tool, both accounts are ordinary, and a batch keeps them.
+5. **Should a sign-in under another of a person's emails be ignored?** If it gives no login, it
+   counts for their only pasted account, and can hide that this is idle.
+6. **Should the spreadsheets say whether they're signed off?** Only the printable record does.
+7. **Should each tab have its own reviewer?** Choosing a name in one changes it in all, so the lead
+   could come back to her own account in a colleague's queue.
+
 ## Using it
 
 1. Press **Try it on a sample company**, or paste your staff list, job changes, accounts and last
@@ -70,7 +89,7 @@ that can't be seen.
 - If only the start of an email makes an account a colleague's, it gets a notice when its row has
   another name or address, or when that word is in another colleague's name.
 - An account is a stranger's only if none of the three is on the staff list. A stranger goes by the
-  row's name, or else its login, or else its email, and two who go by different names are two people.
+  row's name, or else its login, or else its email. Two who go by different names are two people.
 
 ### Accounts
 
@@ -129,15 +148,17 @@ All of this is proved for calls that don't panic.
 - **No account has two holders.** Rows that agree in tool, login and email have one holder, if one
   of them has no name, or that login or email is an address.
 - **An account is an administrator's just when one of its rows says so,** by the rule above.
-- No two people on the staff list share an email, or share a name unless both have emails.
+- Each email on the staff list has an @. No two people on it share an email, or share a name unless
+  both have emails.
 - The account that's chosen for a sign-in has its tool. If the sign-in gives a login and an email,
   that account has no other email. Recording the date on it is only tested.
 
 These start from a list that's been split into lines and columns, and from the staff as they were
 read. Splitting it, finding its columns and reading each person's row are only tested. So is what
 the claims share with the code: when two spellings are the same, the part before the @, splitting a
-"Logins" cell, and what counts as a letter before "no". It's also only tested that a good paste has
-no problems, that a problem stops the review, and that a repeated row gets the same holder.
+"Logins" cell, which cell a stranger goes by, which rows have to agree on their holder, and what
+counts as a letter before "no". It's also only tested that a good paste has no problems, that a
+problem stops the review, and that a repeated row gets the same holder.
 
 ### The review, in [site/src/rules](site/src/rules)
 
@@ -176,17 +197,16 @@ successor, and the text of the letters, spreadsheets and printable record are on
 ### What else is only tested, or checked
 
 Also only tested are reading dates, statuses and job changes, naming unused columns, noticing quotes
-that hide rows, the other rules on sign-ins, saving, Undo, what the page passes to the proved
-functions, and all that it draws.
+that hide rows, every notice, the other rules on sign-ins, saving, asking before anything is erased,
+Undo, what the page passes to the proved functions, and all that it draws.
 
 A saved review is checked as it's opened, and refused if it has a missing entry, a verdict by the
 holder or a missing successor. It keeps its accounts as they were first read, and its batches aren't
 checked again.
 
-There's no sign-in, so the page believes who you say you are, and a signature is only a name and a
-date. A row that names nobody on the staff list is reviewed as a stranger's, even if it's really
-yours. The page points such logins out before you start. And a row that gives only the login "sam"
-goes to the colleague whose email begins sam@, or is refused if someone else lists that login.
+There's no sign-in, so the page believes who you say you are. A signature is only a name and a date,
+and whoever edits a saved file can remove it, or change a verdict. A row that gives only the login
+"sam" goes to the colleague whose email begins sam@, or is refused if someone else lists that login.
 
 ## Where the brief was silent
 
@@ -208,7 +228,7 @@ goes to the colleague whose email begins sam@, or is refused if someone else lis
   that could be two days.
 - One review is kept at a time, in about 5 MB of browser storage. With 500 people and 5,000
   accounts it took 2 MB, and a verdict took about a tenth of a second. Rereading the lists after an
-  edit took about 0.4 s.
+  edit took about 0.5 s.
 
 ## Stet's parts
 
