@@ -92,6 +92,7 @@ pub fn Register.add(edit self, row: Row, account: Account) -> Bool fails Remark 
     if row.has_sure_handle() { @listings[at].has_sure_handle = true }
     @sources =
       proof_only(@sources + [Source { row, tool: account.tool, holder: account.holder, at }])
+    prove @listings[at].account.is_admin == has_admin_source(@sources, at)
     return false
   }
 
