@@ -229,3 +229,18 @@ test "an account that lacks the sign-in date which others have is left out of a 
   tab.click("Keep them")
   expect queue(tab) == ["Bo Ek · Wiki No sign-in date"]
 }
+
+test "a quote that's left open doesn't hide accounts inside a role" {
+  tab = paste(
+    "Email,Tool,Role / bo@x.example,Wiki,\"Admin / cy@x.example,Wiki,Member / di@x.example,Wiki,Member\""
+  )
+  expect tab.is_disabled("Start the review")
+  expect tab.texts(css("#box-accounts .remarks.danger li")) == [
+    "Line 2: A quote that opens here takes in the next line, and may hide rows. Close it, or put the cell on one line.",
+  ]
+
+  for role in ["Editor, Viewer", "Admin\nEditor"] {
+    tab.type("Accounts", "Email,Tool,Role\nbo@x.example,Wiki,\"{role}\"")
+    expect not tab.is_disabled("Start the review")
+  }
+}
