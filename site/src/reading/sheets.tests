@@ -121,6 +121,45 @@ test "a quoted cell may have line breaks, but they're pointed out, in case they 
     == ["Quotes make one row of several lines at line 2."]
 }
 
+// Each | is the list's separator, and each / a line break.
+table Quoted     | text: Str | has_both: Bool {
+  word           | "a"       | false
+  list           | "a|b"     | false
+  lines          | "/a/b"    | false
+  row            | "a/b|c"   | true
+  break_first    | "/a|b"    | true
+  separator_last | "a/b|"    | true
+}
+
+test "a used cell is refused, at its own line, just if it has a line break and the separator" (
+  rows: List<(Quoted, Quoted, Quoted)>,
+) {
+  (separator, line_break) = (each(",", "\t", ";"), each("\n", "\r\n"))
+  var text = "Name|Desk|Login|Job|Old job|Tool|Date", refused_at: Int? = none
+  for (name, desk, login) in rows {
+    text += "/"
+    for (cell, is_used) in [(name, true), (desk, false), (login, true)] {
+      if is_used and cell.has_both and refused_at is none { refused_at = text.count("/") + 1 }
+      text += "\"{cell.text}\"|"
+    }
+  }
+
+  pasted = text.replace("|", separator).replace("/", line_break)
+  for sheet in Sheet.all {
+    found = read_rows(sheet, pasted) catch problem {
+      expect refused_at == Int(problem.line)
+      continue
+    }
+
+    expect refused_at is none and found.size == rows.size
+  }
+}
+
+test "an open quote is refused in a file whose lines end in a carriage return alone" {
+  text = "Name,Tool,Role\rAnn,Wiki,\"Admin\rBo,Wiki,User\""
+  expect read_rows(:accounts, text) fails Remark { line: 2, .. }
+}
+
 // Each heading has to be chosen over all that follow it, wherever it stands among them.
 fn expect_headings(sheets: [Sheet], column: Column, best_first: Str) {
   known: List<Text> = best_first.split_text(", ").map(it => it.upper_ascii())
