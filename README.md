@@ -73,8 +73,10 @@ use. It also says if no administrator will be recognised, for want of a role or 
 everyone counts as current staff, for want of a status. None of that stops the review from starting.
 
 As in any CSV, a cell in quotes may run over several lines, so a quote that's left open could hide
-rows. The box says where that first happens. Ditto marks (") are refused, and so is a row that
-repeats the headings, since the rows below it may have their columns in another order.
+rows. In a column that's used, a cell with both a line break and the list's separator is refused, at
+the line where that cell begins. For other cells of several lines, the box says where the first is.
+Ditto marks (") are refused, and so is a row that repeats the headings, since the rows below it may
+have their columns in another order.
 
 ### People
 

@@ -142,23 +142,30 @@ pub fn Grid.rows(self) -> List<Row> fails Remark {
   present = @columns.keys()
   var rows = List<Row>()
   for line in @body {
-    if @fault_in(line) is some(text) { fail Remark { sheet: @sheet, line: line.number, text } }
+    if @fault_in(line) is some((number, text)) { fail Remark { sheet: @sheet, line: number, text } }
     rows.push(Row { sheet: @sheet, line: line.number, columns: present, cells: @cells_of(line) })
   }
 
   rows
 }
 
-fn Grid.fault_in(self, line: Line) -> Text? {
-  if line.has_ditto {
+// Returns what's wrong with a row, and the line to look at.
+fn Grid.fault_in(self, line: Line) -> (Size, Text)? {
+  var number = line.number
+  text = if line.has_ditto {
     "A cell here is just a quote mark. If that's a ditto, write the cell out."
+  } else if line.open_quotes.first_where(it => @columns.values().has(it.position)) is some(quote) {
+    number = quote.line
+    "A quote that opens here takes in the next line, and may hide rows. Close it, or put the cell on one line."
   } else if @repeats_headings(line) {
     "This is another row of headings. Make the rows below it fit the first one, and delete it."
   } else if line.cells.size > @header.cells.size {
     "This row has more cells than there are headings. Put quotes round a cell that has a comma."
   } else {
-    none
+    return none
   }
+
+  (number, text)
 }
 
 fn Grid.repeats_headings(self, line: Line) -> Bool {
@@ -227,7 +234,16 @@ fn Grid.unused_columns(self) -> List<Text> {
 }
 
 // A line `runs_on` if quotes join it to the next.
-data Line { number: Size, cells: List<Text>, runs_on: Bool, has_ditto: Bool }
+data Line {
+  number: Size,
+  cells: List<Text>,
+  runs_on: Bool,
+  has_ditto: Bool,
+  open_quotes: List<OpenQuote>,
+}
+
+// A cell that seems to have other rows in it, with its position in its row and its first line.
+data OpenQuote { position: Size, line: Size }
 
 // Leaves out blank lines, and the empty cells at the end of a line.
 fn split_lines(text: Str) -> List<Line> {
@@ -241,10 +257,24 @@ fn split_lines(text: Str) -> List<Line> {
     runs_on = reader.row.any(cell => cell.has('\n'))
     has_ditto = reader.row.any(cell => is_ditto(cell, separator))
     if cells.is_empty() and not has_ditto { continue }
-    lines.push(Line { number: reader.line, cells, runs_on, has_ditto })
+    open_quotes = find_open_quotes(reader.row, reader.line, separator)
+    lines.push(Line { number: reader.line, cells, runs_on, has_ditto, open_quotes })
   }
 
   lines
+}
+
+fn find_open_quotes(cells: [Text], first_line: Size, separator: u8) -> List<OpenQuote> {
+  var found = List<OpenQuote>(), line = first_line
+  for position, cell in cells {
+    if cell.bytes.has(separator) and (cell.has('\n') or cell.has('\r')) {
+      found.push(OpenQuote { position, line })
+    }
+
+    line += cell.count("\n")
+  }
+
+  found
 }
 
 // Whether a cell is a lone curly quote, or all that lay between two cells that were each a plain

@@ -113,12 +113,18 @@ test "a row is refused just if it repeats the headings, in any order and any cas
 }
 
 test "a quoted cell may have line breaks, but they're pointed out, in case they hide a row" {
-  text = "Name,Tool,Role\nAnn,Wiki,\"Power\nBo,Wiki,User\"\nCy,Wiki\nDi,Wiki,\"Editor,\nOwner\""
+  text = "Name,Tool,Role\nAnn,Wiki,\"Power\nUser\"\nCy,Wiki\nDi,Wiki,\"Editor;\nOwner\""
   expect read_rows(:accounts, text).map(row => row.line) == [2, 4, 5]
   expect notes_on(:accounts, text)
     == ["Quotes make one row of several lines at line 2, and in 1 other place."]
   expect notes_on(:accounts, text.cut_text("\nCy").0)
     == ["Quotes make one row of several lines at line 2."]
+}
+
+test "a quote that hides a row in an unused column is only pointed out" {
+  text = "Name,Tool,Role,Desk\nAnn,Wiki,User,\"4\nBo,Wiki,User,5\""
+  expect read_rows(:accounts, text).size == 1
+  expect notes_on(:accounts, text).last() == "Quotes make one row of several lines at line 2."
 }
 
 // Each | is the list's separator, and each / a line break.
