@@ -244,3 +244,24 @@ test "a quote that's left open doesn't hide accounts inside a role" {
     expect not tab.is_disabled("Start the review")
   }
 }
+
+test "a sign-in at a work address doesn't make the account at a home address look used" {
+  tab = paste(
+    "Name,Email,Tool,Last sign-in / Bo Ek,bo@home.example,Wiki,2026-01-01",
+    sign_ins: "Email,Tool,Date / bo@x.example,Wiki,2026-12-30",
+  )
+  expect tab.texts(css("#box-sign_ins .remarks li"))
+    == ["Line 2: No one Wiki account matches bo@x.example, so this is ignored."]
+  start(tab)
+  expect queue(tab) == ["Bo Ek · Wiki Peers lack it · Idle 364 days"]
+}
+
+test "a sign-in with an email counts for an account that gives only a name" {
+  tab = paste(
+    "Name,Email,Tool,Last sign-in / Bo Ek,,Wiki,2026-01-01",
+    sign_ins: "Email,Tool,Date / bo@x.example,Wiki,2026-12-30",
+  )
+  expect tab.count(css("#box-sign_ins .remarks li")) == 0
+  start(tab)
+  expect queue(tab) == ["Bo Ek · Wiki Peers lack it"]
+}
