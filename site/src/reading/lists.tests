@@ -432,6 +432,30 @@ test signed_in {
   ["bo,ann@x.example", "bek,bo@x.example"], "bo,"                   => []
 }
 
+table Address | text: Str              | place: Str {
+  blank       | ""                     | ""
+  placeholder | "n/a"                  | ""
+  work        | "bo@x.example"         | "work"
+  copied      | "BO@x.example\u{200b}" | "work"
+  home        | "bo@home.example"      | "home"
+}
+
+test "a sign-in counts for its person's only account unless the two give different addresses" {
+  (in_accounts, in_sign_ins) = (each("Email", "User"), each("Email", "User"))
+  for own in Address.all {
+    for given in Address.all {
+      reading = read(
+        accounts: "Name,{in_accounts},Tool\nBo Ek,{own.text},Wiki",
+        sign_ins: "Name,{in_sign_ins},Tool,Date\nBo Ek,{given.text},Wiki,2026-12-30",
+      )
+      counts = reading.directory.accounts[0].last_sign_in != :unknown
+      expect (own, given, counts)
+        == (own, given, own.place == "" or given.place == "" or own.place == given.place)
+      expect reading.notices.is_empty() == counts
+    }
+  }
+}
+
 test "a move that the staff list doesn't show is pointed out" {
   reading = read(changes: "Name,Old job,Date\nAnn Lee,clerk,2026-01-01\nBo Ek,Cook,2026-01-01")
   expect lines(reading.notices)

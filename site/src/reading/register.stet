@@ -5,6 +5,7 @@ import ./cells { is_admin_row, later_sign_in }
 import ./roster { Roster, alias }
 import ./sheets { Remark, Row }
 import ./sources { Source, are_made_from, has_admin_source, has_source, none_has_two_holders }
+import ./spelling { spelling_key }
 
 // What a row calls an account, whatever the case. Its `login` and `email` may be blank, but
 // `goes_by` falls back from the login to the email, and then to the name.
@@ -181,6 +182,11 @@ pub fn Register.account_for(self, row: Row, tool: Str, person: PersonId?, roster
   // With a login and an email, it never goes to an account that has another email.
   claim if result is some(at) and handle_of(row).login != "" and handle_of(row).email != "" {
     @listings[at].handle.email == "" or @listings[at].handle.email == handle_of(row).email
+  }
+
+  // The harm: a sign-in at one address makes the account at another look used.
+  claim if result is some(at) and handle_of(row).email.has('@') and @handle(at).email.has('@') {
+    spelling_key(@handle(at).email) == spelling_key(handle_of(row).email)
   }
 
   // Only its email can take it to someone else's account.
