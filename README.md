@@ -106,8 +106,10 @@ name and neither cell is an address. Then they're two accounts, as two people's 
 
 ### Sign-ins
 
-- A sign-in that gives a login and an email goes to the account that has both, and never to one with
-  another email. An email alone is enough to choose between accounts whose emails differ.
+- A sign-in that gives an email never counts for an account with a different one. If either has no
+  email, a login that's an address stands in for it.
+- A sign-in that gives a login and an email goes to the account that has both. An email alone is
+  enough to choose between accounts whose emails differ.
 - A sign-in under one of the logins in a person's "Logins" cell never counts for an account under
   another of them.
 - Otherwise it goes to the person's account that it names, or else to their only account with the
@@ -116,8 +118,8 @@ name and neither cell is an address. Then they're two accounts, as two people's 
   sign-in is ignored with a notice.
 
 So a sign-in under one pasted account's login or email never makes another look used. A sign-in to
-an account that wasn't pasted can still count for its holder's only one, unless the first two rules
-tell them apart.
+an account that wasn't pasted can still count for its holder's only one, unless their emails or
+listed logins tell them apart.
 
 ### Dates
 
@@ -152,8 +154,8 @@ All of this is proved for calls that don't panic.
 - **An account is an administrator's just when one of its rows says so,** by the rule above.
 - Each email on the staff list has an @. No two people on it share an email, or share a name unless
   both have emails.
-- The account that's chosen for a sign-in has its tool. If the sign-in gives a login and an email,
-  that account has no other email. Recording the date on it is only tested.
+- The account that's chosen for a sign-in has its tool. If both have an address in their email
+  columns, it's the same one. A login that's an address, and recording the date, are only tested.
 
 These start from a list that's been split into lines and columns, and from the staff as they were
 read. Splitting it, finding its columns and reading each person's row are only tested. So is what

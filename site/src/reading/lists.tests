@@ -413,7 +413,7 @@ test signed_in {
   // A person's only account gets a sign-in under any of their names.
   [",ann@x.example"], "al1,"                                        => [0]
   ["al1,"], ",ann@x.example"                                        => [0]
-  ["al1,ann@home.example"], ",ann@x.example"                        => [0]
+  ["ann@x.example,ann@home.example"], "ann@x.example,"              => [0]
   ["al1,ann@x.example"], "Ann Lee,ann@x.example"                    => [0]
   ["bek,bo@old.example"], ",bo@old.example"                         => [0]
   [",bo@old.example"], "bek,bo@old.example"                         => [0]
@@ -424,6 +424,9 @@ test signed_in {
   ["ann-root,ann@x.example", ",ann@x.example"], "al1,ann@x.example" => [1]
 
   // These are some other account's, or could be.
+  ["al1,ann@home.example"], ",ann@x.example"                        => []
+  ["ann@x.example,ann@home.example"], ",ann@x.example"              => []
+  ["al1,ann@home.example", "ann-root,"], ",ann@x.example"           => []
   ["Ann Lee,ann@x.example"], "Ann Lee,ann@home.example"             => []
   ["Ann Lee,ann@x.example", "Ann Lee,ann@home.example"], "Ann Lee," => []
   ["ann@x.example,ann@x.example", "ann-root,ann@x.example"], ",ann@x.example" => []

@@ -252,6 +252,7 @@ fn Register.choose(self, candidates: [Size], given: Handle, name: Str) -> Size? 
 // Whether a sign-in shows that it wasn't to this account, even if the holder has no other.
 fn is_another_account(given: Handle, listing: Listing, roster: Roster) -> Bool {
   own = listing.handle
+  if differ_in_address(given, own) { return true }
   if given.email != "" and own.email != "" {
     if given.email != own.email and given.login != "" { return true }
 
@@ -264,4 +265,18 @@ fn is_another_account(given: Handle, listing: Listing, roster: Roster) -> Bool {
   given.goes_by != own.goes_by
     and roster.lists_login(holder, given.goes_by)
     and roster.lists_login(holder, own.goes_by)
+}
+
+// Many tools use an address as the login, so that stands in for an email that's missing.
+fn differ_in_address(one: Handle, other: Handle) -> Bool {
+  if one.email.has('@') and other.email.has('@') {
+    return spelling_key(one.email) != spelling_key(other.email)
+  }
+
+  (these, those) = (one.addresses(), other.addresses())
+  not these.is_empty() and not those.is_empty() and not these.any(address => those.has(address))
+}
+
+fn Handle.addresses(self) -> List<Text> {
+  [@email, @goes_by].filter(text => text.has('@')).map(text => spelling_key(text))
 }
