@@ -1,7 +1,7 @@
 // What a reviewer sees of the lists that she pastes, from the boxes to the record.
 import csv
-import test_tabs { BrowserTab, css, open_tab }
-import ./steps { choose, last_download, pass_to }
+import test_tabs { BrowserTab, css, open_tab, wait }
+import ./steps { choose, last_download, pass_to, sign }
 
 with test_tabs
 
@@ -264,4 +264,33 @@ test "a sign-in with an email counts for an account that gives only a name" {
   expect tab.count(css("#box-sign_ins .remarks li")) == 0
   start(tab)
   expect queue(tab) == ["Bo Ek · Wiki Peers lack it"]
+}
+
+// Returns the rows of the record's spreadsheet, and then those of the removal list.
+fn both_spreadsheets(tab: BrowserTab) -> List<Text> {
+  var rows = List<Text>()
+  for (screen, button) in [("Record", "Spreadsheet"), ("Removals", "Download the list")] {
+    tab.click(screen)
+    tab.click(button)
+    rows += csv.rows(last_download(tab), ',').map(row => row.join("|"))
+  }
+
+  rows
+}
+
+test "both spreadsheets say who signed off and when, and are blank there until then" {
+  tab = paste("Login,Tool / bo,Wiki / cy,Wiki")
+  start(tab)
+  tab.click("Remove")
+  headings = "Tool|Login|Person|Job|Role|What stood out|Verdict|Judged by|On|Notes|Signed off by|Signed off on"
+  bos = "Wiki|bo|Bo Ek|Clerk|||Remove|Ann Lee|2027-03-01|"
+  cys = "Wiki|cy|Cy Oh|Clerk|||Unreviewed|||"
+  expect both_spreadsheets(tab) == [headings, "{bos}||", "{cys}||", headings, "{bos}||"]
+
+  wait(24h)
+  sign(tab)
+  wait(24h)
+  signed = "Ann Lee|2027-03-02"
+  expect both_spreadsheets(tab)
+    == [headings, "{bos}|{signed}", "{cys}|{signed}", headings, "{bos}|{signed}"]
 }
