@@ -1,5 +1,6 @@
 // The proofs stop at lines and requests. These read back the text that's written from them.
 import csv
+import time { Date }
 import ../rules/directory { AccountId, PersonId }
 import ../rules/entry { Verdict }
 import ../rules/fixtures { ann, pass, small_review, today, verdict }
@@ -89,6 +90,21 @@ test "the record's spreadsheet has each account once, and the removal list just 
 
     notes = csv.rows(removals, ',')[at + 1][9]
     expect notes.starts_with(warning) and notes.contains("First make") == (warning != "")
+  }
+}
+
+test "every row of a spreadsheet ends with the lead's signature, whoever judged it" (
+  steps: List<(Who, Answer)>,
+  is_signed: Bool,
+) {
+  var review = play(steps).0
+  if is_signed { review.sign_off(ann, Date { year: 2027, month: 2, day: 3 }) }
+  signature: Text = if is_signed { "Ann|2027-02-03" } else { "|" }
+  assessments = assess(review.directory)
+  for lines in [all_lines(review, assessments), removal_lines(review, assessments)] {
+    endings = csv.rows(spreadsheet(lines), ',').map(row => row[10..].join("|"))
+    expect endings[0] == "Signed off by|Signed off on"
+    expect endings[1..] == List.filled(lines.size, signature)
   }
 }
 
