@@ -40,7 +40,8 @@ The page does each of these today, and no claim forbids it.
    been passed an account or named as a successor.
 4. Sign the **Record**, and download it as a printable page or a spreadsheet.
 
-In a spreadsheet, a cell that would be run or changed, such as the login 00123, starts with a '.
+Both spreadsheets end with "Signed off by" and "Signed off on", which are blank until sign-off. A
+cell that would be run or changed, such as the login 00123, starts with a '.
 
 Another reviewer answers by choosing their name in the top corner, or by opening a file that you
 save from that menu. Files aren't merged, so pass one round in turn. Closing a review leaves the

@@ -76,10 +76,10 @@ test "the record's spreadsheet has each account once, and the removal list just 
 ) {
   (review, answers) = play(steps)
   assessments = assess(review.directory)
-  expect read_sheet(spreadsheet(all_lines(review, assessments)))
+  expect read_sheet(spreadsheet(review, all_lines(review, assessments)))
     == headings.flat_map(heading => expected_rows(answers, heading))
 
-  removals = spreadsheet(removal_lines(review, assessments))
+  removals = spreadsheet(review, removal_lines(review, assessments))
   expect read_sheet(removals) == expected_rows(answers, "Remove")
   for at, who in ending_in(answers, "Remove") {
     warning = if answers[who].last() is some(:leave_to(heir)) {
@@ -102,7 +102,7 @@ test "every row of a spreadsheet ends with the lead's signature, whoever judged 
   signature: Text = if is_signed { "Ann|2027-02-03" } else { "|" }
   assessments = assess(review.directory)
   for lines in [all_lines(review, assessments), removal_lines(review, assessments)] {
-    endings = csv.rows(spreadsheet(lines), ',').map(row => row[10..].join("|"))
+    endings = csv.rows(spreadsheet(review, lines), ',').map(row => row[10..].join("|"))
     expect endings[0] == "Signed off by|Signed off on"
     expect endings[1..] == List.filled(lines.size, signature)
   }

@@ -5,7 +5,7 @@ import ./ledger { all_lines }
 fn login_cell(login: Str) -> Text {
   review = small_review()
   line = all_lines(review, assess(review.directory))[0]
-  csv.rows(spreadsheet([Line { ..line, login }]), ',')[1][1]
+  csv.rows(spreadsheet(review, [Line { ..line, login }]), ',')[1][1]
 }
 
 // A spreadsheet leaves a cell as it is if that starts with an apostrophe.

@@ -38,7 +38,7 @@ pub view RecordScreen() at "/record" in Frame {
           on.click={download(
             review,
             "record.csv",
-            spreadsheet(all_lines(review, session.assessments)),
+            spreadsheet(review, all_lines(review, session.assessments)),
           )}
         >
           <Icon name={icons.download}/>"Spreadsheet"

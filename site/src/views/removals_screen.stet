@@ -29,7 +29,7 @@ pub view RemovalsScreen() at "/removals" in Frame {
       <button
         class="primary"
         disabled={removals.is_empty()}
-        on.click={download(review, "removals.csv", spreadsheet(removals))}
+        on.click={download(review, "removals.csv", spreadsheet(review, removals))}
       >
         <Icon name={icons.download}/>"Download the list"
       </button>

@@ -24,5 +24,5 @@ test "the list and its download have just the removals, with any successor" {
   rows = csv.rows(steps.last_download(tab), ',')
   expect rows.size == 3 and rows[1][9].starts_with("First make Ruth Abara an administrator.")
   expect rows[2].join("|")
-    == "Salesforce|victor@fernhill.example|Victor Hale|Account executive (left)|Admin|Has left|Remove|Maya Okafor|2027-03-01|"
+    == "Salesforce|victor@fernhill.example|Victor Hale|Account executive (left)|Admin|Has left|Remove|Maya Okafor|2027-03-01|||"
 }
