@@ -23,6 +23,11 @@ test "these roles aren't" {
   )
 }
 
+test "an underscore joins a denial to its power, as a hyphen does" {
+  expect is_admin("ORG_ADMIN") and is_admin("NON_PROD_ADMIN")
+  expect not is_admin("NON_ADMIN")
+}
+
 type Power = admin | administrator | owner | superuser | root
 
 table Joint | text: Str {
