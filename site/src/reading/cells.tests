@@ -30,10 +30,11 @@ test "an underscore joins a denial to its power, as a hyphen does" {
 
 type Power = admin | administrator | owner | superuser | root
 
-table Joint | text: Str {
-  space     | " "
-  hyphen    | "-"
-  nothing   | ""
+table Joint  | text: Str {
+  space      | " "
+  hyphen     | "-"
+  underscore | "_"
+  nothing    | ""
 }
 
 table Gap    | text: Str {
@@ -44,20 +45,21 @@ table Gap    | text: Str {
   underscore | "_"
 }
 
-table Lead  | text: Str  | denies: Bool {
-  nothing   | ""         | false
-  non       | "non"      | true
-  no        | "No"       | true
-  plain_not | "NOT"      | true
-  not_a     | "not a"    | true
-  not_an    | "Not an"   | true
-  user_no   | "User no"  | true
-  non_prod  | "Non-prod" | false
-  not_any   | "not any"  | false
-  notes     | "Notes"    | false
-  casino    | "Casino"   | false
-  knot      | "Knot"     | false
-  accented  | "Sténo"    | false
+table Lead      | text: Str   | denies: Bool {
+  nothing       | ""          | false
+  non           | "non"       | true
+  no            | "No"        | true
+  plain_not     | "NOT"       | true
+  not_a         | "not a"     | true
+  not_an        | "Not an"    | true
+  joined_not_an | "IS_NOT_AN" | true
+  user_no       | "User no"   | true
+  non_prod      | "Non-prod"  | false
+  not_any       | "not any"   | false
+  notes         | "Notes"     | false
+  casino        | "Casino"    | false
+  knot          | "Knot"      | false
+  accented      | "Sténo"     | false
 }
 
 data Mention { lead: Lead, joint: Joint, power: Power, gap: Gap }

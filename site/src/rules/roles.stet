@@ -6,7 +6,7 @@ const denials: List<Text> = ["non", "no", "not", "not a", "not an"]
 
 // README.md's rule. It repeats the words on purpose, so that one slip can't change both.
 pub spec fn sounds_like_admin(role: Str) -> Bool {
-  text = role.lower_ascii().replace("-", " ").replace("\u{a0}", " ")
+  text = role.lower_ascii().replace("-", " ").replace("_", " ").replace("\u{a0}", " ")
   is_affirmed(text, "admin")
     or is_affirmed(text, "owner")
     or is_affirmed(text, "superuser")
