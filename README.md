@@ -131,9 +131,9 @@ over a day after the lists were exported. A job change that far ahead only gets 
 ### Administrators
 
 A role with "admin", "owner", "superuser" or "root" in it is an administrator's, except where the
-word "non", "no", "not", "not a" or "not an" comes directly before that, joined by a space, a hyphen
-or nothing. One mention that isn't so denied is enough. So "Non-prod admin" and "Owner (not admin)"
-are administrators, and "User (non-admin)" and "Not-an-admin" aren't.
+word "non", "no", "not", "not a" or "not an" comes directly before that, joined by a space, a
+hyphen, an underscore or nothing. One mention that isn't so denied is enough. So "Non-prod admin"
+and "Owner (not admin)" are administrators, and "NON_ADMIN" and "Not-an-admin" aren't.
 
 A role's name is only a guess at its powers: a "Product owner" may have none, and a "Maintainer" may
 have them all. An Admin column, of yes or no, has the last word.
