@@ -6,6 +6,7 @@ import ./steps { choose, last_download, pass_to, sign }
 with test_tabs
 
 const three_staff = "Name,Email,Job,Logins / Ann Lee,ann@x.example,Manager / Bo Ek,bo@x.example,Clerk,bek bek-admin / Cy Oh,cy@x.example,Clerk"
+const four_staff = "{three_staff} / Di Fox,di@x.example,Clerk"
 
 // Rows are separated by " / ".
 fn paste(accounts: Str, staff: Str = three_staff, sign_ins: Str = "") -> BrowserTab {
@@ -293,4 +294,22 @@ test "both spreadsheets say who signed off and when, and are blank there until t
   signed = "Ann Lee|2027-03-02"
   expect both_spreadsheets(tab)
     == [headings, "{bos}|{signed}", "{cys}|{signed}", headings, "{bos}|{signed}"]
+}
+
+const one_suspended = "Email,Tool,Role,Status / bo@x.example,Wiki,Admin,Active / cy@x.example,Wiki,Admin,Suspended / di@x.example,Wiki,Member,Active"
+
+test "a suspended administrator doesn't count as one who's staying" {
+  tab = paste(one_suspended, staff: four_staff)
+  notes = column_notes(tab, "accounts")
+  start(tab)
+  expect queue(tab) == ["Bo Ek · Wiki Clerk", "Cy Oh · Wiki Clerk", "Di Fox · Wiki Clerk"]
+  steps.pick(tab, "Cy Oh · Wiki")
+  badges = tab.texts(css(".account-card header .badge"))
+  tab.click("Keep")
+
+  steps.pick(tab, "Bo Ek · Wiki")
+  tab.click("Remove")
+  expect tab.is_visible("Who takes over Wiki?")
+  expect tab.texts(css(".candidate .badge")) == ["Has it", "Has it"]
+  expect notes.is_empty() and badges == ["Administrator", "Suspended"]
 }
