@@ -66,6 +66,7 @@ from one row of this table, it uses the one that comes first here.
 | Accounts, sign-ins | Tool | tool, application, app, software, system, service |
 | Accounts | Role | role, roles, user role, access, access level, level, permission, permissions |
 | Accounts | Admin | admin, is admin, administrator |
+| Accounts | Status | status, account status |
 | Accounts | Granted | granted, granted on, date granted, created, created at, since |
 | Accounts, sign-ins | Last sign-in | last sign-in, last sign-in date, last signed in, last login, last login date, last active, last seen, and in the sign-ins, date |
 
@@ -138,6 +139,10 @@ and "Owner (not admin)" are administrators, and "NON_ADMIN" and "Not-an-admin" a
 A role's name is only a guess at its powers: a "Product owner" may have none, and a "Maintainer" may
 have them all. An Admin column, of yes or no, has the last word.
 
+An account is *working* if the status in each of its rows is blank, "active" or "enabled", in any
+case. Any other status is shown on its card and changes none of its findings, but the account then
+doesn't count as a remaining administrator.
+
 ## The rules, and what's proved
 
 All of this is proved for calls that don't panic.
@@ -152,7 +157,8 @@ All of this is proved for calls that don't panic.
   colleagues can be overruled only by the holder's address.
 - **No account has two holders.** Rows that agree in tool, login and email have one holder, if one
   of them has no name, or that login or email is an address.
-- **An account is an administrator's just when one of its rows says so,** by the rule above.
+- **An account is an administrator's just when one of its rows says so,** and is working just
+  when all of them do, by the rules above.
 - Each email on the staff list has an @. No two people on it share an email, or share a name unless
   both have emails.
 - The account that's chosen for a sign-in has its tool. If both have an address in their email
@@ -172,8 +178,8 @@ problem stops the review, and that a repeated row gets the same holder.
 - **Reviewers never judge their own access.** Nor can they be passed it, erase a verdict on it, or
   name themselves as a successor.
 - **Removing a tool's last administrator requires a successor,** who's on the current staff and
-  isn't losing that tool. So a tool that loses an administrator still has one on the staff, or a
-  successor, whatever the order of the removals and withdrawals.
+  isn't losing that tool. So a tool that loses an administrator still has a working one on the
+  staff, or a successor, whatever the order of the removals and withdrawals.
 - **A person is never among their own peers.** The peers are exactly the other current staff in the
   job, each counted once.
 - Someone counts as having a tool, or administering it, just when one of their accounts says so.

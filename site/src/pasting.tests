@@ -47,11 +47,11 @@ test "an “Employee status” column says who has left" {
 }
 
 test "each box says which columns it doesn't use, and what follows from those that it lacks" {
-  tab = paste("Email,Tool,Seat,Status / bo@x.example,Wiki,Admin,Active")
+  tab = paste("Email,Tool,Seat,State / bo@x.example,Wiki,Admin,Active")
   expect column_notes(tab, "accounts") == [
-    "Not used: “Seat”, “Status”.",
+    "Not used: “Seat”, “State”.",
     "There's no role or admin column, so no administrator will be recognised.",
-    "This list can use: name, email, login, tool, role, admin, granted, last sign in.",
+    "This list can use: name, email, login, tool, role, admin, status, granted, last sign in.",
   ]
   expect column_notes(tab, "staff") == [
     "There's no status column, so everyone counts as current staff.",

@@ -34,6 +34,18 @@ pub fn read_is_admin(row: Row) -> Bool fails Remark {
   is_admin_role(row.cell(:role))
 }
 
+pub spec fn is_inactive_row(row: Row) -> Bool {
+  status = row.cell(:account_status).lower_ascii()
+  status != "" and status != "active" and status != "enabled"
+}
+
+pub fn read_inactive_statuses(row: Row) -> List<Text> {
+  claim result == if is_inactive_row(row) { [row.cell(:account_status)] } else { [] }
+
+  status = row.cell(:account_status)
+  if status.lower_ascii() is "" | "active" | "enabled" { [] } else { [status] }
+}
+
 pub fn read_date_cell(row: Row, column: Column, order: DateOrder?) -> Date? fails Remark {
   text = try row.cells.get(column)
   read_date(text, order) catch e {

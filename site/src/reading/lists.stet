@@ -2,7 +2,8 @@
 import time { Date }
 import ../rules/directory { Account, Directory, JobChange, Person, PersonId }
 import ./cells {
-  is_after_export, read_date_cell, read_is_admin, read_past_date, read_sign_in, read_standing,
+  is_after_export, read_date_cell, read_inactive_statuses, read_is_admin, read_past_date,
+  read_sign_in, read_standing,
 }
 import ./dates { DateOrder }
 import ./register { Register }
@@ -203,6 +204,7 @@ fn Reader.add_account(edit self, row: Row) fails Remark {
     is_admin: read_is_admin(row),
     granted: read_past_date(row, :granted, @date_order, @as_of),
     last_sign_in: read_sign_in(row, @date_order, @as_of),
+    inactive_statuses: read_inactive_statuses(row),
   }
 
   if not @register.add(row, account) {

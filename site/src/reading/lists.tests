@@ -162,6 +162,12 @@ test "an account has each role of its rows once" (first: Role, rest: List<List<R
   expect merged_role(cells.map(cell => cell[..])) == expected.join(", ")
 }
 
+test "an account has each status of its rows once, unless that's an active one" {
+  rows = ["Active", "Suspended", "", "SUSPENDED", "Locked", "enabled"].map(it => "\nbo,Wiki,{it}")
+  found = read(accounts: "User,Tool,Status{rows.join("")}").directory.accounts
+  expect found.map(it => it.inactive_statuses.join(", ")) == ["Suspended, Locked"]
+}
+
 test "an admin column overrules the role" {
   found = read(
     accounts: "User,Tool,Role,Admin\nann,Wiki,Product owner,no\nbo,Wiki,Member,YES"

@@ -1,10 +1,12 @@
 // Working out which account a row is about.
 import unicode
 import ../rules/directory { Account, PersonId, SignIn }
-import ./cells { is_admin_row, later_sign_in }
+import ./cells { is_admin_row, is_inactive_row, later_sign_in }
 import ./roster { Roster, alias }
 import ./sheets { Remark, Row }
-import ./sources { Source, are_made_from, has_admin_source, has_source, none_has_two_holders }
+import ./sources {
+  Source, are_made_from, has_admin_source, has_inactive_source, has_source, none_has_two_holders,
+}
 import ./spelling { spelling_key }
 
 // What a row calls an account, whatever the case. Its `login` and `email` may be blank, but
@@ -43,6 +45,9 @@ pub type Register {
   claim every at, listing in @listings {
     listing.account.is_admin == has_admin_source(@sources, at)
   }
+  claim every at, listing in @listings {
+    listing.account.inactive_statuses.is_empty() != has_inactive_source(@sources, at)
+  }
   claim every later, one in @listings {
     every earlier in 0..later {
       @listings[earlier].holding() != one.holding() or @listings[earlier].handle != one.handle
@@ -71,6 +76,7 @@ pub fn Register.new() -> Register { Register {} }
 // Returns false if the row repeats an account, which it's then merged into.
 pub fn Register.add(edit self, row: Row, account: Account) -> Bool fails Remark {
   proved require account.login == row.login() and account.is_admin == is_admin_row(row)
+  proved require account.inactive_statuses.is_empty() != is_inactive_row(row)
   claim if fails { identical(self, old self) } else { @sources.size == old @sources.size + 1 }
   claim every at, source in old @sources { identical(@sources[at], source) }
   claim if succeeds {
@@ -139,6 +145,11 @@ fn merge(edit account: Account, repeat: Account) {
   account.is_admin = account.is_admin or repeat.is_admin
   account.granted = [account.granted, repeat.granted].filter_map(date => date).min()
   account.last_sign_in = later_sign_in(account.last_sign_in, repeat.last_sign_in)
+  for status in repeat.inactive_statuses {
+    if not account.inactive_statuses.any(known => known.equals_no_case_ascii(status)) {
+      account.inactive_statuses.push(status)
+    }
+  }
 }
 
 // A row with no login already goes by its email, so that wouldn't set it apart.

@@ -14,6 +14,7 @@ pub type Column =
   | tool
   | role
   | admin
+  | account_status
   | granted
   | sign_in
 
@@ -32,6 +33,7 @@ fn headings(column: Column) -> List<Str> {
       "role", "roles", "user role", "access", "access level", "level", "permission", "permissions",
     ]
     :admin => ["admin", "is admin", "administrator"]
+    :account_status => ["status", "account status"]
     :granted => ["granted", "granted on", "date granted", "created", "created at", "since"]
     :sign_in => [
       "last sign in", "last sign in date", "last signed in", "last login", "last login date",
@@ -60,7 +62,7 @@ fn required_columns(sheet: Sheet) -> List<Column> {
 fn optional_columns(sheet: Sheet) -> List<Column> {
   match sheet {
     :staff => [:status]
-    :accounts => [:role, :admin, :granted, :sign_in]
+    :accounts => [:role, :admin, :account_status, :granted, :sign_in]
     :job_changes | :sign_ins => []
   }
 }

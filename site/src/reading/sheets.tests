@@ -208,6 +208,7 @@ test "every heading that README.md lists is understood, in the order that it giv
     "role, roles, user role, access, access level, level, permission, permissions",
   )
   expect_headings([:accounts], :admin, "admin, is admin, administrator")
+  expect_headings([:accounts], :account_status, "status, account status")
   expect_headings(
     [:accounts],
     :granted,

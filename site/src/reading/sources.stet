@@ -1,7 +1,7 @@
 // How the accounts of a review answer to the rows that were pasted. Only claims use this.
 import unicode
 import ../rules/directory { Account, PersonId }
-import ./cells { is_admin_row }
+import ./cells { is_admin_row, is_inactive_row }
 import ./roster { alias }
 import ./sheets { Row }
 
@@ -37,6 +37,10 @@ pub spec fn has_admin_source(sources: [Source], at: Int) -> Bool {
   any source in sources { source.at == at and is_admin_row(source.row) }
 }
 
+pub spec fn has_inactive_source(sources: [Source], at: Int) -> Bool {
+  any source in sources { source.at == at and is_inactive_row(source.row) }
+}
+
 pub spec fn are_made_from(accounts: [Account], sources: [Source]) -> Bool {
   none_is_lost = every source in sources {
     source.at < accounts.size
@@ -51,6 +55,7 @@ pub spec fn are_made_from(accounts: [Account], sources: [Source]) -> Bool {
 
   admins_are_known = every at, account in accounts {
     account.is_admin == has_admin_source(sources, at)
+      and account.inactive_statuses.is_empty() != has_inactive_source(sources, at)
   }
 
   none_is_lost and none_is_invented and only_repeats_are_merged and admins_are_known

@@ -22,6 +22,7 @@ pub type SignIn = on(Date) | unused | unknown
 
 // `login` is the holder as the tool knows them. One person may have several logins to a tool.
 // Where accounts share a login, `qualifier` tells them apart, usually by giving the email.
+// `inactive_statuses` has whatever its rows say in place of "active", such as "Suspended".
 pub data Account {
   holder: PersonId,
   tool: Text,
@@ -31,6 +32,7 @@ pub data Account {
   is_admin: Bool = false,
   granted: Date? = none,
   last_sign_in: SignIn = :unknown,
+  inactive_statuses: List<Text> = [],
 }
 
 // Each job and each tool has one spelling throughout, so they can be compared as they're written.

@@ -3,7 +3,7 @@ import json { Json }
 import time { Date }
 import ./directory { AccountId, Directory, PersonId }
 import ./entry { Entry, Pass, Verdict }
-import ./succession { is_inheriting, is_last_admin, is_losing, is_staff_admin }
+import ./succession { is_inheriting, is_last_admin, is_losing, is_working_admin }
 
 pub table Refusal | message: Str {
   signed_off      | "This review is signed off, so it can't be changed."
@@ -42,12 +42,12 @@ pub type Review {
         and @directory.is_employed(pass.sender)
     }
   }
-  // A removed administrator has a successor, unless another on the staff stays or has one.
+  // A removed administrator has a successor, unless a working one on the staff stays or has one.
   // allow(slow-guard): The inner loop runs only for a removed administrator, and those are few.
   claim every at, account in @directory.accounts {
     if account.is_admin and @entries[at].is_removed() and @entries[at].successor() is none {
       any other in 0..@entries.size {
-        is_staff_admin(@directory, @directory.accounts[other], account.tool)
+        is_working_admin(@directory, @directory.accounts[other], account.tool)
           and (not @entries[other].is_removed() or @entries[other].successor() is not none)
       }
     }
@@ -79,7 +79,9 @@ pub proof fn no_tool_is_orphaned(review: Review, id: AccountId) {
         review.entries[at].successor() is some(heir)
           and review.directory.person(heir).standing == :employed
       } else {
-        account.is_admin and review.directory.person(account.holder).standing == :employed
+        account.is_admin
+          and account.inactive_statuses.is_empty()
+          and review.directory.person(account.holder).standing == :employed
       }
   }
 }

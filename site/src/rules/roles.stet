@@ -40,7 +40,9 @@ pub fn is_admin_role(role: Str) -> Bool {
 // Whether the role mentions this power at least once without denying it.
 pub fn affirms(role: Str, power: Str) -> Bool { has_undenied(plain(role), power) }
 
-fn plain(role: Str) -> Text { role.lower_ascii().replace("-", " ").replace("_", " ").replace("\u{a0}", " ") }
+fn plain(role: Str) -> Text {
+  role.lower_ascii().replace("-", " ").replace("_", " ").replace("\u{a0}", " ")
+}
 
 fn has_undenied(text: [u8], power: Str) -> Bool {
   claim result == is_affirmed(text, power)

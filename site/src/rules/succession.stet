@@ -3,9 +3,12 @@
 import ./directory { Account, AccountId, Directory, PersonId }
 import ./entry { Entry }
 
-// A leaver or a robot doesn't count as an administrator, since neither can be asked to run a tool.
-pub fn is_staff_admin(directory: Directory, account: Account, tool: Str) -> Bool {
-  account.tool == tool and account.is_admin and directory.is_employed(account.holder)
+// A leaver, a robot or a suspended account doesn't count, since none can be asked to run a tool.
+pub fn is_working_admin(directory: Directory, account: Account, tool: Str) -> Bool {
+  account.tool == tool
+    and account.is_admin
+    and account.inactive_statuses.is_empty()
+    and directory.is_employed(account.holder)
 }
 
 // Whether this is an administrator's account, without which nobody on the staff would run its tool.
@@ -15,6 +18,7 @@ pub fn is_last_admin(directory: Directory, entries: [Entry], id: AccountId) -> B
     at != Int(id)
       and other.tool == directory.account(id).tool
       and other.is_admin
+      and other.inactive_statuses.is_empty()
       and directory.person(other.holder).standing == :employed
       and not entries[at].is_removed()
   }
@@ -25,7 +29,7 @@ pub fn is_last_admin(directory: Directory, entries: [Entry], id: AccountId) -> B
   if not account.is_admin { return false }
   for at, other in directory.accounts {
     if at == Int(id) or entries[at].is_removed() { continue }
-    if is_staff_admin(directory, other, account.tool) { return false }
+    if is_working_admin(directory, other, account.tool) { return false }
   }
 
   true

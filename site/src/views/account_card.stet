@@ -23,6 +23,7 @@ pub view AccountCard(review: Review, id: AccountId) {
           if account.is_admin {
             <span class="badge warning"><Icon name={icons.shield}/>"Administrator"</span>
           }
+          for status in account.inactive_statuses { <span class="badge">{status}</span> }
           <span class="details">
             {
               [wording.job_of(holder), wording.login_of(account), account.role]

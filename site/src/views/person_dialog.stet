@@ -5,6 +5,7 @@ import widgets/combobox { Listbox }
 import widgets/dialog { Dialog }
 import ../rules/directory { Directory, PersonId }
 import ../rules/peers { usage_by_tool }
+import ../rules/succession { is_working_admin }
 import ../wording
 
 const max_options = 50
@@ -20,11 +21,14 @@ pub view PersonDialog(
 ) {
   var search = ""
   live usage = usage_by_tool(directory)[tool]
+  live admins = Set.of(
+    directory.accounts.filter(it => is_working_admin(directory, it, tool)).map(it => it.holder)
+  )
   live matches = candidates
     .filter(
       id => text_search.contains("{directory.person(id).name} {directory.person(id).job}", @search)
     )
-    .sorted_by(id => (not @usage.admins.has(id), not @usage.holders.has(id)))
+    .sorted_by(id => (not @admins.has(id), not @usage.holders.has(id)))
   live options = @matches[..min(@matches.size, max_options)]
   live list = combobox.choices(@options, mode: :always_open, on.pick: on.pick(value))
 
@@ -61,7 +65,7 @@ pub view PersonDialog(
                 <b>{directory.name(id)}</b>" "
                 <small class="muted">{wording.job_of(directory.person(id))}</small>
               </span>
-              if @usage.admins.has(id) {
+              if @admins.has(id) {
                 <span class="badge">"Runs it"</span>
               } else if @usage.holders.has(id) {
                 <span class="badge">"Has it"</span>
