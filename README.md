@@ -141,7 +141,8 @@ have them all. An Admin column, of yes or no, has the last word.
 
 An account is *working* if the status in each of its rows is blank, "active" or "enabled", in any
 case. Any other status is shown on its card and changes none of its findings, but the account then
-doesn't count as a remaining administrator.
+doesn't count as a remaining administrator. If an administrator needs no successor, the card names up
+to five who would remain, with their logins and roles, and counts the rest.
 
 ## The rules, and what's proved
 
@@ -179,7 +180,8 @@ problem stops the review, and that a repeated row gets the same holder.
   name themselves as a successor.
 - **Removing a tool's last administrator requires a successor,** who's on the current staff and
   isn't losing that tool. So a tool that loses an administrator still has a working one on the
-  staff, or a successor, whatever the order of the removals and withdrawals.
+  staff, or a successor, whatever the order of the removals and withdrawals. Those found to remain
+  are just the tool's other such administrators who aren't being removed, each account once.
 - **A person is never among their own peers.** The peers are exactly the other current staff in the
   job, each counted once.
 - Someone counts as having a tool, or administering it, just when one of their accounts says so.

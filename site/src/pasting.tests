@@ -313,3 +313,43 @@ test "a suspended administrator doesn't count as one who's staying" {
   expect tab.texts(css(".candidate .badge")) == ["Has it", "Has it"]
   expect notes.is_empty() and badges == ["Administrator", "Suspended"]
 }
+
+fn remaining(tab: BrowserTab, account: Str) -> Text {
+  steps.pick(tab, account)
+  tab.texts(css(".remaining")).join("").replace("If this is removed, Wiki is still run by ", "")
+}
+
+test "a suspended administrator needs no successor, and the card says first who remains" {
+  tab = paste(one_suspended, staff: four_staff)
+  start(tab)
+  expect remaining(tab, "Cy Oh · Wiki") == "Bo Ek (bo@x.example, Admin)."
+  tab.click("Remove")
+  expect steps.progress(tab) == "0 kept · 1 to remove · 2 unreviewed"
+}
+
+test "only an administrator who hasn't been removed is shown as remaining" {
+  tab = paste(
+    "Email,Tool,Role / bo@x.example,Wiki,ORG_ADMIN / cy@x.example,Wiki,NON_ADMIN / di@x.example,Wiki,NON_PROD_ADMIN",
+    staff: four_staff,
+  )
+  start(tab)
+  expect remaining(tab, "Cy Oh · Wiki") == ""
+  expect remaining(tab, "Bo Ek · Wiki") == "Di Fox (di@x.example, NON_PROD_ADMIN)."
+  tab.click("Remove")
+  expect remaining(tab, "Di Fox · Wiki") == ""
+  tab.click("Remove")
+  expect tab.is_visible("Who takes over Wiki?")
+}
+
+test "five remaining administrators are named, and the rest are counted" {
+  people = List.filled_by(7, n => "P{n}")
+  tab = paste(
+    "Login,Tool,Admin / bot,Wiki,yes / bo,Mail,yes / {people.map(it => "{it.lower_ascii()},Wiki,yes").join(" / ")}",
+    staff: "{three_staff} / {people.join(" / ")}",
+  )
+  start(tab)
+  five = "P1 (p1), P2 (p2), P3 (p3), P4 (p4), P5 (p5)"
+  expect remaining(tab, "P0 · Wiki") == "{five} and 1 more."
+  tab.click("Remove")
+  expect remaining(tab, "P6 · Wiki") == "{five}."
+}

@@ -25,14 +25,29 @@ pub fn is_last_admin(directory: Directory, entries: [Entry], id: AccountId) -> B
 
   claim result == (directory.account(id).is_admin and not is_covered)
 
-  account = directory.account(id)
-  if not account.is_admin { return false }
-  for at, other in directory.accounts {
-    if at == Int(id) or entries[at].is_removed() { continue }
-    if is_working_admin(directory, other, account.tool) { return false }
+  directory.account(id).is_admin and remaining_admins(directory, entries, id).is_empty()
+}
+
+// Returns the accounts that would still run this one's tool if it were removed.
+pub fn remaining_admins(directory: Directory, entries: [Entry], id: AccountId) -> List<AccountId> {
+  require directory.has(id) and entries.size == directory.accounts.size
+  claim every other: AccountId {
+    result.has(other)
+      == (other != id
+        and directory.has(other)
+        and is_working_admin(directory, directory.account(other), directory.account(id).tool)
+        and not entries[Int(other)].is_removed())
   }
 
-  true
+  claim every at in 1..result.size { result[at - 1] < result[at] }
+
+  var found = List<AccountId>()
+  for at, other in directory.accounts {
+    if at == Int(id) or entries[at].is_removed() { continue }
+    if is_working_admin(directory, other, directory.account(id).tool) { found.push(AccountId(at)) }
+  }
+
+  found
 }
 
 pub fn is_losing(directory: Directory, entries: [Entry], person: PersonId, tool: Str) -> Bool {

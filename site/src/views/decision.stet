@@ -3,9 +3,12 @@ import icons { Icon }
 import ../answering
 import ../rules/directory { AccountId }
 import ../rules/review { Review }
+import ../rules/succession { remaining_admins }
 import ../session
 import ../wording
 import ./person_dialog { PersonDialog }
+
+const max_admins_named = 5
 
 pub view Decision(review: Review, id: AccountId) {
   account = review.directory.account(id)
@@ -22,6 +25,8 @@ pub view Decision(review: Review, id: AccountId) {
         <Icon name={icons.shield_alert}/>
         "No other administrator of {account.tool} is staying, so removing this needs a successor."
       </p>
+    } else if account.is_admin {
+      <p class="remaining"><Icon name={icons.shield_check}/>{who_remains(review, id)}</p>
     }
     <input
       aria-label="Note"
@@ -42,6 +47,18 @@ pub view Decision(review: Review, id: AccountId) {
   </div>
   if answering.asking == :successor(id) { <SuccessorDialog review={review} id={id}/> }
   if answering.asking == :recipient(id) { <RecipientDialog review={review} id={id}/> }
+}
+
+fn who_remains(review: Review, id: AccountId) -> Text {
+  admins = remaining_admins(review.directory, review.entries, id)
+  named = admins[..min(admins.size, max_admins_named)].map(other => {
+    account = review.directory.account(other)
+    role = if account.role == "" { "" } else { ", {account.role}" }
+    "{review.directory.holder(other).name} ({wording.login_of(account)}{role})"
+  })
+
+  rest = if admins.size > named.size { " and {admins.size - named.size} more" } else { "" }
+  "If this is removed, {review.directory.account(id).tool} is still run by {named.join(", ")}{rest}."
 }
 
 view SuccessorDialog(review: Review, id: AccountId) {
