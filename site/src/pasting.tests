@@ -1,26 +1,11 @@
 // What a reviewer sees of the lists that she pastes, from the boxes to the record.
 import csv
-import test_tabs { BrowserTab, css, open_tab, wait }
-import ./steps { choose, last_download, pass_to, sign }
-
-with test_tabs
-
-const three_staff = "Name,Email,Job,Logins / Ann Lee,ann@x.example,Manager / Bo Ek,bo@x.example,Clerk,bek bek-admin / Cy Oh,cy@x.example,Clerk"
-const four_staff = "{three_staff} / Di Fox,di@x.example,Clerk"
-
-// Rows are separated by " / ".
-fn paste(accounts: Str, staff: Str = three_staff, sign_ins: Str = "") -> BrowserTab {
-  tab = open_tab("/")
-  tab.type("Lists exported on", "2026-12-31")
-  tab.paste("Staff list", staff.replace(" / ", "\n"))
-  tab.paste("Accounts", accounts.replace(" / ", "\n"))
-  tab.paste("Last sign-ins", sign_ins.replace(" / ", "\n"))
-  tab.type("You are", "Ann Lee")
-  tab
+import test_tabs { BrowserTab, css, wait }
+import ./steps {
+  choose, four_staff, last_download, pass_to, paste, queue, sign, start, three_staff,
 }
 
-fn start(tab: BrowserTab) { tab.click("Start the review") }
-fn queue(tab: BrowserTab) -> List<Text> { tab.texts(css(".queue-row")) }
+with test_tabs
 
 fn column_notes(tab: BrowserTab, box: Str) -> List<Text> {
   tab.texts(css("#box-{box} > .column-notes p"))

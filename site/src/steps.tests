@@ -7,6 +7,29 @@ pub fn open_sample() -> BrowserTab {
   tab
 }
 
+pub const three_staff = "Name,Email,Job,Logins / Ann Lee,ann@x.example,Manager / Bo Ek,bo@x.example,Clerk,bek bek-admin / Cy Oh,cy@x.example,Clerk"
+pub const four_staff = "{three_staff} / Di Fox,di@x.example,Clerk"
+
+// Rows are separated by " / ".
+pub fn paste(
+  accounts: Str,
+  staff: Str = three_staff,
+  changes: Str = "",
+  sign_ins: Str = "",
+) -> BrowserTab {
+  tab = open_tab("/")
+  tab.type("Lists exported on", "2026-12-31")
+  tab.paste("Staff list", staff.replace(" / ", "\n"))
+  tab.paste("Job changes", changes.replace(" / ", "\n"))
+  tab.paste("Accounts", accounts.replace(" / ", "\n"))
+  tab.paste("Last sign-ins", sign_ins.replace(" / ", "\n"))
+  tab.type("You are", "Ann Lee")
+  tab
+}
+
+pub fn start(tab: BrowserTab) { tab.click("Start the review") }
+pub fn queue(tab: BrowserTab) -> List<Text> { tab.texts(css(".queue-row")) }
+
 // Opens an account that's in the queue, given as "Priya Nair · Gusto".
 pub fn pick(tab: BrowserTab, account: Str) { tab.click(css(".queue-row span", text: account)) }
 
