@@ -3,7 +3,7 @@ import time { Date }
 import ./directory { AccountId, PersonId }
 import ./entry { Entry, Verdict }
 import ./findings { Finding }
-import ./oddness { is_shared_with_teammate, is_true_of }
+import ./oddness { is_misplaced, is_shared_with_teammate, is_true_of }
 import ./queue { Assessment, assess }
 import ./review { Refusal, Review }
 
@@ -65,6 +65,13 @@ pub fn keep_batch(
   claim if succeeds {
     every id, _ in notes {
       is_shared_with_teammate(review.directory, review.directory.account(id))
+    }
+  }
+
+  // The harm: what the queue has to lead with, such as access from an old job, is kept unseen.
+  claim if succeeds {
+    every id, _ in notes {
+      not is_misplaced(review.directory, review.directory.account(id))
     }
   }
 

@@ -1,7 +1,7 @@
 // What each finding means, in terms of the lists alone. Only claims use these. They repeat the
 // thresholds on purpose, so that a slip in the code's can't change both.
 import time
-import ./directory { Account, Directory, JobChange }
+import ./directory { Account, Directory, JobChange, PersonId }
 import ./findings { Finding }
 import ./peers { Access, Share, has_access, peers, reports_sign_ins }
 
@@ -57,10 +57,45 @@ pub spec fn suits_old_job(directory: Directory, account: Account, change: JobCha
     or (account.is_admin and suits_only(directory, account, change.old_job, :admin_rights))
 }
 
-pub spec fn is_left_from(directory: Directory, account: Account, change: JobChange) -> Bool {
+pub spec fn is_left_among_peers(directory: Directory, account: Account, change: JobChange) -> Bool {
   has_survived(directory, account, change)
     and (suits_old_job(directory, account, change)
       or (account.granted is not none and is_rare(directory, account, :any_account)))
+}
+
+pub spec fn has_come_from(directory: Directory, person: PersonId, job: Str) -> Bool {
+  any change in directory.person(person).job_changes {
+    change.old_job == job and change.date <= directory.as_of
+  }
+}
+
+// The "rest" are the holder's peers, less those who came from this old job too.
+pub spec fn rest_of_team(directory: Directory, person: PersonId, old_job: Str) -> [PersonId] {
+  peers(directory, person, directory.person(person).job)
+    .filter(peer => not has_come_from(directory, peer, old_job))
+}
+
+pub spec fn rest_with(directory: Directory, account: Account, old_job: Str, access: Access) -> Int {
+  rest_of_team(directory, account.holder, old_job)
+    .count(peer => has_access(directory.accounts, peer, account.tool, access))
+}
+
+// The same rule again, with the rest in place of all the peers.
+pub spec fn is_left_among_rest(directory: Directory, account: Account, change: JobChange) -> Bool {
+  total = rest_of_team(directory, account.holder, change.old_job).size
+  holders = rest_with(directory, account, change.old_job, :any_account)
+  admins = rest_with(directory, account, change.old_job, :admin_rights)
+  tool_suits = is_usual(directory, account, change.old_job, :any_account)
+    and (total == 0 or 2 * holders < total)
+  rights_suit = account.is_admin
+    and is_usual(directory, account, change.old_job, :admin_rights)
+    and (total == 0 or 2 * admins < total)
+  is_old_and_rare = account.granted is not none and total > 0 and 3 * holders <= total
+  has_survived(directory, account, change) and (tool_suits or rights_suit or is_old_and_rare)
+}
+
+pub spec fn is_left_from(directory: Directory, account: Account, change: JobChange) -> Bool {
+  is_left_among_peers(directory, account, change) or is_left_among_rest(directory, account, change)
 }
 
 // What the queue has to lead with.
