@@ -192,8 +192,9 @@ problem stops the review, and that a repeated row gets the same holder.
   job, a leaver's or a stranger's come before all others, and ordinary ones come last. The order
   within each of those groups is only tested.
 - **A batch keeps only accounts with nothing odd** that await its reviewer, and are neither hers nor
-  an administrator's. So each is held by current staff, and a teammate has the tool too. Any such
-  batch is accepted, any other changes nothing, and no account outside it changes.
+  an administrator's. So each is held by current staff, a teammate has the tool too, and it isn't
+  from an old job, with or without the holder's fellow movers. Any such batch is accepted, any other
+  changes nothing, and no account outside it changes.
 - **Each waiting pass and each successor has a handover request.** Nobody gets two, or an empty one,
   and each lists just the accounts that are left with its recipient, once.
 - Only the lead signs off, and after that no verdict, pass or withdrawal is accepted.
@@ -234,6 +235,10 @@ and whoever edits a saved file can remove it, or change a verdict. A row that gi
   job counts as fewer than half.
 - Admin rights alone can be from an old job, even in a tool that everyone has: if at least half of
   the old job administer it, and fewer than half of the new one do.
+- Access or admin rights are also from an old job if those rules say so without the teammates who
+  came from that same job, on or before the day of the export. If that leaves nobody, it's as if
+  there were no peers. Where it makes the difference, the card says how many were left out, and why.
+  Every other finding, and the card's lineup, counts all the peers.
 - Leavers' and strangers' accounts lead the queue too. Comparisons use the lists as they were
   pasted, so verdicts don't reorder it. The staff list gives each person's present job.
 - A row that can't be read stops the review from starting, so no account is dropped unseen. So does

@@ -21,7 +21,7 @@ pub fn headline(finding: Finding) -> Text {
   match finding {
     :holder_left => "Has left"
     :holder_unlisted => "Unknown holder"
-    :leftover(_) => "From an old job"
+    :leftover(_, _) => "From an old job"
     :rare(_) => "Peers lack it"
     :rare_admin(_) => "Unusual admin"
     :dormant(days) => "Idle {days} days"
@@ -39,7 +39,11 @@ pub fn explain(directory: Directory, id: AccountId, finding: Finding) -> Text {
     :holder_left => "{name} no longer works here, but this account is still open."
     :holder_unlisted =>
       "Nobody on the staff list goes by {name}. It may be a robot, a guest or a leaver."
-    :leftover(change) => "It seems to survive from the {change.old_job} job, which {name} left on {locale.date(change.date)}."
+    :leftover(change, left_out) => {
+      reason = "It seems to survive from the {change.old_job} job, which {name} left on {locale.date(change.date)}."
+      if left_out == 0 { return reason }
+      "{reason} That's after leaving out {left_out.with_noun("teammate", "teammates")} who came from {change.old_job} too, and could have the same leftovers."
+    }
     :rare(share) => "{peers_who(share, "has", "have")} {tool}."
     :rare_admin(share) => "{peers_who(share, "administers", "administer")} {tool}."
     :dormant(_) => "Nobody has signed in to it for a quarter or more."

@@ -2,18 +2,19 @@
 import time
 import ./directory { Account, Directory, JobChange }
 import ./oddness {
-  are_findings_of, has_survived, is_left_from, is_rare, is_shared_with_teammate, is_share_of,
-  is_true_of, mentions, suits_old_job,
+  are_findings_of, is_left_from, is_leftover, is_rare, is_shared_with_teammate, is_share_of,
+  is_true_of, mentions,
 }
-import ./peers { Comparison, Share, Usage, compare }
+import ./peers { Comparison, Share, Usage, compare, compare_with, peers_not_from }
 
 // An account that nobody has signed in to for a quarter is dormant.
 pub const dormant_days = 90
 
+// If a leftover shows only without the teammates who made the same move, `left_out` counts those.
 pub type Finding =
   | holder_left
   | holder_unlisted
-  | leftover(JobChange)
+  | leftover(change: JobChange, left_out: Int)
   | rare(Share)
   | rare_admin(Share)
   | dormant(days: Int)
@@ -47,7 +48,7 @@ fn peer_findings(directory: Directory, account: Account, usage: Usage) -> List<F
   proved require directory.is_employed(account.holder)
   claim every finding in result { is_true_of(finding, directory, account) }
   claim every finding: Finding {
-    if finding is :leftover(_) | :rare(_) | :rare_admin(_) | :no_peers
+    if finding is :leftover(_, _) | :rare(_) | :rare_admin(_) | :no_peers
         and is_true_of(finding, directory, account) {
       mentions(result, finding)
     }
@@ -55,9 +56,7 @@ fn peer_findings(directory: Directory, account: Account, usage: Usage) -> List<F
 
   now = compare(directory, account.holder, directory.person(account.holder).job, usage)
   var findings = List<Finding>()
-  if earlier_job(directory, account, usage, now) is some(change) {
-    findings.push(:leftover(change))
-  }
+  if leftover_finding(directory, account, usage, now) is some(finding) { findings.push(finding) }
 
   if now.holders.total == 0 {
     findings.push(:no_peers)
@@ -70,44 +69,61 @@ fn peer_findings(directory: Directory, account: Account, usage: Usage) -> List<F
   findings
 }
 
-// Returns the move that this access has survived. `now` is how it compares in the present job.
-fn earlier_job(
+// Looks for a move that this access has survived. `now` is how it compares in the present job.
+fn leftover_finding(
   directory: Directory,
   account: Account,
   usage: Usage,
   now: Comparison,
-) -> JobChange? {
+) -> Finding? {
   proved require usage.describes(directory.accounts, account.tool)
   spec job = directory.person(account.holder).job
   proved require is_share_of(now.holders, directory, account, job, :any_account)
   proved require is_share_of(now.admins, directory, account, job, :admin_rights)
-  claim if result is some(change) { is_left_from(directory, account, change) }
+  claim if result is some(finding) {
+    finding is :leftover(change, left_out) and is_leftover(directory, account, change, left_out)
+  }
+
   claim if result is none {
     every change: JobChange { not is_left_from(directory, account, change) }
   }
 
   person = directory.person(account.holder)
-  survived = person.job_changes
+  moves = person.job_changes
     .filter(change => change.old_job != person.job and change.date <= directory.as_of)
     .filter(change => account.granted.map(granted => granted < change.date) else true)
     .sorted_by(change => change.date)
+    .map(change => Move {
+      change,
+      then: compare(directory, account.holder, change.old_job, usage),
+      now,
+    })
 
-  prove every change: JobChange {
-    if has_survived(directory, account, change) { survived.has(change) }
-  }
+  if explaining_move(account, moves) is some(move) { return :leftover(move.change, 0) }
 
-  for at, change in reverse survived {
-    invariant every later in survived[at..] { not suits_old_job(directory, account, later) }
+  // Teammates who made the same move may have kept the same access, so try again without them.
+  apart = moves.map(move => Move {
+    ..move,
+    now: compare_with(peers_not_from(directory, account.holder, move.change.old_job), usage),
+  })
 
-    then = compare(directory, account.holder, change.old_job, usage)
-    prove is_share_of(then.holders, directory, account, change.old_job, :any_account)
-    prove is_share_of(then.admins, directory, account, change.old_job, :admin_rights)
-    if then.holders.is_usual() and not now.holders.is_usual() { return change }
-    if account.is_admin and then.admins.is_usual() and not now.admins.is_usual() { return change }
+  found = try explaining_move(account, apart)
+  :leftover(found.change, now.holders.total - found.now.holders.total)
+}
+
+// How an account compares in the job that its holder left, and in the present one.
+data Move { change: JobChange, then: Comparison, now: Comparison }
+
+// `moves` are those that the account has survived, with the earliest first.
+fn explaining_move(account: Account, moves: [Move]) -> Move? {
+  for move in reverse moves {
+    (then, now) = (move.then, move.now)
+    if then.holders.is_usual() and not now.holders.is_usual() { return move }
+    if account.is_admin and then.admins.is_usual() and not now.admins.is_usual() { return move }
   }
 
   // No old job explains the access, but its date may still say which one it was granted in.
-  if account.granted is not none and now.holders.is_rare() { survived.first() } else { none }
+  if account.granted is none { none } else { moves.first_where(move => move.now.holders.is_rare()) }
 }
 
 fn sign_in_finding(account: Account, as_of: time.Date, usage: Usage) -> Finding? {

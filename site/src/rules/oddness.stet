@@ -98,6 +98,19 @@ pub spec fn is_left_from(directory: Directory, account: Account, change: JobChan
   is_left_among_peers(directory, account, change) or is_left_among_rest(directory, account, change)
 }
 
+// It's from that job once this many teammates are left out: none, or all of the fellow movers.
+pub spec fn is_leftover(
+  directory: Directory,
+  account: Account,
+  change: JobChange,
+  left_out: Int,
+) -> Bool {
+  movers = peer_count(directory, account, directory.person(account.holder).job)
+    - rest_of_team(directory, account.holder, change.old_job).size
+  (left_out == 0 and is_left_among_peers(directory, account, change))
+    or (left_out == movers and is_left_among_rest(directory, account, change))
+}
+
 // What the queue has to lead with.
 pub spec fn is_misplaced(directory: Directory, account: Account) -> Bool {
   holder = directory.person(account.holder)
@@ -112,7 +125,7 @@ pub spec fn is_true_of(finding: Finding, directory: Directory, account: Account)
   match finding {
     :holder_left => holder.standing == :left
     :holder_unlisted => holder.standing == :unlisted
-    :leftover(change) => is_staff and is_left_from(directory, account, change)
+    :leftover(change, left_out) => is_staff and is_leftover(directory, account, change, left_out)
     :rare(share) => is_staff
       and is_rare(directory, account, :any_account)
       and is_share_of(share, directory, account, holder.job, :any_account)
@@ -133,8 +146,8 @@ pub spec fn is_true_of(finding: Finding, directory: Directory, account: Account)
 
 // Of several old jobs, it's enough to name one.
 pub spec fn mentions(findings: [Finding], finding: Finding) -> Bool {
-  if finding is :leftover(_) {
-    findings.any(it => it is :leftover(_))
+  if finding is :leftover(_, _) {
+    findings.any(it => it is :leftover(_, _))
   } else {
     findings.has(finding)
   }

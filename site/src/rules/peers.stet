@@ -94,7 +94,18 @@ pub fn compare(directory: Directory, person: PersonId, job: Str, usage: Usage) -
   claim result.holders.count == others.count(other => other != person and usage.holders.has(other))
   claim result.admins.count == others.count(other => other != person and usage.admins.has(other))
 
-  group = peers(directory, person, job)
+  compare_with(peers(directory, person, job), usage)
+}
+
+// Returns a person's peers, less those who have come from this job.
+pub fn peers_not_from(directory: Directory, person: PersonId, old_job: Str) -> List<PersonId> {
+  peers(directory, person, directory.person(person).job).filter(peer => {
+    changes = directory.person(peer).job_changes
+    not changes.any(change => change.old_job == old_job and change.date <= directory.as_of)
+  })
+}
+
+pub fn compare_with(group: [PersonId], usage: Usage) -> Comparison {
   Comparison {
     holders: Share { count: group.count(peer => usage.holders.has(peer)), total: group.size },
     admins: Share { count: group.count(peer => usage.admins.has(peer)), total: group.size },

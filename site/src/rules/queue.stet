@@ -1,7 +1,9 @@
 // The order in which accounts are put to a reviewer.
 import ./directory { AccountId, Directory, PersonId }
 import ./findings { Finding, findings_for }
-import ./oddness { are_findings_of, is_misplaced, is_shared_with_teammate, is_true_of }
+import ./oddness {
+  are_findings_of, is_left_from, is_misplaced, is_shared_with_teammate, is_true_of,
+}
 import ./peers { usage_by_tool }
 import ./review { Review }
 
@@ -14,7 +16,7 @@ pub table Tier | label: Str {
 // Whether the finding is that teammates lack the access, or that it has outlived a job.
 pub fn is_out_of_place(finding: Finding) -> Bool {
   match finding {
-    :holder_left | :holder_unlisted | :leftover(_) | :rare(_) => true
+    :holder_left | :holder_unlisted | :leftover(_, _) | :rare(_) => true
     :rare_admin(_) | :dormant(_) | :unused | :no_sign_in_date | :no_peers => false
   }
 }
@@ -24,7 +26,7 @@ fn weight(finding: Finding) -> Int {
   match finding {
     :holder_left => 70
     :holder_unlisted => 45
-    :leftover(_) => 40
+    :leftover(_, _) => 40
     :rare(share) => if share.count == 0 { 30 } else { 20 }
     :rare_admin(_) | :dormant(_) | :unused => 15
     :no_sign_in_date | :no_peers => 3
@@ -75,7 +77,9 @@ pub fn assess(directory: Directory) -> List<Assessment> {
     }
 
     prove every change in directory.person(account.holder).job_changes {
-      if is_true_of(:leftover(change), directory, account) { findings.any(is_out_of_place) }
+      if directory.is_employed(account.holder) and is_left_from(directory, account, change) {
+        findings.any(is_out_of_place)
+      }
     }
 
     prove findings.any(is_out_of_place) == is_misplaced(directory, account)
@@ -109,7 +113,7 @@ pub fn queue_for(
 
   // Access that teammates lack, or that's left from an earlier job, never waits behind the rest.
   claim every later in 0..result.size {
-    if result[later].findings.any(finding => finding is :leftover(_) | :rare(_)) {
+    if result[later].findings.any(finding => finding is :leftover(_, _) | :rare(_)) {
       every earlier in 0..later { result[earlier].tier() == :out_of_place }
     }
   }

@@ -14,7 +14,7 @@ pub view Lineups(directory: Directory, id: AccountId, findings: [Finding]) {
   <div class="lineups">
     <Lineup directory={directory} id={id} usage={@usage} job={directory.holder(id).job}/>
     for at, finding in findings key at {
-      if finding is :leftover(change) {
+      if finding is :leftover(change, _) {
         <Lineup directory={directory} id={id} usage={@usage} job={change.old_job}/>
       }
     }
