@@ -48,3 +48,25 @@ test "nothing is asked if there are no strangers" {
   start(tab)
   expect queue(tab) == ["Bo Ek · Wiki Peers lack it"]
 }
+
+test "however her rows name her, she's shown all that they say and judges none of them" {
+  set_time_limit(120s)
+  (name, wiki, mail, shown) = each(
+    ("alee", ",alee,", ",ALEE,al@a.example", "Logins: alee, ALEE Email: al@a.example"),
+    ("al@a.example", ",,al@a.example", ",,al@a.example", "Email: al@a.example"),
+    ("A Lee", "A Lee,,", "\"Lee, A\",al1,", "Login: al1"),
+    (
+      "AL",
+      "AL,al1,al@a.example",
+      "al,al2,al@b.example",
+      "Logins: al1, al2 Emails: al@a.example, al@b.example",
+    ),
+  )
+  tab = paste("Name,Login,Email,Tool / {wiki},Wiki / Pat,,,Wiki / {mail},Mail")
+  start(tab)
+  expect strangers(tab) == ["{name} {shown} Tools: Wiki, Mail", "Pat Tool: Wiki"]
+  tab.click("{name} is me")
+  tab.click("The rest aren't me")
+  for key in ["k", "k", "r", "right", "k", "r"] { tab.press(key) }
+  expect queue(tab) == ["Ann Lee · Wiki No peers", "Ann Lee · Mail No peers"]
+}
