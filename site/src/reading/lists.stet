@@ -7,10 +7,11 @@ import ./cells {
 }
 import ./dates { DateOrder }
 import ./register { Register }
-import ./roster { Roster, alias }
+import ./roster { Marks, Roster, alias }
 import ./sheets { Remark, Row, Sheet, read_grid }
 import ./sources { Source, are_made_from, none_has_two_holders }
 import ./spelling { spelling_key }
+import ./strangers { Stranger }
 
 pub data Lists { texts: Map<Sheet, Text> = Map(), date_order: DateOrder? = none }
 
@@ -21,22 +22,23 @@ pub fn Lists.is_blank(self) -> Bool { @texts.all((_, text) => text.is_blank()) }
 // only worth knowing, and so is a note on a list's columns.
 pub data Reading {
   directory: Directory,
+  strangers: List<Stranger>,
   row_counts: Map<Sheet, Size>,
   column_notes: Map<Sheet, List<Text>>,
   problems: List<Remark>,
   notices: List<Remark>,
 }
 
-pub fn read_lists(lists: Lists, as_of: Date) -> Reading {
-  claim identical(result, read_and_trace(lists, as_of).reading)
+pub fn read_lists(lists: Lists, as_of: Date, marks: Marks = Map()) -> Reading {
+  claim identical(result, read_and_trace(lists, as_of, marks).reading)
 
-  read_and_trace(lists, as_of).reading
+  read_and_trace(lists, as_of, marks).reading
 }
 
 // A reading, with what its claims need to say where each account came from.
 data Trace { reading: Reading, roster: Roster, sources: ProofOnly<List<Source>> }
 
-fn read_and_trace(lists: Lists, as_of: Date) -> Trace {
+fn read_and_trace(lists: Lists, as_of: Date, marks: Marks) -> Trace {
   // Unless there's a problem to mend, each row of the accounts is in just one account.
   claim if result.reading.problems.is_empty() {
     have_rows(result.sources, rows_of(lists, :accounts))
@@ -60,7 +62,17 @@ fn read_and_trace(lists: Lists, as_of: Date) -> Trace {
   claim result.reading.directory.people == result.roster.people
   claim every source in result.sources { result.roster.may_hold(source.holder, source.row) }
 
-  var reader = Reader { as_of, date_order: lists.date_order }
+  // The harm: an account of a stranger whom the lead has marked isn't hers, so she can judge it.
+  claim every source in result.sources {
+    if result.roster.names_nobody(source.row)
+        and marks.get(alias(source.row.name())) is some(lead) {
+      result.reading.directory.accounts[source.at].holder == lead
+    }
+  }
+
+  claim identical(result.roster.marks, marks)
+
+  var reader = Reader { as_of, date_order: lists.date_order, roster: Roster(marks) }
   var row_counts = Map<Sheet, Size>(), problems = List<Remark>()
   var column_notes = Map<Sheet, List<Text>>()
   for done, sheet in Sheet.all {
@@ -90,7 +102,15 @@ fn read_and_trace(lists: Lists, as_of: Date) -> Trace {
     accounts: reader.register.accounts(),
   }
 
-  reading = Reading { directory, row_counts, column_notes, problems, notices: reader.notices }
+  reading = Reading {
+    directory,
+    strangers: reader.strangers.values(),
+    row_counts,
+    column_notes,
+    problems,
+    notices: reader.notices,
+  }
+
   Trace { reading, roster: reader.roster, sources: proof_only(sources) }
 }
 
@@ -106,7 +126,8 @@ spec fn have_rows(sources: [Source], rows: [Row]) -> Bool {
 type Reader {
   as_of: Date,
   date_order: DateOrder?,
-  roster: Roster = Roster(),
+  roster: Roster,
+  strangers: Map<PersonId, Stranger> = Map(),
   register: Register = Register(),
   pointed_out: Set<List<Text>> = Set(),
   spellings: Map<Text, Text> = Map(),
@@ -205,6 +226,11 @@ fn Reader.add_account(edit self, row: Row) fails Remark {
     granted: read_past_date(row, :granted, @date_order, @as_of),
     last_sign_in: read_sign_in(row, @date_order, @as_of),
     inactive_statuses: read_inactive_statuses(row),
+  }
+
+  holder = @roster.people[Int(account.holder)]
+  if holder.standing == :unlisted {
+    @strangers.get_or_insert(account.holder, Stranger { name: holder.name }).add_account(row, tool)
   }
 
   if not @register.add(row, account) {

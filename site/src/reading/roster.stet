@@ -4,12 +4,16 @@ import ../rules/directory { JobChange, Person, PersonId }
 import ./sheets { Remark, Row }
 import ./spelling { spelling_key }
 
+// The strangers who are really on the staff, by the alias of their name, with who each one is.
+pub type Marks = Map<Text, PersonId>
+
 // `aliases` has every name, address and login on the staff list, with the people who go by it.
 // `logins` has just those from its "Logins" cells, and `name_words` each word of its names.
 // `strangers` has everyone else by name, and `stranger_aliases` by each tool and alias of their
 // rows.
 pub type Roster {
   pub readonly people: List<Person> = [],
+  pub readonly marks: Marks,
   aliases: Map<Text, Set<PersonId>> = Map(),
   logins: Set<(PersonId, Text)> = Set(),
   name_words: Map<Text, List<PersonId>> = Map(),
@@ -98,10 +102,13 @@ pub spec fn Roster.may_hold(self, person: PersonId, row: Row) -> Bool {
   opaque
 
   @is_about(person, row)
-    or (@names_nobody(row) and is_stranger_called(@people, person, alias(row.name())))
+    or (@names_nobody(row) and match @marks.get(alias(row.name())) {
+      some(colleague) => person == colleague
+      none => is_stranger_called(@people, person, alias(row.name()))
+    })
 }
 
-pub fn Roster.new() -> Roster { Roster {} }
+pub fn Roster.new(marks: Marks) -> Roster { Roster { marks } }
 
 // "LEE, Ann" and "Ann  Lee" are the same alias.
 pub fn alias(text: Str) -> Text {
@@ -266,12 +273,12 @@ pub fn Roster.is_doubtful(self, row: Row, person: PersonId) -> Bool {
 // apart by name, since many may have a login such as "admin", or an email such as "n/a".
 pub fn Roster.add_stranger(edit self, row: Row, tool: Str) -> PersonId {
   key = alias(row.name())
-  if not @strangers.has(key) {
+  if not @marks.has(key) and not @strangers.has(key) {
     @strangers[key] = PersonId(@people.size)
     @people.push(Person { name: row.name(), email: row.cell(:email), standing: :unlisted })
   }
 
-  id = @strangers[key]
+  id = @marks.get(key) else @strangers[key]
   for text in row.identifiers() {
     @stranger_aliases.get_or_insert((tool, alias(text)), Set()).add(id)
   }
@@ -290,6 +297,7 @@ pub fn Roster.strangers_named(self, row: Row, tool: Str) -> List<PersonId> {
 pub fn Roster.find_stranger(self, row: Row, tool: Str) -> PersonId? {
   named = @strangers_named(row, tool)
   if named is [only] { return only }
-  namesake = try @strangers.get(alias(row.name()))
+  key = alias(row.name())
+  namesake = @marks.get(key) else try @strangers.get(key)
   if named.has(namesake) { namesake } else { none }
 }
