@@ -32,7 +32,9 @@ The page does each of these today, and no claim forbids it.
 
 1. Press **Try it on a sample company**, or paste your staff list, job changes, accounts and last
    sign-ins, each with its headings. [site/src/sample](site/src/sample) has one of each. Say who you
-   are, which makes you the review's *lead*.
+   are, which makes you the review's *lead*. If any holders aren't on the staff list, you're shown
+   each of these *strangers*, with their logins, emails and tools. Tick any that are you, and
+   confirm that the rest aren't, or go back. The sample company doesn't ask.
 2. In the **Queue**, keep (K), remove (R) or pass on (P) each account, and undo with U. Ordinary
    accounts can be kept in a batch. A half-written note is saved in the browser, and an answer
    that's taken back returns its note. The **Map** shows everyone's access at once.
@@ -94,6 +96,8 @@ that can't be seen.
   another name or address, or when that word is in another colleague's name.
 - An account is a stranger's only if none of the three is on the staff list. A stranger goes by the
   row's name, or else its login, or else its email. Two who go by different names are two people.
+- All the accounts of a stranger whom the lead marks are hers, as if their rows had her name. If
+  that merges two rows, or leaves a sign-in in doubt, she gets the notice before she confirms.
 
 ### Accounts
 
@@ -156,6 +160,8 @@ All of this is proved for calls that don't panic.
 - **An account is held by someone whom its row names,** and is a stranger's only if the row names
   nobody on the staff list. That stranger has the row's name. A cell that means only other
   colleagues can be overruled only by the holder's address.
+- **The exception is a marked stranger, whose accounts are all the lead's,** so the review's rules
+  stop her from judging them. Listing the strangers, and passing on her ticks, are only tested.
 - **No account has two holders.** Rows that agree in tool, login and email have one holder, if one
   of them has no name, or that login or email is an address.
 - **An account is an administrator's just when one of its rows says so,** and is working just

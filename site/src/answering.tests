@@ -1,5 +1,5 @@
-import test_tabs { BrowserTab, css, open_tab }
-import ./steps { open_sample, pass_to, progress, question, review_as }
+import test_tabs { css, open_tab }
+import ./steps { hold, open_sample, pass_to, progress, question, review_as }
 
 with test_tabs
 
@@ -86,13 +86,6 @@ test "a key that's held down decides one account" {
   for _ in 0..3 { tab.key_repeat("k") }
   tab.key_up("k")
   expect progress(tab) == "1 kept · 0 to remove · 76 unreviewed"
-}
-
-fn hold(tab: BrowserTab, key: Str, button: Str) {
-  tab.focus(button)
-  tab.key_down(key)
-  for _ in 0..3 { tab.key_repeat(key) }
-  tab.key_up(key)
 }
 
 test "holding Enter on Remove doesn't name a successor" {

@@ -3,8 +3,9 @@ import json { Json }
 import storage
 import time { Date }
 import ./reading/dates { DateOrder }
-import ./reading/lists { Lists, read_lists }
+import ./reading/lists { Lists, Reading, read_lists }
 import ./reading/sheets { Sheet }
+import ./reading/strangers { Stranger, mark_as }
 import ./rules/directory { Person }
 import ./rules/review { Review }
 import ./sample/sample
@@ -49,18 +50,36 @@ pub fn clear() { @store.set(Draft {}) }
 
 // A review that was opened from a file may have nothing to do with these lists.
 pub fn is_source_of(review: Review) -> Bool {
-  again = read_lists(@pasted, review.directory.as_of)
-  again.problems.is_empty() and again.directory == review.directory
+  as_of = review.directory.as_of
+  again = read_lists(@pasted, as_of)
+  if not again.problems.is_empty() or not again.directory.is_employed(review.lead) { return false }
+
+  // The strangers whom the review lacks are those that its lead would have marked as herself.
+  names = Set.of(review.directory.people.map(person => person.name))
+  own = again.strangers.filter(stranger => not names.has(stranger.name))
+  if own.is_empty() { return again.directory == review.directory }
+  read_lists(@pasted, as_of, marks: mark_as(review.lead, own)).directory == review.directory
 }
 
 pub fn fill_with_sample() {
   @store.set(Draft { lists: sample.all_lists(), exported: sample.exported, lead: sample.lead })
 }
 
-pub fn start_review() {
+// `own` has the strangers whom the lead has marked as herself.
+pub fn reading_with(own: [Stranger]) -> Reading {
+  if @lead is some(lead) and not own.is_empty() {
+    read_lists(@pasted, @exported, marks: mark_as(lead, own))
+  } else {
+    @reading
+  }
+}
+
+pub fn start_review(own: [Stranger]) {
   if @obstacle is none and @lead is some(lead) {
+    marked = reading_with(own)
+    if not marked.problems.is_empty() { panic("marking a stranger never makes a row unreadable") }
     session.open(
-      Review(@reading.directory, lead) catch _ { panic("the lead is one of the staff") },
+      Review(marked.directory, lead) catch _ { panic("the lead is one of the staff") },
       lead,
     )
   }

@@ -110,6 +110,7 @@ test "two outsiders with one name have an account each" {
   expect tab.texts(css("#box-accounts .remarks li")).filter(text => text.contains("twice"))
     == ["Line 4: GUEST is listed twice for Wiki, and counts as one account."]
   start(tab)
+  tab.click("None of these is me")
   expect queue(tab) == ["Guest · Wiki Unknown holder", "Guest · Wiki Unknown holder"]
   expect details(tab) == "Not on the staff list · Guest (g1@a.example)"
   tab.click("Keep")
@@ -173,6 +174,7 @@ test "removing the only administrator asks for a successor, whatever the roles a
 test "the lead can't judge an account in her name, though a stranger has its email" {
   tab = paste("Name,Email,Tool / ,ann@home.example,Mail / Ann Lee,ann@home.example,Wiki")
   start(tab)
+  tab.click("None of these is me")
   tab.click("Keep")
   expect queue(tab) == ["Ann Lee · Wiki No peers"]
   expect tab.is_disabled("Keep") and tab.is_disabled("Remove")
@@ -333,6 +335,7 @@ test "five remaining administrators are named, and the rest are counted" {
     staff: "{three_staff} / {people.join(" / ")}",
   )
   start(tab)
+  tab.click("None of these is me")
   five = "P1 (p1), P2 (p2), P3 (p3), P4 (p4), P5 (p5)"
   expect remaining(tab, "P0 · Wiki") == "{five} and 1 more."
   tab.click("Remove")

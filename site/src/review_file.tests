@@ -69,6 +69,7 @@ test "closing asks first, and keeps the lists unless the review was signed" {
   from_menu(tab, "Close, and start another")
   tab.click("Close it")
   tab.click("Start the review")
+  tab.click("None of these is me")
   expect progress(tab) == "0 kept · 0 to remove · 77 unreviewed"
 
   sign(tab)

@@ -49,6 +49,13 @@ pub fn review_as(tab: BrowserTab, name: Str) {
   tab.click(css("[role=menuitemradio] span", text: "Review as {name}"))
 }
 
+pub fn hold(tab: BrowserTab, key: Str, button: Str) {
+  tab.focus(button)
+  tab.key_down(key)
+  for _ in 0..3 { tab.key_repeat(key) }
+  tab.key_up(key)
+}
+
 // Removes two accounts, passes on two and keeps one.
 pub fn open_busy_sample() -> BrowserTab {
   tab = open_sample()

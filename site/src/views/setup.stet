@@ -9,6 +9,7 @@ import ../review_file
 import ../session
 import ./paste_box { PasteBox }
 import ./preview { Preview }
+import ./strangers_dialog { StrangersDialog }
 
 fn may_discard_lists() -> Bool {
   draft.pasted.is_blank() or await may_erase("Discard the lists that are pasted here?", "Discard")
@@ -19,7 +20,7 @@ action try_sample() {
 
   if not await may_discard_lists() { return }
   draft.fill_with_sample()
-  draft.start_review()
+  draft.start_review([])
 }
 
 pub view Setup() {
@@ -71,11 +72,33 @@ pub view Setup() {
 }
 
 view StartForm() {
+  var is_asking = false
+  var marked = Set<Text>()
   live directory = draft.reading.directory
   live lead_key = draft.lead.map(id => draft.lead_key(@directory.person(id))) else ""
   live staff = @directory.staff().sorted_by(id => @directory.person(id).name)
 
-  <form class="start" on.submit={draft.start_review()}>
+  // Another tab may change these, and an answer covers only the strangers who were shown.
+  task drop_stale_question {
+    restart on draft.pasted, @lead_key
+
+    @is_asking = false
+  }
+
+  task drop_last_leads_marks {
+    restart on @lead_key
+
+    @marked.clear()
+  }
+
+  fn start() {
+    if draft.reading.strangers.is_empty() { draft.start_review([]) } else { @is_asking = true }
+  }
+
+  if @is_asking {
+    <StrangersDialog marked={edit @marked} on.close={@is_asking = false}/>
+  }
+  <form class="start" on.submit={start()}>
     <label>
       "You are"
       <select value={@lead_key} on.change={draft.set_lead(value)}>
