@@ -5,3 +5,6 @@
 .remove { border-color: var(--remove); background: var(--remove); color: var(--card) }
 :is(.keep, .remove):enabled:hover { filter: brightness(1.1) }
 .decision > p { display: flex; flex-basis: 100%; gap: 0.5rem; align-items: center; margin: 0; color: var(--muted-foreground) }
+
+/* Five names are a lot for a phone, where this stays over the card. */
+.remaining { font-size: 0.8rem; line-height: 1.35 }
