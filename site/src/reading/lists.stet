@@ -7,7 +7,7 @@ import ./cells {
 }
 import ./dates { DateOrder }
 import ./register { Register }
-import ./roster { Marks, Roster, alias }
+import ./roster { Marks, Roster, a_mark_settles_the_holder, alias }
 import ./sheets { Remark, Row, Sheet, read_grid }
 import ./sources { Source, are_made_from, none_has_two_holders }
 import ./spelling { spelling_key }
@@ -96,6 +96,15 @@ fn read_and_trace(lists: Lists, as_of: Date, marks: Marks) -> Trace {
   }
 
   spec sources = reader.register.sources
+  prove every source in sources {
+    if reader.roster.names_nobody(source.row)
+        and marks.get(alias(source.row.name())) is some(lead) {
+      source.holder == lead
+    }
+  } by {
+    a_mark_settles_the_holder(reader.roster, source.holder, source.row)
+  }
+
   directory = Directory {
     as_of,
     people: reader.roster.people,

@@ -108,6 +108,13 @@ pub spec fn Roster.may_hold(self, person: PersonId, row: Row) -> Bool {
     })
 }
 
+pub proof fn a_mark_settles_the_holder(roster: Roster, holder: PersonId, row: Row) {
+  require roster.may_hold(holder, row)
+  claim if roster.names_nobody(row) and roster.marks.get(alias(row.name())) is some(colleague) {
+    holder == colleague
+  }
+}
+
 pub fn Roster.new(marks: Marks) -> Roster { Roster { marks } }
 
 // "LEE, Ann" and "Ann  Lee" are the same alias.

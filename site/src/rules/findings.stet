@@ -2,8 +2,8 @@
 import time
 import ./directory { Account, Directory, JobChange }
 import ./oddness {
-  are_findings_of, is_left_from, is_leftover, is_rare, is_shared_with_teammate, is_share_of,
-  is_true_of, mentions,
+  are_findings_of, has_survived, is_left_among_peers, is_left_among_rest, is_left_from, is_leftover,
+  is_rare, is_shared_with_teammate, is_share_of, is_true_of, mentions, rest_of_team, rest_with,
 }
 import ./peers { Comparison, Share, Usage, compare, compare_with, peers_not_from }
 
@@ -30,6 +30,12 @@ pub fn findings_for(directory: Directory, account: Account, usage: Usage) -> Lis
     result.any(it => it is :rare(_))
   }
 
+  claim every change: JobChange {
+    if directory.is_employed(account.holder) and is_left_from(directory, account, change) {
+      result.any(it => it is :leftover(_, _))
+    }
+  }
+
   // The harm: access that no teammate has is waved through as ordinary.
   claim if result.is_empty() { is_shared_with_teammate(directory, account) }
 
@@ -52,6 +58,10 @@ fn peer_findings(directory: Directory, account: Account, usage: Usage) -> List<F
         and is_true_of(finding, directory, account) {
       mentions(result, finding)
     }
+  }
+
+  claim every change: JobChange {
+    if is_left_from(directory, account, change) { result.any(it => it is :leftover(_, _)) }
   }
 
   now = compare(directory, account.holder, directory.person(account.holder).job, usage)
@@ -88,42 +98,85 @@ fn leftover_finding(
     every change: JobChange { not is_left_from(directory, account, change) }
   }
 
-  person = directory.person(account.holder)
-  moves = person.job_changes
-    .filter(change => change.old_job != person.job and change.date <= directory.as_of)
-    .filter(change => account.granted.map(granted => granted < change.date) else true)
-    .sorted_by(change => change.date)
-    .map(change => Move {
-      change,
-      then: compare(directory, account.holder, change.old_job, usage),
-      now,
-    })
+  moves = survived_changes(directory, account).map(change => Move {
+    change,
+    then: compare(directory, account.holder, change.old_job, usage),
+    now,
+  })
+
+  prove every move in moves {
+    is_share_of(move.then.holders, directory, account, move.change.old_job, :any_account)
+      and is_share_of(move.then.admins, directory, account, move.change.old_job, :admin_rights)
+  }
+
+  prove every move in moves {
+    move.explains(account) == is_left_among_peers(directory, account, move.change)
+  }
 
   if explaining_move(account, moves) is some(move) { return :leftover(move.change, 0) }
 
   // Teammates who made the same move may have kept the same access, so try again without them.
-  apart = moves.map(move => Move {
-    ..move,
-    now: compare_with(peers_not_from(directory, account.holder, move.change.old_job), usage),
-  })
+  apart = moves.map(move => move.without_fellows(directory, account, usage))
+  prove every change: JobChange {
+    if has_survived(directory, account, change) {
+      any at, move in moves { move.change == change and apart[at].change == change }
+    }
+  }
 
   found = try explaining_move(account, apart)
   :leftover(found.change, now.holders.total - found.now.holders.total)
 }
 
+// Returns the holder's moves that the account has outlasted, with the earliest first.
+fn survived_changes(directory: Directory, account: Account) -> List<JobChange> {
+  claim every change: JobChange {
+    result.has(change) == has_survived(directory, account, change)
+  }
+
+  person = directory.person(account.holder)
+  person.job_changes
+    .filter(change => change.old_job != person.job and change.date <= directory.as_of)
+    .filter(change => account.granted.map(granted => granted < change.date) else true)
+    .sorted_by(change => change.date)
+}
+
 // How an account compares in the job that its holder left, and in the present one.
 data Move { change: JobChange, then: Comparison, now: Comparison }
 
-// `moves` are those that the account has survived, with the earliest first.
+fn Move.without_fellows(self, directory: Directory, account: Account, usage: Usage) -> Move {
+  proved require usage.describes(directory.accounts, account.tool)
+  proved require has_survived(directory, account, @change)
+  proved require is_share_of(@then.holders, directory, account, @change.old_job, :any_account)
+  proved require is_share_of(@then.admins, directory, account, @change.old_job, :admin_rights)
+  claim result.change == @change
+  claim result.now.holders.total == rest_of_team(directory, account.holder, @change.old_job).size
+  claim result.explains(account) == is_left_among_rest(directory, account, @change)
+
+  now = compare_with(peers_not_from(directory, account.holder, @change.old_job), usage)
+  prove now.holders.count == rest_with(directory, account, @change.old_job, :any_account)
+  prove now.admins.count == rest_with(directory, account, @change.old_job, :admin_rights)
+  Move { ..self, now }
+}
+
+fn Move.suits_old_job(self, account: Account) -> Bool {
+  (@then.holders.is_usual() and not @now.holders.is_usual())
+    or (account.is_admin and @then.admins.is_usual() and not @now.admins.is_usual())
+}
+
+spec fn Move.explains(self, account: Account) -> Bool {
+  @suits_old_job(account) or (account.granted is not none and @now.holders.is_rare())
+}
+
 fn explaining_move(account: Account, moves: [Move]) -> Move? {
-  for move in reverse moves {
-    (then, now) = (move.then, move.now)
-    if then.holders.is_usual() and not now.holders.is_usual() { return move }
-    if account.is_admin and then.admins.is_usual() and not now.admins.is_usual() { return move }
+  claim if result is some(move) { moves.has(move) and move.explains(account) }
+  claim if result is none {
+    every move in moves { not move.explains(account) }
   }
 
+  if moves.last_where(it => it.suits_old_job(account)) is some(move) { return move }
+
   // No old job explains the access, but its date may still say which one it was granted in.
-  if account.granted is none { none } else { moves.first_where(move => move.now.holders.is_rare()) }
+  if account.granted is none { none } else { moves.first_where(it => it.now.holders.is_rare()) }
 }
 
 fn sign_in_finding(account: Account, as_of: time.Date, usage: Usage) -> Finding? {

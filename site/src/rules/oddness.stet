@@ -52,7 +52,7 @@ pub spec fn has_survived(directory: Directory, account: Account, change: JobChan
     and if account.granted is some(granted) { granted < change.date }
 }
 
-pub spec fn suits_old_job(directory: Directory, account: Account, change: JobChange) -> Bool {
+spec fn suits_old_job(directory: Directory, account: Account, change: JobChange) -> Bool {
   suits_only(directory, account, change.old_job, :any_account)
     or (account.is_admin and suits_only(directory, account, change.old_job, :admin_rights))
 }
@@ -63,7 +63,7 @@ pub spec fn is_left_among_peers(directory: Directory, account: Account, change: 
       or (account.granted is not none and is_rare(directory, account, :any_account)))
 }
 
-pub spec fn has_come_from(directory: Directory, person: PersonId, job: Str) -> Bool {
+spec fn has_come_from(directory: Directory, person: PersonId, job: Str) -> Bool {
   any change in directory.person(person).job_changes {
     change.old_job == job and change.date <= directory.as_of
   }

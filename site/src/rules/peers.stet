@@ -1,5 +1,6 @@
 // Comparing a person with the others in a job.
 import ./directory { Account, Directory, PersonId }
+import ./oddness { rest_of_team }
 
 // Returns everyone else who does `job` today. That may be the person's own job, or an earlier one.
 pub fn peers(directory: Directory, person: PersonId, job: Str) -> List<PersonId> {
@@ -99,6 +100,8 @@ pub fn compare(directory: Directory, person: PersonId, job: Str, usage: Usage) -
 
 // Returns a person's peers, less those who have come from this job.
 pub fn peers_not_from(directory: Directory, person: PersonId, old_job: Str) -> List<PersonId> {
+  claim result == rest_of_team(directory, person, old_job)
+
   peers(directory, person, directory.person(person).job).filter(peer => {
     changes = directory.person(peer).job_changes
     not changes.any(change => change.old_job == old_job and change.date <= directory.as_of)
