@@ -76,6 +76,7 @@ fn read_and_trace(lists: Lists, as_of: Date, marks: Marks) -> Trace {
   var row_counts = Map<Sheet, Size>(), problems = List<Remark>()
   var column_notes = Map<Sheet, List<Text>>()
   for done, sheet in Sheet.all {
+    // No account is read before the accounts' turn, and none is lost after it.
     invariant if done <= Int(Sheet.accounts) {
       reader.register.sources.is_empty()
     } else if problems.is_empty() {

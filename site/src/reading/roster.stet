@@ -175,6 +175,8 @@ fn Roster.has_already(self, person: Person) -> Bool {
   }
 
   suspects = @known_as(person.name) + @known_as(person.email)
+
+  // A repeat has the same name or the same email, so the index finds it.
   prove every at, other in @people {
     if is_repeat(other, person) { suspects.has(PersonId(at)) }
   }

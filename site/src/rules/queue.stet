@@ -1,9 +1,7 @@
 // The order in which accounts are put to a reviewer.
 import ./directory { AccountId, Directory, PersonId }
 import ./findings { Finding, findings_for }
-import ./oddness {
-  are_findings_of, is_left_from, is_misplaced, is_shared_with_teammate, is_true_of,
-}
+import ./oddness { are_findings_of, is_misplaced, is_shared_with_teammate, is_true_of }
 import ./peers { usage_by_tool }
 import ./review { Review }
 
@@ -74,12 +72,6 @@ pub fn assess(directory: Directory) -> List<Assessment> {
     prove if is_true_of(:holder_left, directory, account)
         or is_true_of(:holder_unlisted, directory, account) {
       findings.any(is_out_of_place)
-    }
-
-    prove every change in directory.person(account.holder).job_changes {
-      if directory.is_employed(account.holder) and is_left_from(directory, account, change) {
-        findings.any(is_out_of_place)
-      }
     }
 
     prove findings.any(is_out_of_place) == is_misplaced(directory, account)
