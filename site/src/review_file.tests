@@ -45,6 +45,18 @@ test "a review that the first version saved still opens, from a file or from the
   }
 }
 
+// Bo was removed while Cy's NON_ADMIN counted as staying, and a batch kept both movers' Mail.
+const under_older_rules = `{"review":{"directory":{"as_of":"2027-03-01","people":[{"name":"Ann","email":"","job":"Support","standing":"employed","job_changes":[]},{"name":"Bo","email":"","job":"Clerk","standing":"employed","job_changes":[{"old_job":"Support","date":"2026-06-01"}]},{"name":"Cy","email":"","job":"Clerk","standing":"employed","job_changes":[{"old_job":"Support","date":"2026-06-01"}]}],"accounts":[{"holder":1,"tool":"Wiki","login":"Bo","role":"Admin","is_admin":true,"last_sign_in":"unknown"},{"holder":2,"tool":"Wiki","login":"Cy","role":"NON_ADMIN","is_admin":true,"last_sign_in":"unknown"},{"holder":1,"tool":"Mail","login":"Bo","role":"","is_admin":false,"last_sign_in":"unknown"},{"holder":2,"tool":"Mail","login":"Cy","role":"","is_admin":false,"last_sign_in":"unknown"},{"holder":0,"tool":"Mail","login":"Ann","role":"","is_admin":false,"last_sign_in":"unknown"}]},"lead":0,"entries":[{"passes":[],"verdict":{"choice":{"remove":null},"reviewer":0,"date":"2027-03-01","note":"","is_batch":false}},{"passes":[]},{"passes":[],"verdict":{"choice":"keep","reviewer":0,"date":"2027-03-01","note":"","is_batch":true}},{"passes":[],"verdict":{"choice":"keep","reviewer":0,"date":"2027-03-01","note":"","is_batch":true}},{"passes":[]}]},"reviewer":0}`
+
+test "a saved review keeps the verdicts that today's rules wouldn't have led to" {
+  tab = open_tab("/")
+  tab.store(:local, "review", under_older_rules)
+  tab.reload()
+  expect progress(tab) == "2 kept · 1 to remove · 2 unreviewed"
+  tab.click("Record")
+  expect tab.texts(css("tbody tr")).has("Bo Mail Keep From an old job Ann Kept in a batch.")
+}
+
 // In the sample, Maya is person 0, Priya is 2 and Ruth is 8.
 test "a file that's been edited to break a rule is refused" {
   set_time_limit(120s)
