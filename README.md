@@ -9,25 +9,6 @@ server, and what you paste stays in your browser. It's written in Stet, whose pa
     stet prove
     stet release        # writes site/dist, for a host that serves index.html at any path
 
-## Questions for the owner
-
-The page does each of these today, and no claim forbids it.
-
-1. **Should the lead have to say that no stranger is her?** If her row says "alee",
-   "ann+admin@x.example" or a home address that isn't on the staff list, it's a stranger's and she
-   can judge it, even if another tool's row has that address beside her name. There's only a notice.
-2. **Is a login that two named people share one account?** "root" under Bo and under Cy is two, so
-   one can be removed with no successor. Making it one would refuse two people's "guest" as well.
-3. **Should removing an administrator show who remains?** A suspended account counts as one who's
-   staying, since an account's status isn't read, and so does the role "NON_ADMIN".
-4. **Should people who made the same move vouch for each other?** If two of three engineers came
-   from support and kept its tool, both accounts are ordinary, and a batch keeps them.
-5. **Should a sign-in under another of a person's emails be ignored?** If it gives no login, it
-   counts for their only pasted account, and can hide that this is idle.
-6. **Should the spreadsheets say whether they're signed off?** Only the printable record does.
-7. **Should each tab have its own reviewer?** Choosing a name in one changes it in all, so the lead
-   could come back to her own account in a colleague's queue.
-
 ## Using it
 
 1. Press **Try it on a sample company**, or paste your staff list, job changes, accounts and last
@@ -48,6 +29,14 @@ cell that would be run or changed, such as the login 00123, starts with a '.
 Another reviewer answers by choosing their name in the top corner, or by opening a file that you
 save from that menu. Files aren't merged, so pass one round in turn. Closing a review leaves the
 pasted lists, unless it's signed and was made from them.
+
+## Limits
+
+- "root" under two people's names is two accounts, so one can be removed with no successor.
+- All tabs share one reviewer. Choosing a name in one changes it in the others.
+- Only the lead is asked about strangers. Another reviewer could be passed a stranger's account
+  that's really their own, and judge it.
+- A quote that's left open in an unused column can still hide rows, with only a note.
 
 ## How the lists are read
 
@@ -169,7 +158,8 @@ All of this is proved for calls that don't panic.
 - Each email on the staff list has an @. No two people on it share an email, or share a name unless
   both have emails.
 - The account that's chosen for a sign-in has its tool. If both have an address in their email
-  columns, it's the same one. A login that's an address, and recording the date, are only tested.
+  columns, it's the same one. The rule on a login that's an address is only tested, and so is
+  recording the date.
 
 These start from a list that's been split into lines and columns, and from the staff as they were
 read. Splitting it, finding its columns and reading each person's row are only tested. So is what
@@ -222,7 +212,8 @@ Undo, what the page passes to the proved functions, and all that it draws.
 
 A saved review is checked as it's opened, and refused if it has a missing entry, a verdict by the
 holder or a missing successor. It keeps its accounts as they were first read, and its batches aren't
-checked again.
+checked again. Its findings are worked out afresh, so one that an earlier version saved may show
+an account as both from an old job and kept in a batch.
 
 There's no sign-in, so the page believes who you say you are. A signature is only a name and a date,
 and whoever edits a saved file can remove it, or change a verdict. A row that gives only the login
@@ -259,4 +250,5 @@ and whoever edits a saved file can remove it, or change a verdict. A row that gi
 It uses the look, data_table, dialog, combobox, menus, toasts, tooltips, shortcuts, uploads, avatar
 and icons. It leaves out extra/undo, since restoring an old copy could erase another reviewer's
 verdict; tabs, since each screen has an address; and panes, since the queue's list needs no
-resizing and goes below the card on a phone.
+resizing and goes below the card on a phone. The strangers are plain checkboxes, and not a
+MultiSelect or a data_table's selection, since the lead has to see them all and answer for each.
