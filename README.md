@@ -134,8 +134,8 @@ have them all. An Admin column, of yes or no, has the last word.
 
 An account is *working* if the status in each of its rows is blank, "active" or "enabled", in any
 case. Any other status is shown on its card and changes none of its findings, but the account then
-doesn't count as a remaining administrator. If an administrator needs no successor, the card names up
-to five who would remain, with their logins and roles, and counts the rest.
+doesn't count as a remaining administrator. If an administrator needs no successor, the card names
+up to five who would remain, with their logins and roles, and counts the rest.
 
 ## The rules, and what's proved
 
@@ -206,9 +206,10 @@ successor, and the text of the letters, spreadsheets and printable record are on
 
 ### What else is only tested, or checked
 
-Also only tested are reading dates, statuses and job changes, naming unused columns, noticing quotes
-that hide rows, every notice, the other rules on sign-ins, saving, asking before anything is erased,
-Undo, what the page passes to the proved functions, and all that it draws.
+Also only tested are reading dates, the staff's statuses and job changes, naming unused columns,
+refusing quotes that hide rows, every notice, the other rules on sign-ins, saving, asking about
+strangers, asking before anything is erased, Undo, what the page passes to the proved functions, and
+all that it draws.
 
 A saved review is checked as it's opened, and refused if it has a missing entry, a verdict by the
 holder or a missing successor. It keeps its accounts as they were first read, and its batches aren't
