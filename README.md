@@ -18,12 +18,14 @@ server, and what you paste stays in your browser. It's written in Stet, whose pa
    confirm that the rest aren't, or go back. The sample company doesn't ask.
 2. In the **Queue**, keep (K), remove (R) or pass on (P) each account, and undo with U. Ordinary
    accounts can be kept in a batch. A half-written note is saved in the browser, and an answer
-   that's taken back returns its note. The **Map** shows everyone's access at once.
+   that's taken back returns its note. The list gives the login where one person has several
+   accounts with a tool. The **Map** shows everyone's access at once.
 3. **Removals** has the list to download, and **Handovers** has a request for each colleague who's
    been passed an account or named as a successor.
-4. Sign the **Record**, and download it as a printable page or a spreadsheet.
+4. Sign the **Record**, and download it as a printable page or a spreadsheet. Once it's signed, it
+   offers its file, to add beside next quarter's lists.
 
-Both spreadsheets end with "Signed off by" and "Signed off on", which are blank until sign-off. A
+The spreadsheets end with "Signed off by" and "Signed off on", which are blank until sign-off. A
 cell that would be run or changed, such as the login 00123, starts with a '.
 
 Another reviewer answers by choosing their name in the top corner, or by opening a file that you
@@ -37,6 +39,68 @@ pasted lists, unless it's signed and was made from them.
 - Only the lead is asked about strangers. Another reviewer could be passed a stranger's account
   that's really their own, and judge it.
 - A quote that's left open in an unused column can still hide rows, with only a note.
+
+## Following up an earlier review
+
+Beside the four lists, you can add one earlier review's saved file, or take it off. It outlasts a
+reload, and is cleared with the lists. A file is refused, with the reason, unless it's a signed
+review that was exported before these lists. If you then move their date back too far, the review
+can't start. A saved review needs no earlier file, and carries only one quarter back.
+
+### Matching
+
+An account matches an earlier one with the same tool and login, whoever holds it. If either review
+has several with that tool and login, the holders' names must agree too. If that still leaves
+several, none of those matches. Spellings are compared as under [People](#people). A matched
+account's card and pass request give the earlier verdict, reviewer, date and note, or say that it
+was unreviewed.
+
+That rule has limits:
+
+- A login that's been given to someone else still matches, and brings the earlier verdict with it.
+  The card says whose it was.
+- A row with no login goes by its email, or else its name. So a changed email, or an export that
+  gains or loses its login column, breaks the match. A removal is then Unclear, if the holder's name
+  is the same.
+- If both the login and the holder's name have changed, a removal is called Gone. That includes a
+  leaver who's off the staff list, if the row gives no name. So is one that's missing from a partial
+  export of its tool.
+- A renamed tool is another tool, so its removals are Not checked. Extra spaces are ignored, but a
+  missing one isn't, so "Pay roll" isn't "Payroll".
+- Emails don't break a tie. One person's two accounts under one login never match, and nor do two
+  namesakes'.
+- Accounts are matched once, when the review starts.
+
+### Earlier removals
+
+| Outcome | When | Finding on this review's account |
+|-|-|-|
+| Still open | Its match is working. | "Removal not done", which comes first in the queue |
+| Disabled | Its match isn't working. | "Only disabled", which is at least worth a look |
+| Unclear | It has no match, but its tool has unmatched accounts with its login or its holder's name. | "Removal unclear" on each, which is out of place |
+| Not checked | This review has no accounts for its tool. | |
+| Gone | Otherwise. | |
+
+Other findings stay. Keeping an account with one of these three needs a note, and doesn't change the
+outcome. The Record, the printable record and a spreadsheet of its own list each removal, under the
+login and holder that it had then, with those still open first. If it named a successor, they say
+whether a colleague of that name is now a working administrator of the tool, or, if the tool wasn't
+checked, that this isn't known.
+
+### Keeping again
+
+"Keep again" is a second batch. It offers a reviewer each waiting account for which all of this is
+true, and shows her the earlier notes before she confirms:
+
+- Its match was kept on its own, in neither kind of batch.
+- Its holder's name and job, and its role, are as they were.
+- Its only finding is "No peers" or "Peers lack it", and that same one was its only finding then.
+  The numbers of peers may differ. A finding about a still earlier removal counts as another.
+- It isn't hers, or an administrator's.
+
+These are her verdicts, dated today, and the record says "Kept again in a batch". Each takes any
+note that she has half written, but not the earlier one, which may be someone else's words. One Undo
+takes them all back.
 
 ## How the lists are read
 
