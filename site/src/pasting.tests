@@ -78,7 +78,11 @@ test "two accounts under one login each get a verdict, and are told apart by ema
     "User,Email,Tool,Last login date / Bo Ek,bo@x.example,Wiki,2026-12-30 / Bo Ek,bo@home.example,Wiki,2026-01-01 / Cy Oh,cy@x.example,Wiki,2026-12-30"
   )
   start(tab)
-  expect queue(tab) == ["Bo Ek · Wiki Idle 364 days", "Bo Ek · Wiki Clerk", "Cy Oh · Wiki Clerk"]
+  expect queue(tab) == [
+    "Bo Ek · Wiki Bo Ek (bo@home.example) Idle 364 days",
+    "Bo Ek · Wiki Bo Ek (bo@x.example) Clerk",
+    "Cy Oh · Wiki Clerk",
+  ]
   expect details(tab) == "Clerk · Bo Ek (bo@home.example)"
   tab.click("Remove")
   expect details(tab) == "Clerk · Bo Ek (bo@x.example)"
@@ -111,7 +115,10 @@ test "two outsiders with one name have an account each" {
     == ["Line 4: GUEST is listed twice for Wiki, and counts as one account."]
   start(tab)
   tab.click("None of these is me")
-  expect queue(tab) == ["Guest · Wiki Unknown holder", "Guest · Wiki Unknown holder"]
+  expect queue(tab) == [
+    "Guest · Wiki Guest (g1@a.example) Unknown holder",
+    "Guest · Wiki Guest (g2@b.example) Unknown holder",
+  ]
   expect details(tab) == "Not on the staff list · Guest (g1@a.example)"
   tab.click("Keep")
   expect details(tab) == "Not on the staff list · Guest (g2@b.example)"
@@ -138,7 +145,11 @@ test "two logins under one email each get their own sign-ins" {
     sign_ins: "Email,Login,Tool,Last sign-in date / bo@x.example,bo@x.example,Wiki,2026-01-01 / bo@x.example,bek-admin,Wiki,2026-12-30 / cy@x.example,,Wiki,2026-12-30",
   )
   start(tab)
-  expect queue(tab) == ["Bo Ek · Wiki Idle 364 days", "Bo Ek · Wiki Clerk", "Cy Oh · Wiki Clerk"]
+  expect queue(tab) == [
+    "Bo Ek · Wiki bo@x.example Idle 364 days",
+    "Bo Ek · Wiki bek-admin Clerk",
+    "Cy Oh · Wiki Clerk",
+  ]
   expect details(tab) == "Clerk · bo@x.example"
   for login in ["bek-admin", "cy"] {
     tab.press("right")

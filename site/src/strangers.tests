@@ -116,8 +116,10 @@ test "a sign-in that a mark leaves in doubt is pointed out before the review sta
   expect tab.texts(css(".new-notices p"))
     == ["Last sign-ins, line 2: No one Wiki account matches Ann Lee, so this is ignored."]
   tab.click("These are all me")
-  expect queue(tab)
-    == ["Ann Lee · Wiki No peers · Idle 364 days", "Ann Lee · Wiki No peers · No sign-in date"]
+  expect queue(tab) == [
+    "Ann Lee · Wiki alee No peers · Idle 364 days",
+    "Ann Lee · Wiki ann No peers · No sign-in date",
+  ]
 }
 
 test "a marked administrator is on the staff, and so counts as one who remains" {

@@ -20,3 +20,6 @@ h3 { position: sticky; top: 0; padding: 0.75rem 0.75rem 0.35rem; background: var
 .queue-row b { font-weight: 600 }
 .queue-row small { color: var(--muted-foreground) }
 .queue-row .odd { color: var(--odd) }
+
+/* Two logins may differ only at the end, so they're never cut short. */
+.queue-row .login { color: inherit; white-space: normal; overflow-wrap: anywhere }

@@ -3,7 +3,7 @@ import icons { Icon }
 import widgets/dialog
 import ../answering
 import ../rules/batch { routine_accounts }
-import ../rules/directory { AccountId, Directory }
+import ../rules/directory { AccountId, Directory, PersonId }
 import ../rules/queue { Assessment, Tier }
 import ../rules/review { Review }
 import ../session
@@ -11,6 +11,15 @@ import ../wording
 
 // Only the head of each tier is listed.
 const max_rows = 20
+
+// One person's accounts with a tool look alike without their logins.
+live account_counts = session.facts.map(count_by_holder_and_tool) else Map()
+
+fn count_by_holder_and_tool(directory: Directory) -> Map<(PersonId, Text), Int> {
+  var counts = Map<(PersonId, Text), Int>()
+  for account in directory.accounts { counts.get_or_insert((account.holder, account.tool), 0) += 1 }
+  counts
+}
 
 action keep_routine(accounts: List<AccountId>) {
   skip if running
@@ -53,9 +62,12 @@ pub view QueueList(review: Review) {
 }
 
 view QueueRow(directory: Directory, assessment: Assessment, ...button) {
-  holder = directory.holder(assessment.id)
+  (account, holder) = (directory.account(assessment.id), directory.holder(assessment.id))
   <button class="plain queue-row" ...>
-    <span><b>{holder.name}</b>" · {directory.account(assessment.id).tool}"</span>
+    <span><b>{holder.name}</b>" · {account.tool}"</span>
+    if @account_counts.get((account.holder, account.tool)) != 1 {
+      <small class="login">{wording.login_of(account)}</small>
+    }
     <small class.odd={assessment.tier() == :out_of_place}>
       if assessment.findings.is_empty() {
         {wording.job_of(holder)}

@@ -1,5 +1,5 @@
 import test_tabs { css, open_tab }
-import ../steps { open_sample, pick, question }
+import ../steps { open_sample, paste, pick, question, queue, start }
 
 with test_tabs
 
@@ -58,4 +58,17 @@ test "a double click doesn't decide the next account too" {
   tab = open_sample()
   tab.double_click("Keep")
   expect steps.progress(tab) == "1 kept · 0 to remove · 76 unreviewed"
+}
+
+test "the list gives the logins of one person's accounts with a tool, even once one is decided" {
+  tab = paste("Login,Tool / bek,Wiki / bek-admin,Wiki / cy,Wiki / bek,Mail / cy,Mail")
+  start(tab)
+  expect queue(tab)[..4] == [
+    "Bo Ek · Wiki bek Clerk",
+    "Bo Ek · Wiki bek-admin Clerk",
+    "Cy Oh · Wiki Clerk",
+    "Bo Ek · Mail Clerk",
+  ]
+  tab.click("Keep")
+  expect tab.texts(css(".queue-row .login")) == ["bek-admin"]
 }
