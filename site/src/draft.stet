@@ -7,20 +7,29 @@ import ./reading/lists { Lists, Reading, read_lists }
 import ./reading/sheets { Sheet }
 import ./reading/strangers { Stranger, mark_as }
 import ./rules/directory { Person }
+import ./rules/earlier { Earlier }
 import ./rules/review { Review }
 import ./sample/sample
 import ./session
+import ./wording
 
 // The lead is kept by her `lead_key`, so that editing the staff list can't make her someone else.
 data Draft { lists: Lists = Lists {}, exported: Date? = none, lead: Text = "" }
 Draft is Json
 
+// The earlier review is saved apart from the lists, which change with every key.
+data Added { earlier: Earlier? = none }
+Added is Json
+
 live store = storage.slot("draft", Draft {})
+live added = storage.slot("earlier", Added {})
 var opened_on = session.today()
 
 pub live pasted = @store.value.lists
 pub live exported = @store.value.exported else @opened_on
 pub live reading = read_lists(@pasted, @exported)
+pub live earlier = @added.value.earlier
+pub live is_blank = @pasted.is_blank() and @earlier is none
 
 pub live lead = @reading.directory.staff()
   .first_where(id => lead_key(@reading.directory.person(id)) == @store.value.lead)
@@ -34,6 +43,8 @@ pub live obstacle: Text? = if not @reading.problems.is_empty() {
   "Paste the accounts to review."
 } else if @lead is none {
   "Say who you are, so that your own accounts go to someone else."
+} else if @earlier is some(earlier) and not earlier.precedes(@exported) {
+  "{wording.too_late(earlier)} Change their date, or take it off."
 } else {
   none
 }
@@ -46,7 +57,13 @@ pub fn set_text(sheet: Sheet, text: Str) { @store.change(draft => draft.lists.te
 pub fn set_date_order(order: DateOrder?) { @store.change(draft => draft.lists.date_order = order) }
 pub fn set_exported(date: Date) { @store.change(draft => draft.exported = date) }
 pub fn set_lead(key: Str) { @store.change(draft => draft.lead = key) }
-pub fn clear() { @store.set(Draft {}) }
+pub fn set_earlier(earlier: Earlier?) { @added.set(Added { earlier }) }
+pub fn clear() { replace_with(Draft {}) }
+
+fn replace_with(draft: Draft) {
+  set_earlier(none)
+  @store.set(draft)
+}
 
 // A review that was opened from a file may have nothing to do with these lists.
 pub fn is_source_of(review: Review) -> Bool {
@@ -62,7 +79,7 @@ pub fn is_source_of(review: Review) -> Bool {
 }
 
 pub fn fill_with_sample() {
-  @store.set(Draft { lists: sample.all_lists(), exported: sample.exported, lead: sample.lead })
+  replace_with(Draft { lists: sample.all_lists(), exported: sample.exported, lead: sample.lead })
 }
 
 // `own` has the strangers whom the lead has marked as herself.

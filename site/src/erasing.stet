@@ -6,9 +6,9 @@ import ./session
 
 // A yes covers only what there was when the question was asked.
 pub fn may_erase(question: Str, accept: Str, detail: Str = "") -> Bool {
-  seen = copy (draft.pasted, session.current)
+  seen = copy (draft.pasted, draft.earlier, session.current)
   is_sure = await dialog.confirm(question, detail: detail, accept: accept, is_destructive: true)
-  if is_sure and (draft.pasted, session.current) != seen {
+  if is_sure and (draft.pasted, draft.earlier, session.current) != seen {
     toasts.show("Another tab has just changed this, so nothing was erased.", kind: :warning)
     return false
   }

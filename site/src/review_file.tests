@@ -19,7 +19,7 @@ fn saved_sample() -> Text {
 fn open_elsewhere(text: Str) -> BrowserTab {
   tab = open_tab("/", browser: "elsewhere")
   tab.add_file("review.json", "application/json", text.bytes)
-  tab.type(css("input[accept='.json']"), "review.json")
+  tab.type(css(".hero input[accept='.json']"), "review.json")
   tab
 }
 

@@ -1,12 +1,22 @@
 // The words for findings, which the screens and the downloads share.
 import locale
+import time { Date }
 import ./rules/directory { Account, AccountId, Directory, Person, SignIn }
+import ./rules/earlier { Earlier }
 import ./rules/entry { Pass }
 import ./rules/findings { Finding }
 import ./rules/peers { Share }
 
-pub fn quarter(directory: Directory) -> Text {
-  "Q{(directory.as_of.month + 2) / 3} {directory.as_of.year}"
+pub fn quarter(directory: Directory) -> Text { quarter_of(directory.as_of) }
+
+fn quarter_of(date: Date) -> Text { "Q{(date.month + 2) / 3} {date.year}" }
+
+pub fn name_earlier(earlier: Earlier) -> Text {
+  "The {quarter_of(earlier.as_of)} review covered {count_accounts(earlier.accounts.size)}, as listed on {earlier.as_of}. {earlier.lead} signed it off on {earlier.signed}."
+}
+
+pub fn too_late(earlier: Earlier) -> Text {
+  "The earlier review was exported on {earlier.as_of}, which isn't before these lists."
 }
 
 pub fn count_accounts(count: Int) -> Text { count.with_noun("account", "accounts") }

@@ -5,6 +5,7 @@ import ../downloads { download }
 import ../reports/ledger { all_lines }
 import ../reports/record { record_document }
 import ../reports/spreadsheet { spreadsheet }
+import ../review_file
 import ../rules/directory { AccountId }
 import ../rules/outcome { Outcome, accounts_with, outcome_of }
 import ../rules/review { Review }
@@ -43,6 +44,11 @@ pub view RecordScreen() at "/record" in Frame {
         >
           <Icon name={icons.download}/>"Spreadsheet"
         </button>
+        if review.signed is not none {
+          <button class="primary" on.click={review_file.save(review)}>
+            <Icon name={icons.save}/>"Save for next quarter"
+          </button>
+        }
       </div>
     </header>
     <SignOff review={review}/>

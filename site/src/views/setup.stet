@@ -7,12 +7,13 @@ import ../reading/dates { DateOrder }
 import ../reading/sheets { Sheet }
 import ../review_file
 import ../session
+import ./earlier_box { EarlierBox }
 import ./paste_box { PasteBox }
 import ./preview { Preview }
 import ./strangers_dialog { StrangersDialog }
 
 fn may_discard_lists() -> Bool {
-  draft.pasted.is_blank() or await may_erase("Discard the lists that are pasted here?", "Discard")
+  draft.is_blank or await may_erase("Discard the lists that are pasted here?", "Discard")
 }
 
 action try_sample() {
@@ -58,7 +59,7 @@ pub view Setup() {
         <h2>"Start your own review"</h2>
         <p>"Copy each list from a spreadsheet with its headings, or drop a CSV file on it."</p>
       </hgroup>
-      if not draft.pasted.is_blank() {
+      if not draft.is_blank {
         <button class="ghost end" on.click={if await may_discard_lists() { draft.clear() }}>
           "Clear the lists"
         </button>
@@ -66,6 +67,7 @@ pub view Setup() {
     </div>
     <div class="boxes">
       for sheet in Sheet.all { <PasteBox sheet={sheet}/> }
+      <EarlierBox/>
     </div>
     <StartForm/>
   </main>

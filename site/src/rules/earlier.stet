@@ -1,0 +1,32 @@
+// What's kept of an earlier review. It has no place for that review's own earlier one, so saved
+// files don't grow from quarter to quarter.
+import json { Json }
+import time { Date }
+
+// People are given by name, since their positions mean nothing in another review.
+pub type EarlierChoice = kept | kept_in_batch | removed(successor: Text?)
+
+pub data EarlierVerdict { choice: EarlierChoice, reviewer: Text, date: Date, note: Text = "" }
+
+pub data EarlierAccount {
+  tool: Text,
+  login: Text,
+  qualifier: Text? = none,
+  holder: Text,
+  verdict: EarlierVerdict? = none,
+}
+
+// The browser has to find room for thousands of these twice, with the lists and in the review.
+EarlierVerdict is Json {
+  omits_defaults = true
+  choice as "c"; reviewer as "r"; date as "d"; note as "n"
+}
+
+EarlierAccount is Json {
+  tool as "t"; login as "l"; qualifier as "q"; holder as "h"; verdict as "v"
+}
+
+pub data Earlier { as_of: Date, lead: Text, signed: Date, accounts: List<EarlierAccount> }
+
+// Whether lists that were exported on this day can follow it up.
+pub fn Earlier.precedes(self, exported: Date) -> Bool { @as_of < exported }

@@ -1,0 +1,95 @@
+import test_tabs { BrowserTab, css, open_tab }
+import ../quarters {
+  add_earlier, five_accounts, four_removals, lists_of, saved_file, signed_file, start_earlier,
+}
+import ../steps { sign, start }
+
+with test_tabs
+
+const named = "The Q3 2026 review covered 7 accounts, as listed on 2026-09-30. Ann Lee signed it off on 2027-03-01."
+
+fn with_good_file() -> BrowserTab {
+  file = four_removals()
+  tab = lists_of("2026-12-31", five_accounts)
+  add_earlier(tab, file)
+  expect tab.is_visible(named)
+  tab
+}
+
+test "each kind of unfit file is refused with its own reason, and the lists are untouched" {
+  unsigned = start_earlier(five_accounts)
+  same_day = lists_of("2026-12-31", five_accounts)
+  start(same_day)
+  refusals = [
+    (saved_file(unsigned), "That review isn't signed off, so it can't be followed up."),
+    (
+      signed_file(same_day),
+      "The earlier review was exported on 2026-12-31, which isn't before these lists.",
+    ),
+    ("Name,Tool", "That isn't a saved review, or it breaks the rules of one."),
+  ]
+
+  tab = open_tab("/")
+  tab.type("Lists exported on", "2026-12-31")
+  tab.type("Staff list", "Name,Job\nAnn,Clerk")
+  before = tab.stored(:local, "draft")
+  for (file, reason) in refusals {
+    add_earlier(tab, file)
+    expect tab.is_visible(reason) and not tab.is_visible("Take it off")
+    expect tab.stored(:local, "draft") == before
+  }
+}
+
+test "only a signed record offers its file" {
+  tab = start_earlier(five_accounts)
+  tab.click("Record")
+  expect not tab.is_visible("Save for next quarter")
+  sign(tab)
+  expect tab.is_visible("Save for next quarter")
+}
+
+test "a good file outlasts a reload, and stops the review while the lists aren't later" {
+  tab = with_good_file()
+  tab.reload()
+  expect tab.is_visible(named)
+
+  tab.type("Lists exported on", "2026-09-30")
+  expect tab.is_disabled("Start the review")
+  expect tab.is_visible(
+    "The earlier review was exported on 2026-09-30, which isn't before these lists. Change their date, or take it off."
+  )
+  if each(true, false) {
+    tab.type("Lists exported on", "2026-10-01")
+  } else {
+    tab.click("Take it off")
+  }
+
+  expect not tab.is_disabled("Start the review")
+}
+
+test "the file is cleared with the lists" {
+  tab = with_good_file()
+  tab.click(each("Clear the lists", "Try it on a sample company"))
+  tab.click("Discard")
+  expect tab.stored(:local, "earlier") == "\{}"
+}
+
+test "closing a review leaves the file just when it leaves the lists" {
+  (tab, is_signed) = (with_good_file(), each(false, true))
+  start(tab)
+  if is_signed { sign(tab) }
+  tab.click(css("#review-menu"))
+  tab.click("Close, and start another")
+  tab.click("Close it")
+  expect tab.is_visible(named) != is_signed and (tab.value("Accounts") == "") == is_signed
+}
+
+test "a file that another tab adds while the page is asking isn't erased" {
+  file = four_removals()
+  tab = lists_of("2026-12-31", five_accounts)
+  tab.click("Clear the lists")
+  add_earlier(open_tab("/", browser: "2026-12-31"), file)
+  tab.click("Discard")
+  expect tab.is_visible(named)
+  expect tab.is_visible("Another tab has just changed this, so nothing was erased.")
+}
