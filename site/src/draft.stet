@@ -8,6 +8,7 @@ import ./reading/sheets { Sheet }
 import ./reading/strangers { Stranger, mark_as }
 import ./rules/directory { Person }
 import ./rules/earlier { Earlier }
+import ./rules/matching { with_earlier }
 import ./rules/review { Review }
 import ./sample/sample
 import ./session
@@ -67,15 +68,15 @@ fn replace_with(draft: Draft) {
 
 // A review that was opened from a file may have nothing to do with these lists.
 pub fn is_source_of(review: Review) -> Bool {
-  as_of = review.directory.as_of
+  (as_of, listed) = (review.directory.as_of, review.directory.without_earlier())
   again = read_lists(@pasted, as_of)
   if not again.problems.is_empty() or not again.directory.is_employed(review.lead) { return false }
 
   // The strangers whom the review lacks are those that its lead would have marked as herself.
   names = Set.of(review.directory.people.map(person => person.name))
   own = again.strangers.filter(stranger => not names.has(stranger.name))
-  if own.is_empty() { return again.directory == review.directory }
-  read_lists(@pasted, as_of, marks: mark_as(review.lead, own)).directory == review.directory
+  if own.is_empty() { return again.directory == listed }
+  read_lists(@pasted, as_of, marks: mark_as(review.lead, own)).directory == listed
 }
 
 pub fn fill_with_sample() {
@@ -95,9 +96,7 @@ pub fn start_review(own: [Stranger]) {
   if @obstacle is none and @lead is some(lead) {
     marked = reading_with(own)
     if not marked.problems.is_empty() { panic("marking a stranger never makes a row unreadable") }
-    session.open(
-      Review(marked.directory, lead) catch _ { panic("the lead is one of the staff") },
-      lead,
-    )
+    directory = @earlier.map(earlier => with_earlier(marked.directory, earlier)) else marked.directory
+    session.open(Review(directory, lead) catch _ { panic("the lead is one of the staff") }, lead)
   }
 }

@@ -61,3 +61,16 @@ pub fn four_removals() -> Text {
 }
 
 pub const five_accounts = "Email,Tool,Role,Status / BO@X.EXAMPLE,Wiki,Member / cy@,Wiki,Member,Suspended / di@,Wiki,Member / bo@,Mail,Member / cy@,Mail,Member"
+
+pub fn follow(
+  file: Str,
+  accounts: Str,
+  staff: Str = clerks,
+  sign_ins: Str = "",
+  exported: Str = "2026-12-31",
+) -> BrowserTab {
+  tab = lists_of(exported, accounts, staff: staff, sign_ins: sign_ins)
+  add_earlier(tab, file)
+  start(tab)
+  tab
+}

@@ -1,8 +1,9 @@
 // The words for findings, which the screens and the downloads share.
 import locale
 import time { Date }
+import ./reading/roster { alias }
 import ./rules/directory { Account, AccountId, Directory, Person, SignIn }
-import ./rules/earlier { Earlier }
+import ./rules/earlier { Earlier, EarlierVerdict }
 import ./rules/entry { Pass }
 import ./rules/findings { Finding }
 import ./rules/peers { Share }
@@ -81,6 +82,25 @@ pub fn describe_pass(directory: Directory, pass: Pass) -> Text {
     "{directory.name(pass.sender)} passed this to {directory.name(pass.recipient)}.",
     pass.note,
   )
+}
+
+// Returns what the earlier review made of this account's match, if it has one.
+pub fn describe_match(directory: Directory, id: AccountId) -> Text? {
+  (earlier, then) = (try directory.earlier, try directory.match_of(directory.account(id)))
+  is_same_holder = alias(then.holder) == alias(directory.holder(id).name)
+  whose = if is_same_holder { "" } else { ", when it was {then.holder}'s" }
+  "In the {quarter_of(earlier.as_of)} review{whose}, {describe_earlier_verdict(then.verdict)}"
+}
+
+fn describe_earlier_verdict(given: EarlierVerdict?) -> Text {
+  verdict = given else return "it was left unreviewed."
+  deed = match verdict.choice {
+    :kept => "kept it"
+    :kept_in_batch => "kept it in a batch"
+    :removed(_) => "chose to remove it"
+  }
+
+  with_note("{verdict.reviewer} {deed} on {locale.date(verdict.date)}.", verdict.note)
 }
 
 pub fn with_note(text: Str, note: Str) -> Text {

@@ -1,5 +1,6 @@
 // The facts that a review is about: who works here, and which accounts they hold.
 import time { Date }
+import ./earlier { Earlier, EarlierAccount }
 
 // Each is a position in one of a Directory's lists.
 pub type PersonId = distinct Int where it >= 0
@@ -20,6 +21,9 @@ pub data Person {
 
 pub type SignIn = on(Date) | unused | unknown
 
+// What an account has to do with the earlier review: it matches the account at this position there.
+pub type Link = matched(Size)
+
 // `login` is the holder as the tool knows them. One person may have several logins to a tool.
 // Where accounts share a login, `qualifier` tells them apart, usually by giving the email.
 // `inactive_statuses` has whatever its rows say in place of "active", such as "Suspended".
@@ -33,10 +37,11 @@ pub data Account {
   granted: Date? = none,
   last_sign_in: SignIn = :unknown,
   inactive_statuses: List<Text> = [],
+  link: Link? = none,
 }
 
 // Each job and each tool has one spelling throughout, so they can be compared as they're written.
-pub data Directory { as_of: Date, people: List<Person>, accounts: List<Account> }
+pub data Directory { as_of: Date, people: List<Person>, accounts: List<Account>, earlier: Earlier? = none }
   where every account in accounts { Int(account.holder) < people.size }
 
 pub fn Directory.has(self, id: AccountId) -> Bool { Int(id) < @accounts.size }
@@ -44,6 +49,16 @@ pub fn Directory.has(self, id: AccountId) -> Bool { Int(id) < @accounts.size }
 pub fn Directory.account(self, id: AccountId) -> read Account { @accounts[Int(id)] }
 pub fn Directory.person(self, id: PersonId) -> read Person { @people[Int(id)] }
 pub fn Directory.holder(self, id: AccountId) -> read Person { @person(@account(id).holder) }
+
+pub fn Directory.match_of(self, account: Account) -> read EarlierAccount? {
+  some(:matched(at)) = account.link else return none
+  (try @earlier).accounts.get(at)
+}
+
+// Returns the directory as it was read from the lists.
+pub fn Directory.without_earlier(self) -> Directory {
+  Directory { ..self, accounts: @accounts.map(it => Account { ..it, link: none }), earlier: none }
+}
 
 pub fn Directory.account_ids(self) -> List<AccountId> {
   List.filled_by(@accounts.size, at => AccountId(at))

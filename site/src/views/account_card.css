@@ -34,6 +34,9 @@ dd { margin: 0 }
 .calm { background: var(--muted) }
 .calm dt { color: var(--keep) }
 
+.earlier { display: flex; gap: 0.6rem; max-width: none; margin: -0.5rem 0; padding-inline: 1.1rem }
+.earlier :global(svg) { flex: none; margin-top: 0.2em; color: var(--muted-foreground) }
+
 footer {
   position: sticky;
   bottom: var(--below-card, 0);
