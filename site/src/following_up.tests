@@ -1,8 +1,9 @@
 import test_tabs { BrowserTab, css }
 import ./quarters {
-  add_earlier, answer, clerks, five_accounts, follow, four_removals, signed_file, start_earlier,
+  add_earlier, answer, clerks, five_accounts, follow, four_removals, keep_the_rest, lists_of,
+  signed_file, start_earlier,
 }
-import ./steps { pass_to, pick, progress }
+import ./steps { pass_to, pick, progress, queue, review_as, start }
 
 with test_tabs
 
@@ -34,4 +35,80 @@ test "a matched account's card and pass request give the earlier verdict, but it
 
   tab.click("Handovers")
   for (_, line) in lines { expect tab.texts(css(".letter")).join("").count(line) == 1 }
+}
+
+test "a removal that wasn't done leads the queue, and one that's only disabled is next" {
+  tab = follow(four_removals(), five_accounts)
+  expect queue(tab)[..2] == ["Bo Ek · Wiki Removal not done", "Cy Oh · Wiki Only disabled"]
+  expect tab.texts(css(".tiers h3")) == ["Out of place · 1", "Worth a look · 1", "Ordinary · 3"]
+  expect tab.texts(css(".account-card .earlier"))
+    == ["In the Q3 2026 review, Ann Lee chose to remove it on Mar 1, 2027. “Not needed”"]
+  expect tab.is_visible("Keep 3 ordinary")
+}
+
+test "a file that's taken off before the start changes nothing" {
+  file = four_removals()
+  tab = lists_of("2026-12-31", five_accounts)
+  add_earlier(tab, file)
+  tab.click("Take it off")
+  start(tab)
+  expect tab.is_visible("Keep 5 ordinary") and not tab.is_visible(css(".earlier"))
+}
+
+test "no number of other findings outweighs a removal that wasn't done" {
+  tab = follow(
+    four_removals(),
+    "Email,Tool,Role,Last login / ed@,Wiki,Admin,never / bo@,Wiki,,2026-12-30 / cy@,Wiki,,2026-12-30",
+    staff: "{clerks} / Ed Ray,ed@,Clerk,,left",
+  )
+  expect queue(tab)[..2] == ["Bo Ek · Wiki Removal not done", "Cy Oh · Wiki Removal not done"]
+  expect queue(tab)[2] == "Ed Ray · Wiki Has left · Never used"
+}
+
+test "a removal follows its account when the holder is off the list, or is the lead" {
+  accounts = "Email,Tool,Role / ann@,Wiki,Member / bo@,Wiki,Member / ed@,Wiki,Member"
+  before = start_earlier(accounts, staff: "{clerks} / Ed Ray,ed@,Clerk,,left")
+  answer(before, "Ed Ray · Wiki", "Remove")
+  answer(before, "Bo Ek · Wiki", "Keep")
+  pass_to(before, "Bo Ek")
+  review_as(before, "Bo Ek")
+  before.click("Remove")
+  review_as(before, "Ann Lee")
+
+  tab = follow(signed_file(before), accounts)
+  tab.click("None of these is me")
+  expect queue(tab)[..2] == [
+    "ed@x.example · Wiki Removal not done · Unknown holder",
+    "Ann Lee · Wiki Removal not done · No peers",
+  ]
+  expect earlier_line(tab, "ed@x.example · Wiki")
+    == ["In the Q3 2026 review, when it was Ed Ray's, Ann Lee chose to remove it on Mar 1, 2027."]
+
+  pick(tab, "Ann Lee · Wiki")
+  expect tab.is_disabled("Keep") and tab.is_disabled("Remove")
+  pass_to(tab, "Cy Oh")
+  tab.click("Handovers")
+  expect tab.has_text(css(".letter"), "Bo Ek chose to remove it on Mar 1, 2027.")
+}
+
+test "a removal is unclear if its holder has an account under another login that has no match" {
+  before = start_earlier("Login,Tool / bek,Wiki / bek2,Wiki / cy@,Wiki / di@,Wiki")
+  expect before.texts(css(".queue-row .login")) == ["bek", "bek2"]
+  before.click(css(".queue-row .login", text: "bek2"))
+  before.click("Remove")
+  answer(before, "Cy Oh · Wiki", "Remove")
+
+  tab = follow(signed_file(before), "Login,Tool / bek,Wiki / cy,Wiki / di@,Wiki")
+  expect queue(tab) == ["Cy Oh · Wiki Removal unclear", "Bo Ek · Wiki Clerk", "Di Fox · Wiki Clerk"]
+  expect earlier_line(tab, "Cy Oh · Wiki") == [
+    "In the Q3 2026 review, Cy Oh had cy@x.example, and Ann Lee chose to remove it on Mar 1, 2027.",
+  ]
+  expect tab.is_visible("Keep 2 ordinary")
+}
+
+test "one person's guest account isn't taken for another's that was removed" {
+  before = start_earlier("Name,Login,Tool / Bo Ek,guest,Wiki / Cy Oh,guest,Wiki")
+  answer(before, "Bo Ek · Wiki", "Remove")
+  tab = follow(signed_file(before), "Name,Login,Tool / Cy Oh,guest,Wiki")
+  expect queue(tab) == ["Cy Oh · Wiki Peers lack it"]
 }

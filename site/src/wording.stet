@@ -3,7 +3,7 @@ import locale
 import time { Date }
 import ./reading/roster { alias }
 import ./rules/directory { Account, AccountId, Directory, Person, SignIn }
-import ./rules/earlier { Earlier, EarlierVerdict }
+import ./rules/earlier { Earlier, EarlierAccount, EarlierVerdict }
 import ./rules/entry { Pass }
 import ./rules/findings { Finding }
 import ./rules/peers { Share }
@@ -30,6 +30,9 @@ pub fn job_of(person: Person) -> Text {
 
 pub fn headline(finding: Finding) -> Text {
   match finding {
+    :removal_not_done => "Removal not done"
+    :removal_unclear => "Removal unclear"
+    :only_disabled => "Only disabled"
     :holder_left => "Has left"
     :holder_unlisted => "Unknown holder"
     :leftover(_, _) => "From an old job"
@@ -47,6 +50,10 @@ pub fn headlines(findings: [Finding]) -> Text { findings.map(headline).join(" ·
 pub fn explain(directory: Directory, id: AccountId, finding: Finding) -> Text {
   (name, tool) = (directory.holder(id).name, directory.account(id).tool)
   match finding {
+    :removal_not_done => "This account was to be removed, but it's still open."
+    :removal_unclear =>
+      "This may be an account that was to be removed, since it has the same login or holder."
+    :only_disabled => "This account was to be removed, but it has only been disabled."
     :holder_left => "{name} no longer works here, but this account is still open."
     :holder_unlisted =>
       "Nobody on the staff list goes by {name}. It may be a robot, a guest or a leaver."
@@ -84,12 +91,20 @@ pub fn describe_pass(directory: Directory, pass: Pass) -> Text {
   )
 }
 
-// Returns what the earlier review made of this account's match, if it has one.
-pub fn describe_match(directory: Directory, id: AccountId) -> Text? {
-  (earlier, then) = (try directory.earlier, try directory.match_of(directory.account(id)))
-  is_same_holder = alias(then.holder) == alias(directory.holder(id).name)
-  whose = if is_same_holder { "" } else { ", when it was {then.holder}'s" }
-  "In the {quarter_of(earlier.as_of)} review{whose}, {describe_earlier_verdict(then.verdict)}"
+// Returns what the earlier review made of this account's match, or of the one that it resembles.
+pub fn describe_link(directory: Directory, id: AccountId) -> Text? {
+  (earlier, link) = (try directory.earlier, try directory.account(id).link)
+  (:matched(at) | :resembles(at)) = link
+  then = try earlier.accounts.get(at)
+  which = if link is :resembles(_) {
+    "{then.holder} had {earlier_login(then)}, and "
+  } else if alias(then.holder) != alias(directory.holder(id).name) {
+    "when it was {then.holder}'s, "
+  } else {
+    ""
+  }
+
+  "In the {quarter_of(earlier.as_of)} review, {which}{describe_earlier_verdict(then.verdict)}"
 }
 
 fn describe_earlier_verdict(given: EarlierVerdict?) -> Text {
@@ -112,6 +127,9 @@ pub fn account_title(directory: Directory, id: AccountId) -> Text {
 }
 
 // Returns an account's login, with whatever else it takes to close the right one.
-pub fn login_of(account: Account) -> Text {
-  if account.qualifier is some(qualifier) { "{account.login} ({qualifier})" } else { account.login }
+pub fn login_of(account: Account) -> Text { qualified(account.login, account.qualifier) }
+pub fn earlier_login(account: EarlierAccount) -> Text { qualified(account.login, account.qualifier) }
+
+fn qualified(login: Str, qualifier: Text?) -> Text {
+  if qualifier is some(text) { "{login} ({text})" } else { login }
 }

@@ -39,7 +39,7 @@ fn ask_to_review(review: Review, assessment: Assessment) -> Text {
     "Please say whether to keep or remove {wording.account_title(directory, id)} account ({account.login}{which}).",
   ]
   for finding in assessment.findings { lines.push("– {wording.explain(directory, id, finding)}") }
-  if wording.describe_match(directory, id) is some(text) { lines.push("– {text}") }
+  if wording.describe_link(directory, id) is some(text) { lines.push("– {text}") }
   for pass in review.entry(id).passes {
     if pass.note != "" {
       lines.push("– {directory.name(pass.sender)} adds: “{pass.note}”")

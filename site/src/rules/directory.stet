@@ -21,8 +21,9 @@ pub data Person {
 
 pub type SignIn = on(Date) | unused | unknown
 
-// What an account has to do with the earlier review: it matches the account at this position there.
-pub type Link = matched(Size)
+// A position in the earlier review's accounts. An account that `resembles` one has no match, and
+// nor has that one, which was to be removed, and had its tool and its login or its holder's name.
+pub type Link = matched(Size) | resembles(Size)
 
 // `login` is the holder as the tool knows them. One person may have several logins to a tool.
 // Where accounts share a login, `qualifier` tells them apart, usually by giving the email.
@@ -53,6 +54,11 @@ pub fn Directory.holder(self, id: AccountId) -> read Person { @person(@account(i
 pub fn Directory.match_of(self, account: Account) -> read EarlierAccount? {
   some(:matched(at)) = account.link else return none
   (try @earlier).accounts.get(at)
+}
+
+// Whether the account is, or may be, one that the earlier review removed.
+pub fn Directory.was_to_go(self, account: Account) -> Bool {
+  account.link is some(:resembles(_)) or @match_of(account)?.is_removed() == true
 }
 
 // Returns the directory as it was read from the lists.

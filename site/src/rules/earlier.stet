@@ -16,6 +16,8 @@ pub data EarlierAccount {
   verdict: EarlierVerdict? = none,
 }
 
+pub fn EarlierAccount.is_removed(self) -> Bool { @verdict?.choice is some(:removed(_)) }
+
 // The browser has to find room for thousands of these twice, with the lists and in the review.
 EarlierVerdict is Json {
   omits_defaults = true

@@ -12,6 +12,9 @@ pub const dormant_days = 90
 
 // If a leftover shows only without the teammates who made the same move, `left_out` counts those.
 pub type Finding =
+  | removal_not_done
+  | removal_unclear
+  | only_disabled
   | holder_left
   | holder_unlisted
   | leftover(change: JobChange, left_out: Int)
@@ -46,7 +49,13 @@ pub fn findings_for(directory: Directory, account: Account, usage: Usage) -> Lis
   }
 
   if sign_in_finding(account, directory.as_of, usage) is some(finding) { findings.push(finding) }
-  findings
+  if removal_finding(directory, account) is some(finding) { [finding] + findings } else { findings }
+}
+
+fn removal_finding(directory: Directory, account: Account) -> Finding? {
+  if not directory.was_to_go(account) { return none }
+  if account.link is some(:resembles(_)) { return :removal_unclear }
+  if account.inactive_statuses.is_empty() { :removal_not_done } else { :only_disabled }
 }
 
 fn peer_findings(directory: Directory, account: Account, usage: Usage) -> List<Finding> {

@@ -30,12 +30,37 @@ pub fn with_earlier(directory: Directory, earlier: Earlier) -> Directory {
   then = earlier.accounts.map(identify_earlier)
   now = directory.accounts.map(account => identify(directory, account))
   matches = find_matches(then, now)
+  matched = Set.of(matches.filter_map(found => found))
+  var removals = Lookalikes {}
+  for at, account in earlier.accounts {
+    if account.is_removed() and not matched.has(at) { removals.add(then[at], at) }
+  }
+
   accounts = List.filled_by(now.size, at => Account {
     ..directory.accounts[at],
-    link: matches[at].map(found => Link.matched(found)),
+    link: if matches[at] is some(found) {
+      Link.matched(found)
+    } else {
+      removals.find(now[at]).map(found => Link.resembles(found))
+    },
   })
 
   Directory { ..directory, accounts, earlier }
+}
+
+// The positions of some accounts, to be found by their tool and either their login or their name.
+pub data Lookalikes {
+  by_login: Map<(Text, Text), Size> = Map(),
+  by_name: Map<(Text, Text), Size> = Map(),
+}
+
+pub fn Lookalikes.add(edit self, identity: Identity, at: Size) {
+  @by_login[identity.handle()] = at
+  @by_name[(identity.tool, identity.name)] = at
+}
+
+pub fn Lookalikes.find(self, identity: Identity) -> Size? {
+  @by_login.get(identity.handle()) else @by_name.get((identity.tool, identity.name))
 }
 
 // Returns the position in `then` of the match for each of `now`.

@@ -111,10 +111,20 @@ pub spec fn is_leftover(
     or (left_out == movers and is_left_among_rest(directory, account, change))
 }
 
+spec fn has_removed_match(directory: Directory, account: Account) -> Bool {
+  account.link is some(:matched(at))
+    and directory.earlier is some(earlier)
+    and at < earlier.accounts.size
+    and earlier.accounts[at].verdict is some(verdict)
+    and verdict.choice is :removed(_)
+}
+
 // What the queue has to lead with.
 pub spec fn is_misplaced(directory: Directory, account: Account) -> Bool {
   holder = directory.person(account.holder)
   holder.standing != :employed
+    or is_true_of(:removal_not_done, directory, account)
+    or is_true_of(:removal_unclear, directory, account)
     or is_rare(directory, account, :any_account)
     or any change in holder.job_changes { is_left_from(directory, account, change) }
 }
@@ -123,6 +133,9 @@ pub spec fn is_true_of(finding: Finding, directory: Directory, account: Account)
   holder = directory.person(account.holder)
   is_staff = holder.standing == :employed
   match finding {
+    :removal_not_done => has_removed_match(directory, account) and account.inactive_statuses.is_empty()
+    :only_disabled => has_removed_match(directory, account) and not account.inactive_statuses.is_empty()
+    :removal_unclear => account.link is some(:resembles(_))
     :holder_left => holder.standing == :left
     :holder_unlisted => holder.standing == :unlisted
     :leftover(change, left_out) => is_staff and is_leftover(directory, account, change, left_out)

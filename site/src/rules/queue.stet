@@ -11,20 +11,23 @@ pub table Tier | label: Str {
   ordinary     | "Ordinary"
 }
 
-// Whether the finding is that teammates lack the access, or that it has outlived a job.
+// Whether the finding is that teammates lack the access, or that it has outlived a job or a
+// removal.
 pub fn is_out_of_place(finding: Finding) -> Bool {
   match finding {
+    :removal_not_done | :removal_unclear => true
     :holder_left | :holder_unlisted | :leftover(_, _) | :rare(_) => true
-    :rare_admin(_) | :dormant(_) | :unused | :no_sign_in_date | :no_peers => false
+    :only_disabled | :rare_admin(_) | :dormant(_) | :unused | :no_sign_in_date | :no_peers => false
   }
 }
 
 // Weights order the accounts within a tier, and never move one to another.
 fn weight(finding: Finding) -> Int {
   match finding {
-    :holder_left => 70
+    :removal_not_done | :removal_unclear | :holder_left => 70
     :holder_unlisted => 45
     :leftover(_, _) => 40
+    :only_disabled => 35
     :rare(share) => if share.count == 0 { 30 } else { 20 }
     :rare_admin(_) | :dormant(_) | :unused => 15
     :no_sign_in_date | :no_peers => 3
@@ -40,8 +43,10 @@ pub fn Assessment.tier(self) -> Tier {
   if @findings.is_empty() { :ordinary } else { :worth_a_look }
 }
 
-// The lower its rank, the sooner an account comes up.
-pub fn Assessment.rank(self) -> (Int, Int, Int) { (Int(@tier()), -@weight, Int(@id)) }
+// The lower its rank, the sooner an account comes up. Nothing outweighs a removal that wasn't done.
+pub fn Assessment.rank(self) -> (Int, Bool, Int, Int) {
+  (Int(@tier()), not @findings.has(:removal_not_done), -@weight, Int(@id))
+}
 
 // Returns an assessment of each account, in the directory's order.
 pub fn assess(directory: Directory) -> List<Assessment> {

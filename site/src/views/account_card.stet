@@ -35,7 +35,7 @@ pub view AccountCard(review: Review, id: AccountId) {
       </div>
     </header>
     <Reasons directory={review.directory} id={id} findings={session.findings_of(id)}/>
-    if wording.describe_match(review.directory, id) is some(text) {
+    if wording.describe_link(review.directory, id) is some(text) {
       <p class="earlier"><Icon name={icons.history}/>{text}</p>
     }
     <Lineups directory={review.directory} id={id} findings={session.findings_of(id)}/>
