@@ -96,7 +96,8 @@ pub fn start_review(own: [Stranger]) {
   if @obstacle is none and @lead is some(lead) {
     marked = reading_with(own)
     if not marked.problems.is_empty() { panic("marking a stranger never makes a row unreadable") }
-    directory = @earlier.map(earlier => with_earlier(marked.directory, earlier)) else marked.directory
+    directory =
+      @earlier.map(earlier => with_earlier(marked.directory, earlier)) else marked.directory
     session.open(Review(directory, lead) catch _ { panic("the lead is one of the staff") }, lead)
   }
 }

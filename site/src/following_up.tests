@@ -1,9 +1,9 @@
 import test_tabs { BrowserTab, css }
 import ./quarters {
   add_earlier, answer, clerks, five_accounts, follow, four_removals, keep_the_rest, lists_of,
-  signed_file, start_earlier,
+  saved_file, signed_file, start_earlier,
 }
-import ./steps { pass_to, pick, progress, queue, review_as, start }
+import ./steps { open_elsewhere, pass_to, pick, progress, queue, review_as, start }
 
 with test_tabs
 
@@ -111,4 +111,42 @@ test "one person's guest account isn't taken for another's that was removed" {
   answer(before, "Bo Ek · Wiki", "Remove")
   tab = follow(signed_file(before), "Name,Login,Tool / Cy Oh,guest,Wiki")
   expect queue(tab) == ["Cy Oh · Wiki Peers lack it"]
+}
+
+test "keeping an account with any of the three findings needs a note, by button or by key" {
+  set_time_limit(120s)
+  tab = follow(
+    four_removals(),
+    "Login,Tool,Status / bo@,Wiki / cy@,Wiki,Suspended / di@,Wiki / di,Mail / bo@,Mail / cy@,Mail",
+  )
+  for kept, finding in ["Removal not done", "Removal unclear", "Only disabled"] {
+    expect tab.texts(css(".reasons dt")) == [finding]
+    for note in ["", "   ", "\u{a0}\u{200b}"] {
+      tab.type("Note", note)
+      tab.click("Keep")
+      tab.press("k")
+      expect progress(tab) == "{kept} kept · 0 to remove · {6 - kept} unreviewed"
+    }
+
+    tab.type("Note", "Needed after all")
+    tab.click("Keep")
+  }
+
+  expect tab.has_text(css("body"), "This was to be removed, so keeping it needs a note.")
+  expect progress(tab) == "3 kept · 0 to remove · 3 unreviewed"
+}
+
+test "a file that's been edited to keep one unseen, or to link to nothing, is refused" {
+  set_time_limit(120s)
+  tab = follow(four_removals(), five_accounts)
+  answer(tab, "Bo Ek · Wiki", "Keep", note: "Needed after all")
+  (honest, forged) = each(
+    ("Needed after all", " "),
+    (`"is_batch":false`, `"is_batch":true`),
+    (`"matched":2`, `"matched":7`),
+  )
+  text = saved_file(tab)
+  expect text.contains(honest)
+  expect open_elsewhere(text.replace(honest, forged))
+    .is_visible("That isn't a saved review, or it breaks the rules of one.")
 }

@@ -5,7 +5,12 @@ import ./steps { last_download, pick, sign, start }
 pub const clerks = "Name,Email,Job,Logins,Status / Ann Lee,ann@x.example,Manager / Bo Ek,bo@x.example,Clerk,bek bek2 / Cy Oh,cy@x.example,Clerk / Di Fox,di@x.example,Clerk"
 
 // Each review is in a browser of its own. In the lists, "bo@," is short for "bo@x.example,".
-pub fn lists_of(exported: Str, accounts: Str, staff: Str = clerks, sign_ins: Str = "") -> BrowserTab {
+pub fn lists_of(
+  exported: Str,
+  accounts: Str,
+  staff: Str = clerks,
+  sign_ins: Str = "",
+) -> BrowserTab {
   tab = open_tab("/", browser: exported)
   tab.type("Lists exported on", exported)
   for (box, rows) in [("Staff list", staff), ("Accounts", accounts), ("Last sign-ins", sign_ins)] {
@@ -55,7 +60,10 @@ pub fn four_removals() -> Text {
     "Email,Tool,Role / bo@,Wiki,Member / cy@,Wiki,Member / di@,Wiki,Member / bo@,Mail,Member / cy@,Mail,Member / di@,Mail,Member / bo@,Bank,Member"
   )
   answer(tab, "Bo Ek · Wiki", "Remove", note: "Not needed")
-  for account in ["Cy Oh · Wiki", "Di Fox · Mail", "Bo Ek · Bank"] { answer(tab, account, "Remove") }
+  for account in ["Cy Oh · Wiki", "Di Fox · Mail", "Bo Ek · Bank"] {
+    answer(tab, account, "Remove")
+  }
+
   keep_the_rest(tab)
   signed_file(tab)
 }

@@ -1,7 +1,7 @@
 import test_tabs { BrowserTab, css, open_tab }
 import ./reading/sheets { Sheet }
 import ./sample/sample
-import ./steps { last_download, open_busy_sample, progress, question, sign }
+import ./steps { last_download, open_busy_sample, open_elsewhere, progress, question, sign }
 
 with test_tabs
 
@@ -14,13 +14,6 @@ fn saved_sample() -> Text {
   tab = open_busy_sample()
   from_menu(tab, "Save as a file")
   last_download(tab)
-}
-
-fn open_elsewhere(text: Str) -> BrowserTab {
-  tab = open_tab("/", browser: "elsewhere")
-  tab.add_file("review.json", "application/json", text.bytes)
-  tab.type(css(".hero input[accept='.json']"), "review.json")
-  tab
 }
 
 test "another reviewer opens the file, says who she is, and gets her own queue" {

@@ -81,3 +81,10 @@ pub fn sign(tab: BrowserTab) {
   tab.click("Sign off")
   tab.click("Sign it")
 }
+
+pub fn open_elsewhere(text: Str) -> BrowserTab {
+  tab = open_tab("/", browser: "elsewhere")
+  tab.add_file("review.json", "application/json", text.bytes)
+  tab.type(css(".hero input[accept='.json']"), "review.json")
+  tab
+}

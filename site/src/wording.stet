@@ -95,7 +95,7 @@ pub fn describe_pass(directory: Directory, pass: Pass) -> Text {
 pub fn describe_link(directory: Directory, id: AccountId) -> Text? {
   (earlier, link) = (try directory.earlier, try directory.account(id).link)
   (:matched(at) | :resembles(at)) = link
-  then = try earlier.accounts.get(at)
+  then = earlier.accounts[at]
   which = if link is :resembles(_) {
     "{then.holder} had {earlier_login(then)}, and "
   } else if alias(then.holder) != alias(directory.holder(id).name) {
@@ -128,7 +128,10 @@ pub fn account_title(directory: Directory, id: AccountId) -> Text {
 
 // Returns an account's login, with whatever else it takes to close the right one.
 pub fn login_of(account: Account) -> Text { qualified(account.login, account.qualifier) }
-pub fn earlier_login(account: EarlierAccount) -> Text { qualified(account.login, account.qualifier) }
+
+pub fn earlier_login(account: EarlierAccount) -> Text {
+  qualified(account.login, account.qualifier)
+}
 
 fn qualified(login: Str, qualifier: Text?) -> Text {
   if qualifier is some(text) { "{login} ({text})" } else { login }

@@ -42,8 +42,18 @@ pub data Account {
 }
 
 // Each job and each tool has one spelling throughout, so they can be compared as they're written.
-pub data Directory { as_of: Date, people: List<Person>, accounts: List<Account>, earlier: Earlier? = none }
-  where every account in accounts { Int(account.holder) < people.size }
+pub data Directory {
+  as_of: Date,
+  people: List<Person>,
+  accounts: List<Account>,
+  earlier: Earlier? = none,
+}
+  where every account in accounts {
+    Int(account.holder) < people.size
+      and if account.link is some(:matched(at) | :resembles(at)) {
+        earlier is some(review) and at < review.accounts.size
+      }
+  }
 
 pub fn Directory.has(self, id: AccountId) -> Bool { Int(id) < @accounts.size }
 

@@ -21,11 +21,18 @@ pub fn EarlierAccount.is_removed(self) -> Bool { @verdict?.choice is some(:remov
 // The browser has to find room for thousands of these twice, with the lists and in the review.
 EarlierVerdict is Json {
   omits_defaults = true
-  choice as "c"; reviewer as "r"; date as "d"; note as "n"
+  choice as "c"
+  reviewer as "r"
+  date as "d"
+  note as "n"
 }
 
 EarlierAccount is Json {
-  tool as "t"; login as "l"; qualifier as "q"; holder as "h"; verdict as "v"
+  tool as "t"
+  login as "l"
+  qualifier as "q"
+  holder as "h"
+  verdict as "v"
 }
 
 pub data Earlier { as_of: Date, lead: Text, signed: Date, accounts: List<EarlierAccount> }

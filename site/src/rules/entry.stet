@@ -1,5 +1,6 @@
 // What has happened to one account in a review.
 import time { Date }
+import unicode
 import ./directory { PersonId }
 
 pub type Choice = keep | remove(successor: PersonId?)
@@ -11,6 +12,15 @@ pub data Verdict {
   date: Date,
   note: Text = "",
   is_batch: Bool = false,
+}
+
+// Spaces, and characters that can't be seen, aren't a note.
+pub fn Verdict.has_note(self) -> Bool {
+  for char in @note.chars {
+    if not (char.is_space() or unicode.is_default_ignorable(char)) { return true }
+  }
+
+  false
 }
 
 // A pass moves an account to another reviewer's queue. It isn't a verdict.

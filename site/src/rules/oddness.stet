@@ -133,8 +133,10 @@ pub spec fn is_true_of(finding: Finding, directory: Directory, account: Account)
   holder = directory.person(account.holder)
   is_staff = holder.standing == :employed
   match finding {
-    :removal_not_done => has_removed_match(directory, account) and account.inactive_statuses.is_empty()
-    :only_disabled => has_removed_match(directory, account) and not account.inactive_statuses.is_empty()
+    :removal_not_done =>
+      has_removed_match(directory, account) and account.inactive_statuses.is_empty()
+    :only_disabled =>
+      has_removed_match(directory, account) and not account.inactive_statuses.is_empty()
     :removal_unclear => account.link is some(:resembles(_))
     :holder_left => holder.standing == :left
     :holder_unlisted => holder.standing == :unlisted

@@ -15,6 +15,7 @@ pub table Refusal | message: Str {
   needs_successor | "This is the tool's last administrator, so name a successor."
   unfit_successor | "That person can't take over this tool."
   holder_inherits | "This person is named to take over the tool. Withdraw that removal first."
+  needs_note      | "This was to be removed, so keeping it needs a note."
   not_routine     | "Some of those accounts can no longer be kept in a batch."
   out_of_date     | "The review has just changed. Read it again before you sign."
 }
@@ -63,6 +64,14 @@ pub type Review {
             not @entries[other].is_removed()
           }
         }
+    }
+  }
+  // An account that was to be removed, or may have been, is only kept on its own, and with a note.
+  claim every at, account in @directory.accounts {
+    if @entries[at].verdict is some(verdict)
+        and verdict.choice == :keep
+        and @directory.was_to_go(account) {
+      not verdict.is_batch and verdict.has_note()
     }
   }
 
@@ -184,13 +193,20 @@ fn Review.removal_refusal(self, id: AccountId, successor: PersonId?) -> Refusal?
   none
 }
 
+// Returns why the account can't be kept in this way, or none if it can.
+fn Review.keep_refusal(self, id: AccountId, verdict: Verdict) -> Refusal? {
+  if not @directory.was_to_go(@directory.account(id)) { return none }
+  if verdict.is_batch { return :not_routine }
+  if verdict.has_note() { none } else { :needs_note }
+}
+
 pub fn Review.decide(edit self, id: AccountId, verdict: Verdict) {
   require @directory.has(id)
   spec is_impartial = verdict.reviewer != (old @directory).account(id).holder
   spec is_safe = if verdict.choice is :remove(successor) {
     old @removal_refusal(id, successor) is none
   } else {
-    true
+    old @keep_refusal(id, verdict) is none
   }
 
   claim succeeds == (old @awaits(id, verdict.reviewer) and is_impartial and is_safe)
@@ -204,9 +220,12 @@ pub fn Review.decide(edit self, id: AccountId, verdict: Verdict) {
 
   @check_turn(id, verdict.reviewer)
   if verdict.reviewer == @directory.account(id).holder { fail Refusal.own_access }
-  if verdict.choice is :remove(successor) and @removal_refusal(id, successor) is some(refusal) {
-    fail refusal
+  refusal = match verdict.choice {
+    :keep => @keep_refusal(id, verdict)
+    :remove(successor) => @removal_refusal(id, successor)
   }
+
+  if refusal is some(reason) { fail reason }
 
   @entries[Int(id)].verdict = verdict
 }

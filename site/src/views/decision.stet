@@ -30,7 +30,13 @@ pub view Decision(review: Review, id: AccountId) {
     }
     <input
       aria-label="Note"
-      placeholder="Add a note for the record"
+      placeholder={
+        if review.directory.was_to_go(account) and not is_own {
+          "To keep this, add a note"
+        } else {
+          "Add a note for the record"
+        }
+      }
       value={answering.note_for(id)}
       on.input={answering.set_note(id, value)}
       on.keydown.enter={Window.focus("desk")}
