@@ -1,7 +1,7 @@
 import test_tabs { BrowserTab, css }
 import ./quarters {
-  add_earlier, answer, clerks, five_accounts, follow, four_removals, keep_the_rest, lists_of,
-  saved_file, signed_file, start_earlier,
+  add_earlier, answer, clerks, earlier_removals, five_accounts, follow, four_removals,
+  keep_the_rest, lists_of, saved_file, signed_file, start_earlier,
 }
 import ./steps { open_elsewhere, pass_to, pick, progress, queue, review_as, start }
 
@@ -89,6 +89,10 @@ test "a removal follows its account when the holder is off the list, or is the l
   pass_to(tab, "Cy Oh")
   tab.click("Handovers")
   expect tab.has_text(css(".letter"), "Bo Ek chose to remove it on Mar 1, 2027.")
+  expect earlier_removals(tab) == [
+    "Wiki ann@x.example Ann Lee Bo Ek 2027-03-01 Still open",
+    "Wiki ed@x.example Ed Ray Ann Lee 2027-03-01 Still open",
+  ]
 }
 
 test "a removal is unclear if its holder has an account under another login that has no match" {
@@ -104,6 +108,10 @@ test "a removal is unclear if its holder has an account under another login that
     "In the Q3 2026 review, Cy Oh had cy@x.example, and Ann Lee chose to remove it on Mar 1, 2027.",
   ]
   expect tab.is_visible("Keep 2 ordinary")
+  expect earlier_removals(tab) == [
+    "Wiki cy@x.example Cy Oh Ann Lee 2027-03-01 Unclear",
+    "Wiki bek2 Bo Ek Ann Lee 2027-03-01 Gone",
+  ]
 }
 
 test "one person's guest account isn't taken for another's that was removed" {
@@ -111,6 +119,7 @@ test "one person's guest account isn't taken for another's that was removed" {
   answer(before, "Bo Ek · Wiki", "Remove")
   tab = follow(signed_file(before), "Name,Login,Tool / Cy Oh,guest,Wiki")
   expect queue(tab) == ["Cy Oh · Wiki Peers lack it"]
+  expect earlier_removals(tab) == ["Wiki guest Bo Ek Ann Lee 2027-03-01 Gone"]
 }
 
 test "keeping an account with any of the three findings needs a note, by button or by key" {

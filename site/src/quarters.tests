@@ -82,3 +82,8 @@ pub fn follow(
   start(tab)
   tab
 }
+
+pub fn earlier_removals(tab: BrowserTab) -> List<Text> {
+  tab.click("Record")
+  tab.texts(css(".follow-up tbody tr"))
+}

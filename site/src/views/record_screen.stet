@@ -11,6 +11,7 @@ import ../rules/outcome { Outcome, accounts_with, outcome_of }
 import ../rules/review { Review }
 import ../session
 import ./account_dialog { AccountDialog }
+import ./follow_up { FollowUp }
 import ./frame { Frame }
 import ./outcome_badge { OutcomeBadge }
 import ./sign_off { SignOff }
@@ -59,6 +60,7 @@ pub view RecordScreen() at "/record" in Frame {
       }
     </dl>
     <RecordTable review={review}/>
+    if review.directory.earlier is some(earlier) { <FollowUp earlier={earlier}/> }
   </main>
 }
 
