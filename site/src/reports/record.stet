@@ -1,9 +1,12 @@
 // The record as a document that stands alone, to file or to print.
 import markup
+import ../rules/directory { Directory }
+import ../rules/fate { Fate }
 import ../rules/outcome { Outcome, accounts_with }
 import ../rules/queue { Assessment }
 import ../rules/review { Review }
 import ../wording
+import ./follow_up { FollowUpLine, count_with, follow_up_lines }
 import ./ledger { Line, lines_with }
 
 const style: Html = embed "record_style.html"
@@ -27,7 +30,7 @@ pub fn record_document(review: Review, assessments: [Assessment]) -> Html {
     <!doctype html>
     <html lang="en"><head><meta charset="utf-8"><title>{title}</title>{style}</head><body>
     <h1>{title}</h1><p>{statement(review)}</p><p class="signature">{signature}</p>
-    {sections}
+    {follow_up_section(review.directory)}{sections}
     </body></html>
     """
 }
@@ -47,5 +50,27 @@ fn row(line: Line) -> Html {
     <tr><td>{line.tool}<small>{line.role}</small></td>
     <td>{line.person}<small>{line.job} · {line.login}</small></td><td>{line.findings}</td>
     <td>{line.reviewer}<small>{line.date?.text() else ""}</small></td><td>{line.notes}</td></tr>
+    """
+}
+
+fn follow_up_section(directory: Directory) -> Html {
+  earlier = directory.earlier else return ""
+  lines = follow_up_lines(directory)
+  counts = Fate.all.map(fate => "{fate.label}: {count_with(lines, fate)}").join(" · ")
+  heading: Html =
+    "<h2>Earlier removals ({lines.size})</h2><p>{wording.name_earlier(earlier)}</p><p>{counts}</p>"
+  if lines.is_empty() { return heading }
+  """
+    {heading}<table><thead><tr>
+    <th>Tool</th><th>Holder</th><th>Removed by</th><th>Outcome</th>
+    </tr></thead><tbody>{lines.map(follow_up_row)}</tbody></table>
+    """
+}
+
+fn follow_up_row(line: FollowUpLine) -> Html {
+  """
+    <tr><td>{line.tool}</td><td>{line.holder}<small>{line.login}</small></td>
+    <td>{line.reviewer}<small>{line.date.text()}</small></td>
+    <td>{line.outcome}<small>{line.successor}</small></td></tr>
     """
 }

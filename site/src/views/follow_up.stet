@@ -1,12 +1,16 @@
 // The part of the record that says what became of the earlier review's removals.
+import icons { Icon }
 import extra/data_table { column }
+import ../downloads { download }
 import ../reports/follow_up { count_with, follow_up_lines }
+import ../reports/spreadsheet { follow_up_spreadsheet }
 import ../rules/earlier { Earlier }
 import ../rules/fate { Fate }
+import ../rules/review { Review }
 import ../session
 import ../wording
 
-pub view FollowUp(earlier: Earlier) {
+pub view FollowUp(review: Review, earlier: Earlier) {
   live lines = session.facts.map(follow_up_lines) else []
   live columns = [
     column("tool", "Tool"),
@@ -20,7 +24,16 @@ pub view FollowUp(earlier: Earlier) {
   live table = data_table.table(@lines, line => "{line.at}", @columns)
 
   <section class="stack follow-up">
-    <hgroup><h2>"Earlier removals"</h2><p>{wording.name_earlier(earlier)}</p></hgroup>
+    <header class="row">
+      <hgroup><h2>"Earlier removals"</h2><p>{wording.name_earlier(earlier)}</p></hgroup>
+      <button
+        class="end"
+        disabled={@lines.is_empty()}
+        on.click={download(review, "follow-up.csv", follow_up_spreadsheet(review, @lines))}
+      >
+        <Icon name={icons.download}/>"Follow-up spreadsheet"
+      </button>
+    </header>
     <dl class="stats">
       for fate in Fate.all {
         <div><dt>{fate.label}</dt><dd>"{count_with(@lines, fate)}"</dd></div>

@@ -60,7 +60,7 @@ pub view RecordScreen() at "/record" in Frame {
       }
     </dl>
     <RecordTable review={review}/>
-    if review.directory.earlier is some(earlier) { <FollowUp earlier={earlier}/> }
+    if review.directory.earlier is some(earlier) { <FollowUp review={review} earlier={earlier}/> }
   </main>
 }
 
