@@ -112,6 +112,7 @@ fn describe_earlier_verdict(given: EarlierVerdict?) -> Text {
   deed = match verdict.choice {
     :kept => "kept it"
     :kept_in_batch => "kept it in a batch"
+    :kept_again => "kept it again in a batch"
     :removed(_) => "chose to remove it"
   }
 

@@ -116,7 +116,12 @@ pub fn notes_on(review: Review, id: AccountId) -> List<Text> {
 
   for pass in entry.passes { notes.push(wording.describe_pass(review.directory, pass)) }
   if entry.verdict is some(verdict) {
-    if verdict.is_batch { notes.push("Kept in a batch.") }
+    if verdict.is_again {
+      notes.push("Kept again in a batch.")
+    } else if verdict.is_batch {
+      notes.push("Kept in a batch.")
+    }
+
     if verdict.note != "" { notes.push("Reason: “{verdict.note}”") }
   }
 

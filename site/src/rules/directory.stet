@@ -71,6 +71,11 @@ pub fn Directory.was_to_go(self, account: Account) -> Bool {
   account.link is some(:resembles(_)) or @match_of(account)?.is_removed() == true
 }
 
+// Whether the earlier review kept the account's match on its own, in neither kind of batch.
+pub fn Directory.was_kept_alone(self, account: Account) -> Bool {
+  @match_of(account)?.verdict?.choice == :kept
+}
+
 // Returns the directory as it was read from the lists.
 pub fn Directory.without_earlier(self) -> Directory {
   Directory { ..self, accounts: @accounts.map(it => Account { ..it, link: none }), earlier: none }

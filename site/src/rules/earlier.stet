@@ -4,9 +4,15 @@ import json { Json }
 import time { Date }
 
 // People are given by name, since their positions mean nothing in another review.
-pub type EarlierChoice = kept | kept_in_batch | removed(successor: Text?)
+pub type EarlierChoice = kept | kept_in_batch | kept_again | removed(successor: Text?)
 
 pub data EarlierVerdict { choice: EarlierChoice, reviewer: Text, date: Date, note: Text = "" }
+
+// An account can be kept again if all that's odd about it is "No peers", or "Peers lack it".
+pub type LoneFinding = no_peers | rare
+
+// What has to be unchanged for that, besides its holder's name.
+pub data Exception { finding: LoneFinding, job: Text, role: Text }
 
 pub data EarlierAccount {
   tool: Text,
@@ -14,6 +20,7 @@ pub data EarlierAccount {
   qualifier: Text? = none,
   holder: Text,
   verdict: EarlierVerdict? = none,
+  exception: Exception? = none,
 }
 
 pub fn EarlierAccount.is_removed(self) -> Bool { @verdict?.choice is some(:removed(_)) }
@@ -33,6 +40,13 @@ EarlierAccount is Json {
   qualifier as "q"
   holder as "h"
   verdict as "v"
+  exception as "e"
+}
+
+Exception is Json {
+  finding as "f"
+  job as "j"
+  role as "r"
 }
 
 pub data Earlier { as_of: Date, lead: Text, signed: Date, accounts: List<EarlierAccount> }

@@ -6,12 +6,14 @@ import ./directory { PersonId }
 pub type Choice = keep | remove(successor: PersonId?)
 
 // `is_batch` lets the record tell an account that was looked at from one that was kept with many.
+// `is_again` says that the batch was of those that the earlier review had kept.
 pub data Verdict {
   choice: Choice,
   reviewer: PersonId,
   date: Date,
   note: Text = "",
   is_batch: Bool = false,
+  is_again: Bool = false,
 }
 
 // Spaces, and characters that can't be seen, aren't a note.

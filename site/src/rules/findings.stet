@@ -1,6 +1,7 @@
 // What makes an account unusual.
 import time
 import ./directory { Account, Directory, JobChange }
+import ./earlier { LoneFinding }
 import ./oddness {
   are_findings_of, has_survived, is_left_among_peers, is_left_among_rest, is_left_from, is_leftover,
   is_rare, is_shared_with_teammate, is_share_of, is_true_of, mentions, rest_of_team, rest_with,
@@ -50,6 +51,12 @@ pub fn findings_for(directory: Directory, account: Account, usage: Usage) -> Lis
 
   if sign_in_finding(account, directory.as_of, usage) is some(finding) { findings.push(finding) }
   if removal_finding(directory, account) is some(finding) { [finding] + findings } else { findings }
+}
+
+pub fn lone_finding(findings: [Finding]) -> LoneFinding? {
+  if findings.is_empty() { return none }
+  if findings.all(it => it is :no_peers) { return :no_peers }
+  if findings.all(it => it is :rare(_)) { :rare } else { none }
 }
 
 fn removal_finding(directory: Directory, account: Account) -> Finding? {

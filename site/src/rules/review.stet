@@ -74,6 +74,12 @@ pub type Review {
       not verdict.is_batch and verdict.has_note()
     }
   }
+  // An account is only kept again if the earlier review kept it on its own.
+  claim every at, account in @directory.accounts {
+    if @entries[at].verdict is some(verdict) and verdict.choice == :keep and verdict.is_again {
+      @directory.was_kept_alone(account)
+    }
+  }
 
 // Reading a Review checks those claims, so a saved one that breaks them is refused.
 pub Review is Json
@@ -195,7 +201,9 @@ fn Review.removal_refusal(self, id: AccountId, successor: PersonId?) -> Refusal?
 
 // Returns why the account can't be kept in this way, or none if it can.
 fn Review.keep_refusal(self, id: AccountId, verdict: Verdict) -> Refusal? {
-  if not @directory.was_to_go(@directory.account(id)) { return none }
+  account = @directory.account(id)
+  if verdict.is_again and not @directory.was_kept_alone(account) { return :not_routine }
+  if not @directory.was_to_go(account) { return none }
   if verdict.is_batch { return :not_routine }
   if verdict.has_note() { none } else { :needs_note }
 }
