@@ -1,5 +1,6 @@
 // The reviewer's place in the queue, the answer that she's giving, and those that she can undo.
 import ./notes
+import ./rules/again { repeat_accounts }
 import ./rules/batch { routine_accounts }
 import ./rules/directory { AccountId, PersonId }
 import ./rules/entry { Choice, Entry }
@@ -91,9 +92,22 @@ pub fn pass_on(id: AccountId, recipient: PersonId) {
 pub fn keep_all(offered: [AccountId]) {
   routine = Set.of(routine_accounts(session.current else return, session.waiting))
   accounts = offered.filter(id => routine.has(id))
-  if session.keep_all(Map.of(accounts, id => (id, "{note_for(id).trim()}"))) {
+  if session.keep_all(with_notes(accounts)) {
     finish(accounts, "Kept {wording.count_accounts(accounts.size)}.")
   }
+}
+
+// Likewise, keeps those that are still on offer.
+pub fn keep_all_again(offered: [AccountId]) {
+  repeats = Set.of(repeat_accounts(session.current else return, session.waiting))
+  accounts = offered.filter(id => repeats.has(id))
+  if session.keep_all_again(with_notes(accounts)) {
+    finish(accounts, "Kept {wording.count_accounts(accounts.size)} again.")
+  }
+}
+
+fn with_notes(accounts: [AccountId]) -> Map<AccountId, Text> {
+  Map.of(accounts, id => (id, "{note_for(id).trim()}"))
 }
 
 fn title(id: AccountId) -> Text { wording.account_title(open_review().directory, id) }

@@ -5,6 +5,7 @@ import storage
 import time { Date }
 import widgets/toasts
 import ./notes
+import ./rules/again { keep_again }
 import ./rules/batch { keep_batch }
 import ./rules/directory { AccountId, PersonId }
 import ./rules/entry { Choice, Pass, Verdict }
@@ -85,6 +86,10 @@ pub fn pass_on(id: AccountId, recipient: PersonId, note: Str) -> Bool {
 // Keeps each of these accounts, with its note.
 pub fn keep_all(reasons: Map<AccountId, Text>) -> Bool {
   attempt((review, actor, date) => keep_batch(edit review, reasons, actor, date))
+}
+
+pub fn keep_all_again(reasons: Map<AccountId, Text>) -> Bool {
+  attempt((review, actor, date) => keep_again(edit review, reasons, actor, date))
 }
 
 // The note that went with each answer goes back in its field.

@@ -8,6 +8,7 @@ import ../rules/queue { Assessment, Tier }
 import ../rules/review { Review }
 import ../session
 import ../wording
+import ./keep_again { KeepAgain }
 
 // Only the head of each tier is listed.
 const max_rows = 20
@@ -54,6 +55,7 @@ pub view QueueList(review: Review) {
       </section>
     }
   </div>
+  <KeepAgain review={review}/>
   if not @routine.is_empty() {
     <button class="batch" on.click={keep_routine(@routine)}>
       <Icon name={icons.check_check}/>"Keep {@routine.size} ordinary"
