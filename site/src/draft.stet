@@ -79,6 +79,13 @@ pub fn is_source_of(review: Review) -> Bool {
   read_lists(@pasted, as_of, marks: mark_as(review.lead, own)).directory == listed
 }
 
+// Puts a closed review's earlier one back beside the lists that it was made from.
+pub fn take_back_earlier(review: Review) {
+  if @earlier is none and review.directory.earlier is not none and is_source_of(review) {
+    set_earlier(review.directory.earlier)
+  }
+}
+
 pub fn fill_with_sample() {
   replace_with(Draft { lists: sample.all_lists(), exported: sample.exported, lead: sample.lead })
 }
@@ -98,6 +105,9 @@ pub fn start_review(own: [Stranger]) {
     if not marked.problems.is_empty() { panic("marking a stranger never makes a row unreadable") }
     directory =
       @earlier.map(earlier => with_earlier(marked.directory, earlier)) else marked.directory
+
+    // The review has the earlier one until it's closed, since the browser may lack room for two.
+    if session.current is none { set_earlier(none) }
     session.open(Review(directory, lead) catch _ { panic("the lead is one of the staff") }, lead)
   }
 }

@@ -56,5 +56,6 @@ pub action close(review: Review) {
   // The lists of an unsigned review stay, since it may have been closed to mend them.
   if review.signed is not none and draft.is_source_of(review) { draft.clear() }
   session.close()
+  draft.take_back_earlier(review)
   router.push("/")
 }

@@ -25,7 +25,7 @@ pub data EarlierAccount {
 
 pub fn EarlierAccount.is_removed(self) -> Bool { @verdict?.choice is some(:removed(_)) }
 
-// The browser has to find room for thousands of these twice, with the lists and in the review.
+// The browser has to find room for thousands of these, beside a review and its lists.
 EarlierVerdict is Json {
   omits_defaults = true
   choice as "c"

@@ -1,8 +1,9 @@
 import test_tabs { BrowserTab, css, open_tab }
 import ../quarters {
-  add_earlier, five_accounts, four_removals, lists_of, saved_file, signed_file, start_earlier,
+  add_earlier, five_accounts, follow, four_removals, lists_of, saved_file, signed_file,
+  start_earlier,
 }
-import ../steps { sign, start }
+import ../steps { open_elsewhere, sign, start }
 
 with test_tabs
 
@@ -92,4 +93,11 @@ test "a file that another tab adds while the page is asking isn't erased" {
   tab.click("Discard")
   expect tab.is_visible(named)
   expect tab.is_visible("Another tab has just changed this, so nothing was erased.")
+}
+
+test "looking at someone else's review doesn't add its earlier one to these lists" {
+  tab = open_elsewhere(saved_file(follow(four_removals(), five_accounts)))
+  tab.click("I'm not one of them")
+  tab.click("Close it")
+  expect tab.is_visible("Add its file")
 }
