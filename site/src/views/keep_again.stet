@@ -51,7 +51,7 @@ pub view KeepAgain(review: Review) {
 view Question(repeats: List<Repeat>, on.close) {
   live columns = [
     column("account", "Account", cell_class: "wrap"),
-    column("finding", "Then and now"),
+    column("finding", "Then and now", width: 150),
     column("note", "Earlier note", cell_class: "wrap"),
   ]
   live table = data_table.table(repeats, repeat => "{repeat.id}", @columns, is_paged: false)

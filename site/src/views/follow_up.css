@@ -1,0 +1,1 @@
+hgroup p { max-width: none }
