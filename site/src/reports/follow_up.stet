@@ -3,7 +3,7 @@ import fields
 import time { Date }
 import ../rules/directory { Directory }
 import ../rules/earlier { Earlier }
-import ../rules/fate { Fate, Removal, follow_removals, is_run_by }
+import ../rules/fate { Fate, Removal, follow_removals, is_fate_of, is_run_by }
 import ../wording
 
 // All but the outcome and the successor's standing are as they were in the earlier review.
@@ -14,24 +14,70 @@ pub data FollowUpLine {
   holder: Text,
   reviewer: Text,
   date: Date,
+  fate: Fate,
   outcome: Text,
   successor: Text,
 }
 
 pub FollowUpLine is fields.Fields
 
+// What an auditor relies on in a line.
+spec fn FollowUpLine.is_faithful(self, directory: Directory, earlier: Earlier) -> Bool {
+  @at < earlier.accounts.size
+    and @tool == earlier.accounts[@at].tool
+    and @login == wording.earlier_login(earlier.accounts[@at])
+    and @holder == earlier.accounts[@at].holder
+    and earlier.accounts[@at].verdict is some(verdict)
+    and @reviewer == verdict.reviewer
+    and @date == verdict.date
+    and @outcome == @fate.label
+    and is_fate_of(@fate, directory, earlier, @at)
+}
+
 pub fn follow_up_lines(directory: Directory) -> List<FollowUpLine> {
+  claim if directory.earlier is some(earlier) {
+    every at: Size {
+      result.map(line => line.at).count_of(at)
+        == if at < earlier.accounts.size and earlier.accounts[at].is_removed() { 1 } else { 0 }
+    }
+  }
+
+  claim every line in result {
+    directory.earlier is some(earlier) and line.is_faithful(directory, earlier)
+  }
+
+  claim every later in 0..result.size {
+    every sooner in 0..later {
+      result[sooner].fate == :still_open or result[later].fate != :still_open
+    }
+  }
+
+  // The harm: the auditor is told that an account has gone, though it's in this review.
+  claim every line in result {
+    if line.outcome == "Gone" {
+      every account in directory.accounts { account.link != :matched(line.at) }
+    }
+  }
+
   earlier = directory.earlier else return []
-  follow_removals(directory, earlier)
-    .sorted_by(it => (Int(it.fate), earlier.accounts[it.at].tool, earlier.accounts[it.at].holder))
-    .map(removal => line_for(directory, earlier, removal))
+  removals = follow_removals(directory, earlier)
+  lines = removals.map(removal => line_for(directory, earlier, removal))
+  prove lines.map(line => line.at) == removals.map(removal => removal.at)
+  sorted = lines.sorted_by(line => (Int(line.fate), line.tool, line.holder))
+  prove is_permutation(sorted.map(line => line.at), removals.map(removal => removal.at))
+  sorted
 }
 
 pub fn count_with(lines: [FollowUpLine], fate: Fate) -> Int {
-  lines.count(line => line.outcome == fate.label)
+  lines.count(line => line.fate == fate)
 }
 
 fn line_for(directory: Directory, earlier: Earlier, removal: Removal) -> FollowUpLine {
+  claim result.at == removal.at
+  claim if is_fate_of(removal.fate, directory, earlier, removal.at) {
+    result.is_faithful(directory, earlier)
+  }
+
   account = earlier.accounts[removal.at]
   verdict = account.verdict else panic("a removal is a verdict")
   FollowUpLine {
@@ -41,6 +87,7 @@ fn line_for(directory: Directory, earlier: Earlier, removal: Removal) -> FollowU
     holder: account.holder,
     reviewer: verdict.reviewer,
     date: verdict.date,
+    fate: removal.fate,
     outcome: removal.fate.label,
     successor: match verdict.choice {
       :removed(some(name)) => describe_successor(directory, account.tool, name, removal.fate)

@@ -3,7 +3,7 @@ import time { Date }
 import ./directory { AccountId, PersonId }
 import ./entry { Entry, Verdict }
 import ./findings { Finding }
-import ./oddness { is_misplaced, is_shared_with_teammate, is_true_of }
+import ./oddness { a_finding_says_so, is_misplaced, is_shared_with_teammate, is_true_of }
 import ./queue { Assessment, assess }
 import ./review { Refusal, Review }
 
@@ -81,9 +81,20 @@ pub fn keep_batch(
     if not (is_waiting and is_routine(review, assessments[Int(id)])) { fail Refusal.not_routine }
   }
 
+  prove every id, _ in notes { may_batch(review, id, reviewer) }
+  prove every id, _ in notes { not review.directory.was_to_go(review.directory.account(id)) } by {
+    a_finding_says_so(review.directory, review.directory.account(id))
+  }
+
   for id, note in notes {
     invariant every other, _ in notes {
       if _rest.has(other) { review.awaits(other, reviewer) }
+    }
+
+    invariant every other, text in notes {
+      _rest.has(other)
+        or review.entry(other).verdict
+          == Verdict { choice: :keep, reviewer, date, note: text, is_batch: true }
     }
 
     review.decide(id, Verdict { choice: :keep, reviewer, date, note, is_batch: true })

@@ -1,9 +1,9 @@
 // What became of each account that the earlier review removed.
 import ../reading/roster { alias }
 import ../reading/spelling { spelling_key }
-import ./directory { Directory }
+import ./directory { Account, Directory }
 import ./earlier { Earlier }
-import ./matching { Lookalikes, identify, identify_earlier }
+import ./matching { Identity, find_lookalikes, identify, identify_earlier, is_like }
 import ./succession { is_working_admin }
 
 // The page calls this a removal's outcome, and lists them in this order.
@@ -18,48 +18,85 @@ pub table Fate | label: Str {
 // `at` is a position in the earlier review's accounts.
 pub data Removal { at: Size, fate: Fate }
 
+// README.md's table, for the removal at this position.
+pub spec fn is_fate_of(fate: Fate, directory: Directory, earlier: Earlier, at: Size) -> Bool {
+  removed = identify_earlier(earlier.accounts[at])
+  has_match = any account in directory.accounts { account.link == :matched(at) }
+  has_lookalike = any account in directory.accounts {
+    account.link is not some(:matched(_)) and is_like(identify(directory, account), removed)
+  }
+
+  has_tool = any account in directory.accounts { spelling_key(account.tool) == removed.tool }
+  match fate {
+    :still_open => any account in directory.accounts {
+      account.link == :matched(at) and account.inactive_statuses.is_empty()
+    }
+    :disabled => any account in directory.accounts {
+      account.link == :matched(at) and not account.inactive_statuses.is_empty()
+    }
+    :unclear => not has_match and has_lookalike
+    :not_checked => not has_match and not has_tool
+    :gone => not has_match and not has_lookalike and has_tool
+  }
+}
+
 // `earlier` is the review that the directory's accounts are linked to.
 pub fn follow_removals(directory: Directory, earlier: Earlier) -> List<Removal> {
-  survey = Survey(directory)
+  claim every at: Size {
+    result.map(removal => removal.at).count_of(at)
+      == if at < earlier.accounts.size and earlier.accounts[at].is_removed() { 1 } else { 0 }
+  }
+
+  claim every it in result {
+    it.at < earlier.accounts.size and is_fate_of(it.fate, directory, earlier, it.at)
+  }
+
+  then = earlier.accounts.map(identify_earlier)
+  lookalikes =
+    find_lookalikes(directory.accounts.map(it => identify_unmatched(directory, it)), then)
+  matches = matches_by_position(directory.accounts)
+  tools = Set.of(directory.accounts.map(account => spelling_key(account.tool)))
   var removals = List<Removal>()
   for at, account in earlier.accounts {
-    if account.is_removed() {
-      removals.push(Removal { at, fate: survey.fate_of(earlier, at) })
+    invariant every it in removals {
+      it.at < at and is_fate_of(it.fate, directory, earlier, it.at)
     }
+
+    if not account.is_removed() { continue }
+    fate: Fate = if matches.get(at) is some(found) {
+      if directory.accounts[found].inactive_statuses.is_empty() { :still_open } else { :disabled }
+    } else if lookalikes[at] is not none {
+      :unclear
+    } else if tools.has(then[at].tool) {
+      :gone
+    } else {
+      :not_checked
+    }
+
+    prove is_fate_of(fate, directory, earlier, at)
+    removals.push(Removal { at, fate })
   }
 
   removals
 }
 
-// This review's accounts. `matches` says, for a position in the earlier review, if its match works.
-data Survey {
-  matches: Map<Size, Bool> = Map(),
-  unmatched: Lookalikes = Lookalikes {},
-  tools: Set<Text> = Set(),
+fn identify_unmatched(directory: Directory, account: Account) -> Identity? {
+  if account.link is some(:matched(_)) { none } else { identify(directory, account) }
 }
 
-fn Survey.new(directory: Directory) -> Survey {
-  var survey = Survey {}
-  for at, account in directory.accounts {
-    survey.tools.add(spelling_key(account.tool))
-    if account.link is some(:matched(found)) {
-      survey.matches[found] = account.inactive_statuses.is_empty()
-    } else {
-      survey.unmatched.add(identify(directory, account), at)
-    }
+// Returns the position of each account that has a match, under the position of that match.
+fn matches_by_position(accounts: [Account]) -> Map<Size, Size> {
+  claim every then, now in result { now < accounts.size and accounts[now].link == :matched(then) }
+  claim every account in accounts {
+    if account.link is some(:matched(then)) { result.has(then) }
   }
 
-  survey
-}
-
-fn Survey.fate_of(self, earlier: Earlier, at: Size) -> Fate {
-  if @matches.get(at) is some(is_working) {
-    return if is_working { :still_open } else { :disabled }
+  var matches = Map<Size, Size>()
+  for now, account in accounts {
+    if account.link is some(:matched(then)) { matches[then] = now }
   }
 
-  identity = identify_earlier(earlier.accounts[at])
-  if @unmatched.find(identity) is not none { return :unclear }
-  if @tools.has(identity.tool) { :gone } else { :not_checked }
+  matches
 }
 
 // Whether a colleague of this name is a working administrator of the tool.

@@ -2,7 +2,8 @@
 // thresholds on purpose, so that a slip in the code's can't change both.
 import time
 import ./directory { Account, Directory, JobChange, PersonId }
-import ./findings { Finding }
+import ./earlier { LoneFinding }
+import ./findings { Finding, lone_finding }
 import ./peers { Access, Share, has_access, peers, reports_sign_ins }
 
 spec fn peer_count(directory: Directory, account: Account, job: Str) -> Int {
@@ -174,6 +175,36 @@ pub spec fn are_findings_of(findings: [Finding], directory: Directory, account: 
     and every finding: Finding {
       if is_true_of(finding, directory, account) { mentions(findings, finding) }
     }
+}
+
+// The accounts that the review won't keep unseen are just those with one of these three findings.
+pub proof fn a_finding_says_so(directory: Directory, account: Account) {
+  require Int(account.holder) < directory.people.size
+  claim directory.was_to_go(account)
+    == (is_true_of(:removal_not_done, directory, account)
+      or is_true_of(:removal_unclear, directory, account)
+      or is_true_of(:only_disabled, directory, account))
+}
+
+spec fn is_of_kind(finding: Finding, kind: LoneFinding) -> Bool {
+  match kind {
+    :no_peers => finding is :no_peers
+    :rare => finding is :rare(_)
+  }
+}
+
+// This finding is true of the account, and no other is.
+pub spec fn has_only(kind: LoneFinding, directory: Directory, account: Account) -> Bool {
+  (any finding: Finding { is_true_of(finding, directory, account) }) and every finding: Finding {
+    if is_true_of(finding, directory, account) { is_of_kind(finding, kind) }
+  }
+}
+
+pub proof fn lone_finding_is_right(findings: [Finding], directory: Directory, account: Account) {
+  require are_findings_of(findings, directory, account)
+  claim every kind: LoneFinding {
+    (lone_finding(findings) == kind) == has_only(kind, directory, account)
+  }
 }
 
 // Someone else on the current staff does the holder's job, and has the tool too.

@@ -93,6 +93,12 @@ pub fn oddest_first(assessments: [Assessment]) -> List<Assessment> {
     every earlier in 0..later { Int(result[earlier].tier()) <= Int(result[later].tier()) }
   }
 
+  claim every later in 0..result.size {
+    if result[later].findings.has(:removal_not_done) {
+      every earlier in 0..later { result[earlier].findings.has(:removal_not_done) }
+    }
+  }
+
   assessments.sorted_by(it => it.rank())
 }
 
@@ -112,6 +118,12 @@ pub fn queue_for(
   claim every later in 0..result.size {
     if result[later].findings.any(finding => finding is :leftover(_, _) | :rare(_)) {
       every earlier in 0..later { result[earlier].tier() == :out_of_place }
+    }
+  }
+
+  claim every later in 0..result.size {
+    if result[later].findings.has(:removal_not_done) {
+      every earlier in 0..later { result[earlier].findings.has(:removal_not_done) }
     }
   }
 

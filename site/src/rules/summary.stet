@@ -1,13 +1,42 @@
 // Turning a signed review into what the next one needs of it.
 import ./directory { AccountId, Directory }
-import ./earlier { Earlier, EarlierAccount, EarlierChoice, EarlierVerdict, Exception }
+import ./earlier { Earlier, EarlierAccount, EarlierChoice, EarlierVerdict, Exception, LoneFinding }
 import ./entry { Verdict }
 import ./findings { Finding, lone_finding }
+import ./oddness { are_findings_of, has_only, lone_finding_is_right }
 import ./queue { assess }
 import ./review { Review }
 
+spec fn is_summary_of(then: EarlierAccount, review: Review, id: AccountId) -> Bool {
+  (account, holder) = (review.directory.account(id), review.directory.holder(id))
+  then.tool == account.tool
+    and then.login == account.login
+    and then.holder == holder.name
+    and then.is_removed() == review.entry(id).is_removed()
+    and match review.entry(id).verdict {
+      none => then.verdict is none
+      some(verdict) => then.verdict is some(it)
+        and it.reviewer == review.directory.name(verdict.reviewer)
+        and it.date == verdict.date
+        and it.note == verdict.note
+        and (it.choice == :kept)
+          == (verdict.choice == :keep and not verdict.is_batch and not verdict.is_again)
+    }
+    and every kind: LoneFinding {
+      (then.exception?.finding == kind) == has_only(kind, review.directory, account)
+    }
+    and if then.exception is some(it) { it.job == holder.job and it.role == account.role }
+}
+
 // Returns none if the review isn't signed.
 pub fn summarize(review: Review) -> Earlier? {
+  claim (result is none) == (review.signed is none)
+  claim if result is some(earlier) {
+    earlier.as_of == review.directory.as_of
+      and earlier.accounts.size == review.entries.size
+      and every at, then in earlier.accounts { is_summary_of(then, review, AccountId(at)) }
+  }
+
   signed = try review.signed
   Earlier {
     as_of: review.directory.as_of,
@@ -18,6 +47,11 @@ pub fn summarize(review: Review) -> Earlier? {
 }
 
 fn summarize_account(review: Review, id: AccountId, findings: [Finding]) -> EarlierAccount {
+  proved require review.directory.has(id)
+  proved require are_findings_of(findings, review.directory, review.directory.account(id))
+  claim is_summary_of(result, review, id)
+
+  proof lone_finding_is_right(findings, review.directory, review.directory.account(id))
   (account, holder) = (review.directory.account(id), review.directory.holder(id))
   EarlierAccount {
     tool: account.tool,
