@@ -1,7 +1,7 @@
 import test_tabs { BrowserTab, css }
 import ./quarters {
-  add_earlier, answer, clerks, earlier_removals, five_accounts, follow, four_removals,
-  keep_the_rest, lists_of, saved_file, signed_file, start_earlier,
+  add_earlier, answer, clerks, earlier_removals, five_accounts, follow, four_removals, lists_of,
+  saved_file, signed_file, start_earlier,
 }
 import ./steps { open_elsewhere, pass_to, pick, progress, queue, review_as, start }
 

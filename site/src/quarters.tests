@@ -1,5 +1,5 @@
 // Steps that the tests of two reviews share.
-import test_tabs { BrowserTab, css, open_tab, wait }
+import test_tabs { BrowserTab, css, open_tab }
 import ./steps { last_download, pick, sign, start }
 
 pub const clerks = "Name,Email,Job,Logins,Status / Ann Lee,ann@x.example,Manager / Bo Ek,bo@x.example,Clerk,bek bek2 / Cy Oh,cy@x.example,Clerk / Di Fox,di@x.example,Clerk"

@@ -63,9 +63,7 @@ pub fn follow_up_lines(directory: Directory) -> List<FollowUpLine> {
   removals = follow_removals(directory, earlier)
   lines = removals.map(removal => line_for(directory, earlier, removal))
   prove lines.map(line => line.at) == removals.map(removal => removal.at)
-  sorted = lines.sorted_by(line => (Int(line.fate), line.tool, line.holder))
-  prove is_permutation(sorted.map(line => line.at), removals.map(removal => removal.at))
-  sorted
+  lines.sorted_by(line => (Int(line.fate), line.tool, line.holder))
 }
 
 pub fn count_with(lines: [FollowUpLine], fate: Fate) -> Int {

@@ -5,7 +5,7 @@ import ../reading/spelling { spelling_key }
 import ./directory { Account, AccountId, Directory, PersonId }
 import ./entry { Verdict }
 import ./findings { lone_finding }
-import ./oddness { are_findings_of, has_only, lone_finding_is_right }
+import ./oddness { are_findings_of, has_only }
 import ./queue { Assessment, assess }
 import ./review { Refusal, Review }
 

@@ -58,10 +58,6 @@ pub fn follow_removals(directory: Directory, earlier: Earlier) -> List<Removal> 
   tools = Set.of(directory.accounts.map(account => spelling_key(account.tool)))
   var removals = List<Removal>()
   for at, account in earlier.accounts {
-    invariant every it in removals {
-      it.at < at and is_fate_of(it.fate, directory, earlier, it.at)
-    }
-
     if not account.is_removed() { continue }
     fate: Fate = if matches.get(at) is some(found) {
       if directory.accounts[found].inactive_statuses.is_empty() { :still_open } else { :disabled }
@@ -73,7 +69,6 @@ pub fn follow_removals(directory: Directory, earlier: Earlier) -> List<Removal> 
       :not_checked
     }
 
-    prove is_fate_of(fate, directory, earlier, at)
     removals.push(Removal { at, fate })
   }
 

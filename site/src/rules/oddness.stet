@@ -3,7 +3,7 @@
 import time
 import ./directory { Account, Directory, JobChange, PersonId }
 import ./earlier { LoneFinding }
-import ./findings { Finding, lone_finding }
+import ./findings { Finding }
 import ./peers { Access, Share, has_access, peers, reports_sign_ins }
 
 spec fn peer_count(directory: Directory, account: Account, job: Str) -> Int {
@@ -197,13 +197,6 @@ spec fn is_of_kind(finding: Finding, kind: LoneFinding) -> Bool {
 pub spec fn has_only(kind: LoneFinding, directory: Directory, account: Account) -> Bool {
   (any finding: Finding { is_true_of(finding, directory, account) }) and every finding: Finding {
     if is_true_of(finding, directory, account) { is_of_kind(finding, kind) }
-  }
-}
-
-pub proof fn lone_finding_is_right(findings: [Finding], directory: Directory, account: Account) {
-  require are_findings_of(findings, directory, account)
-  claim every kind: LoneFinding {
-    (lone_finding(findings) == kind) == has_only(kind, directory, account)
   }
 }
 

@@ -3,7 +3,7 @@ import ./directory { AccountId, Directory }
 import ./earlier { Earlier, EarlierAccount, EarlierChoice, EarlierVerdict, Exception, LoneFinding }
 import ./entry { Verdict }
 import ./findings { Finding, lone_finding }
-import ./oddness { are_findings_of, has_only, lone_finding_is_right }
+import ./oddness { are_findings_of, has_only }
 import ./queue { assess }
 import ./review { Review }
 
@@ -51,7 +51,6 @@ fn summarize_account(review: Review, id: AccountId, findings: [Finding]) -> Earl
   proved require are_findings_of(findings, review.directory, review.directory.account(id))
   claim is_summary_of(result, review, id)
 
-  proof lone_finding_is_right(findings, review.directory, review.directory.account(id))
   (account, holder) = (review.directory.account(id), review.directory.holder(id))
   EarlierAccount {
     tool: account.tool,

@@ -1,6 +1,6 @@
 // What holds from one review to the next, through the summary and the matching. Only proofs are
 // here.
-import ./directory { AccountId, Directory, PersonId }
+import ./directory { Directory, PersonId }
 import ./matching { are_matched, with_earlier }
 import ./review { Review }
 import ./summary { summarize }

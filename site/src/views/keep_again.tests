@@ -1,6 +1,6 @@
 import test_tabs { BrowserTab, css, open_tab }
 import ../quarters { answer, clerks, follow, keep_the_rest, signed_file, start_earlier }
-import ../steps { hold, pass_to, pick, progress, queue, review_as }
+import ../steps { hold, pass_to, progress, queue, review_as }
 
 with test_tabs
 
