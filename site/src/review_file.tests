@@ -1,4 +1,5 @@
 import test_tabs { BrowserTab, css, open_tab }
+import ./quarters { earlier_removals, follow }
 import ./reading/sheets { Sheet }
 import ./sample/sample
 import ./steps { last_download, open_busy_sample, open_elsewhere, progress, question, sign }
@@ -36,6 +37,13 @@ test "a review that the first version saved still opens, from a file or from the
     expect progress(tab) == "0 kept · 1 to remove · 1 unreviewed"
     expect tab.texts(css(".account-card .details")) == ["Clerk · bo"]
   }
+}
+
+test "a review that the first version saved can be followed up" {
+  signed = first_version.replace(`"lead":0`, `"lead":0,"signed":"2027-03-01"`)
+  tab = follow(signed, "Login,Tool / bo,Wiki / bo,Mail", exported: "2027-06-01")
+  expect question(tab) == "Does Bo Ek still need Wiki?"
+  expect earlier_removals(tab) == ["Wiki bo Bo Ann 2027-03-01 Still open"]
 }
 
 // Bo was removed while Cy's NON_ADMIN counted as staying, and a batch kept both movers' Mail.
