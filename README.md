@@ -45,7 +45,8 @@ pasted lists, unless it's signed and was made from them.
 Beside the four lists, you can add one earlier review's saved file, or take it off. It outlasts a
 reload, and is cleared with the lists. A file is refused, with the reason, unless it's a signed
 review that was exported before these lists. If you then move their date back too far, the review
-can't start. A saved review needs no earlier file, and carries only one quarter back.
+can't start. A saved review needs no earlier file, and carries only one quarter back. Closing it
+puts the earlier one back beside the lists, if they stay and it was made from them.
 
 ### Matching
 
@@ -82,10 +83,12 @@ That rule has limits:
 | Gone | Otherwise. | |
 
 Other findings stay. Keeping an account with one of these three needs a note, and doesn't change the
-outcome. The Record, the printable record and a spreadsheet of its own list each removal, under the
-login and holder that it had then, with those still open first. If it named a successor, they say
-whether a colleague of that name is now a working administrator of the tool, or, if the tool wasn't
-checked, that this isn't known.
+outcome. If an unclear account could be any of several removals, its card gives one of them.
+
+The Record, the printable record and the follow-up spreadsheet list each removal, under the login
+and holder that it had then, with those still open first. If it named a successor, they say whether
+a colleague of that name is now a working administrator of the tool, or, if the tool wasn't checked,
+that this isn't known.
 
 ### Keeping again
 
@@ -95,7 +98,8 @@ true, and shows her the earlier notes before she confirms:
 - Its match was kept on its own, in neither kind of batch.
 - Its holder's name and job, and its role, are as they were.
 - Its only finding is "No peers" or "Peers lack it", and that same one was its only finding then.
-  The numbers of peers may differ. A finding about a still earlier removal counts as another.
+  The numbers of peers may differ. A finding about a still earlier removal counts as another. Its
+  findings then are worked out from the file, by today's rules.
 - It isn't hers, or an administrator's.
 
 These are her verdicts, dated today, and the record says "Kept again in a batch". Each takes any
@@ -197,9 +201,10 @@ A role's name is only a guess at its powers: a "Product owner" may have none, an
 have them all. An Admin column, of yes or no, has the last word.
 
 An account is *working* if the status in each of its rows is blank, "active" or "enabled", in any
-case. Any other status is shown on its card and changes none of its findings, but the account then
-doesn't count as a remaining administrator. If an administrator needs no successor, the card names
-up to five who would remain, with their logins and roles, and counts the rest.
+case. Any other status is shown on its card, and the account then doesn't count as a remaining
+administrator. The only finding that it changes is "Removal not done", to "Only disabled". If an
+administrator needs no successor, the card names up to five who would remain, with their logins and
+roles, and counts the rest.
 
 ## The rules, and what's proved
 
@@ -248,16 +253,36 @@ problem stops the review, and that a repeated row gets the same holder.
 - **All that's found odd is true, and all that's odd is found,** with the right counts of peers.
   [oddness.stet](site/src/rules/oddness.stet) defines each finding. If several old jobs would do,
   which one is named is only tested.
-- A queue has just the accounts that await its reviewer, once each. Those that are rare, from an old
-  job, a leaver's or a stranger's come before all others, and ordinary ones come last. The order
-  within each of those groups is only tested.
-- **A batch keeps only accounts with nothing odd** that await its reviewer, and are neither hers nor
-  an administrator's. So each is held by current staff, a teammate has the tool too, and it isn't
-  from an old job, with or without the holder's fellow movers. Any such batch is accepted, any other
-  changes nothing, and no account outside it changes.
+- A queue has just the accounts that await its reviewer, once each. Removals that weren't done
+  come first. Then come those that are rare, from an old job, a leaver's, a stranger's or an unclear
+  removal, and ordinary ones come last. The order within each of those groups is only tested.
+- **The ordinary batch keeps only accounts with nothing odd** that await its reviewer, and are
+  neither hers nor an administrator's. So each is held by current staff, a teammate has the tool
+  too, and it isn't from an old job, with or without the holder's fellow movers. Any such batch is
+  accepted, any other changes nothing, and no account outside it changes.
 - **Each waiting pass and each successor has a handover request.** Nobody gets two, or an empty one,
   and each lists just the accounts that are left with its recipient, once.
 - Only the lead signs off, and after that no verdict, pass or withdrawal is accepted.
+
+### From one review to the next, also in [site/src/rules](site/src/rules)
+
+- What's kept of a signed review has each account's tool, login and holder, whether it was removed,
+  kept on its own or unreviewed, and its verdict's reviewer, date and note.
+- **Accounts match just as [the rule](#matching) says,** and no two share a match. An account is
+  "Removal unclear" just when it has no match, and could be a removal that has none.
+- **Every earlier removal is listed once, with one outcome, and is never called gone while it has a
+  match.** Each outcome is true by the table above, and those still open come first. A line has the
+  removal's tool, login, holder, reviewer and date.
+- **An account with one of the three findings on removals is never kept in a batch, or without a
+  note.**
+- **An earlier review never gives a verdict by itself, and no account is kept again twice running.**
+- **"Keep again" offers and accepts just the accounts that [its rule](#keeping-again) allows,** so
+  each is held by current staff. Any other batch changes nothing, and no account outside it changes.
+
+The claims share two things with the code, which are only tested: when two spellings or names are
+the same, and which characters don't count as a note. Also only tested are refusing a file for its
+date, whether a successor has taken over, the counts of outcomes, the words on cards and requests,
+and that a file carries only one quarter back.
 
 ### What comes out, in [site/src/reports](site/src/reports)
 
@@ -276,9 +301,11 @@ strangers, asking before anything is erased, Undo, what the page passes to the p
 all that it draws.
 
 A saved review is checked as it's opened, and refused if it has a missing entry, a verdict by the
-holder or a missing successor. It keeps its accounts as they were first read, and its batches aren't
-checked again. Its findings are worked out afresh, so one that an earlier version saved may show
-an account as both from an old job and kept in a batch.
+holder or a missing successor. So it is if an account that was to be removed is kept in a batch or
+without a note, or one is kept again whose match wasn't kept on its own. It keeps its accounts as
+they were first read and matched, and its batches aren't otherwise checked again. Its findings are
+worked out afresh, so one that an earlier version saved may show an account as both from an old job
+and kept in a batch.
 
 There's no sign-in, so the page believes who you say you are. A signature is only a name and a date,
 and whoever edits a saved file can remove it, or change a verdict. A row that gives only the login
@@ -308,7 +335,8 @@ and whoever edits a saved file can remove it, or change a verdict. A row that gi
   that could be two days.
 - One review is kept at a time, in about 5 MB of browser storage. With 500 people and 5,000
   accounts it took 2 MB, and a verdict took about a tenth of a second. Rereading the lists after an
-  edit took about 0.5 s.
+  edit took about 0.5 s. With an earlier review of that size, and a short note on every verdict in
+  both, it took 3.9 MB. A verdict was then about 0.05 s slower.
 
 ## Stet's parts
 
