@@ -274,7 +274,7 @@ problem stops the review, and that a repeated row gets the same holder.
   match.** Each outcome is true by the table above, and those still open come first. A line has the
   removal's tool, login, holder, reviewer and date.
 - **An account with one of the three findings on removals is never kept in a batch, or without a
-  note.**
+  note.** With a note it can be kept on its own, and no other account needs one.
 - **An earlier review never gives a verdict by itself, and no account is kept again twice running.**
 - **"Keep again" offers and accepts just the accounts that [its rule](#keeping-again) allows,** so
   each is held by current staff. Any other batch changes nothing, and no account outside it changes.

@@ -201,6 +201,11 @@ fn Review.removal_refusal(self, id: AccountId, successor: PersonId?) -> Refusal?
 
 // Returns why the account can't be kept in this way, or none if it can.
 fn Review.keep_refusal(self, id: AccountId, verdict: Verdict) -> Refusal? {
+  // Only a missing note ever stands in the way of keeping an account on its own.
+  claim if not verdict.is_batch and not verdict.is_again {
+    (result is none) == (verdict.has_note() or not @directory.was_to_go(@directory.account(id)))
+  }
+
   account = @directory.account(id)
   if verdict.is_again and not @directory.was_kept_alone(account) { return :not_routine }
   if not @directory.was_to_go(account) { return none }
