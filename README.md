@@ -17,9 +17,10 @@ server, and what you paste stays in your browser. It's written in Stet, whose pa
    each of these *strangers*, with their logins, emails and tools. Tick any that are you, and
    confirm that the rest aren't, or go back. The sample company doesn't ask.
 2. In the **Queue**, keep (K), remove (R) or pass on (P) each account, and undo with U. Ordinary
-   accounts can be kept in a batch. A half-written note is saved in the browser, and an answer
-   that's taken back returns its note. The list gives the login where one person has several
-   accounts with a tool. The **Map** shows everyone's access at once.
+   accounts can be kept in a batch, and [one person's can be removed at once](#removing-all-of-one-persons-accounts).
+   A half-written note is saved in the browser, and an answer that's taken back returns its note.
+   The list gives the login where one person has several accounts with a tool. The **Map** shows
+   everyone's access at once.
 3. **Removals** has the list to download, and **Handovers** has a request for each colleague who's
    been passed an account or named as a successor.
 4. Sign the **Record**, and download it as a printable page or a spreadsheet. Once it's signed, it
@@ -39,6 +40,26 @@ pasted lists, unless it's signed and was made from them.
 - Only the lead is asked about strangers. Another reviewer could be passed a stranger's account
   that's really their own, and judge it.
 - A quote that's left open in an unused column can still hide rows, with only a note.
+
+## Removing all of one person's accounts
+
+When two or more of a holder's accounts are waiting for a reviewer, their cards offer "Remove all
+N", which has no key. It lists their tools, logins and roles, and asks her to confirm. That removes
+just those that it listed, and that are still waiting for her.
+
+Each is an ordinary removal, hers and dated today, whose notes also say "Removed in a batch." It
+takes the card's note, unless she has half written one on that account. Spaces, and characters that
+can't be seen, aren't a note. One Undo takes them all back, and returns to that card.
+
+The other rules come first:
+
+- On her own accounts the button is disabled, as Remove is.
+- A tool's last administrator stays in her queue, so that she can name a successor on its card. If
+  one person has all of a tool's remaining working administrators' accounts, the last of them stays.
+- So does an account whose holder is named to take over its tool.
+- Those still count in N. The question lists them apart, each with its reason, and removes the rest.
+- Strangers who go by one name may be different people. If their rows give several email addresses,
+  each address counts as a holder here, and the rows that give none count as one more.
 
 ## Following up an earlier review
 
