@@ -119,7 +119,7 @@ pub fn notes_on(review: Review, id: AccountId) -> List<Text> {
     if verdict.is_again {
       notes.push("Kept again in a batch.")
     } else if verdict.is_batch {
-      notes.push("Kept in a batch.")
+      notes.push(if entry.is_removed() { "Removed in a batch." } else { "Kept in a batch." })
     }
 
     if verdict.note != "" { notes.push("Reason: “{verdict.note}”") }

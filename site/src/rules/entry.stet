@@ -5,7 +5,7 @@ import ./directory { PersonId }
 
 pub type Choice = keep | remove(successor: PersonId?)
 
-// `is_batch` lets the record tell an account that was looked at from one that was kept with many.
+// `is_batch` lets the record tell an account that was looked at from one that was judged with many.
 // `is_again` says that the batch was of those that the earlier review had kept.
 pub data Verdict {
   choice: Choice,

@@ -17,6 +17,7 @@ pub table Refusal | message: Str {
   holder_inherits | "This person is named to take over the tool. Withdraw that removal first."
   needs_note      | "This was to be removed, so keeping it needs a note."
   not_routine     | "Some of those accounts can no longer be kept in a batch."
+  not_on_offer    | "Some of those accounts can no longer be removed in a batch."
   out_of_date     | "The review has just changed. Read it again before you sign."
 }
 

@@ -1,0 +1,132 @@
+import ../reports/ledger { notes_on }
+import ./directory { Account, Directory }
+import ./fixtures { ann, bo, cy, di, leaver, pass, small_review, today, verdict }
+
+// Ann leads the small review's people, who hold these accounts.
+fn review_of(accounts: [Account]) -> Review {
+  Review(Directory { ..small_review().directory, accounts }, ann)
+}
+
+fn member(holder: PersonId, tool: Str) -> Account { Account { holder, tool, login: "login" } }
+
+fn admin(holder: PersonId, tool: Str) -> Account {
+  Account { ..member(holder, tool), is_admin: true }
+}
+
+fn ids(positions: [Size]) -> List<AccountId> { positions.map(at => AccountId(at)) }
+
+fn notes_for(accounts: [AccountId]) -> Map<AccountId, Text> {
+  Map.of(accounts, id => (id, "Note {id}"))
+}
+
+// Of the leaver's four accounts, the second is kept and the third is with Bo. The fifth is Bo's.
+fn half_done() -> Review {
+  leavers = ["Wiki", "Mail", "Bank", "Chat"].map(tool => member(leaver, tool))
+  var review = review_of(leavers + [member(bo, "Wiki")])
+  review.decide(AccountId(1), verdict(ann, :keep))
+  review.pass_on(AccountId(2), pass(ann, bo))
+  review
+}
+
+test "the offer has the holder's accounts that await the reviewer, with the card's first" {
+  expect accounts_to_offer(half_done(), AccountId(0), ann) == ids([0, 3])
+  expect accounts_to_offer(half_done(), AccountId(3), ann) == ids([3, 0])
+  expect accounts_to_offer(half_done(), AccountId(2), bo) == ids([2])
+}
+
+test "each removal has its own note, and the record says that it was in a batch" {
+  var review = half_done()
+  remove_batch(edit review, AccountId(0), notes_for(ids([0, 3])), ann, today)
+  expect review.entry(AccountId(3)).verdict
+    == Verdict { choice: :remove(none), reviewer: ann, date: today, note: "Note 3", is_batch: true }
+  expect notes_on(review, AccountId(0)) == ["Removed in a batch.", "Reason: “Note 0”"]
+}
+
+test "an account that's decided, passed on, another person's or unknown stops the whole batch" {
+  var review = half_done()
+  (card, other) = each((0, 1), (0, 2), (0, 4), (0, 99), (99, 3))
+  notes = notes_for(ids([0, other]))
+  expect remove_batch(edit review, AccountId(card), notes, ann, today) fails :not_on_offer
+  expect review == half_done()
+}
+
+test "a reviewer can't remove her own accounts" {
+  var review = review_of([member(ann, "Wiki"), member(ann, "Mail")])
+  expect held_back(review, ids([0, 1]), ann).values() == [Refusal.own_access, :own_access]
+  expect remove_batch(
+    edit review,
+    AccountId(0),
+    notes_for(ids([0, 1])),
+    ann,
+    today,
+  ) fails :own_access
+}
+
+test "of one person's two accounts that run a tool, the second needs a successor" {
+  before = review_of([admin(bo, "Wiki"), admin(bo, "Wiki"), admin(bo, "Mail"), admin(cy, "Mail")])
+  expect held_back(before, ids([0, 1, 2]), ann).map((id, why) => (Int(id), why))
+    == [(1, Refusal.needs_successor)]
+
+  var review = copy before
+  notes = notes_for(ids([0, 1, 2]))
+  expect remove_batch(edit review, AccountId(0), notes, ann, today) fails :needs_successor
+  expect review == before
+}
+
+test "a successor keeps the tool that they're to take over" {
+  var review = review_of([member(di, "Mail"), member(di, "Wiki"), admin(bo, "Wiki")])
+  review.decide(AccountId(2), verdict(ann, :remove(di)))
+  expect held_back(review, ids([0, 1]), ann).map((id, why) => (Int(id), why))
+    == [(1, Refusal.holder_inherits)]
+}
+
+type Holder = ann | bo | cy | di | leaver
+type Answer = waiting | keep | remove | leave_to(Holder) | pass_to(Holder)
+data Row { holder: Holder, is_wiki: Bool, is_admin: Bool, is_suspended: Bool, answer: Answer }
+
+fn Holder.id(self) -> PersonId { PersonId(Int(self)) }
+
+// Leaves waiting an account whose answer the rules refuse.
+fn play(rows: [Row]) -> Review {
+  var review = review_of(rows.map(row => Account {
+    ..member(row.holder.id(), if row.is_wiki { "Wiki" } else { "Mail" }),
+    is_admin: row.is_admin,
+    inactive_statuses: if row.is_suspended { ["Suspended"] } else { [] },
+  }))
+
+  for at, row in rows {
+    {
+      match row.answer {
+        :waiting => continue
+        :keep => review.decide(AccountId(at), verdict(ann, :keep))
+        :remove => review.decide(AccountId(at), verdict(ann, :remove(none)))
+        :leave_to(heir) => review.decide(AccountId(at), verdict(ann, :remove(heir.id())))
+        :pass_to(other) => review.pass_on(AccountId(at), pass(ann, other.id()))
+      }
+    } catch _ {
+      continue
+    }
+  }
+
+  review
+}
+
+test "what isn't held back is accepted, and the rest couldn't be removed one by one either" (
+  rows: List<Row>,
+) {
+  before = play(rows)
+  for card in before.directory.account_ids() {
+    var review = copy before
+    reviewer = review.reviewer(card)
+    offered = accounts_to_offer(review, card, reviewer)
+    refusals = held_back(review, offered, reviewer)
+    going = offered.filter(id => not refusals.has(id))
+    remove_batch(edit review, card, notes_for(going), reviewer, today)
+    expect review.directory.account_ids().filter(id => review.entry(id) != before.entry(id))
+      == going.sorted()
+    for id, reason in refusals {
+      review.decide(id, verdict(reviewer, :remove(none))) catch refusal { expect refusal == reason }
+      expect review.awaits(id, reviewer)
+    }
+  }
+}
