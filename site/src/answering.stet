@@ -1,9 +1,12 @@
 // The reviewer's place in the queue, the answer that she's giving, and those that she can undo.
+import widgets/toasts
 import ./notes
+import ./reading/spelling { spelling_key }
 import ./rules/again { repeat_accounts }
 import ./rules/batch { routine_accounts }
 import ./rules/directory { AccountId, PersonId }
 import ./rules/entry { Choice, Entry }
+import ./rules/remove_all { held_back }
 import ./rules/review { Review }
 import ./session
 import ./wording
@@ -104,6 +107,29 @@ pub fn keep_all_again(offered: [AccountId]) {
   if session.keep_all_again(with_notes(accounts)) {
     finish(accounts, "Kept {wording.count_accounts(accounts.size)} again.")
   }
+}
+
+// Removes those of the listed accounts that can still go. Any that has no note takes the card's.
+pub fn remove_all(card: AccountId, listed: [AccountId]) {
+  refusals = held_back(session.current else return, listed, session.reviewer else return)
+  accounts = listed.filter(id => not refusals.has(id))
+  if not refusals.is_empty() {
+    toasts.show(
+      "Another tab has just changed the review, so {refusals.size.with_noun("account was", "accounts were")} left alone.",
+      kind: :warning,
+    )
+  }
+
+  reasons = Map.of(accounts, id => (id, first_note([id, card])))
+  if not accounts.is_empty() and session.remove_all(card, reasons) {
+    holder = open_review().directory.holder(card).name
+    finish(accounts, "Listed {accounts.size} of {holder}'s accounts for removal.")
+  }
+}
+
+// Spaces, and characters that can't be seen, aren't a note.
+fn first_note(accounts: [AccountId]) -> Text {
+  accounts.map(note_for).first_where(note => spelling_key(note) != "")?.trim() else ""
 }
 
 fn with_notes(accounts: [AccountId]) -> Map<AccountId, Text> {

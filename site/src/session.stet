@@ -11,6 +11,7 @@ import ./rules/directory { AccountId, PersonId }
 import ./rules/entry { Choice, Pass, Verdict }
 import ./rules/findings { Finding }
 import ./rules/queue { assess, queue_for }
+import ./rules/remove_all { remove_batch }
 import ./rules/review { Refusal, Review }
 
 data Saved { review: Review? = none, reviewer: PersonId? = none }
@@ -90,6 +91,10 @@ pub fn keep_all(reasons: Map<AccountId, Text>) -> Bool {
 
 pub fn keep_all_again(reasons: Map<AccountId, Text>) -> Bool {
   attempt((review, actor, date) => keep_again(edit review, reasons, actor, date))
+}
+
+pub fn remove_all(card: AccountId, reasons: Map<AccountId, Text>) -> Bool {
+  attempt((review, actor, date) => remove_batch(edit review, card, reasons, actor, date))
 }
 
 // The note that went with each answer goes back in its field.

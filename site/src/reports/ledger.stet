@@ -101,7 +101,7 @@ fn line_for(review: Review, id: AccountId, findings: [Finding]) -> Line {
   }
 }
 
-fn role_of(account: Account) -> Text {
+pub fn role_of(account: Account) -> Text {
   is_unsaid = account.is_admin and not roles.affirms(account.role, "admin")
   if is_unsaid { "{account.role} (admin)".trim() } else { account.role }
 }

@@ -7,6 +7,7 @@ import ../rules/succession { remaining_admins }
 import ../session
 import ../wording
 import ./person_dialog { PersonDialog }
+import ./remove_all { RemoveAll }
 
 const max_admins_named = 5
 
@@ -15,6 +16,7 @@ pub view Decision(review: Review, id: AccountId) {
   is_own = account.holder == session.reviewer
 
   <div class="decision">
+    <RemoveAll review={review} card={id} reviewer={review.reviewer(id)}/>
     for at, pass in review.entry(id).passes key at {
       <p><Icon name={icons.forward}/>{wording.describe_pass(review.directory, pass)}</p>
     }

@@ -1,0 +1,161 @@
+import csv
+import test_tabs { BrowserTab, css, open_tab }
+import ../quarters {
+  answer, clerks, earlier_removals, follow, lists_of, signed_file, start_earlier,
+}
+import ../steps { last_download, pass_to, pick, progress, question, queue, review_as, start }
+
+with test_tabs
+
+const staff = "{clerks} / Ed Ray,ed@,Clerk,,left"
+
+const eds_three =
+  "Email,Tool,Role / ed@,Wiki,Member / ed@,Mail,Member / ed@,Bank,Member / bo@,Wiki,Member"
+
+fn open_review(accounts: Str) -> BrowserTab { start_earlier(accounts, staff: staff) }
+
+fn offer(tab: BrowserTab) -> List<Text> { tab.texts(css(".offer button")) }
+fn listed(tab: BrowserTab) -> List<Text> { tab.texts(css(".remove-all tbody tr[aria-rowindex]")) }
+
+fn remove_all(tab: BrowserTab, count: Int) {
+  tab.click("Remove all {count}")
+  tab.click("Remove them")
+}
+
+// Returns each row of the removal list's spreadsheet as its tool, login, reviewer, date and notes.
+fn removal_rows(tab: BrowserTab) -> List<Text> {
+  tab.click("Removals")
+  tab.click("Download the list")
+  csv.rows(last_download(tab), ',')[1..].map(row => [0, 1, 7, 8, 9].map(at => row[at]).join("|"))
+}
+
+fn ed_removed() -> BrowserTab {
+  tab = open_review(eds_three)
+  answer(tab, "Ed Ray · Wiki", "Remove all 3", note: "Left in August")
+  tab.click("Remove them")
+  tab
+}
+
+test "a leaver's accounts are listed, and are removed with the card's note once that's confirmed" {
+  set_time_limit(120s)
+  tab = open_review(eds_three)
+  pick(tab, "Bo Ek · Wiki")
+  expect offer(tab) == []
+  answer(tab, "Ed Ray · Wiki", "Remove all 3", note: "Left in August")
+  expect listed(tab) == ["Wiki", "Mail", "Bank"].map(tool => "{tool} ed@x.example Member")
+  tab.click("Cancel")
+  expect progress(tab) == "0 kept · 0 to remove · 4 unreviewed"
+  expect tab.value("Note") == "Left in August"
+
+  remove_all(tab, 3)
+  expect progress(tab) == "0 kept · 3 to remove · 1 unreviewed"
+  expect question(tab) == "Does Bo Ek still need Wiki?"
+  notes = "Removed in a batch. Reason: “Left in August”"
+  expect removal_rows(tab)
+    == ["Bank", "Mail", "Wiki"].map(tool => "{tool}|ed@x.example|Ann Lee|2027-03-01|{notes}")
+  expect tab.screen().count(notes) == 3
+
+  tab.click("Record")
+  expect tab.screen().count(notes) == 3
+  for button in ["Printable record", "Spreadsheet"] {
+    tab.click(button)
+    expect last_download(tab).count(notes) == 3 and not last_download(tab).contains("Kept")
+  }
+}
+
+test "one Undo takes them all back, with their notes, and they outlast a reload" {
+  set_time_limit(120s)
+  tab = ed_removed()
+  expect tab.texts(css(".last-step")) == ["Listed 3 of Ed Ray's accounts for removal."]
+  tab.click("Undo")
+  expect progress(tab) == "0 kept · 0 to remove · 4 unreviewed"
+  expect question(tab) == "Does Ed Ray still need Wiki?"
+  for tool in ["Wiki", "Mail", "Bank"] {
+    pick(tab, "Ed Ray · {tool}")
+    expect tab.value("Note") == "Left in August"
+  }
+
+  remove_all(tab, 3)
+  tab.reload()
+  expect progress(tab) == "0 kept · 3 to remove · 1 unreviewed"
+}
+
+test "an account that has a verdict, or is with another reviewer, is left alone" {
+  set_time_limit(120s)
+  tab = open_review(eds_three.replace("bo@,Wiki", "ed@,Chat"))
+  answer(tab, "Ed Ray · Mail", "Keep")
+  pick(tab, "Ed Ray · Bank")
+  pass_to(tab, "Bo Ek")
+  pick(tab, "Ed Ray · Wiki")
+  remove_all(tab, 2)
+  expect progress(tab) == "1 kept · 2 to remove · 1 unreviewed"
+  expect removal_rows(tab).map(row => "{row.cut('|').0}") == ["Chat", "Wiki"]
+  tab.click("Handovers")
+  expect tab.screen().contains("keep or remove Ed Ray's Bank account")
+
+  tab.click("Queue")
+  review_as(tab, "Bo Ek")
+  expect question(tab) == "Does Ed Ray still need Bank?" and offer(tab) == []
+}
+
+const bos_three = "Login,Email,Tool,Role / bek,bo@,Wiki,Member / bek2,bo@,Wiki,Member / ,bo@,Mail,Member / ,cy@,Wiki,Member / ,cy@,Mail,Member / ,di@,Wiki,Member / ,di@,Mail,Member"
+
+test "the list tells two logins apart, and a half-written note stays with its account" {
+  set_time_limit(120s)
+  (written, kept) =
+    each(("Export the mailbox first", "Export the mailbox first"), (" \u{200b} ", "Resigned"))
+  tab = open_review(bos_three)
+  expect tab.is_visible("Keep 7 ordinary")
+  pick(tab, "Bo Ek · Mail")
+  tab.type("Note", written)
+  tab.click(css(".queue-row .login", text: "bek"))
+  tab.type("Note", "Resigned")
+  tab.click("Remove all 3")
+  expect listed(tab) == ["Wiki bek Member", "Wiki bek2 Member", "Mail bo@x.example Member"]
+  tab.click("Remove them")
+  expect tab.is_visible("Keep 4 ordinary")
+  expect removal_rows(tab) == [
+    "Mail|bo@x.example|Ann Lee|2027-03-01|Removed in a batch. Reason: “{kept}”",
+    "Wiki|bek|Ann Lee|2027-03-01|Removed in a batch. Reason: “Resigned”",
+    "Wiki|bek2|Ann Lee|2027-03-01|Removed in a batch. Reason: “Resigned”",
+  ]
+}
+
+fn open_with_strangers(accounts: Str) -> BrowserTab {
+  tab = open_review(accounts)
+  tab.click("None of these is me")
+  tab
+}
+
+test "one stranger's accounts go, with no note, and another's stay" {
+  set_time_limit(120s)
+  tab = open_with_strangers(
+    "Name,Email,Tool,Role / Flo Hart,flo@agency.example,Wiki,Member / Flo Hart,flo@agency.example,Figma,Admin / Gus Ito,gus@agency.example,Wiki,Member / ,cy@,Figma,Admin"
+  )
+  pick(tab, "Flo Hart · Wiki")
+  remove_all(tab, 2)
+  expect queue(tab) == ["Gus Ito · Wiki Unknown holder", "Cy Oh · Figma Peers lack it"]
+  expect removal_rows(tab) == ["Figma", "Wiki"].map(
+    tool => "{tool}|flo@agency.example|Ann Lee|2027-03-01|Removed in a batch."
+  )
+}
+
+test "next quarter follows them up, and those that weren't done can go again with no note" {
+  set_time_limit(120s)
+  tab = follow(
+    signed_file(ed_removed()),
+    "Email,Tool,Role,Status / ed@,Wiki,Member / ed@,Mail,Member,Suspended / bo@,Wiki,Member / bo@,Bank,Member",
+    staff: staff,
+  )
+  expect earlier_removals(tab) == [
+    "Wiki ed@x.example Ed Ray Ann Lee 2027-03-01 Still open",
+    "Mail ed@x.example Ed Ray Ann Lee 2027-03-01 Disabled",
+    "Bank ed@x.example Ed Ray Ann Lee 2027-03-01 Gone",
+  ]
+  tab.click("Queue")
+  expect question(tab) == "Does Ed Ray still need Wiki?"
+  expect tab.texts(css(".earlier"))
+    == ["In the Q3 2026 review, Ann Lee chose to remove it on Mar 1, 2027. “Left in August”"]
+  remove_all(tab, 2)
+  expect progress(tab) == "0 kept · 2 to remove · 2 unreviewed"
+}
