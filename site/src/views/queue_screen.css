@@ -22,7 +22,7 @@ h2 { margin: 0 }
   aside { order: -1; height: calc(100dvh - var(--look-bars) - 2.5rem) }
 
   /* Cards are one height, so that the buttons stay under the pointer from one to the next. */
-  .open-account { display: grid; min-height: min(39rem, 100dvh - var(--look-bars) - 5.5rem) }
+  .open-account { display: grid; min-height: min(41.5rem, 100dvh - var(--look-bars) - 5.5rem) }
 }
 
 

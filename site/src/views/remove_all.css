@@ -2,5 +2,5 @@
 .offer { display: flex; flex-basis: 100%; gap: 0.6rem; align-items: center; justify-content: space-between; font-size: 0.85rem }
 .offer > button { flex: none }
 .offer > button:enabled { color: var(--remove) }
-.remove-all { width: 40rem; max-width: calc(100vw - 1.5rem); overflow-wrap: anywhere }
+.remove-all { width: 32rem; max-width: calc(100vw - 1.5rem); overflow-wrap: anywhere }
 .going { max-height: 50dvh }

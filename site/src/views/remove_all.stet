@@ -5,7 +5,7 @@ import extra/data_table { column }
 import widgets/dialog { Dialog }
 import ../answering
 import ../reports/ledger { role_of }
-import ../rules/directory { AccountId, Directory, PersonId }
+import ../rules/directory { AccountId, PersonId }
 import ../rules/remove_all { accounts_to_offer, held_back }
 import ../rules/review { Refusal, Review }
 import ../session
@@ -61,9 +61,8 @@ pub view RemoveAll(review: Review, card: AccountId, reviewer: PersonId) {
 view Question(card: AccountId, holder: Str, listed: List<Listed>, on.close) {
   live going = listed.filter(it => it.refusal is none)
   live columns = [
-    column("tool", "Tool", cell_class: "wrap"),
-    column("login", "Login", cell_class: "wrap"),
-    column("role", "Role", cell_class: "wrap"),
+    column("tool", "Account", cell_class: "wrap"),
+    column("role", "Role", width: 110, cell_class: "wrap"),
   ]
   live table = data_table.table(@going, it => "{it.id}", @columns, is_paged: false)
 
@@ -83,9 +82,16 @@ view Question(card: AccountId, holder: Str, listed: List<Listed>, on.close) {
       <h2>{heading}</h2>
       if not @going.is_empty() {
         <p class="muted">
-          "Each takes the note on this card, unless you've begun one on its own. The record will say that they were removed in a batch."
+          "Each takes the note on this card, unless it already has one of yours. The record will say that they were removed in a batch."
         </p>
-        <data_table.Table table={@table} label="Accounts to remove" class="going" cards={false}/>
+        <data_table.Table table={@table} label="Accounts to remove" class="going" cards={false}>
+          view cell(it, field) {
+            match field {
+              "tool" => <div>{it.tool}<div class="muted">{it.login}</div></div>
+              else => "{it.role}"
+            }
+          }
+        </data_table.Table>
       }
       for it in listed {
         refusal = it.refusal else continue

@@ -1,9 +1,7 @@
 import csv
 import test_tabs { BrowserTab, css, open_tab }
-import ../quarters {
-  answer, clerks, earlier_removals, follow, lists_of, signed_file, start_earlier,
-}
-import ../steps { last_download, pass_to, pick, progress, question, queue, review_as, start }
+import ../quarters { answer, clerks, earlier_removals, follow, signed_file, start_earlier }
+import ../steps { choose, hold, last_download, pass_to, pick, progress, question, queue, review_as }
 
 with test_tabs
 
@@ -158,4 +156,102 @@ test "next quarter follows them up, and those that weren't done can go again wit
     == ["In the Q3 2026 review, Ann Lee chose to remove it on Mar 1, 2027. “Left in August”"]
   remove_all(tab, 2)
   expect progress(tab) == "0 kept · 2 to remove · 2 unreviewed"
+}
+
+fn warnings(tab: BrowserTab) -> List<Text> { tab.texts(css(".remove-all .alert")) }
+
+test "a last administrator stays for a successor to be named, and the rest go" {
+  set_time_limit(120s)
+  tab = open_review(eds_three.replace("Bank,Member", "Bank,Admin"))
+  answer(tab, "Ed Ray · Bank", "Remove all 3", note: "Left in August")
+  expect tab.is_visible("Remove 2 of Ed Ray's accounts?")
+  expect listed(tab) == ["Wiki ed@x.example Member", "Mail ed@x.example Member"]
+  expect warnings(tab) == [
+    "Bank (ed@x.example, Admin) stays in your queue, to be answered on its own card. This is the tool's last administrator, so name a successor.",
+  ]
+  tab.click("Remove them")
+  expect progress(tab) == "0 kept · 2 to remove · 2 unreviewed"
+  expect question(tab) == "Does Ed Ray still need Bank?" and tab.value("Note") == "Left in August"
+  tab.click("Remove")
+  expect tab.is_visible("Who takes over Bank?")
+}
+
+test "there's nothing to confirm if one account needs a successor and the other is a successor's" {
+  set_time_limit(120s)
+  tab = open_review("Email,Tool,Role / ed@,Wiki,Admin / bo@,Wiki,Member / bo@,Bank,Admin")
+  answer(tab, "Ed Ray · Wiki", "Remove")
+  choose(tab, "Bo Ek")
+  answer(tab, "Bo Ek · Wiki", "Remove all 2")
+  expect tab.is_visible("None of Bo Ek's accounts can be removed in a batch")
+  expect warnings(tab).size == 2 and warnings(tab)[0].ends_with("Withdraw that removal first.")
+  expect tab.is_disabled("Remove them")
+}
+
+test "the lead can't remove her own accounts, but a colleague who's passed them can" {
+  set_time_limit(120s)
+  tab = open_review("Email,Tool,Role / ann@,Wiki,Member / ann@,Mail,Member")
+  expect tab.is_disabled("Remove all 2")
+  for _ in 0..2 { pass_to(tab, "Bo Ek") }
+  review_as(tab, "Bo Ek")
+  remove_all(tab, 2)
+  expect removal_rows(tab)[0]
+    == "Mail|ann@x.example|Bo Ek|2027-03-01|Ann Lee passed this to Bo Ek. Removed in a batch."
+}
+
+test "a yes removes only what was listed and is still waiting, whatever another tab has done" {
+  set_time_limit(120s)
+  tab = open_review("{eds_three} / ed@,Chat,Member")
+  other = open_tab("/", browser: "2026-09-30")
+  answer(other, "Ed Ray · Chat", "Keep")
+  answer(tab, "Ed Ray · Wiki", "Remove all 3")
+  other.click("Undo")
+  answer(other, "Ed Ray · Mail", "Keep")
+
+  tab.click("Remove them")
+  expect tab.is_visible("Another tab has just changed the review, so 1 account was left alone.")
+  expect progress(tab) == "1 kept · 2 to remove · 2 unreviewed"
+  expect queue(tab) == ["Ed Ray · Chat Has left", "Bo Ek · Wiki Peers lack it"]
+  tab.click("Undo")
+  expect progress(tab) == "1 kept · 0 to remove · 4 unreviewed"
+}
+
+test "an account that another tab has just made the last administrator's isn't removed" {
+  set_time_limit(120s)
+  tab = open_review("Email,Tool,Role / bo@,Wiki,Member / bo@,Bank,Admin / cy@,Bank,Admin")
+  answer(tab, "Bo Ek · Wiki", "Remove all 2")
+  answer(open_tab("/", browser: "2026-09-30"), "Cy Oh · Bank", "Remove")
+  tab.click("Remove them")
+  expect progress(tab) == "0 kept · 2 to remove · 1 unreviewed"
+  expect question(tab) == "Does Bo Ek still need Bank?"
+}
+
+test "no key answers the question or the card behind it, and the keys work again afterwards" {
+  set_time_limit(120s)
+  tab = open_review(eds_three)
+  hold(tab, each("enter", "space"), "Remove all 3")
+  for key in ["k", "r"] { tab.press(key) }
+  expect progress(tab) == "0 kept · 0 to remove · 4 unreviewed"
+  tab.click("Remove them")
+  tab.press("u")
+  expect progress(tab) == "0 kept · 0 to remove · 4 unreviewed"
+}
+
+test "a card that's opened from the record has the button too" {
+  set_time_limit(120s)
+  tab = open_review(eds_three)
+  for step in ["Record", "Ed Ray, Mail", "Remove all 3", "Cancel"] { tab.click(step) }
+  remove_all(tab, 3)
+  expect tab.has_text(css(".settled"), "Removed in a batch.")
+  for step in ["Withdraw the verdict", "Close", "Queue"] { tab.click(step) }
+  expect progress(tab) == "0 kept · 2 to remove · 2 unreviewed"
+}
+
+test "the button and its list fit a phone" {
+  set_time_limit(120s)
+  tab = open_review(eds_three)
+  tab.resize(360, 740)
+  button = tab.bounding_box("Remove all 3")
+  expect button.x >= 0.0 and button.x + button.width <= 360.0 and button.y + button.height <= 740.0
+  tab.click("Remove all 3")
+  for part in ["html", ".remove-all", ".going"] { expect not tab.overflows_horizontally(css(part)) }
 }
