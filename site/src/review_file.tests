@@ -135,3 +135,17 @@ test "closing a signed review erases the lists only if they say nothing more tha
     expect tab.value(sheet.title) == if row == "" { "" } else { texts[at] }
   }
 }
+
+test "a signed review's lists are erased, whether or not its version kept strangers' emails" {
+  tab = steps.paste("Login,Email,Tool / guest,g1@a.example,Wiki")
+  steps.start(tab)
+  tab.click("None of these is me")
+  sign(tab)
+  (saved, field) = (tab.stored(:local, "review") else "", `,"stranger_email":"g1@a.example"`)
+  expect saved.contains(field)
+  tab.store(:local, "review", saved.replace(field, each(field, "")))
+  tab.reload()
+  from_menu(tab, "Close, and start another")
+  tab.click("Close it")
+  expect tab.value("Staff list") == ""
+}

@@ -227,7 +227,7 @@ fn Reader.add_job_change(edit self, row: Row) fails Remark {
 
 fn Reader.add_account(edit self, row: Row) fails Remark {
   tool = @tool(row)
-  account = Account {
+  var account = Account {
     tool,
     holder: @holder(row, tool),
     login: row.login(),
@@ -241,6 +241,8 @@ fn Reader.add_account(edit self, row: Row) fails Remark {
   holder = @roster.people[Int(account.holder)]
   if holder.standing == :unlisted {
     @strangers.get_or_insert(account.holder, Stranger { name: holder.name }).add_account(row, tool)
+    email = row.cell(:email)
+    if email.has('@') and email != account.login { account.stranger_email = email }
   }
 
   if not @register.add(row, account) {

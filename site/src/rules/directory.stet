@@ -28,6 +28,7 @@ pub type Link = matched(Size) | resembles(Size)
 // `login` is the holder as the tool knows them. One person may have several logins to a tool.
 // Where accounts share a login, `qualifier` tells them apart, usually by giving the email.
 // `inactive_statuses` has whatever its rows say in place of "active", such as "Suspended".
+// `stranger_email` has the address in a stranger's row, if that isn't already its login.
 pub data Account {
   holder: PersonId,
   tool: Text,
@@ -39,6 +40,7 @@ pub data Account {
   last_sign_in: SignIn = :unknown,
   inactive_statuses: List<Text> = [],
   link: Link? = none,
+  stranger_email: Text? = none,
 }
 
 // Each job and each tool has one spelling throughout, so they can be compared as they're written.
@@ -79,6 +81,11 @@ pub fn Directory.was_kept_alone(self, account: Account) -> Bool {
 // Returns the directory as it was read from the lists.
 pub fn Directory.without_earlier(self) -> Directory {
   Directory { ..self, accounts: @accounts.map(it => Account { ..it, link: none }), earlier: none }
+}
+
+// Returns the directory as it was read by the versions that didn't keep strangers' emails.
+pub fn Directory.without_stranger_emails(self) -> Directory {
+  Directory { ..self, accounts: @accounts.map(it => Account { ..it, stranger_email: none }) }
 }
 
 pub fn Directory.account_ids(self) -> List<AccountId> {

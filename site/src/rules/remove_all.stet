@@ -1,15 +1,33 @@
 // Removing all of one person's accounts at once. Throughout, `card` is the account on whose card
 // the reviewer asked for that.
 import time { Date }
-import ./directory { AccountId, PersonId }
+import ../reading/spelling { spelling_key }
+import ./directory { Account, AccountId, Directory, PersonId }
 import ./entry { Verdict }
 import ./review { Refusal, Review }
 
-// Returns the holder's accounts that await this reviewer, with the card's first.
+// Returns "" if no email address is known for a stranger's account.
+fn address_of(account: Account) -> Text {
+  texts = [account.stranger_email else "", account.qualifier else "", account.login]
+  spelling_key(texts.first_where(text => text.has('@')) else "")
+}
+
+// Returns the accounts of the person who holds the card's. Strangers who go by one name, such as
+// "Guest", are one holder in the directory, so only their addresses can tell them apart.
+fn accounts_of_holder(directory: Directory, card: AccountId) -> List<AccountId> {
+  holder = directory.account(card).holder
+  held = directory.account_ids().filter(id => directory.account(id).holder == holder)
+  if directory.person(holder).standing != :unlisted { return held }
+
+  addresses = held.map(id => address_of(directory.account(id))).filter(address => address != "")
+  if addresses.all(address => address == addresses[0]) { return held }
+  held.filter(id => address_of(directory.account(id)) == address_of(directory.account(card)))
+}
+
+// Returns that person's accounts that await this reviewer, with the card's first.
 pub fn accounts_to_offer(review: Review, card: AccountId, reviewer: PersonId) -> List<AccountId> {
-  holder = review.directory.account(card).holder
-  review.directory.account_ids()
-    .filter(id => review.directory.account(id).holder == holder and review.awaits(id, reviewer))
+  accounts_of_holder(review.directory, card)
+    .filter(id => review.awaits(id, reviewer))
     .sorted_by(id => id != card)
 }
 

@@ -1,3 +1,4 @@
+import ../reading/lists { Lists, read_lists }
 import ../reports/ledger { notes_on }
 import ./directory { Account, Directory }
 import ./fixtures { ann, bo, cy, di, leaver, pass, small_review, today, verdict }
@@ -78,6 +79,41 @@ test "a successor keeps the tool that they're to take over" {
   review.decide(AccountId(2), verdict(ann, :remove(di)))
   expect held_back(review, ids([0, 1]), ann).map((id, why) => (Int(id), why))
     == [(1, Refusal.holder_inherits)]
+}
+
+// Returns the positions that each card offers. Rows are separated by " / ".
+fn offers(rows: Str, is_older: Bool = false) -> List<List<Int>> {
+  var lists = Lists {}
+  lists.texts[:staff] =
+    "Name,Email,Job\nAnn,ann@x,Boss\nBo,bo@x,Clerk\nCy,cy@x,Clerk\nCy,cy2@x,Clerk"
+  lists.texts[:accounts] = "Name,Login,Email,Tool\n" + rows.replace(" / ", "\n")
+  found = read_lists(lists, today).directory
+  review = Review(if is_older { found.without_stranger_emails() } else { found }, ann)
+  found.account_ids().map(card => accounts_to_offer(review, card, ann).map(id => Int(id)))
+}
+
+test "namesakes with different addresses are different people, on the staff or not" {
+  rows = each(
+    "Flo,,flo@a,Wiki / Flo,,flo@b,Mail / Flo,,FLO@A,Bank",
+    "Flo,flo,flo@a,Wiki / Flo,flo,flo@b,Mail / Flo,fh@tool,flo@a,Bank",
+    ",admin,flo@a,Wiki / ,admin,gus@b,Mail / ,admin,flo@a,Bank",
+    "Cy,,cy@x,Wiki / Cy,,cy2@x,Mail / Cy,,cy@x,Bank",
+  )
+  expect offers(rows) == [[0, 2], [1], [2, 0]]
+}
+
+test "a stranger's row with no address goes with the rest, unless it could be either of two's" {
+  expect offers("Flo,flo,flo@a,Wiki / Flo,fh,n/a,Mail") == [[0, 1], [1, 0]]
+  expect offers("Flo,,flo@a,Wiki / Flo,,,Mail / Flo,,flo@b,Bank") == [[0], [1], [2]]
+}
+
+test "a colleague's accounts are theirs under any address" {
+  expect offers("Bo,,bo@x,Wiki / Bo,,bo@home,Mail") == [[0, 1], [1, 0]]
+}
+
+test "a review that an older version saved tells strangers apart by the addresses on their cards" {
+  rows = each(",Guest,g1@a,Wiki / ,Guest,g2@b,Wiki", "Flo,,flo@a,Wiki / Flo,,flo@b,Mail")
+  expect offers(rows, is_older: true) == [[0], [1]]
 }
 
 type Holder = ann | bo | cy | di | leaver

@@ -138,6 +138,16 @@ test "one stranger's accounts go, with no note, and another's stay" {
   )
 }
 
+test "two outsiders who go by one name aren't removed together, even after a reload" {
+  set_time_limit(120s)
+  tab = open_with_strangers(
+    "Login,Email,Tool / Guest,g1@a.example,Wiki / Guest,g2@b.example,Mail / Guest,g1@a.example,Bank"
+  )
+  tab.reload()
+  remove_all(tab, 2)
+  expect queue(tab) == ["Guest · Mail Unknown holder"]
+}
+
 test "next quarter follows them up, and those that weren't done can go again with no note" {
   set_time_limit(120s)
   tab = follow(
