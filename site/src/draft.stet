@@ -75,7 +75,12 @@ pub fn is_source_of(review: Review) -> Bool {
   // The strangers whom the review lacks are those that its lead would have marked as herself.
   names = Set.of(review.directory.people.map(person => person.name))
   own = again.strangers.filter(stranger => not names.has(stranger.name))
-  marked = if own.is_empty() { again } else { read_lists(@pasted, as_of, marks: mark_as(review.lead, own)) }
+  marked = if own.is_empty() {
+    again
+  } else {
+    read_lists(@pasted, as_of, marks: mark_as(review.lead, own))
+  }
+
   marked.directory == listed or marked.directory.without_stranger_emails() == listed
 }
 
