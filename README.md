@@ -17,10 +17,10 @@ server, and what you paste stays in your browser. It's written in Stet, whose pa
    each of these *strangers*, with their logins, emails and tools. Tick any that are you, and
    confirm that the rest aren't, or go back. The sample company doesn't ask.
 2. In the **Queue**, keep (K), remove (R) or pass on (P) each account, and undo with U. Ordinary
-   accounts can be kept in a batch, and [one person's can be removed at once](#removing-all-of-one-persons-accounts).
-   A half-written note is saved in the browser, and an answer that's taken back returns its note.
-   The list gives the login where one person has several accounts with a tool. The **Map** shows
-   everyone's access at once.
+   accounts can be kept in a batch, and all of one person's can be removed at once. A half-written
+   note is saved in the browser, and an answer that's taken back returns its note. The list gives
+   the login where one person has several accounts with a tool. The **Map** shows everyone's access
+   at once.
 3. **Removals** has the list to download, and **Handovers** has a request for each colleague who's
    been passed an account or named as a successor.
 4. Sign the **Record**, and download it as a printable page or a spreadsheet. Once it's signed, it
@@ -45,21 +45,24 @@ pasted lists, unless it's signed and was made from them.
 
 When two or more of a holder's accounts are waiting for a reviewer, their cards offer "Remove all
 N", which has no key. It lists their tools, logins and roles, and asks her to confirm. That removes
-just those that it listed, and that are still waiting for her.
+just those that it listed. If another tab has since answered one, or made it a last administrator's
+or a successor's, that one is left alone, and the page says so.
 
 Each is an ordinary removal, hers and dated today, whose notes also say "Removed in a batch." It
 takes the card's note, unless she has half written one on that account. Spaces, and characters that
-can't be seen, aren't a note. One Undo takes them all back, and returns to that card.
+can't be seen, aren't a note. One Undo takes them all back.
 
 The other rules come first:
 
 - On her own accounts the button is disabled, as Remove is.
 - A tool's last administrator stays in her queue, so that she can name a successor on its card. If
-  one person has all of a tool's remaining working administrators' accounts, the last of them stays.
+  only this person's accounts run a tool, one of them stays.
 - So does an account whose holder is named to take over its tool.
 - Those still count in N. The question lists them apart, each with its reason, and removes the rest.
 - Strangers who go by one name may be different people. If their rows give several email addresses,
-  each address counts as a holder here, and the rows that give none count as one more.
+  each address counts as a holder here, and the rows that give none count as one more. With one
+  address or none, they can't be told apart, and count as one. A review that an older version
+  started knows only the addresses that are on its cards.
 
 ## Following up an earlier review
 
@@ -281,6 +284,12 @@ problem stops the review, and that a repeated row gets the same holder.
   neither hers nor an administrator's. So each is held by current staff, a teammate has the tool
   too, and it isn't from an old job, with or without the holder's fellow movers. Any such batch is
   accepted, any other changes nothing, and no account outside it changes.
+- **"Remove all" offers just one holder's accounts that await its reviewer,** once each, and never
+  joins two strangers whose addresses are known to differ. **It removes only the accounts that it's
+  given, all from that offer, and never changes a verdict.** Either each gets her removal, with its
+  note and date, or nothing changes. It's accepted if none is hers, an administrator's or held by a
+  successor. Only tested are which of those last two kinds are held back, finding a stranger's
+  address, choosing each note, and that the page gives it just the accounts that it listed.
 - **Each waiting pass and each successor has a handover request.** Nobody gets two, or an empty one,
   and each lists just the accounts that are left with its recipient, once.
 - Only the lead signs off, and after that no verdict, pass or withdrawal is accepted.
