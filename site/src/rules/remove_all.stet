@@ -59,7 +59,6 @@ fn accounts_of_holder(directory: Directory, card: AccountId) -> List<AccountId> 
     }
   }
 
-  prove is_shared_name(directory, holder)
   own = address_of(directory.account(card))
   held.filter(id => address_of(directory.account(id)) == own)
 }
