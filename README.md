@@ -232,16 +232,18 @@ roles, and counts the rest.
 
 ## The rules, and what's proved
 
-All of this is proved for calls that don't panic.
+Each rule below is proved, except for the parts that are called only tested. That the page never
+stops with an error isn't proved.
 
 ### From pasted rows to accounts, in [site/src/reading](site/src/reading)
 
 - **No account is lost or invented.** Unless a problem is reported, each row of the accounts is in
   exactly one account, with its tool, and each account comes from a row. Two rows share an account
-  just when they have the same tool, holder, login and email, and name if they lack those last two.
+  just when they have the same tool, holder, login and email. Rows with neither a login nor an email
+  must have the same name too.
 - **An account is held by someone whom its row names,** and is a stranger's only if the row names
-  nobody on the staff list. That stranger has the row's name. A cell that means only other
-  colleagues can be overruled only by the holder's address.
+  nobody on the staff list. That stranger has the row's name. If a row's cells disagree about which
+  colleague it is, it can go only to one whose address it gives.
 - **The exception is a marked stranger, whose accounts are all the lead's,** so the review's rules
   stop her from judging them. Listing the strangers, and passing on her ticks, are only tested.
 - **No account has two holders.** Rows that agree in tool, login and email have one holder, if one
@@ -250,30 +252,38 @@ All of this is proved for calls that don't panic.
   when all of them do, by the rules above.
 - Each email on the staff list has an @. No two people on it share an email, or share a name unless
   both have emails.
-- The account that's chosen for a sign-in has its tool. If both have an address in their email
-  columns, it's the same one. The rule on a login that's an address is only tested, and so is
-  recording the date.
+- A sign-in is never matched to another tool's account, or to one with a different address in its
+  email column. The other [rules on sign-ins](#sign-ins) are only tested, including that a sign-in
+  finds its account at all, and that it never makes another look used.
 
-These start from a list that's been split into lines and columns, and from the staff as they were
-read. Splitting it, finding its columns and reading each person's row are only tested. So is what
-the claims share with the code: when two spellings are the same, the part before the @, splitting a
-"Logins" cell, which cell a stranger goes by, which rows have to agree on their holder, and what
-counts as a letter before "no". It's also only tested that a good paste has no problems, that a
-problem stops the review, and that a repeated row gets the same holder.
+Those proofs start from a list that's been split into lines and columns, and from the staff as they
+were read. The following are only tested:
+
+- Splitting a list, finding its columns, reading each person's row, and an account's role and dates.
+- What the proofs take on trust: when two spellings are the same, the part before the @, splitting a
+  "Logins" cell, which cell a stranger goes by, which rows have to agree on their holder, and what
+  counts as a letter before "no".
+- That a good paste has no problems, that a problem stops the review, and that a repeated row gets
+  the same holder.
 
 ### The review, in [site/src/rules](site/src/rules)
 
-- **Every account has exactly one verdict, or is listed as unreviewed.** It's on just one of the
-  three lists, once. A second verdict is refused, and an answer changes no other account's.
+From here on, the rules take the accounts as they were read, and an account belongs to whomever
+[its row names](#people). So an outsider with a colleague's name counts as that colleague, even with
+another email, and a colleague whose row matches nothing on the staff list counts as a stranger.
+
+- **Every account has exactly one verdict, or is listed as unreviewed.** It's listed just once, as
+  kept, removed or unreviewed. A second verdict is refused, and an answer changes no other account.
 - **Reviewers never judge their own access.** Nor can they be passed it, erase a verdict on it, or
   name themselves as a successor.
 - **Removing a tool's last administrator requires a successor,** who's on the current staff and
   isn't losing that tool. So a tool that loses an administrator still has a working one on the
-  staff, or a successor, whatever the order of the removals and withdrawals. Those found to remain
-  are just the tool's other such administrators who aren't being removed, each account once.
+  staff, or a successor, whatever the order of the removals and withdrawals. An administrator counts
+  as remaining just when they're on the staff, and their account is working and isn't being removed.
 - **A person is never among their own peers.** The peers are exactly the other current staff in the
   job, each counted once.
-- Someone counts as having a tool, or administering it, just when one of their accounts says so.
+- A peer counts as having a tool, or administering it, just when one of their accounts says so, even
+  a suspended one.
 - **All that's found odd is true, and all that's odd is found,** with the right counts of peers.
   [oddness.stet](site/src/rules/oddness.stet) defines each finding. If several old jobs would do,
   which one is named is only tested.
@@ -287,12 +297,15 @@ problem stops the review, and that a repeated row gets the same holder.
 - **"Remove all" offers just one holder's accounts that await its reviewer,** once each, and never
   joins two strangers whose addresses are known to differ. **It removes only the accounts that it's
   given, all from that offer, and never changes a verdict.** Either each gets her removal, with its
-  note and date, or nothing changes. It's accepted if none is hers, an administrator's or held by a
-  successor. Only tested are which of those last two kinds are held back, finding a stranger's
-  address, choosing each note, and that the page gives it just the accounts that it listed.
+  note and date, or nothing changes. It's accepted if none is hers, an administrator's or a
+  successor's. Which administrators' and successors' accounts are held back is only tested. So are
+  finding a stranger's address, and choosing each note.
 - **Each waiting pass and each successor has a handover request.** Nobody gets two, or an empty one,
   and each lists just the accounts that are left with its recipient, once.
 - Only the lead signs off, and after that no verdict, pass or withdrawal is accepted.
+
+For "Remove all", the ordinary batch and "Keep again", it isn't proved that the accounts which get a
+verdict are the ones that the reviewer was asked about.
 
 ### From one review to the next, also in [site/src/rules](site/src/rules)
 
@@ -302,17 +315,18 @@ problem stops the review, and that a repeated row gets the same holder.
   "Removal unclear" just when it has no match, and could be a removal that has none.
 - **Every earlier removal is listed once, with one outcome, and is never called gone while it has a
   match.** Each outcome is true by the table above, and those still open come first. A line has the
-  removal's tool, login, holder, reviewer and date.
+  removal's tool, login, holder, reviewer and date. Gone means only that nothing like it was found,
+  so an account that's [changed too much to match](#matching) can be called Gone while it's open.
 - **An account with one of the three findings on removals is never kept in a batch, or without a
   note.** With a note it can be kept on its own, and no other account needs one.
 - **An earlier review never gives a verdict by itself, and no account is kept again twice running.**
 - **"Keep again" offers and accepts just the accounts that [its rule](#keeping-again) allows,** so
   each is held by current staff. Any other batch changes nothing, and no account outside it changes.
 
-The claims share two things with the code, which are only tested: when two spellings or names are
-the same, and which characters don't count as a note. Also only tested are refusing a file for its
-date, whether a successor has taken over, the counts of outcomes, the words on cards and requests,
-and that a file carries only one quarter back.
+The proofs take two things on trust, which are only tested: when two tools, logins or names are
+spelled the same, and which characters don't count as a note. Also only tested are refusing a file
+for its date, whether a successor has taken over, the counts of outcomes, the words on cards and
+requests, and that a file carries only one quarter back.
 
 ### What comes out, in [site/src/reports](site/src/reports)
 
@@ -320,15 +334,16 @@ and that a file carries only one quarter back.
   others. A line has its account's tool, login and holder, and its verdict, reviewer and date.
 - No account is on the removal list unless someone other than its holder chose to remove it.
 
-These stop at the lines and the requests. How a name or a login is worded, the notes that name a
-successor, and the text of the letters, spreadsheets and printable record are only tested.
+The rest of a line is only tested: its job, role, findings and notes, including any successor's
+name, and how a name or a login is worded. So is writing out the letters, the spreadsheets and the
+printable record.
 
 ### What else is only tested, or checked
 
 Also only tested are reading dates, the staff's statuses and job changes, naming unused columns,
-refusing quotes that hide rows, every notice, the other rules on sign-ins, saving, asking about
-strangers, asking before anything is erased, Undo, what the page passes to the proved functions, and
-all that it draws.
+refusing quotes that hide rows, every notice, saving, asking about strangers, asking before anything
+is erased, Undo, what the page passes to the proved rules, and all that it draws.
+[REVIEWS.md](REVIEWS.md) lists the bugs that reviews have found.
 
 A saved review is checked as it's opened, and refused if it has a missing entry, a verdict by the
 holder or a missing successor. So it is if an account that was to be removed is kept in a batch or
