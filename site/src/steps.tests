@@ -27,6 +27,9 @@ pub fn paste(
   tab
 }
 
+// Returns the problems and the notices under one list's box.
+pub fn remarks(tab: BrowserTab, box: Str) -> List<Text> { tab.texts(css("#box-{box} .remarks li")) }
+
 pub fn start(tab: BrowserTab) { tab.click("Start the review") }
 pub fn queue(tab: BrowserTab) -> List<Text> { tab.texts(css(".queue-row")) }
 

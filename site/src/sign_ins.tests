@@ -1,0 +1,65 @@
+// Which account a pasted sign-in counts for, as the reviewer sees it.
+import test_tabs { BrowserTab }
+import ./quarters { clerks_without_logins, lists_of }
+import ./steps { queue, remarks, start }
+
+with test_tabs
+
+fn paste(accounts: Str, sign_ins: Str) -> BrowserTab {
+  lists_of("2026-09-30", accounts, staff: clerks_without_logins, sign_ins: sign_ins)
+}
+
+test "a sign-in counts for the one account that has its login, though the staff list lacks that" {
+  tab = paste(
+    "Email,Login,Tool,Role / bo@,boek77,GitHub,Member / cy@,cyoh,GitHub,Member / di@,dfox,GitHub,Member",
+    "Login,Tool,Date / boek77,GitHub,2025-01-05 / cyoh,GitHub,2026-09-28 / dfox,GitHub,never",
+  )
+  expect remarks(tab, "sign_ins") == []
+  start(tab)
+  expect queue(tab).sorted()
+    == ["Bo Ek · GitHub Idle 633 days", "Cy Oh · GitHub Clerk", "Di Fox · GitHub Never used"]
+  expect tab.is_visible("Keep 1 ordinary")
+}
+
+fn signed_in_as_bek(email: Str) -> BrowserTab {
+  paste(
+    "Name,Login,Email,Tool,Role,Last sign-in / Bo Ek,bek,bo@,Wiki,Member,2025-01-05 / Bo Ek,bobby,bo@home.example,Wiki,Member,2025-01-05 / Cy Oh,coh,cy@,Wiki,Member,2026-09-29",
+    "Name,Login,Email,Tool,Date / Bo Ek,bek,{email},Wiki,2026-09-29",
+  )
+}
+
+fn idle(tab: BrowserTab) -> List<Text> {
+  start(tab)
+  queue(tab).filter(row => row.contains("Idle"))
+}
+
+test "a sign-in with one account's login and another's email counts for neither" {
+  tab = signed_in_as_bek("bo@home.example")
+  expect remarks(tab, "sign_ins") == [
+    "Line 2: One Wiki account has the login bek, but this row's email or name doesn't fit it, so this is ignored.",
+  ]
+  expect idle(tab) == ["Bo Ek · Wiki bek Idle 633 days", "Bo Ek · Wiki bobby Idle 633 days"]
+}
+
+test "a sign-in with one account's login and email counts for that one alone" {
+  tab = signed_in_as_bek("bo@")
+  expect remarks(tab, "sign_ins") == []
+  expect idle(tab) == ["Bo Ek · Wiki bobby Idle 633 days"]
+}
+
+test "a sign-in whose login is one account's email doesn't count for the holder's other account" {
+  tab = paste(
+    "Name,Login,Email,Tool,Last sign-in / Bo Ek,bek,bo@,Wiki,2025-01-05 / Bo Ek,,,Wiki,2025-01-05 / Cy Oh,,,Wiki,2026-09-29",
+    "Name,User,Tool,Date / Bo Ek,bo@,Wiki,2026-09-29",
+  )
+  expect idle(tab) == ["Bo Ek · Wiki Bo Ek Idle 633 days"]
+}
+
+test "a sign-in with one person's login and another's email counts for neither" {
+  tab = paste(
+    "Name,Login,Email,Tool,Last sign-in / Cy Oh,root,cy@,Wiki,2025-01-05 / Bo Ek,bek,,Wiki,2025-01-05",
+    "Login,Email,Tool,Date / root,bo@,Wiki,2026-09-29",
+  )
+  expect remarks(tab, "sign_ins").size == 1
+  expect idle(tab) == ["Cy Oh · Wiki Idle 633 days", "Bo Ek · Wiki Idle 633 days"]
+}
