@@ -21,6 +21,10 @@ fn handle_of(row: Row) -> Handle {
   }
 }
 
+fn Handle.has_login_of(self, other: Handle) -> Bool {
+  @login != "" and other.login != "" and @goes_by == other.goes_by
+}
+
 data Listing { account: Account, handle: Handle, has_sure_handle: Bool, qualifier: Text }
 
 // The accounts that have been read. Each map has positions in `listings`, and the first part of its
@@ -198,6 +202,13 @@ pub fn Register.account_for(self, row: Row, tool: Str, person: PersonId?, roster
   // The harm: a sign-in at one address makes the account at another look used.
   claim if result is some(at) and handle_of(row).email.has('@') and @handle(at).email.has('@') {
     spelling_key(@handle(at).email) == spelling_key(handle_of(row).email)
+  }
+
+  // The harm: a sign-in under one account's login makes an account without that login look used.
+  claim if result is some(at) and not @handle(at).has_login_of(handle_of(row)) {
+    every listing in @listings {
+      listing.account.tool != tool or not listing.handle.has_login_of(handle_of(row))
+    }
   }
 
   // Only its email can take it to someone else's account.
