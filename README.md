@@ -193,14 +193,24 @@ name and neither cell is an address. Then they're two accounts, as two people's 
 
 ### Sign-ins
 
+If just one of a tool's accounts has a sign-in's login, the sign-in counts for that account, whether
+or not the staff list has the login. But it's ignored with a notice if both give an email and those
+differ, or if its email or name is someone else's. That goes by the staff list, or if that lacks it,
+by the rows of the accounts. An account with no login goes by its email, or else its name, unless
+another has that as its login.
+
+Otherwise:
+
+- A sign-in never counts for an account that lacks its login while another has it. If none has it,
+  and some have an address that it gives, as their email or their login, it can only be theirs.
 - A sign-in that gives an email never counts for an account with a different one. If either has no
   email, a login that's an address stands in for it.
 - A sign-in that gives a login and an email goes to the account that has both. An email alone is
   enough to choose between accounts whose emails differ.
 - A sign-in under one of the logins in a person's "Logins" cell never counts for an account under
   another of them.
-- Otherwise it goes to the person's account that it names, or else to their only account with the
-  tool, unless it names someone else's.
+- Within those rules, it goes to the person's account that it names, or else to their only account
+  with the tool, unless it names someone else's.
 - If that leaves no account, or several, as an email alone does when two logins share it, the
   sign-in is ignored with a notice.
 
@@ -252,9 +262,12 @@ stops with an error isn't proved.
   when all of them do, by the rules above.
 - Each email on the staff list has an @. No two people on it share an email, or share a name unless
   both have emails.
-- A sign-in is never matched to another tool's account, or to one with a different address in its
-  email column. The other [rules on sign-ins](#sign-ins) are only tested, including that a sign-in
-  finds its account at all, and that it never makes another look used.
+- **A sign-in is never matched to an account that lacks its login while another of the tool's has
+  it.** Nor is it to another tool's account, or to one with a different address in its email column.
+- **If just one account has its login, it's matched to that one,** unless its email differs, or its
+  email or name is found to be someone else's. Finding that is only tested. So are the other
+  [rules on sign-ins](#sign-ins), including those for a login that no account has, and giving the
+  matched account the right date.
 
 Those proofs start from a list that's been split into lines and columns, and from the staff as they
 were read. The following are only tested:

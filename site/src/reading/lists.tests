@@ -417,28 +417,34 @@ fn signed_in(accounts: [Str], sign_in: Str) -> List<Int> {
 
 test signed_in {
   // A person's only account gets a sign-in under any of their names.
-  [",ann@x.example"], "al1,"                                        => [0]
-  ["al1,"], ",ann@x.example"                                        => [0]
-  ["ann@x.example,ann@home.example"], "ann@x.example,"              => [0]
-  ["al1,ann@x.example"], "Ann Lee,ann@x.example"                    => [0]
-  ["bek,bo@old.example"], ",bo@old.example"                         => [0]
-  [",bo@old.example"], "bek,bo@old.example"                         => [0]
+  [",ann@x.example"], "al1,"                                         => [0]
+  ["al1,"], ",ann@x.example"                                         => [0]
+  ["ann@x.example,ann@home.example"], "ann@x.example,"               => [0]
+  ["al1,ann@x.example"], "Ann Lee,ann@x.example"                     => [0]
+  ["bek,bo@old.example"], ",bo@old.example"                          => [0]
+  [",bo@old.example"], "bek,bo@old.example"                          => [0]
 
   // Of several, the login chooses, and then the email.
-  ["ann@x.example,", "al1,"], "al1,ann@x.example"                   => [1]
+  ["ann@x.example,", "al1,"], "al1,ann@x.example"                    => [1]
   ["al1,ann@x.example", "ann-root,ann@home.example"], "Ann Lee,ann@home.example" => [1]
-  ["ann-root,ann@x.example", ",ann@x.example"], "al1,ann@x.example" => [1]
+  ["ann-root,ann@x.example", ",ann@x.example"], "al1,ann@x.example"  => [1]
 
   // These are some other account's, or could be.
-  ["al1,ann@home.example"], ",ann@x.example"                        => []
-  ["ann@x.example,ann@home.example"], ",ann@x.example"              => []
-  ["al1,ann@home.example", "ann-root,"], ",ann@x.example"           => []
-  ["Ann Lee,ann@x.example"], "Ann Lee,ann@home.example"             => []
-  ["Ann Lee,ann@x.example", "Ann Lee,ann@home.example"], "Ann Lee," => []
+  ["al1,ann@home.example"], ",ann@x.example"                         => []
+  ["ann@x.example,ann@home.example"], ",ann@x.example"               => []
+  ["al1,ann@home.example", "ann-root,"], ",ann@x.example"            => []
+  ["Ann Lee,ann@x.example"], "Ann Lee,ann@home.example"              => []
+  ["Ann Lee,ann@x.example", "Ann Lee,ann@home.example"], "Ann Lee,"  => []
   ["ann@x.example,ann@x.example", "ann-root,ann@x.example"], ",ann@x.example" => []
   ["ann@x.example,ann@x.example", "ann-root,ann@x.example"], "al1,ann@x.example" => []
   ["al1,ann@x.example", "ann-root,ann@home.example"], "al1,ann@home.example" => []
-  ["bo,ann@x.example", "bek,bo@x.example"], "bo,"                   => []
+
+  // The one account with the login gets it, whatever the staff list or a character that can't be
+  // seen may suggest.
+  ["bo,ann@x.example", "bek,bo@x.example"], "bo,"                    => [0]
+  [",bo@x.example", "bo@x.example,bo@home.example"], "bo@x.example," => [1]
+  ["bek,bo@x.example"], "bek,bo@x.example\u{200b}"                   => [0]
+  ["bek,", "bot,n/a"], "bek,n/a"                                     => [0]
 }
 
 table Address | text: Str              | place: Str {

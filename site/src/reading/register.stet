@@ -25,15 +25,23 @@ fn Handle.has_login_of(self, other: Handle) -> Bool {
   @login != "" and other.login != "" and @goes_by == other.goes_by
 }
 
+fn Handle.differs_in_email(self, other: Handle) -> Bool {
+  @email != ""
+    and other.email != ""
+    and @email != other.email
+    and spelling_key(@email) != spelling_key(other.email)
+}
+
 data Listing { account: Account, handle: Handle, has_sure_handle: Bool, qualifier: Text }
 
-// The accounts that have been read. Each map has positions in `listings`, and the first part of its
-// key is the tool.
+// The accounts that have been read. Each `by_` map has positions in `listings`, and the first part
+// of its key is the tool. `holders_called` has their holders by each alias in their rows.
 pub type Register {
   listings: List<Listing> = [],
   by_holder: Map<(Text, PersonId), List<Size>> = Map(),
   by_login: Map<(Text, Text), List<Size>> = Map(),
   by_email: Map<(Text, Text), List<Size>> = Map(),
+  holders_called: Map<Text, Set<PersonId>> = Map(),
   pub readonly sources: ProofOnly<List<Source>> = proof_only([]),
 }
   claim every source in @sources {
@@ -69,9 +77,16 @@ pub type Register {
   claim every key, found in @by_login {
     every at in found { at < @listings.size and @listings[at].account.tool == key.0 }
   }
+  claim every _, found in @by_login { is_ascending(found) }
   claim every key, found in @by_email {
     every at in found { at < @listings.size and @listings[at].account.tool == key.0 }
   }
+
+spec fn is_ascending(positions: [Size]) -> Bool {
+  every later in 0..positions.size {
+    every earlier in 0..later { positions[earlier] < positions[later] }
+  }
+}
 
 spec fn Listing.holding(self) -> (Text, PersonId) { (@account.tool, @account.holder) }
 
@@ -97,6 +112,7 @@ pub fn Register.add(edit self, row: Row, account: Account) -> Bool fails Remark 
     )
   }
 
+  index_holder(edit @holders_called, row, account.holder)
   edit held = @by_holder.get_or_insert((account.tool, account.holder), [])
   if held.first_where(at => @listings[at].handle == handle) is some(at) {
     merge(edit @listings[at].account, account)
@@ -113,7 +129,7 @@ pub fn Register.add(edit self, row: Row, account: Account) -> Bool fails Remark 
   held.push(@listings.size)
   @by_login.get_or_insert((account.tool, handle.goes_by), []).push(@listings.size)
   if handle.email != "" {
-    @by_email.get_or_insert((account.tool, handle.email), []).push(@listings.size)
+    @by_email.get_or_insert((account.tool, spelling_key(handle.email)), []).push(@listings.size)
   }
 
   @listings.push(Listing {
@@ -124,6 +140,14 @@ pub fn Register.add(edit self, row: Row, account: Account) -> Bool fails Remark 
   })
 
   true
+}
+
+// A placeholder for an email, such as "n/a", isn't anyone's.
+fn index_holder(edit holders_called: Map<Text, Set<PersonId>>, row: Row, holder: PersonId) {
+  for text in row.identifiers() {
+    if text == row.cell(:email) and not text.has('@') { continue }
+    holders_called.get_or_insert(alias(text), Set()).add(holder)
+  }
 }
 
 fn Register.has_another_holder(self, row: Row, handle: Handle, account: Account) -> Bool {
@@ -190,25 +214,116 @@ pub fn Register.add_sign_in(edit self, at: Size, sign_in: SignIn) {
 
 fn Register.handle(self, at: Size) -> read Handle { @listings[at].handle }
 
-// Returns the account that a sign-in by `person` was to, or none if it could be any of several.
-pub fn Register.account_for(self, row: Row, tool: Str, person: PersonId?, roster: Roster) -> Size? {
-  claim if result is some(at) { at < @listings.size and @listings[at].account.tool == tool }
+// Returns the account that a sign-in was to, or none if that's in doubt.
+pub fn Register.account_for(self, row: Row, tool: Str, roster: Roster) -> Size? fails Remark {
+  spec given = handle_of(row)
+  claim if succeeds and result is some(at) { @is_for(at, tool) }
 
-  // With a login and an email, it never goes to an account that has another email.
-  claim if result is some(at) and handle_of(row).login != "" and handle_of(row).email != "" {
-    @listings[at].handle.email == "" or @listings[at].handle.email == handle_of(row).email
+  // The harm: a sign-in under one account's login makes an account without that login look used.
+  claim if succeeds and result is some(at) and not @handle(at).has_login_of(given) {
+    every other, listing in @listings {
+      not (@is_for(other, tool) and listing.handle.has_login_of(given))
+    }
   }
 
   // The harm: a sign-in at one address makes the account at another look used.
-  claim if result is some(at) and handle_of(row).email.has('@') and @handle(at).email.has('@') {
-    spelling_key(@handle(at).email) == spelling_key(handle_of(row).email)
+  claim if succeeds and result is some(at) and given.email.has('@') and @handle(at).email.has('@') {
+    not @handle(at).differs_in_email(given)
   }
 
-  // The harm: a sign-in under one account's login makes an account without that login look used.
-  claim if result is some(at) and not @handle(at).has_login_of(handle_of(row)) {
-    every listing in @listings {
-      listing.account.tool != tool or not listing.handle.has_login_of(handle_of(row))
+  // With a login and an email, it never goes to an account that has another email.
+  claim if succeeds and result is some(at) and given.login != "" {
+    not @handle(at).differs_in_email(given)
+  }
+
+  // If just one account has its login, it goes there unless the rest of the row says otherwise.
+  claim every at in 0..@listings.size {
+    if @alone_has_login(at, given, tool) {
+      succeeds and result == if @fits(at, row, roster) { some(at) } else { none }
     }
+  }
+
+  with_login = @with_login(row, tool)
+  prove if with_login.size > 1 { with_login[0] < with_login[1] }
+  prove every at in 0..@listings.size {
+    if @alone_has_login(at, given, tool) {
+      with_login.has(at) and every other in with_login { other == at }
+    }
+  }
+
+  if with_login is [only] {
+    return if @fits(only, row, roster) { only } else { none }
+  }
+
+  person: PersonId? = roster.find(row) else roster.find_stranger(row, tool)
+  @account_of(person, row, tool, with_login, roster)
+}
+
+spec fn Register.is_for(self, at: Size, tool: Str) -> Bool {
+  at < @listings.size and @listings[at].account.tool == tool
+}
+
+spec fn Register.alone_has_login(self, at: Size, given: Handle, tool: Str) -> Bool {
+  every other, listing in @listings {
+    (other == at) == (@is_for(other, tool) and listing.handle.has_login_of(given))
+  }
+}
+
+// Returns the accounts that have a sign-in's login, or else those with none that go by it.
+pub fn Register.with_login(self, row: Row, tool: Str) -> List<Size> {
+  claim is_ascending(result)
+  claim every at in result { @is_for(at, tool) }
+  claim every at, listing in @listings {
+    if @is_for(at, tool) and listing.handle.has_login_of(handle_of(row)) {
+      result.has(at) and every other in result { @handle(other).has_login_of(handle_of(row)) }
+    }
+  }
+
+  given = handle_of(row)
+  if given.login == "" { return [] }
+  called = @by_login.get((tool, given.goes_by)) else return []
+  having = called.filter(at => @handle(at).has_login_of(given))
+  if having.is_empty() { called } else { having }
+}
+
+// Whether the rest of a sign-in agrees with the account that has its login.
+fn Register.fits(self, at: Size, row: Row, roster: Roster) -> Bool {
+  holder = @listings[at].account.holder
+  not @handle(at).differs_in_email(handle_of(row))
+    and not @is_someone_elses(row.cell(:email), holder, roster)
+    and not @is_someone_elses(row.cell(:name), holder, roster)
+}
+
+// Goes by the staff list, or if that doesn't have the text, by the accounts' rows.
+fn Register.is_someone_elses(self, text: Str, person: PersonId, roster: Roster) -> Bool {
+  if text == "" { return false }
+  colleagues = roster.known_as(text)
+  if not colleagues.is_empty() { return not colleagues.has(person) }
+  @holders_called.get(alias(text)) is some(holders) and not holders.has(person)
+}
+
+// Returns the account that a sign-in by `person` was to, when its login doesn't single one out.
+fn Register.account_of(
+  self,
+  person: PersonId?,
+  row: Row,
+  tool: Str,
+  with_login: [Size],
+  roster: Roster,
+) -> Size? {
+  proved require every at in with_login { @is_for(at, tool) }
+  claim if result is some(at) { @is_for(at, tool) }
+  claim if result is some(at) and handle_of(row).login != "" and not with_login.is_empty() {
+    with_login.has(at) or @handle(at) == handle_of(row)
+  }
+
+  // With a login and an email, it never goes to an account that has another email.
+  claim if result is some(at) and handle_of(row).login != "" and handle_of(row).email != "" {
+    @handle(at).email == "" or @handle(at).email == handle_of(row).email
+  }
+
+  claim if result is some(at) and handle_of(row).email.has('@') and @handle(at).email.has('@') {
+    spelling_key(@handle(at).email) == spelling_key(handle_of(row).email)
   }
 
   // Only its email can take it to someone else's account.
@@ -224,14 +339,22 @@ pub fn Register.account_for(self, row: Row, tool: Str, person: PersonId?, roster
     if held.first_where(at => @handle(at) == given) is some(at) { return at }
   }
 
-  named = @named_by(given, tool)
+  named = if given.login == "" {
+    @with_email(given.email, tool)
+  } else {
+    @narrow(with_login, given)
+  }
+
   if named is [only] and given.email != "" and @handle(only).email == given.email { return only }
 
   // If several people share the login or the email, the rest of the row has to say whose it is.
   if named.size > 1 and row.identifiers().size == 1 { return none }
-  candidates = if named.is_empty() {
+  candidates = if named.is_empty() and with_login.is_empty() {
     if roster.strangers_named(row, tool).any(stranger => stranger != person) { return none }
-    held
+
+    // One list may have as a login the address that the other has as an email.
+    addressed = given.addresses().flat_map(address => @with_address(address, tool))
+    held.filter(at => addressed.is_empty() or addressed.has(at))
   } else {
     named.filter(at => @listings[at].account.holder == person)
   }
@@ -240,12 +363,16 @@ pub fn Register.account_for(self, row: Row, tool: Str, person: PersonId?, roster
   if is_another_account(given, @listings[at], roster) { none } else { at }
 }
 
-// Returns the accounts, whoever holds them, that have a sign-in's login or else its email.
-fn Register.named_by(self, given: Handle, tool: Str) -> List<Size> {
-  claim every at in result { at < @listings.size and @listings[at].account.tool == tool }
+fn Register.with_email(self, email: Str, tool: Str) -> List<Size> {
+  @by_email.get((tool, spelling_key(email))) else []
+}
 
-  if given.login == "" { return @by_email.get((tool, given.email)) else [] }
-  with_login = @by_login.get((tool, given.goes_by)) else return []
+fn Register.with_address(self, address: Str, tool: Str) -> List<Size> {
+  @with_email(address, tool) + (@by_login.get((tool, address)) else [])
+}
+
+// Of the accounts that have a sign-in's login, returns those that its email leaves possible.
+fn Register.narrow(self, with_login: [Size], given: Handle) -> List<Size> {
   if given.email == "" { return with_login }
   with_both = with_login.filter(at => @handle(at).email == given.email)
   if with_both.is_empty() { with_login.filter(at => @handle(at).email == "") } else { with_both }

@@ -123,7 +123,7 @@ pub fn alias(text: Str) -> Text {
   spelling_key("{given else ""} {family}")
 }
 
-fn Roster.known_as(self, text: Str) -> List<PersonId> {
+pub fn Roster.known_as(self, text: Str) -> List<PersonId> {
   claim every person: PersonId { result.has(person) == @knows(person, text) }
   claim if result.size > 1 { result[0] != result[1] }
 
