@@ -1,0 +1,52 @@
+// Whose account a pasted row is, as the reviewer sees it.
+import test_tabs { BrowserTab, css }
+import ./quarters { clerks, lists_of }
+import ./steps { pick, queue, remarks, start }
+
+with test_tabs
+
+fn with_bos_logins(cell: Str, accounts: Str) -> BrowserTab {
+  lists_of("2026-09-30", accounts, staff: clerks.replace("bek bek2", cell))
+}
+
+test "a login with a space can be listed, and its words aren't logins" {
+  set_time_limit(120s)
+  tab = with_bos_logins(
+    each("Bobby Ek", "bek; Bobby Ek", "\"bek, Bobby Ek\""),
+    "Name,Login,Email,Tool,Role / ,Bobby Ek,,Chat,Member / Bobby Tran,bobby,bobby@agency.example,Bank,Member / ,,bo@,Wiki,Member",
+  )
+  start(tab)
+  expect tab.texts(css(".strangers b")) == ["Bobby Tran"]
+  tab.click("None of these is me")
+  expect queue(tab).sorted() == [
+    "Bo Ek · Chat Peers lack it",
+    "Bo Ek · Wiki Peers lack it",
+    "Bobby Tran · Bank Unknown holder",
+  ]
+
+  pick(tab, "Bo Ek · Chat")
+  tab.click("Pass on")
+  expect tab.texts(css(".candidate b")) == ["Cy Oh", "Di Fox"]
+  tab.click("Cancel")
+  tab.click("Remove all 2")
+  expect tab.texts(css(".remove-all tbody tr[aria-rowindex]"))
+    == ["Chat Bobby Ek Member", "Wiki bo@x.example Member"]
+}
+
+const two_logins = "Login,Tool,Role / bek,Wiki,Member / bek2,Mail,Member"
+
+test "a semicolon separates two logins, as the staff box says" {
+  tab = with_bos_logins("bek; bek2", two_logins)
+  expect remarks(tab, "accounts") == []
+  expect tab.has_text(css("#box-staff"), "Separate logins with semicolons, commas or line breaks.")
+  start(tab)
+  expect queue(tab) == ["Bo Ek · Wiki Peers lack it", "Bo Ek · Mail Peers lack it"]
+}
+
+test "a space doesn't separate two logins" {
+  tab = with_bos_logins("bek bek2", two_logins)
+  advice = "isn't on the staff list. If that's a colleague, or you, add it there under “Logins”."
+  expect remarks(tab, "accounts") == ["Line 2: bek {advice}", "Line 3: bek2 {advice}"]
+  start(tab)
+  expect tab.texts(css(".strangers b")) == ["bek", "bek2"]
+}
