@@ -113,3 +113,37 @@ test "any one row gets a notice just if its holder is a stranger or in doubt" {
     }
   }
 }
+
+// Some of these are parts of others.
+table Login | text: Str {
+  short     | "bek"
+  first     | "bobby"
+  last      | "Ek"
+  spaced    | "Bobby Ek"
+  copied    | "bek\u{a0} 2"
+  dotted    | "bobby.ek"
+  slashed   | "corp/bek"
+  barred    | "ek|bobby"
+  address   | "bobby@old.example"
+}
+
+table Gap        | text: Str {
+  comma          | ","
+  semicolon      | " ; "
+  doubled        | ";,"
+  line_feed      | "\n"
+  line_end       | "\r\n"
+  old_line_end   | "\r"
+  soft_break     | "\u{b}"
+  line_separator | "\u{2028}"
+}
+
+test "a person has just the logins that were written in their cell" (cell: List<(Login, Gap)>) {
+  var lists = Lists {}
+  written = cell.map(((login, gap)) => "{login.text}{gap.text}").join("")
+  lists.texts[:staff] = "Name\tLogins\tJob\nBo\t\"-;{written}\"\tClerk"
+  lists.texts[:accounts] = "Login,Tool" + Login.all.map(it => "\n{it.text},Wiki").join("")
+  accounts = read_lists(lists, today).directory.accounts
+  expect accounts.filter(it => Int(it.holder) == 0).map(it => it.login)
+    == Login.all.filter(login => cell.any(it => it.0 == login)).map(it => "{it.text}")
+}
