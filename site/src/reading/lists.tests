@@ -403,6 +403,11 @@ test "a sign-in under a stranger's login doesn't count for a colleague whom it a
   expect reading.notices.map(notice => notice.sheet) == [Sheet.accounts, :sign_ins]
 }
 
+test "a sign-in that names nobody is refused" {
+  expect lines(read(sign_ins: "Login,Tool,Date\n,Wiki,never").problems)
+    == ["2: This row doesn't say who it's about."]
+}
+
 // Returns the positions of the accounts that a sign-in counts for. Each is "login,email".
 fn signed_in(accounts: [Str], sign_in: Str) -> List<Int> {
   reading = read(

@@ -279,8 +279,8 @@ pub fn Register.with_login(self, row: Row, tool: Str) -> List<Size> {
     }
   }
 
+  if unicode.name_key(row.cell(:login)) == "" { return [] }
   given = handle_of(row)
-  if given.login == "" { return [] }
   called = @by_login.get((tool, given.goes_by)) else return []
   having = called.filter(at => @handle(at).has_login_of(given))
   if having.is_empty() { called } else { having }
