@@ -170,6 +170,10 @@ the part of their email before the @, which counts as a login. "Lee, Ann" is "An
 jobs, tools and headings, case and spacing don't matter, and nor do curly apostrophes or characters
 that can't be seen.
 
+Separate the logins in that cell with semicolons, commas or line breaks, as in `bek; Bobby Ek`. A
+space doesn't separate them, so `bek bek2` is one login. In a CSV, a cell with commas or line breaks
+needs quotes round it. List a login such as "Ek, Bobby" as `Bobby Ek`.
+
 - A row is about the colleague whom its email singles out, or else its login, or else its name.
 - If that cell isn't an address, and another of the three means only other colleagues, the row is
   refused. So is one that could be either of two. Give the row an email to say whose it is.

@@ -6,7 +6,7 @@ import ./steps { pick, queue, remarks, start }
 with test_tabs
 
 fn with_bos_logins(cell: Str, accounts: Str) -> BrowserTab {
-  lists_of("2026-09-30", accounts, staff: clerks.replace("bek bek2", cell))
+  lists_of("2026-09-30", accounts, staff: clerks.replace("bek; bek2", cell))
 }
 
 test "a login with a space can be listed, and its words aren't logins" {

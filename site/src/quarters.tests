@@ -2,8 +2,8 @@
 import test_tabs { BrowserTab, css, open_tab }
 import ./steps { last_download, pick, sign, start }
 
-pub const clerks = "Name,Email,Job,Logins,Status / Ann Lee,ann@x.example,Manager / Bo Ek,bo@x.example,Clerk,bek bek2 / Cy Oh,cy@x.example,Clerk / Di Fox,di@x.example,Clerk"
-pub const clerks_without_logins = clerks.replace(",bek bek2", "")
+pub const clerks = "Name,Email,Job,Logins,Status / Ann Lee,ann@x.example,Manager / Bo Ek,bo@x.example,Clerk,bek; bek2 / Cy Oh,cy@x.example,Clerk / Di Fox,di@x.example,Clerk"
+pub const clerks_without_logins = clerks.replace(",bek; bek2", "")
 
 // Each review is in a browser of its own. In the lists, "bo@," is short for "bo@x.example,".
 pub fn lists_of(

@@ -7,7 +7,7 @@ pub fn open_sample() -> BrowserTab {
   tab
 }
 
-pub const three_staff = "Name,Email,Job,Logins / Ann Lee,ann@x.example,Manager / Bo Ek,bo@x.example,Clerk,bek bek-admin / Cy Oh,cy@x.example,Clerk"
+pub const three_staff = "Name,Email,Job,Logins / Ann Lee,ann@x.example,Manager / Bo Ek,bo@x.example,Clerk,bek; bek-admin / Cy Oh,cy@x.example,Clerk"
 pub const four_staff = "{three_staff} / Di Fox,di@x.example,Clerk"
 
 // Rows are separated by " / ".

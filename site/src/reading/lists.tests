@@ -3,7 +3,7 @@ import ../rules/fixtures { today }
 import ../wording { login_of }
 
 const two_clerks =
-  "Name,Email,Job,Logins\nAnn Lee,ann@x.example,Clerk,al1 ann-root\nBo Ek,bo@x.example,CLERK"
+  "Name,Email,Job,Logins\nAnn Lee,ann@x.example,Clerk,al1; ann-root\nBo Ek,bo@x.example,CLERK"
 
 fn read(
   staff: Str = two_clerks,
@@ -26,7 +26,7 @@ test "a person is known by their name, address, mailbox and logins, in any case"
 
 test "a colleague's account isn't a stranger's for a character that can't be seen" {
   name = each("ann@x.example\u{200b}", "Ann O\u{2019}Neil", "al2")
-  staff = "Name,Email,Job,Logins\nAnn O'Neil,ann@x.example,Clerk,al1\u{a0}al2"
+  staff = "Name,Email,Job,Logins\nAnn O'Neil,ann@x.example,Clerk,al1;\u{a0}al2"
   expect holders(read(staff: staff, accounts: "User,Tool\n{name},Wiki")) == [0]
 }
 
@@ -411,7 +411,7 @@ test "a sign-in that names nobody is refused" {
 // Returns the positions of the accounts that a sign-in counts for. Each is "login,email".
 fn signed_in(accounts: [Str], sign_in: Str) -> List<Int> {
   reading = read(
-    staff: "{two_clerks},bek bo@old.example",
+    staff: "{two_clerks},bek; bo@old.example",
     accounts: "Tool,Login,Email\nWiki,{accounts.join("\nWiki,")}",
     sign_ins: "Tool,Date,Login,Email\nWiki,2026-12-30,{sign_in}",
   )

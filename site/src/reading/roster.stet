@@ -200,9 +200,13 @@ fn index_words(edit bearers: Map<Text, List<PersonId>>, name: Str, person: Perso
   for word in alias(name).words() { bearers.get_or_insert(word, []).push(person) }
 }
 
-// Returns the aliases in a staff row's "Logins" cell.
+const line_breaks = ["\n", "\r", "\u{b}", "\u{c}", "\u{85}", "\u{2028}", "\u{2029}"]
+
+// Returns the aliases in a staff row's "Logins" cell. A login may have spaces in it.
 fn listed_logins(row: Row) -> List<Text> {
-  spelling_key(row.cell(:login)).replace(",", " ").replace(";", " ").words().list().map(alias)
+  var cell = row.cell(:login).replace(",", ";")
+  for line_break in line_breaks { cell = cell.replace(line_break, ";") }
+  cell.split(';').list().map(alias).filter(login => login != "")
 }
 
 pub fn Roster.add_job_change(edit self, person: PersonId, change: JobChange) {

@@ -6,7 +6,7 @@ import ./lists { Lists, Reading, read_lists }
 const staff = """
   Name,Email,Job,Logins,Status
   Sam Park,sam@x.example,Clerk,"sp1, root"
-  Sam Lee,slee@x.example,Clerk,root;sl2 sam.lee@old.example
+  Sam Lee,slee@x.example,Clerk,root;sl2; sam.lee@old.example
   Sam Lee,lee@x.example,Cook,,left
   """
 
@@ -146,4 +146,12 @@ test "a person has just the logins that were written in their cell" (cell: List<
   accounts = read_lists(lists, today).directory.accounts
   expect accounts.filter(it => Int(it.holder) == 0).map(it => it.login)
     == Login.all.filter(login => cell.any(it => it.0 == login)).map(it => "{it.text}")
+}
+
+test "semicolons in a cell of several lines aren't taken for the list's separator" {
+  var lists = Lists {}
+  lists.texts[:staff] = "Name|Logins|Job\nBo|\"a;b\nc;d\ne;f\"|Clerk".replace("|", each("\t", ","))
+  lists.texts[:accounts] = "Login,Tool\nd,Wiki"
+  reading = read_lists(lists, today)
+  expect reading.problems.is_empty() and reading.strangers.is_empty()
 }

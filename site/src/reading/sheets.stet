@@ -249,7 +249,7 @@ data OpenQuote { position: Size, line: Size }
 
 // Leaves out blank lines, and the empty cells at the end of a line.
 fn split_lines(text: Str) -> List<Line> {
-  separator = csv.guess_separator(text)
+  separator = separator_of(text)
   repaired =
     csv.repair(text, separator, csv.Leniency { quotes: :allow_stray, trim_around_quotes: true })
   var reader = csv.reader(repaired, separator), lines = List<Line>()
@@ -264,6 +264,12 @@ fn split_lines(text: Str) -> List<Line> {
   }
 
   lines
+}
+
+// The guess may take the headings for a title, and go by the semicolons in a long "Logins" cell.
+fn separator_of(text: Str) -> csv.Separator {
+  (guess, heading_line) = (csv.guess_separator(text), text.trim().cut('\n').0)
+  if heading_line.bytes.has(guess) { guess } else { csv.guess_separator(heading_line) }
 }
 
 fn find_open_quotes(cells: [Text], first_line: Size, separator: u8) -> List<OpenQuote> {

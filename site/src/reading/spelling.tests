@@ -7,7 +7,7 @@ import ./sheets { Sheet }
 
 // Each _ is a space, each ^ an apostrophe, and each ~ a place for a mark that can't be seen.
 const templates = [
-  "Full_name~,Email,Job,Logins\nAnn_O^Neil~,~ann@x.example,Chef^s_help,al1~_al2\nBo,,Chef^s_help~\nCy,,Pay_clerk",
+  "Full_name~,Email,Job,Logins\nAnn_O^Neil~,~ann@x.example,Chef^s_help,al1~;_al2\nBo,,Chef^s_help~\nCy,,Pay_clerk",
   "Name,Old_job,Date\n~Ann_O^Neil,Pay_clerk~,2026-01-01",
   "User,Tool\nann~@x.example,Pay_roll\nal1,Pay_roll~\nal2~,~Pay_roll\nCy~,Pay_roll",
   "User,Tool,Last_seen\n~al1,Pay_roll,never",

@@ -10,7 +10,7 @@ import ../sample/sample
 const max_remarks = 200
 
 table hint(sheet: Sheet) -> Str {
-  :staff       => "Name and job. Add email, logins and status (active or left) if you have them."
+  :staff       => "Name and job. Add email, logins and status (active or left) if you have them. Separate logins with semicolons, commas or line breaks."
   :job_changes => "Who moved, their old job and the date. Optional, but it finds leftover access."
   :accounts    => "Who has which tool. Add a role, such as Admin, a status and the date it was granted."
   :sign_ins    => "Who, which tool, and a date or “never”. Optional, but it finds idle accounts."
