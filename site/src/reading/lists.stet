@@ -285,16 +285,15 @@ fn Reader.point_out(edit self, row: Row, text: Str) {
 fn Reader.add_sign_in(edit self, row: Row) fails Remark {
   sign_in = read_sign_in(row, @date_order, @as_of)
   tool = @tool(row)
-  if @register.account_for(row, tool, @roster) is some(at) {
-    @register.add_sign_in(at, sign_in)
-  } else if @register.with_login(row, tool).size == 1 {
-    @notices.push(
+  row.check_identifiers()
+  match @register.account_for(row, tool, @roster) {
+    :found(at) => @register.add_sign_in(at, sign_in)
+    :misfit => @notices.push(
       row.remark(
         "One {tool} account has the login {row.login()}, but this row's email or name doesn't fit it, so this is ignored."
       )
     )
-  } else {
-    @notices.push(
+    :unclear => @notices.push(
       row.remark("No one {tool} account matches {row.identifiers()[0]}, so this is ignored.")
     )
   }

@@ -214,36 +214,43 @@ pub fn Register.add_sign_in(edit self, at: Size, sign_in: SignIn) {
 
 fn Register.handle(self, at: Size) -> read Handle { @listings[at].handle }
 
-// Returns the account that a sign-in was to, or none if that's in doubt.
-pub fn Register.account_for(self, row: Row, tool: Str, roster: Roster) -> Size? fails Remark {
+// A `misfit` has the login of one account, but an email or a name that isn't that account's.
+pub type Match = found(Size) | misfit | unclear
+
+// Returns the account that a sign-in was to.
+pub fn Register.account_for(self, row: Row, tool: Str, roster: Roster) -> Match fails Remark {
+  require not row.identifiers().is_empty()
   spec given = handle_of(row)
-  claim if succeeds and result is some(at) { @is_for(at, tool) }
+  claim if succeeds and result is :found(at) { @is_for(at, tool) }
 
   // The harm: a sign-in under one account's login makes an account without that login look used.
-  claim if succeeds and result is some(at) and not @handle(at).has_login_of(given) {
+  claim if succeeds and result is :found(at) and not @handle(at).has_login_of(given) {
     every other, listing in @listings {
       not (@is_for(other, tool) and listing.handle.has_login_of(given))
     }
   }
 
   // The harm: a sign-in at one address makes the account at another look used.
-  claim if succeeds and result is some(at) and given.email.has('@') and @handle(at).email.has('@') {
+  claim if succeeds
+      and result is :found(at)
+      and given.email.has('@')
+      and @handle(at).email.has('@') {
     not @handle(at).differs_in_email(given)
   }
 
   // With a login and an email, it never goes to an account that has another email.
-  claim if succeeds and result is some(at) and given.login != "" {
+  claim if succeeds and result is :found(at) and given.login != "" {
     not @handle(at).differs_in_email(given)
   }
 
   // If just one account has its login, it goes there unless the rest of the row says otherwise.
   claim every at in 0..@listings.size {
     if @alone_has_login(at, given, tool) {
-      succeeds and result == if @fits(at, row, roster) { some(at) } else { none }
+      succeeds and result == if @fits(at, row, roster) { :found(at) } else { :misfit }
     }
   }
 
-  with_login = @with_login(row, tool)
+  with_login = @with_login(handle_of(row), tool)
   prove if with_login.size > 1 { with_login[0] < with_login[1] }
   prove every at in 0..@listings.size {
     if @alone_has_login(at, given, tool) {
@@ -252,11 +259,11 @@ pub fn Register.account_for(self, row: Row, tool: Str, roster: Roster) -> Size? 
   }
 
   if with_login is [only] {
-    return if @fits(only, row, roster) { only } else { none }
+    return if @fits(only, row, roster) { :found(only) } else { :misfit }
   }
 
   person: PersonId? = roster.find(row) else roster.find_stranger(row, tool)
-  @account_of(person, row, tool, with_login, roster)
+  :found(@account_of(person, row, tool, with_login, roster) else return :unclear)
 }
 
 spec fn Register.is_for(self, at: Size, tool: Str) -> Bool {
@@ -270,17 +277,16 @@ spec fn Register.alone_has_login(self, at: Size, given: Handle, tool: Str) -> Bo
 }
 
 // Returns the accounts that have a sign-in's login, or else those with none that go by it.
-pub fn Register.with_login(self, row: Row, tool: Str) -> List<Size> {
+fn Register.with_login(self, given: Handle, tool: Str) -> List<Size> {
   claim is_ascending(result)
   claim every at in result { @is_for(at, tool) }
   claim every at, listing in @listings {
-    if @is_for(at, tool) and listing.handle.has_login_of(handle_of(row)) {
-      result.has(at) and every other in result { @handle(other).has_login_of(handle_of(row)) }
+    if @is_for(at, tool) and listing.handle.has_login_of(given) {
+      result.has(at) and every other in result { @handle(other).has_login_of(given) }
     }
   }
 
-  if unicode.name_key(row.cell(:login)) == "" { return [] }
-  given = handle_of(row)
+  if given.login == "" { return [] }
   called = @by_login.get((tool, given.goes_by)) else return []
   having = called.filter(at => @handle(at).has_login_of(given))
   if having.is_empty() { called } else { having }

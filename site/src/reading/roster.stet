@@ -243,8 +243,8 @@ pub fn Roster.find(self, row: Row) -> PersonId? fails Remark {
     }
   }
 
+  row.check_identifiers()
   identifiers = row.identifiers()
-  if identifiers.is_empty() { fail row.remark("This row doesn't say who it's about.") }
   for text in identifiers {
     [only] = @known_as(text) else continue
 

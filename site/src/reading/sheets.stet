@@ -95,6 +95,10 @@ pub fn Row.identifiers(self) -> List<Text> {
   identifying.map(column => @cell(column)).filter(text => text != "")
 }
 
+pub fn Row.check_identifiers(self) fails Remark {
+  if @identifiers().is_empty() { fail @remark("This row doesn't say who it's about.") }
+}
+
 // What a row's account goes by, if the row says who it's about.
 pub fn Row.login(self) -> Text { @cells.get(:login) else @identifiers()[0] }
 
