@@ -1,6 +1,6 @@
 // Whose account a pasted row is, as the reviewer sees it.
 import test_tabs { BrowserTab, css }
-import ./quarters { clerks, lists_of }
+import ./quarters { clerks, clerks_without_logins, lists_of }
 import ./steps { pick, queue, remarks, start }
 
 with test_tabs
@@ -49,4 +49,55 @@ test "a space doesn't separate two logins" {
   expect remarks(tab, "accounts") == ["Line 2: bek {advice}", "Line 3: bek2 {advice}"]
   start(tab)
   expect tab.texts(css(".strangers b")) == ["bek", "bek2"]
+}
+
+fn bos_bank_under(login: Str) -> BrowserTab {
+  accounts = "Email,Login,Tool,Role / bo@,{login},Bank,Member"
+  lists_of("2026-09-30", accounts, staff: clerks_without_logins)
+}
+
+test "a row whose email and login are two colleagues' addresses is refused" {
+  tab = bos_bank_under("ann@")
+  expect remarks(tab, "accounts") == [
+    "Line 2: The email here is Bo Ek's address, but the login is Ann Lee's. Give only the holder's.",
+  ]
+  expect tab.is_disabled("Start the review")
+}
+
+test "an address overrules a colleague's login, with a notice that names both" {
+  (login, notice) = each(
+    (
+      "ann",
+      "Line 2: This account is taken to be Bo Ek's, by its address, though “ann” means Ann Lee.",
+    ),
+    ("bek", ""),
+  )
+  tab = bos_bank_under(login)
+  expect remarks(tab, "accounts").join(" / ") == notice
+  start(tab)
+  expect queue(tab) == ["Bo Ek · Bank Peers lack it"]
+}
+
+test "a lead who's listed twice is told how to be one person, and then can't keep either account" {
+  tab = lists_of(
+    "2026-09-30",
+    "Email,Tool,Role / ann@,Bank,Member / ann.admin@,Bank,Member",
+    staff: clerks_without_logins,
+  )
+  staff = tab.value("Staff list")
+  tab.type("Staff list", "{staff}\nAnn Lee,ann.admin@x.example,Manager")
+  expect remarks(tab, "staff") == [
+    "Line 6: Ann Lee is listed 2 times (ann@x.example, ann.admin@x.example), and counts as 2 people. If they're one person, keep one row, and put the other address under “Logins”.",
+  ]
+  expect not tab.is_disabled("Start the review")
+
+  tab.type("Staff list", staff.replace("Manager", "Manager,ann.admin@x.example"))
+  expect remarks(tab, "staff") == []
+  start(tab)
+  logins = ["ann@x.example", "ann.admin@x.example"]
+  expect queue(tab) == logins.map(login => "Ann Lee · Bank {login} No peers")
+  for login in logins {
+    tab.click(css(".queue-row .login", text: login))
+    expect tab.is_disabled("Keep")
+  }
 }
