@@ -70,6 +70,11 @@ fn read_and_trace(lists: Lists, as_of: Date, marks: Marks) -> Trace {
     }
   }
 
+  // The harm: a row that could be the lead's becomes a colleague's account, and she isn't told.
+  claim every source in result.sources {
+    is_in_the_open(source.row, result.roster, result.reading.notices)
+  }
+
   claim identical(result.roster.marks, marks)
 
   var reader = Reader { as_of, date_order: lists.date_order, roster: Roster(marks) }
@@ -130,6 +135,14 @@ fn rows_of(lists: Lists, sheet: Sheet) -> List<Row> {
 
 spec fn have_rows(sources: [Source], rows: [Row]) -> Bool {
   sources.size == rows.size and every at, row in rows { identical(sources[at].row, row) }
+}
+
+// A row whose cells mean different colleagues has a notice, and isn't at two of their addresses.
+spec fn is_in_the_open(row: Row, roster: Roster, notices: [Remark]) -> Bool {
+  not roster.has_rival_addresses(row)
+    and if roster.has_rival_cells(row) {
+      any notice in notices { notice.sheet == row.sheet and notice.line == row.line }
+    }
 }
 
 // `pointed_out` has the aliases of each row whose holder has had a notice.

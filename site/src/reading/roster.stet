@@ -98,6 +98,24 @@ pub spec fn Roster.names_nobody(self, row: Row) -> Bool {
   every person: PersonId { not @is_named(person, row) }
 }
 
+// Each of the two means somebody on the staff list, and nobody goes by both.
+pub spec fn Roster.mean_different_people(self, one: Str, other: Str) -> Bool {
+  (any person: PersonId { @knows(person, one) })
+    and (any person: PersonId { @knows(person, other) })
+    and every person: PersonId { not (@knows(person, one) and @knows(person, other)) }
+}
+
+pub spec fn Roster.has_rival_addresses(self, row: Row) -> Bool {
+  (email, login) = (row.cell(:email), row.cell(:login))
+  email.has('@') and login.has('@') and @mean_different_people(email, login)
+}
+
+pub spec fn Roster.has_rival_cells(self, row: Row) -> Bool {
+  any one in row.identifiers() {
+    any other in row.identifiers() { @mean_different_people(one, other) }
+  }
+}
+
 pub spec fn Roster.may_hold(self, person: PersonId, row: Row) -> Bool {
   opaque
 

@@ -46,6 +46,11 @@ fn fate_of(row: PastedRow) -> Fate {
   if cells.all(cell => cell == :blank) { return :refused }
   telling = cells.filter(cell => not meant_by(cell).is_empty())
   if telling.is_empty() { return :stranger }
+  if [row.email, row.login].all(cell => cell.text.has('@') and telling.has(cell))
+      and meant_by(row.email) != meant_by(row.login) {
+    return :refused
+  }
+
   surest = telling.first_where(cell => meant_by(cell).size == 1) else return :refused
   person = meant_by(surest)[0]
   is_clear = surest.text.has('@') or telling.all(cell => meant_by(cell).has(person))
@@ -102,16 +107,60 @@ fn is_doubtful(row: PastedRow) -> Bool {
     and not cells.all(cell => cell == :lees_mailbox)
 }
 
-test "any one row gets a notice just if its holder is a stranger or in doubt" {
+table known_as(colleague: Colleague) -> Str {
+  :park   => "Sam Park"
+  :lee    => "Sam Lee (slee@x.example)"
+  :leaver => "Sam Lee (lee@x.example)"
+}
+
+// Returns the colleagues meant by those of a row's cells that don't mean its holder.
+fn overruled(row: PastedRow) -> List<Colleague> {
+  :held_by(holder) = fate_of(row) else return []
+  [row.email, row.login, row.name].map(meant_by).filter(it => not it.has(holder)).flat_map(it => it)
+}
+
+test "a row gets a notice just if its holder is a stranger, in doubt or at odds with a cell" {
   for email in Cell.all {
     for login in Cell.all {
       for name in Cell.all {
         row = PastedRow { email, login, name }
         if fate_of(row) == :refused { continue }
-        expect (row, read_rows([row]).notices.is_empty()) == (row, not is_doubtful(row))
+        notices = read_rows([row]).notices.filter(it => it.sheet == :accounts)
+        expect (row, notices.is_empty())
+          == (row, not is_doubtful(row) and overruled(row).is_empty())
+        if fate_of(row) is :held_by(holder) {
+          for other in overruled(row) {
+            expect [holder, other].all(person => notices[0].text.contains(known_as(person)))
+          }
+        }
       }
     }
   }
+}
+
+table Name | text: Str  | person: Int {
+  ann      | "Ann Lee"  | 0
+  turned   | "LEE, ann" | 0
+  bo       | "Bo Ek"    | 1
+  short    | "Ann"      | 2
+}
+
+test "each name that's listed more than once has one notice, with just its addresses" (
+  listed: List<(Name, Bool)>,
+) {
+  var lists = Lists {}
+  lists.texts[:staff] = "Name\tEmail\tJob\tStatus"
+  for at, (name, has_left) in listed {
+    lists.texts[:staff] += "\n{name.text}\tp{at}@x\tClerk\t{if has_left { "left" } else { "" }}"
+  }
+
+  reading = read_lists(lists, today)
+  places = List.filled_by(listed.size, at => at)
+  repeats = [0, 1, 2]
+    .map(person => places.filter(at => listed[at].0.person == person))
+    .filter(rows => rows.size > 1)
+  given = reading.notices.map(notice => places.filter(at => notice.text.contains("p{at}@x")))
+  expect reading.problems.is_empty() and given.sorted() == repeats.sorted()
 }
 
 // Some of these are parts of others.
