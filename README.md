@@ -177,6 +177,12 @@ needs quotes round it. List a login such as "Ek, Bobby" as `Bobby Ek`.
 - A row is about the colleague whom its email singles out, or else its login, or else its name.
 - If that cell isn't an address, and another of the three means only other colleagues, the row is
   refused. So is one that could be either of two. Give the row an email to say whose it is.
+- An account's row is refused if its email and login are two different colleagues' addresses.
+  Otherwise an address overrules a cell that means only other colleagues, and each such account's
+  row gets a notice that names both people.
+- Namesakes are two people, but each name that's on the staff list more than once gets a notice,
+  with their addresses. If they're one person, keep one row, and put the other address under
+  "Logins".
 - If only the start of an email makes an account a colleague's, it gets a notice when its row has
   another name or address, or when that word is in another colleague's name.
 - An account is a stranger's only if none of the three is on the staff list. A stranger goes by the
@@ -260,6 +266,9 @@ stops with an error isn't proved.
   colleague it is, it can go only to one whose address it gives.
 - **The exception is a marked stranger, whose accounts are all the lead's,** so the review's rules
   stop her from judging them. Listing the strangers, and passing on her ticks, are only tested.
+- **A row whose cells mean different colleagues never becomes an account in silence.** It's refused
+  if its email and login are their addresses, and otherwise it's refused or its line has a notice.
+  What the notice says, and that the page shows it, are only tested.
 - **No account has two holders.** Rows that agree in tool, login and email have one holder, if one
   of them has no name, or that login or email is an address.
 - **An account is an administrator's just when one of its rows says so,** and is working just
@@ -288,6 +297,14 @@ were read. The following are only tested:
 From here on, the rules take the accounts as they were read, and an account belongs to whomever
 [its row names](#people). So an outsider with a colleague's name counts as that colleague, even with
 another email, and a colleague whose row matches nothing on the staff list counts as a stranger.
+
+Two more things limit the rules on one's own access and peers. Each gets a notice, which doesn't
+stop the review from starting:
+
+- An account under your login or name, but with a colleague's address, is that colleague's. So you
+  can judge it.
+- If the staff list has you under two addresses, you're two people. So you can judge the other's
+  accounts, and can be your own peer. There's no notice if the two rows have different names.
 
 - **Every account has exactly one verdict, or is listed as unreviewed.** It's listed just once, as
   kept, removed or unreviewed. A second verdict is refused, and an answer changes no other account.
@@ -358,7 +375,7 @@ printable record.
 ### What else is only tested, or checked
 
 Also only tested are reading dates, the staff's statuses and job changes, naming unused columns,
-refusing quotes that hide rows, every notice, saving, asking about strangers, asking before anything
+refusing quotes that hide rows, every other notice, saving, asking about strangers, asking before anything
 is erased, Undo, what the page passes to the proved rules, and all that it draws.
 [REVIEWS.md](REVIEWS.md) lists the bugs that reviews have found.
 

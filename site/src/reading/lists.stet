@@ -123,7 +123,7 @@ fn read_and_trace(lists: Lists, as_of: Date, marks: Marks) -> Trace {
     row_counts,
     column_notes,
     problems,
-    notices: reader.notices,
+    notices: reader.notices + reader.staff_rows.values().filter_map(namesake_notice),
   }
 
   Trace { reading, roster: reader.roster, sources: proof_only(sources) }
@@ -145,11 +145,13 @@ spec fn is_in_the_open(row: Row, roster: Roster, notices: [Remark]) -> Bool {
     }
 }
 
-// `pointed_out` has the aliases of each row whose holder has had a notice.
+// `staff_rows` has the rows of the staff list by the alias of their name. `pointed_out` has the
+// aliases of each row whose holder has had a notice.
 type Reader {
   as_of: Date,
   date_order: DateOrder?,
   roster: Roster,
+  staff_rows: Map<Text, List<Row>> = Map(),
   strangers: Map<PersonId, Stranger> = Map(),
   register: Register = Register(),
   pointed_out: Set<List<Text>> = Set(),
@@ -161,6 +163,7 @@ type Reader {
     @spellings.get(spelling_key(source.row.cell(:tool))) == source.tool
   }
   claim every source in @register.sources { @roster.may_hold(source.holder, source.row) }
+  claim every source in @register.sources { is_in_the_open(source.row, @roster, @notices) }
 
 // Returns a problem for each row that's left out.
 fn Reader.add_all(edit self, sheet: Sheet, rows: [Row]) -> List<Remark> {
@@ -213,6 +216,18 @@ fn Reader.add_person(edit self, row: Row) fails Remark {
     job,
     standing: read_standing(row),
   })
+
+  @staff_rows.get_or_insert(alias(name), []).push(row)
+}
+
+// A directory may list one person under two addresses, which would make her her own colleague.
+fn namesake_notice(rows: [Row]) -> Remark? {
+  [first, second, ..] = rows else return none
+  emails = rows.map(row => row.cell(:email)).join(", ")
+  others = if rows.size == 2 { "address" } else { "addresses" }
+  second.remark(
+    "{first.name()} is listed {rows.size} times ({emails}), and counts as {rows.size} people. If they're one person, keep one row, and put the other {others} under “Logins”."
+  )
 }
 
 fn Reader.add_job_change(edit self, row: Row) fails Remark {
@@ -267,9 +282,13 @@ fn Reader.add_account(edit self, row: Row) fails Remark {
 
 // The staff list comes first, so that no earlier row can make a colleague's account a stranger's.
 fn Reader.holder(edit self, row: Row, tool: Str) -> PersonId fails Remark {
-  claim if succeeds { @roster.may_hold(result, row) }
+  claim if succeeds {
+    @roster.may_hold(result, row) and is_in_the_open(row, @roster, @notices)
+  }
 
+  @roster.check_addresses(row)
   if @roster.find(row) is some(colleague) {
+    if @roster.overruling(row, colleague) is some(notice) { @notices.push(notice) }
     if @roster.is_doubtful(row, colleague) {
       @point_out(
         row,

@@ -99,20 +99,24 @@ pub spec fn Roster.names_nobody(self, row: Row) -> Bool {
 }
 
 // Each of the two means somebody on the staff list, and nobody goes by both.
-pub spec fn Roster.mean_different_people(self, one: Str, other: Str) -> Bool {
-  (any person: PersonId { @knows(person, one) })
-    and (any person: PersonId { @knows(person, other) })
-    and every person: PersonId { not (@knows(person, one) and @knows(person, other)) }
+spec fn are_rivals(aliases: Map<Text, Set<PersonId>>, one: Str, other: Str) -> Bool {
+  opaque
+
+  (any person: PersonId { is_indexed(aliases, person, alias(one)) })
+    and (any person: PersonId { is_indexed(aliases, person, alias(other)) })
+    and every person: PersonId {
+      not (is_indexed(aliases, person, alias(one)) and is_indexed(aliases, person, alias(other)))
+    }
 }
 
 pub spec fn Roster.has_rival_addresses(self, row: Row) -> Bool {
   (email, login) = (row.cell(:email), row.cell(:login))
-  email.has('@') and login.has('@') and @mean_different_people(email, login)
+  email.has('@') and login.has('@') and are_rivals(@aliases, email, login)
 }
 
 pub spec fn Roster.has_rival_cells(self, row: Row) -> Bool {
   any one in row.identifiers() {
-    any other in row.identifiers() { @mean_different_people(one, other) }
+    any other in row.identifiers() { are_rivals(@aliases, one, other) }
   }
 }
 
@@ -289,6 +293,42 @@ fn Roster.is_someone_else(self, text: Str, person: PersonId) -> Bool {
   not known.is_empty() and not known.has(person)
 }
 
+// Refuses an account's row whose email and login are different colleagues' addresses, since either
+// could be only a contact address.
+pub fn Roster.check_addresses(self, row: Row) fails Remark {
+  claim fails == @has_rival_addresses(row)
+
+  (email, login) = (row.cell(:email), row.cell(:login))
+  if not (email.has('@') and login.has('@')) { return }
+  (these, those) = (@known_as(email), @known_as(login))
+  if these.is_empty() or those.is_empty() or these.any(person => those.has(person)) { return }
+  fail row.remark(
+    "The email here is {@names(these)}'s address, but the login is {@names(those)}'s. Give only the holder's."
+  )
+}
+
+// Returns a notice if the address that makes an account `holder`'s has overruled other cells.
+pub fn Roster.overruling(self, row: Row, holder: PersonId) -> Remark? {
+  claim if @has_rival_cells(row) { result is not none }
+  claim if result is some(notice) { notice.sheet == row.sheet and notice.line == row.line }
+
+  overruled = row.identifiers().filter(text => @is_someone_else(text, holder))
+  if overruled.is_empty() { return none }
+  meanings = overruled.map(text => "“{text}” means {@names(@known_as(text))}").join(" and ")
+  row.remark("This account is taken to be {@names([holder])}'s, by its address, though {meanings}.")
+}
+
+// A name that several people go by has the email after it.
+fn Roster.names(self, people: [PersonId]) -> Text {
+  people
+    .map(id => {
+      person = @people[Int(id)]
+      is_shared = @known_as(person.name).size > 1 and person.email != ""
+      if is_shared { "{person.name} ({person.email})" } else { person.name }
+    })
+    .join(" or ")
+}
+
 // Whether only the start of their email makes a row this person's, while the rest of the row or a
 // colleague's name suggests someone else.
 pub fn Roster.is_doubtful(self, row: Row, person: PersonId) -> Bool {
@@ -303,6 +343,8 @@ pub fn Roster.is_doubtful(self, row: Row, person: PersonId) -> Bool {
 // Returns the holder of an account whose row names nobody on the staff list. Strangers are told
 // apart by name, since many may have a login such as "admin", or an email such as "n/a".
 pub fn Roster.add_stranger(edit self, row: Row, tool: Str) -> PersonId {
+  claim if old @names_nobody(row) { @may_hold(result, row) and not @has_rival_cells(row) }
+
   key = alias(row.name())
   if not @marks.has(key) and not @strangers.has(key) {
     @strangers[key] = PersonId(@people.size)
