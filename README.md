@@ -33,6 +33,10 @@ Another reviewer answers by choosing their name in the top corner, or by opening
 save from that menu. Files aren't merged, so pass one round in turn. Closing a review leaves the
 pasted lists, unless it's signed and was made from them.
 
+If another tab closes or replaces the review while a question is open, the question is withdrawn, or
+else answering it changes nothing and the page says so. That goes for all three batches, naming a
+successor, passing on, Undo, signing off and closing, even if the new review has the same accounts.
+
 ## Limits
 
 - "root" under two people's names is two accounts, so one can be removed with no successor.
@@ -339,7 +343,8 @@ stop the review from starting:
 - Only the lead signs off, and after that no verdict, pass or withdrawal is accepted.
 
 For "Remove all", the ordinary batch and "Keep again", it isn't proved that the accounts which get a
-verdict are the ones that the reviewer was asked about.
+verdict are the ones that the reviewer was asked about. That's only tested, and so is that no answer
+lands in another review.
 
 ### From one review to the next, also in [site/src/rules](site/src/rules)
 

@@ -40,13 +40,13 @@ var history = List<Step>()
 pub live last_step = @history.last_where(step => not step.untouched_accounts().is_empty())
 
 task drop_stale_question {
-  restart on session.current, session.reviewer
+  restart on session.opening, session.current, session.reviewer
 
   @asking = none
 }
 
 task start_afresh {
-  restart on session.facts, session.reviewer
+  restart on session.opening, session.facts, session.reviewer
 
   @history.clear()
   @picked = none

@@ -1,8 +1,14 @@
 // A question is left open while another tab closes or replaces the review.
+import json
 import test_tabs { BrowserTab, css, open_blank_tab, open_tab }
-import ./quarters {
-  answer, clerks_without_logins, follow, keep_the_rest, saved_file, signed_file, start_earlier,
-}
+import time { Date }
+import ./quarters { answer, clerks_without_logins, saved_file, start_earlier }
+import ./reading/lists { Lists, read_lists }
+import ./rules/entry { Verdict }
+import ./rules/fixtures { ann, today }
+import ./rules/matching { with_earlier }
+import ./rules/review { Review }
+import ./rules/summary { summarize }
 import ./steps { pick, progress, start }
 
 with test_tabs
@@ -41,12 +47,26 @@ test "a batch that was asked about in one review isn't kept in the next" {
   for it in [tab, other] { expect progress(it) == "3 kept · 0 to remove · 0 unreviewed" }
 }
 
-// Returns a review in which every question can be asked, and one answer can be undone.
-fn busy_review() -> BrowserTab {
-  accounts = "Email,Tool,Role / bo@,Wiki,Admin / cy@,Wiki,Member / di@,Wiki,Member / bo@,Mail,Member / cy@,Chat,Member"
-  earlier = start_earlier(accounts)
-  keep_the_rest(earlier)
-  tab = follow(signed_file(earlier), accounts)
+// Returns a follow-up in which every question can be asked. It's made by the rules, for speed.
+fn follow_up_file() -> Text {
+  var lists = Lists {}
+  lists.texts[:staff] = "Name,Job\nAnn Lee,Manager\nBo Ek,Clerk\nCy Oh,Clerk\nDi Fox,Clerk"
+  lists.texts[:accounts] =
+    "Name,Tool,Role\nBo Ek,Wiki,Admin\nCy Oh,Wiki\nDi Fox,Wiki\nBo Ek,Mail\nCy Oh,Chat"
+  last_year = Date { year: 2026, month: 9, day: 30 }
+  var earlier = Review(read_lists(lists, last_year).directory, ann)
+  for id in earlier.directory.account_ids() {
+    earlier.decide(id, Verdict { choice: :keep, reviewer: ann, date: last_year })
+  }
+
+  earlier.sign_off(ann, last_year)
+  summary = summarize(earlier) else panic("it's signed")
+  json.encode(Review(with_earlier(read_lists(lists, today).directory, summary), ann))
+}
+
+fn with_answer_to_undo() -> BrowserTab {
+  tab = open_tab("/")
+  open_as_ann(tab, follow_up_file())
   answer(tab, "Cy Oh · Chat", "Keep")
   pick(tab, "Bo Ek · Wiki")
   tab
@@ -86,7 +106,7 @@ type Replacement = nothing | same_accounts | other_accounts
 type Hearing = every_step | last_step | no_step
 
 fn replace_review(tab: BrowserTab, replacement: Replacement, hearing: Hearing) {
-  other = open_blank_tab(browser: if hearing == :every_step { "2026-12-31" } else { "apart" })
+  other = open_blank_tab(browser: if hearing == :every_step { "tab" } else { "apart" })
   if hearing != :every_step { other.store(:local, "review", tab.stored(:local, "review")) }
   other.visit("/")
   file = saved_file(other)
@@ -102,11 +122,10 @@ fn replace_review(tab: BrowserTab, replacement: Replacement, hearing: Hearing) {
   }
 }
 
-test "no answer changes anything once its review has been closed or replaced" {
-  set_time_limit(120s)
-  steps = presses(Question.all[each(0..Question.all.size)])
+fn expect_answer_changes_nothing(question: Question) {
+  steps = presses(question)
   (replacement, hearing) = (Replacement.all[each(0..3)], Hearing.all[each(0..3)])
-  tab = busy_review()
+  tab = with_answer_to_undo()
   for step in steps[..steps.size - 1] { tab.click(step) }
   yes = steps[steps.size - 1]
   expect tab.is_visible(yes)
@@ -117,4 +136,25 @@ test "no answer changes anything once its review has been closed or replaced" {
   if is_asking { tab.click(yes) }
   expect tab.stored(:local, "review") == saved
   expect not is_asking or tab.screen().contains("Another tab has")
+}
+
+test "no answer changes anything once its review has been closed or replaced" {
+  set_time_limit(120s)
+  expect_answer_changes_nothing(each(Question.ordinary, :successor, :pass_on, :undo, :close))
+}
+
+// These are apart because a table needs Chromium, which is slower.
+test "nor does an answer that's given beside a table" {
+  set_time_limit(120s)
+  expect_answer_changes_nothing(each(Question.again, :remove_all, :withdraw, :sign_off))
+}
+
+test "a review that the browser has no room for can still be answered and closed" {
+  tab = open_tab("/")
+  tab.set_storage_full(true)
+  open_as_ann(tab, follow_up_file())
+  for step in ["Keep 2 ordinary", "Keep them"] { tab.click(step) }
+  expect progress(tab) == "2 kept · 0 to remove · 3 unreviewed"
+  close(tab)
+  expect tab.is_visible("Start the review") and not tab.screen().contains("Another tab has")
 }

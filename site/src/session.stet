@@ -1,8 +1,10 @@
 // The review that's under way, which is saved in the browser, and what the reviewer does to it.
 import json { Json }
 import locale
+import page
 import storage
 import time { Date }
+import widgets/dialog
 import widgets/toasts
 import ./notes
 import ./rules/again { keep_again }
@@ -14,13 +16,15 @@ import ./rules/queue { assess, queue_for }
 import ./rules/remove_all { remove_batch }
 import ./rules/review { Refusal, Review }
 
-data Saved { review: Review? = none, reviewer: PersonId? = none }
+// `opening` is new each time that a review is started or opened, even one with the same accounts.
+data Saved { review: Review? = none, reviewer: PersonId? = none, opening: Text = "" }
 Saved is Json
 
 live store = storage.slot("review", Saved {})
 
 pub live is_unreadable = @store.is_unreadable
 pub live current = @store.value.review
+pub live opening = @store.value.opening
 pub live reviewers = @current?.reviewers() else []
 
 pub live reviewer = @reviewers.first_where(person => person == @store.value.reviewer)
@@ -39,10 +43,14 @@ pub fn findings_of(id: AccountId) -> List<Finding> { @assessments[Int(id)].findi
 
 pub fn today() -> Date { locale.local_date(Clock.now()) else time.date(Clock.now()) }
 
+// This tab may not have heard yet what another has saved.
+pub fn catch_up() { @store.read_again() }
+
 // Another tab may have opened one while a file was being read.
 pub fn open(review: Review, reviewer: PersonId?) {
+  catch_up()
   if @current is none {
-    replace_with(Saved { review, reviewer })
+    replace_with(Saved { review, reviewer, opening: page.uuid() })
   } else {
     toasts.show("Another review is open. Close that one first.", kind: :warning)
   }
@@ -55,20 +63,36 @@ fn replace_with(saved: Saved) {
   @store.set(saved)
 }
 
-pub fn switch_to(person: PersonId) { @store.change(saved => saved.reviewer = person) }
+// Asks about the review that's open. A yes doesn't count for one that has taken its place.
+pub fn confirm(question: Str, detail: Str, accept: Str) -> Bool {
+  asked = copy (@opening, @facts)
+  if not await dialog.confirm(question, detail: detail, accept: accept) { return false }
+  if (@opening, @facts) == asked { return true }
+  toasts.show(Refusal.replaced.message, kind: :warning)
+  false
+}
 
-// Changes the newest saved review, as the present reviewer. If the rules refuse, this says why and
-// returns false.
-fn attempt(change: pure fn(edit Review, PersonId, Date) fails Refusal) -> Bool {
-  (actor, date) = (@reviewer else return false, today())
-  @store.change(saved => if edit saved.review is some(review) {
-    change(edit review, actor, date)
+// Changes what's saved, unless that's no longer the review that this tab shows, in which an id
+// would mean something else. If the change is refused, this says why and returns false.
+fn change_shown(change: pure fn(edit Saved) fails Refusal) -> Bool {
+  shown = copy (@opening, @facts)
+  @store.change(saved => {
+    if (saved.opening, saved.review?.directory) != shown { fail Refusal.replaced }
+    change(edit saved)
   }) catch refusal {
     toasts.show(refusal.message, kind: :warning)
     return false
   }
 
   true
+}
+
+pub fn switch_to(person: PersonId) { _ = change_shown(saved => saved.reviewer = person) }
+
+// Changes the newest saved review, as the present reviewer.
+fn attempt(change: pure fn(edit Review, PersonId, Date) fails Refusal) -> Bool {
+  (actor, date) = (@reviewer else return false, today())
+  change_shown(saved => if edit saved.review is some(review) { change(edit review, actor, date) })
 }
 
 pub fn decide(id: AccountId, choice: Choice, note: Str) -> Bool {

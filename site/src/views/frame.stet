@@ -16,7 +16,8 @@ pub view Frame(children: view()) {
   if session.current is some(review) and session.reviewer is none {
     <WhoAreYou review={review}/>
   } else if session.current is some(review) {
-    <div class="shell">
+    // The key withdraws every screen's open questions when another tab replaces the review.
+    <div class="shell" key={session.opening}>
       <header>
         <a class="brand" href="/">
           <Icon name={icons.key_round}/>"{wording.quarter(review.directory)} review"

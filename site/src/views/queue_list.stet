@@ -1,6 +1,5 @@
 // The accounts that are waiting for the reviewer, tier by tier.
 import icons { Icon }
-import widgets/dialog
 import ../answering
 import ../rules/batch { routine_accounts }
 import ../rules/directory { AccountId, Directory, PersonId }
@@ -27,7 +26,7 @@ action keep_routine(accounts: List<AccountId>) {
 
   question = "Keep {accounts.size.with_noun("ordinary account", "ordinary accounts")}?"
   detail = "This leaves out administrators' accounts and your own. The record will say that they were kept in a batch."
-  if await dialog.confirm(question, detail: detail, accept: "Keep them") {
+  if await session.confirm(question, detail, "Keep them") {
     answering.keep_all(accounts)
   }
 }

@@ -1,7 +1,6 @@
 // The statement that the lead signs, and her signature once she has.
 import icons { Icon }
 import locale
-import widgets/dialog
 import ../reports/record { statement }
 import ../rules/review { Review }
 import ../session
@@ -12,9 +11,7 @@ pub view SignOff(review: Review) {
 
     seen = copy review
     detail = "{statement(seen)} Nothing can be changed afterward."
-    if await dialog.confirm("Sign off this review?", detail: detail, accept: "Sign it") {
-      session.sign_off(seen)
-    }
+    if await session.confirm("Sign off this review?", detail, "Sign it") { session.sign_off(seen) }
   }
 
   lead = review.directory.name(review.lead)
