@@ -1,0 +1,49 @@
+// The day that the lists are taken to have been exported.
+import clock { FakeClock }
+import test_tabs { BrowserTab, css, open_tab, wait }
+import ./quarters { clerks_without_logins }
+import ./steps { start }
+
+// It's 09:00 on 2026-09-30.
+with test_tabs
+with Clock = FakeClock { ms: 1_790_758_800_000 }
+
+fn put(tab: BrowserTab, box: Str, rows: Str) {
+  tab.paste(box, rows.replace(" / ", "\n").replace("@,", "@x.example,"))
+}
+
+fn close(tab: BrowserTab) {
+  for step in [css("#review-menu"), "Close, and start another", "Close it"] { tab.click(step) }
+}
+
+fn pasted_in_september() -> BrowserTab {
+  tab = open_tab("/")
+  put(tab, "Staff list", clerks_without_logins)
+  put(
+    tab,
+    "Accounts",
+    "Email,Tool,Role,Last sign-in / bo@,Wiki,Member,2026-07-10 / cy@,Wiki,Member,2026-09-29 / di@,Wiki,Member,2026-09-29",
+  )
+  tab.type("You are", "Ann Lee")
+  tab
+}
+
+fn nine_days_later(tab: BrowserTab) -> BrowserTab {
+  tab.close()
+  wait(9 * 24h)
+  open_tab("/")
+}
+
+test "a date that was left alone is still the lists' date on a later day" {
+  (first, starts_at_once) = (pasted_in_september(), each(true, false))
+  if starts_at_once { start(first) }
+  tab = nine_days_later(first)
+  if starts_at_once { close(tab) }
+  expect tab.value("Lists exported on") == "2026-09-30"
+  start(tab)
+  expect tab.is_visible("Q3 2026 review") and tab.is_visible("Keep 3 ordinary")
+
+  close(tab)
+  for step in ["Clear the lists", "Discard"] { tab.click(step) }
+  expect tab.value("Lists exported on") == "2026-10-09"
+}
