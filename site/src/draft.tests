@@ -1,6 +1,7 @@
 // The day that the lists are taken to have been exported.
 import clock { FakeClock }
 import test_tabs { BrowserTab, css, open_tab, wait }
+import time { Date }
 import ./quarters { clerks_without_logins }
 import ./steps { start }
 
@@ -46,4 +47,52 @@ test "a date that was left alone is still the lists' date on a later day" {
   close(tab)
   for step in ["Clear the lists", "Discard"] { tab.click(step) }
   expect tab.value("Lists exported on") == "2026-10-09"
+}
+
+type Box = staff | accounts
+type Step = fill(Box) | empty(Box) | type_date | clear | stay_overnight | come_back_tomorrow
+type FewSteps = List<Step> where it.size <= 8
+
+table label(box: Box) -> Str {
+  :staff    => "Staff list"
+  :accounts => "Accounts"
+}
+
+test "the date is today's until it's typed or a list is filled, and then stays" (steps: FewSteps) {
+  set_time_limit(120s)
+  var tab = open_tab("/"), today = Date { year: 2026, month: 9, day: 30 }
+  var expected = today, is_typed = false, filled = Set<Box>()
+  for step in steps {
+    match step {
+      :fill(box) => {
+        tab.paste(label(box), "Name")
+        filled.add(box)
+      }
+      :empty(box) => {
+        tab.type(label(box), "")
+        filled.swap_remove(box)
+      }
+      :type_date => {
+        (expected, is_typed) = (Date { year: 2026, month: 6, day: 30 }, true)
+        tab.type("Lists exported on", "{expected}")
+      }
+      :clear => if not filled.is_empty() {
+        for press in ["Clear the lists", "Discard"] { tab.click(press) }
+        (filled, is_typed) = (Set(), false)
+      }
+      :stay_overnight => wait(24h)
+      :come_back_tomorrow => {
+        tab.close()
+        wait(24h)
+        tab = open_tab("/")
+      }
+    }
+
+    if step is :stay_overnight | :come_back_tomorrow {
+      today = today.plus_days(1) else panic("that's a date")
+    }
+
+    if filled.is_empty() and not is_typed { expected = today }
+    expect tab.value("Lists exported on") == "{expected}"
+  }
 }
