@@ -234,6 +234,11 @@ listed logins tell them apart.
 
 ### Dates
 
+"Lists exported on" is today's date, unless you've typed one. Once there's anything in a list, the
+date that's showing stays until you change it or clear the lists. Emptying every box by hand clears
+it too, unless you typed it. Lists that an older version saved with no date take that of the open
+review, if it was made from them, or else the day that they're next opened.
+
 A date such as 3/4/2026 is refused until you choose an order of dates. That order is for all four
 lists, and a date that can only be in the other is then refused. So is a grant or a sign-in that's
 over a day after the lists were exported. A job change that far ahead only gets a notice.

@@ -15,7 +15,14 @@ import ./session
 import ./wording
 
 // The lead is kept by her `lead_key`, so that editing the staff list can't make her someone else.
-data Draft { lists: Lists = Lists {}, exported: Date? = none, lead: Text = "" }
+// `exported` is a date that she has typed, and `pasted_on` the day that the lists were begun.
+data Draft {
+  lists: Lists = Lists {},
+  exported: Date? = none,
+  pasted_on: Date? = none,
+  lead: Text = "",
+}
+
 Draft is Json
 
 // The earlier review is saved apart from the lists, which change with every key.
@@ -24,10 +31,11 @@ Added is Json
 
 live store = storage.slot("draft", Draft {})
 live added = storage.slot("earlier", Added {})
-var opened_on = session.today()
+var current_day = session.today()
+live saved_date: Date? = @store.value.exported else @store.value.pasted_on
 
 pub live pasted = @store.value.lists
-pub live exported = @store.value.exported else @opened_on
+pub live exported = @saved_date else @current_day
 pub live reading = read_lists(@pasted, @exported)
 pub live earlier = @added.value.earlier
 pub live is_blank = @pasted.is_blank() and @earlier is none
@@ -50,11 +58,41 @@ pub live obstacle: Text? = if not @reading.problems.is_empty() {
   none
 }
 
+// The page may be left open overnight.
+task follow_today {
+  run while @saved_date is none
+
+  loop {
+    @current_day = session.today()
+    await sleep(1m)
+  }
+}
+
+// Older versions saved lists with no date. A review that was made from them still has it.
+task date_older_lists {
+  run while @saved_date is none and not @pasted.is_blank()
+
+  date = if session.current is some(review) and is_source_of(review) {
+    review.directory.as_of
+  } else {
+    @current_day
+  }
+
+  @store.change(draft => draft.pasted_on = draft.pasted_on else date)
+}
+
 pub fn lead_key(person: Person) -> Text {
   if person.email == "" { person.name } else { person.email }
 }
 
-pub fn set_text(sheet: Sheet, text: Str) { @store.change(draft => draft.lists.texts[sheet] = text) }
+pub fn set_text(sheet: Sheet, text: Str) {
+  date = @current_day
+  @store.change(draft => {
+    draft.lists.texts[sheet] = text
+    draft.pasted_on = if draft.lists.is_blank() { none } else { draft.pasted_on else date }
+  })
+}
+
 pub fn set_date_order(order: DateOrder?) { @store.change(draft => draft.lists.date_order = order) }
 pub fn set_exported(date: Date) { @store.change(draft => draft.exported = date) }
 pub fn set_lead(key: Str) { @store.change(draft => draft.lead = key) }

@@ -49,6 +49,18 @@ test "a date that was left alone is still the lists' date on a later day" {
   expect tab.value("Lists exported on") == "2026-10-09"
 }
 
+test "lists that an older version saved take their review's date, or else keep the one they show" {
+  (first, was_started) = (pasted_in_september(), each(true, false))
+  if was_started { start(first) }
+  (saved, field) = (first.stored(:local, "draft") else "", `"pasted_on":"2026-09-30",`)
+  expect saved.contains(field)
+  first.store(:local, "draft", saved.replace(field, ""), is_heard: false)
+
+  tab = nine_days_later(nine_days_later(first))
+  if was_started { close(tab) }
+  expect tab.value("Lists exported on") == if was_started { "2026-09-30" } else { "2026-10-09" }
+}
+
 type Box = staff | accounts
 type Step = fill(Box) | empty(Box) | type_date | clear | stay_overnight | come_back_tomorrow
 type FewSteps = List<Step> where it.size <= 8
