@@ -44,6 +44,20 @@ successor, passing on, Undo, signing off and closing, even if the new review has
 - Only the lead is asked about strangers. Another reviewer could be passed a stranger's account
   that's really their own, and judge it.
 - A quote that's left open in an unused column can still hide rows, with only a note.
+- A row with an extra cell that's last and empty isn't refused. Nor are a second export's headings,
+  if they lack one of the first's columns.
+- The role "Super User" isn't taken for an administrator's, and any unknown status counts as not
+  working.
+- An undated role from an old job isn't found if the account has another row that was granted since
+  the move. A move that's dated the day after the export is ignored, with no notice.
+- A removal that was Not checked isn't followed up again, and "Keep again" doesn't notice that an
+  account has been switched back on.
+- An account that goes by "Ek, Bo" doesn't match one that goes by "Bo Ek" in the next review.
+- Closing a signed review erases any pasted lists that have the same rows, whatever their date.
+- Half-written notes aren't in a saved file. A file of 5,000 accounts with long notes may not fit
+  back in the browser beside its lists and the earlier review, and the page then says so.
+
+[REVIEWS.md](REVIEWS.md) has examples of these.
 
 ## Removing all of one person's accounts
 

@@ -1,5 +1,9 @@
 # Reviews
 
+These are as they were written. The first review's bugs 1 to 3 have since been fixed, and so have
+the second's bugs 1 and 2. Its first two gaps now get a refusal or a notice. The owner has accepted
+the other findings as limits.
+
 ## 2027-01-08, of cacd38d
 
 I drove the released page in Chromium, with real clicks and keys. I tried "Remove all" from the queue
