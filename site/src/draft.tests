@@ -1,9 +1,9 @@
 // The day that the lists are taken to have been exported.
 import clock { FakeClock }
-import test_tabs { BrowserTab, css, open_tab, wait }
+import test_tabs { BrowserTab, open_tab, wait }
 import time { Date }
 import ./quarters { clerks_without_logins }
-import ./steps { start }
+import ./steps { close, start }
 
 // It's 09:00 on 2026-09-30.
 with test_tabs
@@ -11,10 +11,6 @@ with Clock = FakeClock { ms: 1_790_758_800_000 }
 
 fn put(tab: BrowserTab, box: Str, rows: Str) {
   tab.paste(box, rows.replace(" / ", "\n").replace("@,", "@x.example,"))
-}
-
-fn close(tab: BrowserTab) {
-  for step in [css("#review-menu"), "Close, and start another", "Close it"] { tab.click(step) }
 }
 
 fn pasted_in_september() -> BrowserTab {

@@ -9,13 +9,9 @@ import ./rules/fixtures { ann, today }
 import ./rules/matching { with_earlier }
 import ./rules/review { Review }
 import ./rules/summary { summarize }
-import ./steps { pick, progress, start }
+import ./steps { close, pick, progress, start }
 
 with test_tabs
-
-fn close(tab: BrowserTab) {
-  for step in [css("#review-menu"), "Close, and start another", "Close it"] { tab.click(step) }
-}
 
 fn open_as_ann(tab: BrowserTab, file: Str) {
   tab.add_file("review.json", "application/json", file.bytes)

@@ -85,6 +85,10 @@ pub fn sign(tab: BrowserTab) {
   tab.click("Sign it")
 }
 
+pub fn close(tab: BrowserTab) {
+  for step in [css("#review-menu"), "Close, and start another", "Close it"] { tab.click(step) }
+}
+
 pub fn open_elsewhere(text: Str) -> BrowserTab {
   tab = open_tab("/", browser: "elsewhere")
   tab.add_file("review.json", "application/json", text.bytes)

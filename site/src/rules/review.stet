@@ -19,7 +19,7 @@ pub table Refusal | message: Str {
   not_routine     | "Some of those accounts can no longer be kept in a batch."
   not_on_offer    | "Some of those accounts can no longer be removed in a batch."
   out_of_date     | "The review has just changed. Read it again before you sign."
-  replaced | "Another tab has closed that review, so nothing was changed."
+  replaced        | "Another tab has closed that review, so nothing was changed."
 }
 
 // Every account starts in the queue of the `lead`, who also signs the review off.

@@ -26,9 +26,7 @@ action keep_routine(accounts: List<AccountId>) {
 
   question = "Keep {accounts.size.with_noun("ordinary account", "ordinary accounts")}?"
   detail = "This leaves out administrators' accounts and your own. The record will say that they were kept in a batch."
-  if await session.confirm(question, detail, "Keep them") {
-    answering.keep_all(accounts)
-  }
+  if await session.confirm(question, detail, "Keep them") { answering.keep_all(accounts) }
 }
 
 pub view QueueList(review: Review) {
