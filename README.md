@@ -242,9 +242,9 @@ Otherwise:
 - If that leaves no account, or several, as an email alone does when two logins share it, the
   sign-in is ignored with a notice.
 
-So a sign-in under one pasted account's login or email never makes another look used. A sign-in to
-an account that wasn't pasted can still count for its holder's only one, unless their emails or
-listed logins tell them apart.
+So a sign-in under one pasted account's login, or else its email, never makes another look used. A
+sign-in to an account that wasn't pasted can still count for its holder's only one, unless their
+emails or listed logins tell them apart.
 
 ### Dates
 
@@ -300,8 +300,8 @@ stops with an error isn't proved.
   both have emails.
 - **A sign-in is never matched to an account that lacks its login while another of the tool's has
   it.** Nor is it to another tool's account, or to one with a different address in its email column.
-- **If just one account has its login, it's matched to that one,** unless its email differs, or its
-  email or name is found to be someone else's. Finding that is only tested. So are the other
+- **If just one account has its login, it's matched to that one,** unless the rest of its row is
+  found not to fit. Judging that by its email and name is only tested. So are the other
   [rules on sign-ins](#sign-ins), including those for a login that no account has, and giving the
   matched account the right date.
 
@@ -398,9 +398,10 @@ printable record.
 
 ### What else is only tested, or checked
 
-Also only tested are reading dates, the staff's statuses and job changes, naming unused columns,
-refusing quotes that hide rows, every other notice, saving, asking about strangers, asking before anything
-is erased, Undo, what the page passes to the proved rules, and all that it draws.
+Also only tested are reading dates, the staff's statuses and job changes, keeping the export date,
+naming unused columns, refusing quotes that hide rows, every other notice, saving, asking about
+strangers, asking before anything is erased, Undo, what the page passes to the proved rules, and all
+that it draws.
 [REVIEWS.md](REVIEWS.md) lists the bugs that reviews have found.
 
 A saved review is checked as it's opened, and refused if it has a missing entry, a verdict by the
