@@ -74,7 +74,8 @@ The other rules come first:
 
 - On her own accounts the button is disabled, as Remove is.
 - A tool's last administrator stays in her queue, so that she can name a successor on its card. If
-  only this person's accounts run a tool, one of them stays.
+  only this person's working accounts run a tool, the last of them stays. A leaver or a stranger
+  can't be the administrator who remains, so if nobody else does, all of theirs stay.
 - So does an account whose holder is named to take over its tool.
 - Those still count in N. The question lists them apart, each with its reason, and removes the rest.
 - Strangers who go by one name may be different people. If their rows give several email addresses,
@@ -94,7 +95,8 @@ puts the earlier one back beside the lists, if they stay and it was made from th
 
 An account matches an earlier one with the same tool and login, whoever holds it. If either review
 has several with that tool and login, the holders' names must agree too. If that still leaves
-several, none of those matches. Spellings are compared as under [People](#people). A matched
+several, none of those matches. Case and spacing don't matter. "Ek, Bo" is the same holder as "Bo
+Ek", but it isn't the same login, so a row that has only that name doesn't match. A matched
 account's card and pass request give the earlier verdict, reviewer, date and note, or say that it
 was unreviewed.
 
