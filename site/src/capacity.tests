@@ -2,6 +2,7 @@
 import json
 import test_tabs { css, open_tab }
 import time { Date }
+import ./company { lists_of }
 import ./quarters { add_earlier, saved_file }
 import ./reading/lists { Lists, read_lists }
 import ./reading/sheets { Sheet }
@@ -23,12 +24,11 @@ fn email(person: Int) -> Text { "firstname.surname{person}@company.example" }
 fn large_lists() -> Lists {
   staff = List.filled_by(501, n => "Firstname Surname{n},{email(n)},Account executive {n}")
   held = List.filled_by(5000, n => "{email(1 + n / 10)},Software {n % 40}")
-  var lists = Lists {}
-  lists.texts[:staff] = "Name,Email,Job\n" + staff.join("\n")
-  lists.texts[:accounts] =
-    "Email,Tool,Role,Granted\n" + held.map(it => "{it},Member,2024-01-01").join("\n")
-  lists.texts[:sign_ins] = "Email,Tool,Date\n" + held.map(it => "{it},2026-09-01").join("\n")
-  lists
+  lists_of(
+    staff: "Name,Email,Job\n" + staff.join("\n"),
+    accounts: "Email,Tool,Role,Granted\n" + held.map(it => "{it},Member,2024-01-01").join("\n"),
+    sign_ins: "Email,Tool,Date\n" + held.map(it => "{it},2026-09-01").join("\n"),
+  )
 }
 
 // Removes every tenth account, and keeps the rest.

@@ -2,8 +2,9 @@
 import json
 import test_tabs { BrowserTab, css, open_blank_tab, open_tab }
 import time { Date }
+import ./company { lists_of }
 import ./quarters { answer, clerks_without_logins, saved_file, start_earlier }
-import ./reading/lists { Lists, read_lists }
+import ./reading/lists { read_lists }
 import ./rules/entry { Verdict }
 import ./rules/fixtures { ann, today }
 import ./rules/matching { with_earlier }
@@ -45,10 +46,10 @@ test "a batch that was asked about in one review isn't kept in the next" {
 
 // Returns a follow-up in which every question can be asked. It's made by the rules, for speed.
 fn follow_up_file() -> Text {
-  var lists = Lists {}
-  lists.texts[:staff] = "Name,Job\nAnn Lee,Manager\nBo Ek,Clerk\nCy Oh,Clerk\nDi Fox,Clerk"
-  lists.texts[:accounts] =
-    "Name,Tool,Role\nBo Ek,Wiki,Admin\nCy Oh,Wiki\nDi Fox,Wiki\nBo Ek,Mail\nCy Oh,Chat"
+  lists = lists_of(
+    staff: "Name,Job\nAnn Lee,Manager\nBo Ek,Clerk\nCy Oh,Clerk\nDi Fox,Clerk",
+    accounts: "Name,Tool,Role\nBo Ek,Wiki,Admin\nCy Oh,Wiki\nDi Fox,Wiki\nBo Ek,Mail\nCy Oh,Chat",
+  )
   last_year = Date { year: 2026, month: 9, day: 30 }
   var earlier = Review(read_lists(lists, last_year).directory, ann)
   for id in earlier.directory.account_ids() {

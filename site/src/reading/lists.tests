@@ -1,3 +1,4 @@
+import ../company { lists_of }
 import ../rules/directory { SignIn }
 import ../rules/fixtures { today }
 import ../wording { login_of }
@@ -11,8 +12,10 @@ fn read(
   accounts: Str = "",
   sign_ins: Str = "",
 ) -> Reading {
-  texts = [staff, changes, accounts, sign_ins]
-  read_lists(Lists { texts: Map.of(Sheet.all, sheet => (sheet, "{texts[Int(sheet)]}")) }, today)
+  read_lists(
+    lists_of(staff: staff, changes: changes, accounts: accounts, sign_ins: sign_ins),
+    today,
+  )
 }
 
 fn lines(remarks: [Remark]) -> List<Text> { remarks.map(remark => "{remark.line}: {remark.text}") }
@@ -204,8 +207,8 @@ test "each bad row is reported by its line" {
 }
 
 test "a list whose dates aren't in the chosen order is refused" {
-  var lists = Lists { date_order: :month_first }
-  lists.texts[:accounts] = "User,Tool,Last seen\nbo,Wiki,25/12/2026\ncy,Wiki,12/01/2026"
+  accounts = "User,Tool,Last seen\nbo,Wiki,25/12/2026\ncy,Wiki,12/01/2026"
+  lists = Lists { ..lists_of(accounts: accounts), date_order: :month_first }
   expect lines(read_lists(lists, today).problems) == [
     "2: “25/12/2026” isn't in the order that's chosen below. Write this list's dates as 2026-12-31.",
   ]

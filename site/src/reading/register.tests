@@ -1,6 +1,7 @@
 // Any sign-in against any few accounts. What's expected is worked out from the pasted cells.
+import ../company { lists_of }
 import ../rules/fixtures { today }
-import ./lists { Lists, Reading, read_lists }
+import ./lists { Reading, read_lists }
 
 const staff = "Name,Email,Job,Logins\nBo Ek,bo@x.example,Clerk,bek\nCy Oh,cy@x.example,Clerk"
 
@@ -41,16 +42,14 @@ fn Pasted.cells(self) -> Cells {
 
 // A row's role is its position, so an account's roles say which rows it was made from.
 fn read(rows: [Pasted], sign_in: Cells) -> Reading {
-  var lists = Lists {}
-  lists.texts[:staff] = staff
-  lists.texts[:accounts] = "Name,Login,Email,Tool,Role"
+  var accounts = "Name,Login,Email,Tool,Role"
   for at, row in rows {
     tool = if row.is_elsewhere { "Mail" } else { "Wiki" }
-    lists.texts[:accounts] += "\n{row.cells().text()},{tool},{at}"
+    accounts += "\n{row.cells().text()},{tool},{at}"
   }
 
-  lists.texts[:sign_ins] = "Name,Login,Email,Tool,Date\n{sign_in.text()},Wiki,2026-12-30"
-  read_lists(lists, today)
+  sign_ins = "Name,Login,Email,Tool,Date\n{sign_in.text()},Wiki,2026-12-30"
+  read_lists(lists_of(staff: staff, accounts: accounts, sign_ins: sign_ins), today)
 }
 
 fn rows_of(account: Account, rows: [Pasted]) -> List<Cells> {

@@ -1,7 +1,8 @@
 // The claims take the staff list as it was read, and share `alias` with the code. This starts from
 // pasted text, and from a table of who is meant that was written by hand.
+import ../company { lists_of }
 import ../rules/fixtures { today }
-import ./lists { Lists, Reading, read_lists }
+import ./lists { Reading, read_lists }
 
 const staff = """
   Name,Email,Job,Logins,Status
@@ -59,14 +60,12 @@ fn fate_of(row: PastedRow) -> Fate {
 
 // Each row has a tool of its own.
 fn read_rows(rows: [PastedRow]) -> Reading {
-  var lists = Lists {}
-  lists.texts[:staff] = staff
-  lists.texts[:accounts] = "Tool\tName\tLogin\tEmail"
+  var accounts = "Tool\tName\tLogin\tEmail"
   for at, row in rows {
-    lists.texts[:accounts] += "\n{at}\t{row.name.text}\t{row.login.text}\t{row.email.text}"
+    accounts += "\n{at}\t{row.name.text}\t{row.login.text}\t{row.email.text}"
   }
 
-  read_lists(lists, today)
+  read_lists(lists_of(staff: staff, accounts: accounts), today)
 }
 
 fn read_fates(rows: [PastedRow]) -> List<Fate> {
@@ -148,13 +147,12 @@ table Name | text: Str  | person: Int {
 test "each name that's listed more than once has one notice, with just its addresses" (
   listed: List<(Name, Bool)>,
 ) {
-  var lists = Lists {}
-  lists.texts[:staff] = "Name\tEmail\tJob\tStatus"
+  var people = "Name\tEmail\tJob\tStatus"
   for at, (name, has_left) in listed {
-    lists.texts[:staff] += "\n{name.text}\tp{at}@x\tClerk\t{if has_left { "left" } else { "" }}"
+    people += "\n{name.text}\tp{at}@x\tClerk\t{if has_left { "left" } else { "" }}"
   }
 
-  reading = read_lists(lists, today)
+  reading = read_lists(lists_of(staff: people), today)
   places = List.filled_by(listed.size, at => at)
   repeats = [0, 1, 2]
     .map(person => places.filter(at => listed[at].0.person == person))
@@ -188,19 +186,18 @@ table Gap        | text: Str {
 }
 
 test "a person has just the logins that were written in their cell" (cell: List<(Login, Gap)>) {
-  var lists = Lists {}
   written = cell.map(((login, gap)) => "{login.text}{gap.text}").join("")
-  lists.texts[:staff] = "Name\tLogins\tJob\nBo\t\"-;{written}\"\tClerk"
-  lists.texts[:accounts] = "Login,Tool" + Login.all.map(it => "\n{it.text},Wiki").join("")
+  lists = lists_of(
+    staff: "Name\tLogins\tJob\nBo\t\"-;{written}\"\tClerk",
+    accounts: "Login,Tool" + Login.all.map(it => "\n{it.text},Wiki").join(""),
+  )
   accounts = read_lists(lists, today).directory.accounts
   expect accounts.filter(it => Int(it.holder) == 0).map(it => it.login)
     == Login.all.filter(login => cell.any(it => it.0 == login)).map(it => "{it.text}")
 }
 
 test "semicolons in a cell of several lines aren't taken for the list's separator" {
-  var lists = Lists {}
-  lists.texts[:staff] = "Name|Logins|Job\nBo|\"a;b\nc;d\ne;f\"|Clerk".replace("|", each("\t", ","))
-  lists.texts[:accounts] = "Login,Tool\nd,Wiki"
-  reading = read_lists(lists, today)
+  people = "Name|Logins|Job\nBo|\"a;b\nc;d\ne;f\"|Clerk".replace("|", each("\t", ","))
+  reading = read_lists(lists_of(staff: people, accounts: "Login,Tool\nd,Wiki"), today)
   expect reading.problems.is_empty() and reading.strangers.is_empty()
 }

@@ -1,9 +1,9 @@
 // The claims share their comparison of spellings with the code, so this tries it from outside.
+import ../company { lists_of }
 import ../rules/fixtures { today }
 import ../rules/queue { assess }
 import ../wording
-import ./lists { Lists, read_lists }
-import ./sheets { Sheet }
+import ./lists { read_lists }
 
 // Each _ is a space, each ^ an apostrophe, and each ~ a place for a mark that can't be seen.
 const templates = [
@@ -22,10 +22,10 @@ table Disguise | space: Str  | apostrophe: Str | mark: Str {
 
 // Each place takes the next disguise. Returns each account's holder and findings, and any remarks.
 fn read_disguised(disguises: [Disguise]) -> List<Text> {
-  var lists = Lists {}, used = 0
-  for sheet in Sheet.all {
-    edit text = lists.texts.get_or_insert(sheet, "")
-    for char in templates[Int(sheet)].chars {
+  var texts = List<Text>(), used = 0
+  for template in templates {
+    var text = ""
+    for char in template.chars {
       disguise = disguises[used % disguises.size]
       if char is '_' | '^' | '~' { used += 1 }
       match char {
@@ -35,8 +35,11 @@ fn read_disguised(disguises: [Disguise]) -> List<Text> {
         else => text.push_char(char)
       }
     }
+
+    texts.push(text)
   }
 
+  lists = lists_of(staff: texts[0], changes: texts[1], accounts: texts[2], sign_ins: texts[3])
   reading = read_lists(lists, today)
   accounts = assess(reading.directory)
     .map(it => "{reading.directory.account(it.id).holder}: {wording.headlines(it.findings)}")

@@ -1,4 +1,5 @@
-import ../reading/lists { Lists, read_lists }
+import ../company { lists_of }
+import ../reading/lists { read_lists }
 import ../reports/ledger { notes_on }
 import ./directory { Account, Directory }
 import ./fixtures { ann, bo, cy, di, leaver, pass, small_review, today, verdict }
@@ -83,10 +84,10 @@ test "a successor keeps the tool that they're to take over" {
 
 // Returns the positions that each card offers. Rows are separated by " / ".
 fn offers(rows: Str, is_older: Bool = false) -> List<List<Int>> {
-  var lists = Lists {}
-  lists.texts[:staff] =
-    "Name,Email,Job\nAnn,ann@x,Boss\nBo,bo@x,Clerk\nCy,cy@x,Clerk\nCy,cy2@x,Clerk"
-  lists.texts[:accounts] = "Name,Login,Email,Tool\n" + rows.replace(" / ", "\n")
+  lists = lists_of(
+    staff: "Name,Email,Job\nAnn,ann@x,Boss\nBo,bo@x,Clerk\nCy,cy@x,Clerk\nCy,cy2@x,Clerk",
+    accounts: "Name,Login,Email,Tool\n" + rows.replace(" / ", "\n"),
+  )
   found = read_lists(lists, today).directory
   review = Review(if is_older { found.without_stranger_emails() } else { found }, ann)
   found.account_ids().map(card => accounts_to_offer(review, card, ann).map(id => Int(id)))

@@ -1,4 +1,5 @@
-import ../reading/lists { Lists, read_lists }
+import ../company { lists_of }
+import ../reading/lists { read_lists }
 import ./fixtures {
   ann, bo, bos_wiki, cy, cys_wiki, di, dis_wiki, leaver, leavers_wiki, small_review, today, verdict,
 }
@@ -55,10 +56,11 @@ table Status | text: Str   | works: Bool {
 data WikiRow { holder: Holder, is_admin: Bool, status: Status }
 
 fn review_of(rows: [WikiRow]) -> Review {
-  var lists = Lists {}
-  lists.texts[:staff] = "Name,Job,Status\nAnn,Boss\nBo,Clerk\nCy,Clerk\nDi,Clerk\nLeaver,Clerk,left"
-  lists.texts[:accounts] = "Login,Tool,Admin,Account status"
-    + rows.map(row => "\n{row.holder.name},Wiki,{row.is_admin},{row.status.text}").join("")
+  lists = lists_of(
+    staff: "Name,Job,Status\nAnn,Boss\nBo,Clerk\nCy,Clerk\nDi,Clerk\nLeaver,Clerk,left",
+    accounts: "Login,Tool,Admin,Account status"
+      + rows.map(row => "\n{row.holder.name},Wiki,{row.is_admin},{row.status.text}").join(""),
+  )
   Review(read_lists(lists, today).directory, ann)
 }
 

@@ -1,6 +1,7 @@
 // No column is ignored unless its box says so.
 import test_tabs { css, open_tab }
-import ../reading/lists { Lists, Reading, read_lists }
+import ../company { lists_of }
+import ../reading/lists { Reading, read_lists }
 
 // Headings of every kind, with a cell for each: one list's, several lists', rivals and nobody's.
 table Heading | words: Str  | cell: Str {
@@ -36,9 +37,8 @@ fn list_of(headings: [Heading], cells: [Text]) -> Text {
 
 // Reads a list beside others in which its people and logins matter.
 fn read_with(sheet: Sheet, text: Str) -> Reading {
-  var lists = Lists {}
-  lists.texts[:staff] = "Name,Job\nAnn,Clerk"
-  lists.texts[:accounts] = "Login,Tool\n{if sheet == :staff { "z" } else { "Ann" }},Wiki"
+  login = if sheet == :staff { "z" } else { "Ann" }
+  var lists = lists_of(staff: "Name,Job\nAnn,Clerk", accounts: "Login,Tool\n{login},Wiki")
   lists.texts[sheet] = text
   read_lists(lists, sample.exported)
 }
