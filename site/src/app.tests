@@ -1,5 +1,5 @@
 import test_tabs { css, open_tab }
-import ./steps { open_busy_sample, open_sample, pass_to, progress, review_as, sign }
+import ./steps { open_busy_sample, open_sample, pass_to, pick, review_as, sign }
 
 with test_tabs
 
@@ -55,6 +55,6 @@ test "on a phone, picking an account brings its question into view" {
   set_time_limit(120s)
   tab = open_sample()
   tab.resize(360, 740)
-  steps.pick(tab, "Noah Klein · AWS")
+  pick(tab, "Noah Klein · AWS")
   expect 40.0 < tab.bounding_box(css(".account-card h1")).y < 200.0
 }

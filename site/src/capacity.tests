@@ -3,13 +3,13 @@ import json
 import test_tabs { css, open_tab }
 import time { Date }
 import ./company { lists_of }
-import ./quarters { add_earlier, saved_file }
+import ./quarters { add_earlier }
 import ./reading/lists { Lists, read_lists }
 import ./reading/sheets { Sheet }
 import ./rules/directory { PersonId }
 import ./rules/entry { Choice, Verdict }
 import ./rules/review { Review }
-import ./steps { progress, start }
+import ./steps { progress, saved_file, start }
 
 with test_tabs
 

@@ -2,16 +2,12 @@
 import clock { FakeClock }
 import test_tabs { BrowserTab, open_tab, wait }
 import time { Date }
-import ./quarters { clerks_without_logins }
-import ./steps { close, start }
+import ./company { clerks_without_logins }
+import ./steps { close, put, start }
 
 // It's 09:00 on 2026-09-30.
 with test_tabs
 with Clock = FakeClock { ms: 1_790_758_800_000 }
-
-fn put(tab: BrowserTab, box: Str, rows: Str) {
-  tab.paste(box, rows.replace(" / ", "\n").replace("@,", "@x.example,"))
-}
 
 fn pasted_in_september() -> BrowserTab {
   tab = open_tab("/")

@@ -1,5 +1,6 @@
 // A step that erases waits for an answer first, and another tab may do some work meanwhile.
 import test_tabs { BrowserTab, css, open_tab }
+import ./steps { ask_to_close }
 
 with test_tabs
 
@@ -21,8 +22,7 @@ fn ask(tab: BrowserTab, erasure: Erasure) {
     }
     :close => {
       tab.click("Start the review")
-      tab.click(css("#review-menu"))
-      tab.click("Close, and start another")
+      ask_to_close(tab)
     }
   }
 }

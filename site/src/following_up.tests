@@ -1,9 +1,12 @@
 import test_tabs { BrowserTab, css }
+import ./company { clerks, leavers_row }
 import ./quarters {
-  add_earlier, answer, clerks, earlier_removals, five_accounts, follow, four_removals, lists_of,
-  saved_file, signed_file, start_earlier,
+  add_earlier, earlier_removals, five_accounts, follow, four_removals, start_earlier,
 }
-import ./steps { open_elsewhere, pass_to, pick, progress, queue, review_as, start }
+import ./steps {
+  answer, open_elsewhere, pass_to, paste, pick, progress, queue, review_as, saved_file, signed_file,
+  start,
+}
 
 with test_tabs
 
@@ -48,7 +51,7 @@ test "a removal that wasn't done leads the queue, and one that's only disabled i
 
 test "a file that's taken off before the start changes nothing" {
   file = four_removals()
-  tab = lists_of("2026-12-31", five_accounts)
+  tab = paste(five_accounts)
   add_earlier(tab, file)
   tab.click("Take it off")
   start(tab)
@@ -59,7 +62,7 @@ test "no number of other findings outweighs a removal that wasn't done" {
   tab = follow(
     four_removals(),
     "Email,Tool,Role,Last login / ed@,Wiki,Admin,never / bo@,Wiki,,2026-12-30 / cy@,Wiki,,2026-12-30",
-    staff: "{clerks} / Ed Ray,ed@,Clerk,,left",
+    staff: "{clerks} / {leavers_row}",
   )
   expect queue(tab)[..2] == ["Bo Ek · Wiki Removal not done", "Cy Oh · Wiki Removal not done"]
   expect queue(tab)[2] == "Ed Ray · Wiki Has left · Never used"
@@ -67,7 +70,7 @@ test "no number of other findings outweighs a removal that wasn't done" {
 
 test "a removal follows its account when the holder is off the list, or is the lead" {
   accounts = "Email,Tool,Role / ann@,Wiki,Member / bo@,Wiki,Member / ed@,Wiki,Member"
-  before = start_earlier(accounts, staff: "{clerks} / Ed Ray,ed@,Clerk,,left")
+  before = start_earlier(accounts, staff: "{clerks} / {leavers_row}")
   answer(before, "Ed Ray · Wiki", "Remove")
   answer(before, "Bo Ek · Wiki", "Keep")
   pass_to(before, "Bo Ek")

@@ -1,12 +1,12 @@
 // Whose account a pasted row is, as the reviewer sees it.
 import test_tabs { BrowserTab, css }
-import ./quarters { clerks, clerks_without_logins, lists_of }
-import ./steps { pick, queue, remarks, start }
+import ./company { clerks, clerks_without_logins }
+import ./steps { paste, pick, queue, remarks, start }
 
 with test_tabs
 
 fn with_bos_logins(cell: Str, accounts: Str) -> BrowserTab {
-  lists_of("2026-09-30", accounts, staff: clerks.replace("bek; bek2", cell))
+  paste(accounts, staff: clerks.replace("bek; bek2", cell))
 }
 
 test "a login with a space can be listed, and its words aren't logins" {
@@ -53,7 +53,7 @@ test "a space doesn't separate two logins" {
 
 fn bos_bank_under(login: Str) -> BrowserTab {
   accounts = "Email,Login,Tool,Role / bo@,{login},Bank,Member"
-  lists_of("2026-09-30", accounts, staff: clerks_without_logins)
+  paste(accounts, staff: clerks_without_logins)
 }
 
 test "a row whose email and login are two colleagues' addresses is refused" {
@@ -79,8 +79,7 @@ test "an address overrules a colleague's login, with a notice that names both" {
 }
 
 test "a lead who's listed twice is told how to be one person, and then can't keep either account" {
-  tab = lists_of(
-    "2026-09-30",
+  tab = paste(
     "Email,Tool,Role / ann@,Bank,Member / ann.admin@,Bank,Member",
     staff: clerks_without_logins,
   )

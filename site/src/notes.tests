@@ -1,5 +1,5 @@
-import test_tabs { BrowserTab, css, open_tab }
-import ./steps { pass_to, review_as }
+import test_tabs { BrowserTab, open_tab }
+import ./steps { close, pass_to, pick, review_as, start }
 
 with test_tabs
 
@@ -52,7 +52,7 @@ test "a half-written note isn't handed to another reviewer, or to the next revie
   tab = open_with_note()
   pass_to(tab, "Di")
   review_as(tab, "Di")
-  steps.pick(tab, "Cy · Wiki")
+  pick(tab, "Cy · Wiki")
   expect tab.value("Note") == ""
   tab.type("Note", "Di's doubt")
 
@@ -61,8 +61,8 @@ test "a half-written note isn't handed to another reviewer, or to the next revie
   expect tab.value("Note") == "Ask Bo"
 
   tab.click("Close")
-  tab.click(css("#review-menu"))
-  for step in ["Close, and start another", "Close it", "Start the review"] { tab.click(step) }
-  steps.pick(tab, "Cy · Wiki")
+  close(tab)
+  start(tab)
+  pick(tab, "Cy · Wiki")
   expect tab.value("Note") == ""
 }

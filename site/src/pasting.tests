@@ -1,8 +1,9 @@
 // What a reviewer sees of the lists that she pastes, from the boxes to the record.
 import csv
 import test_tabs { BrowserTab, css, wait }
+import ./company { clerks }
 import ./steps {
-  choose, four_staff, last_download, pass_to, paste, queue, sign, start, three_staff,
+  choose, last_download, pass_to, paste, pick, progress, queue, remarks, sign, start,
 }
 
 with test_tabs
@@ -12,18 +13,18 @@ fn column_notes(tab: BrowserTab, box: Str) -> List<Text> {
 }
 
 test "a “User role” column says who the administrator is" {
-  tab = paste("Email,Tool,User role / bo@x.example,Wiki,Admin / cy@x.example,Wiki,Member")
+  tab = paste("Email,Tool,User role / bo@,Wiki,Admin / cy@,Wiki,Member")
   expect column_notes(tab, "accounts").is_empty()
   start(tab)
   expect queue(tab) == ["Bo Ek · Wiki Unusual admin", "Cy Oh · Wiki Clerk"]
   tab.click("Remove")
-  expect tab.texts(css(".candidate b")) == ["Cy Oh"]
+  expect tab.texts(css(".candidate b")) == ["Cy Oh", "Di Fox"]
 }
 
 test "an “Employee status” column says who has left" {
   tab = paste(
-    "Email,Tool / bo@x.example,Wiki / cy@x.example,Wiki",
-    staff: "Name,Email,Job,Employee status,Desk / Ann Lee,ann@x.example,Manager,Active,1 / Bo Ek,bo@x.example,Clerk,Active,2 / Cy Oh,cy@x.example,Clerk,Terminated,3",
+    "Email,Tool / bo@,Wiki / cy@,Wiki",
+    staff: "Name,Email,Job,Employee status,Desk / Ann Lee,ann@,Manager,Active,1 / Bo Ek,bo@,Clerk,Active,2 / Cy Oh,cy@,Clerk,Terminated,3",
   )
   notes = column_notes(tab, "staff")
   start(tab)
@@ -32,7 +33,7 @@ test "an “Employee status” column says who has left" {
 }
 
 test "each box says which columns it doesn't use, and what follows from those that it lacks" {
-  tab = paste("Email,Tool,Seat,State / bo@x.example,Wiki,Admin,Active")
+  tab = paste("Email,Tool,Seat,State / bo@,Wiki,Admin,Active", staff: clerks.replace(",Status", ""))
   expect column_notes(tab, "accounts") == [
     "Not used: “Seat”, “State”.",
     "There's no role or admin column, so no administrator will be recognised.",
@@ -75,7 +76,7 @@ fn details(tab: BrowserTab) -> Text { tab.texts(css(".account-card .details")).j
 
 test "two accounts under one login each get a verdict, and are told apart by email" {
   tab = paste(
-    "User,Email,Tool,Last login date / Bo Ek,bo@x.example,Wiki,2026-12-30 / Bo Ek,bo@home.example,Wiki,2026-01-01 / Cy Oh,cy@x.example,Wiki,2026-12-30"
+    "User,Email,Tool,Last login date / Bo Ek,bo@,Wiki,2026-12-30 / Bo Ek,bo@home.example,Wiki,2026-01-01 / Cy Oh,cy@,Wiki,2026-12-30"
   )
   start(tab)
   expect queue(tab) == [
@@ -111,7 +112,7 @@ test "two outsiders with one name have an account each" {
   tab = paste(
     "User,Email,Tool / Guest,g1@a.example,Wiki / Guest,g2@b.example,Wiki / GUEST,G1@a.example,Wiki"
   )
-  expect tab.texts(css("#box-accounts .remarks li")).filter(text => text.contains("twice"))
+  expect remarks(tab, "accounts").filter(text => text.contains("twice"))
     == ["Line 4: GUEST is listed twice for Wiki, and counts as one account."]
   start(tab)
   tab.click("None of these is me")
@@ -125,7 +126,7 @@ test "two outsiders with one name have an account each" {
 }
 
 test "both kinds of request say which of two accounts under one login they mean" {
-  tab = paste("User,Email,Tool,Role / Bo Ek,bo@home.example,Wiki,Admin / Bo Ek,bo@x.example,Wiki")
+  tab = paste("User,Email,Tool,Role / Bo Ek,bo@home.example,Wiki,Admin / Bo Ek,bo@,Wiki")
   start(tab)
   tab.click("Remove")
   choose(tab, "Cy Oh")
@@ -141,17 +142,14 @@ test "both kinds of request say which of two accounts under one login they mean"
 
 test "two logins under one email each get their own sign-ins" {
   tab = paste(
-    "Email,Login,Tool / bo@x.example,bo@x.example,Wiki / bo@x.example,bek-admin,Wiki / cy@x.example,cy,Wiki",
-    sign_ins: "Email,Login,Tool,Last sign-in date / bo@x.example,bo@x.example,Wiki,2026-01-01 / bo@x.example,bek-admin,Wiki,2026-12-30 / cy@x.example,,Wiki,2026-12-30",
+    "Email,Login,Tool / bo@,bo@,Wiki / bo@,bek2,Wiki / cy@,cy,Wiki",
+    sign_ins: "Email,Login,Tool,Last sign-in date / bo@,bo@,Wiki,2026-01-01 / bo@,bek2,Wiki,2026-12-30 / cy@,,Wiki,2026-12-30",
   )
   start(tab)
-  expect queue(tab) == [
-    "Bo Ek · Wiki bo@x.example Idle 364 days",
-    "Bo Ek · Wiki bek-admin Clerk",
-    "Cy Oh · Wiki Clerk",
-  ]
+  expect queue(tab)
+    == ["Bo Ek · Wiki bo@x.example Idle 364 days", "Bo Ek · Wiki bek2 Clerk", "Cy Oh · Wiki Clerk"]
   expect details(tab) == "Clerk · bo@x.example"
-  for login in ["bek-admin", "cy"] {
+  for login in ["bek2", "cy"] {
     tab.press("right")
     expect details(tab) == "Clerk · {login}"
     expect tab.texts(css(".timeline li"))[0] == "Last sign-in Dec 30, 2026"
@@ -160,13 +158,13 @@ test "two logins under one email each get their own sign-ins" {
 
 test "a sign-in under a listed login that has no account is ignored" {
   tab = paste(
-    "Login,Tool / bek-admin,Wiki / cy,Wiki",
-    sign_ins: "Login,Tool,Last sign-in / bek-admin,Wiki,2026-01-01 / bek,Wiki,2026-12-30 / Cy Oh,Wiki,2026-12-30",
+    "Login,Tool / bek2,Wiki / cy,Wiki",
+    sign_ins: "Login,Tool,Last sign-in / bek2,Wiki,2026-01-01 / bek,Wiki,2026-12-30 / Cy Oh,Wiki,2026-12-30",
   )
-  remarks = tab.texts(css("#box-sign_ins .remarks li"))
+  notices = remarks(tab, "sign_ins")
   start(tab)
   expect queue(tab) == ["Bo Ek · Wiki Idle 364 days", "Cy Oh · Wiki Clerk"]
-  expect remarks == ["Line 3: No one Wiki account matches bek, so this is ignored."]
+  expect notices == ["Line 3: No one Wiki account matches bek, so this is ignored."]
 }
 
 test "removing the only administrator asks for a successor, whatever the roles are called" {
@@ -175,9 +173,9 @@ test "removing the only administrator asks for a successor, whatever the roles a
     ("Non-prod admin", "Member"),
     ("Admin", "User (non-admin)"),
   )
-  tab = paste("Email,Tool,Role / bo@x.example,Wiki,{bos} / cy@x.example,Wiki,{cys}")
+  tab = paste("Email,Tool,Role / bo@,Wiki,{bos} / cy@,Wiki,{cys}")
   start(tab)
-  steps.pick(tab, "Bo Ek · Wiki")
+  pick(tab, "Bo Ek · Wiki")
   tab.click("Remove")
   expect tab.is_visible("Who takes over Wiki?")
 }
@@ -200,17 +198,12 @@ test "the lead can't judge her own account by a second row that lacks her name" 
 }
 
 test "one administrator's account under two names doesn't stand in for itself" {
-  tab = paste(
-    "Name,Email,Tool,Role / Bo Ek,ops@x.example,Wiki,Admin / Cy Oh,ops@x.example,Wiki,Admin"
-  )
+  tab = paste("Name,Email,Tool,Role / Bo Ek,ops@,Wiki,Admin / Cy Oh,ops@,Wiki,Admin")
   expect tab.is_disabled("Start the review")
 }
 
 test "the removal list says which of two namesakes is the successor" {
-  tab = paste(
-    "Email,Tool,Role / bo@x.example,Wiki,Admin",
-    staff: "{three_staff} / Cy Oh,cy2@x.example,Cook",
-  )
+  tab = paste("Email,Tool,Role / bo@,Wiki,Admin", staff: "{clerks} / Cy Oh,cy2@,Cook")
   start(tab)
   tab.click("Remove")
   choose(tab, "Cy Oh (cy2@x.example)")
@@ -230,9 +223,7 @@ test "an account that lacks the sign-in date which others have is left out of a 
 }
 
 test "a quote that's left open doesn't hide accounts inside a role" {
-  tab = paste(
-    "Email,Tool,Role / bo@x.example,Wiki,\"Admin / cy@x.example,Wiki,Member / di@x.example,Wiki,Member\""
-  )
+  tab = paste("Email,Tool,Role / bo@,Wiki,\"Admin / cy@,Wiki,Member / di@,Wiki,Member\"")
   expect tab.is_disabled("Start the review")
   expect tab.texts(css("#box-accounts .remarks.danger li")) == [
     "Line 2: A quote that opens here takes in the next line, and may hide rows. Close it, or put the cell on one line.",
@@ -247,9 +238,9 @@ test "a quote that's left open doesn't hide accounts inside a role" {
 test "a sign-in at a work address doesn't make the account at a home address look used" {
   tab = paste(
     "Name,Email,Tool,Last sign-in / Bo Ek,bo@home.example,Wiki,2026-01-01",
-    sign_ins: "Email,Tool,Date / bo@x.example,Wiki,2026-12-30",
+    sign_ins: "Email,Tool,Date / bo@,Wiki,2026-12-30",
   )
-  expect tab.texts(css("#box-sign_ins .remarks li"))
+  expect remarks(tab, "sign_ins")
     == ["Line 2: No one Wiki account matches bo@x.example, so this is ignored."]
   start(tab)
   expect queue(tab) == ["Bo Ek · Wiki Peers lack it · Idle 364 days"]
@@ -258,7 +249,7 @@ test "a sign-in at a work address doesn't make the account at a home address loo
 test "a sign-in with an email counts for an account that gives only a name" {
   tab = paste(
     "Name,Email,Tool,Last sign-in / Bo Ek,,Wiki,2026-01-01",
-    sign_ins: "Email,Tool,Date / bo@x.example,Wiki,2026-12-30",
+    sign_ins: "Email,Tool,Date / bo@,Wiki,2026-12-30",
   )
   expect tab.count(css("#box-sign_ins .remarks li")) == 0
   start(tab)
@@ -294,18 +285,18 @@ test "both spreadsheets say who signed off and when, and are blank there until t
     == [headings, "{bos}|{signed}", "{cys}|{signed}", headings, "{bos}|{signed}"]
 }
 
-const one_suspended = "Email,Tool,Role,Status / bo@x.example,Wiki,Admin,Active / cy@x.example,Wiki,Admin,Suspended / di@x.example,Wiki,Member,Active"
+const one_suspended = "Email,Tool,Role,Status / bo@,Wiki,Admin,Active / cy@,Wiki,Admin,Suspended / di@,Wiki,Member,Active"
 
 test "a suspended administrator doesn't count as one who's staying" {
-  tab = paste(one_suspended, staff: four_staff)
+  tab = paste(one_suspended)
   notes = column_notes(tab, "accounts")
   start(tab)
   expect queue(tab) == ["Bo Ek · Wiki Clerk", "Cy Oh · Wiki Clerk", "Di Fox · Wiki Clerk"]
-  steps.pick(tab, "Cy Oh · Wiki")
+  pick(tab, "Cy Oh · Wiki")
   badges = tab.texts(css(".account-card header .badge"))
   tab.click("Keep")
 
-  steps.pick(tab, "Bo Ek · Wiki")
+  pick(tab, "Bo Ek · Wiki")
   tab.click("Remove")
   expect tab.is_visible("Who takes over Wiki?")
   expect tab.texts(css(".candidate .badge")) == ["Has it", "Has it"]
@@ -313,23 +304,20 @@ test "a suspended administrator doesn't count as one who's staying" {
 }
 
 fn remaining(tab: BrowserTab, account: Str) -> Text {
-  steps.pick(tab, account)
+  pick(tab, account)
   tab.texts(css(".remaining")).join("").replace("If this is removed, Wiki is still run by ", "")
 }
 
 test "a suspended administrator needs no successor, and the card says first who remains" {
-  tab = paste(one_suspended, staff: four_staff)
+  tab = paste(one_suspended)
   start(tab)
   expect remaining(tab, "Cy Oh · Wiki") == "Bo Ek (bo@x.example, Admin)."
   tab.click("Remove")
-  expect steps.progress(tab) == "0 kept · 1 to remove · 2 unreviewed"
+  expect progress(tab) == "0 kept · 1 to remove · 2 unreviewed"
 }
 
 test "only an administrator who hasn't been removed is shown as remaining" {
-  tab = paste(
-    "Email,Tool,Role / bo@x.example,Wiki,ORG_ADMIN / cy@x.example,Wiki,NON_ADMIN / di@x.example,Wiki,NON_PROD_ADMIN",
-    staff: four_staff,
-  )
+  tab = paste("Email,Tool,Role / bo@,Wiki,ORG_ADMIN / cy@,Wiki,NON_ADMIN / di@,Wiki,NON_PROD_ADMIN")
   start(tab)
   expect remaining(tab, "Cy Oh · Wiki") == ""
   expect remaining(tab, "Bo Ek · Wiki") == "Di Fox (di@x.example, NON_PROD_ADMIN)."
@@ -343,7 +331,7 @@ test "five remaining administrators are named, and the rest are counted" {
   people = List.filled_by(7, n => "P{n}")
   tab = paste(
     "Login,Tool,Admin / bot,Wiki,yes / bo,Mail,yes / {people.map(it => "{it.lower_ascii()},Wiki,yes").join(" / ")}",
-    staff: "{three_staff} / {people.join(" / ")}",
+    staff: "{clerks} / {people.join(" / ")}",
   )
   start(tab)
   tab.click("None of these is me")

@@ -2,32 +2,30 @@
 import json
 import test_tabs { BrowserTab, css, open_blank_tab, open_tab }
 import time { Date }
-import ./company { lists_of }
-import ./quarters { answer, clerks_without_logins, saved_file, start_earlier }
+import ./company { clerks_without_logins, lists_of }
 import ./reading/lists { read_lists }
 import ./rules/entry { Verdict }
 import ./rules/fixtures { ann, today }
 import ./rules/matching { with_earlier }
 import ./rules/review { Review }
 import ./rules/summary { summarize }
-import ./steps { close, pick, progress, start }
+import ./steps { answer, close, open_file, open_review, pick, progress, saved_file, start }
 
 with test_tabs
 
 fn open_as_ann(tab: BrowserTab, file: Str) {
-  tab.add_file("review.json", "application/json", file.bytes)
-  tab.type(css(".hero input[accept='.json']"), "review.json")
+  open_file(tab, file)
   tab.click("I'm Ann Lee")
 }
 
 test "a batch that was asked about in one review isn't kept in the next" {
-  tab = start_earlier(
+  tab = open_review(
     "Email,Tool,Role / bo@,Wiki,Member / cy@,Wiki,Member / di@,Wiki,Member",
     staff: clerks_without_logins,
   )
   tab.click("Keep 3 ordinary")
 
-  other = open_tab("/", browser: "2026-09-30")
+  other = open_tab("/")
   close(other)
   other.type("Accounts", other.value("Accounts").replace("Wiki", "Bank"))
   start(other)

@@ -1,24 +1,16 @@
-import test_tabs { BrowserTab, css, open_tab }
+import test_tabs { css, open_tab }
 import ./quarters { earlier_removals, follow }
 import ./reading/sheets { Sheet }
 import ./sample/sample
-import ./steps { last_download, open_busy_sample, open_elsewhere, progress, question, sign }
+import ./steps {
+  ask_to_close, close, open_busy_sample, open_elsewhere, paste, progress, question, saved_file,
+  sign, start,
+}
 
 with test_tabs
 
-fn from_menu(tab: BrowserTab, item: Str) {
-  tab.click(css("#review-menu"))
-  tab.click(item)
-}
-
-fn saved_sample() -> Text {
-  tab = open_busy_sample()
-  from_menu(tab, "Save as a file")
-  last_download(tab)
-}
-
 test "another reviewer opens the file, says who she is, and gets her own queue" {
-  tab = open_elsewhere(saved_sample())
+  tab = open_elsewhere(saved_file(open_busy_sample()))
   expect tab.is_visible("Who are you?") and not tab.is_visible("Keep")
   tab.click("I'm Ruth Abara")
   expect question(tab) == "Does Maya Okafor still need Stripe?"
@@ -67,7 +59,7 @@ test "a file that's been edited to break a rule is refused" {
     (`"entries":[`, `"entries":[{},`),
     (`"holder":0`, `"holder":999`),
   )
-  text = saved_sample()
+  text = saved_file(open_busy_sample())
   expect text.contains(honest)
   tab = open_elsewhere(text.replace(honest, forged))
   expect tab.is_visible("That isn't a saved review, or it breaks the rules of one.")
@@ -75,19 +67,17 @@ test "a file that's been edited to break a rule is refused" {
 
 test "closing asks first, and keeps the lists unless the review was signed" {
   tab = open_busy_sample()
-  from_menu(tab, "Close, and start another")
+  ask_to_close(tab)
   tab.click("Cancel")
   expect progress(tab) == "1 kept · 2 to remove · 74 unreviewed"
 
-  from_menu(tab, "Close, and start another")
-  tab.click("Close it")
+  close(tab)
   tab.click("Start the review")
   tab.click("None of these is me")
   expect progress(tab) == "0 kept · 0 to remove · 77 unreviewed"
 
   sign(tab)
-  from_menu(tab, "Close, and start another")
-  tab.click("Close it")
+  close(tab)
   expect tab.value("Staff list") == "" and tab.address() == "/"
 }
 
@@ -103,8 +93,7 @@ const two_clerks = "Name,Job\nAnn,Clerk\nBo,Clerk"
 fn signed_sample() -> Text {
   tab = open_busy_sample()
   sign(tab)
-  from_menu(tab, "Save as a file")
-  last_download(tab)
+  saved_file(tab)
 }
 
 test "looking at last quarter's signed review doesn't erase this quarter's lists" {
@@ -137,15 +126,14 @@ test "closing a signed review erases the lists only if they say nothing more tha
 }
 
 test "a signed review's lists are erased, whether or not its version kept strangers' emails" {
-  tab = steps.paste("Login,Email,Tool / guest,g1@a.example,Wiki")
-  steps.start(tab)
+  tab = paste("Login,Email,Tool / guest,g1@a.example,Wiki")
+  start(tab)
   tab.click("None of these is me")
   sign(tab)
   (saved, field) = (tab.stored(:local, "review") else "", `,"stranger_email":"g1@a.example"`)
   expect saved.contains(field)
   tab.store(:local, "review", saved.replace(field, each(field, "")))
   tab.reload()
-  from_menu(tab, "Close, and start another")
-  tab.click("Close it")
+  close(tab)
   expect tab.value("Staff list") == ""
 }

@@ -1,16 +1,16 @@
 // Which account a pasted sign-in counts for, as the reviewer sees it.
 import test_tabs { BrowserTab }
-import ./quarters { clerks_without_logins, lists_of }
-import ./steps { queue, remarks, start }
+import ./company { clerks_without_logins, end_of_q3 }
+import ./steps { paste, queue, remarks, start }
 
 with test_tabs
 
-fn paste(accounts: Str, sign_ins: Str) -> BrowserTab {
-  lists_of("2026-09-30", accounts, staff: clerks_without_logins, sign_ins: sign_ins)
+fn with_sign_ins(accounts: Str, sign_ins: Str) -> BrowserTab {
+  paste(accounts, staff: clerks_without_logins, sign_ins: sign_ins, exported: end_of_q3)
 }
 
 test "a sign-in counts for the one account that has its login, though the staff list lacks that" {
-  tab = paste(
+  tab = with_sign_ins(
     "Email,Login,Tool,Role / bo@,boek77,GitHub,Member / cy@,cyoh,GitHub,Member / di@,dfox,GitHub,Member",
     "Login,Tool,Date / boek77,GitHub,2025-01-05 / cyoh,GitHub,2026-09-28 / dfox,GitHub,never",
   )
@@ -22,7 +22,7 @@ test "a sign-in counts for the one account that has its login, though the staff 
 }
 
 fn signed_in_as_bek(email: Str) -> BrowserTab {
-  paste(
+  with_sign_ins(
     "Name,Login,Email,Tool,Role,Last sign-in / Bo Ek,bek,bo@,Wiki,Member,2025-01-05 / Bo Ek,bobby,bo@home.example,Wiki,Member,2025-01-05 / Cy Oh,coh,cy@,Wiki,Member,2026-09-29",
     "Name,Login,Email,Tool,Date / Bo Ek,bek,{email},Wiki,2026-09-29",
   )
@@ -48,7 +48,7 @@ test "a sign-in with one account's login and email counts for that one alone" {
 }
 
 test "a sign-in whose login is one account's email doesn't count for the holder's other account" {
-  tab = paste(
+  tab = with_sign_ins(
     "Name,Login,Email,Tool,Last sign-in / Bo Ek,bek,bo@,Wiki,2025-01-05 / Bo Ek,,,Wiki,2025-01-05 / Cy Oh,,,Wiki,2026-09-29",
     "Name,User,Tool,Date / Bo Ek,bo@,Wiki,2026-09-29",
   )
@@ -56,7 +56,7 @@ test "a sign-in whose login is one account's email doesn't count for the holder'
 }
 
 test "a sign-in with one person's login and another's email counts for neither" {
-  tab = paste(
+  tab = with_sign_ins(
     "Name,Login,Email,Tool,Last sign-in / Cy Oh,root,cy@,Wiki,2025-01-05 / Bo Ek,bek,,Wiki,2025-01-05",
     "Login,Email,Tool,Date / root,bo@,Wiki,2026-09-29",
   )

@@ -1,5 +1,6 @@
-// Steps that the page tests share.
+// Steps that the page tests share. Their lists are in the shorthand of company.tests.
 import test_tabs { BrowserTab, css, open_tab }
+import ./company { clerks, end_of_q4, spell_out }
 
 pub fn open_sample() -> BrowserTab {
   tab = open_tab("/")
@@ -7,22 +8,23 @@ pub fn open_sample() -> BrowserTab {
   tab
 }
 
-pub const three_staff = "Name,Email,Job,Logins / Ann Lee,ann@x.example,Manager / Bo Ek,bo@x.example,Clerk,bek; bek-admin / Cy Oh,cy@x.example,Clerk"
-pub const four_staff = "{three_staff} / Di Fox,di@x.example,Clerk"
+pub fn put(tab: BrowserTab, box: Str, rows: Str) { tab.paste(box, spell_out(rows)) }
 
-// Rows are separated by " / ".
+// Fills in the first screen, as Ann. A browser holds one review, so name another for a second.
 pub fn paste(
   accounts: Str,
-  staff: Str = three_staff,
+  staff: Str = clerks,
   changes: Str = "",
   sign_ins: Str = "",
+  exported: Str = end_of_q4,
+  browser: Str = "tab",
 ) -> BrowserTab {
-  tab = open_tab("/")
-  tab.type("Lists exported on", "2026-12-31")
-  tab.paste("Staff list", staff.replace(" / ", "\n"))
-  tab.paste("Job changes", changes.replace(" / ", "\n"))
-  tab.paste("Accounts", accounts.replace(" / ", "\n"))
-  tab.paste("Last sign-ins", sign_ins.replace(" / ", "\n"))
+  tab = open_tab("/", browser: browser)
+  tab.type("Lists exported on", exported)
+  put(tab, "Staff list", staff)
+  put(tab, "Job changes", changes)
+  put(tab, "Accounts", accounts)
+  put(tab, "Last sign-ins", sign_ins)
   tab.type("You are", "Ann Lee")
   tab
 }
@@ -31,6 +33,13 @@ pub fn paste(
 pub fn remarks(tab: BrowserTab, box: Str) -> List<Text> { tab.texts(css("#box-{box} .remarks li")) }
 
 pub fn start(tab: BrowserTab) { tab.click("Start the review") }
+
+pub fn open_review(accounts: Str, staff: Str = clerks) -> BrowserTab {
+  tab = paste(accounts, staff: staff)
+  start(tab)
+  tab
+}
+
 pub fn queue(tab: BrowserTab) -> List<Text> { tab.texts(css(".queue-row")) }
 
 // Opens an account that's in the queue, given as "Priya Nair · Gusto".
@@ -39,6 +48,16 @@ pub fn pick(tab: BrowserTab, account: Str) { tab.click(css(".queue-row span", te
 pub fn question(tab: BrowserTab) -> Text { tab.texts(css(".account-card h1")).join("") }
 
 pub fn progress(tab: BrowserTab) -> Text { tab.texts(css(".progress small")).join("") }
+
+pub fn answer(tab: BrowserTab, account: Str, button: Str, note: Str = "") {
+  pick(tab, account)
+  tab.type("Note", note)
+  tab.click(button)
+}
+
+pub fn keep_the_rest(tab: BrowserTab) {
+  for _ in 0..tab.count(css(".queue-row")) { tab.press("k") }
+}
 
 pub fn choose(tab: BrowserTab, colleague: Str) { tab.click(css(".candidate b", text: colleague)) }
 
@@ -85,13 +104,37 @@ pub fn sign(tab: BrowserTab) {
   tab.click("Sign it")
 }
 
-pub fn close(tab: BrowserTab) {
-  for step in [css("#review-menu"), "Close, and start another", "Close it"] { tab.click(step) }
+pub fn from_menu(tab: BrowserTab, item: Str) {
+  tab.click(css("#review-menu"))
+  tab.click(item)
 }
 
-pub fn open_elsewhere(text: Str) -> BrowserTab {
-  tab = open_tab("/", browser: "elsewhere")
-  tab.add_file("review.json", "application/json", text.bytes)
+pub fn ask_to_close(tab: BrowserTab) { from_menu(tab, "Close, and start another") }
+
+pub fn close(tab: BrowserTab) {
+  ask_to_close(tab)
+  tab.click("Close it")
+}
+
+pub fn saved_file(tab: BrowserTab) -> Text {
+  from_menu(tab, "Save as a file")
+  last_download(tab)
+}
+
+pub fn signed_file(tab: BrowserTab) -> Text {
+  sign(tab)
+  tab.click("Save for next quarter")
+  last_download(tab)
+}
+
+// The page then asks who has opened it.
+pub fn open_file(tab: BrowserTab, file: Str) {
+  tab.add_file("review.json", "application/json", file.bytes)
   tab.type(css(".hero input[accept='.json']"), "review.json")
+}
+
+pub fn open_elsewhere(file: Str) -> BrowserTab {
+  tab = open_tab("/", browser: "elsewhere")
+  open_file(tab, file)
   tab
 }

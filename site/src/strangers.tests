@@ -1,6 +1,6 @@
 // Before a review starts, the lead says which strangers are her.
 import test_tabs { BrowserTab, css, open_tab }
-import ./steps { four_staff, paste, pick, progress, queue, sign, start }
+import ./steps { close, hold, paste, pick, progress, queue, sign, start }
 
 with test_tabs
 
@@ -9,7 +9,7 @@ const two_strangers = "Login,Tool / alee,Wiki / alee,Mail / buildbot,Wiki / bo,W
 fn strangers(tab: BrowserTab) -> List<Text> { tab.texts(css(".strangers li")) }
 
 test "the lead marks her own login among the strangers, and can then only pass its accounts on" {
-  tab = paste(two_strangers, staff: four_staff)
+  tab = paste(two_strangers)
   pasted = tab.stored(:local, "draft")
   start(tab)
   expect strangers(tab)
@@ -44,7 +44,7 @@ test "the lead marks her own login among the strangers, and can then only pass i
 }
 
 test "nothing is asked if there are no strangers" {
-  tab = paste("Login,Tool / bo,Wiki", staff: four_staff)
+  tab = paste("Login,Tool / bo,Wiki")
   start(tab)
   expect queue(tab) == ["Bo Ek · Wiki Peers lack it"]
 }
@@ -104,7 +104,7 @@ test "the question goes if another tab changes the lists or the lead" {
 
 test "the key that starts the review doesn't answer the question too" {
   (tab, key) = (paste(two_strangers), each("enter", "space"))
-  steps.hold(tab, key, "Start the review")
+  hold(tab, key, "Start the review")
   expect tab.is_visible("None of these is me")
 }
 
@@ -133,7 +133,6 @@ test "closing a signed review erases its lists, though a stranger was marked" {
   tab = mark_alee()
   tab.click("The rest aren't me")
   sign(tab)
-  tab.click(css("#review-menu"))
-  for step in ["Close, and start another", "Close it"] { tab.click(step) }
+  close(tab)
   expect tab.value("Accounts") == ""
 }

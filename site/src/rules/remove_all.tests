@@ -1,4 +1,4 @@
-import ../company { lists_of }
+import ../company { lists_of, spell_out }
 import ../reading/lists { read_lists }
 import ../reports/ledger { notes_on }
 import ./directory { Account, Directory }
@@ -82,11 +82,11 @@ test "a successor keeps the tool that they're to take over" {
     == [(1, Refusal.holder_inherits)]
 }
 
-// Returns the positions that each card offers. Rows are separated by " / ".
+// Returns the positions that each card offers.
 fn offers(rows: Str, is_older: Bool = false) -> List<List<Int>> {
   lists = lists_of(
     staff: "Name,Email,Job\nAnn,ann@x,Boss\nBo,bo@x,Clerk\nCy,cy@x,Clerk\nCy,cy2@x,Clerk",
-    accounts: "Name,Login,Email,Tool\n" + rows.replace(" / ", "\n"),
+    accounts: "Name,Login,Email,Tool\n" + spell_out(rows),
   )
   found = read_lists(lists, today).directory
   review = Review(if is_older { found.without_stranger_emails() } else { found }, ann)

@@ -1,9 +1,6 @@
-import test_tabs { BrowserTab, css, open_tab }
-import ../quarters {
-  add_earlier, five_accounts, follow, four_removals, lists_of, saved_file, signed_file,
-  start_earlier,
-}
-import ../steps { open_elsewhere, sign, start }
+import test_tabs { BrowserTab, open_tab }
+import ../quarters { add_earlier, five_accounts, follow, four_removals, start_earlier }
+import ../steps { close, open_elsewhere, open_review, paste, saved_file, sign, signed_file, start }
 
 with test_tabs
 
@@ -11,7 +8,7 @@ const named = "The Q3 2026 review covered 7 accounts, as listed on 2026-09-30. A
 
 fn with_good_file() -> BrowserTab {
   file = four_removals()
-  tab = lists_of("2026-12-31", five_accounts)
+  tab = paste(five_accounts)
   add_earlier(tab, file)
   expect tab.is_visible(named)
   tab
@@ -19,7 +16,7 @@ fn with_good_file() -> BrowserTab {
 
 test "each kind of unfit file is refused with its own reason, and the lists are untouched" {
   unsigned = start_earlier(five_accounts)
-  same_day = lists_of("2026-12-31", five_accounts)
+  same_day = paste(five_accounts, browser: "same day")
   start(same_day)
   refusals = [
     (saved_file(unsigned), "That review isn't signed off, so it can't be followed up."),
@@ -42,7 +39,7 @@ test "each kind of unfit file is refused with its own reason, and the lists are 
 }
 
 test "only a signed record offers its file" {
-  tab = start_earlier(five_accounts)
+  tab = open_review(five_accounts)
   tab.click("Record")
   expect not tab.is_visible("Save for next quarter")
   sign(tab)
@@ -79,17 +76,15 @@ test "closing a review leaves the file just when it leaves the lists" {
   (tab, is_signed) = (with_good_file(), each(false, true))
   start(tab)
   if is_signed { sign(tab) }
-  tab.click(css("#review-menu"))
-  tab.click("Close, and start another")
-  tab.click("Close it")
+  close(tab)
   expect tab.is_visible(named) != is_signed and (tab.value("Accounts") == "") == is_signed
 }
 
 test "a file that another tab adds while the page is asking isn't erased" {
   file = four_removals()
-  tab = lists_of("2026-12-31", five_accounts)
+  tab = paste(five_accounts)
   tab.click("Clear the lists")
-  add_earlier(open_tab("/", browser: "2026-12-31"), file)
+  add_earlier(open_tab("/"), file)
   tab.click("Discard")
   expect tab.is_visible(named)
   expect tab.is_visible("Another tab has just changed this, so nothing was erased.")

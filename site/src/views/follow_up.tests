@@ -1,10 +1,10 @@
 import csv
 import test_tabs { BrowserTab, css }
-import ../quarters {
-  answer, clerks, earlier_removals, five_accounts, follow, four_removals, saved_file, signed_file,
-  start_earlier,
+import ../company { clerks }
+import ../quarters { earlier_removals, five_accounts, follow, four_removals, start_earlier }
+import ../steps {
+  answer, choose, last_download, open_elsewhere, pick, queue, saved_file, sign, signed_file,
 }
-import ../steps { choose, last_download, open_elsewhere, pick, queue, sign }
 
 with test_tabs
 
@@ -123,7 +123,7 @@ test "the record says whether the successor has taken over" {
       "Not checked It isn't known whether Cy Oh is a working administrator of Wiki.",
     ),
   )
-  staff = clerks.replace("cy@x.example,Clerk", "cy@x.example,Clerk,,{status}")
+  staff = clerks.replace("cy@,Clerk", "cy@,Clerk,,{status}")
   tab = follow(left_to_cy(), "Email,Tool,Role,Status / {rows}", staff: staff)
   expect earlier_removals(tab) == ["Wiki bo@x.example Bo Ek Ann Lee 2027-03-01 {ending}"]
 }

@@ -1,6 +1,7 @@
 import test_tabs { BrowserTab, css, open_tab }
-import ../quarters { answer, clerks, follow, keep_the_rest, signed_file, start_earlier }
-import ../steps { hold, pass_to, progress, queue, review_as }
+import ../company { clerks }
+import ../quarters { follow, start_earlier }
+import ../steps { answer, hold, keep_the_rest, pass_to, progress, queue, review_as, signed_file }
 
 with test_tabs
 
@@ -52,7 +53,7 @@ test "unchanged exceptions are kept again in one step that can be undone, but no
     "Ed Ray Wiki Keep No peers Ann Lee",
   ]
 
-  third = follow(file, now, staff: staff, exported: "2027-02-28")
+  third = follow(file, now, staff: staff, exported: "2027-02-28", browser: "next quarter")
   expect third.texts(css(".earlier"))
     == ["In the Q4 2026 review, Ann Lee kept it again in a batch on Mar 1, 2027."]
   expect offered(third) == ["Ed Ray · Wiki ed@x.example No peers"]
@@ -91,7 +92,7 @@ test "no key answers the question that it asked, or the card behind it" {
 test "a yes keeps only what was shown and is still waiting, with any half-written note" {
   set_time_limit(120s)
   tab = second_review()
-  other = open_tab("/", browser: "2026-12-31")
+  other = open_tab("/")
   answer(other, "Ed Ray · Figma", "Keep")
   tab.type("Note", "Still does")
   tab.click("Keep again · 2")
@@ -109,6 +110,6 @@ test "the question goes if another tab changes the reviewer" {
   tab = second_review()
   pass_to(tab, "Cy Oh")
   tab.click("Keep again · 2")
-  review_as(open_tab("/", browser: "2026-12-31"), "Cy Oh")
+  review_as(open_tab("/"), "Cy Oh")
   expect not tab.is_visible("Keep them again") and tab.is_visible("Keep again · 1")
 }

@@ -1,5 +1,5 @@
 import test_tabs { css, open_tab }
-import ../steps { open_sample, paste, pick, question, queue, start }
+import ../steps { open_sample, paste, pick, progress, question, queue, start }
 
 with test_tabs
 
@@ -48,7 +48,7 @@ test "a verdict moves the queue on, and shows after a reload and in another tab"
   tab.click("Remove")
 
   tab.reload()
-  expect steps.progress(tab) == "1 kept · 2 to remove · 74 unreviewed"
+  expect progress(tab) == "1 kept · 2 to remove · 74 unreviewed"
   widths = [1, 2, 3].map(part => tab.attribute(css(".bar > :nth-child({part})"), "style") else "")
   expect widths == ["flex-grow: 1;", "flex-grow: 2;", "flex-grow: 74;"]
   expect other.is_visible("74 waiting for you")
@@ -57,18 +57,18 @@ test "a verdict moves the queue on, and shows after a reload and in another tab"
 test "a double click doesn't decide the next account too" {
   tab = open_sample()
   tab.double_click("Keep")
-  expect steps.progress(tab) == "1 kept · 0 to remove · 76 unreviewed"
+  expect progress(tab) == "1 kept · 0 to remove · 76 unreviewed"
 }
 
 test "the list gives the logins of one person's accounts with a tool, even once one is decided" {
-  tab = paste("Login,Tool / bek,Wiki / bek-admin,Wiki / cy,Wiki / bek,Mail / cy,Mail")
+  tab = paste("Login,Tool / bek,Wiki / bek2,Wiki / cy,Wiki / bek,Mail / cy,Mail")
   start(tab)
   expect queue(tab)[..4] == [
     "Bo Ek · Wiki bek Clerk",
-    "Bo Ek · Wiki bek-admin Clerk",
+    "Bo Ek · Wiki bek2 Clerk",
     "Cy Oh · Wiki Clerk",
     "Bo Ek · Mail Clerk",
   ]
   tab.click("Keep")
-  expect tab.texts(css(".queue-row .login")) == ["bek-admin"]
+  expect tab.texts(css(".queue-row .login")) == ["bek2"]
 }

@@ -1,6 +1,6 @@
 import csv
 import test_tabs { css }
-import ../steps { open_busy_sample, open_sample }
+import ../steps { last_download, open_busy_sample, open_sample }
 
 with test_tabs
 
@@ -21,7 +21,7 @@ test "the list and its download have just the removals, with any successor" {
   ]
 
   tab.click("Download the list")
-  rows = csv.rows(steps.last_download(tab), ',')
+  rows = csv.rows(last_download(tab), ',')
   expect rows.size == 3 and rows[1][9].starts_with("First make Ruth Abara an administrator.")
   expect rows[2].join("|")
     == "Salesforce|victor@fernhill.example|Victor Hale|Account executive (left)|Admin|Has left|Remove|Maya Okafor|2027-03-01|||"

@@ -1,16 +1,20 @@
 import csv
 import test_tabs { BrowserTab, css, open_tab }
-import ../quarters { answer, clerks, earlier_removals, follow, signed_file, start_earlier }
-import ../steps { choose, hold, last_download, pass_to, pick, progress, question, queue, review_as }
+import ../company { clerks, leavers_row }
+import ../quarters { earlier_removals, follow }
+import ../steps {
+  answer, choose, hold, last_download, open_review, pass_to, pick, progress, question, queue,
+  review_as, signed_file,
+}
 
 with test_tabs
 
-const staff = "{clerks} / Ed Ray,ed@,Clerk,,left"
+const staff = "{clerks} / {leavers_row}"
 
 const eds_three =
   "Email,Tool,Role / ed@,Wiki,Member / ed@,Mail,Member / ed@,Bank,Member / bo@,Wiki,Member"
 
-fn open_review(accounts: Str) -> BrowserTab { start_earlier(accounts, staff: staff) }
+fn open_with_leaver(accounts: Str) -> BrowserTab { open_review(accounts, staff: staff) }
 
 fn offer(tab: BrowserTab) -> List<Text> { tab.texts(css(".offer button")) }
 fn listed(tab: BrowserTab) -> List<Text> { tab.texts(css(".remove-all tbody tr[aria-rowindex]")) }
@@ -28,7 +32,7 @@ fn removal_rows(tab: BrowserTab) -> List<Text> {
 }
 
 fn ed_removed() -> BrowserTab {
-  tab = open_review(eds_three)
+  tab = open_with_leaver(eds_three)
   answer(tab, "Ed Ray · Wiki", "Remove all 3", note: "Left in August")
   tab.click("Remove them")
   tab
@@ -36,7 +40,7 @@ fn ed_removed() -> BrowserTab {
 
 test "a leaver's accounts are listed, and are removed with the card's note once that's confirmed" {
   set_time_limit(120s)
-  tab = open_review(eds_three)
+  tab = open_with_leaver(eds_three)
   pick(tab, "Bo Ek · Wiki")
   expect offer(tab) == []
   answer(tab, "Ed Ray · Wiki", "Remove all 3", note: "Left in August")
@@ -80,7 +84,7 @@ test "one Undo takes them all back, with their notes, and they outlast a reload"
 
 test "an account that has a verdict, or is with another reviewer, is left alone" {
   set_time_limit(120s)
-  tab = open_review(eds_three.replace("bo@,Wiki", "ed@,Chat"))
+  tab = open_with_leaver(eds_three.replace("bo@,Wiki", "ed@,Chat"))
   answer(tab, "Ed Ray · Mail", "Keep")
   pick(tab, "Ed Ray · Bank")
   pass_to(tab, "Bo Ek")
@@ -102,7 +106,7 @@ test "the list tells two logins apart, and a half-written note stays with its ac
   set_time_limit(120s)
   (written, kept) =
     each(("Export the mailbox first", "Export the mailbox first"), (" \u{200b} ", "Resigned"))
-  tab = open_review(bos_three)
+  tab = open_with_leaver(bos_three)
   expect tab.is_visible("Keep 7 ordinary")
   pick(tab, "Bo Ek · Mail")
   tab.type("Note", written)
@@ -120,7 +124,7 @@ test "the list tells two logins apart, and a half-written note stays with its ac
 }
 
 fn open_with_strangers(accounts: Str) -> BrowserTab {
-  tab = open_review(accounts)
+  tab = open_with_leaver(accounts)
   tab.click("None of these is me")
   tab
 }
@@ -154,6 +158,8 @@ test "next quarter follows them up, and those that weren't done can go again wit
     signed_file(ed_removed()),
     "Email,Tool,Role,Status / ed@,Wiki,Member / ed@,Mail,Member,Suspended / bo@,Wiki,Member / bo@,Bank,Member",
     staff: staff,
+    exported: "2027-02-28",
+    browser: "next quarter",
   )
   expect earlier_removals(tab) == [
     "Wiki ed@x.example Ed Ray Ann Lee 2027-03-01 Still open",
@@ -163,7 +169,7 @@ test "next quarter follows them up, and those that weren't done can go again wit
   tab.click("Queue")
   expect question(tab) == "Does Ed Ray still need Wiki?"
   expect tab.texts(css(".earlier"))
-    == ["In the Q3 2026 review, Ann Lee chose to remove it on Mar 1, 2027. “Left in August”"]
+    == ["In the Q4 2026 review, Ann Lee chose to remove it on Mar 1, 2027. “Left in August”"]
   remove_all(tab, 2)
   expect progress(tab) == "0 kept · 2 to remove · 2 unreviewed"
 }
@@ -172,7 +178,7 @@ fn warnings(tab: BrowserTab) -> List<Text> { tab.texts(css(".remove-all .alert")
 
 test "a last administrator stays for a successor to be named, and the rest go" {
   set_time_limit(120s)
-  tab = open_review(eds_three.replace("Bank,Member", "Bank,Admin"))
+  tab = open_with_leaver(eds_three.replace("Bank,Member", "Bank,Admin"))
   answer(tab, "Ed Ray · Bank", "Remove all 3", note: "Left in August")
   expect tab.is_visible("Remove 2 of Ed Ray's accounts?")
   expect listed(tab) == ["Wiki ed@x.example Member", "Mail ed@x.example Member"]
@@ -188,7 +194,7 @@ test "a last administrator stays for a successor to be named, and the rest go" {
 
 test "there's nothing to confirm if one account needs a successor and the other is a successor's" {
   set_time_limit(120s)
-  tab = open_review("Email,Tool,Role / ed@,Wiki,Admin / bo@,Wiki,Member / bo@,Bank,Admin")
+  tab = open_with_leaver("Email,Tool,Role / ed@,Wiki,Admin / bo@,Wiki,Member / bo@,Bank,Admin")
   answer(tab, "Ed Ray · Wiki", "Remove")
   choose(tab, "Bo Ek")
   answer(tab, "Bo Ek · Wiki", "Remove all 2")
@@ -199,7 +205,7 @@ test "there's nothing to confirm if one account needs a successor and the other 
 
 test "the lead can't remove her own accounts, but a colleague who's passed them can" {
   set_time_limit(120s)
-  tab = open_review("Email,Tool,Role / ann@,Wiki,Member / ann@,Mail,Member")
+  tab = open_with_leaver("Email,Tool,Role / ann@,Wiki,Member / ann@,Mail,Member")
   expect tab.is_disabled("Remove all 2")
   for _ in 0..2 { pass_to(tab, "Bo Ek") }
   review_as(tab, "Bo Ek")
@@ -210,8 +216,8 @@ test "the lead can't remove her own accounts, but a colleague who's passed them 
 
 test "a yes removes only what was listed and is still waiting, whatever another tab has done" {
   set_time_limit(120s)
-  tab = open_review("{eds_three} / ed@,Chat,Member")
-  other = open_tab("/", browser: "2026-09-30")
+  tab = open_with_leaver("{eds_three} / ed@,Chat,Member")
+  other = open_tab("/")
   answer(other, "Ed Ray · Chat", "Keep")
   answer(tab, "Ed Ray · Wiki", "Remove all 3")
   other.click("Undo")
@@ -227,9 +233,9 @@ test "a yes removes only what was listed and is still waiting, whatever another 
 
 test "an account that another tab has just made the last administrator's isn't removed" {
   set_time_limit(120s)
-  tab = open_review("Email,Tool,Role / bo@,Wiki,Member / bo@,Bank,Admin / cy@,Bank,Admin")
+  tab = open_with_leaver("Email,Tool,Role / bo@,Wiki,Member / bo@,Bank,Admin / cy@,Bank,Admin")
   answer(tab, "Bo Ek · Wiki", "Remove all 2")
-  answer(open_tab("/", browser: "2026-09-30"), "Cy Oh · Bank", "Remove")
+  answer(open_tab("/"), "Cy Oh · Bank", "Remove")
   tab.click("Remove them")
   expect progress(tab) == "0 kept · 2 to remove · 1 unreviewed"
   expect question(tab) == "Does Bo Ek still need Bank?"
@@ -237,7 +243,7 @@ test "an account that another tab has just made the last administrator's isn't r
 
 test "no key answers the question or the card behind it, and the keys work again afterwards" {
   set_time_limit(120s)
-  tab = open_review(eds_three)
+  tab = open_with_leaver(eds_three)
   hold(tab, each("enter", "space"), "Remove all 3")
   for key in ["k", "r"] { tab.press(key) }
   expect progress(tab) == "0 kept · 0 to remove · 4 unreviewed"
@@ -248,7 +254,7 @@ test "no key answers the question or the card behind it, and the keys work again
 
 test "a card that's opened from the record has the button too" {
   set_time_limit(120s)
-  tab = open_review(eds_three)
+  tab = open_with_leaver(eds_three)
   for step in ["Record", "Ed Ray, Mail", "Remove all 3", "Cancel"] { tab.click(step) }
   remove_all(tab, 3)
   expect tab.has_text(css(".settled"), "Removed in a batch.")
@@ -258,7 +264,7 @@ test "a card that's opened from the record has the button too" {
 
 test "the button and its list fit a phone" {
   set_time_limit(120s)
-  tab = open_review(eds_three)
+  tab = open_with_leaver(eds_three)
   tab.resize(360, 740)
   button = tab.bounding_box("Remove all 3")
   expect button.x >= 0.0 and button.x + button.width <= 360.0 and button.y + button.height <= 740.0
