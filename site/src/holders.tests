@@ -100,3 +100,25 @@ test "a lead who's listed twice is told how to be one person, and then can't kee
     expect tab.is_disabled("Keep")
   }
 }
+
+test "the lead can't judge an account in her name, though a stranger has its email" {
+  tab = paste("Name,Email,Tool / ,ann@home.example,Mail / Ann Lee,ann@home.example,Wiki")
+  start(tab)
+  tab.click("None of these is me")
+  tab.click("Keep")
+  expect queue(tab) == ["Ann Lee · Wiki No peers"]
+  expect tab.is_disabled("Keep") and tab.is_disabled("Remove")
+}
+
+test "the lead can't judge her own account by a second row that lacks her name" {
+  tab = paste("Name,Email,Tool / Ann Lee,ann@home.example,Wiki / ,ann@home.example,Wiki")
+  expect tab.is_disabled("Start the review")
+  expect tab.texts(css("#box-accounts .remarks.danger li")) == [
+    "Line 3: An earlier row gives this Wiki account to someone else. Give both rows one name, or each its own login.",
+  ]
+}
+
+test "one administrator's account under two names doesn't stand in for itself" {
+  tab = paste("Name,Email,Tool,Role / Bo Ek,ops@,Wiki,Admin / Cy Oh,ops@,Wiki,Admin")
+  expect tab.is_disabled("Start the review")
+}

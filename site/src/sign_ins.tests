@@ -1,7 +1,7 @@
 // Which account a pasted sign-in counts for, as the reviewer sees it.
-import test_tabs { BrowserTab }
+import test_tabs { BrowserTab, css }
 import ./company { clerks_without_logins, end_of_q3 }
-import ./steps { paste, queue, remarks, start }
+import ./steps { details, paste, queue, remarks, start }
 
 with test_tabs
 
@@ -62,4 +62,60 @@ test "a sign-in with one person's login and another's email counts for neither" 
   )
   expect remarks(tab, "sign_ins").size == 1
   expect idle(tab) == ["Cy Oh · Wiki Idle 633 days", "Bo Ek · Wiki Idle 633 days"]
+}
+
+test "two logins under one email each get their own sign-ins" {
+  tab = paste(
+    "Email,Login,Tool / bo@,bo@,Wiki / bo@,bek2,Wiki / cy@,cy,Wiki",
+    sign_ins: "Email,Login,Tool,Last sign-in date / bo@,bo@,Wiki,2026-01-01 / bo@,bek2,Wiki,2026-12-30 / cy@,,Wiki,2026-12-30",
+  )
+  start(tab)
+  expect queue(tab)
+    == ["Bo Ek · Wiki bo@x.example Idle 364 days", "Bo Ek · Wiki bek2 Clerk", "Cy Oh · Wiki Clerk"]
+  expect details(tab) == "Clerk · bo@x.example"
+  for login in ["bek2", "cy"] {
+    tab.press("right")
+    expect details(tab) == "Clerk · {login}"
+    expect tab.texts(css(".timeline li"))[0] == "Last sign-in Dec 30, 2026"
+  }
+}
+
+test "a sign-in under a listed login that has no account is ignored" {
+  tab = paste(
+    "Login,Tool / bek2,Wiki / cy,Wiki",
+    sign_ins: "Login,Tool,Last sign-in / bek2,Wiki,2026-01-01 / bek,Wiki,2026-12-30 / Cy Oh,Wiki,2026-12-30",
+  )
+  notices = remarks(tab, "sign_ins")
+  start(tab)
+  expect queue(tab) == ["Bo Ek · Wiki Idle 364 days", "Cy Oh · Wiki Clerk"]
+  expect notices == ["Line 3: No one Wiki account matches bek, so this is ignored."]
+}
+
+test "an account that lacks the sign-in date which others have is left out of a batch" {
+  tab = paste("Login,Tool,Last seen / bek,Wiki / cy,Wiki,2026-12-30")
+  start(tab)
+  tab.click("Keep 1 ordinary")
+  tab.click("Keep them")
+  expect queue(tab) == ["Bo Ek · Wiki No sign-in date"]
+}
+
+test "a sign-in at a work address doesn't make the account at a home address look used" {
+  tab = paste(
+    "Name,Email,Tool,Last sign-in / Bo Ek,bo@home.example,Wiki,2026-01-01",
+    sign_ins: "Email,Tool,Date / bo@,Wiki,2026-12-30",
+  )
+  expect remarks(tab, "sign_ins")
+    == ["Line 2: No one Wiki account matches bo@x.example, so this is ignored."]
+  start(tab)
+  expect queue(tab) == ["Bo Ek · Wiki Peers lack it · Idle 364 days"]
+}
+
+test "a sign-in with an email counts for an account that gives only a name" {
+  tab = paste(
+    "Name,Email,Tool,Last sign-in / Bo Ek,,Wiki,2026-01-01",
+    sign_ins: "Email,Tool,Date / bo@,Wiki,2026-12-30",
+  )
+  expect tab.count(css("#box-sign_ins .remarks li")) == 0
+  start(tab)
+  expect queue(tab) == ["Bo Ek · Wiki Peers lack it"]
 }

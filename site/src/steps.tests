@@ -32,6 +32,10 @@ pub fn paste(
 // Returns the problems and the notices under one list's box.
 pub fn remarks(tab: BrowserTab, box: Str) -> List<Text> { tab.texts(css("#box-{box} .remarks li")) }
 
+pub fn column_notes(tab: BrowserTab, box: Str) -> List<Text> {
+  tab.texts(css("#box-{box} > .column-notes p"))
+}
+
 pub fn start(tab: BrowserTab) { tab.click("Start the review") }
 
 pub fn open_review(accounts: Str, staff: Str = clerks) -> BrowserTab {
@@ -46,6 +50,8 @@ pub fn queue(tab: BrowserTab) -> List<Text> { tab.texts(css(".queue-row")) }
 pub fn pick(tab: BrowserTab, account: Str) { tab.click(css(".queue-row span", text: account)) }
 
 pub fn question(tab: BrowserTab) -> Text { tab.texts(css(".account-card h1")).join("") }
+
+pub fn details(tab: BrowserTab) -> Text { tab.texts(css(".account-card .details")).join("") }
 
 pub fn progress(tab: BrowserTab) -> Text { tab.texts(css(".progress small")).join("") }
 

@@ -1,6 +1,6 @@
 // Before a review starts, the lead says which strangers are her.
 import test_tabs { BrowserTab, css, open_tab }
-import ./steps { close, hold, paste, pick, progress, queue, sign, start }
+import ./steps { close, details, hold, paste, pick, progress, queue, sign, start }
 
 with test_tabs
 
@@ -29,7 +29,7 @@ test "the lead marks her own login among the strangers, and can then only pass i
     ]
     for tool in ["Wiki", "Mail"] {
       pick(tab, "Ann Lee · {tool}")
-      expect tab.texts(css(".account-card .details")) == ["Manager · alee"]
+      expect details(tab) == "Manager · alee"
       expect tab.is_disabled("Keep")
         and tab.is_disabled("Remove")
         and not tab.is_disabled("Pass on")

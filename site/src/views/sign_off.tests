@@ -1,6 +1,6 @@
 import csv
-import test_tabs { css, open_tab }
-import ../steps { last_download, open_busy_sample, open_sample, review_as, sign }
+import test_tabs { BrowserTab, css, open_tab, wait }
+import ../steps { last_download, open_busy_sample, open_sample, paste, review_as, sign, start }
 
 with test_tabs
 
@@ -66,4 +66,33 @@ test "the downloads have every account, and the printable one says whether it's 
   tab.click("Spreadsheet")
   rows = csv.rows(last_download(tab), ',')
   expect rows.size == 78 and Set.of(rows.map(row => (row[0], row[1]))).size == 78
+}
+
+// Returns the rows of the record's spreadsheet, and then those of the removal list.
+fn both_spreadsheets(tab: BrowserTab) -> List<Text> {
+  var rows = List<Text>()
+  for (screen, button) in [("Record", "Spreadsheet"), ("Removals", "Download the list")] {
+    tab.click(screen)
+    tab.click(button)
+    rows += csv.rows(last_download(tab), ',').map(row => row.join("|"))
+  }
+
+  rows
+}
+
+test "both spreadsheets say who signed off and when, and are blank there until then" {
+  tab = paste("Login,Tool / bo,Wiki / cy,Wiki")
+  start(tab)
+  tab.click("Remove")
+  headings = "Tool|Login|Person|Job|Role|What stood out|Verdict|Judged by|On|Notes|Signed off by|Signed off on"
+  bos = "Wiki|bo|Bo Ek|Clerk|||Remove|Ann Lee|2027-03-01|"
+  cys = "Wiki|cy|Cy Oh|Clerk|||Unreviewed|||"
+  expect both_spreadsheets(tab) == [headings, "{bos}||", "{cys}||", headings, "{bos}||"]
+
+  wait(24h)
+  sign(tab)
+  wait(24h)
+  signed = "Ann Lee|2027-03-02"
+  expect both_spreadsheets(tab)
+    == [headings, "{bos}|{signed}", "{cys}|{signed}", headings, "{bos}|{signed}"]
 }
