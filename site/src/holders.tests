@@ -1,6 +1,6 @@
 // Whose account a pasted row is, as the reviewer sees it.
 import test_tabs { BrowserTab, css }
-import ./company { clerks, clerks_without_logins }
+import ./company { clerks, clerks_and_leaver, clerks_without_logins }
 import ./steps { paste, pick, queue, remarks, start }
 
 with test_tabs
@@ -76,6 +76,17 @@ test "an address overrules a colleague's login, with a notice that names both" {
   expect remarks(tab, "accounts").join(" / ") == notice
   start(tab)
   expect queue(tab) == ["Bo Ek · Bank Peers lack it"]
+}
+
+test "each row whose address overrules two colleagues gets a notice that names all three" {
+  tab = paste(
+    "Name,Login,Email,Tool / Cy Oh,ann,bo@,Bank / Cy Oh,ann,bo@,Wiki",
+    staff: clerks_and_leaver,
+  )
+  notice = "This account is taken to be Bo Ek's, by its address, though “ann” means Ann Lee and “Cy Oh” means Cy Oh."
+  expect remarks(tab, "accounts") == ["Line 2: {notice}", "Line 3: {notice}"]
+  start(tab)
+  expect queue(tab) == ["Bo Ek · Bank Peers lack it", "Bo Ek · Wiki Peers lack it"]
 }
 
 test "a lead who's listed twice is told how to be one person, and then can't keep either account" {

@@ -1,6 +1,7 @@
-// What the page makes of people who moved from one job together.
+// What the page makes of job changes, and of people who moved from one job together.
 import test_tabs { BrowserTab, css }
-import ./steps { paste, queue, start }
+import ./company { clerks_and_leaver, end_of_q3 }
+import ./steps { paste, queue, remarks, start }
 
 with test_tabs
 
@@ -57,4 +58,19 @@ test "with nobody left in the old job, the date of the grant still shows a share
 
 test "a job that was only renamed leaves nothing over" {
   expect tiers(review_first(2)) == ["Ordinary · 4"]
+}
+
+test "a stranger's move, and one that's still to come, get a notice and leave nothing over" {
+  tab = paste(
+    "Email,Tool / bo@,Wiki / cy@,Wiki",
+    staff: clerks_and_leaver,
+    changes: "Name,Old job,Date / Zed Poe,Manager,2026-06-01 / Bo Ek,Manager,2026-10-02",
+    exported: end_of_q3,
+  )
+  expect remarks(tab, "job_changes") == [
+    "Line 2: Zed Poe isn't on the staff list, so this is ignored.",
+    "Line 3: 2026-10-02 is still to come, so nothing is left over from this move yet.",
+  ]
+  start(tab)
+  expect tab.texts(css(".batch")) == ["Keep 2 ordinary"]
 }

@@ -1,12 +1,12 @@
 // Which account a pasted sign-in counts for, as the reviewer sees it.
 import test_tabs { BrowserTab, css }
-import ./company { clerks_without_logins, end_of_q3 }
+import ./company { clerks_and_leaver, end_of_q3 }
 import ./steps { details, paste, queue, remarks, start }
 
 with test_tabs
 
 fn with_sign_ins(accounts: Str, sign_ins: Str) -> BrowserTab {
-  paste(accounts, staff: clerks_without_logins, sign_ins: sign_ins, exported: end_of_q3)
+  paste(accounts, staff: clerks_and_leaver, sign_ins: sign_ins, exported: end_of_q3)
 }
 
 test "a sign-in counts for the one account that has its login, though the staff list lacks that" {
@@ -118,4 +118,20 @@ test "a sign-in with an email counts for an account that gives only a name" {
   expect tab.count(css("#box-sign_ins .remarks li")) == 0
   start(tab)
   expect queue(tab) == ["Bo Ek · Wiki Peers lack it"]
+}
+
+test "a sign-in under a login that several share needs the name of one who has it" {
+  tab = with_sign_ins(
+    "Name,Login,Email,Tool,Last sign-in / Pat Roe,guest,,Wiki,2025-01-05 / Kim Ito,guest,,Wiki,2025-01-05 / Bo Ek,guest,,Wiki,2025-01-05",
+    "Name,Login,Tool,Date / ,guest,Wiki,2026-09-29 / Bo Ek,guest,Wiki,2026-09-29 / Pat Roe,,Wiki,2026-06-01 / Cy Oh,guest,Wiki,2026-09-29",
+  )
+  expect remarks(tab, "sign_ins")
+    == [2, 5].map(line => "Line {line}: No one Wiki account matches guest, so this is ignored.")
+  start(tab)
+  tab.click("None of these is me")
+  expect queue(tab) == [
+    "Pat Roe · Wiki Unknown holder · Idle 121 days",
+    "Kim Ito · Wiki Unknown holder · Idle 633 days",
+    "Bo Ek · Wiki Peers lack it",
+  ]
 }

@@ -1,5 +1,5 @@
 import test_tabs { css, open_tab }
-import ../steps { open_sample, pick }
+import ../steps { details, open_review, open_sample, pick, queue }
 
 with test_tabs
 
@@ -43,4 +43,14 @@ test "the timeline is in order, and marks the idle stretch" {
 
   pick(tab, "Priya Nair · Xero")
   expect tab.count(css(".timeline .idle")) == 0
+}
+
+test "people with no job aren't each other's peers, and the card says that none was given" {
+  tab = open_review(
+    "Email,Tool / bo@,Wiki / cy@,Wiki",
+    staff: "Name,Email,Job / Ann Lee,ann@,Manager / Bo Ek,bo@, / Cy Oh,cy@,",
+  )
+  expect queue(tab) == ["Bo Ek · Wiki No peers", "Cy Oh · Wiki No peers"]
+  expect tab.count(css(".batch")) == 0
+  expect details(tab) == "No job given · bo@x.example"
 }

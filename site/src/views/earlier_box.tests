@@ -1,4 +1,4 @@
-import test_tabs { BrowserTab, open_tab }
+import test_tabs { BrowserTab, css, open_tab }
 import ../quarters { add_earlier, five_accounts, follow, four_removals, start_earlier }
 import ../steps { close, open_elsewhere, open_review, paste, saved_file, sign, signed_file, start }
 
@@ -36,6 +36,17 @@ test "each kind of unfit file is refused with its own reason, and the lists are 
     expect tab.is_visible(reason) and not tab.is_visible("Take it off")
     expect tab.stored(:local, "draft") == before
   }
+}
+
+test "two files that are dropped at once are both refused" {
+  set_time_limit(120s)
+  file = four_removals()
+  names: List<Text> = ["one.json", "two.json"]
+  tab = paste(five_accounts)
+  for name in names { tab.add_file(name, "application/json", file.bytes) }
+  tab.drop_files(css("#box-earlier"), names)
+  expect tab.is_visible("Only one earlier review can be followed up. Add the latest.")
+  expect tab.is_visible("Add its file") and not tab.is_visible(named)
 }
 
 test "only a signed record offers its file" {

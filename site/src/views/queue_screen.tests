@@ -1,5 +1,6 @@
 import test_tabs { css, open_tab }
-import ../steps { open_sample, paste, pick, progress, question, queue, start }
+import ../company { clerks_and_leaver }
+import ../steps { open_review, open_sample, paste, pick, progress, question, queue, start }
 
 with test_tabs
 
@@ -71,4 +72,21 @@ test "the list gives the logins of one person's accounts with a tool, even once 
   ]
   tab.click("Keep")
   expect tab.texts(css(".queue-row .login")) == ["bek2"]
+}
+
+test "a long tier is cut short, but the keys and “Remove all” reach the rest" {
+  set_time_limit(120s)
+  tools = List.filled_by(25, n => "T{n + 1}")
+  tab = open_review(
+    "Login,Tool / {tools.map(tool => "bo,{tool}").join(" / ")}",
+    staff: clerks_and_leaver,
+  )
+  expect tab.texts(css(".tiers h3")) == ["Out of place · 25"] and tab.is_visible("And 5 more.")
+  expect queue(tab) == tools[..20].map(tool => "Bo Ek · {tool} Peers lack it")
+  tab.press("left")
+  expect question(tab) == "Does Bo Ek still need T25?"
+
+  for step in ["Remove all 25", "Remove them"] { tab.click(step) }
+  expect progress(tab) == "0 kept · 25 to remove · 0 unreviewed"
+  expect tab.texts(css(".last-step")) == ["Listed 25 of Bo Ek's accounts for removal."]
 }

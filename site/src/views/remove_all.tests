@@ -1,6 +1,6 @@
 import csv
 import test_tabs { BrowserTab, css, open_tab }
-import ../company { clerks, leavers_row }
+import ../company { clerks, clerks_and_leaver, leavers_row }
 import ../quarters { earlier_removals, follow }
 import ../steps {
   answer, choose, hold, last_download, open_review, pass_to, pick, progress, question, queue,
@@ -192,6 +192,33 @@ test "a last administrator stays for a successor to be named, and the rest go" {
   expect tab.is_visible("Who takes over Bank?")
 }
 
+fn two_run_the_bank(email: Str, login: Str) -> BrowserTab {
+  open_review(
+    "Login,Email,Tool,Role / {login},{email},Bank,Admin / {login}2,{email},Bank,Admin / {login},{email},Mail,Member",
+    staff: clerks_and_leaver,
+  )
+}
+
+test "if only a leaver's two accounts run a tool, both stay" {
+  set_time_limit(120s)
+  tab = two_run_the_bank("ed@", "eray")
+  tab.click("Remove all 3")
+  expect tab.is_visible("Remove 1 of Ed Ray's accounts?")
+  expect warnings(tab) == ["eray", "eray2"].map(
+    login => "Bank ({login}, Admin) stays in your queue, to be answered on its own card. This is the tool's last administrator, so name a successor."
+  )
+  tab.click("Remove them")
+  expect queue(tab) == ["Ed Ray · Bank eray Has left", "Ed Ray · Bank eray2 Has left"]
+}
+
+test "if only a colleague's two accounts run a tool, the second stays" {
+  set_time_limit(120s)
+  tab = two_run_the_bank("bo@", "bek")
+  remove_all(tab, 3)
+  expect progress(tab) == "0 kept · 2 to remove · 1 unreviewed"
+  expect queue(tab) == ["Bo Ek · Bank bek2 Peers lack it"]
+}
+
 test "there's nothing to confirm if one account needs a successor and the other is a successor's" {
   set_time_limit(120s)
   tab = open_with_leaver("Email,Tool,Role / ed@,Wiki,Admin / bo@,Wiki,Member / bo@,Bank,Admin")
@@ -229,6 +256,21 @@ test "a yes removes only what was listed and is still waiting, whatever another 
   expect queue(tab) == ["Ed Ray · Chat Has left", "Bo Ek · Wiki Peers lack it"]
   tab.click("Undo")
   expect progress(tab) == "1 kept · 0 to remove · 4 unreviewed"
+}
+
+test "the page counts the accounts that another tab has answered meanwhile" {
+  set_time_limit(120s)
+  tab = open_review(
+    "Email,Tool / bo@,Wiki / bo@,Mail / bo@,Bank / cy@,Wiki / cy@,Mail / cy@,Bank",
+    staff: clerks_and_leaver,
+  )
+  answer(tab, "Bo Ek · Wiki", "Remove all 3")
+  other = open_tab("/")
+  for tool in ["Mail", "Bank"] { answer(other, "Bo Ek · {tool}", "Keep") }
+
+  tab.click("Remove them")
+  expect tab.is_visible("Another tab has just changed the review, so 2 accounts were left alone.")
+  expect progress(tab) == "2 kept · 1 to remove · 3 unreviewed"
 }
 
 test "an account that another tab has just made the last administrator's isn't removed" {
