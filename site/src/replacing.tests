@@ -59,14 +59,6 @@ fn follow_up_file() -> Text {
   json.encode(Review(with_earlier(read_lists(lists, today).directory, summary), ann))
 }
 
-fn with_answer_to_undo() -> BrowserTab {
-  tab = open_tab("/")
-  open_as_ann(tab, follow_up_file())
-  answer(tab, "Cy Oh · Chat", "Keep")
-  pick(tab, "Bo Ek · Wiki")
-  tab
-}
-
 type Question =
   | ordinary
   | again
@@ -117,15 +109,17 @@ fn replace_review(tab: BrowserTab, replacement: Replacement, hearing: Hearing) {
   }
 }
 
-fn expect_answer_changes_nothing(question: Question) {
+// Asks the question, has the review replaced, and then answers if the page still asks.
+fn expect_answer_changes_nothing(tab: BrowserTab, question: Question, replace: fn()) {
+  // This gives Undo something to take back.
+  answer(tab, "Cy Oh · Chat", "Keep")
+  pick(tab, "Bo Ek · Wiki")
   steps = presses(question)
-  (replacement, hearing) = (Replacement.all[each(0..3)], Hearing.all[each(0..3)])
-  tab = with_answer_to_undo()
   for step in steps[..steps.size - 1] { tab.click(step) }
   yes = steps[steps.size - 1]
   expect tab.is_visible(yes)
 
-  replace_review(tab, replacement, hearing)
+  replace()
   saved = tab.stored(:local, "review")
   is_asking = tab.is_visible(yes)
   if is_asking { tab.click(yes) }
@@ -133,15 +127,41 @@ fn expect_answer_changes_nothing(question: Question) {
   expect not is_asking or tab.screen().contains("Another tab has")
 }
 
+fn try_each_replacement(question: Question) {
+  (replacement, hearing) = (Replacement.all[each(0..3)], Hearing.all[each(0..3)])
+  tab = open_tab("/")
+  open_as_ann(tab, follow_up_file())
+  expect_answer_changes_nothing(tab, question, () => replace_review(tab, replacement, hearing))
+}
+
 test "no answer changes anything once its review has been closed or replaced" {
   set_time_limit(120s)
-  expect_answer_changes_nothing(each(Question.ordinary, :successor, :pass_on, :undo, :close))
+  try_each_replacement(each(Question.ordinary, :successor, :pass_on, :undo, :close))
 }
 
 // These are apart because a table needs Chromium, which is slower.
 test "nor does an answer that's given beside a table" {
   set_time_limit(120s)
-  expect_answer_changes_nothing(each(Question.again, :remove_all, :withdraw, :sign_off))
+  try_each_replacement(each(Question.again, :remove_all, :withdraw, :sign_off))
+}
+
+// An older version may still be open in another tab. It saves no `opening`, so only the accounts
+// tell its reviews apart.
+test "nor does one whose review an older version opened, and has replaced" {
+  set_time_limit(120s)
+  (question, is_heard) = (Question.all[each(0..Question.all.size)], each(true, false))
+  tab = open_blank_tab()
+  tab.store(:local, "review", `{"reviewer":0,"review":` + follow_up_file() + `}`)
+  tab.visit("/")
+  expect_answer_changes_nothing(tab, question, () => {
+    saved = tab.stored(:local, "review") else panic("it has been answered")
+    tab.store(:local, "review", saved.replace("Wiki", "Bank"), is_heard: is_heard)
+  })
+
+  // A tab that has heard withdraws every question that's part of a screen.
+  if is_heard and question is not :ordinary | :sign_off | :close {
+    expect not tab.screen().contains("Another tab has")
+  }
 }
 
 test "a review that the browser has no room for can still be answered and closed" {
