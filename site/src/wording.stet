@@ -1,7 +1,7 @@
 // The words for findings, which the screens and the downloads share.
 import locale
 import time { Date }
-import ./reading/roster { alias }
+import ./reading/spelling { alias }
 import ./rules/directory { Account, AccountId, Directory, Person, SignIn }
 import ./rules/earlier { Earlier, EarlierAccount, EarlierVerdict }
 import ./rules/entry { Pass }

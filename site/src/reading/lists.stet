@@ -7,10 +7,10 @@ import ./cells {
 }
 import ./dates { DateOrder }
 import ./register { Register }
-import ./roster { Marks, Roster, a_mark_settles_the_holder, alias }
+import ./roster { Marks, Roster, a_mark_settles_the_holder }
 import ./sheets { Remark, Row, Sheet, read_grid }
 import ./sources { Source, are_made_from, none_has_two_holders }
-import ./spelling { spelling_key }
+import ./spelling { alias, spelling_key }
 import ./strangers { Stranger }
 
 pub data Lists { texts: Map<Sheet, Text> = Map(), date_order: DateOrder? = none }

@@ -2,12 +2,12 @@
 import unicode
 import ../rules/directory { Account, PersonId, SignIn }
 import ./cells { is_admin_row, is_inactive_row, later_sign_in }
-import ./roster { Roster, alias }
+import ./roster { Roster }
 import ./sheets { Remark, Row }
 import ./sources {
   Source, are_made_from, has_admin_source, has_inactive_source, has_source, none_has_two_holders,
 }
-import ./spelling { spelling_key }
+import ./spelling { alias, spelling_key }
 
 // What a row calls an account, whatever the case. Its `login` and `email` may be blank, but
 // `goes_by` falls back from the login to the email, and then to the name.

@@ -2,7 +2,7 @@
 // so it refuses a person who's listed twice, and a row that could be either of two people.
 import ../rules/directory { JobChange, Person, PersonId }
 import ./sheets { Remark, Row }
-import ./spelling { spelling_key }
+import ./spelling { alias }
 
 // The strangers who are really on the staff, by the alias of their name, with who each one is.
 pub type Marks = Map<Text, PersonId>
@@ -138,12 +138,6 @@ pub proof fn a_mark_settles_the_holder(roster: Roster, holder: PersonId, row: Ro
 }
 
 pub fn Roster.new(marks: Marks) -> Roster { Roster { marks } }
-
-// "LEE, Ann" and "Ann  Lee" are the same alias.
-pub fn alias(text: Str) -> Text {
-  (family, given) = text.cut(',')
-  spelling_key("{given else ""} {family}")
-}
 
 pub fn Roster.known_as(self, text: Str) -> List<PersonId> {
   claim every person: PersonId { result.has(person) == @knows(person, text) }

@@ -2,8 +2,8 @@
 import unicode
 import ../rules/directory { Account, PersonId }
 import ./cells { is_admin_row, is_inactive_row }
-import ./roster { alias }
 import ./sheets { Row }
+import ./spelling { alias }
 
 // A row of the accounts, with its tool, its holder, and the position of the account that it's in.
 pub data Source { row: Row, tool: Text, holder: PersonId, at: Size }

@@ -16,3 +16,9 @@ pub fn spelling_key(text: Str) -> Text {
 
   unicode.name_key(plain.words().list().join(" "))
 }
+
+// The key for what a person goes by, in which "LEE, Ann" and "Ann  Lee" are the same.
+pub fn alias(text: Str) -> Text {
+  (family, given) = text.cut(',')
+  spelling_key("{given else ""} {family}")
+}

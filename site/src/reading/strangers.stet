@@ -1,7 +1,8 @@
 // The holders who aren't on the staff list, as they're shown to the lead.
 import ../rules/directory { PersonId }
-import ./roster { Marks, alias }
+import ./roster { Marks }
 import ./sheets { Row }
+import ./spelling { alias }
 
 pub data Stranger {
   key name: Text,

@@ -1,7 +1,6 @@
 // Keeping again, in one batch, the exceptions that the earlier review looked at and kept.
 import time { Date }
-import ../reading/roster { alias }
-import ../reading/spelling { spelling_key }
+import ../reading/spelling { alias, spelling_key }
 import ./directory { Account, AccountId, Directory, PersonId }
 import ./entry { Verdict }
 import ./findings { lone_finding }

@@ -1,6 +1,5 @@
 // What became of each account that the earlier review removed.
-import ../reading/roster { alias }
-import ../reading/spelling { spelling_key }
+import ../reading/spelling { alias, spelling_key }
 import ./directory { Account, Directory }
 import ./earlier { Earlier }
 import ./matching { Identity, find_lookalikes, identify, identify_earlier, is_like }

@@ -1,6 +1,5 @@
 // Working out which of an earlier review's accounts each of this one's is.
-import ../reading/roster { alias }
-import ../reading/spelling { spelling_key }
+import ../reading/spelling { alias, spelling_key }
 import ./directory { Account, Directory, Link }
 import ./earlier { Earlier, EarlierAccount }
 
