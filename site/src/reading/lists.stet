@@ -9,6 +9,7 @@ import ./dates { DateOrder }
 import ./register { Register }
 import ./roster { Marks, Roster, a_mark_settles_the_holder }
 import ./sheets { Remark, Row, Sheet, read_grid }
+import ./sign_ins { attribute }
 import ./sources { Source, are_made_from, none_has_two_holders }
 import ./spelling { alias, spelling_key }
 import ./strangers { Stranger }
@@ -318,14 +319,14 @@ fn Reader.add_sign_in(edit self, row: Row) fails Remark {
   sign_in = read_sign_in(row, @date_order, @as_of)
   tool = @tool(row)
   row.check_identifiers()
-  match @register.account_for(row, tool, @roster) {
-    :found(at) => @register.add_sign_in(at, sign_in)
+  match attribute(row, tool, @register, @roster) {
+    :counts_for(at) => @register.add_sign_in(at, sign_in)
     :misfit => @notices.push(
       row.remark(
         "One {tool} account has the login {row.login()}, but this row's email or name doesn't fit it, so this is ignored."
       )
     )
-    :unclear => @notices.push(
+    :no_one_account => @notices.push(
       row.remark("No one {tool} account matches {row.identifiers()[0]}, so this is ignored.")
     )
   }

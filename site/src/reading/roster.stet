@@ -282,9 +282,14 @@ pub fn Roster.find(self, row: Row) -> PersonId? fails Remark {
   fail row.remark("More than one person goes by “{shared}”. Use their email here.")
 }
 
-fn Roster.is_someone_else(self, text: Str, person: PersonId) -> Bool {
+// Whether this person goes by the text on the staff list, or none if nobody there does.
+pub fn Roster.can_mean(self, text: Str, person: PersonId) -> Bool? {
   known = @known_as(text)
-  not known.is_empty() and not known.has(person)
+  if known.is_empty() { none } else { known.has(person) }
+}
+
+fn Roster.is_someone_else(self, text: Str, person: PersonId) -> Bool {
+  @can_mean(text, person) == false
 }
 
 // Refuses an account's row whose email and login are different colleagues' addresses, since either

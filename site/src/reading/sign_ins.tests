@@ -1,5 +1,6 @@
 // Any sign-in against any few accounts. What's expected is worked out from the pasted cells.
 import ../company { lists_of }
+import ../rules/directory { Account }
 import ../rules/fixtures { today }
 import ./lists { Reading, read_lists }
 
