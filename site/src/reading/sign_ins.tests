@@ -1,9 +1,62 @@
-// Any sign-in against any few accounts. What's expected is worked out from the pasted cells.
-import ../company { lists_of }
+import ../company { clerks, lists_of, spell_out }
 import ../rules/directory { Account }
 import ../rules/fixtures { today }
 import ./lists { Reading, read_lists }
 
+// Returns the position of the account that a sign-in counts for. Each row is "name,login,email".
+fn counts_for(accounts: [Str], sign_in: Str) -> Int? {
+  reading = read_lists(
+    lists_of(
+      staff: spell_out(clerks.replace("bek2", "bek2; bo@old.example")),
+      accounts: spell_out("Name,Login,Email,Tool / {accounts.join(",Wiki / ")},Wiki"),
+      sign_ins: spell_out("Name,Login,Email,Tool,Date / {sign_in},Wiki,never"),
+    ),
+    today,
+  )
+  expect reading.problems.is_empty() and reading.directory.accounts.size == accounts.size
+  reading.directory.accounts.find_where(account => account.last_sign_in == :unused)
+}
+
+// Each branch of each rule decides at least one of these.
+test counts_for {
+  // 1. Just one account has its login.
+  [",bek,"], "Zed,bek,"                                   => 0
+  [",bek,bo@"], ",bek,bo@home.example"                    => none
+  [",bek,"], "Cy Oh,bek,"                                 => none
+  [",bek,", "Pat,pat,"], "Pat,bek,"                       => none
+
+  // 2. The very same cells.
+  ["Bo Ek,guest,", "Bo Ek,guest,bo@"], "Bo Ek,guest,"     => 0
+
+  // 3. Its email.
+  ["Pat,guest,pat@", "Kim,guest,kim@"], "Kim,guest,pat@"  => 0
+  [",bek,bo@", ",bek2,bo@home.example"], "Cy Oh,,bo@home.example" => 1
+
+  // 4. That person's accounts.
+  ["Bo Ek,guest,", "Cy Oh,guest,", ",guest,di@"], "Cy Oh,guest,cy@" => 1
+  [",guest,bo@old.example", "Bo Ek,guest,"], ",guest,bo@" => 1
+  [",bek,bo@", ",bek,cy@"], ",bek,"                       => none
+  [",bek,"], "Bo Ek,,"                                    => 0
+  [",bek,", "Pat,pat,"], "Pat,,bo@"                       => none
+  [",bek,bo@", "Bo Ek,,"], "Bo Ek,bo@,"                   => 0
+
+  // 5. Ties.
+  [",bek,n/a", ",bek2,"], "Bo Ek,bo,n/a"                  => 0
+  ["Bo Ek,n/a,", ",bek2,"], "Bo Ek,,n/a"                  => 0
+  [",bek,bo@", ",,bo@"], ",bo,bo@"                        => 1
+  [",bek,", "Bo Ek,,"], "Bo Ek,bo,"                       => 1
+  [",bek,", ",bek2,"], "Bo Ek,,"                          => none
+
+  // 6. An account that wasn't pasted.
+  [",bek,bo@home.example"], ",,bo@"                       => none
+  [",bek,n/a"], ",bo,bo@"                                 => none
+  [",bek,"], ",bek2,"                                     => none
+  [",,bo@old.example"], ",bek,bo@old.example"             => 0
+  [",bek,bo@old.example", ",bek2,bo@old.example"], "bek,,bo@old.example" => 0
+}
+
+// The rest tries any sign-in against any few accounts, and works out from the pasted cells what to
+// expect.
 const staff = "Name,Email,Job,Logins\nBo Ek,bo@x.example,Clerk,bek\nCy Oh,cy@x.example,Clerk"
 
 // `colleague` is the place on the staff list of whoever goes by the cell.
