@@ -1,14 +1,14 @@
 // The reviewer's place in the queue, the answer that she's giving, and those that she can undo.
 import widgets/toasts
-import ./notes
-import ./reading/spelling { spelling_key }
-import ./rules/again { repeat_accounts }
-import ./rules/batch { routine_accounts }
+import ./rules/batch { Batch }
 import ./rules/directory { AccountId, PersonId }
-import ./rules/entry { Choice, Entry }
+import ./rules/entry { Choice, Entry, Verdict }
+import ./rules/keep_again { offer_to_keep_again }
+import ./rules/keep_ordinary { offer_to_keep_ordinary }
 import ./rules/remove_all { held_back }
 import ./rules/review { Review }
 import ./session
+import ./unsent_notes
 import ./wording
 
 // An answer that's waiting for a name.
@@ -59,12 +59,12 @@ pub fn move_by(places: Int) {
   @picked = session.waiting[(at + places).floor_mod(session.waiting.size)].id
 }
 
-pub fn note_for(id: AccountId) -> Text { notes.get(session.reviewer else return "", id) }
+pub fn note_for(id: AccountId) -> Text { unsent_notes.get(session.reviewer else return "", id) }
 
 pub fn set_note(id: AccountId, note: Str) { set_notes([id], note) }
 
 fn set_notes(accounts: [AccountId], note: Str) {
-  notes.set(session.reviewer else return, Map.of(accounts, id => (id, "{note}")))
+  unsent_notes.set(session.reviewer else return, Map.of(accounts, id => (id, "{note}")))
 }
 
 pub fn remove(id: AccountId) {
@@ -90,28 +90,30 @@ pub fn pass_on(id: AccountId, recipient: PersonId) {
   if session.pass_on(id, recipient, note_for(id).trim()) { finish([id], "Passed on {title(id)}.") }
 }
 
-// Keeps those of the accounts that are still routine, since another tab may have changed the
-// review.
-pub fn keep_all(offered: [AccountId]) {
-  routine = Set.of(routine_accounts(session.current else return, session.waiting))
-  accounts = offered.filter(id => routine.has(id))
-  if session.keep_all(with_notes(accounts)) {
-    finish(accounts, "Kept {wording.count_accounts(accounts.size)}.")
-  }
+pub fn keep_ordinary(listed: [AccountId]) {
+  offer = offer_to_keep_ordinary(session.current else return, session.waiting)
+  keep_if_on_offer(:keep_ordinary, listed, offer)
 }
 
-// Likewise, keeps those that are still on offer.
-pub fn keep_all_again(offered: [AccountId]) {
-  repeats = Set.of(repeat_accounts(session.current else return, session.waiting))
-  accounts = offered.filter(id => repeats.has(id))
-  if session.keep_all_again(with_notes(accounts)) {
-    finish(accounts, "Kept {wording.count_accounts(accounts.size)} again.")
+pub fn keep_again(listed: [AccountId]) {
+  offer = offer_to_keep_again(session.current else return, session.waiting)
+  keep_if_on_offer(:keep_again, listed, offer)
+}
+
+// Another tab may have answered some since they were listed in the question.
+fn keep_if_on_offer(batch: Batch, listed: [AccountId], offer: [AccountId]) {
+  on_offer = Set.of(offer)
+  accounts = listed.filter(id => on_offer.has(id))
+  if session.decide_batch(batch, Map.of(accounts, id => (id, "{note_for(id).trim()}"))) {
+    again = if batch == :keep_again { " again" } else { "" }
+    finish(accounts, "Kept {wording.count_accounts(accounts.size)}{again}.")
   }
 }
 
 // Removes those of the listed accounts that can still go. Any that has no note takes the card's.
 pub fn remove_all(card: AccountId, listed: [AccountId]) {
-  refusals = held_back(session.current else return, listed, session.reviewer else return)
+  reviewer = session.reviewer else return
+  refusals = held_back(session.current else return, listed, reviewer)
   accounts = listed.filter(id => not refusals.has(id))
   if not refusals.is_empty() {
     toasts.show(
@@ -120,20 +122,17 @@ pub fn remove_all(card: AccountId, listed: [AccountId]) {
     )
   }
 
-  reasons = Map.of(accounts, id => (id, first_note([id, card])))
-  if not accounts.is_empty() and session.remove_all(card, reasons) {
+  removal = Verdict { choice: :remove(none), reviewer, date: session.today() }
+  notes = Map.of(accounts, id => (id, first_note([id, card], removal)))
+  if not accounts.is_empty() and session.decide_batch(:remove_all(card), notes) {
     holder = open_review().directory.holder(card).name
     finish(accounts, "Listed {accounts.size} of {holder}'s accounts for removal.")
   }
 }
 
-// Spaces, and characters that can't be seen, aren't a note.
-fn first_note(accounts: [AccountId]) -> Text {
-  accounts.map(note_for).first_where(note => spelling_key(note) != "")?.trim() else ""
-}
-
-fn with_notes(accounts: [AccountId]) -> Map<AccountId, Text> {
-  Map.of(accounts, id => (id, "{note_for(id).trim()}"))
+// Returns the first of these accounts' unsent notes that would count as one on this verdict.
+fn first_note(accounts: [AccountId], verdict: Verdict) -> Text {
+  accounts.map(note_for).first_where(note => Verdict { ..verdict, note }.has_note())?.trim() else ""
 }
 
 fn title(id: AccountId) -> Text { wording.account_title(open_review().directory, id) }

@@ -6,15 +6,13 @@ import storage
 import time { Date }
 import widgets/dialog
 import widgets/toasts
-import ./notes
-import ./rules/again { keep_again }
-import ./rules/batch { keep_batch }
+import ./rules/batch { Batch }
 import ./rules/directory { AccountId, PersonId }
 import ./rules/entry { Choice, Pass, Verdict }
 import ./rules/findings { Finding }
 import ./rules/queue { assess, queue_for }
-import ./rules/remove_all { remove_batch }
 import ./rules/review { Refusal, Review }
+import ./unsent_notes
 
 // `opening` is new each time that a review is started or opened, even one with the same accounts.
 data Saved { review: Review? = none, reviewer: PersonId? = none, opening: Text = "" }
@@ -59,7 +57,7 @@ pub fn open(review: Review, reviewer: PersonId?) {
 pub fn close() { replace_with(Saved {}) }
 
 fn replace_with(saved: Saved) {
-  notes.clear()
+  unsent_notes.clear()
   @store.set(saved)
 }
 
@@ -108,17 +106,8 @@ pub fn pass_on(id: AccountId, recipient: PersonId, note: Str) -> Bool {
   attempt((review, sender, date) => review.pass_on(id, Pass { sender, recipient, date, note }))
 }
 
-// Keeps each of these accounts, with its note.
-pub fn keep_all(reasons: Map<AccountId, Text>) -> Bool {
-  attempt((review, actor, date) => keep_batch(edit review, reasons, actor, date))
-}
-
-pub fn keep_all_again(reasons: Map<AccountId, Text>) -> Bool {
-  attempt((review, actor, date) => keep_again(edit review, reasons, actor, date))
-}
-
-pub fn remove_all(card: AccountId, reasons: Map<AccountId, Text>) -> Bool {
-  attempt((review, actor, date) => remove_batch(edit review, card, reasons, actor, date))
+pub fn decide_batch(batch: Batch, notes: Map<AccountId, Text>) -> Bool {
+  attempt((review, actor, date) => batch.decide(edit review, notes, actor, date))
 }
 
 // The note that went with each answer goes back in its field.
@@ -126,7 +115,7 @@ pub fn withdraw(accounts: [AccountId]) -> Bool {
   (before, author) = (@current else return false, @reviewer else return false)
   texts = Map.of(accounts, id => (id, before.entry(id).last_note()))
   is_done = attempt((review, actor, _) => for id in accounts { review.withdraw(id, actor) })
-  if is_done { notes.set(author, texts) }
+  if is_done { unsent_notes.set(author, texts) }
   is_done
 }
 

@@ -1,5 +1,5 @@
-// Removing all of one person's accounts at once. Throughout, `card` is the account on whose card
-// the reviewer asked for that.
+// The batch "Remove all", for one person's accounts. Throughout, `card` is the account on whose
+// card the reviewer asked for that.
 import time { Date }
 import ../reading/spelling { spelling_key }
 import ./directory { Account, AccountId, Directory, PersonId }
@@ -64,7 +64,7 @@ fn accounts_of_holder(directory: Directory, card: AccountId) -> List<AccountId> 
 }
 
 // Returns that person's accounts that await this reviewer, with the card's first.
-pub fn accounts_to_offer(review: Review, card: AccountId, reviewer: PersonId) -> List<AccountId> {
+pub fn offer_to_remove_all(review: Review, card: AccountId, reviewer: PersonId) -> List<AccountId> {
   require review.directory.has(card)
   claim every id: AccountId {
     result.count_of(id)
@@ -107,7 +107,7 @@ spec fn is_plain(review: Review, card: AccountId, id: AccountId, reviewer: Perso
 }
 
 // Removes each of these accounts, with its note, or else none of them.
-pub fn remove_batch(
+pub fn remove_all(
   edit review: Review,
   card: AccountId,
   notes: Map<AccountId, Text>,
@@ -153,8 +153,8 @@ pub fn remove_batch(
   }
 
   // Another tab may have opened another review since these were listed.
-  if not review.directory.has(card) { fail Refusal.not_on_offer }
-  offered = Set.of(accounts_to_offer(review, card, reviewer))
+  if not review.directory.has(card) { fail Refusal.cant_remove_in_batch }
+  offered = Set.of(offer_to_remove_all(review, card, reviewer))
   var changed = review
   for id, note in notes {
     invariant every other, _ in notes {
@@ -165,7 +165,7 @@ pub fn remove_batch(
       entry.successor() is none or entry.successor() == review.entries[at].successor()
     }
 
-    if not offered.has(id) { fail Refusal.not_on_offer }
+    if not offered.has(id) { fail Refusal.cant_remove_in_batch }
     changed.decide(id, Verdict { choice: :remove(none), reviewer, date, note, is_batch: true })
   }
 

@@ -31,14 +31,14 @@ fn half_done() -> Review {
 }
 
 test "the offer has the holder's accounts that await the reviewer, with the card's first" {
-  expect accounts_to_offer(half_done(), AccountId(0), ann) == ids([0, 3])
-  expect accounts_to_offer(half_done(), AccountId(3), ann) == ids([3, 0])
-  expect accounts_to_offer(half_done(), AccountId(2), bo) == ids([2])
+  expect offer_to_remove_all(half_done(), AccountId(0), ann) == ids([0, 3])
+  expect offer_to_remove_all(half_done(), AccountId(3), ann) == ids([3, 0])
+  expect offer_to_remove_all(half_done(), AccountId(2), bo) == ids([2])
 }
 
 test "each removal has its own note, and the record says that it was in a batch" {
   var review = half_done()
-  remove_batch(edit review, AccountId(0), notes_for(ids([0, 3])), ann, today)
+  remove_all(edit review, AccountId(0), notes_for(ids([0, 3])), ann, today)
   expect review.entry(AccountId(3)).verdict
     == Verdict { choice: :remove(none), reviewer: ann, date: today, note: "Note 3", is_batch: true }
   expect notes_on(review, AccountId(0)) == ["Removed in a batch.", "Reason: “Note 0”"]
@@ -48,20 +48,14 @@ test "an account that's decided, passed on, another person's or unknown stops th
   var review = half_done()
   (card, other) = each((0, 1), (0, 2), (0, 4), (0, 99), (99, 3))
   notes = notes_for(ids([0, other]))
-  expect remove_batch(edit review, AccountId(card), notes, ann, today) fails :not_on_offer
+  expect remove_all(edit review, AccountId(card), notes, ann, today) fails :cant_remove_in_batch
   expect review == half_done()
 }
 
 test "a reviewer can't remove her own accounts" {
   var review = review_of([member(ann, "Wiki"), member(ann, "Mail")])
   expect held_back(review, ids([0, 1]), ann).values() == [Refusal.own_access, :own_access]
-  expect remove_batch(
-    edit review,
-    AccountId(0),
-    notes_for(ids([0, 1])),
-    ann,
-    today,
-  ) fails :own_access
+  expect remove_all(edit review, AccountId(0), notes_for(ids([0, 1])), ann, today) fails :own_access
 }
 
 test "of one person's two accounts that run a tool, the second needs a successor" {
@@ -71,7 +65,7 @@ test "of one person's two accounts that run a tool, the second needs a successor
 
   var review = copy before
   notes = notes_for(ids([0, 1, 2]))
-  expect remove_batch(edit review, AccountId(0), notes, ann, today) fails :needs_successor
+  expect remove_all(edit review, AccountId(0), notes, ann, today) fails :needs_successor
   expect review == before
 }
 
@@ -90,7 +84,7 @@ fn offers(rows: Str, is_older: Bool = false) -> List<List<Int>> {
   )
   found = read_lists(lists, today).directory
   review = Review(if is_older { found.without_stranger_emails() } else { found }, ann)
-  found.account_ids().map(card => accounts_to_offer(review, card, ann).map(id => Int(id)))
+  found.account_ids().map(card => offer_to_remove_all(review, card, ann).map(id => Int(id)))
 }
 
 test "namesakes with different addresses are different people, on the staff or not" {
@@ -155,10 +149,10 @@ test "what isn't held back is accepted, and the rest couldn't be removed one by 
   for card in before.directory.account_ids() {
     var review = copy before
     reviewer = review.reviewer(card)
-    offered = accounts_to_offer(review, card, reviewer)
+    offered = offer_to_remove_all(review, card, reviewer)
     refusals = held_back(review, offered, reviewer)
     going = offered.filter(id => not refusals.has(id))
-    remove_batch(edit review, card, notes_for(going), reviewer, today)
+    remove_all(edit review, card, notes_for(going), reviewer, today)
     expect review.directory.account_ids().filter(id => review.entry(id) != before.entry(id))
       == going.sorted()
     for id, reason in refusals {

@@ -5,21 +5,21 @@ import ./directory { AccountId, Directory, PersonId }
 import ./entry { Entry, Pass, Verdict }
 import ./succession { is_inheriting, is_last_admin, is_losing, is_working_admin }
 
-pub table Refusal | message: Str {
-  signed_off      | "This review is signed off, so it can't be changed."
-  own_access      | "Nobody may judge their own access."
-  not_yours       | "That's for another reviewer to do."
-  already_decided | "This account already has a verdict."
-  not_employed    | "A reviewer has to be on the current staff."
-  unfit_reviewer  | "That person can't review this account."
-  needs_successor | "This is the tool's last administrator, so name a successor."
-  unfit_successor | "That person can't take over this tool."
-  holder_inherits | "This person is named to take over the tool. Withdraw that removal first."
-  needs_note      | "This was to be removed, so keeping it needs a note."
-  not_routine     | "Some of those accounts can no longer be kept in a batch."
-  not_on_offer    | "Some of those accounts can no longer be removed in a batch."
-  out_of_date     | "The review has just changed. Read it again before you sign."
-  replaced        | "Another tab has closed that review, so nothing was changed."
+pub table Refusal      | message: Str {
+  signed_off           | "This review is signed off, so it can't be changed."
+  own_access           | "Nobody may judge their own access."
+  not_yours            | "That's for another reviewer to do."
+  already_decided      | "This account already has a verdict."
+  not_employed         | "A reviewer has to be on the current staff."
+  unfit_reviewer       | "That person can't review this account."
+  needs_successor      | "This is the tool's last administrator, so name a successor."
+  unfit_successor      | "That person can't take over this tool."
+  holder_inherits      | "This person is named to take over the tool. Withdraw that removal first."
+  needs_note           | "This was to be removed, so keeping it needs a note."
+  cant_keep_in_batch   | "Some of those accounts can no longer be kept in a batch."
+  cant_remove_in_batch | "Some of those accounts can no longer be removed in a batch."
+  out_of_date          | "The review has just changed. Read it again before you sign."
+  replaced             | "Another tab has closed that review, so nothing was changed."
 }
 
 // Every account starts in the queue of the `lead`, who also signs the review off.
@@ -209,9 +209,9 @@ fn Review.keep_refusal(self, id: AccountId, verdict: Verdict) -> Refusal? {
   }
 
   account = @directory.account(id)
-  if verdict.is_again and not @directory.was_kept_alone(account) { return :not_routine }
+  if verdict.is_again and not @directory.was_kept_alone(account) { return :cant_keep_in_batch }
   if not @directory.was_to_go(account) { return none }
-  if verdict.is_batch { return :not_routine }
+  if verdict.is_batch { return :cant_keep_in_batch }
   if verdict.has_note() { none } else { :needs_note }
 }
 

@@ -1,22 +1,22 @@
-// The second batch: its button, and the accounts and earlier notes to read before confirming.
+// The batch "Keep again": its button, and the accounts and earlier notes to read before confirming.
 import fields
 import icons { Icon }
 import extra/data_table { column }
 import widgets/dialog { Dialog }
 import ../answering
-import ../rules/again { repeat_accounts }
 import ../rules/directory { AccountId, Directory }
+import ../rules/keep_again { offer_to_keep_again }
 import ../rules/review { Review }
 import ../session
 import ../wording
 
-data Repeat { id: AccountId, account: Text, login: Text, finding: Text, note: Text }
-pub Repeat is fields.Fields
+data Listed { id: AccountId, account: Text, login: Text, finding: Text, note: Text }
+pub Listed is fields.Fields
 
-fn describe(directory: Directory, id: AccountId) -> Repeat {
+fn describe(directory: Directory, id: AccountId) -> Listed {
   account = directory.account(id)
   verdict = directory.match_of(account)?.verdict else panic("only a kept account is offered")
-  Repeat {
+  Listed {
     id,
     account: "{directory.holder(id).name} · {account.tool}",
     login: wording.login_of(account),
@@ -31,8 +31,8 @@ fn describe(directory: Directory, id: AccountId) -> Repeat {
 
 pub view KeepAgain(review: Review) {
   // A yes covers only the accounts that were on offer when the question was asked.
-  var shown: List<Repeat>? = none
-  live offered = repeat_accounts(review, session.waiting)
+  var shown: List<Listed>? = none
+  live offered = offer_to_keep_again(review, session.waiting)
 
   task drop_stale_question {
     restart on session.facts, session.reviewer
@@ -45,23 +45,23 @@ pub view KeepAgain(review: Review) {
       <Icon name={icons.history}/>"Keep again · {@offered.size}"
     </button>
   }
-  if @shown is some(repeats) { <Question repeats={repeats} on.close={@shown = none}/> }
+  if @shown is some(listed) { <Question listed={listed} on.close={@shown = none}/> }
 }
 
-view Question(repeats: List<Repeat>, on.close) {
+view Question(listed: List<Listed>, on.close) {
   live columns = [
     column("account", "Account", cell_class: "wrap"),
     column("finding", "Then and now", width: 150),
     column("note", "Earlier note", cell_class: "wrap"),
   ]
-  live table = data_table.table(repeats, repeat => "{repeat.id}", @columns, is_paged: false)
+  live table = data_table.table(listed, it => "{it.id}", @columns, is_paged: false)
 
   fn confirm() {
-    answering.keep_all_again(repeats.map(repeat => repeat.id))
+    answering.keep_again(listed.map(it => it.id))
     on.close()
   }
 
-  heading = "Keep {wording.count_accounts(repeats.size)} again?"
+  heading = "Keep {wording.count_accounts(listed.size)} again?"
 
   <Dialog class="keep-again" aria-label={heading} on.close={on.close()}>
     <div class="stack">
@@ -69,11 +69,11 @@ view Question(repeats: List<Repeat>, on.close) {
       <p class="muted">
         "The earlier review kept each on its own, and its holder, job, role and finding haven't changed. These will be your verdicts, and the record will say that they were kept again in a batch."
       </p>
-      <data_table.Table table={@table} label="Accounts to keep again" class="repeats">
-        view cell(repeat, field) {
+      <data_table.Table table={@table} label="Accounts to keep again" class="listed">
+        view cell(it, field) {
           match field {
-            "account" => <div>{repeat.account}<div class="muted">{repeat.login}</div></div>
-            else => "{@table.cell_text(repeat, field)}"
+            "account" => <div>{it.account}<div class="muted">{it.login}</div></div>
+            else => "{@table.cell_text(it, field)}"
           }
         }
       </data_table.Table>

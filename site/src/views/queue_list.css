@@ -1,5 +1,4 @@
 .tiers { overflow-y: auto }
-.batch { flex: none }
 .rest { padding: 0.5rem 0.75rem }
 h3 { position: sticky; top: 0; padding: 0.75rem 0.75rem 0.35rem; background: var(--background) }
 

@@ -1,13 +1,12 @@
 // The accounts that are waiting for the reviewer, tier by tier.
-import icons { Icon }
 import ../answering
-import ../rules/batch { routine_accounts }
-import ../rules/directory { AccountId, Directory, PersonId }
+import ../rules/directory { Directory, PersonId }
 import ../rules/queue { Assessment, Tier }
 import ../rules/review { Review }
 import ../session
 import ../wording
 import ./keep_again { KeepAgain }
+import ./keep_ordinary { KeepOrdinary }
 
 // Only the head of each tier is listed.
 const max_rows = 20
@@ -21,17 +20,7 @@ fn count_by_holder_and_tool(directory: Directory) -> Map<(PersonId, Text), Int> 
   counts
 }
 
-action keep_routine(accounts: List<AccountId>) {
-  skip if running
-
-  question = "Keep {accounts.size.with_noun("ordinary account", "ordinary accounts")}?"
-  detail = "This leaves out administrators' accounts and your own. The record will say that they were kept in a batch."
-  if await session.confirm(question, detail, "Keep them") { answering.keep_all(accounts) }
-}
-
 pub view QueueList(review: Review) {
-  live routine = routine_accounts(review, session.waiting)
-
   <div class="tiers">
     for tier in Tier.all {
       members = session.waiting.filter(it => it.tier() == tier)
@@ -53,11 +42,7 @@ pub view QueueList(review: Review) {
     }
   </div>
   <KeepAgain review={review}/>
-  if not @routine.is_empty() {
-    <button class="batch" on.click={keep_routine(@routine)}>
-      <Icon name={icons.check_check}/>"Keep {@routine.size} ordinary"
-    </button>
-  }
+  <KeepOrdinary review={review}/>
 }
 
 view QueueRow(directory: Directory, assessment: Assessment, ...button) {

@@ -1,4 +1,4 @@
-// Removing all of one person's accounts: its button, and the list to read before confirming.
+// The batch "Remove all": its button, and the list to read before confirming.
 import fields
 import icons { Icon }
 import extra/data_table { column }
@@ -6,7 +6,7 @@ import widgets/dialog { Dialog }
 import ../answering
 import ../reports/ledger { role_of }
 import ../rules/directory { AccountId, PersonId }
-import ../rules/remove_all { accounts_to_offer, held_back }
+import ../rules/remove_all { offer_to_remove_all, held_back }
 import ../rules/review { Refusal, Review }
 import ../session
 import ../wording
@@ -32,7 +32,7 @@ fn describe(review: Review, offered: [AccountId], reviewer: PersonId) -> List<Li
 pub view RemoveAll(review: Review, card: AccountId, reviewer: PersonId) {
   // A yes covers only the accounts that were listed when the question was asked.
   var shown: List<Listed>? = none
-  live offered = accounts_to_offer(review, card, reviewer)
+  live offered = offer_to_remove_all(review, card, reviewer)
 
   task drop_stale_question {
     restart on session.facts, card, reviewer

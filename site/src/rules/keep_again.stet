@@ -1,4 +1,4 @@
-// Keeping again, in one batch, the exceptions that the earlier review looked at and kept.
+// The batch "Keep again", for the exceptions that the earlier review looked at and kept.
 import time { Date }
 import ../reading/spelling { alias, spelling_key }
 import ./directory { Account, AccountId, Directory, PersonId }
@@ -29,7 +29,7 @@ spec fn may_keep_again(review: Review, id: AccountId, reviewer: PersonId) -> Boo
     and is_as_it_was(review.directory, review.directory.account(id), reviewer)
 }
 
-fn is_repeat(review: Review, assessment: Assessment) -> Bool {
+fn is_on_offer(review: Review, assessment: Assessment) -> Bool {
   spec subject = review.directory.account(assessment.id)
   claim if are_findings_of(assessment.findings, review.directory, subject) {
     result == is_as_it_was(review.directory, subject, review.reviewer(assessment.id))
@@ -52,7 +52,7 @@ fn is_repeat(review: Review, assessment: Assessment) -> Bool {
 fn is_same(then: Str, now: Str) -> Bool { then == now or spelling_key(then) == spelling_key(now) }
 
 // Returns the accounts in a queue to offer.
-pub fn repeat_accounts(review: Review, queue: [Assessment]) -> List<AccountId> {
+pub fn offer_to_keep_again(review: Review, queue: [Assessment]) -> List<AccountId> {
   claim if every it in queue {
     are_findings_of(it.findings, review.directory, review.directory.account(it.id))
   } {
@@ -64,7 +64,7 @@ pub fn repeat_accounts(review: Review, queue: [Assessment]) -> List<AccountId> {
     }
   }
 
-  queue.filter(it => is_repeat(review, it)).map(it => it.id)
+  queue.filter(it => is_on_offer(review, it)).map(it => it.id)
 }
 
 // Keeps each of these accounts, with its note, or else none of them. Like the ordinary batch, it
@@ -100,7 +100,9 @@ pub fn keep_again(
   assessments = assess(review.directory)
   for id, _ in notes {
     is_waiting = review.directory.has(id) and review.awaits(id, reviewer)
-    if not (is_waiting and is_repeat(review, assessments[Int(id)])) { fail Refusal.not_routine }
+    if not (is_waiting and is_on_offer(review, assessments[Int(id)])) {
+      fail Refusal.cant_keep_in_batch
+    }
   }
 
   for id, note in notes {

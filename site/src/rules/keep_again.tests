@@ -34,7 +34,7 @@ fn kept() -> Review { judged(Review(lists(), ann)) }
 
 // Whether it's offered, which has to be just when keeping it again is accepted.
 fn is_offered(review: Review, reviewer: PersonId = ann) -> Bool {
-  offered = repeat_accounts(review, queue_for(review, assess(review.directory), reviewer))
+  offered = offer_to_keep_again(review, queue_for(review, assess(review.directory), reviewer))
   var trial = copy review
   keep_again(edit trial, Map.of([figma], id => (id, "")), reviewer, today) catch _ {
     expect trial == review
@@ -89,5 +89,5 @@ test "no account is kept again twice running" {
   again = second.entry(figma).verdict else panic("it was kept")
   var third = after(second, lists())
   expect not is_offered(third)
-  expect third.decide(figma, again) fails :not_routine
+  expect third.decide(figma, again) fails :cant_keep_in_batch
 }
