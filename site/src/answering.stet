@@ -39,14 +39,16 @@ fn Step.untouched_accounts(self) -> List<AccountId> {
 var history = List<Step>()
 pub live last_step = @history.last_where(step => not step.untouched_accounts().is_empty())
 
-task drop_stale_question {
-  restart on session.opening, session.current, session.reviewer
+// Any other answer may settle the account, or change who can be named.
+task stop_asking_on_any_change {
+  restart on session.identity, session.reviewer, session.current
 
   @asking = none
 }
 
+// Undo and the place in the queue are one reviewer's, in one review.
 task start_afresh {
-  restart on session.opening, session.facts, session.reviewer
+  restart on session.identity, session.reviewer
 
   @history.clear()
   @picked = none

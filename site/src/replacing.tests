@@ -9,7 +9,7 @@ import ./rules/fixtures { ann, today }
 import ./rules/matching { with_earlier }
 import ./rules/review { Review }
 import ./rules/summary { summarize }
-import ./steps { answer, close, open_file, open_review, pick, progress, saved_file, start }
+import ./steps { answer, close, open_file, open_review, paste, pick, progress, saved_file, start }
 
 with test_tabs
 
@@ -162,6 +162,24 @@ test "nor does one whose review an older version opened, and has replaced" {
   if is_heard and question is not :ordinary | :sign_off | :close {
     expect not tab.screen().contains("Another tab has")
   }
+}
+
+test "an open card goes if the review that takes its place has no such account" {
+  set_time_limit(120s)
+  smaller = paste("Email,Tool / bo@,Wiki", browser: "apart")
+  start(smaller)
+  tab = open_tab("/")
+  open_as_ann(tab, follow_up_file())
+  for step in each(["Record", "Cy Oh, Chat"], ["Map", "Cy Oh's Chat: Out of place"]) {
+    tab.click(step)
+  }
+
+  expect tab.is_visible(css(".account-dialog"))
+
+  tab.store(:local, "review", smaller.stored(:local, "review"))
+  expect not tab.is_visible(css(".account-dialog"))
+  tab.click("Queue")
+  expect progress(tab) == "0 kept · 0 to remove · 1 unreviewed"
 }
 
 test "a review that the browser has no room for can still be answered and closed" {

@@ -7,14 +7,13 @@ import time { Date }
 import widgets/dialog
 import widgets/toasts
 import ./rules/batch { Batch }
-import ./rules/directory { AccountId, PersonId }
+import ./rules/directory { AccountId, Directory, PersonId }
 import ./rules/entry { Choice, Pass, Verdict }
 import ./rules/findings { Finding }
 import ./rules/queue { assess, queue_for }
 import ./rules/review { Refusal, Review }
 import ./unsent_notes
 
-// `opening` is new each time that a review is started or opened, even one with the same accounts.
 data Saved { review: Review? = none, reviewer: PersonId? = none, opening: Text = "" }
 Saved is Json
 
@@ -22,7 +21,7 @@ live store = storage.slot("review", Saved {})
 
 pub live is_unreadable = @store.is_unreadable
 pub live current = @store.value.review
-pub live opening = @store.value.opening
+live opening = @store.value.opening
 pub live reviewers = @current?.reviewers() else []
 
 pub live reviewer = @reviewers.first_where(person => person == @store.value.reviewer)
@@ -30,6 +29,22 @@ pub live reviewer = @reviewers.first_where(person => person == @store.value.revi
 // This has a value of its own so that a verdict doesn't have every account assessed again.
 pub live facts = @current?.directory
 pub live assessments = @facts.map(assess) else []
+
+// What makes this the same review, whatever is answered in it. `opening` is new each time that a
+// review is started or opened, even one with the same accounts. That isn't enough alone, since it's
+// empty in all that an older version saves, and one of those may still be open in another tab.
+pub data ReviewIdentity { opening: Text, facts: Directory? }
+
+// Another tab can replace the review at any time, and an id then means some other account. Each
+// guard against that compares this one value:
+// - `change_shown` refuses any change that's meant for another review. That covers a tab which
+//   hasn't heard yet, so make every change through it.
+// - `Frame` starts every view afresh, so a question that's kept in a view's var needs no more.
+// - State outside the views needs a task that restarts on this, as answering.stet has.
+// - A yes-or-no question outlives its view, so ask it by `confirm` or `erasing.may_erase`. A claim
+//   in app.stet sees to that.
+// A question that also rests on the reviewer, or on the verdicts so far, has to watch those itself.
+pub live identity = ReviewIdentity { opening: @opening, facts: @facts }
 
 pub live waiting = if @current is some(review) and @reviewer is some(reviewer) {
   queue_for(review, @assessments, reviewer)
@@ -63,19 +78,20 @@ fn replace_with(saved: Saved) {
 
 // Asks about the review that's open. A yes doesn't count for one that has taken its place.
 pub fn confirm(question: Str, detail: Str, accept: Str) -> Bool {
-  asked = copy (@opening, @facts)
+  asked = copy @identity
   if not await dialog.confirm(question, detail: detail, accept: accept) { return false }
-  if (@opening, @facts) == asked { return true }
+  if @identity == asked { return true }
   toasts.show(Refusal.replaced.message, kind: :warning)
   false
 }
 
-// Changes what's saved, unless that's no longer the review that this tab shows, in which an id
-// would mean something else. If the change is refused, this says why and returns false.
+// Changes what's saved, unless that's no longer the review that this tab shows. If the change is
+// refused, this says why and returns false.
 fn change_shown(change: pure fn(edit Saved) fails Refusal) -> Bool {
-  shown = copy (@opening, @facts)
+  shown = copy @identity
   @store.change(saved => {
-    if (saved.opening, saved.review?.directory) != shown { fail Refusal.replaced }
+    newest = ReviewIdentity { opening: saved.opening, facts: saved.review?.directory }
+    if newest != shown { fail Refusal.replaced }
     change(edit saved)
   }) catch refusal {
     toasts.show(refusal.message, kind: :warning)

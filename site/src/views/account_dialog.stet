@@ -3,19 +3,11 @@ import icons { Icon }
 import widgets/dialog { Dialog }
 import ../rules/directory { AccountId }
 import ../rules/review { Review }
-import ../session
 import ../wording
 import ./account_card { AccountCard }
 
 pub view AccountDialog(review: Review, edit opened: AccountId?) {
-  // Another tab may replace the review, and the id would then mean a different account.
-  task close_if_replaced {
-    restart on session.facts
-
-    @opened = none
-  }
-
-  if @opened is some(id) and review.directory.has(id) {
+  if @opened is some(id) {
     <Dialog
       class="account-dialog"
       aria-label={wording.account_title(review.directory, id)}

@@ -16,7 +16,7 @@ pub view Decision(review: Review, id: AccountId) {
   is_own = account.holder == session.reviewer
 
   <div class="decision">
-    <RemoveAll review={review} card={id} reviewer={review.reviewer(id)}/>
+    <RemoveAll review={review} card={id} reviewer={review.reviewer(id)} key={id}/>
     for at, pass in review.entry(id).passes key at {
       <p><Icon name={icons.forward}/>{wording.describe_pass(review.directory, pass)}</p>
     }

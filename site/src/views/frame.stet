@@ -17,7 +17,7 @@ pub view Frame(children: view()) {
     <WhoAreYou review={review}/>
   } else if session.current is some(review) {
     // The key withdraws every screen's open questions when another tab replaces the review.
-    <div class="shell" key={session.opening}>
+    <div class="shell" key={session.identity}>
       <header>
         <a class="brand" href="/">
           <Icon name={icons.key_round}/>"{wording.quarter(review.directory)} review"

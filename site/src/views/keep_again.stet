@@ -34,8 +34,8 @@ pub view KeepAgain(review: Review) {
   var shown: List<Listed>? = none
   live offered = offer_to_keep_again(review, session.waiting)
 
-  task drop_stale_question {
-    restart on session.facts, session.reviewer
+  task drop_last_reviewers_question {
+    restart on session.reviewer
 
     @shown = none
   }

@@ -34,8 +34,8 @@ pub view RemoveAll(review: Review, card: AccountId, reviewer: PersonId) {
   var shown: List<Listed>? = none
   live offered = offer_to_remove_all(review, card, reviewer)
 
-  task drop_stale_question {
-    restart on session.facts, card, reviewer
+  task drop_last_reviewers_question {
+    restart on reviewer
 
     @shown = none
   }

@@ -81,7 +81,7 @@ view StartForm() {
   live staff = @directory.staff().sorted_by(id => @directory.person(id).name)
 
   // Another tab may change these, and an answer covers only the strangers who were shown.
-  task drop_stale_question {
+  task stop_asking_if_lists_change {
     restart on draft.pasted, @lead_key
 
     @is_asking = false
