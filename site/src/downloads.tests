@@ -9,7 +9,7 @@ test "each download is named after the day that its lists were exported" {
   tab = paste(
     "Email,Tool / bo@,Wiki / cy@,Wiki / di@,Wiki",
     staff: clerks_and_leaver,
-    exported: end_of_q3,
+    export_date: end_of_q3,
   )
   start(tab)
   answer(tab, "Bo Ek · Wiki", "Remove")

@@ -6,24 +6,27 @@ import ./reading/dates { DateOrder }
 import ./reading/lists { Lists, Reading, read_lists }
 import ./reading/sheets { Sheet }
 import ./reading/strangers { Stranger, mark_as }
-import ./rules/directory { Person }
+import ./rules/directory { Directory, Person }
 import ./rules/earlier { Earlier }
 import ./rules/matching { with_earlier }
+import ./rules/older_saves
 import ./rules/review { Review }
 import ./sample/sample
 import ./session
 import ./wording
 
 // The lead is kept by her `lead_key`, so that editing the staff list can't make her someone else.
-// `exported` is a date that she has typed, and `pasted_on` the day that the lists were begun.
 data Draft {
   lists: Lists = Lists {},
-  exported: Date? = none,
-  pasted_on: Date? = none,
+  typed_date: Date? = none,
+  paste_date: Date? = none,
   lead: Text = "",
 }
 
-Draft is Json
+Draft is Json {
+  typed_date as "exported"
+  paste_date as "pasted_on"
+}
 
 // The earlier review is saved apart from the lists, which change with every key.
 data Added { earlier: Earlier? = none }
@@ -31,12 +34,24 @@ Added is Json
 
 live store = storage.slot("draft", Draft {})
 live added = storage.slot("earlier", Added {})
-var current_day = session.today()
-live saved_date: Date? = @store.value.exported else @store.value.pasted_on
+
+// "Lists exported on" is the date that she has typed, or else the day that the lists were begun.
+// Until there's either, it follows the calendar, since the page may be left open overnight.
+pub live export_date = @store.value.typed_date else @store.value.paste_date else @today
+live is_undated = @store.value.typed_date is none and @store.value.paste_date is none
+var today = session.today()
+
+task follow_calendar {
+  run while @is_undated
+
+  loop {
+    @today = session.today()
+    await sleep(1m)
+  }
+}
 
 pub live pasted = @store.value.lists
-pub live exported = @saved_date else @current_day
-pub live reading = read_lists(@pasted, @exported)
+pub live reading = read_lists(@pasted, @export_date)
 pub live earlier = @added.value.earlier
 pub live is_blank = @pasted.is_blank() and @earlier is none
 
@@ -52,33 +67,10 @@ pub live obstacle: Text? = if not @reading.problems.is_empty() {
   "Paste the accounts to review."
 } else if @lead is none {
   "Say who you are, so that your own accounts go to someone else."
-} else if @earlier is some(earlier) and not earlier.precedes(@exported) {
+} else if @earlier is some(earlier) and not earlier.precedes(@export_date) {
   "{wording.too_late(earlier)} Change their date, or take it off."
 } else {
   none
-}
-
-// The page may be left open overnight.
-task follow_today {
-  run while @saved_date is none
-
-  loop {
-    @current_day = session.today()
-    await sleep(1m)
-  }
-}
-
-// Older versions saved lists with no date. A review that was made from them still has it.
-task date_older_lists {
-  run while @saved_date is none and not @pasted.is_blank()
-
-  date = if session.current is some(review) and is_source_of(review) {
-    review.directory.as_of
-  } else {
-    @current_day
-  }
-
-  @store.change(draft => draft.pasted_on = draft.pasted_on else date)
 }
 
 pub fn lead_key(person: Person) -> Text {
@@ -86,15 +78,15 @@ pub fn lead_key(person: Person) -> Text {
 }
 
 pub fn set_text(sheet: Sheet, text: Str) {
-  date = @current_day
+  date = @today
   @store.change(draft => {
     draft.lists.texts[sheet] = text
-    draft.pasted_on = if draft.lists.is_blank() { none } else { draft.pasted_on else date }
+    draft.paste_date = if draft.lists.is_blank() { none } else { draft.paste_date else date }
   })
 }
 
 pub fn set_date_order(order: DateOrder?) { @store.change(draft => draft.lists.date_order = order) }
-pub fn set_exported(date: Date) { @store.change(draft => draft.exported = date) }
+pub fn set_export_date(date: Date) { @store.change(draft => draft.typed_date = date) }
 pub fn set_lead(key: Str) { @store.change(draft => draft.lead = key) }
 pub fn set_earlier(earlier: Earlier?) { @added.set(Added { earlier }) }
 pub fn clear() { replace_with(Draft {}) }
@@ -106,20 +98,23 @@ fn replace_with(draft: Draft) {
 
 // A review that was opened from a file may have nothing to do with these lists.
 pub fn is_source_of(review: Review) -> Bool {
-  (as_of, listed) = (review.directory.as_of, review.directory.without_earlier())
+  now = read_as_for(review) else return false
+  saved = review.directory.without_earlier()
+  saved == now or older_saves.is_older_form_of(saved, now)
+}
+
+// Reads the lists as this review's lead would have, or returns none if she couldn't start from
+// them.
+fn read_as_for(review: Review) -> Directory? {
+  as_of = review.directory.as_of
   again = read_lists(@pasted, as_of)
-  if not again.problems.is_empty() or not again.directory.is_employed(review.lead) { return false }
+  if not again.problems.is_empty() or not again.directory.is_employed(review.lead) { return none }
 
   // The strangers whom the review lacks are those that its lead would have marked as herself.
   names = Set.of(review.directory.people.map(person => person.name))
   own = again.strangers.filter(stranger => not names.has(stranger.name))
-  marked = if own.is_empty() {
-    again
-  } else {
-    read_lists(@pasted, as_of, marks: mark_as(review.lead, own))
-  }
-
-  marked.directory == listed or marked.directory.without_stranger_emails() == listed
+  if own.is_empty() { return again.directory }
+  read_lists(@pasted, as_of, marks: mark_as(review.lead, own)).directory
 }
 
 // Puts a closed review's earlier one back beside the lists that it was made from.
@@ -130,13 +125,17 @@ pub fn take_back_earlier(review: Review) {
 }
 
 pub fn fill_with_sample() {
-  replace_with(Draft { lists: sample.all_lists(), exported: sample.exported, lead: sample.lead })
+  replace_with(Draft {
+    lists: sample.all_lists(),
+    typed_date: sample.export_date,
+    lead: sample.lead,
+  })
 }
 
 // `own` has the strangers whom the lead has marked as herself.
 pub fn reading_with(own: [Stranger]) -> Reading {
   if @lead is some(lead) and not own.is_empty() {
-    read_lists(@pasted, @exported, marks: mark_as(lead, own))
+    read_lists(@pasted, @export_date, marks: mark_as(lead, own))
   } else {
     @reading
   }
@@ -153,4 +152,18 @@ pub fn start_review(own: [Stranger]) {
     if session.current is none { set_earlier(none) }
     session.open(Review(directory, lead) catch _ { panic("the lead is one of the staff") }, lead)
   }
+}
+
+// Today's version dates the lists as they're begun, so only those that an older one saved can have
+// text and no date. A review that was made from them still has it.
+task date_older_lists {
+  run while @is_undated and not @pasted.is_blank()
+
+  date = if session.current is some(review) and is_source_of(review) {
+    review.directory.as_of
+  } else {
+    @today
+  }
+
+  @store.change(draft => draft.paste_date = draft.paste_date else date)
 }

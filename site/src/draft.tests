@@ -64,8 +64,8 @@ table label(box: Box) -> Str {
 
 test "the date is today's until it's typed or a list is filled, and then stays" (steps: FewSteps) {
   set_time_limit(120s)
-  var tab = open_tab("/"), today = Date { year: 2026, month: 9, day: 30 }
-  var expected = today, is_typed = false, filled = Set<Box>()
+  var tab = open_tab("/"), day = Date { year: 2026, month: 9, day: 30 }
+  var expected = day, is_typed = false, filled = Set<Box>()
   for step in steps {
     match step {
       :fill(box) => {
@@ -93,10 +93,10 @@ test "the date is today's until it's typed or a list is filled, and then stays" 
     }
 
     if step is :stay_overnight | :come_back_tomorrow {
-      today = today.plus_days(1) else panic("that's a date")
+      day = day.plus_days(1) else panic("that's a date")
     }
 
-    if filled.is_empty() and not is_typed { expected = today }
+    if filled.is_empty() and not is_typed { expected = day }
     expect tab.value("Lists exported on") == "{expected}"
   }
 }

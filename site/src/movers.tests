@@ -65,7 +65,7 @@ test "a stranger's move, and one that's still to come, get a notice and leave no
     "Email,Tool / bo@,Wiki / cy@,Wiki",
     staff: clerks_and_leaver,
     changes: "Name,Old job,Date / Zed Poe,Manager,2026-06-01 / Bo Ek,Manager,2026-10-02",
-    exported: end_of_q3,
+    export_date: end_of_q3,
   )
   expect remarks(tab, "job_changes") == [
     "Line 2: Zed Poe isn't on the staff list, so this is ignored.",

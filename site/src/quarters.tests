@@ -4,7 +4,7 @@ import ./company { clerks, end_of_q3, end_of_q4 }
 import ./steps { answer, keep_the_rest, paste, signed_file, start }
 
 pub fn start_earlier(accounts: Str, staff: Str = clerks) -> BrowserTab {
-  tab = paste(accounts, staff: staff, exported: end_of_q3, browser: "last quarter")
+  tab = paste(accounts, staff: staff, export_date: end_of_q3, browser: "last quarter")
   start(tab)
   tab
 }
@@ -37,10 +37,16 @@ pub fn follow(
   accounts: Str,
   staff: Str = clerks,
   sign_ins: Str = "",
-  exported: Str = end_of_q4,
+  export_date: Str = end_of_q4,
   browser: Str = "tab",
 ) -> BrowserTab {
-  tab = paste(accounts, staff: staff, sign_ins: sign_ins, exported: exported, browser: browser)
+  tab = paste(
+    accounts,
+    staff: staff,
+    sign_ins: sign_ins,
+    export_date: export_date,
+    browser: browser,
+  )
   add_earlier(tab, file)
   start(tab)
   tab

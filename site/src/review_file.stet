@@ -27,7 +27,7 @@ pub action add_earlier(file: File) {
   review = await read_review(file) else return
   match summarize(review) {
     none => refuse("That review isn't signed off, so it can't be followed up.")
-    some(earlier) if not earlier.precedes(draft.exported) => refuse(wording.too_late(earlier))
+    some(earlier) if not earlier.precedes(draft.export_date) => refuse(wording.too_late(earlier))
     some(earlier) => draft.set_earlier(earlier)
   }
 }

@@ -33,7 +33,7 @@ test "a review that the first version saved still opens, from a file or from the
 
 test "a review that the first version saved can be followed up" {
   signed = first_version.replace(`"lead":0`, `"lead":0,"signed":"2027-03-01"`)
-  tab = follow(signed, "Login,Tool / bo,Wiki / bo,Mail", exported: "2027-06-01")
+  tab = follow(signed, "Login,Tool / bo,Wiki / bo,Mail", export_date: "2027-06-01")
   expect question(tab) == "Does Bo Ek still need Wiki?"
   expect earlier_removals(tab) == ["Wiki bo Bo Ann 2027-03-01 Still open"]
 }

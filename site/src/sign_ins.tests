@@ -6,7 +6,7 @@ import ./steps { details, paste, queue, remarks, start }
 with test_tabs
 
 fn with_sign_ins(accounts: Str, sign_ins: Str) -> BrowserTab {
-  paste(accounts, staff: clerks_and_leaver, sign_ins: sign_ins, exported: end_of_q3)
+  paste(accounts, staff: clerks_and_leaver, sign_ins: sign_ins, export_date: end_of_q3)
 }
 
 test "a sign-in counts for the one account that has its login, though the staff list lacks that" {

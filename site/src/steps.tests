@@ -16,11 +16,11 @@ pub fn paste(
   staff: Str = clerks,
   changes: Str = "",
   sign_ins: Str = "",
-  exported: Str = end_of_q4,
+  export_date: Str = end_of_q4,
   browser: Str = "tab",
 ) -> BrowserTab {
   tab = open_tab("/", browser: browser)
-  tab.type("Lists exported on", exported)
+  tab.type("Lists exported on", export_date)
   put(tab, "Staff list", staff)
   put(tab, "Job changes", changes)
   put(tab, "Accounts", accounts)

@@ -43,7 +43,8 @@ pub data Account {
   stranger_email: Text? = none,
 }
 
-// Each job and each tool has one spelling throughout, so they can be compared as they're written.
+// `as_of` is the export date of the lists. Each job and each tool has one spelling throughout, so
+// they can be compared as they're written.
 pub data Directory {
   as_of: Date,
   people: List<Person>,
@@ -81,11 +82,6 @@ pub fn Directory.was_kept_alone(self, account: Account) -> Bool {
 // Returns the directory as it was read from the lists.
 pub fn Directory.without_earlier(self) -> Directory {
   Directory { ..self, accounts: @accounts.map(it => Account { ..it, link: none }), earlier: none }
-}
-
-// Returns the directory as it was read by the versions that didn't keep strangers' emails.
-pub fn Directory.without_stranger_emails(self) -> Directory {
-  Directory { ..self, accounts: @accounts.map(it => Account { ..it, stranger_email: none }) }
 }
 
 pub fn Directory.account_ids(self) -> List<AccountId> {

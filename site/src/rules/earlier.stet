@@ -52,4 +52,4 @@ Exception is Json {
 pub data Earlier { as_of: Date, lead: Text, signed: Date, accounts: List<EarlierAccount> }
 
 // Whether lists that were exported on this day can follow it up.
-pub fn Earlier.precedes(self, exported: Date) -> Bool { @as_of < exported }
+pub fn Earlier.precedes(self, export_date: Date) -> Bool { @as_of < export_date }

@@ -4,11 +4,13 @@ import time { Date }
 import ../reading/spelling { spelling_key }
 import ./directory { Account, AccountId, Directory, PersonId }
 import ./entry { Verdict }
+import ./older_saves
 import ./review { Refusal, Review }
 
 // Returns "" if no email address is known for a stranger's account.
 fn address_of(account: Account) -> Text {
-  texts = [account.stranger_email else "", account.qualifier else "", account.login]
+  older_email = older_saves.stranger_email_of(account)
+  texts = [account.stranger_email else "", older_email else "", account.login]
   spelling_key(texts.first_where(text => text.has('@')) else "")
 }
 

@@ -83,7 +83,7 @@ fn offers(rows: Str, is_older: Bool = false) -> List<List<Int>> {
     accounts: "Name,Login,Email,Tool\n" + spell_out(rows),
   )
   found = read_lists(lists, today).directory
-  review = Review(if is_older { found.without_stranger_emails() } else { found }, ann)
+  review = Review(if is_older { older_saves.without_stranger_emails(found) } else { found }, ann)
   found.account_ids().map(card => offer_to_remove_all(review, card, ann).map(id => Int(id)))
 }
 

@@ -3,7 +3,7 @@ import time { Date }
 import ../reading/lists { Lists }
 import ../reading/sheets { Sheet }
 
-pub const exported = Date { year: 2026, month: 12, day: 31 }
+pub const export_date = Date { year: 2026, month: 12, day: 31 }
 pub const lead = "maya@fernhill.example"
 
 const staff: Str = embed "staff.csv"

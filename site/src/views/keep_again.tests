@@ -53,7 +53,7 @@ test "unchanged exceptions are kept again in one step that can be undone, but no
     "Ed Ray Wiki Keep No peers Ann Lee",
   ]
 
-  third = follow(file, now, staff: staff, exported: "2027-02-28", browser: "next quarter")
+  third = follow(file, now, staff: staff, export_date: "2027-02-28", browser: "next quarter")
   expect third.texts(css(".earlier"))
     == ["In the Q4 2026 review, Ann Lee kept it again in a batch on Mar 1, 2027."]
   expect offered(third) == ["Ed Ray · Wiki ed@x.example No peers"]

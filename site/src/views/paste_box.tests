@@ -40,7 +40,7 @@ fn read_with(sheet: Sheet, text: Str) -> Reading {
   login = if sheet == :staff { "z" } else { "Ann" }
   var lists = lists_of(staff: "Name,Job\nAnn,Clerk", accounts: "Login,Tool\n{login},Wiki")
   lists.texts[sheet] = text
-  read_lists(lists, sample.exported)
+  read_lists(lists, sample.export_date)
 }
 
 // A column is ignored if neither emptying its cell nor writing a name there changes what's read.

@@ -6,7 +6,7 @@ import ../wording
 import ./lineup { Lineups }
 
 pub view Preview() {
-  live directory = read_lists(sample.all_lists(), sample.exported).directory
+  live directory = read_lists(sample.all_lists(), sample.export_date).directory
   live oddest = oddest_first(assess(@directory))[0]
 
   <aside class="preview" aria-label="An example">

@@ -158,7 +158,7 @@ test "next quarter follows them up, and those that weren't done can go again wit
     signed_file(ed_removed()),
     "Email,Tool,Role,Status / ed@,Wiki,Member / ed@,Mail,Member,Suspended / bo@,Wiki,Member / bo@,Bank,Member",
     staff: staff,
-    exported: "2027-02-28",
+    export_date: "2027-02-28",
     browser: "next quarter",
   )
   expect earlier_removals(tab) == [

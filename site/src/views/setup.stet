@@ -112,7 +112,12 @@ view StartForm() {
     </label>
     <label>
       "Lists exported on"
-      <input type="date" required value={draft.exported} on.change={draft.set_exported(value)}/>
+      <input
+        type="date"
+        required
+        value={draft.export_date}
+        on.change={draft.set_export_date(value)}
+      />
     </label>
     <label>
       "Order of dates"
