@@ -3,10 +3,10 @@ import fields
 import time { Date }
 import ../rules/directory { Account, AccountId }
 import ../rules/findings { Finding }
-import ../rules/outcome { Outcome, accounts_with, outcome_of }
 import ../rules/queue { Assessment }
 import ../rules/review { Review }
 import ../rules/roles
+import ../rules/verdicts { VerdictKind, accounts_with, verdict_kind }
 import ../wording
 
 // `reviewer` and `date` are those of the verdict, so an unreviewed account has neither.
@@ -18,7 +18,7 @@ pub data Line {
   login: Text,
   role: Text,
   findings: Text,
-  outcome: Text,
+  verdict: Text,
   reviewer: Text,
   date: Date?,
   notes: Text,
@@ -33,22 +33,22 @@ spec fn Line.is_faithful(self, review: Review) -> Bool {
     and @login == wording.login_of(review.directory.account(@id))
     and @person == review.directory.holder(@id).name
     and match review.entry(@id).verdict {
-      some(verdict) => @outcome == (if verdict.choice == :keep { "Keep" } else { "Remove" })
+      some(verdict) => @verdict == (if verdict.choice == :keep { "Keep" } else { "Remove" })
         and @reviewer == review.directory.name(verdict.reviewer)
         and @date == verdict.date
-      none => @outcome == "Unreviewed" and @reviewer == "" and @date is none
+      none => @verdict == "Unreviewed" and @reviewer == "" and @date is none
     }
 }
 
-pub fn lines_with(review: Review, assessments: [Assessment], outcome: Outcome) -> List<Line> {
+pub fn lines_with(review: Review, assessments: [Assessment], kind: VerdictKind) -> List<Line> {
   claim every id: AccountId {
     result.map(line => line.id).count_of(id)
-      == if review.directory.has(id) and outcome_of(review.entry(id)) == outcome { 1 } else { 0 }
+      == if review.directory.has(id) and verdict_kind(review.entry(id)) == kind { 1 } else { 0 }
   }
 
   claim every line in result { line.is_faithful(review) }
 
-  accounts_with(review, outcome)
+  accounts_with(review, kind)
     .map(id => line_for(review, id, assessments[Int(id)].findings))
     .sorted_by(line => (line.tool, line.person))
 }
@@ -78,7 +78,7 @@ pub fn all_lines(review: Review, assessments: [Assessment]) -> List<Line> {
 
   claim every line in result { line.is_faithful(review) }
 
-  Outcome.all.flat_map(outcome => lines_with(review, assessments, outcome))
+  VerdictKind.all.flat_map(kind => lines_with(review, assessments, kind))
 }
 
 fn line_for(review: Review, id: AccountId, findings: [Finding]) -> Line {
@@ -94,7 +94,7 @@ fn line_for(review: Review, id: AccountId, findings: [Finding]) -> Line {
     login: wording.login_of(account),
     role: role_of(account),
     findings: wording.headlines(findings),
-    outcome: outcome_of(entry).label,
+    verdict: verdict_kind(entry).label,
     reviewer: entry.verdict.map(verdict => review.directory.name(verdict.reviewer)) else "",
     date: entry.verdict?.date,
     notes: notes_on(review, id).join(" "),

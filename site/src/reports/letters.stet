@@ -1,6 +1,6 @@
 // A handover as a message to its recipient.
 import ../rules/directory { AccountId, Directory }
-import ../rules/outcome { Handover }
+import ../rules/handovers { Handover }
 import ../rules/queue { Assessment }
 import ../rules/review { Review }
 import ../wording

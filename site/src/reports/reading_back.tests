@@ -4,7 +4,7 @@ import time { Date }
 import ../rules/directory { AccountId, PersonId }
 import ../rules/entry { Verdict }
 import ../rules/fixtures { ann, pass, small_review, today, verdict }
-import ../rules/outcome { handovers }
+import ../rules/handovers { handovers }
 import ../rules/queue { assess }
 import ../rules/review { Review }
 import ./ledger { all_lines, removal_lines }

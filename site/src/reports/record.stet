@@ -2,9 +2,9 @@
 import markup
 import ../rules/directory { Directory }
 import ../rules/fate { Fate }
-import ../rules/outcome { Outcome, accounts_with }
 import ../rules/queue { Assessment }
 import ../rules/review { Review }
+import ../rules/verdicts { VerdictKind, accounts_with }
 import ../wording
 import ./follow_up { FollowUpLine, count_with, follow_up_lines }
 import ./ledger { Line, lines_with }
@@ -25,7 +25,7 @@ pub fn record_document(review: Review, assessments: [Assessment]) -> Html {
   signature = review.signed.map(
     date => "Signed off by {review.directory.name(review.lead)} on {date}."
   ) else "Draft: not signed off."
-  sections = Outcome.all.map(outcome => section(outcome, lines_with(review, assessments, outcome)))
+  sections = VerdictKind.all.map(kind => section(kind, lines_with(review, assessments, kind)))
   """
     <!doctype html>
     <html lang="en"><head><meta charset="utf-8"><title>{title}</title>{style}</head><body>
@@ -35,8 +35,8 @@ pub fn record_document(review: Review, assessments: [Assessment]) -> Html {
     """
 }
 
-fn section(outcome: Outcome, lines: [Line]) -> Html {
-  heading: Html = "<h2>{outcome.label} ({lines.size})</h2>"
+fn section(kind: VerdictKind, lines: [Line]) -> Html {
+  heading: Html = "<h2>{kind.label} ({lines.size})</h2>"
   if lines.is_empty() { return heading }
   """
     {heading}<table><thead><tr>

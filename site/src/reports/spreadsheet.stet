@@ -36,7 +36,7 @@ fn ledger_row(line: Line) -> List<Text> {
     line.job,
     line.role,
     line.findings,
-    line.outcome,
+    line.verdict,
     line.reviewer,
     line.date?.text() else "",
     line.notes,

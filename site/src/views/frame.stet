@@ -4,8 +4,9 @@ import router
 import widgets/dialog
 import widgets/toasts
 import widgets/tooltips
-import ../rules/outcome { accounts_with, handovers }
+import ../rules/handovers { handovers }
 import ../rules/review { Review }
+import ../rules/verdicts { accounts_with }
 import ../session
 import ../wording
 import ./review_menu { ReviewMenu }

@@ -3,7 +3,7 @@ import avatar { Avatar }
 import icons { Icon }
 import widgets/toasts
 import ../reports/letters { letter }
-import ../rules/outcome { Handover, handovers }
+import ../rules/handovers { Handover, handovers }
 import ../rules/review { Review }
 import ../session
 import ./frame { Frame }

@@ -27,10 +27,10 @@ button.mark:hover { scale: 1.25 }
 .tier-out_of_place::after { content: "!" }
 .tier-worth_a_look { border: 1.5px solid; background: var(--odd-wash); color: var(--odd) }
 .tier-worth_a_look::after { content: "?" }
-.outcome-keep { border: 0; background: var(--keep); color: var(--card) }
-.outcome-keep::after { content: "✓" }
-.outcome-remove { border: 0; background: var(--remove); color: var(--card) }
-.outcome-remove::after { content: "✕" }
+.verdict-keep { border: 0; background: var(--keep); color: var(--card) }
+.verdict-keep::after { content: "✓" }
+.verdict-remove { border: 0; background: var(--remove); color: var(--card) }
+.verdict-remove::after { content: "✕" }
 
 .legend { gap: 0.4rem 1rem; padding: 0; list-style: none; font-size: 0.85rem }
 .legend li { display: flex; gap: 0.35rem; align-items: center; margin: 0 }

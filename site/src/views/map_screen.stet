@@ -2,9 +2,9 @@
 import fields
 import extra/data_table { column }
 import ../rules/directory { AccountId, Directory, PersonId }
-import ../rules/outcome { outcome_of }
 import ../rules/peers { usage_by_tool }
 import ../rules/review { Review }
+import ../rules/verdicts { verdict_kind }
 import ../session
 import ../wording
 import ./account_dialog { AccountDialog }
@@ -94,11 +94,11 @@ view AccessMap(review: Review) {
 }
 
 view Mark(review: Review, id: AccountId, ...button) {
-  outcome = outcome_of(review.entry(id))
+  kind = verdict_kind(review.entry(id))
   tier = session.assessments[Int(id)].tier()
-  label = "{wording.account_title(review.directory, id)}: {if outcome == :unreviewed { tier.label } else { outcome.label }}"
+  label = "{wording.account_title(review.directory, id)}: {if kind == :unreviewed { tier.label } else { kind.label }}"
   <button
-    class="plain mark tier-{tier.name} outcome-{outcome.name}"
+    class="plain mark tier-{tier.name} verdict-{kind.name}"
     class.admin={review.directory.account(id).is_admin}
     aria-label={label}
     data-tip={label}
@@ -111,7 +111,7 @@ view Legend() {
     <li><span class="mark tier-out_of_place"></span>"Out of place"</li>
     <li><span class="mark tier-worth_a_look"></span>"Worth a look"</li>
     <li><span class="mark"></span>"Ordinary"</li>
-    <li><span class="mark outcome-keep"></span>"Keep"</li>
-    <li><span class="mark outcome-remove"></span>"Remove"</li>
+    <li><span class="mark verdict-keep"></span>"Keep"</li>
+    <li><span class="mark verdict-remove"></span>"Remove"</li>
   </ul>
 }

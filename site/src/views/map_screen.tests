@@ -11,7 +11,7 @@ test "each account has one mark, in its holder's row and its tool's column" {
   tab.resize(1400, 1600)
   tab.click("Map")
   expect tab.count(css("td .mark")) == 77 and tab.count(css("td .admin")) == 18
-  expect tab.count(css("td .tier-out_of_place")) == 12 and tab.count(css("td .outcome-remove")) == 2
+  expect tab.count(css("td .tier-out_of_place")) == 12 and tab.count(css("td .verdict-remove")) == 2
 
   expect tab.texts(css("thead th"))[4] == "Salesforce"
   expect tab.texts(css("tbody tr:has(.mark)"))[7] == "Victor Hale Account executive (left)"

@@ -1,6 +1,6 @@
 // How far the whole review has got.
-import ../rules/outcome { accounts_with }
 import ../rules/review { Review }
+import ../rules/verdicts { accounts_with }
 
 pub view Progress(review: Review) {
   live kept = accounts_with(review, :keep).size

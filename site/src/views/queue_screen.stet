@@ -2,8 +2,8 @@
 import icons { Icon }
 import widgets/shortcuts { Command, KeyCaps }
 import ../answering
-import ../rules/outcome { accounts_with }
 import ../rules/review { Review }
+import ../rules/verdicts { accounts_with }
 import ../session
 import ./account_card { AccountCard }
 import ./frame { Frame }

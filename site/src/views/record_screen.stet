@@ -7,14 +7,14 @@ import ../reports/record { record_document }
 import ../reports/spreadsheet { spreadsheet }
 import ../review_file
 import ../rules/directory { AccountId }
-import ../rules/outcome { Outcome, accounts_with, outcome_of }
 import ../rules/review { Review }
+import ../rules/verdicts { VerdictKind, accounts_with, verdict_kind }
 import ../session
 import ./account_dialog { AccountDialog }
 import ./follow_up { FollowUp }
 import ./frame { Frame }
-import ./outcome_badge { OutcomeBadge }
 import ./sign_off { SignOff }
+import ./verdict_badge { VerdictBadge }
 
 pub view RecordScreen() at "/record" in Frame {
   review = session.current else return
@@ -55,8 +55,8 @@ pub view RecordScreen() at "/record" in Frame {
     <SignOff review={review}/>
     <dl class="stats">
       <div><dt>"Accounts"</dt><dd>"{review.entries.size}"</dd></div>
-      for outcome in Outcome.all {
-        <div><dt>{outcome.label}</dt><dd>"{accounts_with(review, outcome).size}"</dd></div>
+      for kind in VerdictKind.all {
+        <div><dt>{kind.label}</dt><dd>"{accounts_with(review, kind).size}"</dd></div>
       }
     </dl>
     <RecordTable review={review}/>
@@ -69,7 +69,7 @@ view RecordTable(review: Review) {
   live columns = [
     column("person", "Person", also_shows: ["login"]),
     column("tool", "Tool", filter: true),
-    column("outcome", "Verdict", filter: true),
+    column("verdict", "Verdict", filter: true),
     column("findings", "What stood out", cell_class: "wrap"),
     column("reviewer", "Judged by"),
     column("date", "On", hidden: true),
@@ -89,7 +89,7 @@ view RecordTable(review: Review) {
             <div class="muted">{qualifier}</div>
           }
         </div>
-        "outcome" => <OutcomeBadge outcome={outcome_of(review.entry(line.id))}/>
+        "verdict" => <VerdictBadge kind={verdict_kind(review.entry(line.id))}/>
         else => "{@table.cell_text(line, field)}"
       }
     }

@@ -2,17 +2,17 @@
 import locale
 import ../reports/ledger { notes_on }
 import ../rules/directory { AccountId }
-import ../rules/outcome { outcome_of }
 import ../rules/review { Review }
+import ../rules/verdicts { verdict_kind }
 import ../session
-import ./outcome_badge { OutcomeBadge }
+import ./verdict_badge { VerdictBadge }
 
 pub view Settled(review: Review, id: AccountId) {
   entry = review.entry(id)
 
   <div class="stack settled">
     <div class="row">
-      <OutcomeBadge outcome={outcome_of(entry)}/>
+      <VerdictBadge kind={verdict_kind(entry)}/>
       if entry.verdict is some(verdict) {
         <p>
           "Decided by {review.directory.name(verdict.reviewer)} on {locale.date(verdict.date)}."

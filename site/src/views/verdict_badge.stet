@@ -1,0 +1,7 @@
+import ../rules/verdicts { VerdictKind }
+
+pub view VerdictBadge(kind: VerdictKind) {
+  <span class="badge" class.success={kind == :keep} class.danger={kind == :remove}>
+    {kind.label}
+  </span>
+}
