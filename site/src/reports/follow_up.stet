@@ -3,7 +3,7 @@ import fields
 import time { Date }
 import ../rules/directory { Directory }
 import ../rules/earlier { Earlier }
-import ../rules/fate { Fate, Removal, follow_removals, is_fate_of, is_run_by }
+import ../rules/outcome { Outcome, Removal, follow_removals, is_outcome_of, is_run_by }
 import ../wording
 
 // All but the outcome and the successor's standing are as they were in the earlier review.
@@ -14,8 +14,8 @@ pub data FollowUpLine {
   holder: Text,
   reviewer: Text,
   date: Date,
-  fate: Fate,
-  outcome: Text,
+  outcome: Outcome,
+  outcome_label: Text,
   successor: Text,
 }
 
@@ -30,8 +30,8 @@ spec fn FollowUpLine.is_faithful(self, directory: Directory, earlier: Earlier) -
     and earlier.accounts[@at].verdict is some(verdict)
     and @reviewer == verdict.reviewer
     and @date == verdict.date
-    and @outcome == @fate.label
-    and is_fate_of(@fate, directory, earlier, @at)
+    and @outcome_label == @outcome.label
+    and is_outcome_of(@outcome, directory, earlier, @at)
 }
 
 pub fn follow_up_lines(directory: Directory) -> List<FollowUpLine> {
@@ -48,13 +48,13 @@ pub fn follow_up_lines(directory: Directory) -> List<FollowUpLine> {
 
   claim every later in 0..result.size {
     every sooner in 0..later {
-      result[sooner].fate == :still_open or result[later].fate != :still_open
+      result[sooner].outcome == :still_open or result[later].outcome != :still_open
     }
   }
 
   // The harm: the auditor is told that an account has gone, though it's in this review.
   claim every line in result {
-    if line.outcome == "Gone" {
+    if line.outcome_label == "Gone" {
       every account in directory.accounts { account.link != :matched(line.at) }
     }
   }
@@ -63,16 +63,16 @@ pub fn follow_up_lines(directory: Directory) -> List<FollowUpLine> {
   removals = follow_removals(directory, earlier)
   lines = removals.map(removal => line_for(directory, earlier, removal))
   prove lines.map(line => line.at) == removals.map(removal => removal.at)
-  lines.sorted_by(line => (Int(line.fate), line.tool, line.holder))
+  lines.sorted_by(line => (Int(line.outcome), line.tool, line.holder))
 }
 
-pub fn count_with(lines: [FollowUpLine], fate: Fate) -> Int {
-  lines.count(line => line.fate == fate)
+pub fn count_with(lines: [FollowUpLine], outcome: Outcome) -> Int {
+  lines.count(line => line.outcome == outcome)
 }
 
 fn line_for(directory: Directory, earlier: Earlier, removal: Removal) -> FollowUpLine {
   claim result.at == removal.at
-  claim if is_fate_of(removal.fate, directory, earlier, removal.at) {
+  claim if is_outcome_of(removal.outcome, directory, earlier, removal.at) {
     result.is_faithful(directory, earlier)
   }
 
@@ -85,17 +85,17 @@ fn line_for(directory: Directory, earlier: Earlier, removal: Removal) -> FollowU
     holder: account.holder,
     reviewer: verdict.reviewer,
     date: verdict.date,
-    fate: removal.fate,
-    outcome: removal.fate.label,
+    outcome: removal.outcome,
+    outcome_label: removal.outcome.label,
     successor: match verdict.choice {
-      :removed(some(name)) => describe_successor(directory, account.tool, name, removal.fate)
+      :removed(some(name)) => describe_successor(directory, account.tool, name, removal.outcome)
       else => ""
     },
   }
 }
 
-fn describe_successor(directory: Directory, tool: Str, name: Str, fate: Fate) -> Text {
-  if fate == :not_checked {
+fn describe_successor(directory: Directory, tool: Str, name: Str, outcome: Outcome) -> Text {
+  if outcome == :not_checked {
     "It isn't known whether {name} is a working administrator of {tool}."
   } else if is_run_by(directory, tool, name) {
     "{name} is now a working administrator of {tool}."

@@ -1,7 +1,7 @@
 // The record as a document that stands alone, to file or to print.
 import markup
 import ../rules/directory { Directory }
-import ../rules/fate { Fate }
+import ../rules/outcome { Outcome }
 import ../rules/queue { Assessment }
 import ../rules/review { Review }
 import ../rules/verdicts { VerdictKind, accounts_with }
@@ -56,7 +56,7 @@ fn row(line: Line) -> Html {
 fn follow_up_section(directory: Directory) -> Html {
   earlier = directory.earlier else return ""
   lines = follow_up_lines(directory)
-  counts = Fate.all.map(fate => "{fate.label}: {count_with(lines, fate)}").join(" · ")
+  counts = Outcome.all.map(outcome => "{outcome.label}: {count_with(lines, outcome)}").join(" · ")
   heading: Html =
     "<h2>Earlier removals ({lines.size})</h2><p>{wording.name_earlier(earlier)}</p><p>{counts}</p>"
   if lines.is_empty() { return heading }
@@ -71,6 +71,6 @@ fn follow_up_row(line: FollowUpLine) -> Html {
   """
     <tr><td>{line.tool}</td><td>{line.holder}<small>{line.login}</small></td>
     <td>{line.reviewer}<small>{line.date.text()}</small></td>
-    <td>{line.outcome}<small>{line.successor}</small></td></tr>
+    <td>{line.outcome_label}<small>{line.successor}</small></td></tr>
     """
 }

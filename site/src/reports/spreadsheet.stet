@@ -50,7 +50,7 @@ fn follow_up_row(line: FollowUpLine) -> List<Text> {
     line.holder,
     line.reviewer,
     line.date.text(),
-    line.outcome,
+    line.outcome_label,
     line.successor,
   ]
 }

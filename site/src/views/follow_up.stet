@@ -5,7 +5,7 @@ import ../downloads { download }
 import ../reports/follow_up { count_with, follow_up_lines }
 import ../reports/spreadsheet { follow_up_spreadsheet }
 import ../rules/earlier { Earlier }
-import ../rules/fate { Fate }
+import ../rules/outcome { Outcome }
 import ../rules/review { Review }
 import ../session
 import ../wording
@@ -18,7 +18,7 @@ pub view FollowUp(review: Review, earlier: Earlier) {
     column("holder", "Holder"),
     column("reviewer", "Removed by"),
     column("date", "On"),
-    column("outcome", "Outcome"),
+    column("outcome_label", "Outcome"),
     column("successor", "Successor", cell_class: "wrap"),
   ]
   live table = data_table.table(@lines, line => "{line.at}", @columns)
@@ -35,8 +35,8 @@ pub view FollowUp(review: Review, earlier: Earlier) {
       </button>
     </header>
     <dl class="stats">
-      for fate in Fate.all {
-        <div><dt>{fate.label}</dt><dd>"{count_with(@lines, fate)}"</dd></div>
+      for outcome in Outcome.all {
+        <div><dt>{outcome.label}</dt><dd>"{count_with(@lines, outcome)}"</dd></div>
       }
     </dl>
     <data_table.Table table={@table} label="Earlier removals" empty="That review removed nothing."/>

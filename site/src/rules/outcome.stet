@@ -5,20 +5,25 @@ import ./earlier { Earlier }
 import ./matching { Identity, find_lookalikes, identify, identify_earlier, is_like }
 import ./succession { is_working_admin }
 
-// The page calls this a removal's outcome, and lists them in this order.
-pub table Fate | label: Str {
-  still_open   | "Still open"
-  disabled     | "Disabled"
-  unclear      | "Unclear"
-  not_checked  | "Not checked"
-  gone         | "Gone"
+// The page lists removals in this order.
+pub table Outcome | label: Str {
+  still_open      | "Still open"
+  disabled        | "Disabled"
+  unclear         | "Unclear"
+  not_checked     | "Not checked"
+  gone            | "Gone"
 }
 
 // `at` is a position in the earlier review's accounts.
-pub data Removal { at: Size, fate: Fate }
+pub data Removal { at: Size, outcome: Outcome }
 
 // README.md's table, for the removal at this position.
-pub spec fn is_fate_of(fate: Fate, directory: Directory, earlier: Earlier, at: Size) -> Bool {
+pub spec fn is_outcome_of(
+  outcome: Outcome,
+  directory: Directory,
+  earlier: Earlier,
+  at: Size,
+) -> Bool {
   removed = identify_earlier(earlier.accounts[at])
   has_match = any account in directory.accounts { account.link == :matched(at) }
   has_lookalike = any account in directory.accounts {
@@ -26,7 +31,7 @@ pub spec fn is_fate_of(fate: Fate, directory: Directory, earlier: Earlier, at: S
   }
 
   has_tool = any account in directory.accounts { spelling_key(account.tool) == removed.tool }
-  match fate {
+  match outcome {
     :still_open => any account in directory.accounts {
       account.link == :matched(at) and account.inactive_statuses.is_empty()
     }
@@ -47,7 +52,7 @@ pub fn follow_removals(directory: Directory, earlier: Earlier) -> List<Removal> 
   }
 
   claim every it in result {
-    it.at < earlier.accounts.size and is_fate_of(it.fate, directory, earlier, it.at)
+    it.at < earlier.accounts.size and is_outcome_of(it.outcome, directory, earlier, it.at)
   }
 
   then = earlier.accounts.map(identify_earlier)
@@ -58,7 +63,7 @@ pub fn follow_removals(directory: Directory, earlier: Earlier) -> List<Removal> 
   var removals = List<Removal>()
   for at, account in earlier.accounts {
     if not account.is_removed() { continue }
-    fate: Fate = if matches.get(at) is some(found) {
+    outcome: Outcome = if matches.get(at) is some(found) {
       if directory.accounts[found].inactive_statuses.is_empty() { :still_open } else { :disabled }
     } else if lookalikes[at] is not none {
       :unclear
@@ -68,7 +73,7 @@ pub fn follow_removals(directory: Directory, earlier: Earlier) -> List<Removal> 
       :not_checked
     }
 
-    removals.push(Removal { at, fate })
+    removals.push(Removal { at, outcome })
   }
 
   removals
