@@ -97,6 +97,7 @@ pub fn Register.add(edit self, row: Row, account: Account) -> Bool fails Remark 
     @sources =
       proof_only(@sources + [Source { row, tool: account.tool, holder: account.holder, at }])
     prove @listings[at].account.is_admin == has_admin_source(@sources, at)
+    prove @listings[at].account.inactive_statuses.is_empty() != has_inactive_source(@sources, at)
     return false
   }
 
@@ -145,6 +146,9 @@ fn is_disputed(listing: Listing, row: Row, handle: Handle, account: Account) -> 
 
 // Some tools export a row for each role that an account has.
 fn merge(edit account: Account, repeat: Account) {
+  claim account.inactive_statuses.is_empty()
+    == (old account.inactive_statuses.is_empty() and repeat.inactive_statuses.is_empty())
+
   roles: List<Text> = "{account.role}, {repeat.role}".split_text(", ").map(role => "{role}")
   account.role = Set.of(roles.filter(role => role != "")).keys().join(", ")
   account.is_admin = account.is_admin or repeat.is_admin
