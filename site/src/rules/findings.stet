@@ -4,7 +4,7 @@ import ./directory { Account, Directory, JobChange }
 import ./earlier { LoneFinding }
 import ./oddness {
   are_findings_of, has_survived, is_left_among_peers, is_left_among_rest, is_left_from, is_leftover,
-  is_rare, is_shared_with_teammate, is_share_of, is_true_of, mentions, rest_of_team, rest_with,
+  is_shared_with_teammate, is_share_of, is_true_of, mentions, rest_of_team, rest_with,
 }
 import ./peers { Comparison, Share, Usage, compare, compare_with, peers_not_from }
 
@@ -30,10 +30,8 @@ pub type Finding =
 pub fn findings_for(directory: Directory, account: Account, usage: Usage) -> List<Finding> {
   proved require usage.describes(directory.accounts, account.tool)
   claim are_findings_of(result, directory, account)
-  claim if directory.is_employed(account.holder) and is_rare(directory, account, :any_account) {
-    result.any(it => it is :rare(_))
-  }
 
+  // This is part of the claim above, but the proof of `assess` in queue.stet needs it spelled out.
   claim every change: JobChange {
     if directory.is_employed(account.holder) and is_left_from(directory, account, change) {
       result.any(it => it is :leftover(_, _))
@@ -74,10 +72,6 @@ fn peer_findings(directory: Directory, account: Account, usage: Usage) -> List<F
         and is_true_of(finding, directory, account) {
       mentions(result, finding)
     }
-  }
-
-  claim every change: JobChange {
-    if is_left_from(directory, account, change) { result.any(it => it is :leftover(_, _)) }
   }
 
   now = compare(directory, account.holder, directory.person(account.holder).job, usage)

@@ -4,7 +4,6 @@ import ./oddness { rest_of_team }
 
 // Returns everyone else who does `job` today. That may be the person's own job, or an earlier one.
 pub fn peers(directory: Directory, person: PersonId, job: Str) -> List<PersonId> {
-  claim not result.has(person)
   claim every other: PersonId {
     result.has(other)
       == (other != person

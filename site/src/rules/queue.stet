@@ -108,7 +108,6 @@ pub fn queue_for(
   assessments: [Assessment],
   reviewer: PersonId,
 ) -> List<Assessment> {
-  claim every it in assessments { result.has(it) == review.awaits(it.id, reviewer) }
   claim is_permutation(result, assessments.filter(it => review.awaits(it.id, reviewer)))
   claim every later in 0..result.size {
     every earlier in 0..later { Int(result[earlier].tier()) <= Int(result[later].tier()) }

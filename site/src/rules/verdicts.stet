@@ -28,6 +28,8 @@ pub fn accounts_with(review: Review, kind: VerdictKind) -> List<AccountId> {
   }
 
   claim every at in 1..result.size { result[at - 1] < result[at] }
+
+  // This follows from the order, but the proof of `lines_with` in reports/ledger.stet needs it.
   claim every id: AccountId { result.count_of(id) <= 1 }
 
   var found = List<AccountId>()
