@@ -1,161 +1,176 @@
 # Quarterly Access Review
 
-A web page that asks whether each employee still needs each tool. It leads with access that their
-teammates lack, or that survives from an earlier job, and shows why each account is odd. There's no
-server, and what you paste stays in your browser. It's written in Stet, whose pages are experimental.
+Every quarter, a manager has to confirm who should still have which software accounts. This web page
+takes her through them one at a time. It starts with access that someone's teammates lack, or that
+survives from an earlier job, and says why each account is odd. She ends up with a list of accounts
+to remove, requests for her colleagues, and a signed record. There's no server, so what she pastes
+stays in her browser.
 
-    stet run --watch    # serves the page, and prints its address
-    stet test           # needs Node 22.15 or later, and Chromium
-    stet prove
-    stet release        # writes site/dist, for a host that serves index.html at any path
+## Running a review
 
-## Using it
+Run `stet run --watch`, and open the address that it prints. You can press **Try it on a sample
+company**, or follow this example.
 
-1. Press **Try it on a sample company**, or paste your staff list, job changes, accounts and last
-   sign-ins, each with its headings. [site/src/sample](site/src/sample) has one of each. Say who you
-   are, which makes you the review's *lead*. If any holders aren't on the staff list, you're shown
-   each of these *strangers*, with their logins, emails and tools. Tick any that are you, and
-   confirm that the rest aren't, or go back. The sample company doesn't ask.
-2. In the **Queue**, keep (K), remove (R) or pass on (P) each account, and undo with U. Ordinary
-   accounts can be kept in a batch, and all of one person's can be removed at once. A half-written
-   note is saved in the browser, and an answer that's taken back returns its note. The list gives
-   the login where one person has several accounts with a tool. The **Map** shows everyone's access
-   at once.
-3. **Removals** has the list to download, and **Handovers** has a request for each colleague who's
-   been passed an account or named as a successor.
-4. Sign the **Record**, and download it as a printable page or a spreadsheet. Once it's signed, it
-   offers its file, to add beside next quarter's lists.
+**1. Paste the four lists,** each with its headings. Only the staff list and the accounts are
+required.
 
-The spreadsheets end with "Signed off by" and "Signed off on", which are blank until sign-off. A
-cell that would be run or changed, such as the login 00123, starts with a '.
+Staff list:
 
-Another reviewer answers by choosing their name in the top corner, or by opening a file that you
-save from that menu. Files aren't merged, so pass one round in turn. Closing a review leaves the
-pasted lists, unless it's signed and was made from them.
+```csv
+Name,Email,Job,Status
+Ann Lee,ann@x.example,Manager,active
+Bo Ek,bo@x.example,Clerk,active
+Cy Oh,cy@x.example,Clerk,active
+Di Fox,di@x.example,Accountant,active
+Ed Ray,ed@x.example,Clerk,left
+```
 
-If another tab closes or replaces the review while a question is open, the question is withdrawn, or
-else answering it changes nothing and the page says so. That goes for all three batches, naming a
-successor, passing on, Undo, signing off and closing, even if the new review has the same accounts.
+Job changes:
 
-## Limits
+```csv
+Name,Old job,Date
+Bo Ek,Accountant,2026-06-01
+```
 
-- "root" under two people's names is two accounts, so one can be removed with no successor.
-- All tabs share one reviewer. Choosing a name in one changes it in the others.
-- Only the lead is asked about strangers. Another reviewer could be passed a stranger's account
-  that's really their own, and judge it.
-- A quote that's left open in an unused column can still hide rows, with only a note.
-- A row with an extra cell that's last and empty isn't refused. Nor are a second export's headings,
-  if they lack one of the first's columns.
-- The role "Super User" isn't taken for an administrator's, and any unknown status counts as not
-  working.
-- An undated role from an old job isn't found if the account has another row that was granted since
-  the move. A move that's dated the day after the export is ignored, with no notice.
-- A removal that was Not checked isn't followed up again, and "Keep again" doesn't notice that an
-  account has been switched back on.
-- An account that goes by "Ek, Bo" doesn't match one that goes by "Bo Ek" in the next review.
-- Closing a signed review erases any pasted lists that have the same rows, whatever their date.
-- Half-written notes aren't in a saved file. A file of 5,000 accounts with long notes may not fit
-  back in the browser beside its lists and the earlier review, and the page then says so.
+Accounts:
 
-[REVIEWS.md](REVIEWS.md) has examples of these.
+```csv
+Email,Tool,Role
+bo@x.example,Wiki,Member
+cy@x.example,Wiki,Member
+ed@x.example,Wiki,Member
+bo@x.example,Bank,Member
+di@x.example,Bank,Admin
+```
 
-## Removing all of one person's accounts
+Last sign-ins:
 
-When two or more of a holder's accounts are waiting for a reviewer, their cards offer "Remove all
-N", which has no key. It lists their tools, logins and roles, and asks her to confirm. That removes
-just those that it listed. If another tab has since answered one, or made it a last administrator's
-or a successor's, that one is left alone, and the page says so.
+```csv
+Email,Tool,Date
+bo@x.example,Wiki,2026-09-29
+cy@x.example,Wiki,2026-09-28
+ed@x.example,Wiki,2026-05-15
+```
 
-Each is an ordinary removal, hers and dated today, whose notes also say "Removed in a batch." It
-takes the card's note, unless she has half written one on that account. Spaces, and characters that
-can't be seen, aren't a note. One Undo takes them all back.
+**2. Start the review.** Set "Lists exported on" to 30 September 2026, choose Ann Lee under "You
+are", and press **Start the review**. That makes Ann the *lead*, who gets every account at first and
+signs at the end. Her queue has the odd accounts first, and shows only a job for the ordinary ones:
 
-The other rules come first:
-
-- On her own accounts the button is disabled, as Remove is.
-- A tool's last administrator stays in her queue, so that she can name a successor on its card. If
-  only this person's working accounts run a tool, the last of them stays. A leaver or a stranger
-  can't be the administrator who remains, so if nobody else does, all of theirs stay.
-- So does an account whose holder is named to take over its tool.
-- Those still count in N. The question lists them apart, each with its reason, and removes the rest.
-- Strangers who go by one name may be different people. If their rows give several email addresses,
-  each address counts as a holder here, and the rows that give none count as one more. With one
-  address or none, they can't be told apart, and count as one. A review that an older version
-  started knows only the addresses that are on its cards.
-
-## Following up an earlier review
-
-Beside the four lists, you can add one earlier review's saved file, or take it off. It outlasts a
-reload, and is cleared with the lists. A file is refused, with the reason, unless it's a signed
-review that was exported before these lists. If you then move their date back too far, the review
-can't start. A saved review needs no earlier file, and carries only one quarter back. Closing it
-puts the earlier one back beside the lists, if they stay and it was made from them.
-
-### Matching
-
-An account matches an earlier one with the same tool and login, whoever holds it. If either review
-has several with that tool and login, the holders' names must agree too. If that still leaves
-several, none of those matches. Case and spacing don't matter. "Ek, Bo" is the same holder as "Bo
-Ek", but it isn't the same login, so a row that has only that name doesn't match. A matched
-account's card and pass request give the earlier verdict, reviewer, date and note, or say that it
-was unreviewed.
-
-That rule has limits:
-
-- A login that's been given to someone else still matches, and brings the earlier verdict with it.
-  The card says whose it was.
-- A row with no login goes by its email, or else its name. So a changed email, or an export that
-  gains or loses its login column, breaks the match. A removal is then Unclear, if the holder's name
-  is the same.
-- If both the login and the holder's name have changed, a removal is called Gone. That includes a
-  leaver who's off the staff list, if the row gives no name. So is one that's missing from a partial
-  export of its tool.
-- A renamed tool is another tool, so its removals are Not checked. Extra spaces are ignored, but a
-  missing one isn't, so "Pay roll" isn't "Payroll".
-- Emails don't break a tie. One person's two accounts under one login never match, and nor do two
-  namesakes'.
-- Accounts are matched once, when the review starts.
-
-### Earlier removals
-
-| Outcome | When | Finding on this review's account |
+| Group | Account | What stands out |
 |-|-|-|
-| Still open | Its match is working. | "Removal not done", which comes first in the queue |
-| Disabled | Its match isn't working. | "Only disabled", which is at least worth a look |
-| Unclear | It has no match, but its tool has unmatched accounts with its login or its holder's name. | "Removal unclear" on each, which is out of place |
-| Not checked | This review has no accounts for its tool. | |
-| Gone | Otherwise. | |
+| Out of place | Ed Ray · Wiki | Has left · Idle 138 days |
+| Out of place | Bo Ek · Bank | From an old job · Peers lack it |
+| Worth a look | Di Fox · Bank | No peers |
+| Ordinary | Bo Ek · Wiki | Clerk |
+| Ordinary | Cy Oh · Wiki | Clerk |
 
-Other findings stay. Keeping an account with one of these three needs a note, and doesn't change the
-outcome. If an unclear account could be any of several removals, its card gives one of them.
+**3. Answer for each account.** You can keep it (K), remove it (R) or pass it to a colleague (P),
+and undo an answer (U). Here, press **Remove** for Ed's Wiki and for Bo's Bank, and **Keep** for
+Di's Bank. Then press **Keep 2 ordinary**, and **Keep them**.
 
-The Record, the printable record and the follow-up spreadsheet list each removal, under the login
-and holder that it had then, with those still open first. If it named a successor, they say whether
-a colleague of that name is now a working administrator of the tool, or, if the tool wasn't checked,
-that this isn't known.
+**4. Open Removals,** which has the list to download for whoever closes the accounts:
 
-### Keeping again
+| Tool | Person | Login | Role |
+|-|-|-|-|
+| Bank | Bo Ek | bo@x.example | Member |
+| Wiki | Ed Ray | ed@x.example | Member |
 
-"Keep again" is a second batch. It offers a reviewer each waiting account for which all of this is
-true, and shows her the earlier notes before she confirms:
+**5. Sign off on the Record,** and download it as a printable page or a spreadsheet. Then press
+**Save for next quarter**. If you add that file beside next quarter's lists, the page checks that
+these removals were done.
 
-- Its match was kept on its own, in neither kind of batch.
-- Its holder's name and job, and its role, are as they were.
-- Its only finding is "No peers" or "Peers lack it", and that same one was its only finding then.
-  The numbers of peers may differ. A finding about a still earlier removal counts as another. Its
-  findings then are worked out from the file, by today's rules.
-- It isn't hers, or an administrator's.
+The **Map** shows everyone's access at once, and **Handovers** has a request for each colleague
+who's been passed an account, or named to take over a tool.
 
-These are her verdicts, dated today, and the record says "Kept again in a batch". Each takes any
-note that she has half written, but not the earlier one, which may be someone else's words. One Undo
-takes them all back.
+## What's proved, and what's only tested
 
-## How the lists are read
+The page is written in Stet, whose compiler can prove that a rule holds for every input. Each
+bulleted statement in this section is proved.
 
-### Headings
+**Reading the lists**
 
-Case doesn't matter, and a hyphen or an underscore counts as a space. If a list has two headings
-from one row of this table, it uses the one that comes first here.
+- No account is lost or invented. Unless a problem is reported, each row of the accounts is in
+  exactly one account, and each account comes from a row. Rows are merged, and an account is an
+  administrator's or is working, just as [the rules](#accounts) say.
+- An account is held by someone whom its row names, and is a stranger's only if the row names nobody
+  on the staff list. If the lead marks that stranger as herself, all of their accounts are hers.
+- An account's row whose cells mean different colleagues is refused, or else goes with a notice to
+  one whose address it gives. It's always refused if its email and login are their addresses.
+- Rows that [have to agree on their holder](#accounts) do, and nobody is [listed twice](#people).
+- A sign-in is never matched to another tool's account, to one with a different address in its email
+  column, or to one that lacks its login while another has it. If just one account has its login,
+  it's matched to that one, unless the rest of its row is found not to fit.
+
+These proofs start from lists that are already split into cells. The splitting is only tested, as
+are reading the staff's rows, job changes, roles and dates, the rest of the rules on sign-ins, and
+that a good paste has no problems. The proofs take on trust when two spellings are the same, the
+part of an email before the @, which cell a stranger goes by, which rows have to agree on their
+holder, and what counts as a letter before "no".
+
+**The review**
+
+- Every account has exactly one verdict, or is listed as unreviewed. A second verdict is refused,
+  and an answer changes no other account.
+- Reviewers never judge their own access. Nor can they be passed it, erase a verdict on it, or name
+  themselves as a successor.
+- Removing a tool's last administrator requires a successor. So a tool that loses an administrator
+  still has a working one on the staff, or a successor, in whatever order the answers come.
+- A person is never among their own peers, and each peer is counted once.
+- Every [finding](#findings) is true, with the right counts of peers, and none is missed.
+- A queue has just the accounts that await its reviewer, once each. Removals that weren't done come
+  first, and the three groups are in order.
+- "Keep N ordinary" and "Keep again" accept just the accounts that [their rules](#batches) allow, so
+  neither keeps a leaver's or a stranger's. The first keeps only what a teammate has too.
+- "Remove all" offers just one holder's waiting accounts, and never joins two strangers whose
+  addresses are known to differ. It removes only accounts from that offer, and is accepted if none
+  is the reviewer's, an administrator's or a successor's.
+- A batch gives each of its accounts the reviewer's verdict, note and date, or else changes nothing.
+  It never changes another account, or a verdict that's been given.
+- Each waiting pass and each successor has a handover request. Nobody gets two, or an empty one, and
+  each lists just the accounts that are left with its recipient, once.
+- Only the lead signs off, and after that no verdict, pass or withdrawal is accepted.
+
+These go by whose each account was read to be, which [can be wrong](#limits). It's only tested that
+a batch gets the accounts that the reviewer was asked about, and that no answer lands in another
+review. So are the order within a group, which of several old jobs is named, and, for "Remove all",
+which accounts are held back, finding a stranger's address and choosing each note.
+
+**From one review to the next**
+
+- What's kept of a signed review has each account's tool, login and holder, whether it was removed,
+  kept on its own or unreviewed, and its verdict's reviewer, date and note.
+- Accounts match just as [the rule](#following-up-an-earlier-review) says, and no two share a match.
+- Every earlier removal is listed once, with the outcome that those rules give, and its tool, login,
+  holder, reviewer and date. Those still open come first, and none is called Gone while it has a
+  match.
+- An account that was to be removed, or may have been, is kept only on its own and with a note. No
+  other account needs a note.
+- An earlier review never gives a verdict by itself, and no account is kept again twice running.
+
+These take on trust when two spellings are the same, and what counts as a note. Refusing a file for
+its date is only tested, as are whether a successor has taken over, the counts of outcomes, and that
+a file carries only one quarter back.
+
+**What comes out**
+
+- The record has one line for each account, and the removal list one for each removal, and no
+  others. A line has its account's tool, login and holder, and its verdict, reviewer and date.
+- No account is on the removal list unless someone other than its holder chose to remove it.
+
+The rest of a line is only tested, including any successor's name and how a login is worded. So is
+everything else: writing out the requests and downloads, all that the page draws, what it passes to
+the proved rules, saving and Undo. It isn't proved that the page never stops with an error.
+
+## The rules
+
+A row that can't be read is a *problem*, and stops the review from starting, so that no account is
+dropped unseen. A *notice* doesn't stop it. Unless a rule says otherwise, spellings are compared
+without regard to case, extra spaces, curly apostrophes or characters that can't be seen.
+
+### Columns
+
+In a heading, a hyphen or an underscore counts as a space. If a list has two headings from one row
+of this table, it uses the one that comes first here.
 
 | List | Column | Headings |
 |-|-|-|
@@ -173,281 +188,312 @@ from one row of this table, it uses the one that comes first here.
 | Accounts | Granted | granted, granted on, date granted, created, created at, since |
 | Accounts, sign-ins | Last sign-in | last sign-in, last sign-in date, last signed in, last login, last login date, last active, last seen, and in the sign-ins, date |
 
-Above its other remarks, each box names the columns that it makes no use of, and those that it could
-use. It also says if no administrator will be recognised, for want of a role or admin column, or if
-everyone counts as current staff, for want of a status. None of that stops the review from starting.
+Each box names the columns that it ignores, and those that it could use. It says if a missing column
+means that no administrator will be recognised, or that everyone counts as current staff.
 
-As in any CSV, a cell in quotes may run over several lines, so a quote that's left open could hide
-rows. In a column that's used, a cell with both a line break and the list's separator is refused, at
-the line where that cell begins. For other cells of several lines, the box says where the first is.
-Ditto marks (") are refused, and so is a row that repeats the headings, since the rows below it may
-have their columns in another order.
+A quote that's left open could hide rows. So in a column that's used, a cell with both a line break
+and the list's separator is refused. For other cells of several lines, the box says where the first
+is. Ditto marks (") are refused, and so is a row that repeats the headings or has too many cells.
 
 ### People
 
-Someone on the staff list goes by their name, their email, each login in their "Logins" cell, and
-the part of their email before the @, which counts as a login. "Lee, Ann" is "Ann Lee". Here, and in
-jobs, tools and headings, case and spacing don't matter, and nor do curly apostrophes or characters
-that can't be seen.
+The staff list gives each person's present job. Someone on it goes by their name, their email, the
+part of that before the @, and each login in their "Logins" cell. "Lee, Ann" is "Ann Lee". Separate
+the logins with semicolons, commas or line breaks, but not spaces, as in `bek; Bobby Ek`. List a
+login such as "Ek, Bobby" as `Bobby Ek`.
 
-Separate the logins in that cell with semicolons, commas or line breaks, as in `bek; Bobby Ek`. A
-space doesn't separate them, so `bek bek2` is one login. In a CSV, a cell with commas or line breaks
-needs quotes round it. List a login such as "Ek, Bobby" as `Bobby Ek`.
+An email with no @ is refused. So is a person who's listed twice, which means a repeated email, or a
+repeated name unless both rows have emails. Such namesakes are two people, and get a notice.
 
-- A row is about the colleague whom its email singles out, or else its login, or else its name.
-- If that cell isn't an address, and another of the three means only other colleagues, the row is
-  refused. So is one that could be either of two. Give the row an email to say whose it is.
-- An account's row is refused if its email and login are two different colleagues' addresses.
-  Otherwise an address overrules a cell that means only other colleagues, and each such account's
-  row gets a notice that names both people.
-- Namesakes are two people, but each name that's on the staff list more than once gets a notice,
-  with their addresses. If they're one person, keep one row, and put the other address under
-  "Logins".
+In the other three lists, a row is about the colleague whom its email singles out, or else its
+login, or else its name.
+
+- A row that could be either of two colleagues' is refused, and so is one whose cells mean different
+  colleagues.
+- An address overrules the other cells, and an account's row then gets a notice that names those
+  people. But that row is refused if its email and login are two colleagues' addresses.
 - If only the start of an email makes an account a colleague's, it gets a notice when its row has
   another name or address, or when that word is in another colleague's name.
-- An account is a stranger's only if none of the three is on the staff list. A stranger goes by the
-  row's name, or else its login, or else its email. Two who go by different names are two people.
-- All the accounts of a stranger whom the lead marks are hers, as if their rows had her name. If
-  that merges two rows, or leaves a sign-in in doubt, she gets the notice before she confirms.
+- If none of the three cells is on the staff list, a job change is ignored with a notice, and an
+  account is a *stranger's*. Strangers are told apart by the row's name, or else its login, or else
+  its email, and each has one row on the map.
+
+Before a review starts, the lead is shown the strangers, with their logins, emails and tools, and
+marks any that are her. Their rows are then read as if they had her name, and she sees any new
+notices before she confirms. The sample company doesn't ask.
 
 ### Accounts
 
-One holder's rows for a tool are one account only if they agree in both login and email, ignoring
-case. A blank agrees only with a blank. Where two of a tool's accounts share a login, their emails
-are shown on the card, the removal list, the handover requests and the record. One that lacks an
-email or a login says so instead. Outsiders who go by one name have an account each, but share a row
-on the map.
+Rows are one account if they have the same tool, holder, login and email, ignoring only case. A
+blank agrees only with a blank, and rows with neither a login nor an email must have the same name.
+Rows that differ only in their holder are refused, unless each gives a name and neither cell is an
+address, as with two people's "guest".
 
-Rows that agree in tool, login and email but have different holders are refused, unless each gives a
-name and neither cell is an address. Then they're two accounts, as two people's "guest" would be.
+Where a tool's accounts share a login, the cards, the removal list, the requests and the record show
+their emails too, or say that there's none. The queue shows the login where one person has several
+accounts with a tool.
+
+An account is *working* if the status in each of its rows is blank, "active" or "enabled". Any other
+status is shown on its card.
+
+It's an *administrator's* if any of its rows says so. An Admin column, of yes or no, has the last
+word. Otherwise the role has to mention "admin", "owner", "superuser" or "root" at least once
+without "non", "no", "not", "not a" or "not an" directly before it, joined by a space, a hyphen, an
+underscore or nothing. So "Non-prod admin" and "Owner (not admin)" are administrators, and
+"NON_ADMIN" isn't.
 
 ### Sign-ins
 
-If just one of a tool's accounts has a sign-in's login, the sign-in counts for that account, whether
-or not the staff list has the login. But it's ignored with a notice if both give an email and those
-differ, or if its email or name is someone else's. That goes by the staff list, or if that lacks it,
-by the rows of the accounts. An account with no login goes by its email, or else its name, unless
-another has that as its login.
+A sign-in counts for at most one of its tool's accounts. These rules apply in order, and if they
+leave it no account, or several, it's ignored with a notice.
 
-Otherwise:
-
-- A sign-in never counts for an account that lacks its login while another has it. If none has it,
-  and some have an address that it gives, as their email or their login, it can only be theirs.
-- A sign-in that gives an email never counts for an account with a different one. If either has no
-  email, a login that's an address stands in for it.
-- A sign-in that gives a login and an email goes to the account that has both. An email alone is
-  enough to choose between accounts whose emails differ.
-- A sign-in under one of the logins in a person's "Logins" cell never counts for an account under
-  another of them.
-- Within those rules, it goes to the person's account that it names, or else to their only account
-  with the tool, unless it names someone else's.
-- If that leaves no account, or several, as an email alone does when two logins share it, the
-  sign-in is ignored with a notice.
-
-So a sign-in under one pasted account's login, or else its email, never makes another look used. A
-sign-in to an account that wasn't pasted can still count for its holder's only one, unless their
-emails or listed logins tell them apart.
+1. If just one account has its login, it counts for that one, whether or not the staff list has the
+   login. But it's ignored if both give an email and those differ, or if its email or name is
+   someone else's. The staff list says whose those are, or else the accounts' rows do. An account
+   with no login goes by its email, or else its name, unless another has that as its login.
+2. Otherwise the page works out who signed in, as under [People](#people). If the list has both a
+   Login and an Email column, and one of that person's accounts has the same two cells, blanks
+   included, it counts for that one.
+3. A sign-in *names* the accounts that share its login, or if it gives none, those with its email.
+   If it gives both, it names those that have both, or else those with its login and no email. If it
+   names just one, and that has its email, it counts for that one, whoever holds it.
+4. Otherwise it can only count for an account of the person who signed in. That has to be one that
+   it names, and if it names several, the row needs a second cell to say whose it is. If no account
+   has its login, or its email when it gives no login, any of that person's will do, unless the row
+   names another stranger too. Even then, if some accounts have an address that it gives, as their
+   email or their login, only those will do.
+5. If several are left, it goes to the only one with its email, or, if it has a login, to the only
+   one with its email and no login. Failing that, it goes to the only one that goes by its name.
+6. It doesn't count even for the one that's left if they have different addresses, where a login
+   that's an address stands in for a missing email. Nor does it if it gives a login and their email
+   cells differ, or if they're under two different logins from that person's "Logins" cell. An email
+   that they share doesn't count as one of those two.
 
 ### Dates
 
 "Lists exported on" is today's date, unless you've typed one. Once there's anything in a list, the
 date that's showing stays until you change it or clear the lists. Emptying every box by hand clears
-it too, unless you typed it. Lists that an older version saved with no date take that of the open
-review, if it was made from them, or else the day that they're next opened.
+it too, unless you typed it.
 
 A date such as 3/4/2026 is refused until you choose an order of dates. That order is for all four
 lists, and a date that can only be in the other is then refused. So is a grant or a sign-in that's
-over a day after the lists were exported. A job change that far ahead only gets a notice.
+over a day after the export. A job change that far ahead only gets a notice.
 
-### Administrators
+### Findings
 
-A role with "admin", "owner", "superuser" or "root" in it is an administrator's, except where the
-word "non", "no", "not", "not a" or "not an" comes directly before that, joined by a space, a
-hyphen, an underscore or nothing. One mention that isn't so denied is enough. So "Non-prod admin"
-and "Owner (not admin)" are administrators, and "NON_ADMIN" and "Not-an-admin" aren't.
+A person's *peers* are the other current staff in their job, so someone with no job has none. Peers
+are compared by the lists as they were pasted, so verdicts don't reorder the queue.
 
-A role's name is only a guess at its powers: a "Product owner" may have none, and a "Maintainer" may
-have them all. An Admin column, of yes or no, has the last word.
+| Group | Finding | When |
+|-|-|-|
+| Out of place | Has left, Unknown holder | The holder is a leaver, or a stranger. |
+| Out of place | From an old job | See below. |
+| Out of place | Peers lack it | At most a third of the peers have the tool. |
+| Worth a look | Unusual admin | More have it, but at most a third administer it, as the holder does. |
+| Worth a look | No peers | Nobody else has the job. |
+| Worth a look | Idle, Never used | The last sign-in was at least 90 days before the export, or "never". |
+| Worth a look | No sign-in date | The account has none, though others of its tool do. |
 
-An account is *working* if the status in each of its rows is blank, "active" or "enabled", in any
-case. Any other status is shown on its card, and the account then doesn't count as a remaining
-administrator. The only finding that it changes is "Removal not done", to "Only disabled". If an
-administrator needs no successor, the card names up to five who would remain, with their logins and
-roles, and counts the rest.
+An [earlier review](#following-up-an-earlier-review) can add three more. An account with none is
+*ordinary*.
 
-## The rules, and what's proved
+An account is from an old job if it wasn't granted since the move, at least half of that job have
+the tool, and fewer than half of the new one do. Having no peers counts as fewer than half. The same
+test applies to admin rights alone. It's also from an old job if its peers lack it, and it was
+granted before a move.
 
-Each rule below is proved, except for the parts that are called only tested. That the page never
-stops with an error isn't proved.
+Teammates who came from the same job, by the day of the export, could hide each other's leftovers.
+So those tests are tried again without them, and the card says if that made the difference. Every
+other finding, and the card's lineup, counts all the peers.
 
-### From pasted rows to accounts, in [site/src/reading](site/src/reading)
+### Answering
 
-- **No account is lost or invented.** Unless a problem is reported, each row of the accounts is in
-  exactly one account, with its tool, and each account comes from a row. Two rows share an account
-  just when they have the same tool, holder, login and email. Rows with neither a login nor an email
-  must have the same name too.
-- **An account is held by someone whom its row names,** and is a stranger's only if the row names
-  nobody on the staff list. That stranger has the row's name. If a row's cells disagree about which
-  colleague it is, it can go only to one whose address it gives.
-- **The exception is a marked stranger, whose accounts are all the lead's,** so the review's rules
-  stop her from judging them. Listing the strangers, and passing on her ticks, are only tested.
-- **A row whose cells mean different colleagues never becomes an account in silence.** It's refused
-  if its email and login are their addresses, and otherwise it's refused or its line has a notice.
-  What the notice says, and that the page shows it, are only tested.
-- **No account has two holders.** Rows that agree in tool, login and email have one holder, if one
-  of them has no name, or that login or email is an address.
-- **An account is an administrator's just when one of its rows says so,** and is working just
-  when all of them do, by the rules above.
-- Each email on the staff list has an @. No two people on it share an email, or share a name unless
-  both have emails.
-- **A sign-in is never matched to an account that lacks its login while another of the tool's has
-  it.** Nor is it to another tool's account, or to one with a different address in its email column.
-- **If just one account has its login, it's matched to that one,** unless the rest of its row is
-  found not to fit. Judging that by its email and name is only tested. So are the other
-  [rules on sign-ins](#sign-ins), including those for a login that no account has, and giving the
-  matched account the right date.
+- A pass isn't a verdict, so the account is unreviewed until its new reviewer answers. She does that
+  by choosing her name in the top corner, or by opening a file that you save from that menu.
+- An administrator *remains* if they're on the current staff, and their account is working and isn't
+  being removed. The card names up to five who would remain, and counts the rest. If there are none,
+  a removal needs a *successor*, who's on the current staff and isn't losing that tool.
+- A half-written note is saved in the browser, and an answer that's taken back returns its note.
+  Spaces, and characters that can't be seen, aren't a note.
+- A review can be signed with accounts unreviewed. A waiting pass then keeps its request, which asks
+  for the answer to be sent to the lead.
+- The spreadsheets end with "Signed off by" and "Signed off on", which are blank until sign-off. A
+  cell that a spreadsheet would run or change, such as the login 00123, starts with a '.
 
-Those proofs start from a list that's been split into lines and columns, and from the staff as they
-were read. The following are only tested:
+### Batches
 
-- Splitting a list, finding its columns, reading each person's row, and an account's role and dates.
-- What the proofs take on trust: when two spellings are the same, the part before the @, splitting a
-  "Logins" cell, which cell a stranger goes by, which rows have to agree on their holder, and what
-  counts as a letter before "no".
-- That a good paste has no problems, that a problem stops the review, and that a repeated row gets
-  the same holder.
+A batch takes only accounts that await the reviewer and aren't hers, and asks her first. It then
+answers just those that she was asked about, less any that another tab has since ruled out. The
+verdicts are hers, dated today and marked as a batch in the record. Each takes any note that she has
+half written on its account, and one Undo takes them all back.
 
-### The review, in [site/src/rules](site/src/rules)
+**"Keep N ordinary"** keeps the ordinary accounts, apart from administrators'.
 
-From here on, the rules take the accounts as they were read, and an account belongs to whomever
-[its row names](#people). So an outsider with a colleague's name counts as that colleague, even with
-another email, and a colleague whose row matches nothing on the staff list counts as a stranger.
+**"Keep again"** shows her the earlier review's notes, but doesn't copy them. It keeps each account
+for which all of this is true:
 
-Two more things limit the rules on one's own access and peers. Each gets a notice, which doesn't
-stop the review from starting:
+- Its match was kept on its own.
+- Its holder's name and job, and its role, are as they were, and it isn't an administrator's.
+- Its only finding is "No peers" or "Peers lack it", and that was its only finding then, by today's
+  rules. The numbers of peers may differ.
 
-- An account under your login or name, but with a colleague's address, is that colleague's. So you
-  can judge it.
-- If the staff list has you under two addresses, you're two people. So you can judge the other's
-  accounts, and can be your own peer. There's no notice if the two rows have different names.
+**"Remove all N"** is on the card when two or more of its holder's accounts are waiting. It has no
+key, and is disabled on her own. An account with no note of its own takes the card's. If another tab
+has ruled some out, the page says how many.
 
-- **Every account has exactly one verdict, or is listed as unreviewed.** It's listed just once, as
-  kept, removed or unreviewed. A second verdict is refused, and an answer changes no other account.
-- **Reviewers never judge their own access.** Nor can they be passed it, erase a verdict on it, or
-  name themselves as a successor.
-- **Removing a tool's last administrator requires a successor,** who's on the current staff and
-  isn't losing that tool. So a tool that loses an administrator still has a working one on the
-  staff, or a successor, whatever the order of the removals and withdrawals. An administrator counts
-  as remaining just when they're on the staff, and their account is working and isn't being removed.
-- **A person is never among their own peers.** The peers are exactly the other current staff in the
-  job, each counted once.
-- A peer counts as having a tool, or administering it, just when one of their accounts says so, even
-  a suspended one.
-- **All that's found odd is true, and all that's odd is found,** with the right counts of peers.
-  [oddness.stet](site/src/rules/oddness.stet) defines each finding. If several old jobs would do,
-  which one is named is only tested.
-- A queue has just the accounts that await its reviewer, once each. Removals that weren't done
-  come first. Then come those that are rare, from an old job, a leaver's, a stranger's or an unclear
-  removal, and ordinary ones come last. The order within each of those groups is only tested.
-- **The ordinary batch keeps only accounts with nothing odd** that await its reviewer, and are
-  neither hers nor an administrator's. So each is held by current staff, a teammate has the tool
-  too, and it isn't from an old job, with or without the holder's fellow movers. Any such batch is
-  accepted, any other changes nothing, and no account outside it changes.
-- **"Remove all" offers just one holder's accounts that await its reviewer,** once each, and never
-  joins two strangers whose addresses are known to differ. **It removes only the accounts that it's
-  given, all from that offer, and never changes a verdict.** Either each gets her removal, with its
-  note and date, or nothing changes. It's accepted if none is hers, an administrator's or a
-  successor's. Which administrators' and successors' accounts are held back is only tested. So are
-  finding a stranger's address, and choosing each note.
-- **Each waiting pass and each successor has a handover request.** Nobody gets two, or an empty one,
-  and each lists just the accounts that are left with its recipient, once.
-- Only the lead signs off, and after that no verdict, pass or withdrawal is accepted.
+- It tries the accounts in turn, with the card's first, and holds back any that would need a
+  successor, or whose holder is named to take over its tool. Those count in N, are listed apart with
+  the reason, and stay in the queue.
+- So if only a colleague's working accounts run a tool, the last of them stays. If only a leaver's
+  or a stranger's do, they all stay, since none of those counts as remaining.
+- If one stranger's rows give several addresses, each address counts as a holder here, and the rows
+  that give none count as one more.
 
-For "Remove all", the ordinary batch and "Keep again", it isn't proved that the accounts which get a
-verdict are the ones that the reviewer was asked about. That's only tested, and so is that no answer
-lands in another review.
+### Following up an earlier review
 
-### From one review to the next, also in [site/src/rules](site/src/rules)
+Beside the four lists, you can add one earlier review's file, or take it off. It has to be signed,
+and exported before these lists. If you then move their date back too far, the review can't start. A
+review carries what it needs of that file, but only one quarter back.
 
-- What's kept of a signed review has each account's tool, login and holder, whether it was removed,
-  kept on its own or unreviewed, and its verdict's reviewer, date and note.
-- **Accounts match just as [the rule](#matching) says,** and no two share a match. An account is
-  "Removal unclear" just when it has no match, and could be a removal that has none.
-- **Every earlier removal is listed once, with one outcome, and is never called gone while it has a
-  match.** Each outcome is true by the table above, and those still open come first. A line has the
-  removal's tool, login, holder, reviewer and date. Gone means only that nothing like it was found,
-  so an account that's [changed too much to match](#matching) can be called Gone while it's open.
-- **An account with one of the three findings on removals is never kept in a batch, or without a
-  note.** With a note it can be kept on its own, and no other account needs one.
-- **An earlier review never gives a verdict by itself, and no account is kept again twice running.**
-- **"Keep again" offers and accepts just the accounts that [its rule](#keeping-again) allows,** so
-  each is held by current staff. Any other batch changes nothing, and no account outside it changes.
+When the review starts, each account *matches* an earlier one with the same tool and login, whoever
+holds it. A row with no login goes by its email, or else its name. If either review has several with
+that tool and login, the holders' names must agree too, and if that still leaves several, none
+matches. "Ek, Bo" is "Bo Ek" as a holder's name, but not as a login. A matched account's card and
+pass request give the earlier verdict, reviewer, date and note, or say that it was unreviewed.
 
-The proofs take two things on trust, which are only tested: when two tools, logins or names are
-spelled the same, and which characters don't count as a note. Also only tested are refusing a file
-for its date, whether a successor has taken over, the counts of outcomes, the words on cards and
-requests, and that a file carries only one quarter back.
+Each earlier removal gets one *outcome*:
 
-### What comes out, in [site/src/reports](site/src/reports)
+| Outcome | When | Finding on this review's account |
+|-|-|-|
+| Still open | Its match is working. | "Removal not done", which comes first in the queue |
+| Disabled | Its match isn't working. | "Only disabled", which is worth a look |
+| Unclear | It has no match, but its tool has unmatched accounts with its login or its holder's name. | "Removal unclear" on each, which is out of place |
+| Not checked | This review has no accounts for its tool. | |
+| Gone | None of those is true. | |
 
-- **The record has one line for each account, and the removal list one for each removal,** and no
-  others. A line has its account's tool, login and holder, and its verdict, reviewer and date.
-- No account is on the removal list unless someone other than its holder chose to remove it.
+Keeping an account with one of these findings needs a note, and doesn't change the outcome. If an
+unclear account could be any of several removals, its card gives one of them. The Record, the
+printable record and the follow-up spreadsheet list each removal under the login and holder that it
+had then. If it named a successor, they say whether a colleague of that name is now a working
+administrator of the tool, or that this isn't known.
 
-The rest of a line is only tested: its job, role, findings and notes, including any successor's
-name, and how a name or a login is worded. So is writing out the letters, the spreadsheets and the
-printable record.
+### Saving and closing
 
-### What else is only tested, or checked
+The browser keeps one review at a time, and the lists with any earlier file. Closing a review leaves
+the lists, and puts its earlier review back beside them if it was made from them. But if such a
+review is signed, closing it clears them. The page asks before it erases anything, and erases
+nothing if another tab has changed it meanwhile.
 
-Also only tested are reading dates, the staff's statuses and job changes, keeping the export date,
-naming unused columns, refusing quotes that hide rows, every other notice, saving, asking about
-strangers, asking before anything is erased, Undo, what the page passes to the proved rules, and all
-that it draws.
-[REVIEWS.md](REVIEWS.md) lists the bugs that reviews have found.
+If another tab closes or replaces the review while any question is open, the question is withdrawn,
+or else answering it changes nothing and the page says so. That goes for Undo too, and holds even if
+the new review has the same accounts.
 
-A saved review is checked as it's opened, and refused if it has a missing entry, a verdict by the
+A saved review is checked as it's opened. It's refused if it has a missing entry, a verdict by the
 holder or a missing successor. So it is if an account that was to be removed is kept in a batch or
-without a note, or one is kept again whose match wasn't kept on its own. It keeps its accounts as
-they were first read and matched, and its batches aren't otherwise checked again. Its findings are
-worked out afresh, so one that an earlier version saved may show an account as both from an old job
-and kept in a batch.
+without a note, or one is kept again whose match wasn't kept on its own. Its batches aren't
+otherwise checked again. It keeps its accounts as they were first read and matched, but its findings
+are worked out afresh.
 
-There's no sign-in, so the page believes who you say you are. A signature is only a name and a date,
-and whoever edits a saved file can remove it, or change a verdict. A row that gives only the login
-"sam" goes to the colleague whose email begins sam@, or is refused if someone else lists that login.
+Whatever an older version saved still opens. Undated lists take the date of the open review, if it
+was made from them, or else the day that they're next opened.
 
-## Where the brief was silent
+## Limits
 
-- A pass isn't a verdict. The account is unreviewed until its new reviewer answers, and a review can
-  be signed with accounts unreviewed. A waiting pass then keeps its request, which asks for the
-  answer to be sent to the lead.
-- "Handover requests" is taken to cover both passes and successions.
-- A leaver or a robot doesn't count as a remaining administrator.
-- Access is *rare* if at most a third of the peers have it, and *idle* after 90 days. It's *from an
-  old job* if it wasn't granted since the move, at least half of that job have it and fewer than
-  half of the new one do, or if it's rare and was granted before a move. Having no peers in the new
-  job counts as fewer than half.
-- Admin rights alone can be from an old job, even in a tool that everyone has: if at least half of
-  the old job administer it, and fewer than half of the new one do.
-- Access or admin rights are also from an old job if those rules say so without the teammates who
-  came from that same job, on or before the day of the export. If that leaves nobody, it's as if
-  there were no peers. Where it makes the difference, the card says how many were left out, and why.
-  Every other finding, and the card's lineup, counts all the peers.
-- Leavers' and strangers' accounts lead the queue too. Comparisons use the lists as they were
-  pasted, so verdicts don't reorder it. The staff list gives each person's present job.
-- A row that can't be read stops the review from starting, so no account is dropped unseen. So does
-  a person who's listed twice, a staff email with no @, a row that could be two people's, or a date
-  that could be two days.
-- One review is kept at a time, in about 5 MB of browser storage. With 500 people and 5,000
-  accounts it took 2 MB, and a verdict took about a tenth of a second. Rereading the lists after an
-  edit took about 0.5 s. With an earlier review of that size, and a short note on every verdict in
-  both, it took 3.9 MB. A verdict was then about 0.05 s slower.
+**Who is reviewing**
 
-## Stet's parts
+- There's no sign-in, so anyone can answer under your name. A signature is only a name and a date,
+  and whoever edits a saved file can remove it, or change a verdict.
+- All tabs share one reviewer, so choosing a name in one changes whose verdicts the others record.
+- Files aren't merged. If two colleagues answer in their own copies, you can open only one's
+  answers, so pass one file round in turn.
 
-It uses the look, data_table, dialog, combobox, menus, toasts, tooltips, shortcuts, uploads, avatar
-and icons. It leaves out extra/undo, since restoring an old copy could erase another reviewer's
-verdict; tabs, since each screen has an address; and panes, since the queue's list needs no
-resizing and goes below the card on a phone. The strangers are plain checkboxes, and not a
-MultiSelect or a data_table's selection, since the lead has to see them all and answer for each.
+**Whose an account is**
+
+- You can judge your own account if its row has a colleague's address, since it's then theirs. It
+  does get a notice.
+- If the staff list has you under two addresses, you can judge the other's accounts, and be your own
+  peer. There's no notice if the two rows have different names.
+- Only the lead is asked about strangers. Another reviewer could be passed a stranger's account
+  that's really their own, and judge it.
+- An outsider with a colleague's name is taken for that colleague, whatever their email, and a row
+  with only the login "sam" goes to sam@. So an outsider's account can look ordinary, or be removed
+  with the colleague's by "Remove all".
+- Two strangers with one name are removed together by "Remove all", unless both give an address. In
+  a review that an older version started, that has to be an address that their cards show.
+
+**Rows that are misread**
+
+- A quote that's left open in an unused column can hide the rows below it from the review. The box
+  only says that a row runs over several lines.
+- A stray comma isn't caught if the row's last cell is empty. Under `Email,Tool,Role,Notes`, the row
+  `bo@x.example,Wiki,Member, Admin,` is read as a Member.
+- If you paste a second export below the first, and it lacks one of the first's columns, its
+  headings aren't refused. Its rows are read under the wrong columns, so a role can become a tool.
+
+**Administrators and findings**
+
+- A role's name is only a guess at its powers. A "Super User" or a "Maintainer" can be removed with
+  no successor, and a "Product owner" counts as an administrator who remains. An Admin column mends
+  that.
+- "root" under two people's names is two accounts, so one can be removed with no successor.
+- An unknown status, such as "Licensed", counts as not working. So a removal that wasn't done can be
+  reported as Disabled, and a working administrator isn't counted as remaining.
+- A peer's suspended account counts as having the tool, so access that only one person can still use
+  may look ordinary.
+- Access from an old job can look ordinary if its row has no date and another of that account's rows
+  was granted since the move. So it can if the move is dated the day after the export, which is
+  ignored with no notice.
+- A sign-in to an account that wasn't pasted can make its holder's other account look used, unless
+  their emails or listed logins tell them apart.
+- A review that an older version saved may show an account as both from an old job and kept in a
+  batch, since the findings have changed.
+
+**Following up**
+
+- A login that's been given to someone else still matches, so its card shows another person's
+  verdict. The card says whose it was.
+- An account that goes by its email or name loses its match if its email changes, if "Ek, Bo"
+  becomes "Bo Ek", or if the export gains or loses its login column. It then can't be kept again,
+  and a removal that wasn't done is only Unclear.
+- Emails don't break a tie, so the same happens to one person's two accounts under one login, and to
+  two namesakes'.
+- A removal can be called Gone while its account is open, if both its login and its holder's name
+  have changed, or if it's missing from a partial export. A leaver's name changes in this way when
+  they're taken off the staff list, unless the row gives it.
+- A renamed tool is another tool, even "Pay roll" for "Payroll", so its removals are Not checked. A
+  removal that was Not checked is never followed up again.
+- "Keep again" doesn't notice that an account has been switched back on, so it offers one that was
+  kept only because it was suspended.
+
+**Saving**
+
+- Closing a signed review erases any pasted lists that have the same rows, whatever their date. So
+  looking at last quarter's file can mean pasting this quarter's lists again.
+- Half-written notes aren't in a saved file, so they're lost when you close the review.
+- The browser has room for about 5 MB. A review of 500 people and 5,000 accounts took 2 MB, or 3.9
+  MB with an earlier one and a short note on every verdict. With longer notes, its file may not fit
+  back beside its lists. The page then says that it couldn't save, and a reload loses the answers
+  given since the file was opened.
+- At that size, a verdict takes about a tenth of a second, and rereading the lists after each edit
+  takes about half a second.
+
+## The code
+
+Stet's pages are experimental, and `stet doc first page` teaches them.
+
+    stet test       # needs Node 22.15 or later, and Chromium
+    stet prove
+    stet release    # writes site/dist, for a host that serves index.html at any path
+
+In [site/src](site/src), reading/ turns the lists into people and accounts, rules/ has the review
+and its findings, reports/ writes the downloads, and views/ draws the screens. The page's state is
+in draft.stet, session.stet and answering.stet. Read the comment on `session.identity` before you
+add a question. The tests share company.tests, steps.tests and quarters.tests. Spec functions and
+the tests' models repeat the rules on purpose, so that one slip can't change both.
+
+Of Stet's parts, the page uses the look, data_table, dialog, combobox, menus, toasts, tooltips,
+shortcuts, uploads, avatar and icons. It leaves out extra/undo, since restoring an old copy could
+erase another reviewer's verdict; tabs, since each screen has an address; and panes, since the
+queue's list needs no resizing and goes below the card on a phone. The strangers are plain
+checkboxes, and not a MultiSelect or a data_table's selection, since the lead has to see them all
+and answer for each.
