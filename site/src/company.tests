@@ -6,8 +6,7 @@ import ./reading/sheets { Sheet }
 // Ann leads, and the other three are each other's peers.
 pub const clerks = "Name,Email,Job,Logins,Status / Ann Lee,ann@,Manager / Bo Ek,bo@,Clerk,bek; bek2 / Cy Oh,cy@,Clerk / Di Fox,di@,Clerk"
 pub const clerks_without_logins = clerks.replace(",bek; bek2", "")
-pub const leavers_row = "Ed Ray,ed@,Clerk,,left"
-pub const clerks_and_leaver = "{clerks_without_logins} / {leavers_row}"
+pub const clerks_and_leaver = "{clerks_without_logins} / Ed Ray,ed@,Clerk,,left"
 
 pub const end_of_q3 = "2026-09-30"
 pub const end_of_q4 = "2026-12-31"

@@ -1,5 +1,5 @@
 import test_tabs { BrowserTab, css }
-import ./company { clerks, leavers_row }
+import ./company { clerks_and_leaver }
 import ./quarters {
   add_earlier, earlier_removals, five_accounts, follow, four_removals, start_earlier,
 }
@@ -62,7 +62,7 @@ test "no number of other findings outweighs a removal that wasn't done" {
   tab = follow(
     four_removals(),
     "Email,Tool,Role,Last login / ed@,Wiki,Admin,never / bo@,Wiki,,2026-12-30 / cy@,Wiki,,2026-12-30",
-    staff: "{clerks} / {leavers_row}",
+    staff: clerks_and_leaver,
   )
   expect queue(tab)[..2] == ["Bo Ek · Wiki Removal not done", "Cy Oh · Wiki Removal not done"]
   expect queue(tab)[2] == "Ed Ray · Wiki Has left · Never used"
@@ -70,7 +70,7 @@ test "no number of other findings outweighs a removal that wasn't done" {
 
 test "a removal follows its account when the holder is off the list, or is the lead" {
   accounts = "Email,Tool,Role / ann@,Wiki,Member / bo@,Wiki,Member / ed@,Wiki,Member"
-  before = start_earlier(accounts, staff: "{clerks} / {leavers_row}")
+  before = start_earlier(accounts, staff: clerks_and_leaver)
   answer(before, "Ed Ray · Wiki", "Remove")
   answer(before, "Bo Ek · Wiki", "Keep")
   pass_to(before, "Bo Ek")

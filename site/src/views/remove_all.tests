@@ -1,6 +1,6 @@
 import csv
 import test_tabs { BrowserTab, css, open_tab }
-import ../company { clerks, clerks_and_leaver, leavers_row }
+import ../company { clerks_and_leaver }
 import ../quarters { earlier_removals, follow }
 import ../steps {
   answer, choose, hold, last_download, open_review, pass_to, pick, progress, question, queue,
@@ -9,12 +9,10 @@ import ../steps {
 
 with test_tabs
 
-const staff = "{clerks} / {leavers_row}"
-
 const eds_three =
   "Email,Tool,Role / ed@,Wiki,Member / ed@,Mail,Member / ed@,Bank,Member / bo@,Wiki,Member"
 
-fn open_with_leaver(accounts: Str) -> BrowserTab { open_review(accounts, staff: staff) }
+fn open_with_leaver(accounts: Str) -> BrowserTab { open_review(accounts, staff: clerks_and_leaver) }
 
 fn offer(tab: BrowserTab) -> List<Text> { tab.texts(css(".offer button")) }
 fn listed(tab: BrowserTab) -> List<Text> { tab.texts(css(".remove-all tbody tr[aria-rowindex]")) }
@@ -157,7 +155,7 @@ test "next quarter follows them up, and those that weren't done can go again wit
   tab = follow(
     signed_file(ed_removed()),
     "Email,Tool,Role,Status / ed@,Wiki,Member / ed@,Mail,Member,Suspended / bo@,Wiki,Member / bo@,Bank,Member",
-    staff: staff,
+    staff: clerks_and_leaver,
     export_date: "2027-02-28",
     browser: "next quarter",
   )
@@ -193,9 +191,8 @@ test "a last administrator stays for a successor to be named, and the rest go" {
 }
 
 fn two_run_the_bank(email: Str, login: Str) -> BrowserTab {
-  open_review(
-    "Login,Email,Tool,Role / {login},{email},Bank,Admin / {login}2,{email},Bank,Admin / {login},{email},Mail,Member",
-    staff: clerks_and_leaver,
+  open_with_leaver(
+    "Login,Email,Tool,Role / {login},{email},Bank,Admin / {login}2,{email},Bank,Admin / {login},{email},Mail,Member"
   )
 }
 
@@ -260,9 +257,8 @@ test "a yes removes only what was listed and is still waiting, whatever another 
 
 test "the page counts the accounts that another tab has answered meanwhile" {
   set_time_limit(120s)
-  tab = open_review(
-    "Email,Tool / bo@,Wiki / bo@,Mail / bo@,Bank / cy@,Wiki / cy@,Mail / cy@,Bank",
-    staff: clerks_and_leaver,
+  tab = open_with_leaver(
+    "Email,Tool / bo@,Wiki / bo@,Mail / bo@,Bank / cy@,Wiki / cy@,Mail / cy@,Bank"
   )
   answer(tab, "Bo Ek · Wiki", "Remove all 3")
   other = open_tab("/")
